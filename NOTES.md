@@ -1,0 +1,41 @@
+# Notes
+
+## Open questions
+- **What if a reporter leaves while a card is held for them?** The brief says that only they can release it, however overdue it is, so nobody can override that. The card stays in its envelope until they sign in and confirm. A keeper can enable their account again for that.
+- **Is there only one cupboard keeper?** The brief has one, but volunteers go on holiday. So a keeper can make someone else a keeper too, and every keeper can read the interview notes. There's no separate administrator who could.
+- **Does the card go with the recorder when it's passed on?** The brief doesn't say. Here it never does, so that nobody can record over, hear or release another reporter's interviews. Whoever takes over needs a clear card.
+
+## Rules that always hold
+Cards
+- A held card can't be lent, marked for wiping or removed from the stock until its reporter confirms that the audio is copied, however overdue it is. A keeper can't confirm for them.
+- The same goes for a card that's out with a reporter. If a keeper checks in their recorder, the card is held.
+- Only a clear card is lent. A used card is clear again only once a keeper has marked it for wiping, and then said that it's wiped.
+- A recorder has at most one card, and never changes hands with someone's used card in it.
+- No envelope number is used twice.
+
+Bookings
+- Two bookings of one item never overlap. The second is refused, and the first is untouched.
+- Only its reporter or a keeper can change or cancel a booking. The exceptions are that someone who is offered a loan can take it or decline it, and that a booking which was never picked up is cleared away after it ends.
+- Nobody is given a booking or a loan without agreeing to it.
+- An item is in one person's hands at a time.
+
+Who sees and does what
+- A note about who was interviewed is visible only to the reporter who wrote it and to keepers. Only that reporter can write it. It's never put in a mail or in the logbook.
+- A visitor sees only the sign-in form. People join by a keeper's invitation.
+- A reporter sees the equipment, who has booked it and when, which cards are clear, and their own envelopes. They book, pick up, pass on and return equipment, and put clear cards in recorders.
+- A keeper is a reporter too. Only keepers see every card, the logbook and people's email addresses, and only they change the stock, wipe cards and manage accounts.
+- Nothing in the logbook is ever changed or removed.
+
+## Other rules
+- Bookings go by mornings (until noon), afternoons (until 6 pm) and evenings (until midnight), in the station's time zone.
+- A booking can't start in the past or more than 180 days ahead, and lasts at most 14 days. A loan can be extended to at most 14 days from now.
+- A recorder and a microphone that are booked together are both booked or both refused. They can be picked up, passed on and returned separately.
+- Equipment can be picked up from the day before its booking, if nobody has it booked in between. A recorder can't be picked up without a clear card.
+- Something that's late can still be booked, but can't be picked up until it's back or is passed on.
+- A loan that's passed on stays the giver's until the other person takes it. They then have it until it was due, or to the end of their own booking if that follows straight on.
+- A reporter who said that a card was copied can take that back, until a keeper marks it for wiping.
+- A note is deleted when its card is marked for wiping.
+- The card forecast assumes that each recorder booking uses up one clear card, and that none comes back in time. Bookings that start together each count the others as ahead of them.
+- An item that's out of service can't be booked, picked up or passed on. Its bookings stay, with a warning.
+- At 8 each morning, anyone with something to do gets one mail. It covers what to pick up today or tomorrow, what's due or late, a shortage of cards, and every third day an envelope that's still held. A keeper's also says how many cards are safe to wipe.
+- A keeper can ask for a held card by mail, at most once a day for each envelope.
