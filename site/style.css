@@ -37,3 +37,8 @@ body { background: var(--paper) }
 .sign-in-again > .row { order: -1 }
 .sign-in-again::backdrop { background: var(--background) }
 fieldset[name=code] { display: contents }
+
+/* The keeper's screens */
+.sections { display: flex; gap: .25rem; overflow-x: auto; border-bottom: 2px solid var(--border) }
+.sections a { padding: .6rem .8rem; border-bottom: 4px solid transparent; color: var(--ink); font-weight: 600; text-decoration: none }
+.sections a[aria-current] { border-color: var(--primary); color: var(--primary-text) }

@@ -22,7 +22,7 @@ fn id_of(keeper: TestClient, name: Str) -> Text {
 test "a keeper invites another, makes them a reporter, and disables them"
     with scenarios, test_tabs {
   play(() => {
-    (office, since) = (signed_in("keeper").open_tab("/people"), checkpoint())
+    (office, since) = (signed_in("keeper").open_tab("/cupboard/people"), checkpoint())
     office.type("Their name", "ann")
     office.type("Their email", "ann@example.com")
     office.type("Their role", "keeper")

@@ -7,6 +7,7 @@ import ./equipment_screen
 import ./people_screen
 import ./reset_screens
 import ./sign_in { SignInForm }
+import ./stock_screens
 
 const config = site.Config {}
 

@@ -32,6 +32,11 @@ pub view Shell(children: view()) in Layout {
       <a class="brand" href="/"><Icon name={icons.audio_lines}/>"Field Recorder Loans"</a>
       <nav aria-label="Main">
         <NavLink href="/" section="" icon={icons.mic}>"Equipment"</NavLink>
+        if @me.is_keeper {
+          <NavLink href="/cupboard/stock" section="cupboard" icon={icons.archive}>
+            "Cupboard"
+          </NavLink>
+        }
       </nav>
       <a class="account" href="/account" aria-label="Your account"><Avatar name={@me.name}/></a>
     </header>
@@ -45,6 +50,24 @@ view NavLink(section: Str, icon: icons.Drawing, children: view(), ...a) {
 
   <a aria-current={if @is_current { "page" }} ...>
     <Icon name={icon}/>children()
+  </a>
+}
+
+// Goes around the keeper's screens. The server refuses their queries to anyone else.
+pub view KeeperShell(children: view()) in Shell {
+  <nav class="sections" aria-label="Cupboard">
+    <SectionLink href="/cupboard/stock" section="stock">"Stock"</SectionLink>
+    <SectionLink href="/cupboard/people" section="people">"People"</SectionLink>
+  </nav>
+  children()
+}
+
+// `section` is the part of the address that follows /cupboard.
+view SectionLink(section: Str, children: view(), ...a) {
+  live is_current = (router.segments().get(1) else "") == section
+
+  <a aria-current={if @is_current { "page" }} ...>
+    children()
   </a>
 }
 

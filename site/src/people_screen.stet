@@ -3,9 +3,9 @@ import avatar { Avatar }
 import widgets/toasts
 import /src/people { Person }
 import /src/roles { Role }
-import ./layout { Field, Shell }
+import ./layout { Field, KeeperShell }
 
-view PeopleScreen() at "/people" in Shell {
+view PeopleScreen() at "/cupboard/people" in KeeperShell {
   live everyone = await Server.people.list()
 
   <title>"People"</title>

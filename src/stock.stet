@@ -1,0 +1,66 @@
+// The keeper's changes to what the station owns.
+import calls { Edit }
+import unicode
+import server/backend { Staff, Tx }
+import /share/gear { Kind, Tape }
+import ./access
+import ./catalog { Gear }
+import ./rows/item { Description, Item, ItemName }
+import ./starter_stock
+import ./state { State }
+
+// The parts of an item that can be edited. Its kind can't, since its bookings depend on that.
+pub data Details { name: ItemName, description: Description, tape: Tape, is_in_service: Bool }
+
+pub data Stock { gear: List<Gear> }
+
+export query list(_: Staff, db: State) -> Stock {
+  Stock { gear: access.items(db).map(((id, owned)) => Gear(id, owned)) }
+}
+
+export query details(_: Staff, db: State, id: Text) -> Details { details_of(access.item(db, id)) }
+
+fn details_of(saved: Item) -> Details {
+  Item { name, description, tape, is_in_service, .. } = saved
+  Details { name, description, tape, is_in_service }
+}
+
+export mutation add_item(
+  _: Staff,
+  edit db: State,
+  edit tx: Tx,
+  kind: Kind,
+  name: ItemName,
+  description: Description,
+  tape: Tape,
+) {
+  check_name_is_free(db, name)
+  db.items.insert(tx.new_id(), Item { kind, name, description, tape })
+}
+
+export mutation update_item(_: Staff, edit db: State, id: Text, change: Edit<Details>) -> Details {
+  saved = access.item(db, id)
+  edited = change.over(details_of(saved))
+  Details { name, description, tape, is_in_service } = edited
+  check_name_is_free(db, name, except_id: id)
+  db.items.put(id, Item { kind: saved.kind, name, description, tape, is_in_service })
+  edited
+}
+
+// People ask for an item by its name, so no two may share one.
+fn check_name_is_free(db: State, name: Str, except_id: Str = "") {
+  wanted = unicode.name_key(name)
+  for (id, other) in access.items(db) {
+    if id != except_id and unicode.name_key(other.name) == wanted {
+      fail calls.invalid("There's already something called {other.name}.", field: "name")
+    }
+  }
+}
+
+export mutation add_starter_stock(_: Staff, edit db: State, edit tx: Tx) {
+  if db.items.size() > 0 {
+    fail calls.invalid("The starter stock is only for an empty cupboard.")
+  }
+
+  for sample in starter_stock.items { db.items.insert(tx.new_id(), sample) }
+}
