@@ -9,9 +9,9 @@
   --radius: 12px;
   --ink: #17140f;
   --paper: #fffdf7;
-  --muted-foreground: #48423a;
+  --muted-foreground: light-dark(#48423a, #d6d0c4);
   --border: #b9b1a2;
-  --input: #48423a;
+  --input: light-dark(#48423a, #d6d0c4);
 }
 
 body { background: var(--paper) }
@@ -25,6 +25,9 @@ body { background: var(--paper) }
 .picture .metal { fill: #dcd8d0 }
 .picture .display { fill: #dff0c8 }
 .picture .line { fill: none }
+.picture .pins { stroke: #f2c14e; stroke-width: 3 }
+.picture .label { fill: #fff }
+.picture text { fill: var(--ink); stroke: none; font-weight: 800; text-anchor: middle; dominant-baseline: central }
 
 /* Signing in */
 .welcome { display: grid; gap: 2rem; max-width: 30rem; margin-inline: auto; padding: 8vh 1rem 2rem }

@@ -3,6 +3,7 @@
 import calls
 import server/backend { User }
 import ./roles { Role }
+import ./rows/card { Card }
 import ./rows/item { Item }
 import ./state { State }
 
@@ -15,4 +16,8 @@ pub fn items(db: State) -> List<(Text, Item)> {
 
 pub fn item(db: State, id: Str) -> Item {
   db.items.get(id) else fail calls.not_found("That isn't in the catalog.")
+}
+
+pub fn card(db: State, number: Int) -> Card {
+  db.cards.get(number) else fail calls.not_found("There's no card {number}.")
 }

@@ -2,6 +2,8 @@
 import /share/gear { Tape }
 import ./rows/item { Description, Item, ItemName }
 
+pub const card_count = 6
+
 pub const items: List<Item> = [
   recorder("Heron", :blue, "Zoom H5. Two XLR inputs, for sit-down interviews."),
   recorder("Robin", :red, "Tascam DR-40X. The easy one, with a single big button."),

@@ -4,7 +4,9 @@ import server/members
 import server/saved_state
 import server/store
 import ./roles { Role }
+import ./rows/card { Card, CardIndexes }
 import ./rows/item { Item }
+import ./rules/card_rules
 
 // A form shows the message that follows each `where`.
 pub type UserName = Text
@@ -13,7 +15,8 @@ pub type UserName = Text
 pub type State {
   // By user id. Show these to others, and not email addresses.
   pub names: store.Table<Text, UserName> = store.Table(),
-  pub items: store.Table<Text, Item> = store.Table(),  // by id
+  pub items: store.Table<Text, Item> = store.Table(),                              // by id
+  pub cards: store.Table<Int, Card, store.InMemory, CardIndexes> = store.Table(),  // by number
 }
 
 pub State is store.Tables
@@ -37,7 +40,7 @@ pub State is saved_state.Stored {
   // This runs after every change, whichever mutation, job or sign-up made it. If a rule is broken,
   // nothing is saved. Each `proved require` shows that no mutation or job can break its rule.
   fn rules(before: State, after: State, edit tx: saved_state.Tx) {
-    State { names, items } = after
+    State { names, items, cards } = after
     is_keeper = tx.role >= Role.keeper.rank()
 
     only_own_name = names.all_changes(before.names, (member_id, _, _) => member_id == tx.user_id)
@@ -46,5 +49,19 @@ pub State is saved_state.Stored {
     same_items = items.all_changes(before.items, (_, _, _) => false)
     kept_stock = tx.keeps_rule("only a keeper can change the equipment", same_items or is_keeper)
     proved require kept_stock
+
+    audio_is_safe = cards.all_changes(before.cards, (_, was, now) => {
+      card_rules.keeps_audio_safe(was, now, tx.user_id)
+    })
+
+    kept_audio = tx.keeps_rule("only its reporter can release a card", audio_is_safe)
+    proved require kept_audio
+
+    cards_in_order = cards.all_changes(before.cards, (_, was, now) => {
+      card_rules.is_allowed_step(was, now, tx.user_id, is_keeper)
+    })
+
+    kept_card_steps = tx.keeps_rule("a card goes round one step at a time", cards_in_order)
+    proved require kept_card_steps
   }
 }

@@ -1,13 +1,35 @@
 // These tests break each rule on purpose. The mutations never do, so nothing else would notice if a
 // rule were weakened or removed.
+import time
+import ./rows/card { Place }
 
 fn recorder(name: item.ItemName) -> Item {
   Item { kind: :recorder, name, description: "", tape: :red }
 }
 
+const day = time.Date { year: 2027, month: 3, day: 1 }
+
+fn lent_to(reporter_id: Str, recorder_id: Str = "heron") -> Place {
+  :lent(card.Loan { recorder_id, reporter_id })
+}
+
+fn held_for(reporter_id: Str, number: Int = 1) -> Place {
+  :held(card.Envelope { number, reporter_id, since: day, was_away: false })
+}
+
+fn copied_by(reporter_id: Str) -> Place {
+  :copied(card.Release { reporter_id, since: day, envelope: none, was_away: false })
+}
+
+// Card 1 is spare, 2 is out with Ann, 3 is held for her, 4 she has copied, and 5 is being wiped.
 fn sample_state() -> State {
   var sample = State {}
   sample.items.insert("heron", recorder("Heron"))
+  sample.cards.insert(1, Card { place: :spare })
+  sample.cards.insert(2, Card { place: lent_to("ann") })
+  sample.cards.insert(3, Card { place: held_for("ann") })
+  sample.cards.insert(4, Card { place: copied_by("ann") })
+  sample.cards.insert(5, Card { place: :wiping(none) })
   sample
 }
 
@@ -31,4 +53,49 @@ test "only a keeper can change the equipment" {
   expect broken_by("keeper", db => db.items.put(id, recorder("Wren"))) == ""
   expect broken_by("ann", db => db.items.put(id, recorder("Wren"))).contains("the equipment")
   expect broken_by("ann", db => db.items.remove("heron")).contains("the equipment")
+}
+
+fn moving(user_id: Str, number: Int, place: Place) -> Text {
+  broken_by(user_id, db => db.cards.put(number, Card { place }))
+}
+
+test "nobody can lend, wipe, clear or remove a card that's held or out, not even its reporter" {
+  (user, number) = (each("ann", "bo", "keeper", ""), each(2, 3))
+  places: List<Place> = [
+    :spare,
+    :loaded("wren"),
+    lent_to(user, "wren"),
+    :wiping(none),
+    held_for("bo"),
+    copied_by("bo"),
+  ]
+  for place in places {
+    expect moving(user, number, place).contains("only its reporter")
+  }
+
+  expect broken_by(user, db => db.cards.remove(number)).contains("only its reporter")
+}
+
+test "only its reporter can say that a card is copied, or take that back" {
+  expect moving("ann", 3, copied_by("ann")) == ""
+  expect moving(each("bo", "keeper", ""), each(2, 3), copied_by("ann")).contains("its reporter")
+  expect moving(each("bo", "keeper"), 4, held_for("ann", 2)).contains("one step at a time")
+}
+
+test "only a keeper wipes a card, and only one that they've marked" {
+  expect moving("keeper", 4, :wiping(none)) == "" and moving("keeper", 5, :spare) == ""
+  expect moving("ann", 4, :wiping(none)).contains("one step at a time")
+  expect moving("ann", 5, :spare).contains("one step at a time")
+  expect moving("keeper", 4, :spare).contains("one step at a time")
+}
+
+test "only a clear card is lent, and only to whoever takes it" {
+  expect moving("bo", each(4, 5), lent_to("bo", "wren")).contains("one step at a time")
+  expect moving("bo", 1, lent_to("ann", "wren")).contains("one step at a time")
+}
+
+test "only a keeper adds or removes a card" {
+  expect moving("keeper", 9, :spare) == "" and broken_by("keeper", db => db.cards.remove(1)) == ""
+  expect moving("ann", 9, :spare).contains("one step at a time")
+  expect broken_by("ann", db => db.cards.remove(1)).contains("one step at a time")
 }

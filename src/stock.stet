@@ -5,6 +5,7 @@ import server/backend { Staff, Tx }
 import /share/gear { Kind, Tape }
 import ./access
 import ./catalog { Gear }
+import ./rows/card { Card, CardNumber }
 import ./rows/item { Description, Item, ItemName }
 import ./starter_stock
 import ./state { State }
@@ -12,10 +13,15 @@ import ./state { State }
 // The parts of an item that can be edited. Its kind can't, since its bookings depend on that.
 pub data Details { name: ItemName, description: Description, tape: Tape, is_in_service: Bool }
 
-pub data Stock { gear: List<Gear> }
+pub data StockedCard { key number: Int, is_removable: Bool }
+pub data Stock { gear: List<Gear>, cards: List<StockedCard> }
 
 export query list(_: Staff, db: State) -> Stock {
-  Stock { gear: access.items(db).map(((id, owned)) => Gear(id, owned)) }
+  gear = access.items(db).map(((id, owned)) => Gear(id, owned))
+  cards = db.cards.all()
+    .map(row => StockedCard { number: row.key(), is_removable: is_removable(row.value()) })
+
+  Stock { gear, cards }
 }
 
 export query details(_: Staff, db: State, id: Text) -> Details { details_of(access.item(db, id)) }
@@ -57,10 +63,31 @@ fn check_name_is_free(db: State, name: Str, except_id: Str = "") {
   }
 }
 
+export mutation add_card(_: Staff, edit db: State, number: CardNumber) {
+  if db.cards.has(number) {
+    fail calls.invalid("There's already a card {number}.", field: "number")
+  }
+
+  db.cards.insert(number, Card { place: :spare })
+}
+
+// Otherwise a keeper could clear a held card by removing it and adding it again.
+fn is_removable(stocked: Card) -> Bool { stocked.reporter_id() is none }
+
+// For a card that's lost or broken.
+export mutation remove_card(_: Staff, edit db: State, number: Int) {
+  if not is_removable(access.card(db, number)) {
+    fail calls.invalid("Card {number} has a reporter's audio on it, so it can't be removed.")
+  }
+
+  db.cards.remove(number)
+}
+
 export mutation add_starter_stock(_: Staff, edit db: State, edit tx: Tx) {
-  if db.items.size() > 0 {
+  if db.items.size() > 0 or db.cards.size() > 0 {
     fail calls.invalid("The starter stock is only for an empty cupboard.")
   }
 
   for sample in starter_stock.items { db.items.insert(tx.new_id(), sample) }
+  for number in 1..=starter_stock.card_count { db.cards.insert(number, Card { place: :spare }) }
 }

@@ -55,3 +55,17 @@ test "a reporter can't change the stock" {
     expect not ann.open_tab("/cupboard/stock").is_visible("Add equipment")
   })
 }
+
+test "the keeper adds the next card, and removes one that's broken" {
+  play(() => {
+    keeper = stocked()
+    tab = keeper.open_tab("/cupboard/stock")
+    tab.click("Add card")
+    tab.click("Remove card 2")
+    tab.click("Remove it")
+    expect keeper.send(Server.stock.list()).cards.map(it => it.number) == [1, 3, 4, 5, 6, 7]
+    tab.type("Number on the card", "3")
+    tab.click("Add card")
+    expect tab.is_visible("There's already a card 3.")
+  })
+}

@@ -27,3 +27,14 @@ view Microphone(tape: Literal) {
   <path class="line" d="M21 12h22M20 19h24M28 5v22M36 5v22" opacity="0.45"/>
   <rect class="tape" x="23" y="35" width="18" height="12" rx="1" fill={tape}/>
 }
+
+pub view CardPicture(number: Int) {
+  <svg class="picture" viewBox="0 0 64 64" aria-hidden="true">
+    <path class="body" d="M14 5h28l11 11v40a3 3 0 0 1-3 3H14a3 3 0 0 1-3-3V8a3 3 0 0 1 3-3z"/>
+    <path class="pins" d="M18 9v7M24 9v7M30 9v7M36 9v7"/>
+    <rect class="label" x="14" y="22" width="36" height="33" rx="2"/>
+    <text x="32" y="39" font-size={if number < 100 { "26" } else { "18" }}>
+      "{number}"
+    </text>
+  </svg>
+}

@@ -1,24 +1,32 @@
 // The keeper's list of what the station owns, and the screen where they edit one item.
 import editing { Draft }
 import router
+import widgets/dialog
 import widgets/toasts
 import /share/gear { Kind, Tape }
 import /src/catalog { Gear }
-import /src/stock
+import /src/stock { StockedCard }
 import ./layout { Field, KeeperShell }
-import ./pictures { GearPicture }
+import ./pictures { CardPicture, GearPicture }
 
 view StockScreen() at "/cupboard/stock" in KeeperShell {
   live owned = await Server.stock.list()
 
   <title>"Stock"</title>
   <h1>"Stock"</h1>
-  if @owned.gear.is_empty() { <StarterStock/> }
+  if @owned.gear.is_empty() and @owned.cards.is_empty() { <StarterStock/> }
   <div class="columns">
     <ul class="list wide">
       for gear in @owned.gear { <GearRow gear={gear}/> }
     </ul>
     <NewItemForm/>
+  </div>
+  <h2>"Memory cards"</h2>
+  <div class="columns">
+    <ul class="list wide">
+      for card in @owned.cards { <CardRow card={card}/> }
+    </ul>
+    <NewCardForm next_number={(@owned.cards.last()?.number else 0) + 1}/>
   </div>
 }
 
@@ -61,6 +69,54 @@ view NewItemForm() {
     <Field label="Description" name="description" autocomplete="off"/>
     <label>"Tape color" <select name="tape"><TapeOptions/></select></label>
     <button>"Add equipment"</button>
+  </form>
+}
+
+view CardRow(card: StockedCard) {
+  fn remove() {
+    number = card.number
+    detail = "Do this if it's lost or broken."
+    if await dialog.confirm(
+      "Remove card {number}?",
+      detail,
+      accept: "Remove it",
+      is_destructive: true,
+    ) {
+      await Server.stock.remove_card(number)
+    }
+  }
+
+  <li>
+    <CardPicture number={card.number}/>
+    <div><strong>"Card {card.number}"</strong></div>
+    if card.is_removable {
+      <button class="small" aria-label="Remove card {card.number}" on.click={await remove()}>
+        "Remove"
+      </button>
+    } else {
+      <span class="muted">"Has a reporter's audio"</span>
+    }
+  </li>
+}
+
+view NewCardForm(next_number: Int) {
+  // allow(unchecked-edit): The number is only a suggestion, and the server refuses one that's taken.
+  <form
+    class="card"
+    on.submit={
+      await Server.stock.add_card(form)
+      form.reset()
+    }
+  >
+    <h2>"Add a clear card"</h2>
+    <Field
+      label="Number on the card"
+      name="number"
+      inputmode="numeric"
+      value="{next_number}"
+      required
+    />
+    <button>"Add card"</button>
   </form>
 }
 

@@ -1,0 +1,40 @@
+// The rules about how one card may change, which `State.rules` applies to every change. `was` is
+// none for a card that's being added, and `now` for one that's being removed. They don't use the
+// methods of Card, so that a slip in one of those can't weaken a rule too.
+import /src/rows/card { Card }
+
+// The harm that must never happen is that someone loses an interview. So a card that may have their
+// only copy stays as it is or goes into an envelope of theirs, unless they say that it's copied.
+// This doesn't know the time or who is a keeper, so neither can make a difference.
+pub fn keeps_audio_safe(was: Card?, now: Card?, user_id: Str) -> Bool {
+  reporter_id = match was?.place {
+    some(:lent(loan)) => loan.reporter_id
+    some(:held(envelope)) => envelope.reporter_id
+    else => return true
+  }
+
+  match now?.place {
+    some(:held(envelope)) => envelope.reporter_id == reporter_id
+    some(:copied(release)) => release.reporter_id == reporter_id and user_id == reporter_id
+    else => was == now
+  }
+}
+
+// Every step that a card can take, and who may take it.
+pub fn is_allowed_step(was: Card?, now: Card?, user_id: Str, is_keeper: Bool) -> Bool {
+  match (was?.place, now?.place) {
+    (none, some(:spare)) => is_keeper
+    (some(:spare | :loaded(_)), some(:spare | :loaded(_))) => true
+    (some(:spare | :loaded(_)), some(:lent(loan))) => loan.reporter_id == user_id
+    (some(:lent(loan)), some(:held(_))) => loan.reporter_id == user_id or is_keeper
+    (some(:lent(loan)), some(:copied(_))) => loan.reporter_id == user_id
+    (some(:held(first)), some(:held(second))) => first.number == second.number and is_keeper
+    (some(:held(envelope)), some(:copied(_))) => envelope.reporter_id == user_id
+    (some(:copied(release)), some(:held(envelope))) =>
+      release.reporter_id == user_id and envelope.reporter_id == user_id
+    (some(:copied(_)), some(:wiping(_))) => is_keeper
+    (some(:wiping(_)), some(:spare)) => is_keeper
+    (some(:spare | :loaded(_) | :wiping(_)), none) => is_keeper
+    else => was == now
+  }
+}
