@@ -11,9 +11,9 @@
   --paper: #fffdf7;
   --muted-foreground: light-dark(#48423a, #d6d0c4);
   --border: #b9b1a2;
-  --input: light-dark(#48423a, #d6d0c4);
 }
 
+input, select, textarea { border: 2px solid var(--muted-foreground) }
 body { background: var(--paper) }
 
 .tiles { display: grid; gap: 1rem; padding: 0; list-style: none; grid-template-columns: repeat(auto-fill, minmax(min(100%, 22rem), 1fr)) }

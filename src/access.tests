@@ -4,15 +4,17 @@ import server/two_worlds
 import ./account { joined, signed_in }
 import ./main { play }
 import ./people { invited }
+import ./station { book, stocked }
 
 // This fails if a user can see or change what's another's, or use what's only for keepers. It finds
 // each export by itself. What the app is meant to share is listed here.
 test "each route keeps users apart" with scenarios {
   set_time_limit(5m)
-  access_test.run(play, set_up_users, [
+  access_test.run(play_stocked, set_up_users, [
     :shared("/_calls/account/join"),
     :shared("/_calls/reset/*"),
     :shared("/_calls/catalog/*"),
+    :shared("/_calls/bookings/book"),
   ])
 }
 
@@ -31,10 +33,18 @@ test "only a keeper can tell what a reporter's email address is" with scenarios 
   })
 }
 
+fn play_stocked(scene: fn()) {
+  play(() => {
+    _ = stocked()
+    scene()
+  })
+}
+
 // This is called for each of two users, on one server.
 fn set_up_users(name: Str) -> Customer {
   (user, signed_out, keeper) = (joined(name), joined("old-{name}"), signed_in("keeper"))
   expect signed_out.post("/_calls/sign_out", "").status() == 204
+  book(user, [if name == access_test.names[0] { "Heron" } else { "Robin" }], 0, 1)
   (leaver, leaver_id) = invited("left-{name}", :keeper)
   Customer {
     people: [user],

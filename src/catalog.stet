@@ -1,9 +1,13 @@
 // The equipment, as every reporter sees it.
-import server/backend { User }
+import server/backend { Now, ServerZone, User }
 import /share/gear { Kind, Tape }
+import /share/slots { Slot, Span }
 import ./access
+import ./account
+import ./rows/booking { Booking }
 import ./rows/item { Item }
 import ./state { State }
+import ./station_clock
 
 // What a screen needs to name and draw an item.
 pub data Gear {
@@ -20,6 +24,33 @@ pub fn Gear.new(id: Str, item: Item) -> Gear {
   Gear { id, kind, name, description, tape, is_in_service }
 }
 
-export query list(_user: User, db: State) -> List<Gear> {
-  access.items(db).map(((id, item)) => Gear(id, item))
+// A booking as everyone sees it, so that they know whom to ask.
+pub data Stretch { key id: Text, who: Text, is_mine: Bool, span: Span, is_out: Bool }
+
+// `stretches` are in order of time.
+pub data Listing { gear: Gear, stretches: List<Stretch> }
+
+pub data Catalog { now: Slot, listings: List<Listing> }
+
+export query list(user: User, db: State, moment: Now, zone: ServerZone) -> Catalog {
+  now = station_clock.slot_at(moment, zone)
+  current = access.current_bookings(db, now)
+  listings = access.items(db).map(((item_id, owned)) => Listing {
+    gear: Gear(item_id, owned),
+    stretches: current
+      .filter(((_, booking)) => booking.item_id == item_id)
+      .map(((id, booking)) => stretch(db, user, id, booking)),
+  })
+
+  Catalog { now, listings }
+}
+
+fn stretch(db: State, user: User, id: Str, booking: Booking) -> Stretch {
+  Stretch {
+    id,
+    who: account.name_of(db, booking.reporter_id),
+    is_mine: booking.reporter_id == user.id,
+    span: booking.span,
+    is_out: booking.is_out(),
+  }
 }

@@ -3,9 +3,12 @@
 import server/members
 import server/saved_state
 import server/store
+import /share/slots { Span }
 import ./roles { Role }
+import ./rows/booking { Booking, BookingIndexes }
 import ./rows/card { Card, CardIndexes }
 import ./rows/item { Item }
+import ./rules/booking_rules
 import ./rules/card_rules
 
 // A form shows the message that follows each `where`.
@@ -17,6 +20,9 @@ pub type State {
   pub names: store.Table<Text, UserName> = store.Table(),
   pub items: store.Table<Text, Item> = store.Table(),                              // by id
   pub cards: store.Table<Int, Card, store.InMemory, CardIndexes> = store.Table(),  // by number
+
+  // By id. These are only the ones that are still to come or are out, so there are never many.
+  pub bookings: store.Table<Text, Booking, store.InMemory, BookingIndexes> = store.Table(),
 }
 
 pub State is store.Tables
@@ -40,7 +46,7 @@ pub State is saved_state.Stored {
   // This runs after every change, whichever mutation, job or sign-up made it. If a rule is broken,
   // nothing is saved. Each `proved require` shows that no mutation or job can break its rule.
   fn rules(before: State, after: State, edit tx: saved_state.Tx) {
-    State { names, items, cards } = after
+    State { names, items, cards, bookings } = after
     is_keeper = tx.role >= Role.keeper.rank()
 
     only_own_name = names.all_changes(before.names, (member_id, _, _) => member_id == tx.user_id)
@@ -63,5 +69,39 @@ pub State is saved_state.Stored {
 
     kept_card_steps = tx.keeps_rule("a card goes round one step at a time", cards_in_order)
     proved require kept_card_steps
+
+    only_own_bookings = bookings.all_changes(before.bookings, (_, was, now) => {
+      booking_rules.is_allowed_change(was, now, tx.user_id, is_keeper)
+    })
+
+    kept_bookings = tx.keeps_rule("nobody can change another's booking", only_own_bookings)
+    proved require kept_bookings
   }
+
+  // These hold for all of the rows, and a new release tests them on the rows that it starts with.
+  fn invariants(before: State, after: State, edit checks: saved_state.Checks) {
+    none_overlap = after.bookings.all_changes(before.bookings, (id, _, now) => {
+      booking = now else return true
+      after.find_clash(id, booking.item_id, booking.span) is none
+    })
+
+    kept_apart = checks.keeps_rule("two bookings of one item never overlap", none_overlap)
+    proved require kept_apart
+  }
+}
+
+// Finds a booking of this item that overlaps `span`, other than the one that has `except_id`.
+pub fn State.find_clash(self, except_id: Str, item_id: Str, span: Span) -> Booking? {
+  // The rule and the mutations both call this, so only this claim would notice a mistake in it.
+  claim (result is none) == every id: Text {
+    if @bookings.row(id) is some(other) and id != except_id and other.item_id == item_id {
+      other.span.last < span.first or span.last < other.span.first
+    }
+  }
+
+  for (id, other) in @bookings.all_with_key(it => it.item, item_id).to_list() {
+    if id != except_id and other.span.overlaps(span) { return other }
+  }
+
+  none
 }

@@ -21,7 +21,18 @@ fn copied_by(reporter_id: Str) -> Place {
   :copied(card.Release { reporter_id, since: day, envelope: none, was_away: false })
 }
 
-// Card 1 is spare, 2 is out with Ann, 3 is held for her, 4 she has copied, and 5 is being wiped.
+fn heron_for(reporter_id: Str, first: Int, last: Int) -> Booking {
+  Booking {
+    item_id: "heron",
+    reporter_id,
+    kit_id: "kit",
+    span: Span { first, last },
+    stage: :booked,
+  }
+}
+
+// Ann has Heron out. Card 1 is spare, 2 is out with Ann, 3 is held for her, 4 she has copied, and 5
+// is being wiped.
 fn sample_state() -> State {
   var sample = State {}
   sample.items.insert("heron", recorder("Heron"))
@@ -30,6 +41,7 @@ fn sample_state() -> State {
   sample.cards.insert(3, Card { place: held_for("ann") })
   sample.cards.insert(4, Card { place: copied_by("ann") })
   sample.cards.insert(5, Card { place: :wiping(none) })
+  sample.bookings.insert("anns", Booking { ..heron_for("ann", 3, 5), stage: :out })
   sample
 }
 
@@ -98,4 +110,19 @@ test "only a keeper adds or removes a card" {
   expect moving("keeper", 9, :spare) == "" and broken_by("keeper", db => db.cards.remove(1)) == ""
   expect moving("ann", 9, :spare).contains("one step at a time")
   expect broken_by("ann", db => db.cards.remove(1)).contains("one step at a time")
+}
+
+test "two bookings of one item never overlap" {
+  expect broken_by("bo", db => db.bookings.put("bos", heron_for("bo", 6, 7))) == ""
+  overlapping = heron_for("bo", each(0, 4, 5), each(5, 9))
+  expect broken_by("bo", db => db.bookings.put("bos", overlapping)).contains("never overlap")
+}
+
+test "nobody can change another's booking, or make one in their name" {
+  (user, rule) = (each("bo", "keeper"), "another's booking")
+  expect broken_by(user, db => db.bookings.put("more", heron_for("ann", 6, 7))).contains(rule)
+  expect broken_by(user, db => db.bookings.put("anns", heron_for("ann", 3, 4))).contains(rule)
+  expect broken_by(user, db => db.bookings.put("anns", heron_for(user, 3, 5))).contains(rule)
+  expect broken_by("ann", db => db.bookings.put("anns", heron_for("bo", 3, 5))).contains(rule)
+  expect broken_by("bo", db => db.bookings.remove("anns")).contains(rule)
 }

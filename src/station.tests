@@ -1,7 +1,10 @@
 // What the scenes share: a station with the starter stock in it, and ways to look things up.
-import calls { Edit }
+import calls { Edit, ExportCall }
+import time
 import server/scenarios { TestClient }
+import /share/slots { Span }
 import ./account { signed_in }
+import ./bookings
 import ./catalog
 import ./stock
 
@@ -12,10 +15,12 @@ pub fn stocked() -> TestClient {
   keeper
 }
 
-pub fn item_id(client: TestClient, name: Str) -> Text {
-  listed = client.send(Server.catalog.list())
-  copy (listed.first_where(gear => gear.name == name) else panic("there's no {name}")).id
+fn listing(client: TestClient, name: Str) -> catalog.Listing {
+  listings = client.send(Server.catalog.list()).listings
+  listings.first_where(it => it.gear.name == name) else panic("there's no {name}")
 }
+
+pub fn item_id(client: TestClient, name: Str) -> Text { listing(client, name).gear.id }
 
 pub fn set_in_service(keeper: TestClient, name: Str, is_in_service: Bool) {
   id = item_id(keeper, name)
@@ -24,4 +29,40 @@ pub fn set_in_service(keeper: TestClient, name: Str, is_in_service: Bool) {
     ..was,
     is_in_service,
   })))
+}
+
+// ## Bookings
+
+// A scene starts in this slot. Tests count from it, so 1 is that afternoon and 3 the next morning.
+pub const monday_morning = slots.slot(time.Date { year: 2027, month: 3, day: 1 }, :morning)
+
+pub fn span(first: Int, last: Int) -> Span {
+  Span { first: monday_morning + first, last: monday_morning + last }
+}
+
+pub fn booking_call(client: TestClient, names: [Str], first: Int, last: Int) -> ExportCall<()> {
+  wanted = names.map(name => listing(client, name).gear)
+  recorder = wanted.first_where(gear => gear.kind is :recorder)
+  microphone = wanted.first_where(gear => gear.kind is :microphone)
+  Server.bookings.book(span(first, last), recorder?.id, microphone?.id)
+}
+
+pub fn book(client: TestClient, names: [Str], first: Int, last: Int) {
+  client.send(booking_call(client, names, first, last))
+}
+
+// The client's earliest booking of each of these items.
+pub fn booking_ids(client: TestClient, names: [Str]) -> List<Text> {
+  names.map(name => {
+    stretches = listing(client, name).stretches
+    copy (stretches.first_where(it => it.is_mine) else panic("{name} isn't theirs")).id
+  })
+}
+
+// Describes an item's bookings, as in ["ann 0-1 out", "bo 3-5"].
+pub fn booked_by(client: TestClient, name: Str) -> List<Text> {
+  listing(client, name).stretches.map(it => {
+    stage = if it.is_out { " out" } else { "" }
+    "{it.who} {it.span.first - monday_morning}-{it.span.last - monday_morning}{stage}"
+  })
 }

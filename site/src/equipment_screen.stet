@@ -5,7 +5,8 @@ import ./layout { Shell }
 import ./pictures { GearPicture }
 
 view EquipmentScreen() at "/" in Shell {
-  live listed = await Server.catalog.list()
+  live shelves = await Server.catalog.list()
+  live listed = @shelves.listings.map(listing => listing.gear)
 
   <title>"Equipment"</title>
   <h1>"Equipment"</h1>

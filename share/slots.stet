@@ -1,0 +1,56 @@
+// Bookings go by parts of a day, which are easier to choose on a phone than hours and minutes. All
+// of these are by the station's clock.
+import time { Date }
+
+pub table Part | label: Str  | ends: Str {
+  morning      | "Morning"   | "noon"
+  afternoon    | "Afternoon" | "6 pm"
+  evening      | "Evening"   | "midnight"
+}
+
+// One part of one day, counted from the morning of 1970-01-01. The range is that of a Date.
+pub type Slot = Int where -719_528 * 3 <= it <= 2_932_896 * 3 + 2
+
+pub const longest_booking_days = 14
+pub const furthest_booking_days = 180
+
+pub fn slot(day: Date, part: Part) -> Slot { day.day_number() * 3 + Int(part) }
+
+pub fn day_of(at: Slot) -> Date { Date.from_day_number(at.floor_div(3)) }
+
+pub fn part_of(at: Slot) -> Part { Part.all[at.floor_mod(3)] }
+
+// How many midnights there are between the two, which is negative if `to` is on an earlier day.
+pub fn days_between(from: Slot, to: Slot) -> Int { to.floor_div(3) - from.floor_div(3) }
+
+pub table part_at(hour: time.Hour) -> Part {
+  0..=11  => :morning
+  12..=17 => :afternoon
+  else    => :evening
+}
+
+// Both ends are included.
+pub data Span { first: Slot, last: Slot } where first <= last, "It can't end before it starts."
+
+pub fn Span.has(self, at: Slot) -> Bool { @first <= at <= @last }
+
+pub fn Span.overlaps(self, other: Span) -> Bool {
+  // The rule against double bookings rests on this, so it's checked against what overlapping means.
+  claim result == any at: Slot { @first <= at <= @last and other.first <= at <= other.last }
+
+  @has(max(@first, other.first)) and other.has(max(@first, other.first))
+}
+
+// Returns why a new booking can't have this span, or none if it can.
+pub fn booking_refusal(span: Span, now: Slot) -> Text? {
+  if span.first < now { return "That time has already passed." }
+  if days_between(now, span.first) > furthest_booking_days {
+    return "You can book up to {furthest_booking_days} days ahead."
+  }
+
+  if days_between(span.first, span.last) >= longest_booking_days {
+    return "A booking can last at most {longest_booking_days} days."
+  }
+
+  none
+}

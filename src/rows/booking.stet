@@ -1,0 +1,29 @@
+// One reporter's booking of one item, as it's saved. It becomes their loan when they pick the item
+// up, and is removed when they return it or pass it on.
+import server/store
+import /share/slots { Slot, Span }
+
+pub type Stage =
+  | booked
+  | out
+  | offered(to_id: Text)  // It's still out with its reporter, until this person takes it.
+
+// A recorder and a microphone that were booked or taken over together have the same `kit_id`.
+pub data Booking { item_id: Text, reporter_id: Text, kit_id: Text, span: Span, stage: Stage }
+
+pub fn Booking.is_out(self) -> Bool { @stage is not :booked }
+
+pub fn Booking.is_late(self, now: Slot) -> Bool { @is_out() and @span.last < now }
+
+// It ended without being picked up.
+pub fn Booking.has_lapsed(self, now: Slot) -> Bool { not @is_out() and @span.last < now }
+
+// Since `out` is unique, the store refuses a change that would put an item in two people's hands.
+pub data BookingIndexes { item: store.Index<Text>, out: store.Index<Text> }
+
+pub BookingIndexes is store.Indexes<Text, Booking> {
+  fn add_keys(edit self, _id: Text, booking: Booking) {
+    @item.add(booking.item_id)
+    if booking.is_out() { @out.add_unique(booking.item_id) }
+  }
+}

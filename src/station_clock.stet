@@ -1,0 +1,8 @@
+// The time at the station, whose zone is the server's.
+import zone { Zone }
+import /share/slots { Slot }
+
+pub fn slot_at(moment: Moment, station: Zone) -> Slot {
+  wall = station.to_local(moment)
+  slots.slot(wall.date, slots.part_at(wall.time.hour))
+}
