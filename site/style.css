@@ -29,6 +29,45 @@ body { background: var(--paper) }
 .picture .label { fill: #fff }
 .picture text { fill: var(--ink); stroke: none; font-weight: 800; text-anchor: middle; dominant-baseline: central }
 
+/* A screen that asks one thing after another */
+.page { width: 100%; max-width: 40rem; margin-inline: auto }
+.steps, .steps > section { display: grid; gap: .75rem }
+.steps { gap: 1.75rem }
+.big { width: 100%; min-height: 3.5rem; font-size: 1.2rem; font-weight: 700 }
+.summary { font-size: 1.1rem }
+
+.choice { display: flex; gap: .75rem; align-items: center; min-height: 3.25rem; padding: .5rem .85rem; border: 2px solid var(--muted-foreground); border-radius: var(--radius); background: #fff; cursor: pointer }
+.choice > input { flex: none; width: 1.4rem; height: 1.4rem; margin: 0 }
+.choice > span { display: grid; min-width: 0 }
+.choice strong { font-size: 1.1rem }
+.choice small { font-size: .9rem; font-weight: 400 }
+.choice .picture { width: 3.25rem; height: 3.25rem }
+.choice:has(:checked) { border-color: var(--primary); background: var(--selected); box-shadow: inset 0 0 0 2px var(--primary) }
+.choice:has(:focus-visible) { outline: 3px solid var(--ring); outline-offset: 2px }
+.choice:has(:disabled) { border-style: dashed; border-color: var(--border); background: none; cursor: default; opacity: 1 }
+.choice:has(:disabled) :is(strong, .picture) { opacity: .6 }
+
+.slot-picker { display: grid; gap: .5rem }
+.slot-picker > input { min-height: 3.25rem; font-size: 1.1rem }
+.parts { display: grid; grid-template-columns: repeat(3, 1fr); gap: .5rem }
+.parts .choice { position: relative; flex-direction: column; justify-content: center; gap: 0; padding-inline: .25rem }
+.parts .choice > input { position: absolute; inset: 0; width: 100%; height: 100%; opacity: 0 }
+.parts .choice strong { font-size: 1rem }
+.parts .choice small { font-size: .8rem }
+.parts .choice:has(:checked), .parts .choice:has(:checked) small { background: var(--primary); color: var(--primary-foreground) }
+
+/* The catalog */
+.listing { display: grid; gap: 1rem; align-items: center }
+@media (width >= 60rem) { .listing { grid-template-columns: 2fr 3fr 8.5rem } }
+.week { display: grid; gap: .5rem; min-width: 0 }
+.strip { display: grid; grid-template: auto 2.1rem / repeat(21, minmax(0, 1fr)); border: 2px solid var(--border); border-radius: 8px; overflow: hidden }
+.strip .day { grid-row: 1 / 3; padding: .15rem 0 2.2rem; font-size: .72rem; font-weight: 600; text-align: center }
+.strip .day + .day { border-inline-start: 1px solid var(--border) }
+.strip .today { background: #fff3c2 }
+.strip .bar { grid-row: 2; display: grid; place-content: center; margin: 2px 1px; overflow: hidden; border-radius: 4px; background: #57514a; color: #fff; font-size: .75rem; font-weight: 700 }
+.strip .mine { background: var(--primary) }
+.who { margin: 0; padding: 0; list-style: none; font-size: .9rem }
+
 /* Signing in */
 .welcome { display: grid; gap: 2rem; max-width: 30rem; margin-inline: auto; padding: 8vh 1rem 2rem }
 .wordmark { display: flex; gap: .75rem; align-items: center; font-size: 1.75rem; font-weight: 800; line-height: 1.1 }

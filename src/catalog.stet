@@ -25,7 +25,7 @@ pub fn Gear.new(id: Str, item: Item) -> Gear {
 }
 
 // A booking as everyone sees it, so that they know whom to ask.
-pub data Stretch { key id: Text, who: Text, is_mine: Bool, span: Span, is_out: Bool }
+pub data Stretch { key id: Text, who: Text, is_mine: Bool, span: Span, is_out: Bool, is_late: Bool }
 
 // `stretches` are in order of time.
 pub data Listing { gear: Gear, stretches: List<Stretch> }
@@ -39,18 +39,19 @@ export query list(user: User, db: State, moment: Now, zone: ServerZone) -> Catal
     gear: Gear(item_id, owned),
     stretches: current
       .filter(((_, booking)) => booking.item_id == item_id)
-      .map(((id, booking)) => stretch(db, user, id, booking)),
+      .map(((id, booking)) => stretch(db, user, id, booking, now)),
   })
 
   Catalog { now, listings }
 }
 
-fn stretch(db: State, user: User, id: Str, booking: Booking) -> Stretch {
+fn stretch(db: State, user: User, id: Str, booking: Booking, now: Slot) -> Stretch {
   Stretch {
     id,
     who: account.name_of(db, booking.reporter_id),
     is_mine: booking.reporter_id == user.id,
     span: booking.span,
     is_out: booking.is_out(),
+    is_late: booking.is_late(now),
   }
 }

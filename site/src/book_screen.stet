@@ -1,0 +1,110 @@
+// Booking a recorder and a microphone: first when, and then which.
+import router
+import widgets/toasts
+import /share/gear { Kind }
+import /share/slots { Slot, Span }
+import /share/wording
+import /src/bookings
+import /src/catalog { Listing }
+import ./choices { Choice, SlotPicker }
+import ./layout { Shell }
+import ./pictures { GearPicture }
+
+// A link from the catalog chooses a recorder or a microphone to begin with.
+view BookScreen(recorder: Text? = none, microphone: Text? = none) at "/book" in Shell {
+  live shelves = await Server.catalog.list()
+  var first: Slot = @shelves.now
+  var last: Slot = @shelves.now
+  var recorder_id = recorder
+  var microphone_id = microphone
+
+  // The end follows the start, so that it's never before it.
+  live span = Span { first: @first, last: max(@first, @last) }
+  live chosen_names = @shelves.listings
+    .filter(it => it.gear.id == @recorder_id or it.gear.id == @microphone_id)
+    .map(it => it.gear.name)
+
+  fn book() {
+    await Server.bookings.book(@span, @recorder_id, @microphone_id)
+    toasts.show("That's booked.", kind: :success)
+    router.push("/")
+  }
+
+  <title>"Book equipment"</title>
+  <form class="page steps" data-never-store="" on.submit={await book()}>
+    <h1>"Book equipment"</h1>
+    <section>
+      <h2>"When do you need it?"</h2>
+      <SlotPicker
+        label="From"
+        name="from"
+        chosen={@first}
+        earliest={@shelves.now}
+        on.pick={@first = value}
+      />
+      <SlotPicker
+        label="Through"
+        name="through"
+        chosen={@span.last}
+        earliest={@first}
+        on.pick={@last = value}
+      />
+      if slots.booking_refusal(@span, @shelves.now) is some(reason) {
+        <p class="alert danger" role="status">{reason}</p>
+      }
+    </section>
+    <GearChoices kind={:recorder} shelves={@shelves} span={@span} chosen={edit @recorder_id}/>
+    <GearChoices kind={:microphone} shelves={@shelves} span={@span} chosen={edit @microphone_id}/>
+    if not @chosen_names.is_empty() {
+      <p class="summary">
+        <strong>{wording.names(@chosen_names)}</strong>
+        ", {wording.span(@span, @shelves.now)}. Due back {wording.due(@span.last, @shelves.now)}."
+      </p>
+    }
+    <button class="primary big">"Book it"</button>
+  </form>
+}
+
+view GearChoices(kind: Kind, shelves: catalog.Catalog, span: Span, edit chosen: Text?) {
+  <section role="radiogroup" aria-label={kind.label}>
+    <h2>"Which {kind.name}?"</h2>
+    for listing in shelves.listings if listing.gear.kind == kind key listing.gear.id {
+      gear = listing.gear
+      obstacle = obstacle_to_booking(listing, span, shelves.now)
+      <Choice
+        type="radio"
+        name="which-{kind.name}"
+        aria-label={gear.name}
+        checked={@chosen == gear.id}
+        disabled={obstacle is not none}
+        on.change={@chosen = gear.id}
+      >
+        <GearPicture gear={gear}/>
+        <span>
+          <strong>{gear.name}</strong>
+          if obstacle is some(reason) {
+            <small class="danger">{reason}</small>
+          } else if listing.stretches.first_where(it => it.is_late) is some(late) {
+            <small class="warning">"Not booked then, but {late.who} is late with it"</small>
+          } else {
+            <small>{gear.description}</small>
+          }
+        </span>
+      </Choice>
+    }
+    <Choice
+      type="radio"
+      name="which-{kind.name}"
+      checked={@chosen is none}
+      on.change={@chosen = none}
+    >
+      <strong>"No {kind.name}"</strong>
+    </Choice>
+  </section>
+}
+
+fn obstacle_to_booking(listing: Listing, span: Span, now: Slot) -> Text? {
+  if not listing.gear.is_in_service { return "Out of service" }
+  taken = try listing.stretches.first_where(it => it.span.overlaps(span))
+  "Booked by {if taken.is_mine { "you" } else { taken.who }}, {wording.span(taken.span, now)}"
+}
