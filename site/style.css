@@ -4,23 +4,40 @@
 
 /* These screens are read outdoors, so the type is large, the ink is dark, and the lines are thick. */
 :root {
-  --font-size: 19px;
-  --spacing: 4.5px;
+  font-size: 118.75%;
+  --font-size: 1rem;
   --radius: 12px;
   --ink: #17140f;
-  --paper: #fffdf7;
   --muted-foreground: light-dark(#48423a, #d6d0c4);
   --border: #b9b1a2;
 }
 
+h1 { font-size: 1.8rem; font-weight: 800 }
+h2 { font-size: 1.25rem; font-weight: 750 }
+h3 { font-size: 1.2rem; font-weight: 750 }
 input, select, textarea { border: 2px solid var(--muted-foreground) }
-body { background: var(--paper) }
+input:not([type=checkbox], [type=radio]), select { min-height: 2.6rem }
+button, .button { min-height: 2.6rem; padding-inline: 1rem; border: 2px solid var(--ink); font-weight: 650 }
+:is(button, .button):not(.primary, .danger) { background: #fff; color: var(--ink) }
+:is(button, .button):not(.primary, .danger, :disabled):hover { background: var(--accent) }
+:is(button, .button):is(.primary, .danger) { border-color: transparent }
+:is(button, .button).small { min-height: 2.3rem; padding-inline: .7rem }
+button.icon { width: 2.6rem; padding: 0 }
+.card { border-width: 2px }
+.status { font-weight: 650 }
+.actions { display: flex; flex-wrap: wrap; gap: .5rem }
+.actions > * { flex: 1 1 8rem; min-height: 2.9rem }
+.actions > .primary { flex-basis: 100%; font-size: 1.1rem }
 
-.tiles { display: grid; gap: 1rem; padding: 0; list-style: none; grid-template-columns: repeat(auto-fill, minmax(min(100%, 22rem), 1fr)) }
-.thing { display: flex; gap: 1rem; align-items: center }
-.thing > div { flex: 1; min-width: 0 }
+/* A picture, with its name and details beside it */
+.thing { display: flex; gap: .75rem; align-items: center }
+.thing > div { display: grid; flex: 1; gap: .1rem; min-width: 0; overflow-wrap: anywhere }
+.thing > div > * { margin: 0 }
+.thing .muted { font-size: .9rem }
+.pictures { display: flex; flex: none }
+.pictures > * + * { margin-inline-start: -1.9rem }
 
-.picture { flex: none; width: 4.5rem; height: 4.5rem; stroke: var(--ink); stroke-width: 1.5; stroke-linejoin: round; stroke-linecap: round }
+.picture { flex: none; width: 4rem; height: 4rem; stroke: var(--ink); stroke-width: 1.5; stroke-linejoin: round; stroke-linecap: round }
 .picture .body { fill: #35322e }
 .picture .metal { fill: #dcd8d0 }
 .picture .display { fill: #dff0c8 }
@@ -30,10 +47,12 @@ body { background: var(--paper) }
 .picture text { fill: var(--ink); stroke: none; font-weight: 800; text-anchor: middle; dominant-baseline: central }
 
 /* A screen that asks one thing after another */
-.page { width: 100%; max-width: 40rem; margin-inline: auto }
+.page { width: 100%; max-width: 34rem; margin-inline: auto }
 .steps, .steps > section { display: grid; gap: .75rem }
-.steps { gap: 1.75rem }
-.big { width: 100%; min-height: 3.5rem; font-size: 1.2rem; font-weight: 700 }
+.steps { gap: 1.5rem }
+.steps > section { padding: 0; border: 0 }
+.steps > *, .steps > section > * { margin: 0 }
+.big { width: 100%; min-height: 3.2rem; font-size: 1.1rem; font-weight: 700 }
 .summary { font-size: 1.1rem }
 
 .choice { display: flex; gap: .75rem; align-items: center; min-height: 3.25rem; padding: .5rem .85rem; border: 2px solid var(--muted-foreground); border-radius: var(--radius); background: #fff; cursor: pointer }
@@ -52,8 +71,8 @@ body { background: var(--paper) }
 .parts { display: grid; grid-template-columns: repeat(3, 1fr); gap: .5rem }
 .parts .choice { position: relative; flex-direction: column; justify-content: center; gap: 0; padding-inline: .25rem }
 .parts .choice > input { position: absolute; inset: 0; width: 100%; height: 100%; opacity: 0 }
-.parts .choice strong { font-size: 1rem }
-.parts .choice small { font-size: .8rem }
+.parts .choice strong { font-size: .95rem }
+.parts .choice small { font-size: .75rem }
 .parts .choice:has(:checked), .parts .choice:has(:checked) small { background: var(--primary); color: var(--primary-foreground) }
 
 /* The catalog */
@@ -61,11 +80,13 @@ body { background: var(--paper) }
 @media (width >= 60rem) { .listing { grid-template-columns: 2fr 3fr 8.5rem } }
 .week { display: grid; gap: .5rem; min-width: 0 }
 .strip { display: grid; grid-template: auto 2.1rem / repeat(21, minmax(0, 1fr)); border: 2px solid var(--border); border-radius: 8px; overflow: hidden }
-.strip .day { grid-row: 1 / 3; padding: .15rem 0 2.2rem; font-size: .72rem; font-weight: 600; text-align: center }
+.strip .day { grid-row: 1 / 3; padding: .15rem 0 2.2rem; font-size: .65rem; font-weight: 600; text-align: center }
 .strip .day + .day { border-inline-start: 1px solid var(--border) }
 .strip .today { background: #fff3c2 }
 .strip .bar { grid-row: 2; display: grid; place-content: center; margin: 2px 1px; overflow: hidden; border-radius: 4px; background: #57514a; color: #fff; font-size: .75rem; font-weight: 700 }
 .strip .mine { background: var(--primary) }
+.listing > * { margin: 0 }
+.week-chooser { flex-wrap: nowrap; text-align: center }
 .who { margin: 0; padding: 0; list-style: none; font-size: .9rem }
 
 /* Signing in */

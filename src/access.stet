@@ -42,6 +42,10 @@ pub fn current_bookings(db: State, now: Slot) -> List<(Text, Booking)> {
   current
 }
 
+pub fn own_bookings(db: State, user_id: Str, now: Slot) -> List<(Text, Booking)> {
+  current_bookings(db, now).filter(((_, booking)) => booking.reporter_id == user_id)
+}
+
 fn booking(db: State, id: Str) -> Booking {
   db.bookings.get(id)
     else fail calls.not_found("That has already been returned, passed on or canceled.")

@@ -4,7 +4,8 @@ import server/two_worlds
 import ./account { joined, signed_in }
 import ./main { play }
 import ./people { invited }
-import ./station { book, stocked }
+import ./station { book, booking_ids, stocked }
+import ./bookings
 
 // This fails if a user can see or change what's another's, or use what's only for keepers. It finds
 // each export by itself. What the app is meant to share is listed here.
@@ -44,7 +45,10 @@ fn play_stocked(scene: fn()) {
 fn set_up_users(name: Str) -> Customer {
   (user, signed_out, keeper) = (joined(name), joined("old-{name}"), signed_in("keeper"))
   expect signed_out.post("/_calls/sign_out", "").status() == 204
-  book(user, [if name == access_test.names[0] { "Heron" } else { "Robin" }], 0, 1)
+  recorder = if name == access_test.names[0] { "Heron" } else { "Robin" }
+  book(user, [recorder], 9, 9)
+  user.send(Server.bookings.cancel(booking_ids(user, [recorder])))
+  book(user, [recorder], 0, 1)
   (leaver, leaver_id) = invited("left-{name}", :keeper)
   Customer {
     people: [user],

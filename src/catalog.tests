@@ -8,8 +8,8 @@ with scenarios, test_tabs
 
 test "a new station's catalog is empty, and a visitor only gets the sign-in form" {
   play(() => {
-    expect joined("ann").open_tab("/").is_visible("The cupboard is empty so far.")
-    expect open_tab("/", browser: "stranger").is_visible("Sign in")
+    expect joined("ann").open_tab("/equipment").is_visible("The cupboard is empty so far.")
+    expect open_tab("/equipment", browser: "stranger").is_visible("Sign in")
   })
 }
 
@@ -19,7 +19,7 @@ test "each item's week shows who has booked it, with a long booking cut at the e
     book(bo, ["Heron"], 19, 22)
     book(ann, ["Heron"], 1, 1)
     book(bo, ["Robin"], 3, 5)
-    tab = ann.open_tab("/")
+    tab = ann.open_tab("/equipment")
     (rows, bars) = (css("[aria-label=Heron] .who li"), css("[aria-label=Heron] .bar"))
     expect tab.texts(rows)
       == ["You, this afternoon", "bo, Sun 7 Mar, afternoon to Mon 8 Mar, afternoon"]
@@ -40,7 +40,7 @@ test "a reporter books from the catalog, and is only offered what's free at that
     (keeper, ann, bo) = (stocked(), joined("ann"), joined("bo"))
     book(bo, ["Fluffy"], 5, 6)
     set_in_service(keeper, "Button", false)
-    tab = ann.open_tab("/")
+    tab = ann.open_tab("/equipment")
     tab.click("Book Heron")
     tab.type("From day", "2027-03-02")
     tab.click("From afternoon")

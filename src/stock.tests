@@ -12,7 +12,7 @@ test "the keeper loads the starter stock once, and reporters see it by kind and 
     keeper.open_tab("/cupboard/stock").click("Load the starter stock")
     expect keeper.send(Server.stock.add_starter_stock()) fails e
       and e.message.contains("only for an empty cupboard")
-    expect joined("ann").open_tab("/").texts(css("h3"))
+    expect joined("ann").open_tab("/equipment").texts(css("h3"))
       == ["Heron", "Robin", "Wren", "Button", "Fluffy", "Lanky"]
   })
 }

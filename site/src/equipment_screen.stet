@@ -11,7 +11,7 @@ import ./week_strip { WeekStrip }
 // How many weeks ahead the screen is looking, which covers the furthest that a booking can reach.
 type Week = Int where 0 <= it <= 27
 
-view EquipmentScreen(edit week: Week = 0) at "/" in Shell {
+view EquipmentScreen(edit week: Week = 0) at "/equipment" in Shell {
   live shelves = await Server.catalog.list()
   live shown = week_strip.week_from(@shelves.now, @week)
 

@@ -31,8 +31,9 @@ pub view Shell(children: view()) in Layout {
     <header>
       <a class="brand" href="/"><Icon name={icons.audio_lines}/>"Field Recorder Loans"</a>
       <nav aria-label="Main">
+        <NavLink href="/" section="" icon={icons.sun}>"Today"</NavLink>
         <NavLink href="/book" section="book" icon={icons.calendar_plus}>"Book"</NavLink>
-        <NavLink href="/" section="" icon={icons.mic}>"Equipment"</NavLink>
+        <NavLink href="/equipment" section="equipment" icon={icons.mic}>"Equipment"</NavLink>
         if @me.is_keeper {
           <NavLink href="/cupboard/stock" section="cupboard" icon={icons.archive}>
             "Cupboard"

@@ -1,0 +1,34 @@
+// A reporter's first screen, with whatever they have to do next at the top.
+import icons { Icon }
+import /share/slots { Slot }
+import /share/wording
+import /src/kits { Kit }
+import /src/today
+import ./kit_parts { CancelButton, KitHeading }
+import ./layout { Shell }
+
+view TodayScreen() at "/" in Shell {
+  live mine = await Server.today.mine()
+  live now = @mine.now
+
+  <title>"Today"</title>
+  <div class="page steps">
+    <hgroup>
+      <h1>"Today"</h1>
+      <p>"{wording.date(slots.day_of(@now))}, {slots.part_of(@now).name}"</p>
+    </hgroup>
+    <section aria-label="Coming up">
+      <h2>"Coming up"</h2>
+      for kit in @mine.booked { <BookedKit kit={kit} now={@now}/> }
+      if @mine.booked.is_empty() { <p class="empty">"You have nothing booked."</p> }
+      <a class="button big" href="/book"><Icon name={icons.calendar_plus}/>"Book equipment"</a>
+    </section>
+  </div>
+}
+
+view BookedKit(kit: Kit, now: Slot) {
+  <article class="card stack">
+    <KitHeading kit={kit}><p>{wording.capitalized(wording.span(kit.span, now))}</p></KitHeading>
+    <div class="actions"><CancelButton kit={kit} detail="Anyone else can then book it."/></div>
+  </article>
+}

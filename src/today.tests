@@ -1,0 +1,25 @@
+import test_tabs { css }
+import server/scenarios
+import ./account { joined }
+import ./main { play }
+import ./station { book, booked_by, stocked }
+
+with scenarios, test_tabs
+
+test "a reporter sees just their own bookings, soonest first, and cancels one" {
+  play(() => {
+    (_, ann, bo) = (stocked(), joined("ann"), joined("bo"))
+    tab = ann.open_tab("/")
+    expect tab.is_visible("You have nothing booked.") and tab.is_visible("Mon 1 Mar, morning")
+    book(ann, ["Wren"], 12, 14)
+    book(ann, ["Fluffy", "Heron"], 4, 4)
+    book(bo, ["Robin"], 0, 0)
+    tab.reload()
+    expect tab.texts(css("h3")) == ["Heron and Fluffy", "Wren"]
+    expect tab.texts(css("h3 + p")) == ["Tomorrow afternoon", "Fri 5 Mar, all day"]
+
+    tab.click("Cancel booking of Heron and Fluffy")
+    tab.click("Cancel it")
+    expect tab.texts(css("h3")) == ["Wren"] and booked_by(bo, "Fluffy").is_empty()
+  })
+}
