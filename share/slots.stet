@@ -41,6 +41,9 @@ pub fn Span.overlaps(self, other: Span) -> Bool {
   @has(max(@first, other.first)) and other.has(max(@first, other.first))
 }
 
+// Equipment can be picked up from the day before its booking starts.
+pub fn is_near(span: Span, now: Slot) -> Bool { days_between(now, span.first) <= 1 }
+
 // Returns why a new booking can't have this span, or none if it can.
 pub fn booking_refusal(span: Span, now: Slot) -> Text? {
   if span.first < now { return "That time has already passed." }

@@ -75,6 +75,14 @@ button.icon { width: 2.6rem; padding: 0 }
 .parts .choice small { font-size: .75rem }
 .parts .choice:has(:checked), .parts .choice:has(:checked) small { background: var(--primary); color: var(--primary-foreground) }
 
+.card-choices { display: grid; grid-template-columns: repeat(auto-fill, minmax(5.2rem, 1fr)); gap: .5rem }
+.card-choices .choice { position: relative; flex-direction: column; gap: .1rem; padding-inline: .25rem; text-align: center }
+.card-choices .choice > input { position: absolute; inset: 0; width: 100%; height: 100%; opacity: 0 }
+.card-choices .choice:has(:checked), .card-choices .choice:has(:checked) small { background: var(--primary); color: var(--primary-foreground) }
+
+.late { border-color: var(--destructive) }
+.thing .danger { font-weight: 700 }
+
 /* The catalog */
 .listing { display: grid; gap: 1rem; align-items: center }
 @media (width >= 60rem) { .listing { grid-template-columns: 2fr 3fr 8.5rem } }

@@ -32,6 +32,11 @@ pub fn card(db: State, number: Int) -> Card {
   db.cards.get(number) else fail calls.not_found("There's no card {number}.")
 }
 
+// Everyone sees which cards are clear, with their numbers.
+pub fn clear_cards(db: State) -> List<(Int, Card)> {
+  db.cards.all().to_list().filter(((_, stocked)) => stocked.is_clear())
+}
+
 // ## Bookings
 
 // Everyone sees who has what and when. These are in order of time, and leave out those that lapsed.
@@ -49,6 +54,19 @@ pub fn own_bookings(db: State, user_id: Str, now: Slot) -> List<(Text, Booking)>
 fn booking(db: State, id: Str) -> Booking {
   db.bookings.get(id)
     else fail calls.not_found("That has already been returned, passed on or canceled.")
+}
+
+pub fn own_booking(db: State, tx: Tx, id: Str) -> Booking {
+  found = booking(db, id)
+  if found.reporter_id != tx.user_id { fail calls.forbidden("That isn't your booking.") }
+  found
+}
+
+pub fn own_loan(db: State, tx: Tx, id: Str) -> Booking {
+  found = booking(db, id)
+  if found.reporter_id != tx.user_id { fail calls.forbidden("Someone else has that.") }
+  if not found.is_out() { fail calls.invalid("You haven't picked that up yet.") }
+  found
 }
 
 // A keeper can cancel anyone's booking, and check in anyone's loan.

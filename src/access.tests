@@ -4,7 +4,7 @@ import server/two_worlds
 import ./account { joined, signed_in }
 import ./main { play }
 import ./people { invited }
-import ./station { book, booking_ids, stocked }
+import ./station { book, booking_ids, borrow, stocked }
 import ./bookings
 
 // This fails if a user can see or change what's another's, or use what's only for keepers. It finds
@@ -16,6 +16,7 @@ test "each route keeps users apart" with scenarios {
     :shared("/_calls/reset/*"),
     :shared("/_calls/catalog/*"),
     :shared("/_calls/bookings/book"),
+    :shared("/_calls/card_box/*"),
   ])
 }
 
@@ -45,10 +46,11 @@ fn play_stocked(scene: fn()) {
 fn set_up_users(name: Str) -> Customer {
   (user, signed_out, keeper) = (joined(name), joined("old-{name}"), signed_in("keeper"))
   expect signed_out.post("/_calls/sign_out", "").status() == 204
-  recorder = if name == access_test.names[0] { "Heron" } else { "Robin" }
+  is_first = name == access_test.names[0]
+  recorder = if is_first { "Heron" } else { "Robin" }
   book(user, [recorder], 9, 9)
   user.send(Server.bookings.cancel(booking_ids(user, [recorder])))
-  book(user, [recorder], 0, 1)
+  borrow(user, [recorder], card: if is_first { 1 } else { 2 })
   (leaver, leaver_id) = invited("left-{name}", :keeper)
   Customer {
     people: [user],

@@ -27,8 +27,8 @@ pub fn Gear.new(id: Str, item: Item) -> Gear {
 // A booking as everyone sees it, so that they know whom to ask.
 pub data Stretch { key id: Text, who: Text, is_mine: Bool, span: Span, is_out: Bool, is_late: Bool }
 
-// `stretches` are in order of time.
-pub data Listing { gear: Gear, stretches: List<Stretch> }
+// `card` is the one that's in it, and `stretches` are in order of time.
+pub data Listing { gear: Gear, card: Int?, stretches: List<Stretch> }
 
 pub data Catalog { now: Slot, listings: List<Listing> }
 
@@ -37,6 +37,7 @@ export query list(user: User, db: State, moment: Now, zone: ServerZone) -> Catal
   current = access.current_bookings(db, now)
   listings = access.items(db).map(((item_id, owned)) => Listing {
     gear: Gear(item_id, owned),
+    card: db.card_in(item_id).map(((number, _)) => number),
     stretches: current
       .filter(((_, booking)) => booking.item_id == item_id)
       .map(((id, booking)) => stretch(db, user, id, booking, now)),

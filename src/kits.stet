@@ -3,27 +3,40 @@ import /share/slots { Slot, Span }
 import ./access
 import ./account
 import ./catalog { Gear }
+import ./pick_up
 import ./rows/booking { Booking }
 import ./state { State }
 
-// One item of a kit. `id` is its booking's.
-pub data Piece { key id: Text, gear: Gear, span: Span }
+// One item of a kit.
+pub data Piece {
+  key id: Text,  // its booking's
+  gear: Gear,
+  span: Span,
+  card: Int?,       // the card that's in it
+  obstacle: Text?,  // why it can't be picked up, if it's only booked
+}
 
 // `span` is that of the piece that's due first.
 pub data Kit { key id: Text, reporter: Text, span: Span, pieces: List<Piece> }
 
-pub fn Piece.new(db: State, id: Str, booking: Booking) -> Piece {
-  Piece { id, gear: Gear(booking.item_id, access.item(db, booking.item_id)), span: booking.span }
+fn Piece.new(db: State, id: Str, booking: Booking, now: Slot) -> Piece {
+  Piece {
+    id,
+    gear: Gear(booking.item_id, access.item(db, booking.item_id)),
+    span: booking.span,
+    card: db.card_in(booking.item_id).map(((number, _)) => number),
+    obstacle: if booking.is_out() { none } else { pick_up.obstacle(db, id, booking, now) },
+  }
 }
 
 // Puts bookings together in kits, each with its recorder first.
-pub fn group(db: State, bookings: [(Text, Booking)]) -> List<Kit> {
+pub fn group(db: State, bookings: [(Text, Booking)], now: Slot) -> List<Kit> {
   var by_id = Map<Text, Kit>()
   for (id, booking) in bookings {
     reporter = account.name_of(db, booking.reporter_id)
     empty = Kit { id: booking.kit_id, reporter, span: booking.span, pieces: [] }
     edit kit = by_id.get_or_insert(booking.kit_id, empty)
-    kit.pieces.push(Piece(db, id, booking))
+    kit.pieces.push(Piece(db, id, booking, now))
     kit.pieces.sort_by(piece => Int(piece.gear.kind))
     if booking.span.last < kit.span.last { kit.span = booking.span }
   }
@@ -31,7 +44,13 @@ pub fn group(db: State, bookings: [(Text, Booking)]) -> List<Kit> {
   by_id.values()
 }
 
-// The kits that someone has booked and not yet picked up, soonest first.
-pub fn booked_by(db: State, user_id: Str, now: Slot) -> List<Kit> {
-  group(db, access.own_bookings(db, user_id, now).filter(((_, booking)) => not booking.is_out()))
+// Those of `bookings` that haven't been picked up yet, in kits.
+pub fn booked(db: State, bookings: [(Text, Booking)], now: Slot) -> List<Kit> {
+  group(db, bookings.filter(((_, booking)) => not booking.is_out()), now)
+}
+
+// Those that are out, with the kit that's due soonest first.
+pub fn out(db: State, bookings: [(Text, Booking)], now: Slot) -> List<Kit> {
+  group(db, bookings.filter(((_, booking)) => booking.is_out()), now)
+    .sorted_by(kit => kit.span.last)
 }

@@ -4,8 +4,10 @@ import server/http
 import ./account
 import ./account_mail
 import ./bookings
+import ./card_box
 import ./catalog
 import ./people
+import ./pick_up
 import ./reset
 import ./state { database }
 import ./stock
@@ -22,8 +24,10 @@ pub fn config() -> http.Config {
 pub fn add(edit router: backend.Router) {
   account.add_routes(edit router)
   bookings.add_routes(edit router)
+  card_box.add_routes(edit router)
   catalog.add_routes(edit router)
   people.add_routes(edit router)
+  pick_up.add_routes(edit router)
   reset.add_routes(edit router)
   stock.add_routes(edit router)
   today.add_routes(edit router)

@@ -87,21 +87,66 @@ pub State is saved_state.Stored {
 
     kept_apart = checks.keeps_rule("two bookings of one item never overlap", none_overlap)
     proved require kept_apart
+
+    // This takes two tests, since it can be broken by moving a recorder or by moving a card.
+    recorders_match = after.bookings.all_changes(before.bookings, (_, was, now) => {
+      [was, now].all(it => after.has_matching_card(it?.item_id else ""))
+    })
+
+    cards_match = after.cards.all_new_values(
+      before.cards,
+      moved => moved,
+      moved => after.has_matching_card(moved.recorder_id() else ""),
+    )
+    checks.guard_rule(
+      "a recorder never changes hands with a used card in it",
+      recorders_match and cards_match,
+    )
   }
+}
+
+// The card that's in a recorder, with its number.
+pub fn State.card_in(self, recorder_id: Str) -> (Int, Card)? {
+  @cards.find(it => it.recorder, recorder_id)
+}
+
+// The booking under which an item is out, with its id.
+pub fn State.loan_of(self, item_id: Str) -> (Text, Booking)? {
+  @bookings.find(it => it.out, item_id)
+}
+
+// Whether a recorder's card is lent to just whoever has the recorder.
+fn State.has_matching_card(self, recorder_id: Str) -> Bool {
+  (_, inside) = @card_in(recorder_id) else return true
+  inside.reporter_id() == @loan_of(recorder_id).map(((_, loan)) => loan.reporter_id)
 }
 
 // Finds a booking of this item that overlaps `span`, other than the one that has `except_id`.
 pub fn State.find_clash(self, except_id: Str, item_id: Str, span: Span) -> Booking? {
   // The rule and the mutations both call this, so only this claim would notice a mistake in it.
-  claim (result is none) == every id: Text {
-    if @bookings.row(id) is some(other) and id != except_id and other.item_id == item_id {
-      other.span.last < span.first or span.last < other.span.first
-    }
-  }
+  claim (result is none) == @is_free(except_id, item_id, span)
 
   for (id, other) in @bookings.all_with_key(it => it.item, item_id).to_list() {
     if id != except_id and other.span.overlaps(span) { return other }
   }
 
   none
+}
+
+// No booking that has been made or changed since `earlier` overlaps another. A loop that saves
+// bookings has this as its invariant.
+pub spec fn State.adds_no_overlap(self, earlier: State) -> Bool {
+  every id: Text {
+    if @bookings.row(id) is some(saved) and earlier.bookings.row(id) != some(saved) {
+      @is_free(id, saved.item_id, saved.span)
+    }
+  }
+}
+
+spec fn State.is_free(self, except_id: Str, item_id: Str, span: Span) -> Bool {
+  every id: Text {
+    if @bookings.row(id) is some(other) and id != except_id and other.item_id == item_id {
+      other.span.last < span.first or span.last < other.span.first
+    }
+  }
 }

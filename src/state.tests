@@ -126,3 +126,13 @@ test "nobody can change another's booking, or make one in their name" {
   expect broken_by("ann", db => db.bookings.put("anns", heron_for("bo", 3, 5))).contains(rule)
   expect broken_by("bo", db => db.bookings.remove("anns")).contains(rule)
 }
+
+test "a recorder never changes hands with a used card in it" {
+  rule = "never changes hands"
+  expect broken_by(each("ann", "keeper"), db => db.bookings.remove("anns")).contains(rule)
+  expect moving("bo", 1, lent_to("bo", "wren")).contains(rule)
+  expect broken_by("ann", db => {
+    db.cards.put(2, Card { place: copied_by("ann") })
+    db.bookings.remove("anns")
+  }) == ""
+}

@@ -5,7 +5,9 @@ import server/scenarios { TestClient }
 import /share/slots { Span }
 import ./account { signed_in }
 import ./bookings
+import ./card_box
 import ./catalog
+import ./pick_up
 import ./stock
 
 // Loads the starter stock, and returns the keeper.
@@ -65,4 +67,21 @@ pub fn booked_by(client: TestClient, name: Str) -> List<Text> {
     stage = if it.is_out { " out" } else { "" }
     "{it.who} {it.span.first - monday_morning}-{it.span.last - monday_morning}{stage}"
   })
+}
+
+// ## Loans and cards
+
+pub fn collect(client: TestClient, names: [Str], card: Int? = none) {
+  client.send(Server.pick_up.take_kit(booking_ids(client, names), card))
+}
+
+// Books these from now through the slot `last`, and picks them up.
+pub fn borrow(client: TestClient, names: [Str], card: Int? = none, last: Int = 0) {
+  now = client.send(Server.catalog.list()).now - monday_morning
+  book(client, names, now, max(now, last))
+  collect(client, names, card)
+}
+
+pub fn clear_numbers(client: TestClient) -> List<Int> {
+  client.send(Server.card_box.clear_cards()).map(card => card.number).sorted()
 }

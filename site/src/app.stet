@@ -6,6 +6,8 @@ import ./account_screen
 import ./book_screen
 import ./equipment_screen
 import ./people_screen
+import ./pick_up_screen
+import ./put_in_screen
 import ./reset_screens
 import ./sign_in { SignInForm }
 import ./stock_screens

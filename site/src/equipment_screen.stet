@@ -69,8 +69,13 @@ view Whereabouts(listing: Listing, now: Slot) {
     }
   } else if not listing.gear.is_in_service {
     <p class="status danger">"Out of service"</p>
+  } else if listing.gear.kind is :microphone {
+    <p class="status success">"Ready"</p>
+  } else if listing.card is some(number) {
+    <p class="status success">"Ready, with card {number}"</p>
   } else {
-    <p class="status success">"In the cupboard"</p>
+    <p class="status warning">"Needs a clear card"</p>
+    <a href="/equipment/{listing.gear.id}/card">"Put a card in {listing.gear.name}"</a>
   }
 }
 

@@ -1,12 +1,18 @@
 // What the screens about a kit share.
+import router
 import widgets/dialog
 import /share/wording
 import /src/bookings
 import /src/kits { Kit, Piece }
+import ./choices { Choice }
 import ./pictures { GearPicture }
 
 // As in "Heron and Fluffy".
 pub fn names_of(pieces: [Piece]) -> Text { wording.names(pieces.map(piece => piece.gear.name)) }
+
+pub fn recorder_in(pieces: [Piece]) -> Piece? {
+  pieces.first_where(piece => piece.gear.kind is :recorder)
+}
 
 // The kit's pictures and its name, with `children` under that.
 pub view KitHeading(kit: Kit, children: view()) {
@@ -36,4 +42,42 @@ pub view CancelButton(kit: Kit, detail: Str) {
   <button aria-label="Cancel booking of {names_of(kit.pieces)}" on.click={await cancel()}>
     "Cancel booking"
   </button>
+}
+
+// Every piece starts out ticked, since a kit usually stays together.
+pub view PieceChoices(question: Str, pieces: List<Piece>, edit left_out: Set<Text>) {
+  <section>
+    <h2>{question}</h2>
+    for piece in pieces {
+      <Choice
+        type="checkbox"
+        aria-label={piece.gear.name}
+        checked={piece.obstacle is none and not @left_out.has(piece.id)}
+        disabled={piece.obstacle is not none}
+        on.change={
+          if checked { _ = @left_out.swap_remove(piece.id) } else { @left_out.add(piece.id) }
+        }
+      >
+        <GearPicture gear={piece.gear}/>
+        <span>
+          <strong>{piece.gear.name}</strong>
+          <small>
+            {piece.obstacle else "{piece.gear.kind.label} with {piece.gear.tape.name} tape"}
+          </small>
+        </span>
+      </Choice>
+    }
+  </section>
+}
+
+pub view NotNow() {
+  <button type="button" class="big" on.click={router.push("/")}>"Not now"</button>
+}
+
+// For an old link to a kit that has moved on.
+pub view KitGone() {
+  <div class="page steps">
+    <h1>"There's nothing to do here any more."</h1>
+    <a class="button primary big" href="/">"Back to Today"</a>
+  </div>
 }

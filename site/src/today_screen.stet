@@ -1,10 +1,9 @@
 // A reporter's first screen, with whatever they have to do next at the top.
 import icons { Icon }
-import /share/slots { Slot }
+import /share/slots
 import /share/wording
-import /src/kits { Kit }
 import /src/today
-import ./kit_parts { CancelButton, KitHeading }
+import ./kit_cards { BookedKit, KitInHand }
 import ./layout { Shell }
 
 view TodayScreen() at "/" in Shell {
@@ -17,6 +16,12 @@ view TodayScreen() at "/" in Shell {
       <h1>"Today"</h1>
       <p>"{wording.date(slots.day_of(@now))}, {slots.part_of(@now).name}"</p>
     </hgroup>
+    if not @mine.out.is_empty() {
+      <section aria-label="In your hands">
+        <h2>"In your hands"</h2>
+        for kit in @mine.out { <KitInHand kit={kit} now={@now}/> }
+      </section>
+    }
     <section aria-label="Coming up">
       <h2>"Coming up"</h2>
       for kit in @mine.booked { <BookedKit kit={kit} now={@now}/> }
@@ -24,11 +29,4 @@ view TodayScreen() at "/" in Shell {
       <a class="button big" href="/book"><Icon name={icons.calendar_plus}/>"Book equipment"</a>
     </section>
   </div>
-}
-
-view BookedKit(kit: Kit, now: Slot) {
-  <article class="card stack">
-    <KitHeading kit={kit}><p>{wording.capitalized(wording.span(kit.span, now))}</p></KitHeading>
-    <div class="actions"><CancelButton kit={kit} detail="Anyone else can then book it."/></div>
-  </article>
 }

@@ -1,0 +1,44 @@
+// A reporter's kits on the Today screen, each with what they can do with it.
+import /share/slots { Slot }
+import /share/wording
+import /src/kits { Kit }
+import ./kit_parts { CancelButton, KitHeading, names_of, recorder_in }
+
+pub view KitInHand(kit: Kit, now: Slot) {
+  live is_late = kit.span.last < now
+
+  <article class="card stack" class.late={@is_late}>
+    <KitHeading kit={kit}>
+      <p class.danger={@is_late}>
+        if @is_late { "Late. It was due " } else { "Due back " }
+        {wording.due(kit.span.last, now)}
+      </p>
+      if recorder_in(kit.pieces) is some(recorder) and recorder.card is some(number) {
+        <p>"Card {number} is in {recorder.gear.name}."</p>
+      }
+    </KitHeading>
+  </article>
+}
+
+pub view BookedKit(kit: Kit, now: Slot) {
+  live is_near = slots.is_near(kit.span, now)
+
+  <article class="card stack">
+    <KitHeading kit={kit}><p>{wording.capitalized(wording.span(kit.span, now))}</p></KitHeading>
+    for piece in kit.pieces if @is_near or not piece.gear.is_in_service {
+      if piece.obstacle is some(reason) { <p class="alert warning">{reason}</p> }
+    }
+    <div class="actions">
+      if kit.pieces.any(piece => piece.obstacle is none) {
+        <a
+          class="button primary"
+          href="/kits/{kit.id}/pick-up"
+          aria-label="Pick up {names_of(kit.pieces)}"
+        >
+          "Pick up"
+        </a>
+      }
+      <CancelButton kit={kit} detail="Anyone else can then book it."/>
+    </div>
+  </article>
+}

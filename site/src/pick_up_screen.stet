@@ -1,0 +1,53 @@
+// Taking a booked kit from the cupboard.
+import calls
+import router
+import widgets/toasts
+import /share/slots { Slot }
+import /share/wording
+import /src/card_box { ClearCard }
+import /src/kits { Kit }
+import /src/pick_up
+import /src/today
+import ./card_choices { CardChoices }
+import ./kit_parts { KitGone, NotNow, PieceChoices, names_of, recorder_in }
+import ./layout { Shell }
+
+view PickUpScreen(id: Text) at "/kits/{id}/pick-up" in Shell {
+  live mine = await Server.today.mine()
+  live cards = await Server.card_box.clear_cards()
+  live shown = calls.keep_previous(@mine.booked.first_where(kit => kit.id == id))
+
+  <title>"Pick up"</title>
+  if @shown.value is some(kit) {
+    <PickUpForm key={id} kit={kit} cards={@cards} now={@mine.now}/>
+  } else {
+    <KitGone/>
+  }
+}
+
+view PickUpForm(kit: Kit, cards: List<ClearCard>, now: Slot) {
+  var left_out = Set<Text>()
+  var card = recorder_in(kit.pieces)?.card
+
+  live taken = kit.pieces.filter(piece => piece.obstacle is none and not @left_out.has(piece.id))
+
+  fn pick_up() {
+    names = names_of(@taken)
+    await Server.pick_up.take_kit(@taken.map(piece => piece.id), @card)
+    toasts.show("You have {names}. Happy recording!", kind: :success)
+    router.push("/")
+  }
+
+  <form class="page steps" data-never-store="" on.submit={await pick_up()}>
+    <hgroup>
+      <h1>"Pick up {names_of(kit.pieces)}"</h1>
+      <p>"Due back {wording.due(kit.span.last, now)}"</p>
+    </hgroup>
+    <PieceChoices question="What are you taking?" pieces={kit.pieces} left_out={edit @left_out}/>
+    if recorder_in(@taken) is some(recorder) {
+      <CardChoices recorder={recorder.gear.name} cards={cards} chosen={edit @card}/>
+    }
+    <button class="primary big">"I'm taking it"</button>
+    <NotNow/>
+  </form>
+}

@@ -1,0 +1,39 @@
+// Putting a clear card in a recorder that's empty, whether it's in the cupboard or out.
+import calls
+import router
+import widgets/toasts
+import /src/card_box
+import /src/catalog
+import ./card_choices { CardChoices }
+import ./kit_parts { NotNow }
+import ./layout { Shell }
+
+view PutInScreen(id: Text) at "/equipment/{id}/card" in Shell {
+  <title>"Put a card in"</title>
+  <div class="page steps">
+    <h1>"Put a clear card in"</h1>
+    <PutInForm recorder_id={id}/>
+    <NotNow/>
+  </div>
+}
+
+pub view PutInForm(recorder_id: Text) {
+  live shelves = Server.catalog.list()
+  live clear_cards = Server.card_box.clear_cards()
+  live recorder = @shelves?.listings.first_where(it => it.gear.id == recorder_id)
+  var card: Int? = none
+
+  fn put_in(name: Text) {
+    number = @card else fail calls.invalid("Tap the number of the card that you've put in.")
+    await Server.card_box.put_in(recorder_id, number)
+    toasts.show("{name} is ready, with card {number}.", kind: :success)
+    router.push("/")
+  }
+
+  if @recorder is some(listing) and @clear_cards is some(cards) {
+    <form class="steps" data-never-store="" on.submit={await put_in(listing.gear.name)}>
+      <CardChoices recorder={listing.gear.name} cards={cards} chosen={edit @card}/>
+      if not cards.is_empty() { <button class="primary big">"It's in"</button> }
+    </form>
+  }
+}

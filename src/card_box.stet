@@ -1,0 +1,49 @@
+// The clear cards, and putting one in a recorder.
+import calls
+import server/backend { Tx, User }
+import ./access
+import ./rows/card { Card, Loan }
+import ./state { State }
+
+// `recorder` names the one that it's in, if it isn't in the box.
+pub data ClearCard { key number: Int, recorder: Text? }
+
+// Those in the box come first, since taking one from another recorder is the last resort.
+export query clear_cards(_user: User, db: State) -> List<ClearCard> {
+  listed = access.clear_cards(db).map(((number, clear)) => ClearCard {
+    number,
+    recorder: clear.recorder_id().map(id => access.item(db, id).name),
+  })
+
+  listed.sorted_by(it => (it.recorder is not none, it.number))
+}
+
+// Anyone can do this for a recorder in the cupboard. One that's out is only for whoever has it.
+export mutation put_in(edit db: State, edit tx: Tx, recorder_id: Text, number: Int) {
+  recorder = access.item(db, recorder_id)
+  if recorder.kind is not :recorder { fail calls.invalid("{recorder.name} doesn't take a card.") }
+  if db.loan_of(recorder_id) is some((id, _)) {
+    _ = access.own_loan(db, tx, id)
+    lend(edit db, tx, recorder_id, number)
+  } else {
+    make_room(edit db, recorder_id, number)
+    db.cards.put(number, Card { place: :loaded(recorder_id) })
+  }
+}
+
+// Puts a clear card in a recorder that the user has, or is taking.
+pub fn lend(edit db: State, tx: Tx, recorder_id: Str, number: Int) {
+  make_room(edit db, recorder_id, number)
+  db.cards.put(number, Card { place: :lent(Loan { recorder_id, reporter_id: tx.user_id }) })
+}
+
+// Refuses unless card `number` is clear. A clear card that's in the recorder goes back in the box.
+fn make_room(edit db: State, recorder_id: Str, number: Int) {
+  if not access.card(db, number).is_clear() {
+    fail calls.invalid("Card {number} isn't clear, so leave it where it was. Choose another.")
+  }
+
+  (other_number, other) = db.card_in(recorder_id) else return
+  if not other.is_clear() { fail calls.invalid("Take card {other_number} out first.") }
+  db.cards.put(other_number, Card { place: :spare })
+}

@@ -1,0 +1,72 @@
+// Taking booked equipment from the cupboard.
+import calls
+import server/backend { ServerZone, Tx }
+import /share/slots { Slot, Span }
+import /share/wording
+import ./access
+import ./account
+import ./card_box
+import ./rows/booking { Booking }
+import ./state { State }
+import ./station_clock
+
+// `card` is the clear card that the reporter says is in the recorder.
+export mutation take_kit(
+  edit db: State,
+  edit tx: Tx,
+  zone: ServerZone,
+  ids: List<Text>,
+  card: Int?,
+) {
+  now = station_clock.slot_at(tx.now, zone)
+  if ids.is_empty() { fail calls.invalid("Choose what you're picking up.") }
+  for id in ids {
+    invariant db.adds_no_overlap(old db)
+
+    take_item(edit db, tx, id, card, now)
+  }
+}
+
+fn take_item(edit db: State, tx: Tx, id: Str, card: Int?, now: Slot) {
+  booking = access.own_booking(db, tx, id)
+  if obstacle(db, id, booking, now) is some(reason) { fail calls.invalid(reason) }
+  item = access.item(db, booking.item_id)
+  if item.kind is :recorder {
+    number = card else fail calls.invalid("{item.name} needs a clear card before it goes out.")
+    card_box.lend(edit db, tx, booking.item_id, number)
+  }
+
+  db.bookings.put(id, Booking { ..booking, span: span_if_taken(booking, now), stage: :out })
+}
+
+// A booking that's picked up early begins now, so that nobody books the time in between.
+fn span_if_taken(booking: Booking, now: Slot) -> Span {
+  Span { first: min(now, booking.span.first), last: booking.span.last }
+}
+
+// Returns why this booking can't be picked up now, or none if it can. The screens ask this too.
+pub fn obstacle(db: State, id: Str, booking: Booking, now: Slot) -> Text? {
+  claim if succeeds and result is none {
+    db.find_clash(id, booking.item_id, span_if_taken(booking, now)) is none
+  }
+
+  item = access.item(db, booking.item_id)
+  if booking.is_out() { return "You've already picked up {item.name}." }
+  if booking.has_lapsed(now) {
+    return "Your booking of {item.name} has ended. Book it again."
+  }
+
+  if not item.is_in_service { return "{item.name} is out of service." }
+  if not slots.is_near(booking.span, now) {
+    return "You can pick {item.name} up from the day before."
+  }
+
+  if db.loan_of(booking.item_id) is some((_, loan)) {
+    if loan.reporter_id == booking.reporter_id { return "You still have {item.name}." }
+    return "{item.name} is still with {account.name_of(db, loan.reporter_id)}."
+  }
+
+  earlier = try db.find_clash(id, booking.item_id, span_if_taken(booking, now))
+  who = account.name_of(db, earlier.reporter_id)
+  "{who} has booked {item.name} first, for {wording.span(earlier.span, now)}."
+}
