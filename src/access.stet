@@ -3,9 +3,10 @@
 import calls
 import server/backend { Tx, User }
 import /share/slots { Slot }
+import ./account
 import ./roles { Role }
 import ./rows/booking { Booking }
-import ./rows/card { Card }
+import ./rows/card { Card, Envelope, Loan, Release }
 import ./rows/item { Item }
 import ./state { State }
 
@@ -35,6 +36,52 @@ pub fn card(db: State, number: Int) -> Card {
 // Everyone sees which cards are clear, with their numbers.
 pub fn clear_cards(db: State) -> List<(Int, Card)> {
   db.cards.all().to_list().filter(((_, stocked)) => stocked.is_clear())
+}
+
+// ## Cards with someone's audio on them
+
+// A reporter sees their own, and a keeper sees everyone's.
+pub fn card_to_see(db: State, user: User, number: Int) -> Card {
+  found = card(db, number)
+  if found.reporter_id() != user.id and not is_keeper(user) {
+    fail calls.not_found("Card {number} has none of your audio on it.")
+  }
+
+  found
+}
+
+pub fn own_lent_card(db: State, tx: Tx, number: Int) -> Loan {
+  if card(db, number).place is :lent(loan) and loan.reporter_id == tx.user_id { return loan }
+  fail calls.forbidden("Card {number} isn't out with you.")
+}
+
+// Returns the number of the card that's held in an envelope, and the envelope.
+pub fn held_in(db: State, envelope: Int) -> (Int, Envelope) {
+  found = db.cards.find(it => it.envelope, envelope)
+  some((number, Card { place: :held(held) })) =
+    found else fail calls.not_found("Nothing is held in envelope {envelope} any more.")
+  (number, held)
+}
+
+// The same, for what only its reporter may do. A keeper gets no exception.
+pub fn own_envelope(db: State, tx: Tx, envelope: Int) -> (Int, Envelope) {
+  (number, held) = held_in(db, envelope)
+  if held.reporter_id == tx.user_id { return (number, held) }
+  if tx.role < Role.keeper.rank() { fail calls.forbidden("That isn't your envelope.") }
+  fail calls.forbidden(
+    "Only {account.name_of(db, held.reporter_id)} can say that this audio is copied."
+  )
+}
+
+pub fn own_release(db: State, tx: Tx, number: Int) -> Release {
+  match card(db, number).place {
+    :copied(release) if release.reporter_id == tx.user_id => release
+    :held(held) if held.reporter_id == tx.user_id =>
+      fail calls.invalid("Card {number} is already held for you.")
+    else => fail calls.not_found(
+      "Card {number} isn't waiting to be wiped any more. Ask the keeper straight away."
+    )
+  }
 }
 
 // ## Bookings

@@ -1,11 +1,14 @@
 import server/access_test { Customer }
-import server/scenarios { anonymous }
+import server/scenarios { TestClient, anonymous }
 import server/two_worlds
 import ./account { joined, signed_in }
 import ./main { play }
 import ./people { invited }
-import ./station { book, booking_ids, borrow, stocked }
+import ./station { book, booking_ids, borrow, copied, give_back, item_id, only_copy, stocked }
 import ./bookings
+import ./used_cards
+import ./returns
+import ./card_box
 
 // This fails if a user can see or change what's another's, or use what's only for keepers. It finds
 // each export by itself. What the app is meant to share is listed here.
@@ -46,12 +49,8 @@ fn play_stocked(scene: fn()) {
 fn set_up_users(name: Str) -> Customer {
   (user, signed_out, keeper) = (joined(name), joined("old-{name}"), signed_in("keeper"))
   expect signed_out.post("/_calls/sign_out", "").status() == 204
-  is_first = name == access_test.names[0]
-  recorder = if is_first { "Heron" } else { "Robin" }
-  book(user, [recorder], 9, 9)
-  user.send(Server.bookings.cancel(booking_ids(user, [recorder])))
-  borrow(user, [recorder], card: if is_first { 1 } else { 2 })
   (leaver, leaver_id) = invited("left-{name}", :keeper)
+  use_the_cupboard(user, is_first: name == access_test.names[0])
   Customer {
     people: [user],
     staff: [copy keeper],
@@ -59,4 +58,19 @@ fn set_up_users(name: Str) -> Customer {
     refused: [(signed_out, "/_calls/account/me /_calls/catalog/*")],
     leavers: [(leaver, keeper.new_call(Server.people.set_disabled(leaver_id, true)))],
   }
+}
+
+// Makes each call once, and leaves the reporter with a booking, a loan and cards at each stage.
+fn use_the_cupboard(user: TestClient, is_first: Bool) {
+  (kit, first_card) = if is_first { (["Heron", "Fluffy"], 1) } else { (["Robin", "Lanky"], 4) }
+  book(user, kit, 9, 9)
+  user.send(Server.bookings.cancel(booking_ids(user, kit)))
+  borrow(user, kit, card: first_card)
+  give_back(user, kit, only_copy(first_card))
+  user.send(Server.used_cards.confirm_copied(if is_first { 1 } else { 3 }))
+  borrow(user, kit, card: first_card + 1)
+  user.send(Server.returns.take_card_out(booking_ids(user, kit)[0], copied(first_card + 1)))
+  user.send(Server.used_cards.hold_after_all(first_card + 1))
+  user.send(Server.card_box.put_in(item_id(user, kit[0]), first_card + 2))
+  book(user, kit, 9, 9)
 }

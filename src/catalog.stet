@@ -37,7 +37,7 @@ export query list(user: User, db: State, moment: Now, zone: ServerZone) -> Catal
   current = access.current_bookings(db, now)
   listings = access.items(db).map(((item_id, owned)) => Listing {
     gear: Gear(item_id, owned),
-    card: db.card_in(item_id).map(((number, _)) => number),
+    card: db.card_number_in(item_id),
     stretches: current
       .filter(((_, booking)) => booking.item_id == item_id)
       .map(((id, booking)) => stretch(db, user, id, booking, now)),

@@ -24,7 +24,7 @@ fn Piece.new(db: State, id: Str, booking: Booking, now: Slot) -> Piece {
     id,
     gear: Gear(booking.item_id, access.item(db, booking.item_id)),
     span: booking.span,
-    card: db.card_in(booking.item_id).map(((number, _)) => number),
+    card: db.card_number_in(booking.item_id),
     obstacle: if booking.is_out() { none } else { pick_up.obstacle(db, id, booking, now) },
   }
 }

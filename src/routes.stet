@@ -9,9 +9,11 @@ import ./catalog
 import ./people
 import ./pick_up
 import ./reset
+import ./returns
 import ./state { database }
 import ./stock
 import ./today
+import ./used_cards
 
 // To keep one user from filling the server, add `calls_per_tenant` (`stet doc OVERLOAD`).
 pub fn config() -> http.Config {
@@ -29,8 +31,10 @@ pub fn add(edit router: backend.Router) {
   people.add_routes(edit router)
   pick_up.add_routes(edit router)
   reset.add_routes(edit router)
+  returns.add_routes(edit router)
   stock.add_routes(edit router)
   today.add_routes(edit router)
+  used_cards.add_routes(edit router)
   backend.add_sign_out(edit router, database)
   router.background(() => account_mail.send_codes(database))
   router.background(() => account_mail.send_links(database))

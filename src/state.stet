@@ -18,8 +18,9 @@ pub type UserName = Text
 pub type State {
   // By user id. Show these to others, and not email addresses.
   pub names: store.Table<Text, UserName> = store.Table(),
-  pub items: store.Table<Text, Item> = store.Table(),                              // by id
+  pub items: store.Table<Text, Item> = store.Table(),  // by id
   pub cards: store.Table<Int, Card, store.InMemory, CardIndexes> = store.Table(),  // by number
+  pub last_envelope: Int = 0,  // the number of the newest one
 
   // By id. These are only the ones that are still to come or are out, so there are never many.
   pub bookings: store.Table<Text, Booking, store.InMemory, BookingIndexes> = store.Table(),
@@ -46,7 +47,7 @@ pub State is saved_state.Stored {
   // This runs after every change, whichever mutation, job or sign-up made it. If a rule is broken,
   // nothing is saved. Each `proved require` shows that no mutation or job can break its rule.
   fn rules(before: State, after: State, edit tx: saved_state.Tx) {
-    State { names, items, cards, bookings } = after
+    State { names, items, cards, last_envelope, bookings } = after
     is_keeper = tx.role >= Role.keeper.rank()
 
     only_own_name = names.all_changes(before.names, (member_id, _, _) => member_id == tx.user_id)
@@ -69,6 +70,14 @@ pub State is saved_state.Stored {
 
     kept_card_steps = tx.keeps_rule("a card goes round one step at a time", cards_in_order)
     proved require kept_card_steps
+
+    envelopes_are_new = last_envelope >= before.last_envelope
+      and cards.all_changes(before.cards, (_, was, now) => {
+        number = now?.envelope() else return true
+        was?.envelope() == number or before.last_envelope < number <= last_envelope
+      })
+
+    tx.guard_rule("no envelope number is used twice", envelopes_are_new)
 
     only_own_bookings = bookings.all_changes(before.bookings, (_, was, now) => {
       booking_rules.is_allowed_change(was, now, tx.user_id, is_keeper)
@@ -108,6 +117,10 @@ pub State is saved_state.Stored {
 // The card that's in a recorder, with its number.
 pub fn State.card_in(self, recorder_id: Str) -> (Int, Card)? {
   @cards.find(it => it.recorder, recorder_id)
+}
+
+pub fn State.card_number_in(self, recorder_id: Str) -> Int? {
+  @card_in(recorder_id).map(((number, _)) => number)
 }
 
 // The booking under which an item is out, with its id.

@@ -34,7 +34,7 @@ fn heron_for(reporter_id: Str, first: Int, last: Int) -> Booking {
 // Ann has Heron out. Card 1 is spare, 2 is out with Ann, 3 is held for her, 4 she has copied, and 5
 // is being wiped.
 fn sample_state() -> State {
-  var sample = State {}
+  var sample = State { last_envelope: 2 }
   sample.items.insert("heron", recorder("Heron"))
   sample.cards.insert(1, Card { place: :spare })
   sample.cards.insert(2, Card { place: lent_to("ann") })
@@ -134,5 +134,14 @@ test "a recorder never changes hands with a used card in it" {
   expect broken_by("ann", db => {
     db.cards.put(2, Card { place: copied_by("ann") })
     db.bookings.remove("anns")
+  }) == ""
+}
+
+test "no envelope number is used twice" {
+  expect moving("ann", 2, held_for("ann", each(2, 3))).contains("used twice")
+  expect broken_by("keeper", db => db.last_envelope = 1).contains("used twice")
+  expect broken_by("ann", db => {
+    db.last_envelope = 3
+    db.cards.put(2, Card { place: held_for("ann", 3) })
   }) == ""
 }

@@ -8,7 +8,9 @@ import ./bookings
 import ./card_box
 import ./catalog
 import ./pick_up
+import ./returns
 import ./stock
+import ./used_cards { CardAnswer }
 
 // Loads the starter stock, and returns the keeper.
 pub fn stocked() -> TestClient {
@@ -80,6 +82,13 @@ pub fn borrow(client: TestClient, names: [Str], card: Int? = none, last: Int = 0
   now = client.send(Server.catalog.list()).now - monday_morning
   book(client, names, now, max(now, last))
   collect(client, names, card)
+}
+
+pub fn only_copy(number: Int) -> CardAnswer { CardAnswer { number, is_only_copy: true } }
+pub fn copied(number: Int) -> CardAnswer { CardAnswer { number, is_only_copy: false } }
+
+pub fn give_back(client: TestClient, names: [Str], answer: CardAnswer?) {
+  client.send(Server.returns.give_back(booking_ids(client, names), answer))
 }
 
 pub fn clear_numbers(client: TestClient) -> List<Int> {

@@ -1,0 +1,36 @@
+// Bringing equipment back. A recorder and its card come back separately.
+import calls
+import server/backend { ServerZone, Tx }
+import ./access
+import ./state { State }
+import ./station_clock
+import ./used_cards { CardAnswer }
+
+// `answer` is about the card in the recorder, if one of these is a recorder with a card in it.
+export mutation give_back(
+  edit db: State,
+  edit tx: Tx,
+  zone: ServerZone,
+  ids: List<Text>,
+  answer: CardAnswer?,
+) {
+  if ids.is_empty() { fail calls.invalid("Choose what you're returning.") }
+  today = station_clock.day_at(tx.now, zone)
+  used_cards.take_out(edit db, tx, ids, answer, today, was_away: false)
+  for id in ids {
+    _ = access.own_loan(db, tx, id)
+    db.bookings.remove(id)
+  }
+}
+
+// For a card that has filled up. The reporter keeps the recorder, and can put a clear card in it.
+export mutation take_card_out(
+  edit db: State,
+  edit tx: Tx,
+  zone: ServerZone,
+  id: Text,
+  answer: CardAnswer,
+) {
+  today = station_clock.day_at(tx.now, zone)
+  used_cards.take_out(edit db, tx, [id], answer, today, was_away: true)
+}

@@ -1,0 +1,111 @@
+// A card that has come out of a recorder, from then until its reporter has copied the audio.
+import calls
+import time { Date }
+import server/backend { Now, ServerZone, Tx, User }
+import ./access
+import ./account
+import ./rows/card { Card, Envelope, Release }
+import ./state { State }
+import ./station_clock
+
+// What a reporter says about the card that they take out. It has the card's number, so that an
+// answer from a screen that's out of date can't be taken for one about another card.
+pub data CardAnswer { number: Int, is_only_copy: Bool }
+
+pub data UsedCard {
+  key number: Int,
+  reporter: Text,
+  is_mine: Bool,
+  is_held: Bool,  // If not, it's been copied.
+  envelope: Int?,
+  days: Int,  // how long it's been held, or copied
+  was_away: Bool,
+}
+
+// Returns none unless the card is held or copied.
+pub fn describe(db: State, user: User, number: Int, used: Card, today: Date) -> UsedCard? {
+  (reporter_id, since, was_away) = match used.place {
+    :held(it) => (it.reporter_id, it.since, it.was_away)
+    :copied(it) => (it.reporter_id, it.since, it.was_away)
+    :spare | :loaded(_) | :lent(_) | :wiping(_) => return none
+  }
+
+  UsedCard {
+    number,
+    reporter: account.name_of(db, reporter_id),
+    is_mine: reporter_id == user.id,
+    is_held: used.place is :held(_),
+    envelope: used.envelope(),
+    days: time.days_between(since, today),
+    was_away,
+  }
+}
+
+export query one(user: User, db: State, moment: Now, zone: ServerZone, number: Int) -> UsedCard {
+  used = access.card_to_see(db, user, number)
+  describe(db, user, number, used, station_clock.day_at(moment, zone))
+    else fail calls.not_found("Card {number} isn't waiting in the cupboard.")
+}
+
+// ## Taking a card out
+
+// Takes the card out of the recorder among these loans of the user's, if there is one.
+pub fn take_out(
+  edit db: State,
+  tx: Tx,
+  loan_ids: [Text],
+  answer: CardAnswer?,
+  today: Date,
+  was_away: Bool,
+) {
+  inside = loan_ids.filter_map(id => db.card_number_in(access.own_loan(db, tx, id).item_id))
+  if inside.size > 1 { fail calls.invalid("Do this for one recorder at a time.") }
+  if inside.first() != answer?.number {
+    fail calls.invalid("The card in that recorder has changed. Check its number, and answer again.")
+  }
+
+  said = answer else return
+  number = said.number
+  loan = access.own_lent_card(db, tx, number)
+  if said.is_only_copy {
+    hold(edit db, number, loan.reporter_id, today, was_away)
+  } else {
+    release = Release { reporter_id: loan.reporter_id, since: today, envelope: none, was_away }
+    db.cards.put(number, Card { place: :copied(release) })
+  }
+}
+
+// Puts a card in the next envelope.
+pub fn hold(edit db: State, number: Int, reporter_id: Str, today: Date, was_away: Bool) {
+  db.last_envelope += 1
+  envelope = Envelope { number: db.last_envelope, reporter_id, since: today, was_away }
+  db.cards.put(number, Card { place: :held(envelope) })
+}
+
+// ## Releasing it
+
+// This goes by the envelope, whose number is never used again. A card's is, so an old screen could
+// otherwise release a newer interview.
+export mutation confirm_copied(edit db: State, edit tx: Tx, zone: ServerZone, envelope: Int) {
+  (number, held) = access.own_envelope(db, tx, envelope)
+  release = Release {
+    reporter_id: held.reporter_id,
+    since: station_clock.day_at(tx.now, zone),
+    envelope,
+    was_away: held.was_away,
+  }
+
+  db.cards.put(number, Card { place: :copied(release) })
+}
+
+// For a reporter who spoke too soon. If the card is still in an envelope, it stays in that one.
+export mutation hold_after_all(edit db: State, edit tx: Tx, zone: ServerZone, number: Int) {
+  Release { reporter_id, envelope, was_away, .. } = access.own_release(db, tx, number)
+  today = station_clock.day_at(tx.now, zone)
+  if envelope is some(same) {
+    held = Envelope { number: same, reporter_id, since: today, was_away }
+    db.cards.put(number, Card { place: :held(held) })
+  } else {
+    hold(edit db, number, reporter_id, today, was_away)
+  }
+}
