@@ -43,6 +43,8 @@ button.icon { width: 2.6rem; padding: 0 }
 .picture .display { fill: #dff0c8 }
 .picture .line { fill: none }
 .picture .pins { stroke: #f2c14e; stroke-width: 3 }
+.picture .manila { fill: #f3d48b }
+.picture .flap { fill: #e4bb5e }
 .picture .label { fill: #fff }
 .picture text { fill: var(--ink); stroke: none; font-weight: 800; text-anchor: middle; dominant-baseline: central }
 
@@ -79,6 +81,13 @@ button.icon { width: 2.6rem; padding: 0 }
 .card-choices .choice { position: relative; flex-direction: column; gap: .1rem; padding-inline: .25rem; text-align: center }
 .card-choices .choice > input { position: absolute; inset: 0; width: 100%; height: 100%; opacity: 0 }
 .card-choices .choice:has(:checked), .card-choices .choice:has(:checked) small { background: var(--primary); color: var(--primary-foreground) }
+
+/* A held card is always on manila, and one that can be wiped on green. */
+.held { border-color: #9a7217; background: #fdf3d6 }
+.safe-to-wipe { border-color: var(--success); background: var(--success-soft) }
+.hero { display: grid; gap: .75rem; justify-items: center; padding: .5rem 1rem 1.25rem; border-width: 2px; border-style: solid; border-radius: var(--radius); text-align: center }
+.hero .picture { width: 9rem; height: 9rem; stroke-width: 1 }
+.hero > * { margin: 0 }
 
 .late { border-color: var(--destructive) }
 .thing .danger { font-weight: 700 }

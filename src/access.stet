@@ -38,6 +38,13 @@ pub fn clear_cards(db: State) -> List<(Int, Card)> {
   db.cards.all().to_list().filter(((_, stocked)) => stocked.is_clear())
 }
 
+// Anyone may, if it's in the cupboard. Otherwise only whoever has it may, and not once they've
+// offered it to someone, who mustn't be handed their card.
+pub fn may_put_card_in(db: State, user_id: Str, recorder_id: Str) -> Bool {
+  (_, loan) = db.loan_of(recorder_id) else return true
+  loan.reporter_id == user_id and loan.stage is :out
+}
+
 // ## Cards with someone's audio on them
 
 // A reporter sees their own, and a keeper sees everyone's.
@@ -48,6 +55,10 @@ pub fn card_to_see(db: State, user: User, number: Int) -> Card {
   }
 
   found
+}
+
+pub fn own_cards(db: State, user: User) -> List<(Int, Card)> {
+  db.cards.all().to_list().filter(((_, used)) => used.reporter_id() == user.id)
 }
 
 pub fn own_lent_card(db: State, tx: Tx, number: Int) -> Loan {

@@ -18,12 +18,14 @@ export query clear_cards(_user: User, db: State) -> List<ClearCard> {
   listed.sorted_by(it => (it.recorder is not none, it.number))
 }
 
-// Anyone can do this for a recorder in the cupboard. One that's out is only for whoever has it.
 export mutation put_in(edit db: State, edit tx: Tx, recorder_id: Text, number: Int) {
   recorder = access.item(db, recorder_id)
   if recorder.kind is not :recorder { fail calls.invalid("{recorder.name} doesn't take a card.") }
-  if db.loan_of(recorder_id) is some((id, _)) {
-    _ = access.own_loan(db, tx, id)
+  if not access.may_put_card_in(db, tx.user_id, recorder_id) {
+    fail calls.forbidden("{recorder.name} is with someone else, or is being passed on.")
+  }
+
+  if db.loan_of(recorder_id) is not none {
     lend(edit db, tx, recorder_id, number)
   } else {
     make_room(edit db, recorder_id, number)

@@ -27,8 +27,12 @@ pub fn Gear.new(id: Str, item: Item) -> Gear {
 // A booking as everyone sees it, so that they know whom to ask.
 pub data Stretch { key id: Text, who: Text, is_mine: Bool, span: Span, is_out: Bool, is_late: Bool }
 
-// `card` is the one that's in it, and `stretches` are in order of time.
-pub data Listing { gear: Gear, card: Int?, stretches: List<Stretch> }
+pub data Listing {
+  gear: Gear,
+  card: Int?,                // the one that's in it
+  takes_my_card: Bool,       // It's an empty recorder, and the user may put a card in.
+  stretches: List<Stretch>,  // in order of time
+}
 
 pub data Catalog { now: Slot, listings: List<Listing> }
 
@@ -38,6 +42,9 @@ export query list(user: User, db: State, moment: Now, zone: ServerZone) -> Catal
   listings = access.items(db).map(((item_id, owned)) => Listing {
     gear: Gear(item_id, owned),
     card: db.card_number_in(item_id),
+    takes_my_card: owned.kind is :recorder
+      and db.card_in(item_id) is none
+      and access.may_put_card_in(db, user.id, item_id),
     stretches: current
       .filter(((_, booking)) => booking.item_id == item_id)
       .map(((id, booking)) => stretch(db, user, id, booking, now)),

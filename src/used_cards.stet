@@ -23,7 +23,7 @@ pub data UsedCard {
 }
 
 // Returns none unless the card is held or copied.
-pub fn describe(db: State, user: User, number: Int, used: Card, today: Date) -> UsedCard? {
+fn describe(db: State, user: User, number: Int, used: Card, today: Date) -> UsedCard? {
   (reporter_id, since, was_away) = match used.place {
     :held(it) => (it.reporter_id, it.since, it.was_away)
     :copied(it) => (it.reporter_id, it.since, it.was_away)
@@ -39,6 +39,12 @@ pub fn describe(db: State, user: User, number: Int, used: Card, today: Date) -> 
     days: time.days_between(since, today),
     was_away,
   }
+}
+
+// Those of `cards` that are held or copied. The held ones come first, and then the oldest.
+pub fn listed(db: State, user: User, cards: [(Int, Card)], today: Date) -> List<UsedCard> {
+  described = cards.filter_map(((number, used)) => describe(db, user, number, used, today))
+  described.sorted_by(it => (not it.is_held, -it.days, it.envelope else 0))
 }
 
 export query one(user: User, db: State, moment: Now, zone: ServerZone, number: Int) -> UsedCard {

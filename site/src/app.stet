@@ -7,8 +7,10 @@ import ./book_screen
 import ./equipment_screen
 import ./people_screen
 import ./pick_up_screen
+import ./put_away_screen
 import ./put_in_screen
 import ./reset_screens
+import ./return_screens
 import ./sign_in { SignInForm }
 import ./stock_screens
 import ./today_screen

@@ -1,10 +1,11 @@
 // A reporter's kits on the Today screen, each with what they can do with it.
 import /share/slots { Slot }
 import /share/wording
-import /src/kits { Kit }
+import /src/kits { Kit, Piece }
 import ./kit_parts { CancelButton, KitHeading, names_of, recorder_in }
 
 pub view KitInHand(kit: Kit, now: Slot) {
+  live names = names_of(kit.pieces)
   live is_late = kit.span.last < now
 
   <article class="card stack" class.late={@is_late}>
@@ -13,11 +14,35 @@ pub view KitInHand(kit: Kit, now: Slot) {
         if @is_late { "Late. It was due " } else { "Due back " }
         {wording.due(kit.span.last, now)}
       </p>
-      if recorder_in(kit.pieces) is some(recorder) and recorder.card is some(number) {
-        <p>"Card {number} is in {recorder.gear.name}."</p>
+      if recorder_in(kit.pieces) is some(recorder) {
+        if recorder.card is some(number) {
+          <p>"Card {number} is in {recorder.gear.name}."</p>
+        } else {
+          <p>"There's no card in {recorder.gear.name}."</p>
+        }
       }
     </KitHeading>
+    <div class="actions">
+      <a class="button primary" href="/kits/{kit.id}/return" aria-label="Return {@names}">
+        "Return"
+      </a>
+      if recorder_in(kit.pieces) is some(recorder) { <CardLink kit={kit} recorder={recorder}/> }
+    </div>
   </article>
+}
+
+view CardLink(kit: Kit, recorder: Piece) {
+  live name = recorder.gear.name
+
+  if recorder.card is none {
+    <a class="button" href="/equipment/{recorder.gear.id}/card" aria-label="Put a card in {@name}">
+      "Put a card in"
+    </a>
+  } else {
+    <a class="button" href="/kits/{kit.id}/swap-card" aria-label="Swap the card in {@name}">
+      "Swap the card"
+    </a>
+  }
 }
 
 pub view BookedKit(kit: Kit, now: Slot) {

@@ -28,6 +28,16 @@ view Microphone(tape: Literal) {
   <rect class="tape" x="23" y="35" width="18" height="12" rx="1" fill={tape}/>
 }
 
+pub view EnvelopePicture(number: Int) {
+  <svg class="picture" viewBox="0 0 64 64" aria-hidden="true">
+    <rect class="manila" x="3" y="10" width="58" height="44" rx="3"/>
+    <path class="flap" d="M4 11l28 14 28-14z"/>
+    <text x="32" y="39" font-size={if number < 1000 { "25" } else { "19" }}>
+      "{number}"
+    </text>
+  </svg>
+}
+
 pub view CardPicture(number: Int) {
   <svg class="picture" viewBox="0 0 64 64" aria-hidden="true">
     <path class="body" d="M14 5h28l11 11v40a3 3 0 0 1-3 3H14a3 3 0 0 1-3-3V8a3 3 0 0 1 3-3z"/>

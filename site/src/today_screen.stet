@@ -5,6 +5,7 @@ import /share/wording
 import /src/today
 import ./kit_cards { BookedKit, KitInHand }
 import ./layout { Shell }
+import ./own_cards { OwnCard }
 
 view TodayScreen() at "/" in Shell {
   live mine = await Server.today.mine()
@@ -28,5 +29,11 @@ view TodayScreen() at "/" in Shell {
       if @mine.booked.is_empty() { <p class="empty">"You have nothing booked."</p> }
       <a class="button big" href="/book"><Icon name={icons.calendar_plus}/>"Book equipment"</a>
     </section>
+    if not @mine.cards.is_empty() {
+      <section aria-label="Your cards">
+        <h2>"Your cards"</h2>
+        for card in @mine.cards { <OwnCard card={card}/> }
+      </section>
+    }
   </div>
 }

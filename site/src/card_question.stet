@@ -1,0 +1,59 @@
+// The question that a reporter is asked whenever their card comes out of a recorder.
+import calls
+import /src/kits { Piece }
+import /src/used_cards { CardAnswer }
+import ./choices { Choice }
+import ./kit_parts { recorder_in }
+
+// Neither answer is chosen to begin with, so that nobody gives up a card by hurrying past.
+pub data Reply { is_only_copy: Bool? = none }
+
+// Draws nothing unless one of the pieces is a recorder with a card in it.
+pub view CardQuestion(pieces: List<Piece>, edit reply: Reply) {
+  if recorder_in(pieces)?.card is some(number) {
+    <section role="radiogroup" aria-label="Your card">
+      <h2>"Does card {number} hold your only copy of anything?"</h2>
+      <Choice
+        type="radio"
+        name="only-copy"
+        aria-label="Yes, keep it safe"
+        checked={@reply.is_only_copy == true}
+        on.change={@reply.is_only_copy = true}
+      >
+        <span>
+          <strong>"Yes, keep it safe"</strong>
+          <small>
+            "It goes in an envelope until you've copied it. Choose this if you aren't sure."
+          </small>
+        </span>
+      </Choice>
+      <Choice
+        type="radio"
+        name="only-copy"
+        aria-label="No, it can be wiped"
+        checked={@reply.is_only_copy == false}
+        on.change={@reply.is_only_copy = false}
+      >
+        <span>
+          <strong>"No, it can be wiped"</strong>
+          <small>"You've copied it all, or there's nothing on it that you want."</small>
+        </span>
+      </Choice>
+    </section>
+  }
+}
+
+// Returns none if there's no card to ask about, and fails if there is one and they haven't said.
+pub fn answer_for(pieces: [Piece], reply: Reply) -> CardAnswer? {
+  number = try recorder_in(pieces)?.card
+  is_only_copy = reply.is_only_copy
+    else fail calls.invalid("First say whether card {number} holds your only copy of anything.")
+  CardAnswer { number, is_only_copy }
+}
+
+// Where to go afterward, which is the screen that says what to do with the card, if one came out.
+pub fn next_screen(pieces: [Piece]) -> Href {
+  recorder = recorder_in(pieces) else return "/"
+  number = recorder.card else return "/"
+  "/cards/{number}?recorder={recorder.gear.id}"
+}

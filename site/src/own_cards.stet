@@ -1,0 +1,62 @@
+// A reporter's used cards on the Today screen.
+import router
+import widgets/dialog
+import widgets/toasts
+import /share/wording
+import /src/used_cards { UsedCard }
+import ./pictures { CardPicture, EnvelopePicture }
+
+pub view OwnCard(card: UsedCard) {
+  if card.is_held and card.envelope is some(envelope) {
+    <HeldCard card={card} envelope={envelope}/>
+  } else {
+    <CopiedCard card={card}/>
+  }
+}
+
+view HeldCard(card: UsedCard, envelope: Int) {
+  fn confirm() {
+    (number, asked_about) = (card.number, envelope)
+    question = "Is everything on card {number} copied?"
+    detail = "Play the copy first. The keeper can wipe the card once you say yes."
+    if await dialog.confirm(question, detail, accept: "Yes, it can be wiped", decline: "Not yet") {
+      await Server.used_cards.confirm_copied(asked_about)
+      toasts.show("Thank you. Card {number} can now be wiped.", kind: :success)
+    }
+  }
+
+  <article class="card stack held">
+    <div class="thing">
+      <EnvelopePicture number={envelope}/>
+      <div>
+        <h3>"Envelope {envelope}"</h3>
+        <p>"Card {card.number}, sealed {wording.days_ago(card.days)}"</p>
+      </div>
+    </div>
+    <div class="actions">
+      <button aria-label="I've copied envelope {envelope}" on.click={await confirm()}>
+        "I've copied the audio"
+      </button>
+    </div>
+  </article>
+}
+
+view CopiedCard(card: UsedCard) {
+  fn keep() {
+    number = card.number
+    await Server.used_cards.hold_after_all(number)
+    router.push("/cards/{number}")
+  }
+
+  <article class="card stack">
+    <div class="thing">
+      <CardPicture number={card.number}/>
+      <div><h3>"Card {card.number}"</h3><p>"You've said that it can be wiped."</p></div>
+    </div>
+    <div class="actions">
+      <button aria-label="Wait, keep card {card.number}" on.click={await keep()}>
+        "Wait, keep it"
+      </button>
+    </div>
+  </article>
+}

@@ -1,0 +1,55 @@
+// What to do with a card that has just come out of a recorder. It has an address of its own, so
+// that the envelope's number is still there after a reload.
+import /src/catalog
+import /src/used_cards { UsedCard }
+import ./layout { Shell }
+import ./pictures { CardPicture, EnvelopePicture }
+import ./put_in_screen { PutInForm }
+
+view PutAwayScreen(number: Int, recorder: Text = "") at "/cards/{number}" in Shell {
+  live card = await Server.used_cards.one(number)
+  live shelves = await Server.catalog.list()
+  live emptied = @shelves.listings.first_where(it => it.gear.id == recorder and it.takes_my_card)
+
+  <title>"Card {number}"</title>
+  <div class="page steps">
+    if @card.is_held and @card.envelope is some(envelope) {
+      <EnvelopeSteps card={@card} envelope={envelope}/>
+    } else {
+      <div class="hero safe-to-wipe">
+        <CardPicture number={number}/>
+        <h1>"Put card {number} in the wiping tray"</h1>
+        <p>
+          "If you've spoken too soon, Today lets you take it back until the keeper starts to wipe it."
+        </p>
+      </div>
+    }
+    if @emptied is some(listing) {
+      <p class="alert">"{listing.gear.name} is ready again as soon as it has a clear card."</p>
+      <PutInForm recorder_id={recorder}/>
+    }
+    <a class="button big" href="/">
+      if @emptied is none { "Done" } else { "Leave it empty" }
+    </a>
+  </div>
+}
+
+view EnvelopeSteps(card: UsedCard, envelope: Int) {
+  <div class="hero held">
+    <EnvelopePicture number={envelope}/>
+    <h1>"Put card {card.number} in envelope {envelope}"</h1>
+    <p>
+      "Write " <strong>"{envelope}"</strong> " on an envelope, and seal the card in it. "
+      if card.was_away {
+        "Bring it to the cupboard when you're next in."
+      } else {
+        "Leave it in the cupboard."
+      }
+    </p>
+    <p>
+      "Nobody can lend or wipe it until "
+      if card.is_mine { "you say" } else { "{card.reporter} says" }
+      " that the audio is copied."
+    </p>
+  </div>
+}

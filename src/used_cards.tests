@@ -1,0 +1,99 @@
+import test_tabs { css }
+import server/scenarios { becomes_true, move_clock }
+import ./account { joined }
+import ./main { play }
+import ./station { booked_by, booking_ids, borrow, give_back, item_id, only_copy, stocked }
+import ./returns
+import ./card_box
+
+with scenarios, test_tabs
+
+test "a reporter returns their only copy, is given an envelope, and makes the recorder ready" {
+  play(() => {
+    (_, ann) = (stocked(), joined("ann"))
+    borrow(ann, ["Heron", "Fluffy"], card: 4)
+    tab = ann.open_tab("/")
+    tab.click("Return Heron and Fluffy")
+    tab.click("It's back in the cupboard")
+    expect tab.is_visible("First say whether card 4 holds your only copy of anything.")
+    tab.click("Yes, keep it safe")
+    tab.click("It's back in the cupboard")
+    tab.reload()
+    expect tab.texts(css("h1")) == ["Put card 4 in envelope 1"] and not tab.is_visible("Card 4")
+
+    tab.click("Card 5")
+    tab.click("It's in")
+    expect tab.texts(css("h3")) == ["Envelope 1"]
+    tab.visit("/equipment")
+    expect tab.texts(css("[aria-label=Heron] .status")) == ["Ready, with card 5"]
+  })
+}
+
+test "a reporter says that a card can be wiped, and then thinks again" {
+  play(() => {
+    (_, ann) = (stocked(), joined("ann"))
+    borrow(ann, ["Heron", "Fluffy"], card: 4)
+    tab = ann.open_tab("/")
+    tab.click("Return Heron and Fluffy")
+    tab.click("Fluffy")
+    tab.click("No, it can be wiped")
+    tab.click("It's back in the cupboard")
+    expect tab.texts(css("h1")) == ["Put card 4 in the wiping tray"]
+    expect booked_by(ann, "Fluffy") == ["ann 0-0 out"]
+    tab.click("Leave it empty")
+    tab.click("Wait, keep card 4")
+    expect tab.texts(css("h1")) == ["Put card 4 in envelope 1"]
+  })
+}
+
+test "a reporter sees only their own envelopes, oldest first, and confirms that one is copied" {
+  play(() => {
+    (_, ann, bo) = (stocked(), joined("ann"), joined("bo"))
+    for (reporter, number) in [(copy ann, 5), (copy bo, 1), (copy ann, 2)] {
+      borrow(reporter, ["Heron"], card: number)
+      give_back(reporter, ["Heron"], only_copy(number))
+      move_clock(24h)
+    }
+
+    tab = ann.open_tab("/")
+    expect tab.texts(css("h3")) == ["Envelope 1", "Envelope 3"]
+    expect tab.texts(css("h3 + p")) == ["Card 5, sealed 3 days ago", "Card 2, sealed yesterday"]
+    tab.click("I've copied envelope 3")
+    tab.click("Not yet")
+    expect ann.send(Server.used_cards.one(2)).is_held
+    tab.click("I've copied envelope 3")
+    tab.click("Yes, it can be wiped")
+    expect not ann.send(Server.used_cards.one(2)).is_held
+      and ann.send(Server.used_cards.one(5)).is_held
+    expect bo.send(Server.used_cards.one(5)) fails e and e.kind is :not_found
+  })
+}
+
+test "a reporter swaps a full card for a clear one" {
+  play(() => {
+    (_, ann) = (stocked(), joined("ann"))
+    borrow(ann, ["Heron"], card: 4)
+    tab = ann.open_tab("/")
+    tab.click("Swap the card in Heron")
+    tab.click("Yes, keep it safe")
+    tab.click("Take the card out")
+    expect tab.has_text(css(".hero"), "Bring it to the cupboard when you're next in.")
+    tab.click("Card 6")
+    tab.click("It's in")
+    expect tab.is_visible("Card 6 is in Heron.")
+  })
+}
+
+test "an answer isn't carried over to a card that was put in from another device" {
+  play(() => {
+    (_, ann) = (stocked(), joined("ann"))
+    borrow(ann, ["Heron"], card: 4)
+    tab = ann.open_tab("/")
+    tab.click("Return Heron")
+    tab.click("No, it can be wiped")
+    ann.send(Server.returns.take_card_out(booking_ids(ann, ["Heron"])[0], only_copy(4)))
+    ann.send(Server.card_box.put_in(item_id(ann, "Heron"), 5))
+    expect becomes_true(5s, () => tab.is_visible("Does card 5 hold your only copy of anything?"))
+    expect not tab.is_checked("No, it can be wiped")
+  })
+}
