@@ -122,3 +122,13 @@ fieldset[name=code] { display: contents }
 .sections { display: flex; gap: .25rem; overflow-x: auto; border-bottom: 2px solid var(--border) }
 .sections a { padding: .6rem .8rem; border-bottom: 4px solid transparent; color: var(--ink); font-weight: 600; text-decoration: none }
 .sections a[aria-current] { border-color: var(--primary); color: var(--primary-text) }
+.counts { display: grid; grid-template-columns: repeat(auto-fit, minmax(7.5rem, 1fr)); gap: .75rem }
+.counts > div { padding: .6rem 1rem; border-width: 2px; border-style: solid; border-radius: var(--radius) }
+.counts > div:not([class]) { border-color: var(--border); background: #fff }
+.counts dt { color: var(--ink); font-size: 1rem; font-weight: 600 }
+.counts dd { margin: 0; font-size: 2.2rem; font-weight: 800; line-height: 1.1 }
+.needs-card { margin-block: .25rem }
+.needs-card .picture { width: 2.75rem; height: 2.75rem }
+.halves { display: grid; grid-template-columns: repeat(auto-fit, minmax(min(100%, 20rem), 1fr)); gap: 1.5rem; align-items: start }
+.halves > section { display: grid; gap: .75rem; padding: 0; border: 0 }
+.halves > section > * { margin: 0 }

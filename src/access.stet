@@ -1,7 +1,7 @@
 // Who may see and do what. Queries and mutations get their rows from these functions, and don't
 // test the user themselves. An export that's only for keepers takes `Staff`.
 import calls
-import server/backend { Tx, User }
+import server/backend { Staff, Tx, User }
 import /share/slots { Slot }
 import ./account
 import ./roles { Role }
@@ -56,6 +56,8 @@ pub fn card_to_see(db: State, user: User, number: Int) -> Card {
 
   found
 }
+
+pub fn all_cards(db: State, _keeper: Staff) -> List<(Int, Card)> { db.cards.all().to_list() }
 
 pub fn own_cards(db: State, user: User) -> List<(Int, Card)> {
   db.cards.all().to_list().filter(((_, used)) => used.reporter_id() == user.id)

@@ -54,7 +54,7 @@ fn set_up_users(name: Str) -> Customer {
   Customer {
     people: [user],
     staff: [copy keeper],
-    staff_only: ["/_calls/people/*", "/_calls/stock/*"],
+    staff_only: ["/_calls/people/*", "/_calls/stock/*", "/_calls/cupboard/*"],
     refused: [(signed_out, "/_calls/account/me /_calls/catalog/*")],
     leavers: [(leaver, keeper.new_call(Server.people.set_disabled(leaver_id, true)))],
   }

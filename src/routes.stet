@@ -6,6 +6,7 @@ import ./account_mail
 import ./bookings
 import ./card_box
 import ./catalog
+import ./cupboard
 import ./people
 import ./pick_up
 import ./reset
@@ -28,6 +29,7 @@ pub fn add(edit router: backend.Router) {
   bookings.add_routes(edit router)
   card_box.add_routes(edit router)
   catalog.add_routes(edit router)
+  cupboard.add_routes(edit router)
   people.add_routes(edit router)
   pick_up.add_routes(edit router)
   reset.add_routes(edit router)

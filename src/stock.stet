@@ -16,10 +16,10 @@ pub data Details { name: ItemName, description: Description, tape: Tape, is_in_s
 pub data StockedCard { key number: Int, is_removable: Bool }
 pub data Stock { gear: List<Gear>, cards: List<StockedCard> }
 
-export query list(_: Staff, db: State) -> Stock {
+export query list(staff: Staff, db: State) -> Stock {
   gear = access.items(db).map(((id, owned)) => Gear(id, owned))
-  cards = db.cards.all()
-    .map(row => StockedCard { number: row.key(), is_removable: is_removable(row.value()) })
+  cards = access.all_cards(db, staff)
+    .map(((number, stocked)) => StockedCard { number, is_removable: is_removable(stocked) })
 
   Stock { gear, cards }
 }

@@ -4,7 +4,9 @@ import site
 import ./layout { Layout, Welcome }
 import ./account_screen
 import ./book_screen
+import ./cupboard_screen
 import ./equipment_screen
+import ./loans_screen
 import ./people_screen
 import ./pick_up_screen
 import ./put_away_screen

@@ -2,18 +2,14 @@
 import /share/slots { Slot }
 import /share/wording
 import /src/kits { Kit, Piece }
-import ./kit_parts { CancelButton, KitHeading, names_of, recorder_in }
+import ./kit_parts { CancelButton, DueLine, KitHeading, names_of, recorder_in }
 
 pub view KitInHand(kit: Kit, now: Slot) {
   live names = names_of(kit.pieces)
-  live is_late = kit.span.last < now
 
-  <article class="card stack" class.late={@is_late}>
+  <article class="card stack" class.late={kit.span.last < now}>
     <KitHeading kit={kit}>
-      <p class.danger={@is_late}>
-        if @is_late { "Late. It was due " } else { "Due back " }
-        {wording.due(kit.span.last, now)}
-      </p>
+      <DueLine kit={kit} now={now}/>
       if recorder_in(kit.pieces) is some(recorder) {
         if recorder.card is some(number) {
           <p>"Card {number} is in {recorder.gear.name}."</p>

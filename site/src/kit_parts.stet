@@ -1,6 +1,7 @@
 // What the screens about a kit share.
 import router
 import widgets/dialog
+import /share/slots { Slot }
 import /share/wording
 import /src/bookings
 import /src/kits { Kit, Piece }
@@ -22,6 +23,16 @@ pub view KitHeading(kit: Kit, children: view()) {
     </span>
     <div><h3>{names_of(kit.pieces)}</h3>children()</div>
   </div>
+}
+
+pub view DueLine(kit: Kit, now: Slot) {
+  live due = wording.due(kit.span.last, now)
+
+  if kit.span.last < now {
+    <p class="danger">"Late. It was due {@due}"</p>
+  } else {
+    <p>"Due back {@due}"</p>
+  }
 }
 
 pub view CancelButton(kit: Kit, detail: Str) {

@@ -35,9 +35,7 @@ pub view Shell(children: view()) in Layout {
         <NavLink href="/book" section="book" icon={icons.calendar_plus}>"Book"</NavLink>
         <NavLink href="/equipment" section="equipment" icon={icons.mic}>"Equipment"</NavLink>
         if @me.is_keeper {
-          <NavLink href="/cupboard/stock" section="cupboard" icon={icons.archive}>
-            "Cupboard"
-          </NavLink>
+          <NavLink href="/cupboard" section="cupboard" icon={icons.archive}>"Cupboard"</NavLink>
         }
       </nav>
       <a class="account" href="/account" aria-label="Your account"><Avatar name={@me.name}/></a>
@@ -58,6 +56,8 @@ view NavLink(section: Str, icon: icons.Drawing, children: view(), ...a) {
 // Goes around the keeper's screens. The server refuses their queries to anyone else.
 pub view KeeperShell(children: view()) in Shell {
   <nav class="sections" aria-label="Cupboard">
+    <SectionLink href="/cupboard" section="">"Cards"</SectionLink>
+    <SectionLink href="/cupboard/loans" section="loans">"Loans"</SectionLink>
     <SectionLink href="/cupboard/stock" section="stock">"Stock"</SectionLink>
     <SectionLink href="/cupboard/people" section="people">"People"</SectionLink>
   </nav>

@@ -1,0 +1,89 @@
+// The keeper's two piles of used cards: those that are safe to wipe, and those that aren't.
+import /share/wording
+import /src/cupboard { MarkedCard }
+import /src/used_cards { UsedCard }
+import ./pictures { CardPicture, EnvelopePicture }
+
+pub view WipingTray(copied: List<UsedCard>, marked: List<MarkedCard>) {
+  <section aria-label="Safe to wipe">
+    <h2>"Safe to wipe"</h2>
+    for card in marked { <Marked card={card}/> }
+    for card in copied { <Copied card={card}/> }
+    if marked.is_empty() and copied.is_empty() { <p class="empty">"There's nothing to wipe."</p> }
+  </section>
+}
+
+view Copied(card: UsedCard) {
+  <article class="card stack safe-to-wipe">
+    <div class="thing">
+      <CardPicture number={card.number}/>
+      <div>
+        <h3>{title(card.number, card.envelope)}</h3>
+        <p>"{card.reporter} said {wording.days_ago(card.days)} that it can be wiped."</p>
+        <Whereabouts card={card}/>
+      </div>
+    </div>
+    <div class="actions">
+      <button
+        aria-label="Mark card {card.number} for wiping"
+        on.click={await Server.cupboard.mark_for_wiping(card.number)}
+      >
+        "Mark for wiping"
+      </button>
+    </div>
+  </article>
+}
+
+view Marked(card: MarkedCard) {
+  <article class="card stack safe-to-wipe">
+    <div class="thing">
+      <CardPicture number={card.number}/>
+      <div>
+        <h3>{title(card.number, card.envelope)}</h3>
+        <p>"It's marked for wiping. Format it, and put it in the box of clear cards."</p>
+      </div>
+    </div>
+    <div class="actions">
+      <button
+        class="primary"
+        aria-label="Card {card.number} is wiped"
+        on.click={await Server.cupboard.mark_wiped(card.number)}
+      >
+        "It's wiped"
+      </button>
+    </div>
+  </article>
+}
+
+fn title(number: Int, envelope: Int?) -> Text {
+  if envelope is some(it) { "Card {number}, from envelope {it}" } else { "Card {number}" }
+}
+
+pub view HeldCards(cards: List<UsedCard>) {
+  <section aria-label="Do not wipe">
+    <h2>"Do not wipe"</h2>
+    for card in cards {
+      if card.envelope is some(envelope) { <Held card={card} envelope={envelope}/> }
+    }
+    if cards.is_empty() { <p class="empty">"No cards are held."</p> }
+  </section>
+}
+
+view Held(card: UsedCard, envelope: Int) {
+  <article class="card stack held">
+    <div class="thing">
+      <EnvelopePicture number={envelope}/>
+      <div>
+        <h3>"Envelope {envelope}, with card {card.number}"</h3>
+        <p>"Sealed for {card.reporter} {wording.days_ago(card.days)}"</p>
+        <Whereabouts card={card}/>
+      </div>
+    </div>
+  </article>
+}
+
+view Whereabouts(card: UsedCard) {
+  if card.was_away {
+    <p class="muted">"It came out during a loan, so they may still have it."</p>
+  }
+}

@@ -1,0 +1,43 @@
+// The keeper's first screen. It answers "Can this card be wiped?" without a phone call.
+import /src/cupboard { Overview }
+import ./cupboard_cards { HeldCards, WipingTray }
+import ./layout { KeeperShell }
+import ./pictures { GearPicture }
+
+view CupboardScreen() at "/cupboard" in KeeperShell {
+  live overview = await Server.cupboard.overview()
+
+  <title>"Cards"</title>
+  <h1>"Cards"</h1>
+  <CardCounts overview={@overview}/>
+  for gear in @overview.empty_recorders {
+    <div class="thing needs-card">
+      <GearPicture gear={gear}/>
+      <div><strong>"{gear.name} needs a clear card."</strong></div>
+      <a class="button" href="/equipment/{gear.id}/card" aria-label="Put a card in {gear.name}">
+        "Put one in"
+      </a>
+    </div>
+  }
+  <div class="halves">
+    <WipingTray copied={@overview.copied} marked={@overview.marked}/>
+    <HeldCards cards={@overview.held}/>
+  </div>
+}
+
+view CardCounts(overview: Overview) {
+  live to_wipe = overview.copied.size + overview.marked.size
+
+  if overview.clear_count + overview.lent_count + overview.held.size + @to_wipe == 0 {
+    <p class="empty">
+      "There are no cards yet. " <a href="/cupboard/stock">"Stock the cupboard"</a>
+    </p>
+  } else {
+    <dl class="counts">
+      <div><dt>"Clear"</dt><dd>"{overview.clear_count}"</dd></div>
+      <div><dt>"Out on loan"</dt><dd>"{overview.lent_count}"</dd></div>
+      <div class="safe-to-wipe"><dt>"To wipe"</dt><dd>"{@to_wipe}"</dd></div>
+      <div class="held"><dt>"Held"</dt><dd>"{overview.held.size}"</dd></div>
+    </dl>
+  }
+}

@@ -1,0 +1,94 @@
+// The keeper's view of the cupboard, and their daily jobs: wiping cards and checking things in.
+import calls
+import server/backend { Now, ServerZone, Staff, Tx, User }
+import /share/slots { Slot }
+import ./access
+import ./account
+import ./catalog { Gear }
+import ./kits { Kit }
+import ./rows/card { Card }
+import ./state { State }
+import ./station_clock
+import ./used_cards { UsedCard }
+
+pub data MarkedCard { key number: Int, envelope: Int? }
+
+pub data Overview {
+  now: Slot,
+  clear_count: Int,
+  lent_count: Int,
+  held: List<UsedCard>,
+  copied: List<UsedCard>,
+  marked: List<MarkedCard>,
+  empty_recorders: List<Gear>,
+  out: List<Kit>,
+  booked: List<Kit>,
+}
+
+export query overview(staff: Staff, db: State, moment: Now, zone: ServerZone) -> Overview {
+  now = station_clock.slot_at(moment, zone)
+  cards = access.all_cards(db, staff)
+  used = used_cards.listed(db, User.of_staff(staff), cards, slots.day_of(now))
+  bookings = access.current_bookings(db, now)
+  Overview {
+    now,
+    clear_count: access.clear_cards(db).size,
+    lent_count: cards.count(((_, it)) => it.place is :lent(_)),
+    held: used.filter(it => it.is_held),
+    copied: used.filter(it => not it.is_held),
+    marked: cards.filter_map(((number, it)) => if it.place is :wiping(envelope) {
+      MarkedCard { number, envelope }
+    } else {
+      none
+    }),
+    empty_recorders: empty_recorders(db),
+    out: kits.out(db, bookings, now),
+    booked: kits.booked(db, bookings, now),
+  }
+}
+
+// The recorders in the cupboard that would be ready if they had a card.
+fn empty_recorders(db: State) -> List<Gear> {
+  working = access.items(db)
+    .map(((id, item)) => Gear(id, item))
+    .filter(it => it.kind is :recorder and it.is_in_service)
+  working.filter(it => db.card_in(it.id) is none and db.loan_of(it.id) is none)
+}
+
+// Wiping takes two steps, so that a reporter can't take a card back while it's being formatted and
+// believe that it's safe. The keeper only starts once this has been accepted.
+export mutation mark_for_wiping(_: Staff, edit db: State, number: Int) {
+  match access.card(db, number).place {
+    :copied(release) => db.cards.put(number, Card { place: :wiping(release.envelope) })
+    :held(envelope) => fail do_not_wipe(db, number, envelope.reporter_id)
+    :lent(loan) => fail do_not_wipe(db, number, loan.reporter_id)
+    :wiping(_) => fail calls.invalid("Card {number} is already marked for wiping.")
+    :spare | :loaded(_) => fail calls.invalid("Card {number} is already clear.")
+  }
+}
+
+fn do_not_wipe(db: State, number: Int, reporter_id: Str) -> calls.CallError {
+  name = account.name_of(db, reporter_id)
+  calls.invalid("Don't wipe card {number}. It may hold {name}'s only copy of something.")
+}
+
+export mutation mark_wiped(_: Staff, edit db: State, number: Int) {
+  if access.card(db, number).place is not :wiping(_) {
+    fail calls.invalid("Card {number} isn't marked for wiping.")
+  }
+
+  db.cards.put(number, Card { place: :spare })
+}
+
+// For something that was left without a word. The keeper can't answer for the reporter, so a card
+// that's in it is always held.
+export mutation check_in(_: Staff, edit db: State, edit tx: Tx, zone: ServerZone, id: Text) {
+  loan = access.booking_to_end(db, tx, id)
+  if not loan.is_out() { fail calls.invalid("That hasn't been picked up.") }
+  if db.card_in(loan.item_id) is some((number, Card { place: :lent(lent) })) {
+    today = station_clock.day_at(tx.now, zone)
+    used_cards.hold(edit db, number, lent.reporter_id, today, was_away: false)
+  }
+
+  db.bookings.remove(id)
+}

@@ -1,0 +1,144 @@
+import tasks
+import test_tabs { css }
+import server/scenarios { becomes_true, move_clock }
+import ./account { joined }
+import ./main { play }
+import ./station {
+  book, booked_by, booking_ids, borrow, clear_numbers, copied, give_back, only_copy, stocked,
+}
+import ./used_cards
+import ./stock
+
+with scenarios
+
+test "the keeper sees where every card is, and wipes the one that's copied" with test_tabs {
+  play(() => {
+    (keeper, ann, bo) = (stocked(), joined("ann"), joined("bo"))
+    keeper.send(Server.stock.add_card(7))
+    keeper.send(Server.stock.add_card(8))
+    for number in [3, 2, 1] {
+      borrow(ann, ["Heron"], card: number)
+      give_back(ann, ["Heron"], only_copy(number))
+      move_clock(24h)
+    }
+
+    ann.send(Server.used_cards.confirm_copied(2))
+    borrow(bo, ["Wren"], card: 4)
+    tab = keeper.open_tab("/cupboard")
+    expect tab.texts(css(".counts dd")) == ["4", "1", "1", "2"]
+    expect tab.texts(css(".needs-card strong"))
+      == ["Heron needs a clear card.", "Robin needs a clear card."]
+    expect tab.texts(css("[aria-label='Do not wipe'] :is(h3, p)")) == [
+      "Envelope 1, with card 3", "Sealed for ann 3 days ago",
+      "Envelope 3, with card 1", "Sealed for ann yesterday",
+    ]
+    expect tab.texts(css("[aria-label='Safe to wipe'] h3")) == ["Card 2, from envelope 2"]
+
+    tab.click("Mark card 2 for wiping")
+    expect tab.texts(css(".counts dd")) == ["4", "1", "1", "2"]
+    tab.click("Card 2 is wiped")
+    expect tab.texts(css(".counts dd")) == ["5", "1", "0", "2"]
+    expect clear_numbers(bo) == [2, 5, 6, 7, 8]
+  })
+}
+
+test "the keeper can't wipe a card that's out or held, however long it has been" {
+  play(() => {
+    (keeper, ann) = (stocked(), joined("ann"))
+    borrow(ann, ["Heron"], card: 1)
+    give_back(ann, ["Heron"], only_copy(1))
+    borrow(ann, ["Heron"], card: 2)
+    move_clock(24h * 25)
+    for number in [1, 2] {
+      expect keeper.send(Server.cupboard.mark_for_wiping(number)) fails e
+        and e.message == "Don't wipe card {number}. It may hold ann's only copy of something."
+      expect keeper.send(Server.cupboard.mark_wiped(number)) fails e
+        and e.message.contains("isn't marked")
+    }
+  })
+}
+
+test "a keeper whose screen is behind is stopped if the reporter has taken a card back"
+    with test_tabs {
+  play(() => {
+    (keeper, ann) = (stocked(), joined("ann"))
+    borrow(ann, ["Heron"], card: 1)
+    give_back(ann, ["Heron"], copied(1))
+    tab = keeper.open_tab("/cupboard")
+    tab.set_network(:late_request(2s))
+    tab.click("Mark card 1 for wiping")
+    ann.send(Server.used_cards.hold_after_all(1))
+    expect becomes_true(10s, () => tab.has_text(css("body"), "Don't wipe card 1."))
+  })
+}
+
+test "if a reporter takes a card back just as it's marked, exactly one of them succeeds" {
+  play(() => {
+    (keeper, ann) = (stocked(), joined("ann"))
+    borrow(ann, ["Heron"], card: 1)
+    give_back(ann, ["Heron"], copied(1))
+    keepers_turn = each(0, 1)
+    replies = tasks.map_index(2, i => if i == keepers_turn {
+      keeper.post_call(Server.cupboard.mark_for_wiping(1))
+    } else {
+      ann.post_call(Server.used_cards.hold_after_all(1))
+    })
+
+    expect replies.count(reply => reply.status() == 200) == 1
+    is_marked = replies[keepers_turn].status() == 200
+    expect keeper.send(Server.cupboard.overview()).held.is_empty() == is_marked
+  })
+}
+
+test "an old screen can't release a newer interview on the same card" {
+  play(() => {
+    (keeper, ann) = (stocked(), joined("ann"))
+    borrow(ann, ["Heron"], card: 1)
+    give_back(ann, ["Heron"], only_copy(1))
+    ann.send(Server.used_cards.confirm_copied(1))
+    keeper.send(Server.cupboard.mark_for_wiping(1))
+    expect ann.send(Server.used_cards.hold_after_all(1)) fails e
+      and e.message.contains("Ask the keeper")
+    keeper.send(Server.cupboard.mark_wiped(1))
+
+    borrow(ann, ["Heron"], card: 1)
+    give_back(ann, ["Heron"], only_copy(1))
+    expect ann.send(Server.used_cards.confirm_copied(1)) fails e
+      and e.message == "Nothing is held in envelope 1 any more."
+    expect ann.send(Server.used_cards.one(1)).envelope == 2
+  })
+}
+
+test "the keeper checks in a late recorder, and its card is held for the reporter" with test_tabs {
+  play(() => {
+    (keeper, ann, bo) = (stocked(), joined("ann"), joined("bo"))
+    borrow(bo, ["Wren"], card: 1, last: 5)
+    borrow(ann, ["Heron", "Fluffy"], card: 4)
+    book(bo, ["Robin"], 6, 6)
+    move_clock(24h)
+    tab = keeper.open_tab("/cupboard/loans")
+    expect tab.texts(css("[aria-label='Out now'] p"))
+      == ["With ann", "Late. It was due yesterday by noon", "With bo", "Due back today by midnight"]
+    expect tab.texts(css("[aria-label=Booked] p")) == ["bo, tomorrow morning"]
+
+    tab.click("Check in Heron")
+    tab.click("Check it in")
+    expect tab.texts(css("h1")) == ["Put card 4 in envelope 1"]
+    expect tab.has_text(css(".hero"), "until ann says that the audio is copied")
+    expect ann.send(Server.used_cards.one(4)).is_held and booked_by(ann, "Heron").is_empty()
+  })
+}
+
+test "a reporter can't do the keeper's jobs, even on their own card" {
+  play(() => {
+    (keeper, ann) = (stocked(), joined("ann"))
+    borrow(ann, ["Heron", "Fluffy"], card: 1)
+    give_back(ann, ["Heron"], copied(1))
+    expect ann.send(Server.cupboard.overview()) fails e and e.kind is :forbidden
+    expect ann.send(Server.cupboard.check_in(booking_ids(ann, ["Fluffy"])[0])) fails e
+      and e.kind is :forbidden
+    expect ann.send(Server.cupboard.mark_for_wiping(1)) fails e and e.kind is :forbidden
+    keeper.send(Server.cupboard.mark_for_wiping(1))
+    expect ann.send(Server.cupboard.mark_wiped(1)) fails e and e.kind is :forbidden
+  })
+}
