@@ -85,6 +85,8 @@ button.icon { width: 2.6rem; padding: 0 }
 /* A held card is always on manila, and one that can be wiped on green. */
 .held { border-color: #9a7217; background: #fdf3d6 }
 .safe-to-wipe { border-color: var(--success); background: var(--success-soft) }
+.note { display: flex; gap: .5rem; padding: .5rem .75rem; border-radius: 8px; background: #fff; white-space: pre-line; overflow-wrap: anywhere }
+.note svg { flex: none; width: 1rem; margin-top: .15rem }
 .hero { display: grid; gap: .75rem; justify-items: center; padding: .5rem 1rem 1.25rem; border-width: 2px; border-style: solid; border-radius: var(--radius); text-align: center }
 .hero .picture { width: 9rem; height: 9rem; stroke-width: 1 }
 .hero > * { margin: 0 }

@@ -2,12 +2,14 @@
 // test the user themselves. An export that's only for keepers takes `Staff`.
 import calls
 import server/backend { Staff, Tx, User }
+import server/private_rows { Private }
 import /share/slots { Slot }
 import ./account
 import ./roles { Role }
 import ./rows/booking { Booking }
 import ./rows/card { Card, Envelope, Loan, Release }
 import ./rows/item { Item }
+import ./rows/note { Note }
 import ./state { State }
 
 pub fn is_keeper(user: User) -> Bool { user.role >= Role.keeper.rank() }
@@ -82,7 +84,7 @@ pub fn own_envelope(db: State, tx: Tx, envelope: Int) -> (Int, Envelope) {
   if held.reporter_id == tx.user_id { return (number, held) }
   if tx.role < Role.keeper.rank() { fail calls.forbidden("That isn't your envelope.") }
   fail calls.forbidden(
-    "Only {account.name_of(db, held.reporter_id)} can say that this audio is copied."
+    "That's {account.name_of(db, held.reporter_id)}'s envelope, so only they can do that."
   )
 }
 
@@ -95,6 +97,15 @@ pub fn own_release(db: State, tx: Tx, number: Int) -> Release {
       "Card {number} isn't waiting to be wiped any more. Ask the keeper straight away."
     )
   }
+}
+
+// Returns none unless the user wrote the note or is a keeper.
+pub fn read_note(user: User, stored: Private<Note>) -> read Note? {
+  from stored
+
+  claim if result is not none { stored.owner == user.id or user.role >= Role.keeper.rank() }
+
+  stored.read(private_rows.read_as(if is_keeper(user) { stored.owner } else { user.id }))
 }
 
 // ## Bookings

@@ -1,3 +1,4 @@
+import calls { Edit }
 import server/access_test { Customer }
 import server/scenarios { TestClient, anonymous }
 import server/two_worlds
@@ -9,6 +10,7 @@ import ./bookings
 import ./used_cards
 import ./returns
 import ./card_box
+import ./notes
 
 // This fails if a user can see or change what's another's, or use what's only for keepers. It finds
 // each export by itself. What the app is meant to share is listed here.
@@ -50,7 +52,7 @@ fn set_up_users(name: Str) -> Customer {
   (user, signed_out, keeper) = (joined(name), joined("old-{name}"), signed_in("keeper"))
   expect signed_out.post("/_calls/sign_out", "").status() == 204
   (leaver, leaver_id) = invited("left-{name}", :keeper)
-  use_the_cupboard(user, is_first: name == access_test.names[0])
+  use_the_cupboard(user, name)
   Customer {
     people: [user],
     staff: [copy keeper],
@@ -61,13 +63,16 @@ fn set_up_users(name: Str) -> Customer {
 }
 
 // Makes each call once, and leaves the reporter with a booking, a loan and cards at each stage.
-fn use_the_cupboard(user: TestClient, is_first: Bool) {
+fn use_the_cupboard(user: TestClient, name: Str) {
+  is_first = name == access_test.names[0]
+  envelope = if is_first { 1 } else { 3 }
   (kit, first_card) = if is_first { (["Heron", "Fluffy"], 1) } else { (["Robin", "Lanky"], 4) }
   book(user, kit, 9, 9)
   user.send(Server.bookings.cancel(booking_ids(user, kit)))
   borrow(user, kit, card: first_card)
   give_back(user, kit, only_copy(first_card))
-  user.send(Server.used_cards.confirm_copied(if is_first { 1 } else { 3 }))
+  _ = user.send(Server.notes.rewrite(envelope, Edit.of("", "An interview by {name}")))
+  user.send(Server.used_cards.confirm_copied(envelope))
   borrow(user, kit, card: first_card + 1)
   user.send(Server.returns.take_card_out(booking_ids(user, kit)[0], copied(first_card + 1)))
   user.send(Server.used_cards.hold_after_all(first_card + 1))

@@ -59,7 +59,10 @@ fn empty_recorders(db: State) -> List<Gear> {
 // believe that it's safe. The keeper only starts once this has been accepted.
 export mutation mark_for_wiping(_: Staff, edit db: State, number: Int) {
   match access.card(db, number).place {
-    :copied(release) => db.cards.put(number, Card { place: :wiping(release.envelope) })
+    :copied(release) => {
+      if release.envelope is some(envelope) { db.notes.remove(envelope) }
+      db.cards.put(number, Card { place: :wiping(release.envelope) })
+    }
     :held(envelope) => fail do_not_wipe(db, number, envelope.reporter_id)
     :lent(loan) => fail do_not_wipe(db, number, loan.reporter_id)
     :wiping(_) => fail calls.invalid("Card {number} is already marked for wiping.")

@@ -48,7 +48,7 @@ test "a held card can't be lent, removed or released by anyone else, even after 
     expect later_keeper.send(Server.stock.remove_card(4)) fails e
       and e.message.contains("can't be removed")
     expect later_keeper.send(Server.used_cards.confirm_copied(1)) fails e
-      and e.message == "Only ann can say that this audio is copied."
+      and e.message == "That's ann's envelope, so only they can do that."
     held = later_ann.send(Server.used_cards.one(4))
     expect held.is_held and held.days == 1_000
   })

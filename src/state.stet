@@ -1,6 +1,7 @@
 // What the server saves, and the rules that every change has to follow. The rows' types are in
 // rows/, and access.stet says who may see and do what.
 import server/members
+import server/private_rows { Private }
 import server/saved_state
 import server/store
 import /share/slots { Span }
@@ -8,6 +9,7 @@ import ./roles { Role }
 import ./rows/booking { Booking, BookingIndexes }
 import ./rows/card { Card, CardIndexes }
 import ./rows/item { Item }
+import ./rows/note { Note }
 import ./rules/booking_rules
 import ./rules/card_rules
 
@@ -21,6 +23,7 @@ pub type State {
   pub items: store.Table<Text, Item> = store.Table(),  // by id
   pub cards: store.Table<Int, Card, store.InMemory, CardIndexes> = store.Table(),  // by number
   pub last_envelope: Int = 0,  // the number of the newest one
+  pub notes: store.Table<Int, Private<Note>> = store.Table(),  // by envelope
 
   // By id. These are only the ones that are still to come or are out, so there are never many.
   pub bookings: store.Table<Text, Booking, store.InMemory, BookingIndexes> = store.Table(),
@@ -47,7 +50,7 @@ pub State is saved_state.Stored {
   // This runs after every change, whichever mutation, job or sign-up made it. If a rule is broken,
   // nothing is saved. Each `proved require` shows that no mutation or job can break its rule.
   fn rules(before: State, after: State, edit tx: saved_state.Tx) {
-    State { names, items, cards, last_envelope, bookings } = after
+    State { names, items, cards, last_envelope, notes, bookings } = after
     is_keeper = tx.role >= Role.keeper.rank()
 
     only_own_name = names.all_changes(before.names, (member_id, _, _) => member_id == tx.user_id)
@@ -78,6 +81,15 @@ pub State is saved_state.Stored {
       })
 
     tx.guard_rule("no envelope number is used twice", envelopes_are_new)
+
+    // A keeper removes a note along with its envelope, but can't write one.
+    only_own_notes = notes.all_changes(before.notes, (_, was, now) => {
+      is_own =
+        (was is none or was?.owner == tx.user_id) and (now is none or now?.owner == tx.user_id)
+      is_own or (is_keeper and now is none)
+    })
+
+    tx.guard_rule("only its reporter can write a note", only_own_notes)
 
     only_own_bookings = bookings.all_changes(before.bookings, (_, was, now) => {
       booking_rules.is_allowed_change(was, now, tx.user_id, is_keeper)

@@ -41,6 +41,7 @@ fn sample_state() -> State {
   sample.cards.insert(3, Card { place: held_for("ann") })
   sample.cards.insert(4, Card { place: copied_by("ann") })
   sample.cards.insert(5, Card { place: :wiping(none) })
+  sample.notes.insert(1, Private("ann", Note { text: "Mrs Okafor" }))
   sample.bookings.insert("anns", Booking { ..heron_for("ann", 3, 5), stage: :out })
   sample
 }
@@ -144,4 +145,16 @@ test "no envelope number is used twice" {
     db.last_envelope = 3
     db.cards.put(2, Card { place: held_for("ann", 3) })
   }) == ""
+}
+
+fn note_by(owner: Str) -> Private<Note> { Private(owner, Note { text: "A bus driver" }) }
+
+test "only its reporter can write a note, though a keeper can remove it" {
+  rule = "can write a note"
+  expect broken_by("ann", db => db.notes.put(1, note_by("ann"))) == ""
+  expect broken_by("keeper", db => db.notes.remove(1)) == ""
+  user = each("bo", "keeper")
+  expect broken_by(user, db => db.notes.put(1, note_by(user))).contains(rule)
+  expect broken_by(user, db => db.notes.put(2, note_by("ann"))).contains(rule)
+  expect broken_by("bo", db => db.notes.remove(1)).contains(rule)
 }

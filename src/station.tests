@@ -9,6 +9,7 @@ import ./card_box
 import ./catalog
 import ./pick_up
 import ./returns
+import ./rows/note { NoteText }
 import ./stock
 import ./used_cards { CardAnswer }
 
@@ -84,8 +85,11 @@ pub fn borrow(client: TestClient, names: [Str], card: Int? = none, last: Int = 0
   collect(client, names, card)
 }
 
-pub fn only_copy(number: Int) -> CardAnswer { CardAnswer { number, is_only_copy: true } }
-pub fn copied(number: Int) -> CardAnswer { CardAnswer { number, is_only_copy: false } }
+pub fn only_copy(number: Int, note: NoteText = "") -> CardAnswer {
+  CardAnswer { number, is_only_copy: true, note }
+}
+
+pub fn copied(number: Int) -> CardAnswer { CardAnswer { number, is_only_copy: false, note: "" } }
 
 pub fn give_back(client: TestClient, names: [Str], answer: CardAnswer?) {
   client.send(Server.returns.give_back(booking_ids(client, names), answer))

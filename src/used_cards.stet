@@ -4,13 +4,15 @@ import time { Date }
 import server/backend { Now, ServerZone, Tx, User }
 import ./access
 import ./account
+import ./notes
 import ./rows/card { Card, Envelope, Release }
+import ./rows/note { NoteText }
 import ./state { State }
 import ./station_clock
 
 // What a reporter says about the card that they take out. It has the card's number, so that an
 // answer from a screen that's out of date can't be taken for one about another card.
-pub data CardAnswer { number: Int, is_only_copy: Bool }
+pub data CardAnswer { number: Int, is_only_copy: Bool, note: NoteText }
 
 pub data UsedCard {
   key number: Int,
@@ -20,6 +22,7 @@ pub data UsedCard {
   envelope: Int?,
   days: Int,  // how long it's been held, or copied
   was_away: Bool,
+  note: NoteText,
 }
 
 // Returns none unless the card is held or copied.
@@ -38,6 +41,7 @@ fn describe(db: State, user: User, number: Int, used: Card, today: Date) -> Used
     envelope: used.envelope(),
     days: time.days_between(since, today),
     was_away,
+    note: if used.envelope() is some(envelope) { notes.text_of(db, user, envelope) } else { "" },
   }
 }
 
@@ -75,6 +79,7 @@ pub fn take_out(
   loan = access.own_lent_card(db, tx, number)
   if said.is_only_copy {
     hold(edit db, number, loan.reporter_id, today, was_away)
+    notes.save(edit db, tx, copy db.last_envelope, said.note)
   } else {
     release = Release { reporter_id: loan.reporter_id, since: today, envelope: none, was_away }
     db.cards.put(number, Card { place: :copied(release) })

@@ -1,12 +1,13 @@
 // The question that a reporter is asked whenever their card comes out of a recorder.
 import calls
 import /src/kits { Piece }
+import /src/rows/note { NoteText }
 import /src/used_cards { CardAnswer }
 import ./choices { Choice }
 import ./kit_parts { recorder_in }
 
 // Neither answer is chosen to begin with, so that nobody gives up a card by hurrying past.
-pub data Reply { is_only_copy: Bool? = none }
+pub data Reply { is_only_copy: Bool? = none, note: Text = "" }
 
 // Draws nothing unless one of the pieces is a recorder with a card in it.
 pub view CardQuestion(pieces: List<Piece>, edit reply: Reply) {
@@ -39,6 +40,17 @@ pub view CardQuestion(pieces: List<Piece>, edit reply: Reply) {
           <small>"You've copied it all, or there's nothing on it that you want."</small>
         </span>
       </Choice>
+      if @reply.is_only_copy == true {
+        <label>
+          "Who did you interview?"
+          <textarea
+            aria-label="Who did you interview?"
+            rows="2"
+            value={edit @reply.note}
+          ></textarea>
+          <small>"This is optional. Only you and the cupboard keeper can read it."</small>
+        </label>
+      }
     </section>
   }
 }
@@ -48,7 +60,9 @@ pub fn answer_for(pieces: [Piece], reply: Reply) -> CardAnswer? {
   number = try recorder_in(pieces)?.card
   is_only_copy = reply.is_only_copy
     else fail calls.invalid("First say whether card {number} holds your only copy of anything.")
-  CardAnswer { number, is_only_copy }
+  note = NoteText.of(if is_only_copy { reply.note.trim() } else { "" })
+    else fail calls.invalid("Keep the note to 500 characters.")
+  CardAnswer { number, is_only_copy, note }
 }
 
 // Where to go afterward, which is the screen that says what to do with the card, if one came out.

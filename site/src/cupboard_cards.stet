@@ -2,6 +2,7 @@
 import /share/wording
 import /src/cupboard { MarkedCard }
 import /src/used_cards { UsedCard }
+import ./note_parts { NoteLine }
 import ./pictures { CardPicture, EnvelopePicture }
 
 pub view WipingTray(copied: List<UsedCard>, marked: List<MarkedCard>) {
@@ -79,6 +80,7 @@ view Held(card: UsedCard, envelope: Int) {
         <Whereabouts card={card}/>
       </div>
     </div>
+    <NoteLine text={card.note}/>
   </article>
 }
 

@@ -4,6 +4,7 @@ import widgets/dialog
 import widgets/toasts
 import /share/wording
 import /src/used_cards { UsedCard }
+import ./note_parts { NoteEditor, NoteLine }
 import ./pictures { CardPicture, EnvelopePicture }
 
 pub view OwnCard(card: UsedCard) {
@@ -15,6 +16,8 @@ pub view OwnCard(card: UsedCard) {
 }
 
 view HeldCard(card: UsedCard, envelope: Int) {
+  var is_editing = false
+
   fn confirm() {
     (number, asked_about) = (card.number, envelope)
     question = "Is everything on card {number} copied?"
@@ -33,9 +36,16 @@ view HeldCard(card: UsedCard, envelope: Int) {
         <p>"Card {card.number}, sealed {wording.days_ago(card.days)}"</p>
       </div>
     </div>
+    <NoteLine text={card.note}/>
+    if @is_editing {
+      <NoteEditor envelope={envelope} text={card.note} on.close={@is_editing = false}/>
+    }
     <div class="actions">
       <button aria-label="I've copied envelope {envelope}" on.click={await confirm()}>
         "I've copied the audio"
+      </button>
+      <button aria-label="Edit the note for envelope {envelope}" on.click={@is_editing = true}>
+        if card.note.is_blank() { "Add a note" } else { "Edit the note" }
       </button>
     </div>
   </article>
