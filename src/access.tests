@@ -11,6 +11,7 @@ import ./used_cards
 import ./returns
 import ./card_box
 import ./notes
+import ./extensions
 
 // This fails if a user can see or change what's another's, or use what's only for keepers. It finds
 // each export by itself. What the app is meant to share is listed here.
@@ -77,5 +78,6 @@ fn use_the_cupboard(user: TestClient, name: Str) {
   user.send(Server.returns.take_card_out(booking_ids(user, kit)[0], copied(first_card + 1)))
   user.send(Server.used_cards.hold_after_all(first_card + 1))
   user.send(Server.card_box.put_in(item_id(user, kit[0]), first_card + 2))
+  user.send(Server.extensions.keep_until(booking_ids(user, kit), station.monday_morning + 1))
   book(user, kit, 9, 9)
 }

@@ -53,7 +53,7 @@ fn book_item(
 }
 
 // Refuses `wanted` if it would overlap any booking but the one that it replaces, which has `id`.
-pub fn check_is_free(db: State, id: Str, wanted: Booking, now: Slot) {
+fn check_is_free(db: State, id: Str, wanted: Booking, now: Slot) {
   other = db.find_clash(id, wanted.item_id, wanted.span) else return
   name = access.item(db, wanted.item_id).name
   who = if other.reporter_id == wanted.reporter_id {
@@ -63,6 +63,40 @@ pub fn check_is_free(db: State, id: Str, wanted: Booking, now: Slot) {
   }
 
   fail calls.invalid("{who} already booked {name} for {wording.span(other.span, now)}.")
+}
+
+// Saves a loan of the user's. If it runs into later bookings of their own, it takes those in, since
+// they'd otherwise have to hand the item back to themselves.
+pub fn save_loan(edit db: State, tx: Tx, id: Str, wanted: Booking, now: Slot) {
+  (span, joined_ids) = joined_with_own(db, tx.user_id, wanted.item_id, wanted.span)
+  for joined_id in joined_ids {
+    invariant db.adds_no_overlap(old db)
+
+    _ = access.own_booking(db, tx, joined_id)
+    db.bookings.remove(joined_id)
+  }
+
+  loan = Booking { ..wanted, span }
+  check_is_free(db, id, loan, now)
+  db.bookings.put(id, loan)
+}
+
+// Stretches `span` over the reporter's bookings of this item that follow on from it without a gap.
+// Returns their ids too.
+pub fn joined_with_own(
+  db: State,
+  reporter_id: Str,
+  item_id: Str,
+  span: Span,
+) -> (Span, List<Text>) {
+  var last = span.last, ids = List<Text>()
+  for (id, other) in access.own_bookings(db, reporter_id, span.first) {
+    if other.item_id != item_id or other.is_out() or other.span.first > last + 1 { continue }
+    last = max(last, other.span.last)
+    ids.push(id)
+  }
+
+  (Span { first: span.first, last }, ids)
 }
 
 export mutation cancel(edit db: State, edit tx: Tx, ids: List<Text>) {

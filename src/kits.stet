@@ -14,7 +14,10 @@ pub data Piece {
   span: Span,
   card: Int?,       // the card that's in it
   obstacle: Text?,  // why it can't be picked up, if it's only booked
+  next: Turn?,      // who else has booked it next, if it's out
 }
+
+pub data Turn { reporter_id: Text, reporter: Text, span: Span }
 
 // `span` is that of the piece that's due first.
 pub data Kit { key id: Text, reporter: Text, span: Span, pieces: List<Piece> }
@@ -26,6 +29,19 @@ fn Piece.new(db: State, id: Str, booking: Booking, now: Slot) -> Piece {
     span: booking.span,
     card: db.card_number_in(booking.item_id),
     obstacle: if booking.is_out() { none } else { pick_up.obstacle(db, id, booking, now) },
+    next: if booking.is_out() { next_turn(db, booking, now) } else { none },
+  }
+}
+
+fn next_turn(db: State, loan: Booking, now: Slot) -> Turn? {
+  (_, next) = try access.current_bookings(db, now).first_where(((_, other)) => {
+    other.item_id == loan.item_id and other.reporter_id != loan.reporter_id
+  })
+
+  Turn {
+    reporter_id: next.reporter_id,
+    reporter: account.name_of(db, next.reporter_id),
+    span: next.span,
   }
 }
 

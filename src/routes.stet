@@ -7,6 +7,7 @@ import ./bookings
 import ./card_box
 import ./catalog
 import ./cupboard
+import ./extensions
 import ./notes
 import ./people
 import ./pick_up
@@ -31,6 +32,7 @@ pub fn add(edit router: backend.Router) {
   card_box.add_routes(edit router)
   catalog.add_routes(edit router)
   cupboard.add_routes(edit router)
+  extensions.add_routes(edit router)
   notes.add_routes(edit router)
   people.add_routes(edit router)
   pick_up.add_routes(edit router)

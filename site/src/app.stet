@@ -6,6 +6,7 @@ import ./account_screen
 import ./book_screen
 import ./cupboard_screen
 import ./equipment_screen
+import ./extend_screen
 import ./loans_screen
 import ./people_screen
 import ./pick_up_screen

@@ -2,7 +2,7 @@
 import /share/slots { Slot }
 import /share/wording
 import /src/kits { Kit, Piece }
-import ./kit_parts { CancelButton, DueLine, KitHeading, names_of, recorder_in }
+import ./kit_parts { CancelButton, DueLine, KitHeading, NextInLine, names_of, recorder_in }
 
 pub view KitInHand(kit: Kit, now: Slot) {
   live names = names_of(kit.pieces)
@@ -18,9 +18,13 @@ pub view KitInHand(kit: Kit, now: Slot) {
         }
       }
     </KitHeading>
+    <NextInLine kit={kit} now={now}/>
     <div class="actions">
       <a class="button primary" href="/kits/{kit.id}/return" aria-label="Return {@names}">
         "Return"
+      </a>
+      <a class="button" href="/kits/{kit.id}/longer" aria-label="Keep {@names} longer">
+        "Keep it longer"
       </a>
       if recorder_in(kit.pieces) is some(recorder) { <CardLink kit={kit} recorder={recorder}/> }
     </div>

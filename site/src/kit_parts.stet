@@ -35,6 +35,19 @@ pub view DueLine(kit: Kit, now: Slot) {
   }
 }
 
+pub view NextInLine(kit: Kit, now: Slot) {
+  for piece in kit.pieces {
+    next = piece.next else continue
+    // If one person has the whole kit next, that's said once.
+    together = kit.pieces.filter(other => other.next == next)
+    if together[0].id == piece.id {
+      <p class="next">
+        "{next.reporter} has {names_of(together)} next, {wording.span(next.span, now)}."
+      </p>
+    }
+  }
+}
+
 pub view CancelButton(kit: Kit, detail: Str) {
   fn cancel() {
     ids = kit.pieces.map(piece => piece.id)

@@ -1,0 +1,50 @@
+// Keeping a kit for longer.
+import router
+import widgets/toasts
+import /share/slots { Slot }
+import /share/wording
+import /src/extensions
+import /src/kits { Kit }
+import /src/today
+import ./choices { SlotPicker }
+import ./kit_parts { DueLine, KitGone, NextInLine, NotNow, names_of }
+import ./layout { Shell }
+
+view ExtendScreen(id: Text) at "/kits/{id}/longer" in Shell {
+  live mine = await Server.today.mine()
+
+  <title>"Keep it longer"</title>
+  if @mine.out.first_where(kit => kit.id == id) is some(kit) {
+    <ExtendForm key={id} kit={kit} now={@mine.now}/>
+  } else {
+    <KitGone/>
+  }
+}
+
+view ExtendForm(kit: Kit, now: Slot) {
+  var picked = now
+
+  live earliest: Slot = max(now, kit.span.last + 1)
+  live last = max(@picked, @earliest)
+
+  fn extend() {
+    await Server.extensions.keep_until(kit.pieces.map(piece => piece.id), @last)
+    toasts.show("You can keep it longer.", kind: :success)
+    router.push("/")
+  }
+
+  <form class="page steps" data-never-store="" on.submit={await extend()}>
+    <hgroup><h1>"Keep {names_of(kit.pieces)} longer"</h1><DueLine kit={kit} now={now}/></hgroup>
+    <NextInLine kit={kit} now={now}/>
+    <SlotPicker
+      label="Through"
+      name="through"
+      chosen={@last}
+      earliest={@earliest}
+      on.pick={@picked = value}
+    />
+    <p class="summary">"It will be due back {wording.due(@last, now)}."</p>
+    <button class="primary big">"Keep it until then"</button>
+    <NotNow/>
+  </form>
+}

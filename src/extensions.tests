@@ -1,0 +1,66 @@
+import test_tabs { css }
+import server/scenarios { TestClient, move_clock }
+import ./account { joined }
+import ./main { play }
+import ./station { book, booked_by, booking_ids, borrow, monday_morning, stocked }
+
+with scenarios
+
+fn keep(client: TestClient, names: [Str], last: Int) {
+  client.send(Server.extensions.keep_until(booking_ids(client, names), monday_morning + last))
+}
+
+test "a reporter keeps a kit longer, but not into the next person's booking" with test_tabs {
+  play(() => {
+    (_, ann, bo) = (stocked(), joined("ann"), joined("bo"))
+    borrow(ann, ["Heron", "Fluffy"], card: 1)
+    book(bo, ["Fluffy"], 9, 9)
+    book(bo, ["Fluffy"], 2, 3)
+    tab = ann.open_tab("/")
+    tab.click("Keep Heron and Fluffy longer")
+    expect tab.texts(css(".next")) == ["bo has Fluffy next, this evening to tomorrow morning."]
+    tab.click("Through evening")
+    tab.click("Keep it until then")
+    expect tab.is_visible("bo has already booked Fluffy for this evening to tomorrow morning.")
+    expect booked_by(bo, "Heron") == ["ann 0-0 out"]
+
+    tab.click("Through afternoon")
+    tab.click("Keep it until then")
+    expect tab.is_visible("Due back today by 6 pm")
+    expect booked_by(bo, "Fluffy") == ["ann 0-1 out", "bo 2-3", "bo 9-9"]
+  })
+}
+
+test "a loan that reaches its reporter's own next bookings takes them in" {
+  play(() => {
+    (_, ann) = (stocked(), joined("ann"))
+    borrow(ann, ["Fluffy"])
+    for (first, last) in [(5, 6), (2, 4), (8, 8)] { book(ann, ["Fluffy"], first, last) }
+    keep(ann, ["Fluffy"], 1)
+    expect booked_by(ann, "Fluffy") == ["ann 0-6 out", "ann 8-8"]
+  })
+}
+
+test "a late loan can be kept, even if someone's booking has lapsed meanwhile" {
+  play(() => {
+    (_, ann, bo) = (stocked(), joined("ann"), joined("bo"))
+    borrow(ann, ["Fluffy"])
+    book(bo, ["Fluffy"], 1, 1)
+    move_clock(24h)
+    expect keep(ann, ["Fluffy"], 2) fails e and e.message == "That time has already passed."
+    expect keep(ann, ["Fluffy"], 45) fails e and e.message.contains("at most 14 days")
+    keep(ann, ["Fluffy"], 44)
+    expect booked_by(ann, "Fluffy") == ["ann 3-44 out"]
+  })
+}
+
+test "only whoever has a loan can extend it" {
+  play(() => {
+    (keeper, ann) = (stocked(), joined("ann"))
+    borrow(ann, ["Fluffy"])
+    keeping = Server.extensions.keep_until(booking_ids(ann, ["Fluffy"]), monday_morning + 1)
+    expect keeper.send(keeping) fails e and e.kind is :forbidden
+    book(ann, ["Lanky"], 0, 0)
+    expect keep(ann, ["Lanky"], 1) fails e and e.message == "You haven't picked that up yet."
+  })
+}
