@@ -2,6 +2,7 @@
 // test the user themselves. An export that's only for keepers takes `Staff`.
 import calls
 import server/backend { Staff, Tx, User }
+import server/members { Member }
 import server/private_rows { Private }
 import /share/slots { Slot }
 import ./account
@@ -13,6 +14,8 @@ import ./rows/note { Note }
 import ./state { State }
 
 pub fn is_keeper(user: User) -> Bool { user.role >= Role.keeper.rank() }
+
+pub fn is_active(member: Member) -> Bool { not member.disabled and not member.invited }
 
 // ## The stock
 
@@ -123,8 +126,7 @@ pub fn own_bookings(db: State, user_id: Str, now: Slot) -> List<(Text, Booking)>
 }
 
 fn booking(db: State, id: Str) -> Booking {
-  db.bookings.get(id)
-    else fail calls.not_found("That has already been returned, passed on or canceled.")
+  db.bookings.get(id) else fail calls.not_found("That has already been returned or canceled.")
 }
 
 pub fn own_booking(db: State, tx: Tx, id: Str) -> Booking {
@@ -148,4 +150,27 @@ pub fn booking_to_end(db: State, tx: Tx, id: Str) -> Booking {
   }
 
   found
+}
+
+// ## Offers
+
+pub fn offers_to(db: State, user_id: Str, now: Slot) -> List<(Text, Booking)> {
+  current_bookings(db, now).filter(((_, loan)) => loan.stage == :offered(user_id))
+}
+
+pub fn offer_to_take(db: State, tx: Tx, id: Str) -> Booking {
+  found = booking(db, id)
+  if found.stage != :offered(tx.user_id) {
+    fail calls.forbidden("That isn't being offered to you any more.")
+  }
+
+  found
+}
+
+pub fn offer_to_call_off(db: State, tx: Tx, id: Str) -> Booking {
+  if booking(db, id).reporter_id == tx.user_id {
+    own_loan(db, tx, id)
+  } else {
+    offer_to_take(db, tx, id)
+  }
 }

@@ -7,11 +7,12 @@ import ./main { play }
 import ./people { invited }
 import ./station { book, booking_ids, borrow, copied, give_back, item_id, only_copy, stocked }
 import ./bookings
-import ./used_cards
+import ./used_cards { CardAnswer }
 import ./returns
 import ./card_box
 import ./notes
 import ./extensions
+import ./handovers
 
 // This fails if a user can see or change what's another's, or use what's only for keepers. It finds
 // each export by itself. What the app is meant to share is listed here.
@@ -23,6 +24,8 @@ test "each route keeps users apart" with scenarios {
     :shared("/_calls/catalog/*"),
     :shared("/_calls/bookings/book"),
     :shared("/_calls/card_box/*"),
+    :shared("/_calls/handovers/colleagues"),
+    :shared_input("/_calls/handovers/offer", "to_id"),
   ])
 }
 
@@ -50,12 +53,16 @@ fn play_stocked(scene: fn()) {
 
 // This is called for each of two users, on one server.
 fn set_up_users(name: Str) -> Customer {
-  (user, signed_out, keeper) = (joined(name), joined("old-{name}"), signed_in("keeper"))
+  ((user, user_id), (friend, friend_id)) = (invited(name), invited("friend-{name}"))
+  (signed_out, keeper) = (joined("old-{name}"), signed_in("keeper"))
   expect signed_out.post("/_calls/sign_out", "").status() == 204
   (leaver, leaver_id) = invited("left-{name}", :keeper)
   use_the_cupboard(user, name)
+  kit = kit_for(name)
+  pass_on(user, kit, friend, friend_id, only_copy(first_card_for(name) + 2))
+  pass_on(friend, kit, user, user_id, none)
   Customer {
-    people: [user],
+    people: [user, friend],
     staff: [copy keeper],
     staff_only: ["/_calls/people/*", "/_calls/stock/*", "/_calls/cupboard/*"],
     refused: [(signed_out, "/_calls/account/me /_calls/catalog/*")],
@@ -63,11 +70,28 @@ fn set_up_users(name: Str) -> Customer {
   }
 }
 
+fn is_first(name: Str) -> Bool { name == access_test.names[0] }
+
+fn kit_for(name: Str) -> [Str; 2] {
+  if is_first(name) { ["Heron", "Fluffy"] } else { ["Robin", "Lanky"] }
+}
+
+fn first_card_for(name: Str) -> Int {
+  if is_first(name) { 1 } else { 4 }
+}
+
+fn pass_on(giver: TestClient, kit: [Str], taker: TestClient, taker_id: Str, answer: CardAnswer?) {
+  ids = booking_ids(giver, kit)
+  giver.send(Server.handovers.offer(ids, taker_id, answer))
+  taker.send(Server.handovers.call_off(ids))
+  giver.send(Server.handovers.offer(ids, taker_id, none))
+  taker.send(Server.handovers.take_over(ids, none))
+}
+
 // Makes each call once, and leaves the reporter with a booking, a loan and cards at each stage.
 fn use_the_cupboard(user: TestClient, name: Str) {
-  is_first = name == access_test.names[0]
-  envelope = if is_first { 1 } else { 3 }
-  (kit, first_card) = if is_first { (["Heron", "Fluffy"], 1) } else { (["Robin", "Lanky"], 4) }
+  (kit, first_card) = (kit_for(name), first_card_for(name))
+  envelope = if is_first(name) { 1 } else { 4 }
   book(user, kit, 9, 9)
   user.send(Server.bookings.cancel(booking_ids(user, kit)))
   borrow(user, kit, card: first_card)

@@ -72,7 +72,7 @@ pub fn save_loan(edit db: State, tx: Tx, id: Str, wanted: Booking, now: Slot) {
   for joined_id in joined_ids {
     invariant db.adds_no_overlap(old db)
 
-    _ = access.own_booking(db, tx, joined_id)
+    if access.own_booking(db, tx, joined_id).is_out() { panic("only bookings are taken in") }
     db.bookings.remove(joined_id)
   }
 

@@ -8,6 +8,7 @@ import ./card_box
 import ./catalog
 import ./cupboard
 import ./extensions
+import ./handovers
 import ./notes
 import ./people
 import ./pick_up
@@ -33,6 +34,7 @@ pub fn add(edit router: backend.Router) {
   catalog.add_routes(edit router)
   cupboard.add_routes(edit router)
   extensions.add_routes(edit router)
+  handovers.add_routes(edit router)
   notes.add_routes(edit router)
   people.add_routes(edit router)
   pick_up.add_routes(edit router)

@@ -101,8 +101,9 @@ pub State is saved_state.Stored {
 
   // These hold for all of the rows, and a new release tests them on the rows that it starts with.
   fn invariants(before: State, after: State, edit checks: saved_state.Checks) {
-    none_overlap = after.bookings.all_changes(before.bookings, (id, _, now) => {
+    none_overlap = after.bookings.all_changes(before.bookings, (id, was, now) => {
       booking = now else return true
+      if was?.item_id == booking.item_id and was?.span == booking.span { return true }
       after.find_clash(id, booking.item_id, booking.span) is none
     })
 
@@ -158,12 +159,15 @@ pub fn State.find_clash(self, except_id: Str, item_id: Str, span: Span) -> Booki
   none
 }
 
-// No booking that has been made or changed since `earlier` overlaps another. A loop that saves
+// No booking that has been made or moved since `earlier` overlaps another. A loop that saves
 // bookings has this as its invariant.
 pub spec fn State.adds_no_overlap(self, earlier: State) -> Bool {
   every id: Text {
-    if @bookings.row(id) is some(saved) and earlier.bookings.row(id) != some(saved) {
-      @is_free(id, saved.item_id, saved.span)
+    if @bookings.row(id) is some(saved) {
+      (earlier.bookings.row(id) is some(was)
+          and was.item_id == saved.item_id
+          and was.span == saved.span)
+        or @is_free(id, saved.item_id, saved.span)
     }
   }
 }

@@ -31,8 +31,10 @@ fn heron_for(reporter_id: Str, first: Int, last: Int) -> Booking {
   }
 }
 
-// Ann has Heron out. Card 1 is spare, 2 is out with Ann, 3 is held for her, 4 she has copied, and 5
-// is being wiped.
+const offer_to_bo = Booking { ..heron_for("ann", 3, 5), item_id: "fluffy", stage: :offered("bo") }
+
+// Ann has Heron out, and has offered Fluffy to Bo. Card 1 is spare, 2 is out with Ann, 3 is held
+// for her, 4 she has copied, and 5 is being wiped.
 fn sample_state() -> State {
   var sample = State { last_envelope: 2 }
   sample.items.insert("heron", recorder("Heron"))
@@ -43,6 +45,7 @@ fn sample_state() -> State {
   sample.cards.insert(5, Card { place: :wiping(none) })
   sample.notes.insert(1, Private("ann", Note { text: "Mrs Okafor" }))
   sample.bookings.insert("anns", Booking { ..heron_for("ann", 3, 5), stage: :out })
+  sample.bookings.insert("offer", offer_to_bo)
   sample
 }
 
@@ -157,4 +160,16 @@ test "only its reporter can write a note, though a keeper can remove it" {
   expect broken_by(user, db => db.notes.put(1, note_by(user))).contains(rule)
   expect broken_by(user, db => db.notes.put(2, note_by("ann"))).contains(rule)
   expect broken_by("bo", db => db.notes.remove(1)).contains(rule)
+}
+
+test "someone who is offered a loan can only take it or decline it" {
+  (rule, declined) = ("another's booking", Booking { ..offer_to_bo, stage: :out })
+  expect broken_by("bo", db => db.bookings.put("offer", declined)) == ""
+  expect broken_by("bo", db => db.bookings.put("offer", Booking { ..declined, reporter_id: "bo" }))
+    == ""
+  expect broken_by("bo", db => db.bookings.remove("offer")).contains(rule)
+  redirected = Booking { ..offer_to_bo, stage: :offered("cy") }
+  expect broken_by("bo", db => db.bookings.put("offer", redirected)).contains(rule)
+  by_cy = Booking { ..declined, reporter_id: each("ann", "cy") }
+  expect broken_by("cy", db => db.bookings.put("offer", by_cy)).contains(rule)
 }

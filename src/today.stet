@@ -2,18 +2,26 @@
 import server/backend { Now, ServerZone, User }
 import /share/slots { Slot }
 import ./access
+import ./handovers
 import ./kits { Kit }
 import ./state { State }
 import ./station_clock
 import ./used_cards { UsedCard }
 
-pub data Today { now: Slot, out: List<Kit>, booked: List<Kit>, cards: List<UsedCard> }
+pub data Today {
+  now: Slot,
+  offers: List<Kit>,
+  out: List<Kit>,
+  booked: List<Kit>,
+  cards: List<UsedCard>,
+}
 
 export query mine(user: User, db: State, moment: Now, zone: ServerZone) -> Today {
   now = station_clock.slot_at(moment, zone)
   own = access.own_bookings(db, user.id, now)
   Today {
     now,
+    offers: handovers.offered_to(db, user.id, now),
     out: kits.out(db, own, now),
     booked: kits.booked(db, own, now),
     cards: used_cards.listed(db, user, access.own_cards(db, user), slots.day_of(now)),

@@ -1,5 +1,5 @@
 // One reporter's booking of one item, as it's saved. It becomes their loan when they pick the item
-// up, and is removed when they return it or pass it on.
+// up, and is removed when it comes back. If they pass it on, the loan becomes the other person's.
 import server/store
 import /share/slots { Slot, Span }
 

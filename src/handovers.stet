@@ -1,0 +1,107 @@
+// Passing a kit from one reporter to another, away from the cupboard. One offers it and the other
+// takes it, so that it's always clear who has it.
+import calls
+import server/backend { ServerZone, Tx, User }
+import /share/slots { Slot, Span }
+import /share/wording
+import ./access
+import ./account
+import ./bookings
+import ./card_box
+import ./kits { Kit }
+import ./rows/booking { Booking }
+import ./state { database, State }
+import ./station_clock
+import ./used_cards { CardAnswer }
+
+pub data Colleague { key id: Text, name: Text }
+
+// Everyone else who can sign in.
+export query colleagues(user: User) -> List<Colleague> {
+  others = database.members().list().items.filter(it => it.id != user.id and access.is_active(it))
+  named = others.map(it => Colleague { id: it.id, name: account.name_of(database.state(), it.id) })
+  named.sorted_by(it => it.name.lower_ascii())
+}
+
+// The giver's card comes out now, so that it can never go on with the recorder.
+export mutation offer(
+  edit db: State,
+  edit tx: Tx,
+  zone: ServerZone,
+  ids: List<Text>,
+  to_id: Text,
+  answer: CardAnswer?,
+) {
+  now = station_clock.slot_at(tx.now, zone)
+  if ids.is_empty() { fail calls.invalid("Choose what you're passing on.") }
+  if to_id == tx.user_id or tx.members.get(to_id).map(it => access.is_active(it)) != true {
+    fail calls.invalid("Choose another reporter who can sign in.")
+  }
+
+  used_cards.take_out(edit db, tx, ids, answer, slots.day_of(now), was_away: true)
+  for id in ids {
+    loan = access.own_loan(db, tx, id)
+    check_can_pass(db, id, loan, to_id, now)
+    db.bookings.put(id, Booking { ..loan, stage: :offered(to_id) })
+  }
+}
+
+// Passing on a late loan mustn't be a way round whoever has booked the item for now.
+fn check_can_pass(db: State, id: Str, loan: Booking, to_id: Str, now: Slot) {
+  item = access.item_in_service(db, loan.item_id)
+  waiting = db.find_clash(id, loan.item_id, rest_of(loan, now)) else return
+  if waiting.reporter_id == to_id { return }
+  (who, when) = (account.name_of(db, waiting.reporter_id), wording.span(waiting.span, now))
+  fail calls.invalid("{who} has booked {item.name} for {when}, so it can only go to them.")
+}
+
+fn rest_of(loan: Booking, now: Slot) -> Span { Span { first: now, last: max(now, loan.span.last) } }
+
+// Either of them can call it off, and the giver still has the kit.
+export mutation call_off(edit db: State, edit tx: Tx, ids: List<Text>) {
+  for id in ids {
+    loan = access.offer_to_call_off(db, tx, id)
+    db.bookings.put(id, Booking { ..loan, stage: :out })
+  }
+}
+
+// `card` is the clear card that they've put in the recorder, if they have one yet.
+export mutation take_over(
+  edit db: State,
+  edit tx: Tx,
+  zone: ServerZone,
+  ids: List<Text>,
+  card: Int?,
+) {
+  now = station_clock.slot_at(tx.now, zone)
+  kit_id = tx.new_id()
+  for id in ids {
+    invariant db.adds_no_overlap(old db)
+
+    loan = access.offer_to_take(db, tx, id)
+    check_can_pass(db, id, loan, tx.user_id, now)
+    item_id = loan.item_id
+    taken = Booking {
+      item_id,
+      reporter_id: tx.user_id,
+      kit_id,
+      span: rest_of(loan, now),
+      stage: :out,
+    }
+
+    bookings.save_loan(edit db, tx, id, taken, now)
+    if card is some(number) and access.item(db, item_id).kind is :recorder {
+      card_box.lend(edit db, tx, item_id, number)
+    }
+  }
+}
+
+// The kits that are offered to someone, each with the span that it would have once they took it.
+pub fn offered_to(db: State, user_id: Str, now: Slot) -> List<Kit> {
+  as_taken = access.offers_to(db, user_id, now).map(((id, loan)) => {
+    (span, _) = bookings.joined_with_own(db, user_id, loan.item_id, rest_of(loan, now))
+    (id, Booking { ..loan, span })
+  })
+
+  kits.out(db, as_taken, now)
+}

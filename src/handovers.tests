@@ -1,0 +1,126 @@
+import calls { ExportCall }
+import tasks
+import server/scenarios { TestClient, move_clock }
+import ./main { play }
+import ./people { invited }
+import ./returns
+import ./station {
+  book, booked_by, booking_ids, borrow, copied, give_back, item_id, only_copy, set_in_service,
+  stocked,
+}
+
+with scenarios
+
+// Offers these to someone, and returns the call that takes them.
+fn offered(
+  giver: TestClient,
+  names: [Str],
+  to_id: Str,
+  answer: CardAnswer? = none,
+  card: Int? = none,
+) -> ExportCall<()> {
+  ids = booking_ids(giver, names)
+  giver.send(Server.handovers.offer(ids, to_id, answer))
+  Server.handovers.take_over(ids, card)
+}
+
+test "a kit is passed on without its card, and stays the giver's until it's taken" {
+  play(() => {
+    (_, (ann, _), (bo, bo_id)) = (stocked(), invited("ann"), invited("bo"))
+    borrow(ann, ["Heron", "Fluffy"], card: 1, last: 2)
+    move_clock(4h)
+    expect offered(ann, ["Heron", "Fluffy"], bo_id) fails e and e.message.contains("has changed")
+    with_her_card = offered(ann, ["Heron", "Fluffy"], bo_id, only_copy(1), card: 1)
+    expect ann.send(Server.card_box.put_in(item_id(ann, "Heron"), 2)) fails e
+      and e.kind is :forbidden
+    expect bo.send(with_her_card) fails e and e.message.starts_with("Card 1 isn't clear")
+    expect booked_by(bo, "Heron") == ["ann 0-2 out"]
+
+    bo.send(Server.handovers.take_over(booking_ids(ann, ["Heron", "Fluffy"]), 2))
+    expect booked_by(bo, "Heron") == ["bo 1-2 out"] and booked_by(bo, "Fluffy") == ["bo 1-2 out"]
+    give_back(bo, ["Heron"], copied(2))
+    expect ann.send(Server.used_cards.one(1)).is_held
+  })
+}
+
+test "whoever takes over keeps it to the end of their own booking, if that follows on" {
+  play(() => {
+    (_, (ann, _), (bo, bo_id)) = (stocked(), invited("ann"), invited("bo"))
+    borrow(ann, ["Fluffy"])
+    book(bo, ["Fluffy"], 1, 2)
+    book(bo, ["Fluffy"], 4, 4)
+    hours = each(0, 4)  // She's on time, or late.
+    move_clock(1h * hours)
+    bo.send(offered(ann, ["Fluffy"], bo_id))
+    expect booked_by(bo, "Fluffy") == ["bo {hours / 4}-2 out", "bo 4-4"]
+  })
+}
+
+test "a late loan can't be passed round whoever has booked it for now" {
+  play(() => {
+    (_, (ann, _), (bo, bo_id), (cy, _)) = (stocked(), invited("ann"), invited("bo"), invited("cy"))
+    borrow(ann, ["Fluffy"])
+    book(cy, ["Fluffy"], 1, 1)
+    taking = offered(ann, ["Fluffy"], bo_id)
+    move_clock(4h)
+    refusal = "cy has booked Fluffy for this afternoon, so it can only go to them."
+    expect bo.send(taking) fails e and e.message == refusal
+    expect offered(ann, ["Fluffy"], bo_id) fails e and e.message == refusal
+    expect booked_by(cy, "Fluffy") == ["ann 0-0 out", "cy 1-1"]
+  })
+}
+
+test "only the person who was offered a kit can take it, and only while the offer stands" {
+  play(() => {
+    (keeper, (ann, _), (bo, bo_id), (cy, _)) =
+      (stocked(), invited("ann"), invited("bo"), invited("cy"))
+    borrow(ann, ["Fluffy"])
+    ids = booking_ids(ann, ["Fluffy"])
+    for quitter in [copy ann, copy bo] {
+      taking = offered(ann, ["Fluffy"], bo_id)
+      for other in [copy keeper, copy cy] {
+        expect other.send(taking) fails e and e.kind is :forbidden
+        expect other.send(Server.handovers.call_off(ids)) fails e and e.kind is :forbidden
+        expect other.send(Server.handovers.offer(ids, bo_id, none)) fails e and e.kind is :forbidden
+      }
+
+      quitter.send(Server.handovers.call_off(ids))
+      expect bo.send(taking) fails e and e.message == "That isn't being offered to you any more."
+    }
+  })
+}
+
+test "a kit can't be offered to oneself, to a stranger or to someone who has left, or if it's broken" {
+  play(() => {
+    (keeper, (ann, ann_id), (_, bo_id), (_, cy_id)) =
+      (stocked(), invited("ann"), invited("bo"), invited("cy"))
+    keeper.send(Server.people.set_disabled(bo_id, true))
+    borrow(ann, ["Fluffy"])
+    for id in [ann_id, bo_id, "nobody"] {
+      expect offered(ann, ["Fluffy"], id) fails e
+        and e.message.starts_with("Choose another reporter")
+    }
+
+    expect ann.send(Server.handovers.colleagues()).map(it => it.name) == ["cy", "Keeper"]
+    set_in_service(keeper, "Fluffy", false)
+    expect offered(ann, ["Fluffy"], cy_id) fails e and e.message == "Fluffy is out of service."
+  })
+}
+
+test "if a kit is returned just as it's taken over, exactly one of those happens" {
+  play(() => {
+    (_, (ann, _), (bo, bo_id)) = (stocked(), invited("ann"), invited("bo"))
+    borrow(ann, ["Fluffy"])
+    returning = Server.returns.give_back(booking_ids(ann, ["Fluffy"]), none)
+    taking = offered(ann, ["Fluffy"], bo_id)
+    bos_turn = each(0, 1)
+    replies = tasks.map_index(2, i => if i == bos_turn {
+      bo.post_call(taking)
+    } else {
+      ann.post_call(returning)
+    })
+
+    expect replies.count(reply => reply.status() == 200) == 1
+    expect booked_by(bo, "Fluffy").is_empty() == (replies[bos_turn].status() != 200)
+  })
+}
