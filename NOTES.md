@@ -32,6 +32,8 @@ Who sees and does what
 - A recorder and a microphone that are booked together are both booked or both refused. They can be picked up, passed on and returned separately.
 - Equipment can be picked up from the day before its booking, if nobody has it booked in between. A recorder can't be picked up without a clear card.
 - Something that's late can still be booked, but can't be picked up until it's back or is passed on.
+- No two people share a name, and no two items do.
+- A late loan can't be passed to anyone but whoever has booked the item for now, if someone has.
 - A loan that's passed on stays the giver's until the other person takes it. They then have it until it was due, or to the end of their own booking if that follows straight on.
 - A reporter who said that a card was copied can take that back, until a keeper marks it for wiping.
 - A note is deleted when its card is marked for wiping.

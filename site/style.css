@@ -91,6 +91,9 @@ button.icon { width: 2.6rem; padding: 0 }
 .hero .picture { width: 9rem; height: 9rem; stroke-width: 1 }
 .hero > * { margin: 0 }
 
+.colleague input { min-height: 3.25rem; font-size: 1.1rem }
+[role=option] { min-height: 2.6rem; font-size: 1.1rem }
+.offer { border-color: var(--primary); background: var(--selected) }
 .late { border-color: var(--destructive) }
 .thing .danger { font-weight: 700 }
 

@@ -1,5 +1,7 @@
 // Joining, signing in, and a user's own account.
 import calls { Edit }
+import error
+import unicode
 import server/backend { Password, Session, User }
 import ../share/joining { anyone_may_join }
 import ./access
@@ -10,6 +12,16 @@ pub type UserName = state.UserName
 
 pub fn name_of(db: State, user_id: Str) -> Text { db.names.get(user_id) else "" }
 
+// People pass equipment to each other by name, so no two may share one.
+pub fn check_name_is_free(db: State, user_id: Str, name: Str) {
+  wanted = unicode.name_key(name)
+  for (id, taken) in db.names.all().to_list() {
+    if id != user_id and unicode.name_key(taken) == wanted {
+      fail calls.invalid("Someone is already called {taken}. Add a surname or an initial.")
+    }
+  }
+}
+
 pub data Me { name: UserName, is_keeper: Bool }
 
 export query me(user: User, db: State) -> Me {
@@ -18,6 +30,7 @@ export query me(user: User, db: State) -> Me {
 
 export mutation rename(user: User, edit db: State, name: Edit<UserName>) -> UserName {
   new_name = name.over(db.names.get(user.id) else "Reporter")
+  check_name_is_free(db, user.id, new_name)
   db.names.put(user.id, new_name)
   new_name
 }
@@ -38,6 +51,10 @@ export mutation join(
   if not anyone_may_join { fail calls.forbidden("You need an invitation to join.") }
   account_mail.check_can_send()
   backend.sign_up_with_code(edit session, email, password, code, database, (draft, user) => {
+    check_name_is_free(draft.state, user.id, name) catch _ {
+      fail error.new(409, "Someone already has that name.")
+    }
+
     draft.state.names.insert(user.id, name)
   })
 }

@@ -90,3 +90,14 @@ test "someone changes the name that others see" with scenarios, test_tabs {
     expect keeper.send(Server.account.me()).name == "Marguerite"
   })
 }
+
+test "no two people share a name" with scenarios {
+  play(() => {
+    (keeper, ann) = (signed_in("keeper"), joined("ann"))
+    expect ann.send(Server.account.rename(Edit.of("ann", "KEEPER"))) fails e
+      and e.message.starts_with("Someone is already called Keeper.")
+    expect keeper.send(Server.people.invite("Ann", "other@example.com", :reporter)) fails e
+      and e.message.starts_with("Someone is already called ann.")
+    expect ann.send(Server.account.rename(Edit.of("ann", "Ann"))) == "Ann"
+  })
+}

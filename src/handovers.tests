@@ -1,6 +1,7 @@
 import calls { ExportCall }
 import tasks
-import server/scenarios { TestClient, move_clock }
+import test_tabs { css }
+import server/scenarios { TestClient, becomes_true, move_clock, wait }
 import ./main { play }
 import ./people { invited }
 import ./returns
@@ -122,5 +123,57 @@ test "if a kit is returned just as it's taken over, exactly one of those happens
 
     expect replies.count(reply => reply.status() == 200) == 1
     expect booked_by(bo, "Fluffy").is_empty() == (replies[bos_turn].status() != 200)
+  })
+}
+
+// ## Through the page
+
+test "at a street fair, one reporter offers a kit and the next takes it" with test_tabs {
+  play(() => {
+    (_, (ann, _), (bo, _)) = (stocked(), invited("ann"), invited("bo"))
+    borrow(ann, ["Heron", "Fluffy"], card: 1)
+    book(bo, ["Heron", "Fluffy"], 1, 2)
+    (giver, taker) = (ann.open_tab("/"), bo.open_tab("/"))
+    expect giver.texts(css(".next"))
+      == ["bo has Heron and Fluffy next, this afternoon and evening."]
+    giver.click("Pass on Heron and Fluffy")
+    expect giver.value(css("[role=combobox]")) == "bo"
+    giver.click("Yes, keep it safe")
+    giver.click("Offer it to them")
+    expect giver.texts(css("h1")) == ["Put card 1 in envelope 1"] and not giver.is_visible("Card 2")
+    giver.click("Done")
+    expect giver.has_text(css(".alert"), "Hand Heron and Fluffy to bo.")
+
+    expect becomes_true(5s, () => taker.is_visible("ann is passing you this"))
+    wait(1s)
+    taker.click("Take over Heron and Fluffy")
+    expect taker.is_visible("Due back today by midnight") and not taker.is_visible("Card 1")
+    taker.click("Card 2")
+    taker.set_network(each(:ok, :lost_reply(1)))
+    taker.click("It's in my hands")
+    expect becomes_true(45s, () => taker.is_visible("Card 2 is in Heron."))
+    expect taker.is_visible("You have nothing booked.")
+    expect becomes_true(5s, () => giver.texts(css("h3")) == ["Envelope 1"])
+  })
+}
+
+test "a reporter offers just the microphone to someone they choose, who declines" with test_tabs {
+  play(() => {
+    (_, (ann, _), (bo, _)) = (stocked(), invited("ann"), invited("bo"))
+    borrow(ann, ["Heron", "Fluffy"], card: 1)
+    giver = ann.open_tab("/")
+    giver.click("Pass on Heron and Fluffy")
+    giver.click("Heron")
+    giver.type(css("[role=combobox]"), "b")
+    giver.click("Offer it to them")
+    expect giver.is_visible("Choose someone from the list.")
+    giver.type(css("[role=combobox]"), "bo")
+    giver.click("Offer it to them")
+    expect giver.has_text(css(".alert"), "Hand Fluffy to bo.")
+      and giver.is_visible("Card 1 is in Heron.")
+
+    bo.open_tab("/").click("Decline Fluffy")
+    expect becomes_true(5s, () => giver.count(css(".alert")) == 0)
+    expect booked_by(bo, "Fluffy") == ["ann 0-0 out"]
   })
 }

@@ -12,9 +12,10 @@ pub data Piece {
   key id: Text,  // its booking's
   gear: Gear,
   span: Span,
-  card: Int?,       // the card that's in it
-  obstacle: Text?,  // why it can't be picked up, if it's only booked
-  next: Turn?,      // who else has booked it next, if it's out
+  card: Int?,         // the card that's in it
+  obstacle: Text?,    // why it can't be picked up, if it's only booked
+  next: Turn?,        // who else has booked it next, if it's out
+  offered_to: Text?,  // the name of whoever it's being passed to
 }
 
 pub data Turn { reporter_id: Text, reporter: Text, span: Span }
@@ -30,6 +31,7 @@ fn Piece.new(db: State, id: Str, booking: Booking, now: Slot) -> Piece {
     card: db.card_number_in(booking.item_id),
     obstacle: if booking.is_out() { none } else { pick_up.obstacle(db, id, booking, now) },
     next: if booking.is_out() { next_turn(db, booking, now) } else { none },
+    offered_to: if booking.stage is :offered(to_id) { account.name_of(db, to_id) } else { none },
   }
 }
 

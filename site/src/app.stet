@@ -7,6 +7,7 @@ import ./book_screen
 import ./cupboard_screen
 import ./equipment_screen
 import ./extend_screen
+import ./handover_screens
 import ./loans_screen
 import ./people_screen
 import ./pick_up_screen

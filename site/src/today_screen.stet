@@ -3,7 +3,7 @@ import icons { Icon }
 import /share/slots
 import /share/wording
 import /src/today
-import ./kit_cards { BookedKit, KitInHand }
+import ./kit_cards { BookedKit, KitInHand, OfferedKit }
 import ./layout { Shell }
 import ./own_cards { OwnCard }
 
@@ -17,6 +17,7 @@ view TodayScreen() at "/" in Shell {
       <h1>"Today"</h1>
       <p>"{wording.date(slots.day_of(@now))}, {slots.part_of(@now).name}"</p>
     </hgroup>
+    for kit in @mine.offers { <OfferedKit kit={kit} now={@now}/> }
     if not @mine.out.is_empty() {
       <section aria-label="In your hands">
         <h2>"In your hands"</h2>

@@ -1,0 +1,136 @@
+// Passing a kit on: the giver's screen, and then the taker's.
+import calls
+import router
+import text_search
+import widgets/combobox
+import widgets/toasts
+import /share/slots { Slot }
+import /share/wording
+import /src/card_box { ClearCard }
+import /src/handovers { Colleague }
+import /src/kits { Kit }
+import /src/today
+import ./card_choices { CardChoices }
+import ./card_question { CardQuestion, Reply, answer_for, next_screen }
+import ./choices { Choice }
+import ./kit_parts { KitGone, KitHeading, NextInLine, NotNow, PieceChoices, names_of, recorder_in }
+import ./layout { Shell }
+
+view PassOnScreen(id: Text) at "/kits/{id}/pass-on" in Shell {
+  live mine = await Server.today.mine()
+  live colleagues = await Server.handovers.colleagues()
+
+  <title>"Pass it on"</title>
+
+  // An answer is about one card, so the form starts over if that changes.
+  if @mine.out.first_where(kit => kit.id == id) is some(kit) {
+    <PassOnForm
+      key={recorder_in(kit.pieces)?.card else 0}
+      kit={kit}
+      colleagues={@colleagues}
+      now={@mine.now}
+    />
+  } else {
+    <KitGone/>
+  }
+}
+
+view PassOnForm(kit: Kit, colleagues: List<Colleague>, now: Slot) {
+  var left_out = Set<Text>()
+  var reply = Reply {}
+
+  live passed = kit.pieces.filter(piece => not @left_out.has(piece.id))
+
+  fn offer(to_id: Text) {
+    next = next_screen(@passed)
+    answer = answer_for(@passed, @reply)
+    await Server.handovers.offer(@passed.map(piece => piece.id), to_id, answer)
+    router.push(next)
+  }
+
+  <form class="page steps" data-never-store="" on.submit={await offer(form)}>
+    <h1>"Pass on {names_of(kit.pieces)}"</h1>
+    <section>
+      <h2>"Who is taking it?"</h2>
+      <NextInLine kit={kit} now={now}/>
+      <ColleagueField colleagues={colleagues} suggested_id={next_to_need(kit, now)}/>
+    </section>
+    if kit.pieces.size > 1 {
+      <PieceChoices
+        question="What are you passing on?"
+        pieces={kit.pieces}
+        left_out={edit @left_out}
+      />
+    }
+    <CardQuestion pieces={@passed} reply={edit @reply}/>
+    if recorder_in(@passed)?.card is not none {
+      <p>"Either way, your card comes out. They'll need a clear one."</p>
+    }
+    <button class="primary big">"Offer it to them"</button>
+    <NotNow/>
+  </form>
+}
+
+// Whoever has the kit booked next, if that's today or tomorrow.
+fn next_to_need(kit: Kit, now: Slot) -> Text? {
+  turns = kit.pieces.filter_map(piece => piece.next)
+  turns.first_where(turn => slots.is_near(turn.span, now))?.reporter_id
+}
+
+view ColleagueField(colleagues: List<Colleague>, suggested_id: Text?) {
+  var typed = ""
+
+  live everyone = colleagues.map(it => combobox.Option { value: it.id, label: it.name })
+
+  <div class="colleague">
+    <combobox.SearchableSelect
+      name="to_id"
+      aria-label="Who is taking it?"
+      placeholder="Start typing their name"
+      required
+      options={@everyone.filter(it => text_search.contains(it.label, @typed))}
+      initial={@everyone.first_where(it => it.value == suggested_id)}
+      no_options="Nobody has that name."
+      not_an_option="Choose someone from the list."
+      on.search={@typed = value}
+    />
+  </div>
+}
+
+view TakeOverScreen(id: Text) at "/kits/{id}/take-over" in Shell {
+  live mine = await Server.today.mine()
+  live cards = await Server.card_box.clear_cards()
+  live shown = calls.keep_previous(@mine.offers.first_where(kit => kit.id == id))
+
+  <title>"Take over"</title>
+  if @shown.value is some(kit) {
+    <TakeOverForm key={id} kit={kit} cards={@cards} now={@mine.now}/>
+  } else {
+    <KitGone/>
+  }
+}
+
+view TakeOverForm(kit: Kit, cards: List<ClearCard>, now: Slot) {
+  var card: Int? = none
+
+  fn take_over() {
+    names = names_of(kit.pieces)
+    await Server.handovers.take_over(kit.pieces.map(piece => piece.id), @card)
+    toasts.show("You have {names}. Happy recording!", kind: :success)
+    router.push("/")
+  }
+
+  <form class="page steps" data-never-store="" on.submit={await take_over()}>
+    <h1>"Take over from {kit.reporter}"</h1>
+    <KitHeading kit={kit}><p>"Due back {wording.due(kit.span.last, now)}"</p></KitHeading>
+    if recorder_in(kit.pieces) is some(recorder) {
+      <CardChoices recorder={recorder.gear.name} cards={cards} chosen={edit @card}>
+        <Choice type="radio" name="card" checked={@card is none} on.change={@card = none}>
+          <strong>"I'll put one in later"</strong>
+        </Choice>
+      </CardChoices>
+    }
+    <button class="primary big">"It's in my hands"</button>
+    <NotNow/>
+  </form>
+}
