@@ -94,6 +94,13 @@ button.icon { width: 2.6rem; padding: 0 }
 .colleague input { min-height: 3.25rem; font-size: 1.1rem }
 [role=option] { min-height: 2.6rem; font-size: 1.1rem }
 .offer { border-color: var(--primary); background: var(--selected) }
+.outlook { display: flex; gap: .6rem; border-radius: 8px }
+.outlook svg { flex: none; width: 1.3rem; height: 1.3rem; margin-top: .1rem }
+.outlook-enough svg { color: var(--success) }
+.outlook-enough strong { font-weight: 500 }
+.outlook-low { padding: .6rem .75rem; border: 2px solid #9a6700; background: #ffe58a }
+.outlook-none_left { padding: .6rem .75rem; border: 2px solid var(--destructive); background: var(--destructive-soft) }
+.outlook-none_left svg { color: var(--destructive) }
 .late { border-color: var(--destructive) }
 .thing .danger { font-weight: 700 }
 

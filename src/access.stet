@@ -43,6 +43,10 @@ pub fn clear_cards(db: State) -> List<(Int, Card)> {
   db.cards.all().to_list().filter(((_, stocked)) => stocked.is_clear())
 }
 
+pub fn count_cards_to_wipe(db: State) -> Size {
+  db.cards.all().values().count(used => used.place is :copied(_) | :wiping(_))
+}
+
 // Anyone may, if it's in the cupboard. Otherwise only whoever has it may, and not once they've
 // offered it to someone, who mustn't be handed their card.
 pub fn may_put_card_in(db: State, user_id: Str, recorder_id: Str) -> Bool {

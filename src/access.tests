@@ -25,6 +25,11 @@ test "each route keeps users apart" with scenarios {
     :shared("/_calls/bookings/book"),
     :shared("/_calls/card_box/*"),
     :shared("/_calls/handovers/colleagues"),
+
+    // This names whoever has a kit next or is offered it, and counts everyone's bookings and cards.
+    // notes.tests shows that it keeps notes secret, and used_cards.tests that it lists only one's
+    // own.
+    :shared_reply("/_calls/today/mine"),
     :shared_input("/_calls/handovers/offer", "to_id"),
   ])
 }
@@ -34,13 +39,15 @@ test "each route keeps users apart" with scenarios {
 test "only a keeper can tell what a reporter's email address is" with scenarios {
   set_time_limit(5m)
   two_worlds.run(play, worlds => {
-    (keeper, (bo, _)) = (signed_in("keeper"), invited("bo"))
+    (keeper, (bo, _)) = (stocked(), invited("bo"))
     _ = worlds.secretly_either(
       owner: keeper,
       outsiders: [bo, anonymous()],
       () => keeper.post_call(Server.people.invite("Ann", "ann@example.com", :reporter)),
       () => keeper.post_call(Server.people.invite("Ann", "amy@example.com", :reporter)),
     )
+
+    book(bo, ["Heron"], 0, 0)
   })
 }
 

@@ -1,9 +1,11 @@
 // The equipment, as every reporter sees it.
 import server/backend { Now, ServerZone, User }
+import /share/forecast { Supply }
 import /share/gear { Kind, Tape }
 import /share/slots { Slot, Span }
 import ./access
 import ./account
+import ./card_supply
 import ./rows/booking { Booking }
 import ./rows/item { Item }
 import ./state { State }
@@ -34,7 +36,7 @@ pub data Listing {
   stretches: List<Stretch>,  // in order of time
 }
 
-pub data Catalog { now: Slot, listings: List<Listing> }
+pub data Catalog { now: Slot, listings: List<Listing>, supply: Supply }
 
 export query list(user: User, db: State, moment: Now, zone: ServerZone) -> Catalog {
   now = station_clock.slot_at(moment, zone)
@@ -50,7 +52,7 @@ export query list(user: User, db: State, moment: Now, zone: ServerZone) -> Catal
       .map(((id, booking)) => stretch(db, user, id, booking, now)),
   })
 
-  Catalog { now, listings }
+  Catalog { now, listings, supply: card_supply.supply(db, now) }
 }
 
 fn stretch(db: State, user: User, id: Str, booking: Booking, now: Slot) -> Stretch {

@@ -4,6 +4,7 @@ import server/backend { Now, ServerZone, Staff, Tx, User }
 import /share/slots { Slot }
 import ./access
 import ./account
+import ./card_supply
 import ./catalog { Gear }
 import ./kits { Kit }
 import ./rows/card { Card }
@@ -17,6 +18,7 @@ pub data Overview {
   now: Slot,
   clear_count: Int,
   lent_count: Int,
+  runs_out: Slot?,  // when the first booking that may get no card starts
   held: List<UsedCard>,
   copied: List<UsedCard>,
   marked: List<MarkedCard>,
@@ -34,6 +36,7 @@ export query overview(staff: Staff, db: State, moment: Now, zone: ServerZone) ->
     now,
     clear_count: access.clear_cards(db).size,
     lent_count: cards.count(((_, it)) => it.place is :lent(_)),
+    runs_out: card_supply.runs_out(db, now),
     held: used.filter(it => it.is_held),
     copied: used.filter(it => not it.is_held),
     marked: cards.filter_map(((number, it)) => if it.place is :wiping(envelope) {

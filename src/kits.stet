@@ -1,7 +1,9 @@
 // A kit is a recorder and a microphone that were booked together, as the screens show them.
+import /share/forecast { Outlook }
 import /share/slots { Slot, Span }
 import ./access
 import ./account
+import ./card_supply
 import ./catalog { Gear }
 import ./pick_up
 import ./rows/booking { Booking }
@@ -16,6 +18,7 @@ pub data Piece {
   obstacle: Text?,    // why it can't be picked up, if it's only booked
   next: Turn?,        // who else has booked it next, if it's out
   offered_to: Text?,  // the name of whoever it's being passed to
+  outlook: Outlook?,  // whether there will be a card for it, if it's a recorder that's only booked
 }
 
 pub data Turn { reporter_id: Text, reporter: Text, span: Span }
@@ -32,6 +35,7 @@ fn Piece.new(db: State, id: Str, booking: Booking, now: Slot) -> Piece {
     obstacle: if booking.is_out() { none } else { pick_up.obstacle(db, id, booking, now) },
     next: if booking.is_out() { next_turn(db, booking, now) } else { none },
     offered_to: if booking.stage is :offered(to_id) { account.name_of(db, to_id) } else { none },
+    outlook: card_supply.outlook_for(db, id, booking, now),
   }
 }
 

@@ -8,6 +8,7 @@ import ./people { invited }
 import ./returns
 import ./station { book, booking_ids, borrow, collect, give_back, only_copy, stocked }
 import ./used_cards
+import ./handovers
 
 with scenarios
 
@@ -37,7 +38,7 @@ test "a note is written at the return and changed later, and the keeper can read
 test "nobody else can tell what a note says, or whether there is one" {
   set_time_limit(5m)
   two_worlds.run(play, worlds => {
-    (_, ann, bo) = (stocked(), joined("ann"), joined("bo"))
+    (_, (ann, ann_id), bo) = (stocked(), invited("ann"), joined("bo"))
     borrow(ann, ["Heron"], card: 1)
     ids = booking_ids(ann, ["Heron"])
     _ = worlds.secretly_either(
@@ -49,6 +50,7 @@ test "nobody else can tell what a note says, or whether there is one" {
 
     book(bo, ["Heron"], 0, 0)
     collect(bo, ["Heron"], card: 2)
+    bo.send(Server.handovers.offer(booking_ids(bo, ["Heron"]), ann_id, only_copy(2)))
     expect bo.send(Server.notes.rewrite(1, Edit.of("Mrs Okafor", ""))) fails e
       and e.kind is :forbidden
     expect bo.send(Server.used_cards.one(1)) fails e and e.kind is :not_found

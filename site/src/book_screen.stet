@@ -1,11 +1,13 @@
 // Booking a recorder and a microphone: first when, and then which.
 import router
 import widgets/toasts
+import /share/forecast
 import /share/gear { Kind }
 import /share/slots { Slot, Span }
 import /share/wording
 import /src/bookings
 import /src/catalog { Listing }
+import ./card_outlook { CardOutlook }
 import ./choices { Choice, SlotPicker }
 import ./layout { Shell }
 import ./pictures { GearPicture }
@@ -60,6 +62,9 @@ view BookScreen(recorder: Text? = none, microphone: Text? = none) at "/book" in 
         <strong>{wording.names(@chosen_names)}</strong>
         ", {wording.span(@span, @shelves.now)}. Due back {wording.due(@span.last, @shelves.now)}."
       </p>
+    }
+    if @recorder_id is not none {
+      <CardOutlook outlook={forecast.outlook(@shelves.supply, @span.first)}/>
     }
     <button class="primary big">"Book it"</button>
   </form>

@@ -1,4 +1,6 @@
 // The keeper's first screen. It answers "Can this card be wiped?" without a phone call.
+import icons { Icon }
+import /share/wording
 import /src/cupboard { Overview }
 import ./cupboard_cards { HeldCards, WipingTray }
 import ./layout { KeeperShell }
@@ -10,6 +12,15 @@ view CupboardScreen() at "/cupboard" in KeeperShell {
   <title>"Cards"</title>
   <h1>"Cards"</h1>
   <CardCounts overview={@overview}/>
+  if @overview.runs_out is some(slot) {
+    <div class="outlook outlook-none_left">
+      <Icon name={icons.triangle_alert}/>
+      <div>
+        <strong>"Clear cards may run out by {wording.slot(slot, @overview.now)}."</strong>
+        " Wipe any that are safe, or ask for some that are held."
+      </div>
+    </div>
+  }
   for gear in @overview.empty_recorders {
     <div class="thing needs-card">
       <GearPicture gear={gear}/>

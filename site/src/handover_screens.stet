@@ -48,6 +48,7 @@ view PassOnForm(kit: Kit, colleagues: List<Colleague>, now: Slot) {
     router.push(next)
   }
 
+  // allow(unchecked-edit): The name that it starts with is only a suggestion.
   <form class="page steps" data-never-store="" on.submit={await offer(form)}>
     <h1>"Pass on {names_of(kit.pieces)}"</h1>
     <section>

@@ -3,6 +3,7 @@ import /share/slots { Slot }
 import /share/wording
 import /src/handovers
 import /src/kits { Kit, Piece }
+import ./card_outlook { CardOutlook }
 import ./kit_parts { CancelButton, DueLine, KitHeading, NextInLine, names_of, recorder_in }
 
 pub view OfferedKit(kit: Kit, now: Slot) {
@@ -102,6 +103,7 @@ pub view BookedKit(kit: Kit, now: Slot) {
 
   <article class="card stack">
     <KitHeading kit={kit}><p>{wording.capitalized(wording.span(kit.span, now))}</p></KitHeading>
+    if recorder_in(kit.pieces)?.outlook is some(outlook) { <CardOutlook outlook={outlook}/> }
     for piece in kit.pieces if @is_near or not piece.gear.is_in_service {
       if piece.obstacle is some(reason) { <p class="alert warning">{reason}</p> }
     }

@@ -1,0 +1,36 @@
+// The figures that the forecast of clear cards works from.
+import /share/forecast { Outlook, Supply }
+import /share/slots { Slot }
+import ./access
+import ./rows/booking { Booking }
+import ./state { State }
+
+// This leaves out the booking that has `except_id`, since it isn't ahead of itself.
+pub fn supply(db: State, now: Slot, except_id: Str = "") -> Supply {
+  waiting =
+    access.current_bookings(db, now).filter(((id, it)) => id != except_id and needs_card(db, it))
+  Supply {
+    clear: access.clear_cards(db).size,
+    to_wipe: access.count_cards_to_wipe(db),
+    needs: waiting.map(((_, it)) => max(now, it.span.first)),
+  }
+}
+
+// A recorder that's booked will need one, and so does one that's out and empty.
+fn needs_card(db: State, booking: Booking) -> Bool {
+  item = access.item(db, booking.item_id)
+  if item.kind is not :recorder { return false }
+  if booking.is_out() { db.card_in(booking.item_id) is none } else { item.is_in_service }
+}
+
+// Returns none unless this is a recorder that's still to be picked up.
+pub fn outlook_for(db: State, id: Str, booking: Booking, now: Slot) -> Outlook? {
+  if booking.is_out() or not needs_card(db, booking) { return none }
+  forecast.outlook(supply(db, now, except_id: id), max(now, booking.span.first))
+}
+
+// When the first recorder that may get no card will need one.
+pub fn runs_out(db: State, now: Slot) -> Slot? {
+  Supply { clear, needs, .. } = supply(db, now)
+  needs.sorted().get(clear)
+}

@@ -1,0 +1,77 @@
+import test_tabs { css }
+import server/scenarios { becomes_true, move_clock }
+import ./account { joined }
+import ./main { play }
+import ./station {
+  book, booking_ids, borrow, copied, give_back, item_id, only_copy, set_in_service, stocked,
+}
+import ./cupboard
+import ./card_box
+import ./catalog
+import ./returns
+
+with scenarios, test_tabs
+
+const outlook = css(".outlook")
+
+test "whoever is booked next sees the clear cards run out, and come back" {
+  play(() => {
+    (keeper, ann, bo) = (stocked(), joined("ann"), joined("bo"))
+    book(bo, ["Heron", "Fluffy"], 6, 6)
+    tab = bo.open_tab("/")
+    expect tab.texts(outlook) == ["There should be a clear card for you."]
+    for number in 1..=4 {
+      borrow(ann, ["Heron"], card: number)
+      give_back(ann, ["Heron"], if number == 1 { copied(1) } else { only_copy(number) })
+    }
+
+    low = "Clear cards are running low. 2 cards are clear. The keeper can wipe 1 more."
+    expect becomes_true(5s, () => tab.texts(outlook) == [low])
+
+    // Only the first two of these need a card before Bo does.
+    book(ann, ["Robin"], 3, 3)
+    book(ann, ["Wren"], 6, 6)
+    book(ann, ["Heron"], 7, 7)
+    book(ann, ["Lanky"], 3, 3)
+    short = "There may be no clear card for you. 2 cards are clear, with 2 bookings ahead of yours. The keeper can wipe 1 more."
+    expect becomes_true(5s, () => tab.texts(outlook) == [short])
+    expect keeper.open_tab("/cupboard").texts(css(".outlook strong"))
+      == ["Clear cards may run out by Wed 3 Mar, morning."]
+
+    keeper.send(Server.cupboard.mark_for_wiping(1))
+    keeper.send(Server.cupboard.mark_wiped(1))
+    better = "Clear cards are running low. 3 cards are clear, with 2 bookings ahead of yours."
+    expect becomes_true(5s, () => tab.texts(outlook) == [better])
+  })
+}
+
+test "a reporter is warned before they book, for the time that they've chosen" {
+  play(() => {
+    (_, ann, bo) = (stocked(), joined("ann"), joined("bo"))
+    for slot in 3..=8 { book(ann, ["Robin"], slot, slot) }
+    tab = bo.open_tab("/book")
+    expect tab.count(outlook) == 0
+    tab.click("Heron")
+    expect tab.texts(outlook) == ["There should be a clear card for you."]
+    tab.type("From day", "2027-03-03")
+    expect tab.texts(outlook)
+      == ["Clear cards are running low. 6 cards are clear, with 4 bookings ahead of yours."]
+  })
+}
+
+test "an empty recorder that's out needs a card, but a lapsed booking or a broken recorder doesn't" {
+  play(() => {
+    (keeper, ann) = (stocked(), joined("ann"))
+    ann.send(Server.card_box.put_in(item_id(ann, "Robin"), 6))
+    borrow(ann, ["Heron"], card: 1)
+    book(ann, ["Robin"], 0, 0)
+    book(ann, ["Wren"], 3, 3)
+    expect ann.send(Server.catalog.list()).supply.needs.size == 2
+
+    move_clock(4h)
+    set_in_service(keeper, "Wren", false)
+    ann.send(Server.returns.take_card_out(booking_ids(ann, ["Heron"])[0], only_copy(1)))
+    supply = ann.send(Server.catalog.list()).supply
+    expect supply.clear == 5 and supply.needs == [station.monday_morning + 1]
+  })
+}
