@@ -6,6 +6,7 @@ import /share/slots { Slot, Span }
 import /share/wording
 import ./access
 import ./account
+import ./letters
 import ./rows/booking { Booking }
 import ./state { State }
 import ./station_clock
@@ -99,7 +100,8 @@ pub fn joined_with_own(
   (Span { first: span.first, last }, ids)
 }
 
-export mutation cancel(edit db: State, edit tx: Tx, ids: List<Text>) {
+export mutation cancel(edit db: State, edit tx: Tx, zone: ServerZone, ids: List<Text>) {
+  now = station_clock.slot_at(tx.now, zone)
   for id in ids {
     booking = access.booking_to_end(db, tx, id)
     if booking.is_out() {
@@ -107,5 +109,12 @@ export mutation cancel(edit db: State, edit tx: Tx, ids: List<Text>) {
     }
 
     db.bookings.remove(id)
+    if booking.reporter_id != tx.user_id { tell_of_cancellation(db, edit tx, booking, now) }
   }
+}
+
+fn tell_of_cancellation(db: State, edit tx: Tx, booking: Booking, now: Slot) {
+  (keeper, name) = (account.name_of(db, tx.user_id), access.item(db, booking.item_id).name)
+  text = "{keeper} has canceled your booking of {name} for {wording.span(booking.span, now)}."
+  letters.post(edit tx, booking.reporter_id, "Your booking has been canceled", text)
 }

@@ -7,7 +7,8 @@ import ./account
 import ./card_supply
 import ./catalog { Gear }
 import ./kits { Kit }
-import ./rows/card { Card }
+import ./letters
+import ./rows/card { Card, Envelope }
 import ./state { State }
 import ./station_clock
 import ./used_cards { UsedCard }
@@ -86,15 +87,36 @@ export mutation mark_wiped(_: Staff, edit db: State, number: Int) {
   db.cards.put(number, Card { place: :spare })
 }
 
+// This is all that a keeper can do about a held card.
+export mutation ask_for(_: Staff, edit db: State, edit tx: Tx, zone: ServerZone, envelope: Int) {
+  (number, held) = access.held_in(db, envelope)
+  today = station_clock.day_at(tx.now, zone)
+  if held.asked_on == today { fail calls.invalid("They've already been asked today.") }
+  db.cards.put(number, Card { place: :held(Envelope { ..held, asked_on: today }) })
+
+  text = """
+    The cupboard could use card {number} again. It's in envelope {envelope}.
+
+    When you've copied the audio, please say so on your Today screen. Nobody will wipe it until then.
+    """
+  letters.post(edit tx, held.reporter_id, "Could you copy card {number}?", text)
+}
+
 // For something that was left without a word. The keeper can't answer for the reporter, so a card
 // that's in it is always held.
 export mutation check_in(_: Staff, edit db: State, edit tx: Tx, zone: ServerZone, id: Text) {
   loan = access.booking_to_end(db, tx, id)
   if not loan.is_out() { fail calls.invalid("That hasn't been picked up.") }
+  (keeper, name) = (account.name_of(db, tx.user_id), access.item(db, loan.item_id).name)
+  var news = "{keeper} has checked {name} in for you."
   if db.card_in(loan.item_id) is some((number, Card { place: :lent(lent) })) {
     today = station_clock.day_at(tx.now, zone)
     used_cards.hold(edit db, number, lent.reporter_id, today, was_away: false)
+    news += " Card {number} is safe in envelope {db.last_envelope} until you say that its audio is copied."
   }
 
   db.bookings.remove(id)
+  if loan.reporter_id != tx.user_id {
+    letters.post(edit tx, loan.reporter_id, "Your loan is checked in", news)
+  }
 }

@@ -9,6 +9,7 @@ import ./catalog
 import ./cupboard
 import ./extensions
 import ./handovers
+import ./letters
 import ./notes
 import ./people
 import ./pick_up
@@ -46,6 +47,7 @@ pub fn add(edit router: backend.Router) {
   backend.add_sign_out(edit router, database)
   router.background(() => account_mail.send_codes(database))
   router.background(() => account_mail.send_links(database))
+  router.background(() => letters.deliver_all())
 }
 
 // Says who sent each request.

@@ -22,6 +22,7 @@ pub data UsedCard {
   envelope: Int?,
   days: Int,  // how long it's been held, or copied
   was_away: Bool,
+  asked_days_ago: Int?,  // when a keeper last asked for it, if it's held
   note: NoteText,
 }
 
@@ -33,6 +34,7 @@ fn describe(db: State, user: User, number: Int, used: Card, today: Date) -> Used
     :spare | :loaded(_) | :lent(_) | :wiping(_) => return none
   }
 
+  asked_on = if used.place is :held(it) { it.asked_on } else { none }
   UsedCard {
     number,
     reporter: account.name_of(db, reporter_id),
@@ -41,6 +43,7 @@ fn describe(db: State, user: User, number: Int, used: Card, today: Date) -> Used
     envelope: used.envelope(),
     days: time.days_between(since, today),
     was_away,
+    asked_days_ago: asked_on.map(day => time.days_between(day, today)),
     note: if used.envelope() is some(envelope) { notes.text_of(db, user, envelope) } else { "" },
   }
 }

@@ -81,6 +81,19 @@ view Held(card: UsedCard, envelope: Int) {
       </div>
     </div>
     <NoteLine text={card.note}/>
+    if card.asked_days_ago is some(days) {
+      <p class="muted">"Last asked for {wording.days_ago(days)}"</p>
+    }
+    if card.asked_days_ago != 0 and not card.is_mine {
+      <div class="actions">
+        <button
+          aria-label="Ask {card.reporter} for envelope {envelope}"
+          on.click={await Server.cupboard.ask_for(envelope)}
+        >
+          "Ask {card.reporter} to copy it"
+        </button>
+      </div>
+    }
   </article>
 }
 

@@ -27,7 +27,7 @@ view LoansScreen() at "/cupboard/loans" in KeeperShell {
         <article class="card stack">
           <KitHeading kit={kit}><p>"{kit.reporter}, {wording.span(kit.span, @now)}"</p></KitHeading>
           <div class="actions">
-            <CancelButton kit={kit} detail="It's {kit.reporter}'s booking."/>
+            <CancelButton kit={kit} detail="{kit.reporter} will be told by mail."/>
           </div>
         </article>
       }

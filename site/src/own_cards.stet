@@ -37,6 +37,12 @@ view HeldCard(card: UsedCard, envelope: Int) {
       </div>
     </div>
     <NoteLine text={card.note}/>
+    if card.asked_days_ago is some(days) {
+      <p>
+        <strong>"The keeper asked for this card {wording.days_ago(days)}."</strong>
+        " It's still safe until you've copied it."
+      </p>
+    }
     if @is_editing {
       <NoteEditor envelope={envelope} text={card.note} on.close={@is_editing = false}/>
     }
