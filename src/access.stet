@@ -28,6 +28,10 @@ pub fn item(db: State, id: Str) -> Item {
   db.items.get(id) else fail calls.not_found("That isn't in the catalog.")
 }
 
+pub fn item_of(db: State, booked: Booking) -> Item {
+  db.items.get(booked.item_id) else panic("an item that has bookings isn't removed")
+}
+
 pub fn item_in_service(db: State, id: Str) -> Item {
   found = item(db, id)
   if not found.is_in_service { fail calls.invalid("{found.name} is out of service.") }
@@ -68,8 +72,8 @@ pub fn card_to_see(db: State, user: User, number: Int) -> Card {
 
 pub fn all_cards(db: State, _keeper: Staff) -> List<(Int, Card)> { db.cards.all().to_list() }
 
-pub fn own_cards(db: State, user: User) -> List<(Int, Card)> {
-  db.cards.all().to_list().filter(((_, used)) => used.reporter_id() == user.id)
+pub fn own_cards(db: State, user_id: Str) -> List<(Int, Card)> {
+  db.cards.all().to_list().filter(((_, used)) => used.reporter_id() == user_id)
 }
 
 pub fn own_lent_card(db: State, tx: Tx, number: Int) -> Loan {

@@ -56,7 +56,7 @@ fn book_item(
 // Refuses `wanted` if it would overlap any booking but the one that it replaces, which has `id`.
 fn check_is_free(db: State, id: Str, wanted: Booking, now: Slot) {
   other = db.find_clash(id, wanted.item_id, wanted.span) else return
-  name = access.item(db, wanted.item_id).name
+  name = access.item_of(db, wanted).name
   who = if other.reporter_id == wanted.reporter_id {
     "You've"
   } else {
@@ -114,7 +114,7 @@ export mutation cancel(edit db: State, edit tx: Tx, zone: ServerZone, ids: List<
 }
 
 fn tell_of_cancellation(db: State, edit tx: Tx, booking: Booking, now: Slot) {
-  (keeper, name) = (account.name_of(db, tx.user_id), access.item(db, booking.item_id).name)
+  (keeper, name) = (account.name_of(db, tx.user_id), access.item_of(db, booking).name)
   text = "{keeper} has canceled your booking of {name} for {wording.span(booking.span, now)}."
   letters.post(edit tx, booking.reporter_id, "Your booking has been canceled", text)
 }

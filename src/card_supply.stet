@@ -18,7 +18,7 @@ pub fn supply(db: State, now: Slot, except_id: Str = "") -> Supply {
 
 // A recorder that's booked will need one, and so does one that's out and empty.
 fn needs_card(db: State, booking: Booking) -> Bool {
-  item = access.item(db, booking.item_id)
+  item = access.item_of(db, booking)
   if item.kind is not :recorder { return false }
   if booking.is_out() { db.card_in(booking.item_id) is none } else { item.is_in_service }
 }

@@ -107,7 +107,7 @@ export mutation ask_for(_: Staff, edit db: State, edit tx: Tx, zone: ServerZone,
 export mutation check_in(_: Staff, edit db: State, edit tx: Tx, zone: ServerZone, id: Text) {
   loan = access.booking_to_end(db, tx, id)
   if not loan.is_out() { fail calls.invalid("That hasn't been picked up.") }
-  (keeper, name) = (account.name_of(db, tx.user_id), access.item(db, loan.item_id).name)
+  (keeper, name) = (account.name_of(db, tx.user_id), access.item_of(db, loan).name)
   var news = "{keeper} has checked {name} in for you."
   if db.card_in(loan.item_id) is some((number, Card { place: :lent(lent) })) {
     today = station_clock.day_at(tx.now, zone)

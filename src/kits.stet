@@ -29,7 +29,7 @@ pub data Kit { key id: Text, reporter: Text, span: Span, pieces: List<Piece> }
 fn Piece.new(db: State, id: Str, booking: Booking, now: Slot) -> Piece {
   Piece {
     id,
-    gear: Gear(booking.item_id, access.item(db, booking.item_id)),
+    gear: Gear(booking.item_id, access.item_of(db, booking)),
     span: booking.span,
     card: db.card_number_in(booking.item_id),
     obstacle: if booking.is_out() { none } else { pick_up.obstacle(db, id, booking, now) },

@@ -30,7 +30,7 @@ export mutation take_kit(
 fn take_item(edit db: State, tx: Tx, id: Str, card: Int?, now: Slot) {
   booking = access.own_booking(db, tx, id)
   if obstacle(db, id, booking, now) is some(reason) { fail calls.invalid(reason) }
-  item = access.item(db, booking.item_id)
+  item = access.item_of(db, booking)
   if item.kind is :recorder {
     number = card else fail calls.invalid("{item.name} needs a clear card before it goes out.")
     card_box.lend(edit db, tx, booking.item_id, number)
@@ -50,7 +50,7 @@ pub fn obstacle(db: State, id: Str, booking: Booking, now: Slot) -> Text? {
     db.find_clash(id, booking.item_id, span_if_taken(booking, now)) is none
   }
 
-  item = access.item(db, booking.item_id)
+  item = access.item_of(db, booking)
   if booking.is_out() { return "You've already picked up {item.name}." }
   if booking.has_lapsed(now) {
     return "Your booking of {item.name} has ended. Book it again."

@@ -13,6 +13,7 @@ import ./letters
 import ./notes
 import ./people
 import ./pick_up
+import ./reminders
 import ./reset
 import ./returns
 import ./state { database }
@@ -48,6 +49,7 @@ pub fn add(edit router: backend.Router) {
   router.background(() => account_mail.send_codes(database))
   router.background(() => account_mail.send_links(database))
   router.background(() => letters.deliver_all())
+  router.background(() => reminders.run_each_morning())
 }
 
 // Says who sent each request.

@@ -92,7 +92,7 @@ pub State is saved_state.Stored {
     tx.guard_rule("only its reporter can write a note", only_own_notes)
 
     only_own_bookings = bookings.all_changes(before.bookings, (_, was, now) => {
-      booking_rules.is_allowed_change(was, now, tx.user_id, is_keeper)
+      booking_rules.is_allowed_change(was, now, tx.user_id, is_keeper, tx.now)
     })
 
     kept_bookings = tx.keeps_rule("nobody can change another's booking", only_own_bookings)

@@ -173,3 +173,16 @@ test "someone who is offered a loan can only take it or decline it" {
   by_cy = Booking { ..declined, reporter_id: each("ann", "cy") }
   expect broken_by("cy", db => db.bookings.put("offer", by_cy)).contains(rule)
 }
+
+test "the morning's job can only remove a booking that lapsed before yesterday" {
+  (day_3, lapsed) = (Moment.epoch() + 24h * 3, heron_for("ann", 3, 5))
+  expect booking_rules.is_allowed_change(lapsed, none, "", false, day_3)
+  expect not booking_rules.is_allowed_change(lapsed, none, "", false, day_3 - 1s)
+  expect not booking_rules.is_allowed_change(
+    Booking { ..lapsed, stage: :out },
+    none,
+    "",
+    false,
+    day_3,
+  )
+}

@@ -24,6 +24,6 @@ export query mine(user: User, db: State, moment: Now, zone: ServerZone) -> Today
     offers: handovers.offered_to(db, user.id, now),
     out: kits.out(db, own, now),
     booked: kits.booked(db, own, now),
-    cards: used_cards.listed(db, user, access.own_cards(db, user), slots.day_of(now)),
+    cards: used_cards.listed(db, user, access.own_cards(db, user.id), slots.day_of(now)),
   }
 }
