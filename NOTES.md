@@ -41,4 +41,5 @@ Who sees and does what
 - An item that's out of service can't be booked, picked up or passed on. Its bookings stay, with a warning.
 - At 8 each morning, anyone with something to do gets one mail. It covers what to pick up today or tomorrow, what's due or late, a shortage of cards, and every third day an envelope that's still held. A keeper's also says how many cards are safe to wipe, and whether clear ones may run out within a week.
 - A keeper can ask for a held card by mail, at most once a day for each envelope. A reporter is also mailed if a keeper cancels their booking or checks in their loan.
+- The logbook records each time that an item or a card moves, but not bookings. Its screen shows the latest 2,000 entries.
 - A mail that can't be sent for 12 hours is dropped.

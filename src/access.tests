@@ -71,7 +71,7 @@ fn set_up_users(name: Str) -> Customer {
   Customer {
     people: [user, friend],
     staff: [copy keeper],
-    staff_only: ["/_calls/people/*", "/_calls/stock/*", "/_calls/cupboard/*"],
+    staff_only: ["/_calls/people/*", "/_calls/stock/*", "/_calls/cupboard/*", "/_calls/logbook/*"],
     refused: [(signed_out, "/_calls/account/me /_calls/catalog/*")],
     leavers: [(leaver, keeper.new_call(Server.people.set_disabled(leaver_id, true)))],
   }

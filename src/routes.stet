@@ -10,6 +10,7 @@ import ./cupboard
 import ./extensions
 import ./handovers
 import ./letters
+import ./logbook
 import ./notes
 import ./people
 import ./pick_up
@@ -37,6 +38,7 @@ pub fn add(edit router: backend.Router) {
   cupboard.add_routes(edit router)
   extensions.add_routes(edit router)
   handovers.add_routes(edit router)
+  logbook.add_routes(edit router)
   notes.add_routes(edit router)
   people.add_routes(edit router)
   pick_up.add_routes(edit router)

@@ -5,9 +5,11 @@ import server/private_rows { Private }
 import server/saved_state
 import server/store
 import /share/slots { Span }
+import ./logbook
 import ./roles { Role }
 import ./rows/booking { Booking, BookingIndexes }
 import ./rows/card { Card, CardIndexes }
+import ./rows/entry { Entry }
 import ./rows/item { Item }
 import ./rows/note { Note }
 import ./rules/booking_rules
@@ -27,6 +29,7 @@ pub type State {
 
   // By id. These are only the ones that are still to come or are out, so there are never many.
   pub bookings: store.Table<Text, Booking, store.InMemory, BookingIndexes> = store.Table(),
+  pub log: store.Table<Text, Entry> = store.Table(),  // in order of time
 }
 
 pub State is store.Tables
@@ -47,10 +50,14 @@ pub State is saved_state.Stored {
   keeps_jobs = true
   staff_role = Role.keeper.rank()
 
+  fn add_to_change(before: State, edit after: State, edit tx: saved_state.Tx) {
+    for made in logbook.entries_for(before, after, tx) { after.log.insert(tx.new_id(), made) }
+  }
+
   // This runs after every change, whichever mutation, job or sign-up made it. If a rule is broken,
   // nothing is saved. Each `proved require` shows that no mutation or job can break its rule.
   fn rules(before: State, after: State, edit tx: saved_state.Tx) {
-    State { names, items, cards, last_envelope, notes, bookings } = after
+    State { names, items, cards, last_envelope, notes, bookings, log } = after
     is_keeper = tx.role >= Role.keeper.rank()
 
     only_own_name = names.all_changes(before.names, (member_id, _, _) => member_id == tx.user_id)
@@ -97,6 +104,8 @@ pub State is saved_state.Stored {
 
     kept_bookings = tx.keeps_rule("nobody can change another's booking", only_own_bookings)
     proved require kept_bookings
+
+    tx.guard_rule("the logbook is never rewritten", log.all_old_rows(before.log, _ => false))
   }
 
   // These hold for all of the rows, and a new release tests them on the rows that it starts with.

@@ -31,6 +31,10 @@ fn heron_for(reporter_id: Str, first: Int, last: Int) -> Booking {
   }
 }
 
+fn log_entry(action: Str) -> Entry {
+  Entry { at: Moment.epoch(), who: "Ann", thing: "Heron", action }
+}
+
 const offer_to_bo = Booking { ..heron_for("ann", 3, 5), item_id: "fluffy", stage: :offered("bo") }
 
 // Ann has Heron out, and has offered Fluffy to Bo. Card 1 is spare, 2 is out with Ann, 3 is held
@@ -46,6 +50,7 @@ fn sample_state() -> State {
   sample.notes.insert(1, Private("ann", Note { text: "Mrs Okafor" }))
   sample.bookings.insert("anns", Booking { ..heron_for("ann", 3, 5), stage: :out })
   sample.bookings.insert("offer", offer_to_bo)
+  sample.log.insert("first", log_entry("Picked it up"))
   sample
 }
 
@@ -185,4 +190,10 @@ test "the morning's job can only remove a booking that lapsed before yesterday" 
     false,
     day_3,
   )
+}
+
+test "the logbook is never rewritten" {
+  expect broken_by("keeper", db => db.log.put("first", log_entry("Lost it"))).contains("rewritten")
+  expect broken_by("keeper", db => db.log.remove("first")).contains("rewritten")
+  expect broken_by("ann", db => db.log.put("second", log_entry("Returned it"))) == ""
 }

@@ -9,6 +9,7 @@ import ./equipment_screen
 import ./extend_screen
 import ./handover_screens
 import ./loans_screen
+import ./logbook_screen
 import ./people_screen
 import ./pick_up_screen
 import ./put_away_screen

@@ -59,6 +59,7 @@ pub view KeeperShell(children: view()) in Shell {
     <SectionLink href="/cupboard" section="">"Cards"</SectionLink>
     <SectionLink href="/cupboard/loans" section="loans">"Loans"</SectionLink>
     <SectionLink href="/cupboard/stock" section="stock">"Stock"</SectionLink>
+    <SectionLink href="/cupboard/logbook" section="logbook">"Logbook"</SectionLink>
     <SectionLink href="/cupboard/people" section="people">"People"</SectionLink>
   </nav>
   children()

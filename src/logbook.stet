@@ -1,0 +1,79 @@
+// The record of who had what, and of who said that a card could be wiped. Its entries are worked
+// out from each change, so no mutation can leave one out.
+import fields
+import server/backend { ServerZone, Staff, Tx }
+import ./account
+import ./rows/booking { Booking }
+import ./rows/card { Card }
+import ./rows/entry { Entry }
+import ./state { State }
+
+const lines_shown = 2_000
+
+pub data Line { id: Text, when: Text, who: Text, thing: Text, action: Text }
+
+pub Line is fields.Fields
+
+// `lines` are the newest, and `total` counts the older ones too.
+pub data Logbook { lines: List<Line>, total: Int }
+
+export query latest(_: Staff, db: State, zone: ServerZone) -> Logbook {
+  lines = db.log.all().reversed().limit(lines_shown).map(row => {
+    Entry { at, who, thing, action } = row.value()
+    Line { id: row.key(), when: zone.format("%-d %b %Y, %H:%M", at), who, thing, action }
+  })
+
+  Logbook { lines, total: db.log.size() }
+}
+
+pub fn entries_for(before: State, after: State, tx: Tx) -> List<Entry> {
+  (at, who) = (tx.now, account.name_of(after, tx.user_id))
+  var entries = List<Entry>()
+  _ = after.bookings.all_changes(before.bookings, (_, was, now) => {
+    if was is some(earlier) and loan_action(before, earlier, now, tx.user_id) is some(action) {
+      entries.push(Entry { at, who, thing: item_name(before, earlier.item_id), action })
+    }
+
+    true
+  })
+
+  _ = after.cards.all_changes(before.cards, (number, was, now) => {
+    entries.push(Entry { at, who, thing: "Card {number}", action: card_action(after, was, now) })
+    true
+  })
+
+  entries
+}
+
+fn item_name(db: State, id: Str) -> Text { db.items.get(id)?.name else "" }
+
+// Returns none unless the item has changed hands.
+fn loan_action(db: State, was: Booking, now: Booking?, user_id: Str) -> Text? {
+  reporter = account.name_of(db, was.reporter_id)
+  match (was.is_out(), now) {
+    (false, some(loan)) if loan.is_out() => "Picked it up"
+    (true, some(loan)) if loan.reporter_id != was.reporter_id => "Took it over from {reporter}"
+    (true, none) => if was.reporter_id == user_id {
+      "Returned it"
+    } else {
+      "Checked it in for {reporter}"
+    }
+    else => none
+  }
+}
+
+fn card_action(db: State, was: Card?, now: Card?) -> Text {
+  match (was?.place, now?.place) {
+    (_, none) => "Removed it from the stock"
+    (none, _) => "Added it to the stock"
+    (some(:wiping(_)), some(:spare)) => "Wiped it"
+    (_, some(:spare)) => "Put it back in the box"
+    (_, some(:loaded(recorder_id))) => "Put it in {item_name(db, recorder_id)}"
+    (_, some(:lent(loan))) => "Borrowed it, in {item_name(db, loan.recorder_id)}"
+    (some(:held(_)), some(:held(envelope))) => "Asked for envelope {envelope.number}"
+    (_, some(:held(envelope))) =>
+      "Sealed it in envelope {envelope.number} for {account.name_of(db, envelope.reporter_id)}"
+    (_, some(:copied(_))) => "Said that it can be wiped"
+    (_, some(:wiping(_))) => "Marked it for wiping"
+  }
+}
