@@ -2,6 +2,7 @@ import test_tabs { css }
 import server/scenarios { becomes_true, move_clock }
 import ./account { joined }
 import ./main { play }
+import ./people { invited }
 import ./station {
   book, booking_ids, borrow, copied, give_back, item_id, only_copy, set_in_service, stocked,
 }
@@ -9,6 +10,7 @@ import ./cupboard
 import ./card_box
 import ./catalog
 import ./returns
+import ./handovers
 
 with scenarios, test_tabs
 
@@ -73,5 +75,18 @@ test "an empty recorder that's out needs a card, but a lapsed booking or a broke
     ann.send(Server.returns.take_card_out(booking_ids(ann, ["Heron"])[0], only_copy(1)))
     supply = ann.send(Server.catalog.list()).supply
     expect supply.clear == 5 and supply.needs == [station.monday_morning + 1]
+  })
+}
+
+test "a recorder that's offered to whoever has it next only needs one card" {
+  play(() => {
+    (_, ann, (bo, bo_id), (_, cy_id)) = (stocked(), joined("ann"), invited("bo"), invited("cy"))
+    borrow(ann, ["Heron"], card: 1)
+    book(bo, ["Heron"], 1, 1)
+    ids = booking_ids(ann, ["Heron"])
+    ann.send(Server.handovers.offer(ids, bo_id, only_copy(1)))
+    expect bo.send(Server.catalog.list()).supply.needs.size == 1
+    ann.send(Server.handovers.offer(ids, cy_id, none))
+    expect bo.send(Server.catalog.list()).supply.needs.size == 2
   })
 }

@@ -2,7 +2,7 @@
 // takes it, so that it's always clear who has it.
 import calls
 import server/backend { ServerZone, Tx, User }
-import /share/slots { Slot, Span }
+import /share/slots { Slot }
 import /share/wording
 import ./access
 import ./account
@@ -49,13 +49,11 @@ export mutation offer(
 // Passing on a late loan mustn't be a way round whoever has booked the item for now.
 fn check_can_pass(db: State, id: Str, loan: Booking, to_id: Str, now: Slot) {
   item = access.item_in_service(db, loan.item_id)
-  waiting = db.find_clash(id, loan.item_id, rest_of(loan, now)) else return
+  waiting = db.find_clash(id, loan.item_id, loan.rest(now)) else return
   if waiting.reporter_id == to_id { return }
   (who, when) = (account.name_of(db, waiting.reporter_id), wording.span(waiting.span, now))
   fail calls.invalid("{who} has booked {item.name} for {when}, so it can only go to them.")
 }
-
-fn rest_of(loan: Booking, now: Slot) -> Span { Span { first: now, last: max(now, loan.span.last) } }
 
 // Either of them can call it off, and the giver still has the kit.
 export mutation call_off(edit db: State, edit tx: Tx, ids: List<Text>) {
@@ -81,13 +79,7 @@ export mutation take_over(
     loan = access.offer_to_take(db, tx, id)
     check_can_pass(db, id, loan, tx.user_id, now)
     item_id = loan.item_id
-    taken = Booking {
-      item_id,
-      reporter_id: tx.user_id,
-      kit_id,
-      span: rest_of(loan, now),
-      stage: :out,
-    }
+    taken = Booking { item_id, reporter_id: tx.user_id, kit_id, span: loan.rest(now), stage: :out }
 
     bookings.save_loan(edit db, tx, id, taken, now)
     if card is some(number) and access.item(db, item_id).kind is :recorder {
@@ -99,7 +91,7 @@ export mutation take_over(
 // The kits that are offered to someone, each with the span that it would have once they took it.
 pub fn offered_to(db: State, user_id: Str, now: Slot) -> List<Kit> {
   as_taken = access.offers_to(db, user_id, now).map(((id, loan)) => {
-    (span, _) = bookings.joined_with_own(db, user_id, loan.item_id, rest_of(loan, now))
+    (span, _) = bookings.joined_with_own(db, user_id, loan.item_id, loan.rest(now))
     (id, Booking { ..loan, span })
   })
 

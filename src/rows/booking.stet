@@ -18,6 +18,9 @@ pub fn Booking.is_late(self, now: Slot) -> Bool { @is_out() and @span.last < now
 // It ended without being picked up.
 pub fn Booking.has_lapsed(self, now: Slot) -> Bool { not @is_out() and @span.last < now }
 
+// What's left of a loan for someone who takes it over. If it's late, that's just the present slot.
+pub fn Booking.rest(self, now: Slot) -> Span { Span { first: now, last: max(now, @span.last) } }
+
 // Since `out` is unique, the store refuses a change that would put an item in two people's hands.
 pub data BookingIndexes { item: store.Index<Text>, out: store.Index<Text> }
 
