@@ -177,3 +177,24 @@ test "a reporter offers just the microphone to someone they choose, who declines
     expect booked_by(bo, "Fluffy") == ["ann 0-0 out"]
   })
 }
+
+test "a reporter who takes a recorder over empty is asked about its card before it goes back"
+    with test_tabs {
+  play(() => {
+    (_, (ann, _), (bo, bo_id)) = (stocked(), invited("ann"), invited("bo"))
+    borrow(ann, ["Heron"], card: 1)
+    _ = offered(ann, ["Heron"], bo_id, only_copy(1))
+    tab = bo.open_tab("/")
+    tab.click("Take over Heron")
+    tab.click("It's in my hands")
+    expect tab.is_visible("First say which card is in Heron, if any.")
+    tab.click("None yet")
+    tab.click("It's in my hands")
+    tab.click("Return Heron")
+    tab.click("say which one")
+    tab.click("Card 3")
+    tab.click("It's in")
+    tab.click("Return Heron")
+    expect tab.is_visible("Does card 3 hold your only copy of anything?")
+  })
+}

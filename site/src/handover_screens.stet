@@ -113,8 +113,14 @@ view TakeOverScreen(id: Text) at "/kits/{id}/take-over" in Shell {
 
 view TakeOverForm(kit: Kit, cards: List<ClearCard>, now: Slot) {
   var card: Int? = none
+  var is_left_empty = false
 
   fn take_over() {
+    // A card that goes in without being recorded would still be listed as clear, so they must say.
+    if recorder_in(kit.pieces) is some(recorder) and @card is none and not @is_left_empty {
+      fail calls.invalid("First say which card is in {recorder.gear.name}, if any.")
+    }
+
     names = names_of(kit.pieces)
     await Server.handovers.take_over(kit.pieces.map(piece => piece.id), @card)
     toasts.show("You have {names}. Happy recording!", kind: :success)
@@ -126,8 +132,13 @@ view TakeOverForm(kit: Kit, cards: List<ClearCard>, now: Slot) {
     <KitHeading kit={kit}><p>"Due back {wording.due(kit.span.last, now)}"</p></KitHeading>
     if recorder_in(kit.pieces) is some(recorder) {
       <CardChoices recorder={recorder.gear.name} cards={cards} chosen={edit @card}>
-        <Choice type="radio" name="card" checked={@card is none} on.change={@card = none}>
-          <strong>"I'll put one in later"</strong>
+        <Choice
+          type="radio"
+          name="card"
+          checked={@card is none and @is_left_empty}
+          on.change={(@card, @is_left_empty) = (none, true)}
+        >
+          <strong>"None yet"</strong>
         </Choice>
       </CardChoices>
     }

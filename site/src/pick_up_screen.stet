@@ -47,6 +47,11 @@ view PickUpForm(kit: Kit, cards: List<ClearCard>, now: Slot) {
     if recorder_in(@taken) is some(recorder) {
       <CardChoices recorder={recorder.gear.name} cards={cards} chosen={edit @card}/>
     }
+    if recorder_in(@taken) is not none {
+      <p class="muted">
+        "Passing it on later? Take a spare card for them, and an envelope for yours."
+      </p>
+    }
     <button class="primary big">"I'm taking it"</button>
     <NotNow/>
   </form>
