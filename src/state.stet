@@ -119,6 +119,18 @@ pub State is saved_state.Stored {
     kept_apart = checks.keeps_rule("two bookings of one item never overlap", none_overlap)
     proved require kept_apart
 
+    items_exist = after.bookings.all_new_values(
+      before.bookings,
+      it => it.item_id,
+      id => after.items.has(id),
+    )
+      and after.items.all_changes(before.items, (id, _, now) => {
+        now is not none
+          or (after.bookings.count_by(it => it.item, id) == 0 and after.card_in(id) is none)
+      })
+
+    checks.guard_rule("an item that's booked or has a card in it is in the catalog", items_exist)
+
     // This takes two tests, since it can be broken by moving a recorder or by moving a card.
     recorders_match = after.bookings.all_changes(before.bookings, (_, was, now) => {
       [was, now].all(it => after.has_matching_card(it?.item_id else ""))

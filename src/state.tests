@@ -42,6 +42,7 @@ const offer_to_bo = Booking { ..heron_for("ann", 3, 5), item_id: "fluffy", stage
 fn sample_state() -> State {
   var sample = State { last_envelope: 2 }
   sample.items.insert("heron", recorder("Heron"))
+  sample.items.insert("fluffy", Item { ..recorder("Fluffy"), kind: :microphone })
   sample.cards.insert(1, Card { place: :spare })
   sample.cards.insert(2, Card { place: lent_to("ann") })
   sample.cards.insert(3, Card { place: held_for("ann") })
@@ -196,4 +197,11 @@ test "the logbook is never rewritten" {
   expect broken_by("keeper", db => db.log.put("first", log_entry("Lost it"))).contains("rewritten")
   expect broken_by("keeper", db => db.log.remove("first")).contains("rewritten")
   expect broken_by("ann", db => db.log.put("second", log_entry("Returned it"))) == ""
+}
+
+test "an item that's booked or has a card in it is in the catalog" {
+  expect broken_by("keeper", db => db.items.remove(each("heron", "fluffy")))
+    .contains("in the catalog")
+  unknown = Booking { ..heron_for("bo", 9, 9), item_id: "dodo" }
+  expect broken_by("bo", db => db.bookings.put("bos", unknown)).contains("in the catalog")
 }

@@ -1,27 +1,44 @@
 // The keeper's changes to what the station owns.
 import calls { Edit }
 import unicode
-import server/backend { Staff, Tx }
+import server/backend { ServerZone, Staff, Tx }
 import /share/gear { Kind, Tape }
 import ./access
+import ./account
 import ./catalog { Gear }
 import ./rows/card { Card, CardNumber }
 import ./rows/item { Description, Item, ItemName }
 import ./starter_stock
 import ./state { State }
+import ./station_clock
 
 // The parts of an item that can be edited. Its kind can't, since its bookings depend on that.
 pub data Details { name: ItemName, description: Description, tape: Tape, is_in_service: Bool }
 
-pub data StockedCard { key number: Int, is_removable: Bool }
+pub data StockedCard { key number: Int, whereabouts: Text, is_removable: Bool }
 pub data Stock { gear: List<Gear>, cards: List<StockedCard> }
 
 export query list(staff: Staff, db: State) -> Stock {
   gear = access.items(db).map(((id, owned)) => Gear(id, owned))
-  cards = access.all_cards(db, staff)
-    .map(((number, stocked)) => StockedCard { number, is_removable: is_removable(stocked) })
+  cards = access.all_cards(db, staff).map(((number, stocked)) => StockedCard {
+    number,
+    whereabouts: whereabouts(db, stocked),
+    is_removable: is_removable(stocked),
+  })
 
   Stock { gear, cards }
+}
+
+fn whereabouts(db: State, stocked: Card) -> Text {
+  reporter = account.name_of(db, stocked.reporter_id() else "")
+  match stocked.place {
+    :spare => "Clear, in the box"
+    :loaded(recorder_id) => "Clear, in {access.item(db, recorder_id).name}"
+    :lent(loan) => "Out with {reporter}, in {access.item(db, loan.recorder_id).name}"
+    :held(envelope) => "Held for {reporter}, in envelope {envelope.number}"
+    :copied(_) => "Copied by {reporter}, and safe to wipe"
+    :wiping(_) => "Marked for wiping"
+  }
 }
 
 export query details(_: Staff, db: State, id: Text) -> Details { details_of(access.item(db, id)) }
@@ -51,6 +68,25 @@ export mutation update_item(_: Staff, edit db: State, id: Text, change: Edit<Det
   check_name_is_free(db, name, except_id: id)
   db.items.put(id, Item { kind: saved.kind, name, description, tape, is_in_service })
   edited
+}
+
+// A clear card that's in it goes back in the box, and bookings of it that have lapsed go with it.
+export mutation remove_item(_: Staff, edit db: State, edit tx: Tx, zone: ServerZone, id: Text) {
+  name = access.item(db, id).name
+  now = station_clock.slot_at(tx.now, zone)
+  for (booking_id, booking) in db.bookings.all_with_key(it => it.item, id).to_list() {
+    if not booking.has_lapsed(now) {
+      fail calls.invalid("{name} is booked or out. Take it out of service for now instead.")
+    }
+
+    db.bookings.remove(booking_id)
+  }
+
+  if db.card_in(id) is some((number, inside)) and inside.is_clear() {
+    db.cards.put(number, Card { place: :spare })
+  }
+
+  db.items.remove(id)
 }
 
 // People ask for an item by its name, so no two may share one.

@@ -1,8 +1,10 @@
 import test_tabs { css }
-import server/scenarios
+import server/scenarios { move_clock }
 import ./account { joined, signed_in }
 import ./main { play }
-import ./station { item_id, stocked }
+import ./station { book, borrow, copied, give_back, item_id, only_copy, stocked }
+import ./cupboard
+import ./card_box
 
 with scenarios, test_tabs
 
@@ -67,5 +69,51 @@ test "the keeper adds the next card, and removes one that's broken" {
     tab.type("Number on the card", "3")
     tab.click("Add card")
     expect tab.is_visible("There's already a card 3.")
+  })
+}
+
+test "the stock says where each card is, and only offers to remove those without audio" {
+  play(() => {
+    (keeper, ann) = (stocked(), joined("ann"))
+    for number in 1..=3 {
+      borrow(ann, ["Heron"], card: number)
+      give_back(ann, ["Heron"], if number == 1 { only_copy(1) } else { copied(number) })
+    }
+
+    keeper.send(Server.cupboard.mark_for_wiping(3))
+    borrow(ann, ["Heron"], card: 4)
+    ann.send(Server.card_box.put_in(item_id(ann, "Wren"), 5))
+    tab = keeper.open_tab("/cupboard/stock")
+    expect tab.texts(css("li small"))[6..] == [
+      "Held for ann, in envelope 1",
+      "Copied by ann, and safe to wipe",
+      "Marked for wiping",
+      "Out with ann, in Heron",
+      "Clear, in Wren",
+      "Clear, in the box",
+    ]
+    for number in 1..=6 {
+      is_offered = tab.is_visible("Remove card {number}")
+      expect is_offered == [3, 5, 6].has(number)
+      expect is_offered != (keeper.send(Server.stock.remove_card(number)) fails _)
+    }
+  })
+}
+
+test "the keeper removes an item, but not while it's booked" {
+  play(() => {
+    (keeper, ann) = (stocked(), joined("ann"))
+    ann.send(Server.card_box.put_in(item_id(ann, "Wren"), 5))
+    book(ann, ["Wren"], 0, 0)
+    tab = keeper.open_tab("/cupboard/stock")
+    tab.click("Edit Wren")
+    tab.click("Remove")
+    tab.click("Remove it")
+    expect tab.has_text(css("body"), "Wren is booked or out.")
+    move_clock(4h)
+    tab.click("Remove")
+    tab.click("Remove it")
+    expect tab.address() == "/cupboard/stock" and not tab.is_visible("Edit Wren")
+    expect tab.count(css("small", text: "Clear, in the box")) == 6
   })
 }

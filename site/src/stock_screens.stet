@@ -88,13 +88,11 @@ view CardRow(card: StockedCard) {
 
   <li>
     <CardPicture number={card.number}/>
-    <div><strong>"Card {card.number}"</strong></div>
+    <div><strong>"Card {card.number}"</strong><small>{card.whereabouts}</small></div>
     if card.is_removable {
       <button class="small" aria-label="Remove card {card.number}" on.click={await remove()}>
         "Remove"
       </button>
-    } else {
-      <span class="muted">"Has a reporter's audio"</span>
     }
   </li>
 }
@@ -128,6 +126,19 @@ view ItemEditor(id: Text) at "/cupboard/stock/{id}" in KeeperShell {
   live details = await Server.stock.details(id)
   var draft = Draft.of(@details)
 
+  fn remove() {
+    detail = "Do this if the station no longer has it."
+    if await dialog.confirm(
+      "Remove {@details.name}?",
+      detail,
+      accept: "Remove it",
+      is_destructive: true,
+    ) {
+      await Server.stock.remove_item(id)
+      router.push("/cupboard/stock")
+    }
+  }
+
   <title>"Edit {@details.name}"</title>
   <form
     class="page"
@@ -150,6 +161,7 @@ view ItemEditor(id: Text) at "/cupboard/stock/{id}" in KeeperShell {
       "Turn that off if it's broken or lost. Nobody can then book it or pick it up, and anyone who has booked it is warned."
     </p>
     <footer>
+      <button type="button" on.click={await remove()}>"Remove"</button>
       <button type="button" on.click={router.push("/cupboard/stock")}>"Cancel"</button>
       <button class="primary">"Save"</button>
     </footer>
