@@ -4,6 +4,7 @@
 
 /* These screens are read outdoors, so the type is large, the ink is dark, and the lines are thick. */
 :root {
+  color-scheme: light;
   font-size: 118.75%;
   --font-size: 1rem;
   --radius: 12px;
@@ -17,25 +18,36 @@ h2 { font-size: 1.25rem; font-weight: 750 }
 h3 { font-size: 1.2rem; font-weight: 750 }
 input, select, textarea { border: 2px solid var(--muted-foreground) }
 input:not([type=checkbox], [type=radio]), select { min-height: 2.6rem }
+
+/* A button has an outline, since a pale fill disappears in the sun. */
 button, .button { min-height: 2.6rem; padding-inline: 1rem; border: 2px solid var(--ink); font-weight: 650 }
 :is(button, .button):not(.primary, .danger) { background: #fff; color: var(--ink) }
 :is(button, .button):not(.primary, .danger, :disabled):hover { background: var(--accent) }
 :is(button, .button):is(.primary, .danger) { border-color: transparent }
 :is(button, .button).small { min-height: 2.3rem; padding-inline: .7rem }
 button.icon { width: 2.6rem; padding: 0 }
-.card { border-width: 2px }
-.status { font-weight: 650 }
+th button:not(.primary, .danger) { background: none }
+button[aria-current]:not(.primary, .danger) { background: var(--ink); color: #fff }
 .actions { display: flex; flex-wrap: wrap; gap: .5rem }
 .actions > * { flex: 1 1 8rem; min-height: 2.9rem }
 .actions > .primary { flex-basis: 100%; font-size: 1.1rem }
+
+.card { border-width: 2px }
+.card.stack { --gap: .75rem; padding: .9rem }
+.card.stack > :not(dialog) { margin: 0 }
+.confirm-buttons > * { flex: 1 1 10rem }
+.columns { align-items: start }
+.status { font-weight: 650 }
+.shell > header nav a { font-weight: 650 }
+@media (width < 48rem) { .toasts { --toasts-inset: auto .75rem 4.5rem .75rem } }
 
 /* A picture, with its name and details beside it */
 .thing { display: flex; gap: .75rem; align-items: center }
 .thing > div { display: grid; flex: 1; gap: .1rem; min-width: 0; overflow-wrap: anywhere }
 .thing > div > * { margin: 0 }
 .thing .muted { font-size: .9rem }
-.pictures { display: flex; flex: none }
-.pictures > * + * { margin-inline-start: -1.9rem }
+.pictures { display: flex; flex: none; margin-inline: -.75rem }
+.pictures > * + * { margin-inline-start: -2.1rem }
 
 .picture { flex: none; width: 4rem; height: 4rem; stroke: var(--ink); stroke-width: 1.5; stroke-linejoin: round; stroke-linecap: round }
 .picture .body { fill: #35322e }
@@ -91,8 +103,11 @@ button.icon { width: 2.6rem; padding: 0 }
 .hero .picture { width: 9rem; height: 9rem; stroke-width: 1 }
 .hero > * { margin: 0 }
 
+.colleague :is(input, div) { width: 100% }
 .colleague input { min-height: 3.25rem; font-size: 1.1rem }
-[role=option] { min-height: 2.6rem; font-size: 1.1rem }
+.colleague [role=option] { min-height: 2.6rem; font-size: 1.1rem }
+
+/* Kits, and the forecast of clear cards */
 .offer { border-color: var(--primary); background: var(--selected) }
 .outlook { display: flex; gap: .6rem; border-radius: 8px }
 .outlook svg { flex: none; width: 1.3rem; height: 1.3rem; margin-top: .1rem }
@@ -109,7 +124,8 @@ button.icon { width: 2.6rem; padding: 0 }
 @media (width >= 60rem) { .listing { grid-template-columns: 2fr 3fr 8.5rem } }
 .week { display: grid; gap: .5rem; min-width: 0 }
 .strip { display: grid; grid-template: auto 2.1rem / repeat(21, minmax(0, 1fr)); border: 2px solid var(--border); border-radius: 8px; overflow: hidden }
-.strip .day { grid-row: 1 / 3; padding: .15rem 0 2.2rem; font-size: .65rem; font-weight: 600; text-align: center }
+.strip .day { grid-row: 1 / 3; display: flex; flex-wrap: wrap; gap: 0 .3em; place-content: start center; padding: .2rem 0 2.2rem; font-size: .75rem; font-weight: 600; line-height: 1.15 }
+@media (width < 40rem) { .strip .day > * { width: 100%; text-align: center } }
 .strip .day + .day { border-inline-start: 1px solid var(--border) }
 .strip .today { background: #fff3c2 }
 .strip .bar { grid-row: 2; display: grid; place-content: center; margin: 2px 1px; overflow: hidden; border-radius: 4px; background: #57514a; color: #fff; font-size: .75rem; font-weight: 700 }
@@ -131,16 +147,23 @@ button.icon { width: 2.6rem; padding: 0 }
 fieldset[name=code] { display: contents }
 
 /* The keeper's screens */
-.sections { display: flex; gap: .25rem; overflow-x: auto; border-bottom: 2px solid var(--border) }
+.sections { display: flex; flex-wrap: wrap; margin-bottom: 0; border-bottom: 2px solid var(--border) }
 .sections a { padding: .6rem .8rem; border-bottom: 4px solid transparent; color: var(--ink); font-weight: 600; text-decoration: none }
 .sections a[aria-current] { border-color: var(--primary); color: var(--primary-text) }
+@media (width < 40rem) { .sections { justify-content: space-between } .sections a { padding-inline: .1rem; font-size: .9rem } }
 .counts { display: grid; grid-template-columns: repeat(auto-fit, minmax(7.5rem, 1fr)); gap: .75rem }
 .counts > div { padding: .6rem 1rem; border-width: 2px; border-style: solid; border-radius: var(--radius) }
 .counts > div:not([class]) { border-color: var(--border); background: #fff }
 .counts dt { color: var(--ink); font-size: 1rem; font-weight: 600 }
 .counts dd { margin: 0; font-size: 2.2rem; font-weight: 800; line-height: 1.1 }
-.needs-card { margin-block: .25rem }
+.needs-cards { display: grid; grid-template-columns: repeat(auto-fill, minmax(min(100%, 20rem), 1fr)); gap: .75rem 1.5rem }
 .needs-card .picture { width: 2.75rem; height: 2.75rem }
-.halves { display: grid; grid-template-columns: repeat(auto-fit, minmax(min(100%, 20rem), 1fr)); gap: 1.5rem; align-items: start }
+.halves { margin-top: 1.5rem; display: grid; grid-template-columns: repeat(auto-fit, minmax(min(100%, 20rem), 1fr)); gap: 1.5rem; align-items: start }
 .halves > section { display: grid; gap: .75rem; padding: 0; border: 0 }
 .halves > section > * { margin: 0 }
+.list > li { align-items: center }
+.list .picture { width: 3rem; height: 3rem }
+.list small { white-space: normal; overflow-wrap: anywhere }
+.person { flex-wrap: wrap }
+.person > div { flex-basis: 13rem }
+.person > .row { flex: none }

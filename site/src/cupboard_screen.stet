@@ -1,6 +1,7 @@
 // The keeper's first screen. It answers "Can this card be wiped?" without a phone call.
 import icons { Icon }
 import /share/wording
+import /src/catalog { Gear }
 import /src/cupboard { Overview }
 import ./cupboard_cards { HeldCards, WipingTray }
 import ./layout { KeeperShell }
@@ -21,14 +22,8 @@ view CupboardScreen() at "/cupboard" in KeeperShell {
       </div>
     </div>
   }
-  for gear in @overview.empty_recorders {
-    <div class="thing needs-card">
-      <GearPicture gear={gear}/>
-      <div><strong>"{gear.name} needs a clear card."</strong></div>
-      <a class="button" href="/equipment/{gear.id}/card" aria-label="Put a card in {gear.name}">
-        "Put one in"
-      </a>
-    </div>
+  if not @overview.empty_recorders.is_empty() {
+    <EmptyRecorders recorders={@overview.empty_recorders}/>
   }
   <div class="halves">
     <WipingTray copied={@overview.copied} marked={@overview.marked}/>
@@ -51,4 +46,22 @@ view CardCounts(overview: Overview) {
       <div class="held"><dt>"Held"</dt><dd>"{overview.held.size}"</dd></div>
     </dl>
   }
+}
+
+view EmptyRecorders(recorders: List<Gear>) {
+  <div class="needs-cards">
+    for gear in recorders {
+      <div class="thing needs-card">
+        <GearPicture gear={gear}/>
+        <div><strong>"{gear.name} needs a clear card."</strong></div>
+        <a
+          class="button"
+          href="/equipment/{gear.id}/card?from_cupboard=true"
+          aria-label="Put a card in {gear.name}"
+        >
+          "Put one in"
+        </a>
+      </div>
+    }
+  </div>
 }

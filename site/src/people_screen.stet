@@ -46,7 +46,7 @@ view InviteForm() {
 }
 
 view PersonRow(person: Person) {
-  <li tabindex="-1">
+  <li class="person" tabindex="-1">
     <Avatar name={person.name}/>
     <div>
       <strong>{person.name}</strong>
@@ -56,33 +56,37 @@ view PersonRow(person: Person) {
         if person.is_disabled { ", disabled" }
       </small>
     </div>
-    if person.may_change {
-      for role in Role.all if role != person.role {
-        <button
-          class="small"
-          aria-label="Make {person.email} {role.name}"
-          on.click={await Server.people.set_role(person.id, role)}
-        >
-          "Make {role.name}"
-        </button>
-      }
-      verb = if person.is_disabled { "Enable" } else { "Disable" }
+    if person.may_change { <PersonButtons person={person}/> }
+  </li>
+}
+
+view PersonButtons(person: Person) {
+  <div class="row">
+    for role in Role.all if role != person.role {
       <button
         class="small"
-        aria-label="{verb} {person.email}"
-        on.click={await Server.people.set_disabled(person.id, not person.is_disabled)}
+        aria-label="Make {person.email} {role.name}"
+        on.click={await Server.people.set_role(person.id, role)}
       >
-        {verb}
+        "Make {role.name}"
       </button>
-      if person.is_invited {
-        <button
-          class="small"
-          aria-label="Delete {person.email}"
-          on.click={await Server.people.withdraw(person.id)}
-        >
-          "Delete"
-        </button>
-      }
     }
-  </li>
+    verb = if person.is_disabled { "Enable" } else { "Disable" }
+    <button
+      class="small"
+      aria-label="{verb} {person.email}"
+      on.click={await Server.people.set_disabled(person.id, not person.is_disabled)}
+    >
+      {verb}
+    </button>
+    if person.is_invited {
+      <button
+        class="small"
+        aria-label="Delete {person.email}"
+        on.click={await Server.people.withdraw(person.id)}
+      >
+        "Delete"
+      </button>
+    }
+  </div>
 }

@@ -10,6 +10,7 @@ view PutAwayScreen(number: Int, recorder: Text = "") at "/cards/{number}" in She
   live card = await Server.used_cards.one(number)
   live shelves = await Server.catalog.list()
   live emptied = @shelves.listings.first_where(it => it.gear.id == recorder and it.takes_my_card)
+  live back: Href = if @card.is_mine { "/" } else { "/cupboard" }
 
   <title>"Card {number}"</title>
   <div class="page steps">
@@ -19,16 +20,19 @@ view PutAwayScreen(number: Int, recorder: Text = "") at "/cards/{number}" in She
       <div class="hero safe-to-wipe">
         <CardPicture number={number}/>
         <h1>"Put card {number} in the wiping tray"</h1>
+        if @card.was_away {
+          <p>"If you're out, keep it apart from the clear cards until you're back."</p>
+        }
         <p>
-          "If you've spoken too soon, Today lets you take it back until the keeper starts to wipe it."
+          "Spoke too soon? You can take it back on your Today screen, until the keeper marks it for wiping."
         </p>
       </div>
     }
     if @emptied is some(listing) {
       <p class="alert">"{listing.gear.name} is ready again as soon as it has a clear card."</p>
-      <PutInForm recorder_id={recorder}/>
+      <PutInForm recorder_id={recorder} back={@back}/>
     }
-    <a class="button big" href="/">
+    <a class="button big" href={@back}>
       if @emptied is none { "Done" } else { "Leave it empty" }
     </a>
   </div>

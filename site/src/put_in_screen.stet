@@ -5,19 +5,20 @@ import widgets/toasts
 import /src/card_box
 import /src/catalog
 import ./card_choices { CardChoices }
-import ./kit_parts { NotNow }
 import ./layout { Shell }
 
-view PutInScreen(id: Text) at "/equipment/{id}/card" in Shell {
+view PutInScreen(id: Text, from_cupboard: Bool = false) at "/equipment/{id}/card" in Shell {
+  live back: Href = if from_cupboard { "/cupboard" } else { "/" }
+
   <title>"Put a card in"</title>
   <div class="page steps">
     <h1>"Put a clear card in"</h1>
-    <PutInForm recorder_id={id}/>
-    <NotNow/>
+    <PutInForm recorder_id={id} back={@back}/>
+    <a class="button big" href={@back}>"Not now"</a>
   </div>
 }
 
-pub view PutInForm(recorder_id: Text) {
+pub view PutInForm(recorder_id: Text, back: Href) {
   live shelves = Server.catalog.list()
   live clear_cards = Server.card_box.clear_cards()
   live recorder = @shelves?.listings.first_where(it => it.gear.id == recorder_id)
@@ -27,7 +28,7 @@ pub view PutInForm(recorder_id: Text) {
     number = @card else fail calls.invalid("Tap the number of the card that you've put in.")
     await Server.card_box.put_in(recorder_id, number)
     toasts.show("{name} is ready, with card {number}.", kind: :success)
-    router.push("/")
+    router.push(back)
   }
 
   if @recorder is some(listing) and @clear_cards is some(cards) {

@@ -21,7 +21,7 @@ pub view SignInForm() {
           required
           autocomplete="current-password"
         />
-        <button class="primary">"Sign in"</button>
+        <button class="primary big">"Sign in"</button>
         // This loads a new page, so that SignInAgain doesn't stay over it.
         <a href="/forgot-password" rel="external">"Forgot your password?"</a>
       </form>

@@ -22,7 +22,7 @@ pub view WeekStrip(stretches: List<Stretch>, week: Span, now: Slot) {
           class.today={day == slots.day_of(now)}
           style.grid-column="{3 * offset + 1} / span 3"
         >
-          "{wording.weekday(day)} {day.day}"
+          <span>{wording.weekday(day)}</span><span>"{day.day}"</span>
         </span>
       }
       for stretch in @shown {
