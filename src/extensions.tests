@@ -64,3 +64,15 @@ test "only whoever has a loan can extend it" {
     expect keep(ann, ["Lanky"], 1) fails e and e.message == "You haven't picked that up yet."
   })
 }
+
+test "a recorder and a microphone that come to be due at different times each show their own"
+    with test_tabs {
+  play(() => {
+    (_, ann) = (stocked(), joined("ann"))
+    borrow(ann, ["Heron", "Fluffy"], card: 1)
+    book(ann, ["Heron"], 2, 3)
+    keep(ann, ["Heron", "Fluffy"], 1)
+    expect ann.open_tab("/").texts(css("h3, h3 + p"))
+      == ["Fluffy", "Due back today by 6 pm", "Heron", "Due back tomorrow by noon"]
+  })
+}

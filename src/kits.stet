@@ -13,7 +13,6 @@ import ./state { State }
 pub data Piece {
   key id: Text,  // its booking's
   gear: Gear,
-  span: Span,
   card: Int?,         // the card that's in it
   obstacle: Text?,    // why it can't be picked up, if it's only booked
   next: Turn?,        // who else has booked it next, if it's out
@@ -23,14 +22,12 @@ pub data Piece {
 
 pub data Turn { reporter_id: Text, reporter: Text, span: Span }
 
-// `span` is that of the piece that's due first.
 pub data Kit { key id: Text, reporter: Text, span: Span, pieces: List<Piece> }
 
 fn Piece.new(db: State, id: Str, booking: Booking, now: Slot) -> Piece {
   Piece {
     id,
     gear: Gear(booking.item_id, access.item_of(db, booking)),
-    span: booking.span,
     card: db.card_number_in(booking.item_id),
     obstacle: if booking.is_out() { none } else { pick_up.obstacle(db, id, booking, now) },
     next: if booking.is_out() { next_turn(db, booking, now) } else { none },
@@ -51,16 +48,16 @@ fn next_turn(db: State, loan: Booking, now: Slot) -> Turn? {
   }
 }
 
-// Puts bookings together in kits, each with its recorder first.
-pub fn group(db: State, bookings: [(Text, Booking)], now: Slot) -> List<Kit> {
+// Puts bookings together in kits, each with its recorder first. If one piece has come to be due
+// later than the other, they're shown apart.
+fn group(db: State, bookings: [(Text, Booking)], now: Slot) -> List<Kit> {
   var by_id = Map<Text, Kit>()
-  for (id, booking) in bookings {
+  for (booking_id, booking) in bookings {
+    id: Text = "{booking.kit_id}-{booking.span.last}"
     reporter = account.name_of(db, booking.reporter_id)
-    empty = Kit { id: booking.kit_id, reporter, span: booking.span, pieces: [] }
-    edit kit = by_id.get_or_insert(booking.kit_id, empty)
-    kit.pieces.push(Piece(db, id, booking, now))
+    edit kit = by_id.get_or_insert(id, Kit { id, reporter, span: booking.span, pieces: [] })
+    kit.pieces.push(Piece(db, booking_id, booking, now))
     kit.pieces.sort_by(piece => Int(piece.gear.kind))
-    if booking.span.last < kit.span.last { kit.span = booking.span }
   }
 
   by_id.values()

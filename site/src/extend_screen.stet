@@ -1,4 +1,5 @@
 // Keeping a kit for longer.
+import calls
 import router
 import widgets/toasts
 import /share/slots { Slot }
@@ -12,9 +13,10 @@ import ./layout { Shell }
 
 view ExtendScreen(id: Text) at "/kits/{id}/longer" in Shell {
   live mine = await Server.today.mine()
+  live shown = calls.keep_previous(@mine.out.first_where(kit => kit.id == id))
 
   <title>"Keep it longer"</title>
-  if @mine.out.first_where(kit => kit.id == id) is some(kit) {
+  if @shown.value is some(kit) {
     <ExtendForm key={id} kit={kit} now={@mine.now}/>
   } else {
     <KitGone/>
