@@ -80,3 +80,20 @@ test "a booking whose reply is lost is made once, and isn't refused as a clash w
     expect booked_by(ann, "Heron") == ["ann 0-0"]
   })
 }
+
+test "a booking that ends before it starts, or has passed, is explained and not made" {
+  play(() => {
+    (_, ann) = (stocked(), joined("ann"))
+    tab = ann.open_tab("/book")
+    tab.click("Heron")
+    tab.type("From day", "2027-03-05")
+    expect tab.value("Through day") == "2027-03-05"
+    tab.type("Through day", "2027-03-02")
+    tab.click("Book it")
+    expect tab.texts(css(".alert")) == ["It can't end before it starts."]
+    tab.type("From day", "2027-02-27")
+    tab.click("Book it")
+    expect tab.texts(css(".alert")) == ["That time has already passed."]
+    expect booked_by(ann, "Heron").is_empty()
+  })
+}

@@ -25,7 +25,7 @@ export mutation keep_until(
     invariant db.adds_no_overlap(old db)
 
     loan = access.own_loan(db, tx, id)
-    if last <= loan.span.last { continue }
+    if last <= loan.span.last { fail calls.invalid("It's already yours until then.") }
 
     // A late loan starts again from now, since someone may have booked the time that it missed.
     span = Span { first: if loan.is_late(now) { now } else { loan.span.first }, last }

@@ -50,6 +50,7 @@ test "a late loan can be kept, even if someone's booking has lapsed meanwhile" {
     expect keep(ann, ["Fluffy"], 2) fails e and e.message == "That time has already passed."
     expect keep(ann, ["Fluffy"], 45) fails e and e.message.contains("at most 14 days")
     keep(ann, ["Fluffy"], 44)
+    expect keep(ann, ["Fluffy"], 10) fails e and e.message == "It's already yours until then."
     expect booked_by(ann, "Fluffy") == ["ann 3-44 out"]
   })
 }

@@ -1,4 +1,5 @@
 // Booking a recorder and a microphone: first when, and then which.
+import calls
 import router
 import widgets/toasts
 import /share/forecast
@@ -16,17 +17,31 @@ import ./pictures { GearPicture }
 view BookScreen(recorder: Text? = none, microphone: Text? = none) at "/book" in Shell {
   live shelves = await Server.catalog.list()
   var first: Slot = @shelves.now
-  var last: Slot = @shelves.now
+  var picked_last: Slot? = none
   var recorder_id = recorder
   var microphone_id = microphone
 
-  // The end follows the start, so that it's never before it.
+  // The end follows the start until they pick one. One that's too early is refused and not moved,
+  // since a date is too early for a moment while it's being typed.
+  live last = @picked_last else @first
   live span = Span { first: @first, last: max(@first, @last) }
+  live refusal: Text? = if @last < @first {
+    "It can't end before it starts."
+  } else {
+    slots.booking_refusal(@span, @shelves.now)
+  }
+
   live chosen_names = @shelves.listings
     .filter(it => it.gear.id == @recorder_id or it.gear.id == @microphone_id)
     .map(it => it.gear.name)
 
+  fn pick_first(slot: Slot) {
+    if slot > @last { @picked_last = none }
+    @first = slot
+  }
+
   fn book() {
+    if @refusal is some(reason) { fail calls.invalid(reason) }
     await Server.bookings.book(@span, @recorder_id, @microphone_id)
     toasts.show("That's booked.", kind: :success)
     router.push("/")
@@ -42,22 +57,22 @@ view BookScreen(recorder: Text? = none, microphone: Text? = none) at "/book" in 
         name="from"
         chosen={@first}
         earliest={@shelves.now}
-        on.pick={@first = value}
+        on.pick={pick_first(value)}
       />
       <SlotPicker
         label="Through"
         name="through"
-        chosen={@span.last}
+        chosen={@last}
         earliest={@first}
-        on.pick={@last = value}
+        on.pick={@picked_last = value}
       />
-      if slots.booking_refusal(@span, @shelves.now) is some(reason) {
+      if @refusal is some(reason) {
         <p class="alert danger" role="status">{reason}</p>
       }
     </section>
     <GearChoices kind={:recorder} shelves={@shelves} span={@span} chosen={edit @recorder_id}/>
     <GearChoices kind={:microphone} shelves={@shelves} span={@span} chosen={edit @microphone_id}/>
-    if not @chosen_names.is_empty() {
+    if @refusal is none and not @chosen_names.is_empty() {
       <p class="summary">
         <strong>{wording.names(@chosen_names)}</strong>
         ", {wording.span(@span, @shelves.now)}. Due back {wording.due(@span.last, @shelves.now)}."

@@ -24,10 +24,10 @@ view ExtendScreen(id: Text) at "/kits/{id}/longer" in Shell {
 }
 
 view ExtendForm(kit: Kit, now: Slot) {
-  var picked = now
+  var picked: Slot? = none
 
   live earliest: Slot = max(now, kit.span.last + 1)
-  live last = max(@picked, @earliest)
+  live last = @picked else @earliest
 
   fn extend() {
     await Server.extensions.keep_until(kit.pieces.map(piece => piece.id), @last)
@@ -45,7 +45,9 @@ view ExtendForm(kit: Kit, now: Slot) {
       earliest={@earliest}
       on.pick={@picked = value}
     />
-    <p class="summary">"It will be due back {wording.due(@last, now)}."</p>
+    if @last >= @earliest {
+      <p class="summary">"It will be due back {wording.due(@last, now)}."</p>
+    }
     <button class="primary big">"Keep it until then"</button>
     <NotNow/>
   </form>
