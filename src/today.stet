@@ -10,6 +10,7 @@ import ./used_cards { UsedCard }
 
 pub data Today {
   now: Slot,
+  is_stocked: Bool,
   offers: List<Kit>,
   out: List<Kit>,
   booked: List<Kit>,
@@ -21,6 +22,7 @@ export query mine(user: User, db: State, moment: Now, zone: ServerZone) -> Today
   own = access.own_bookings(db, user.id, now)
   Today {
     now,
+    is_stocked: db.items.size() > 0,
     offers: handovers.offered_to(db, user.id, now),
     out: kits.out(db, own, now),
     booked: kits.booked(db, own, now),

@@ -23,3 +23,14 @@ test "a reporter sees just their own bookings, soonest first, and cancels one" {
     expect tab.texts(css("h3")) == ["Wren"] and booked_by(bo, "Fluffy").is_empty()
   })
 }
+
+test "the keeper of an empty cupboard is shown where to begin" {
+  play(() => {
+    expect not joined("ann").open_tab("/").is_visible("Stock the cupboard")
+    tab = account.signed_in("keeper").open_tab("/")
+    tab.click("Stock the cupboard")
+    tab.click("Load the starter stock")
+    tab.click("Today")
+    expect not tab.is_visible("Stock the cupboard")
+  })
+}

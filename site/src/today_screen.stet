@@ -2,6 +2,7 @@
 import icons { Icon }
 import /share/slots
 import /share/wording
+import /src/account
 import /src/today
 import ./kit_cards { BookedKit, KitInHand, OfferedKit }
 import ./layout { Shell }
@@ -9,6 +10,7 @@ import ./own_cards { OwnCard }
 
 view TodayScreen() at "/" in Shell {
   live mine = await Server.today.mine()
+  live me = await Server.account.me()
   live now = @mine.now
 
   <title>"Today"</title>
@@ -17,6 +19,7 @@ view TodayScreen() at "/" in Shell {
       <h1>"Today"</h1>
       <p>"{wording.date(slots.day_of(@now))}, {slots.part_of(@now).name}"</p>
     </hgroup>
+    if @me.is_keeper and not @mine.is_stocked { <FirstSteps/> }
     for kit in @mine.offers { <OfferedKit kit={kit} now={@now}/> }
     if not @mine.out.is_empty() {
       <section aria-label="In your hands">
@@ -36,5 +39,16 @@ view TodayScreen() at "/" in Shell {
         for card in @mine.cards { <OwnCard card={card}/> }
       </section>
     }
+  </div>
+}
+
+view FirstSteps() {
+  <div class="card stack offer">
+    <h2>"Welcome, keeper"</h2>
+    <p>"Add the station's recorders, microphones and cards, and then invite your reporters."</p>
+    <div class="actions">
+      <a class="button primary" href="/cupboard/stock">"Stock the cupboard"</a>
+      <a class="button" href="/cupboard/people">"Invite reporters"</a>
+    </div>
   </div>
 }
