@@ -1,0 +1,170 @@
+// Three people do things at random, many of them mistakes. A plain record of what's on each card is
+// kept beside the server, from what they've said and done, and checks every answer that it gives.
+import calls { ExportCall }
+import random
+import server/scenarios { TestClient, move_clock }
+import ./bookings
+import ./card_box
+import ./catalog
+import ./cupboard
+import ./extensions
+import ./handovers
+import ./main { play }
+import ./people { invited }
+import ./pick_up
+import ./returns
+import ./station { copied, monday_morning, only_copy, span, stocked }
+import ./today
+import ./used_cards { CardAnswer }
+
+type Contents = nothing | only_copy_of(Int) | copied_by(Int) | being_wiped
+
+type Station {
+  people: List<(TestClient, Text)>,  // with their ids. The first is a keeper.
+  cards: List<Contents> = List.filled(7, Contents.nothing),  // by number
+  dice: random.Rng,
+  steps_done: Set<Text> = Set(),
+}
+
+// Returns whether the call was accepted. A refusal has to be in words, and never a broken rule.
+fn Station.tries(edit self, who: Int, step: Str, call: ExportCall<()>) -> Bool {
+  @people[who].0.send(call) catch e {
+    expect e.kind is :invalid | :forbidden | :not_found
+    return false
+  }
+
+  @steps_done.add(step)
+  true
+}
+
+fn Station.any_card(edit self) -> Int { 1 + @dice.below(6) }
+
+fn Station.any_of<T: Copy + Owned>(edit self, choices: [T]) -> T? {
+  if choices.is_empty() { none } else { choices[@dice.below(choices.size)] }
+}
+
+fn Station.lent(edit self, who: Int, number: Int) {
+  expect @cards[number] is :nothing
+  @cards[number] = :only_copy_of(who)
+}
+
+fn Station.answered(edit self, who: Int, answer: CardAnswer?) {
+  said = answer else return
+  expect @cards[said.number] == :only_copy_of(who)
+  if not said.is_only_copy { @cards[said.number] = :copied_by(who) }
+}
+
+fn Station.book(edit self, who: Int) {
+  shelves = @people[who].0.send(Server.catalog.list())
+  first = shelves.now - monday_morning + @dice.below(2)
+  (recorder, microphone) = (@dice.below(3), 3 + @dice.below(3))
+  ids = (copy shelves.listings[recorder].gear.id, copy shelves.listings[microphone].gear.id)
+  _ = @tries(who, "book", Server.bookings.book(span(first, first + @dice.below(2)), ids.0, ids.1))
+}
+
+fn Station.pick_up(edit self, who: Int, mine: today.Today) {
+  kit = @any_of(mine.booked) else return
+  (ids, number) = (kit.pieces.map(it => it.id), @any_card())
+  if @tries(who, "pick up", Server.pick_up.take_kit(ids, number))
+      and kit.pieces[0].gear.kind is :recorder {
+    @lent(who, number)
+  }
+}
+
+fn Station.take_over(edit self, who: Int, mine: today.Today) {
+  kit = @any_of(mine.offers) else return
+  (ids, number) = (kit.pieces.map(it => it.id), @any_card())
+  if @tries(who, "take over", Server.handovers.take_over(ids, number))
+      and kit.pieces[0].gear.kind is :recorder {
+    @lent(who, number)
+  }
+}
+
+fn Station.use_loan(edit self, who: Int, mine: today.Today) {
+  kit = @any_of(mine.out) else return
+  (ids, is_only_copy) = (kit.pieces.map(it => it.id), @dice.below(2) == 0)
+  answer =
+    kit.pieces[0].card.map(number => if is_only_copy { only_copy(number) } else { copied(number) })
+  to_id = copy @people[@dice.below(3)].1
+  match @dice.below(6) {
+    0 => if @tries(who, "return", Server.returns.give_back(ids, answer)) { @answered(who, answer) }
+    1 | 2 => if @tries(who, "offer", Server.handovers.offer(ids, to_id, answer)) {
+      @answered(who, answer)
+    }
+    3 => _ = @tries(who, "extend", Server.extensions.keep_until(ids, kit.span.last + 1))
+    4 => _ = @tries(0, "check in", Server.cupboard.check_in(ids[0]))
+    else => {
+      number = @any_card()
+      putting = Server.card_box.put_in(kit.pieces[0].gear.id, number)
+      if @tries(who, "put in", putting) { @lent(who, number) }
+    }
+  }
+}
+
+// Anyone tries these on any card, whether or not it's theirs.
+fn Station.release(edit self, who: Int) {
+  number = @any_card()
+  seen = @people[0].0.send(Server.used_cards.one(number)) catch _ { return }
+  if seen.is_held and seen.envelope is some(envelope) {
+    is_accepted = @tries(who, "confirm", Server.used_cards.confirm_copied(envelope))
+    expect is_accepted == (@cards[number] == :only_copy_of(who))
+    if is_accepted { @cards[number] = :copied_by(who) }
+  } else {
+    is_accepted = @tries(who, "hold again", Server.used_cards.hold_after_all(number))
+    expect is_accepted == (@cards[number] == :copied_by(who))
+    if is_accepted { @cards[number] = :only_copy_of(who) }
+  }
+}
+
+fn Station.wipe(edit self) {
+  number = @any_card()
+  was = @cards[number]
+  expect @tries(0, "wipe", Server.cupboard.mark_wiped(number)) == (was is :being_wiped)
+  expect @tries(0, "mark", Server.cupboard.mark_for_wiping(number)) == (was is :copied_by(_))
+  if was is :being_wiped { @cards[number] = :nothing }
+  if was is :copied_by(_) { @cards[number] = :being_wiped }
+}
+
+fn Station.check_what_is_shown(self) {
+  keeper = @people[0].0
+  expect station.clear_numbers(keeper)
+    == [1, 2, 3, 4, 5, 6].filter(number => @cards[number] is :nothing)
+  for listing in keeper.send(Server.catalog.list()).listings {
+    stretches = listing.stretches
+    expect stretches.count(it => it.is_out) <= 1
+    for i in 1..stretches.size { expect stretches[i - 1].span.last < stretches[i].span.first }
+  }
+}
+
+test "in a busy week, nobody's audio is lent or wiped, and no bookings overlap" with scenarios {
+  set_time_limit(5m)
+  seed = each(1, 2, 3, 4)
+  play(() => {
+    _ = stocked()
+    var week = Station {
+      people: [invited("di", :keeper), invited("ann"), invited("bo")],
+      dice: random.new(seed),
+    }
+
+    for _ in 0..600 {
+      who = week.dice.below(3)
+      mine = week.people[who].0.send(Server.today.mine())
+      match week.dice.below(30) {
+        0 => move_clock(5h)
+        1..=3 => week.book(who)
+        4..=9 => week.pick_up(who, mine)
+        10..=14 => week.take_over(who, mine)
+        15..=19 => week.use_loan(who, mine)
+        20..=24 => week.release(who)
+        else => week.wipe()
+      }
+
+      week.check_what_is_shown()
+    }
+
+    // Otherwise a server that refused everything would pass.
+    for step in ["pick up", "return", "take over", "check in", "confirm", "wipe"] {
+      expect week.steps_done.has(step)
+    }
+  })
+}
