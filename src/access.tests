@@ -13,6 +13,7 @@ import ./card_box
 import ./notes
 import ./extensions
 import ./handovers
+import ./stock
 
 // This fails if a user can see or change what's another's, or use what's only for keepers. It finds
 // each export by itself. What the app is meant to share is listed here.
@@ -53,7 +54,8 @@ test "only a keeper can tell what a reporter's email address is" with scenarios 
 
 fn play_stocked(scene: fn()) {
   play(() => {
-    _ = stocked()
+    keeper = stocked()
+    for number in [7, 8] { keeper.send(Server.stock.add_card(number)) }
     scene()
   })
 }
@@ -67,7 +69,7 @@ fn set_up_users(name: Str) -> Customer {
   use_the_cupboard(user, name)
   kit = kit_for(name)
   pass_on(user, kit, friend, friend_id, only_copy(first_card_for(name) + 2))
-  pass_on(friend, kit, user, user_id, none)
+  pass_on(friend, kit, user, user_id, none, card: if is_first(name) { 7 } else { 8 })
   Customer {
     people: [user, friend],
     staff: [copy keeper],
@@ -87,12 +89,19 @@ fn first_card_for(name: Str) -> Int {
   if is_first(name) { 1 } else { 4 }
 }
 
-fn pass_on(giver: TestClient, kit: [Str], taker: TestClient, taker_id: Str, answer: CardAnswer?) {
+fn pass_on(
+  giver: TestClient,
+  kit: [Str],
+  taker: TestClient,
+  taker_id: Str,
+  answer: CardAnswer?,
+  card: Int? = none,
+) {
   ids = booking_ids(giver, kit)
   giver.send(Server.handovers.offer(ids, taker_id, answer))
   taker.send(Server.handovers.call_off(ids))
   giver.send(Server.handovers.offer(ids, taker_id, none))
-  taker.send(Server.handovers.take_over(ids, none))
+  taker.send(Server.handovers.take_over(ids, card))
 }
 
 // Makes each call once, and leaves the reporter with a booking, a loan and cards at each stage.

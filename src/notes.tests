@@ -9,6 +9,8 @@ import ./returns
 import ./station { book, booking_ids, borrow, collect, give_back, only_copy, stocked }
 import ./used_cards
 import ./handovers
+import ./extensions
+import ./bookings
 
 with scenarios
 
@@ -50,7 +52,12 @@ test "nobody else can tell what a note says, or whether there is one" {
 
     book(bo, ["Heron"], 0, 0)
     collect(bo, ["Heron"], card: 2)
-    bo.send(Server.handovers.offer(booking_ids(bo, ["Heron"]), ann_id, only_copy(2)))
+    loans = booking_ids(bo, ["Heron"])
+    bo.send(Server.extensions.keep_until(loans, station.monday_morning + 1))
+    bo.send(Server.returns.take_card_out(loans[0], only_copy(2)))
+    bo.send(Server.handovers.offer(loans, ann_id, none))
+    book(bo, ["Wren"], 0, 0)
+    bo.send(Server.bookings.cancel(booking_ids(bo, ["Wren"])))
     expect bo.send(Server.notes.rewrite(1, Edit.of("Mrs Okafor", ""))) fails e
       and e.kind is :forbidden
     expect bo.send(Server.used_cards.one(1)) fails e and e.kind is :not_found

@@ -87,7 +87,8 @@ pub State is saved_state.Stored {
         was?.envelope() == number or before.last_envelope < number <= last_envelope
       })
 
-    tx.guard_rule("no envelope number is used twice", envelopes_are_new)
+    kept_envelopes = tx.keeps_rule("no envelope number is used twice", envelopes_are_new)
+    proved require kept_envelopes
 
     // A keeper removes a note along with its envelope, but can't write one.
     only_own_notes = notes.all_changes(before.notes, (_, was, now) => {
@@ -105,7 +106,9 @@ pub State is saved_state.Stored {
     kept_bookings = tx.keeps_rule("nobody can change another's booking", only_own_bookings)
     proved require kept_bookings
 
-    tx.guard_rule("the logbook is never rewritten", log.all_old_rows(before.log, _ => false))
+    kept_log =
+      tx.keeps_rule("the logbook is never rewritten", log.all_old_rows(before.log, _ => false))
+    proved require kept_log
   }
 
   // These hold for all of the rows, and a new release tests them on the rows that it starts with.
