@@ -55,6 +55,10 @@ fn book_item(
 
 // Refuses `wanted` if it would overlap any booking but the one that it replaces, which has `id`.
 fn check_is_free(db: State, id: Str, wanted: Booking, now: Slot) {
+  // The rule against overlaps would hold if every booking were refused, so this says when one
+  // isn't.
+  claim succeeds == db.is_free(id, wanted.item_id, wanted.span)
+
   other = db.find_clash(id, wanted.item_id, wanted.span) else return
   name = access.item_of(db, wanted).name
   who = if other.reporter_id == wanted.reporter_id {

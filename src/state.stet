@@ -1,5 +1,7 @@
 // What the server saves, and the rules that every change has to follow. The rows' types are in
 // rows/, and access.stet says who may see and do what.
+part lookups
+
 import server/members
 import server/private_rows { Private }
 import server/saved_state
@@ -57,7 +59,7 @@ pub State is saved_state.Stored {
   // This runs after every change, whichever mutation, job or sign-up made it. If a rule is broken,
   // nothing is saved. Each `proved require` shows that no mutation or job can break its rule.
   fn rules(before: State, after: State, edit tx: saved_state.Tx) {
-    State { names, items, cards, last_envelope, notes, bookings, log } = after
+    State { names, items, cards, last_envelope: _, notes, bookings, log } = after
     is_keeper = tx.role >= Role.keeper.rank()
 
     only_own_name = names.all_changes(before.names, (member_id, _, _) => member_id == tx.user_id)
@@ -81,20 +83,12 @@ pub State is saved_state.Stored {
     kept_card_steps = tx.keeps_rule("a card goes round one step at a time", cards_in_order)
     proved require kept_card_steps
 
-    envelopes_are_new = last_envelope >= before.last_envelope
-      and cards.all_changes(before.cards, (_, was, now) => {
-        number = now?.envelope() else return true
-        was?.envelope() == number or before.last_envelope < number <= last_envelope
-      })
-
-    kept_envelopes = tx.keeps_rule("no envelope number is used twice", envelopes_are_new)
+    kept_envelopes =
+      tx.keeps_rule("no envelope number is used twice", envelopes_are_new(before, after))
     proved require kept_envelopes
 
-    // A keeper removes a note along with its envelope, but can't write one.
     only_own_notes = notes.all_changes(before.notes, (_, was, now) => {
-      is_own =
-        (was is none or was?.owner == tx.user_id) and (now is none or now?.owner == tx.user_id)
-      is_own or (is_keeper and now is none)
+      is_allowed_note_change(was?.owner, now?.owner, tx.user_id, is_keeper)
     })
 
     tx.guard_rule("only its reporter can write a note", only_own_notes)
@@ -113,93 +107,75 @@ pub State is saved_state.Stored {
 
   // These hold for all of the rows, and a new release tests them on the rows that it starts with.
   fn invariants(before: State, after: State, edit checks: saved_state.Checks) {
-    none_overlap = after.bookings.all_changes(before.bookings, (id, was, now) => {
-      booking = now else return true
-      if was?.item_id == booking.item_id and was?.span == booking.span { return true }
-      after.find_clash(id, booking.item_id, booking.span) is none
-    })
-
-    kept_apart = checks.keeps_rule("two bookings of one item never overlap", none_overlap)
+    kept_apart =
+      checks.keeps_rule("two bookings of one item never overlap", none_overlap(before, after))
     proved require kept_apart
 
-    items_exist = after.bookings.all_new_values(
-      before.bookings,
-      it => it.item_id,
-      id => after.items.has(id),
-    )
-      and after.items.all_changes(before.items, (id, _, now) => {
-        now is not none
-          or (after.bookings.count_by(it => it.item, id) == 0 and after.card_in(id) is none)
-      })
-
-    checks.guard_rule("an item that's booked or has a card in it is in the catalog", items_exist)
-
-    // This takes two tests, since it can be broken by moving a recorder or by moving a card.
-    recorders_match = after.bookings.all_changes(before.bookings, (_, was, now) => {
-      [was, now].all(it => after.has_matching_card(it?.item_id else ""))
-    })
-
-    cards_match = after.cards.all_new_values(
-      before.cards,
-      moved => moved,
-      moved => after.has_matching_card(moved.recorder_id() else ""),
+    checks.guard_rule(
+      "an item that's booked or has a card in it is in the catalog",
+      items_exist(before, after),
     )
     checks.guard_rule(
       "a recorder never changes hands with a used card in it",
-      recorders_match and cards_match,
+      cards_match_loans(before, after),
     )
   }
 }
 
-// The card that's in a recorder, with its number.
-pub fn State.card_in(self, recorder_id: Str) -> (Int, Card)? {
-  @cards.find(it => it.recorder, recorder_id)
+fn envelopes_are_new(before: State, after: State) -> Bool {
+  if after.last_envelope < before.last_envelope { return false }
+  after.cards.all_changes(before.cards, (_, was, now) => {
+    number = now?.envelope() else return true
+    was?.envelope() == number or before.last_envelope < number <= after.last_envelope
+  })
 }
 
-pub fn State.card_number_in(self, recorder_id: Str) -> Int? {
-  @card_in(recorder_id).map(((number, _)) => number)
+// A keeper removes a note along with its envelope, but can't write one.
+fn is_allowed_note_change(
+  old_owner: Text?,
+  new_owner: Text?,
+  user_id: Str,
+  is_keeper: Bool,
+) -> Bool {
+  if new_owner is none { return is_keeper or old_owner == user_id }
+  new_owner == user_id and (old_owner is none or old_owner == user_id)
 }
 
-// The booking under which an item is out, with its id.
-pub fn State.loan_of(self, item_id: Str) -> (Text, Booking)? {
-  @bookings.find(it => it.out, item_id)
+fn none_overlap(before: State, after: State) -> Bool {
+  after.bookings.all_changes(before.bookings, (id, was, now) => {
+    saved = now else return true
+    if was?.item_id == saved.item_id and was?.span == saved.span { return true }
+    after.find_clash(id, saved.item_id, saved.span) is none
+  })
+}
+
+fn items_exist(before: State, after: State) -> Bool {
+  State { items, bookings, .. } = after
+  only_items_are_booked =
+    bookings.all_new_values(before.bookings, it => it.item_id, id => items.has(id))
+  only_idle_items_go = items.all_changes(before.items, (id, _, now) => {
+    now is not none or (bookings.count_by(it => it.item, id) == 0 and after.card_in(id) is none)
+  })
+
+  only_items_are_booked and only_idle_items_go
+}
+
+// This takes two tests, since it can be broken by moving a recorder or by moving a card.
+fn cards_match_loans(before: State, after: State) -> Bool {
+  recorders_match = after.bookings.all_changes(before.bookings, (_, was, now) => {
+    after.has_matching_card(was?.item_id) and after.has_matching_card(now?.item_id)
+  })
+
+  cards_match = after.cards.all_changes(
+    before.cards,
+    (_, _, now) => after.has_matching_card(now?.recorder_id()),
+  )
+  recorders_match and cards_match
 }
 
 // Whether a recorder's card is lent to just whoever has the recorder.
-fn State.has_matching_card(self, recorder_id: Str) -> Bool {
-  (_, inside) = @card_in(recorder_id) else return true
-  inside.reporter_id() == @loan_of(recorder_id).map(((_, loan)) => loan.reporter_id)
-}
-
-// Finds a booking of this item that overlaps `span`, other than the one that has `except_id`.
-pub fn State.find_clash(self, except_id: Str, item_id: Str, span: Span) -> Booking? {
-  // The rule and the mutations both call this, so only this claim would notice a mistake in it.
-  claim (result is none) == @is_free(except_id, item_id, span)
-
-  for (id, other) in @bookings.all_with_key(it => it.item, item_id).to_list() {
-    if id != except_id and other.span.overlaps(span) { return other }
-  }
-
-  none
-}
-
-// No booking that has been made or moved since `earlier` overlaps another. A loop that saves
-// bookings has this as its invariant.
-pub spec fn State.adds_no_overlap(self, earlier: State) -> Bool {
-  every id: Text {
-    if @bookings.row(id) is some(saved) {
-      (earlier.bookings.row(id) is some(was)
-          and was.item_id == saved.item_id
-          and was.span == saved.span)
-        or @is_free(id, saved.item_id, saved.span)
-    }
-  }
-}
-
-spec fn State.is_free(self, except_id: Str, item_id: Str, span: Span) -> Bool {
-  every id: Text {
-    if @bookings.row(id) is some(other) and id != except_id and other.item_id == item_id {
-      other.span.last < span.first or span.last < other.span.first
-    }
-  }
+fn State.has_matching_card(self, recorder_id: Text?) -> Bool {
+  id = recorder_id else return true
+  (_, inside) = @card_in(id) else return true
+  inside.reporter_id() == @loan_of(id).map(((_, loan)) => loan.reporter_id)
 }

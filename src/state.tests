@@ -205,3 +205,11 @@ test "an item that's booked or has a card in it is in the catalog" {
   unknown = Booking { ..heron_for("bo", 9, 9), item_id: "dodo" }
   expect broken_by("bo", db => db.bookings.put("bos", unknown)).contains("in the catalog")
 }
+
+test "the store has no room for a second holder of an item, or a second card in one place" {
+  db = sample_state()
+  expect db.bookings.has_conflict("bos", Booking { ..heron_for("bo", 9, 9), stage: :out })
+  expect not db.bookings.has_conflict("bos", heron_for("bo", 9, 9))
+  expect db.cards.has_conflict(1, Card { place: :loaded("heron") })
+  expect db.cards.has_conflict(1, Card { place: held_for("bo") })
+}

@@ -1,0 +1,49 @@
+// Finding rows by the item that they're about, for the rules and the mutations alike.
+part of state
+
+// The card that's in a recorder, with its number.
+pub fn State.card_in(self, recorder_id: Str) -> (Int, Card)? {
+  @cards.find(it => it.recorder, recorder_id)
+}
+
+pub fn State.card_number_in(self, recorder_id: Str) -> Int? {
+  @card_in(recorder_id).map(((number, _)) => number)
+}
+
+// The booking under which an item is out, with its id.
+pub fn State.loan_of(self, item_id: Str) -> (Text, Booking)? {
+  @bookings.find(it => it.out, item_id)
+}
+
+// Finds a booking of this item that overlaps `span`, other than the one that has `except_id`.
+pub fn State.find_clash(self, except_id: Str, item_id: Str, span: Span) -> Booking? {
+  // The rule and the mutations both call this, so only this claim would notice a mistake in it.
+  claim (result is none) == @is_free(except_id, item_id, span)
+
+  for (id, other) in @bookings.all_with_key(it => it.item, item_id).to_list() {
+    if id != except_id and other.span.overlaps(span) { return other }
+  }
+
+  none
+}
+
+// No booking that has been made or moved since `earlier` overlaps another. A loop that saves
+// bookings has this as its invariant.
+pub spec fn State.adds_no_overlap(self, earlier: State) -> Bool {
+  every id: Text {
+    if @bookings.row(id) is some(saved) {
+      (earlier.bookings.row(id) is some(was)
+          and was.item_id == saved.item_id
+          and was.span == saved.span)
+        or @is_free(id, saved.item_id, saved.span)
+    }
+  }
+}
+
+pub spec fn State.is_free(self, except_id: Str, item_id: Str, span: Span) -> Bool {
+  every id: Text {
+    if @bookings.row(id) is some(other) and id != except_id and other.item_id == item_id {
+      other.span.last < span.first or span.last < other.span.first
+    }
+  }
+}
