@@ -18,6 +18,8 @@ export mutation give_back(
   today = station_clock.day_at(tx.now, zone)
   used_cards.take_out(edit db, tx, ids, answer, today, was_away: false)
   for id in ids {
+    invariant db.adds_no_overlap(old db)
+
     _ = access.own_loan(db, tx, id)
     db.bookings.remove(id)
   }
