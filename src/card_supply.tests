@@ -41,6 +41,7 @@ test "whoever is booked next sees the clear cards run out, and come back" {
       == ["Clear cards may run out by Wed 3 Mar, morning."]
 
     keeper.send(Server.cupboard.mark_for_wiping(1))
+    expect bo.send(Server.catalog.list()).supply.to_wipe == 1
     keeper.send(Server.cupboard.mark_wiped(1))
     better = "Clear cards are running low. 3 cards are clear, with 2 bookings ahead of yours."
     expect becomes_true(5s, () => tab.texts(outlook) == [better])

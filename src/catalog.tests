@@ -1,8 +1,8 @@
 import test_tabs { css, open_tab }
-import server/scenarios { becomes_true }
+import server/scenarios { becomes_true, move_clock }
 import ./account { joined }
 import ./main { play }
-import ./station { book, booked_by, set_in_service, stocked }
+import ./station { book, booked_by, borrow, set_in_service, stocked }
 
 with scenarios, test_tabs
 
@@ -95,5 +95,24 @@ test "a booking that ends before it starts, or has passed, is explained and not 
     tab.click("Book it")
     expect tab.texts(css(".alert")) == ["That time has already passed."]
     expect booked_by(ann, "Heron").is_empty()
+  })
+}
+
+test "a loan is only shown as late once its last part of the day is over" {
+  play(() => {
+    (_, ann, bo) = (stocked(), joined("ann"), joined("bo"))
+    borrow(ann, ["Fluffy"])
+    (tab, status) = (bo.open_tab("/equipment"), css("[aria-label=Fluffy] .status"))
+    warning = "Not booked then, but ann is late with it"
+    expect tab.texts(status) == ["With ann, due today by noon"]
+    tab.click("Book Fluffy")
+    tab.click("From evening")
+    expect tab.is_enabled("Fluffy") and not tab.is_visible(warning)
+
+    move_clock(3h)
+    tab.reload()
+    expect tab.is_visible(warning)
+    tab.click("Equipment")
+    expect tab.texts(status) == ["With ann, and late"]
   })
 }

@@ -24,6 +24,7 @@ test "the keeper sees where every card is, and wipes the one that's copied" with
 
     ann.send(Server.used_cards.confirm_copied(2))
     borrow(bo, ["Wren"], card: 4)
+    borrow(ann, ["Fluffy"])  // This is out too, but has no card.
     tab = keeper.open_tab("/cupboard")
     expect tab.texts(css(".counts dd")) == ["4", "1", "1", "2"]
     expect tab.texts(css(".needs-card strong"))

@@ -6,6 +6,7 @@ import ./account { joined }
 import ./bookings
 import ./cupboard
 import ./main { play }
+import ./people { invited }
 import ./station { book, booking_ids, borrow, give_back, only_copy, stocked }
 import ./used_cards
 
@@ -62,5 +63,23 @@ test "a reporter is told what the keeper has done for them, even after an outage
       "Keeper has canceled your booking of Wren for tomorrow morning.",
       "Keeper has checked Heron in for you. Card 4 is safe in envelope 1 until you say that its audio is copied.",
     ]
+  })
+}
+
+test "someone who has left gets no mail, and their card is held until they're let back in" {
+  play(() => {
+    (keeper, (ann, ann_id)) = (stocked(), invited("ann"))
+    borrow(ann, ["Heron"], card: 4)
+    give_back(ann, ["Heron"], only_copy(4))
+    keeper.send(Server.people.set_disabled(ann_id, true))
+    since = checkpoint()
+    keeper.send(Server.cupboard.ask_for(1))
+    expect mail_to("ann", since).is_empty()
+    expect keeper.send(Server.cupboard.mark_for_wiping(4)) fails e
+      and e.message.starts_with("Don't wipe")
+
+    keeper.send(Server.people.set_disabled(ann_id, false))
+    account.signed_in("ann").send(Server.used_cards.confirm_copied(1))
+    keeper.send(Server.cupboard.mark_for_wiping(4))
   })
 }

@@ -2,7 +2,7 @@ import test_tabs { css }
 import server/scenarios
 import ./account { joined }
 import ./main { play }
-import ./station { book, booked_by, stocked }
+import ./station { book, booked_by, borrow, stocked }
 
 with scenarios, test_tabs
 
@@ -32,5 +32,27 @@ test "the keeper of an empty cupboard is shown where to begin" {
     tab.click("Load the starter stock")
     tab.click("Today")
     expect not tab.is_visible("Stock the cupboard")
+  })
+}
+
+test "a booking that's days away warns of a broken item, but not of one that's merely out" {
+  play(() => {
+    (keeper, ann, bo) = (stocked(), joined("ann"), joined("bo"))
+    book(ann, ["Heron", "Fluffy"], 12, 12)
+    borrow(bo, ["Heron"], card: 1)
+    station.set_in_service(keeper, "Fluffy", false)
+    tab = ann.open_tab("/")
+    expect tab.texts(css(".alert")) == ["Fluffy is out of service."]
+    expect not tab.is_visible("Pick up Heron and Fluffy")
+  })
+}
+
+test "a loan names the next other person to have it, and not the reporter themselves" {
+  play(() => {
+    (_, ann, bo) = (stocked(), joined("ann"), joined("bo"))
+    borrow(ann, ["Fluffy"])
+    book(ann, ["Fluffy"], 2, 2)
+    book(bo, ["Fluffy"], 3, 3)
+    expect ann.open_tab("/").texts(css(".next")) == ["bo has Fluffy next, tomorrow morning."]
   })
 }
