@@ -35,7 +35,9 @@ Who sees and does what
 - No two people share a name, and no two items do.
 - A late loan can't be passed to anyone but whoever has booked the item for now, if someone has.
 - A loan that's passed on stays the giver's until the other person takes it. They then have it until it was due, or to the end of their own booking if that follows straight on.
-- A reporter who said that a card was copied can take that back, until a keeper marks it for wiping.
+- A reporter who said that a card was copied can take that back, until a keeper marks it for wiping. If it's still in an envelope, it keeps that number.
+- A reporter can swap a full card during a loan, and is asked the same question as on a return.
+- Anyone can put a clear card in a recorder that's in the cupboard, or move one from another there. Only whoever has a recorder that's out can put one in it.
 - A note is deleted when its card is marked for wiping.
 - The card forecast assumes that each recorder booking uses up one clear card, and that none comes back in time. Bookings that start together each count the others as ahead of them. Cards are "running low" for a booking if only one or two would be left for it.
 - An item that's out of service can't be booked, picked up or passed on. Its bookings stay, with a warning. An item can only be removed while it isn't booked or out.
