@@ -39,6 +39,7 @@ button[aria-current]:not(.primary, .danger) { background: var(--ink); color: #ff
 .columns { align-items: start }
 .status { font-weight: 650 }
 .shell > header nav a { font-weight: 650 }
+@media (40rem <= width < 62rem) { .brand > span { display: none } }
 @media (width < 48rem) { .toasts { --toasts-inset: auto .75rem 4.5rem .75rem } }
 
 /* A picture, with its name and details beside it */
@@ -161,7 +162,7 @@ fieldset[name=code] { display: contents }
 .halves { margin-top: 1.5rem; display: grid; grid-template-columns: repeat(auto-fit, minmax(min(100%, 20rem), 1fr)); gap: 1.5rem; align-items: start }
 .halves > section { display: grid; gap: .75rem; padding: 0; border: 0 }
 .halves > section > * { margin: 0 }
-.list > li { align-items: center }
+.list > li { align-items: center; gap: .5rem .75rem }
 .list .picture { width: 3rem; height: 3rem }
 .list small { white-space: normal; overflow-wrap: anywhere }
 .person { flex-wrap: wrap }

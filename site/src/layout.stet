@@ -29,7 +29,9 @@ pub view Shell(children: view()) in Layout {
 
   <div class="shell">
     <header>
-      <a class="brand" href="/"><Icon name={icons.audio_lines}/>"Field Recorder Loans"</a>
+      <a class="brand" href="/" aria-label="Field Recorder Loans">
+        <Icon name={icons.audio_lines}/><span>"Field Recorder Loans"</span>
+      </a>
       <nav aria-label="Main">
         <NavLink href="/" section="" icon={icons.sun}>"Today"</NavLink>
         <NavLink href="/book" section="book" icon={icons.calendar_plus}>"Book"</NavLink>
