@@ -32,6 +32,10 @@ export mutation offer(
   to_id: Text,
   answer: CardAnswer?,
 ) {
+  claim if succeeds {
+    used_cards.follows_answer(old db, db, old tx.user_id, answer)
+  }
+
   now = station_clock.slot_at(tx.now, zone)
   if ids.is_empty() { fail calls.invalid("Choose what you're passing on.") }
   if to_id == tx.user_id or tx.members.get(to_id).map(it => access.is_active(it)) != true {

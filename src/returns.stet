@@ -14,6 +14,10 @@ export mutation give_back(
   ids: List<Text>,
   answer: CardAnswer?,
 ) {
+  claim if succeeds {
+    used_cards.follows_answer(old db, db, old tx.user_id, answer)
+  }
+
   if ids.is_empty() { fail calls.invalid("Choose what you're returning.") }
   today = station_clock.day_at(tx.now, zone)
   used_cards.take_out(edit db, tx, ids, answer, today, was_away: false)
@@ -33,6 +37,10 @@ export mutation take_card_out(
   id: Text,
   answer: CardAnswer,
 ) {
+  claim if succeeds {
+    used_cards.follows_answer(old db, db, old tx.user_id, answer)
+  }
+
   today = station_clock.day_at(tx.now, zone)
   used_cards.take_out(edit db, tx, [id], answer, today, was_away: true)
 }

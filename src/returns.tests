@@ -1,10 +1,12 @@
 import server/scenarios { anonymous, kill, move_clock, start }
 import ./account { joined }
 import ./card_box
+import ./cupboard
 import ./main { play }
+import ./people { invited }
 import ./station {
-  book, booked_by, booking_ids, borrow, clear_numbers, collect, copied, give_back, item_id,
-  only_copy, stocked,
+  Occasion, answering_call, book, booked_by, booking_ids, borrow, clear_numbers, collect, copied,
+  give_back, item_id, only_copy, stocked,
 }
 import ./stock
 import ./used_cards
@@ -66,6 +68,29 @@ test "a recorder can't come back without an answer about the card that's really 
     expect booked_by(ann, "Fluffy") == ["ann 0-0 out"]
     give_back(ann, ["Fluffy"], none)
     expect booked_by(ann, "Heron") == ["ann 0-0 out"]
+  })
+}
+
+test "a reporter's answer is followed, even about the last of many cards on a late loan" {
+  (occasion, is_only_copy) = (each(Occasion.returning, :swapping, :passing_on), each(true, false))
+  play(() => {
+    (keeper, ann, (_, bo_id)) = (stocked(), joined("ann"), invited("bo"))
+    for number in 7..=12 { keeper.send(Server.stock.add_card(number)) }
+    for number in 1..=11 {
+      borrow(ann, ["Heron"], card: number)
+      give_back(ann, ["Heron"], only_copy(number))
+    }
+
+    borrow(ann, ["Heron"], card: 12)
+    book(keeper, ["Robin"], 63, 63)
+    move_clock(24h * 20)
+    expect clear_numbers(ann).is_empty()
+    answer = if is_only_copy { only_copy(12) } else { copied(12) }
+    ann.send(answering_call(ann, occasion, answer, bo_id))
+
+    piles = keeper.send(Server.cupboard.overview())
+    expect piles.held.size == if is_only_copy { 12 } else { 11 }
+    expect piles.copied.map(it => it.number) == if is_only_copy { [] } else { [12] }
   })
 }
 

@@ -7,6 +7,7 @@ import ./account { signed_in }
 import ./bookings
 import ./card_box
 import ./catalog
+import ./handovers
 import ./pick_up
 import ./returns
 import ./rows/note { NoteText }
@@ -93,6 +94,24 @@ pub fn copied(number: Int) -> CardAnswer { CardAnswer { number, is_only_copy: fa
 
 pub fn give_back(client: TestClient, names: [Str], answer: CardAnswer?) {
   client.send(Server.returns.give_back(booking_ids(client, names), answer))
+}
+
+// The three times that a reporter is asked about their card.
+pub type Occasion = returning | swapping | passing_on
+
+// The call that takes the card out of Heron. `to_id` is who it's offered to, if it's passed on.
+pub fn answering_call(
+  client: TestClient,
+  occasion: Occasion,
+  answer: CardAnswer,
+  to_id: Str,
+) -> ExportCall<()> {
+  ids = booking_ids(client, ["Heron"])
+  match occasion {
+    :returning => Server.returns.give_back(ids, answer)
+    :swapping => Server.returns.take_card_out(ids[0], answer)
+    :passing_on => Server.handovers.offer(ids, to_id, answer)
+  }
 }
 
 pub fn clear_numbers(client: TestClient) -> List<Int> {

@@ -62,6 +62,30 @@ export query one(user: User, db: State, moment: Now, zone: ServerZone, number: I
 
 // ## Taking a card out
 
+// The card that the answer is about was out with this reporter, and has gone where they said. No
+// other card has moved. Each mutation that takes an answer claims this of the one that it was sent.
+pub spec fn follows_answer(
+  before: State,
+  after: State,
+  reporter_id: Str,
+  answer: CardAnswer?,
+) -> Bool {
+  others_stay = every number: Int {
+    answer?.number == number or after.cards.row(number) == before.cards.row(number)
+  }
+
+  said = answer else return others_stay
+  was_theirs =
+    before.cards.row(said.number)?.place is some(:lent(loan)) and loan.reporter_id == reporter_id
+  goes_as_said = match after.cards.row(said.number)?.place {
+    some(:held(envelope)) => said.is_only_copy and envelope.reporter_id == reporter_id
+    some(:copied(release)) => not said.is_only_copy and release.reporter_id == reporter_id
+    else => false
+  }
+
+  was_theirs and goes_as_said and others_stay
+}
+
 // Takes the card out of the recorder among these loans of the user's, if there is one.
 pub fn take_out(
   edit db: State,
