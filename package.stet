@@ -7,6 +7,8 @@ limits src/main.stet
   may read $BACKUP_SENT, /etc/localtime, /usr/share/zoneinfo
   // `including` lets an operator link a subfolder to another disk, which they name in MORE_DATA.
   may edit ($DATA or data) including $MORE_DATA
+  // These speak for a reporter, so only a request may call them.
+  nobody may use src/used_cards.confirm_copied, src/returns.give_back, src/returns.take_card_out, src/handovers.offer
 
 // The sites that the page may load from or send to. It checks each address against this as it runs (stet doc NEEDS, Pages).
 limits site

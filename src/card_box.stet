@@ -29,14 +29,14 @@ export mutation put_in(edit db: State, edit tx: Tx, recorder_id: Text, number: I
     lend(edit db, tx, recorder_id, number)
   } else {
     make_room(edit db, recorder_id, number)
-    db.cards.put(number, Card { place: :loaded(recorder_id) })
+    db.move_card(number, :loaded(recorder_id))
   }
 }
 
 // Puts a clear card in a recorder that the user has, or is taking.
 pub fn lend(edit db: State, tx: Tx, recorder_id: Str, number: Int) {
   make_room(edit db, recorder_id, number)
-  db.cards.put(number, Card { place: :lent(Loan { recorder_id, reporter_id: tx.user_id }) })
+  db.move_card(number, :lent(Loan { recorder_id, reporter_id: tx.user_id }))
 }
 
 // Refuses unless card `number` is clear. A clear card that's in the recorder goes back in the box.
@@ -47,5 +47,5 @@ fn make_room(edit db: State, recorder_id: Str, number: Int) {
 
   (other_number, other) = db.card_in(recorder_id) else return
   if not other.is_clear() { fail calls.invalid("Take card {other_number} out first.") }
-  db.cards.put(other_number, Card { place: :spare })
+  db.move_card(other_number, :spare)
 }

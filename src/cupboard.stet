@@ -65,7 +65,7 @@ export mutation mark_for_wiping(_: Staff, edit db: State, number: Int) {
   match access.card(db, number).place {
     :copied(release) => {
       if release.envelope is some(envelope) { db.notes.remove(envelope) }
-      db.cards.put(number, Card { place: :wiping(release.envelope) })
+      db.move_card(number, :wiping(release.envelope))
     }
     :held(envelope) => fail do_not_wipe(db, number, envelope.reporter_id)
     :lent(loan) => fail do_not_wipe(db, number, loan.reporter_id)
@@ -84,7 +84,7 @@ export mutation mark_wiped(_: Staff, edit db: State, number: Int) {
     fail calls.invalid("Card {number} isn't marked for wiping.")
   }
 
-  db.cards.put(number, Card { place: :spare })
+  db.move_card(number, :spare)
 }
 
 // This is all that a keeper can do about a held card.
@@ -92,7 +92,7 @@ export mutation ask_for(_: Staff, edit db: State, edit tx: Tx, zone: ServerZone,
   (number, held) = access.held_in(db, envelope)
   today = station_clock.day_at(tx.now, zone)
   if held.asked_on == today { fail calls.invalid("They've already been asked today.") }
-  db.cards.put(number, Card { place: :held(Envelope { ..held, asked_on: today }) })
+  db.move_card(number, :held(Envelope { ..held, asked_on: today }))
 
   text = """
     The cupboard could use card {number} again. It's in envelope {envelope}.

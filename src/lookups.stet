@@ -47,3 +47,10 @@ pub spec fn State.is_free(self, except_id: Str, item_id: Str, span: Span) -> Boo
     }
   }
 }
+
+// Whether card `number` is held for this reporter, in this envelope.
+pub spec fn State.is_held_for(self, reporter_id: Str, number: Int, envelope: Int) -> Bool {
+  @cards.row(number)?.place is some(:held(held))
+    and held.reporter_id == reporter_id
+    and held.number == envelope
+}

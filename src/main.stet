@@ -13,12 +13,24 @@ import server/http
 import server/private_rows
 import server/saved_state
 import ./access
+import ./handovers
 import ./people
+import ./returns
 import ./routes
 import ./state { database }
+import ./used_cards
 
 // Only access.read_note can look inside a saved note. This doesn't cover a copy of its text.
 claim never uses private_rows.read_as except [access.read_note]
+
+// A card only becomes copied in the four mutations that bring its reporter's word. Each has a claim
+// that it does what they said, and package.stet stops other code from calling them.
+claim never uses state.State.release_card except [
+  used_cards.confirm_copied,
+  returns.give_back,
+  returns.take_card_out,
+  handovers.offer,
+]
 
 fn main() {
   system.private_file_modes()  // so that this machine's other users can't read what it saves

@@ -1,6 +1,6 @@
 // What the server saves, and the rules that every change has to follow. The rows' types are in
 // rows/, and access.stet says who may see and do what.
-part lookups
+part card_moves, lookups
 
 import server/members
 import server/private_rows { Private }
@@ -10,7 +10,7 @@ import /share/slots { Span }
 import ./logbook
 import ./roles { Role }
 import ./rows/booking { Booking, BookingIndexes }
-import ./rows/card { Card, CardIndexes }
+import ./rows/card { Card, CardIndexes, Place, Release }
 import ./rows/entry { Entry }
 import ./rows/item { Item }
 import ./rows/note { Note }
@@ -25,8 +25,10 @@ pub type State {
   // By user id. Show these to others, and not email addresses.
   pub names: store.Table<Text, UserName> = store.Table(),
   pub items: store.Table<Text, Item> = store.Table(),  // by id
-  pub cards: store.Table<Int, Card, store.InMemory, CardIndexes> = store.Table(),  // by number
-  pub last_envelope: Int = 0,  // the number of the newest one
+
+  // By number. card_moves.stet has the ways to change one.
+  pub readonly cards: store.Table<Int, Card, store.InMemory, CardIndexes> = store.Table(),
+  pub last_envelope: Int = 0,                                  // the number of the newest one
   pub notes: store.Table<Int, Private<Note>> = store.Table(),  // by envelope
 
   // By id. These are only the ones that are still to come or are out, so there are never many.
@@ -53,6 +55,9 @@ pub State is saved_state.Stored {
   staff_role = Role.keeper.rank()
 
   fn add_to_change(before: State, edit after: State, edit tx: saved_state.Tx) {
+    // So what a mutation claims about the other tables is still true of what's saved.
+    claim identical(after, State { ..old after, log: after.log })
+
     for made in logbook.entries_for(before, after, tx) { after.log.insert(tx.new_id(), made) }
   }
 

@@ -1,7 +1,6 @@
 // These tests break each rule on purpose. The mutations never do, so nothing else would notice if a
 // rule were weakened or removed.
 import time
-import ./rows/card { Place }
 
 fn recorder(name: item.ItemName) -> Item {
   Item { kind: :recorder, name, description: "", tape: :red }

@@ -82,9 +82,7 @@ export mutation remove_item(_: Staff, edit db: State, edit tx: Tx, zone: ServerZ
     db.bookings.remove(booking_id)
   }
 
-  if db.card_in(id) is some((number, inside)) and inside.is_clear() {
-    db.cards.put(number, Card { place: :spare })
-  }
+  if db.card_in(id) is some((number, inside)) and inside.is_clear() { db.move_card(number, :spare) }
 
   db.items.remove(id)
 }
@@ -104,7 +102,7 @@ export mutation add_card(_: Staff, edit db: State, number: CardNumber) {
     fail calls.invalid("There's already a card {number}.", field: "number")
   }
 
-  db.cards.insert(number, Card { place: :spare })
+  db.move_card(number, :spare)
 }
 
 // Otherwise a keeper could clear a held card by removing it and adding it again.
@@ -116,7 +114,7 @@ export mutation remove_card(_: Staff, edit db: State, number: Int) {
     fail calls.invalid("Card {number} has a reporter's audio on it, so it can't be removed.")
   }
 
-  db.cards.remove(number)
+  db.remove_card(number)
 }
 
 export mutation add_starter_stock(_: Staff, edit db: State, edit tx: Tx) {
@@ -125,5 +123,5 @@ export mutation add_starter_stock(_: Staff, edit db: State, edit tx: Tx) {
   }
 
   for sample in starter_stock.items { db.items.insert(tx.new_id(), sample) }
-  for number in 1..=starter_stock.card_count { db.cards.insert(number, Card { place: :spare }) }
+  for number in 1..=starter_stock.card_count { db.move_card(number, :spare) }
 }

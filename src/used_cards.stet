@@ -109,7 +109,7 @@ pub fn take_out(
     notes.save(edit db, tx, copy db.last_envelope, said.note)
   } else {
     release = Release { reporter_id: loan.reporter_id, since: today, envelope: none, was_away }
-    db.cards.put(number, Card { place: :copied(release) })
+    db.release_card(number, release)
   }
 }
 
@@ -117,7 +117,7 @@ pub fn take_out(
 pub fn hold(edit db: State, number: Int, reporter_id: Str, today: Date, was_away: Bool) {
   db.last_envelope += 1
   envelope = Envelope { number: db.last_envelope, reporter_id, since: today, was_away }
-  db.cards.put(number, Card { place: :held(envelope) })
+  db.move_card(number, :held(envelope))
 }
 
 // ## Releasing it
@@ -125,6 +125,17 @@ pub fn hold(edit db: State, number: Int, reporter_id: Str, today: Date, was_away
 // This goes by the envelope, whose number is never used again. A card's is, so an old screen could
 // otherwise release a newer interview.
 export mutation confirm_copied(edit db: State, edit tx: Tx, zone: ServerZone, envelope: Int) {
+  // It releases the card in that envelope if it's the caller's, and moves no other.
+  claim if succeeds {
+    every number: Int {
+      if old db.is_held_for(tx.user_id, number, envelope) {
+        db.cards.row(number)?.place is some(:copied(_))
+      } else {
+        db.cards.row(number) == (old db).cards.row(number)
+      }
+    }
+  }
+
   (number, held) = access.own_envelope(db, tx, envelope)
   release = Release {
     reporter_id: held.reporter_id,
@@ -133,7 +144,7 @@ export mutation confirm_copied(edit db: State, edit tx: Tx, zone: ServerZone, en
     was_away: held.was_away,
   }
 
-  db.cards.put(number, Card { place: :copied(release) })
+  db.release_card(number, release)
 }
 
 // For a reporter who spoke too soon. If the card is still in an envelope, it stays in that one.
@@ -142,7 +153,7 @@ export mutation hold_after_all(edit db: State, edit tx: Tx, zone: ServerZone, nu
   today = station_clock.day_at(tx.now, zone)
   if envelope is some(same) {
     held = Envelope { number: same, reporter_id, since: today, was_away }
-    db.cards.put(number, Card { place: :held(held) })
+    db.move_card(number, :held(held))
   } else {
     hold(edit db, number, reporter_id, today, was_away)
   }

@@ -1,0 +1,16 @@
+// The only ways to change a card. `State.rules` knows who made a change, but not what they asked
+// for, so a slip in any of a reporter's own calls could give up their card. To rule that out, only
+// `release_card` can make a card copied, and main.stet lists the mutations that may reach it.
+part of state
+
+pub fn State.move_card(edit self, number: Int, place: Place) {
+  proved require place is not :copied(_)
+
+  @cards.put(number, Card { place })
+}
+
+pub fn State.release_card(edit self, number: Int, release: Release) {
+  @cards.put(number, Card { place: :copied(release) })
+}
+
+pub fn State.remove_card(edit self, number: Int) { @cards.remove(number) }
