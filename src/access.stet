@@ -73,6 +73,14 @@ pub fn card_to_see(db: State, user: User, number: Int) -> Card {
 pub fn all_cards(db: State, _keeper: Staff) -> List<(Int, Card)> { db.cards.all().to_list() }
 
 pub fn own_cards(db: State, user_id: Str) -> List<(Int, Card)> {
+  claim every number: Int {
+    if db.cards.row(number) is some(used)
+        and used.place is :held(held)
+        and held.reporter_id == user_id {
+      result.has((number, used))
+    }
+  }
+
   db.cards.all().to_list().filter(((_, used)) => used.reporter_id() == user_id)
 }
 

@@ -62,6 +62,11 @@ fn empty_recorders(db: State) -> List<Gear> {
 // Wiping takes two steps, so that a reporter can't take a card back while it's being formatted and
 // believe that it's safe. The keeper only starts once this has been accepted.
 export mutation mark_for_wiping(_: Staff, edit db: State, number: Int) {
+  // The keeper formats the card if this succeeds, so it mustn't for any other, even harmlessly.
+  claim succeeds == (old db.cards.row(number)?.place is some(:copied(_)))
+  claim if succeeds { db.cards.row(number)?.place is some(:wiping(_)) }
+  claim db.cards.differs_only_at(old db.cards, number)
+
   match access.card(db, number).place {
     :copied(release) => {
       if release.envelope is some(envelope) { db.notes.remove(envelope) }
@@ -80,6 +85,10 @@ fn do_not_wipe(db: State, number: Int, reporter_id: Str) -> calls.CallError {
 }
 
 export mutation mark_wiped(_: Staff, edit db: State, number: Int) {
+  claim succeeds == (old db.cards.row(number)?.place is some(:wiping(_)))
+  claim if succeeds { db.cards.row(number)?.place is some(:spare) }
+  claim db.cards.differs_only_at(old db.cards, number)
+
   if access.card(db, number).place is not :wiping(_) {
     fail calls.invalid("Card {number} isn't marked for wiping.")
   }

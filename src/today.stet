@@ -18,6 +18,15 @@ pub data Today {
 }
 
 export query mine(user: User, db: State, moment: Now, zone: ServerZone) -> Today {
+  // This is where a reporter releases a card, so each of their envelopes has to be on it.
+  claim succeeds and every number: Int, envelope: Int {
+    if db.is_held_for(user.id, number, envelope) {
+      any shown in result.cards {
+        shown.number == number and shown.is_held and shown.envelope == envelope
+      }
+    }
+  }
+
   now = station_clock.slot_at(moment, zone)
   own = access.own_bookings(db, user.id, now)
   Today {

@@ -26,8 +26,20 @@ pub data UsedCard {
   note: NoteText,
 }
 
+// People seal a card or put it in the wiping tray by what a screen says, so that has to be right.
+pub spec fn UsedCard.describes(self, used: Card) -> Bool {
+  match used.place {
+    :held(held) => @is_held and @envelope == held.number
+    :copied(_) => not @is_held
+    :spare | :loaded(_) | :lent(_) | :wiping(_) => false
+  }
+}
+
 // Returns none unless the card is held or copied.
 fn describe(db: State, user: User, number: Int, used: Card, today: Date) -> UsedCard? {
+  claim (result is not none) == (used.place is :held(_) | :copied(_))
+  claim if result is some(shown) { shown.number == number and shown.describes(used) }
+
   (reporter_id, since, was_away) = match used.place {
     :held(it) => (it.reporter_id, it.since, it.was_away)
     :copied(it) => (it.reporter_id, it.since, it.was_away)
@@ -50,11 +62,25 @@ fn describe(db: State, user: User, number: Int, used: Card, today: Date) -> Used
 
 // Those of `cards` that are held or copied. The held ones come first, and then the oldest.
 pub fn listed(db: State, user: User, cards: [(Int, Card)], today: Date) -> List<UsedCard> {
+  claim every (number, used) in cards {
+    if used.place is :held(_) | :copied(_) {
+      any shown in result { shown.number == number and shown.describes(used) }
+    }
+  }
+
+  claim every shown in result {
+    any (number, used) in cards { shown.number == number and shown.describes(used) }
+  }
+
   described = cards.filter_map(((number, used)) => describe(db, user, number, used, today))
   described.sorted_by(it => (not it.is_held, -it.days, it.envelope else 0))
 }
 
 export query one(user: User, db: State, moment: Now, zone: ServerZone, number: Int) -> UsedCard {
+  claim if succeeds {
+    result.number == number and db.cards.row(number) is some(saved) and result.describes(saved)
+  }
+
   used = access.card_to_see(db, user, number)
   describe(db, user, number, used, station_clock.day_at(moment, zone))
     else fail calls.not_found("Card {number} isn't waiting in the cupboard.")
@@ -125,7 +151,10 @@ pub fn hold(edit db: State, number: Int, reporter_id: Str, today: Date, was_away
 // This goes by the envelope, whose number is never used again. A card's is, so an old screen could
 // otherwise release a newer interview.
 export mutation confirm_copied(edit db: State, edit tx: Tx, zone: ServerZone, envelope: Int) {
-  // It releases the card in that envelope if it's the caller's, and moves no other.
+  // Nobody else can release a held card, so nothing may stop its reporter, least of all the date.
+  claim succeeds == any number: Int { old db.is_held_for(tx.user_id, number, envelope) }
+
+  // It releases that card, and moves no other.
   claim if succeeds {
     every number: Int {
       if old db.is_held_for(tx.user_id, number, envelope) {
@@ -149,6 +178,11 @@ export mutation confirm_copied(edit db: State, edit tx: Tx, zone: ServerZone, en
 
 // For a reporter who spoke too soon. If the card is still in an envelope, it stays in that one.
 export mutation hold_after_all(edit db: State, edit tx: Tx, zone: ServerZone, number: Int) {
+  claim succeeds
+    == (old db.cards.row(number)?.place is some(:copied(said))
+      and said.reporter_id == old tx.user_id)
+  claim if succeeds { db.cards.row(number)?.place is some(:held(_)) }
+
   Release { reporter_id, envelope, was_away, .. } = access.own_release(db, tx, number)
   today = station_clock.day_at(tx.now, zone)
   if envelope is some(same) {

@@ -1,9 +1,11 @@
 import test_tabs { css }
 import server/scenarios { becomes_true, move_clock }
-import ./account { joined }
+import ./account { joined, signed_in }
+import ./cupboard
 import ./main { play }
 import ./station { booked_by, booking_ids, borrow, give_back, item_id, only_copy, stocked }
 import ./returns
+import ./stock
 import ./card_box
 
 with scenarios, test_tabs
@@ -66,6 +68,42 @@ test "a reporter sees only their own envelopes, oldest first, and confirms that 
     expect not ann.send(Server.used_cards.one(2)).is_held
       and ann.send(Server.used_cards.one(5)).is_held
     expect bo.send(Server.used_cards.one(5)) fails e and e.kind is :not_found
+  })
+}
+
+test "a reporter can release their card however overdue it is, and it goes back into use" {
+  days = each(0, 31, 366, 20_000)
+  play(() => {
+    (keeper, ann) = (stocked(), joined("ann"))
+    borrow(ann, ["Heron"], card: 4)
+    give_back(ann, ["Heron"], only_copy(4))
+    keeper.send(Server.cupboard.ask_for(1))
+    move_clock(24h * days)
+
+    (later_keeper, later_ann) = (signed_in("keeper"), signed_in("ann"))
+    tab = later_ann.open_tab("/")
+    tab.click("I've copied envelope 1")
+    tab.click("Yes, it can be wiped")
+    expect tab.is_visible("You've said that it can be wiped.")
+    later_keeper.send(Server.cupboard.mark_for_wiping(4))
+    later_keeper.send(Server.cupboard.mark_wiped(4))
+    borrow(later_ann, ["Heron"], card: 4)
+  })
+}
+
+test "a card can be released after its loan was checked in years late, and its recorder removed" {
+  play(() => {
+    (_, ann) = (stocked(), joined("ann"))
+    borrow(ann, ["Heron"], card: 4)
+    [loan_id] = booking_ids(ann, ["Heron"]) else never
+    move_clock(24h * 1_000)
+    keeper = signed_in("keeper")
+    keeper.send(Server.cupboard.check_in(loan_id))
+    keeper.send(Server.stock.remove_item(item_id(keeper, "Heron")))
+    move_clock(24h * 1_000)
+
+    signed_in("ann").send(Server.used_cards.confirm_copied(1))
+    signed_in("keeper").send(Server.cupboard.mark_for_wiping(4))
   })
 }
 
