@@ -73,6 +73,13 @@ fn check_is_free(db: State, id: Str, wanted: Booking, now: Slot) {
 // Saves a loan of the user's. If it runs into later bookings of their own, it takes those in, since
 // they'd otherwise have to hand the item back to themselves.
 pub fn save_loan(edit db: State, tx: Tx, id: Str, wanted: Booking, now: Slot) {
+  claim if succeeds { db.bookings.row(id)?.item_id == wanted.item_id }
+  claim every other: Text {
+    other == id
+      or not db.bookings.has(other)
+      or db.bookings.row(other) == (old db).bookings.row(other)
+  }
+
   (span, joined_ids) = joined_with_own(db, tx.user_id, wanted.item_id, wanted.span)
   for joined_id in joined_ids {
     invariant db.adds_no_overlap(old db)

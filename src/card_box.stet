@@ -10,6 +10,13 @@ pub data ClearCard { key number: Int, recorder: Text? }
 
 // Those in the box come first, since taking one from another recorder is the last resort.
 export query clear_cards(_user: User, db: State) -> List<ClearCard> {
+  // A reporter takes a card from the box by this list, before they say that they have.
+  claim if succeeds {
+    every shown in result {
+      db.cards.row(shown.number)?.place is some(:spare | :loaded(_))
+    }
+  }
+
   listed = access.clear_cards(db).map(((number, clear)) => ClearCard {
     number,
     recorder: clear.recorder_id().map(id => access.item(db, id).name),
@@ -19,6 +26,11 @@ export query clear_cards(_user: User, db: State) -> List<ClearCard> {
 }
 
 export mutation put_in(edit db: State, edit tx: Tx, recorder_id: Text, number: Int) {
+  // A card that's left on record as clear could be lent to someone else with an interview on it.
+  claim if succeeds and old db.loan_of(recorder_id) is not none {
+    db.has_lent(number, old tx.user_id, recorder_id)
+  }
+
   recorder = access.item(db, recorder_id)
   if recorder.kind is not :recorder { fail calls.invalid("{recorder.name} doesn't take a card.") }
   if not access.may_put_card_in(db, tx.user_id, recorder_id) {
@@ -35,6 +47,8 @@ export mutation put_in(edit db: State, edit tx: Tx, recorder_id: Text, number: I
 
 // Puts a clear card in a recorder that the user has, or is taking.
 pub fn lend(edit db: State, tx: Tx, recorder_id: Str, number: Int) {
+  claim if succeeds { db.has_lent(number, tx.user_id, recorder_id) }
+
   make_room(edit db, recorder_id, number)
   db.move_card(number, :lent(Loan { recorder_id, reporter_id: tx.user_id }))
 }

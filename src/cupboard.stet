@@ -29,6 +29,22 @@ pub data Overview {
 }
 
 export query overview(staff: Staff, db: State, moment: Now, zone: ServerZone) -> Overview {
+  // Nothing is listed as safe to wipe unless its reporter has released it.
+  claim if succeeds {
+    every shown in result.copied { db.cards.row(shown.number)?.place is some(:copied(_)) }
+  }
+
+  claim if succeeds {
+    every shown in result.marked { db.cards.row(shown.number)?.place is some(:wiping(_)) }
+  }
+
+  // This is the only place where the keeper finds a released card, so none may be left out.
+  claim succeeds and every number: Int {
+    if db.cards.row(number)?.place is some(:copied(_)) {
+      any shown in result.copied { shown.number == number }
+    }
+  }
+
   now = station_clock.slot_at(moment, zone)
   cards = access.all_cards(db, staff)
   used = used_cards.listed(db, User.of_staff(staff), cards, slots.day_of(now))

@@ -75,10 +75,18 @@ export mutation take_over(
   ids: List<Text>,
   card: Int?,
 ) {
+  claim if succeeds and card is not none { db.has_lent_with(old db, ids, card, old tx.user_id) }
+
   now = station_clock.slot_at(tx.now, zone)
   kit_id = tx.new_id()
-  for id in ids {
+  for done, id in ids {
     invariant db.adds_no_overlap(old db)
+    invariant card is none or db.has_lent_with(old db, ids[..done], card, tx.user_id)
+    invariant every left: Text {
+      if db.bookings.has(left) {
+        db.recorder_booked_as(left) == (old db).recorder_booked_as(left)
+      }
+    }
 
     loan = access.offer_to_take(db, tx, id)
     check_can_pass(db, id, loan, tx.user_id, now)

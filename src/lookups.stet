@@ -54,3 +54,31 @@ pub spec fn State.is_held_for(self, reporter_id: Str, number: Int, envelope: Int
     and held.reporter_id == reporter_id
     and held.number == envelope
 }
+
+// Whether card `number` is out with this reporter, in this recorder.
+pub spec fn State.has_lent(self, number: Int, reporter_id: Str, recorder_id: Str) -> Bool {
+  @cards.row(number)?.place is some(:lent(loan))
+    and loan.reporter_id == reporter_id
+    and loan.recorder_id == recorder_id
+}
+
+// If any of these bookings was of a recorder, `card` is now out in it with this reporter.
+pub spec fn State.has_lent_with(
+  self,
+  earlier: State,
+  booking_ids: [Text],
+  card: Int?,
+  reporter_id: Str,
+) -> Bool {
+  every id in booking_ids {
+    if earlier.recorder_booked_as(id) is some(recorder_id) {
+      card is some(number) and @has_lent(number, reporter_id, recorder_id)
+    }
+  }
+}
+
+// The item of this booking, if it's a recorder.
+pub spec fn State.recorder_booked_as(self, booking_id: Str) -> Text? {
+  booked = @bookings.row(booking_id) else return none
+  if @items.row(booked.item_id)?.kind is some(:recorder) { booked.item_id } else { none }
+}

@@ -18,16 +18,27 @@ export mutation take_kit(
   ids: List<Text>,
   card: Int?,
 ) {
+  // A recorder doesn't go out unless the card that they named is on record as theirs.
+  claim if succeeds { db.has_lent_with(old db, ids, card, old tx.user_id) }
+
   now = station_clock.slot_at(tx.now, zone)
   if ids.is_empty() { fail calls.invalid("Choose what you're picking up.") }
-  for id in ids {
+  for done, id in ids {
     invariant db.adds_no_overlap(old db)
+    invariant db.has_lent_with(old db, ids[..done], card, tx.user_id)
+    invariant every any_id: Text {
+      db.recorder_booked_as(any_id) == (old db).recorder_booked_as(any_id)
+    }
 
     take_item(edit db, tx, id, card, now)
   }
 }
 
 fn take_item(edit db: State, tx: Tx, id: Str, card: Int?, now: Slot) {
+  claim if succeeds and old db.recorder_booked_as(id) is some(recorder_id) {
+    card is some(number) and db.has_lent(number, tx.user_id, recorder_id)
+  }
+
   booking = access.own_booking(db, tx, id)
   if obstacle(db, id, booking, now) is some(reason) { fail calls.invalid(reason) }
   item = access.item_of(db, booking)
