@@ -9,6 +9,9 @@ limits src/main.stet
   may edit ($DATA or data) including $MORE_DATA
   // These speak for a reporter, so only a request may call them.
   nobody may use src/used_cards.confirm_copied, src/returns.give_back, src/returns.take_card_out, src/handovers.offer
+  only src/notes may use share/typed_note.TypedNote.open
+  // These reply with notes, which other code could then pass on.
+  nobody may use src/today.mine, src/used_cards.one, src/cupboard.overview, src/notes.rewrite
 
 // The sites that the page may load from or send to. It checks each address against this as it runs (stet doc NEEDS, Pages).
 limits site

@@ -3,12 +3,14 @@
 import calls
 import server/backend { ServerZone, Tx, User }
 import /share/slots { Slot }
+import /share/typed_note { TypedNote }
 import /share/wording
 import ./access
 import ./account
 import ./bookings
 import ./card_box
 import ./kits { Kit }
+import ./notes
 import ./rows/booking { Booking }
 import ./state { database, State }
 import ./station_clock
@@ -35,6 +37,8 @@ export mutation offer(
   claim if succeeds {
     used_cards.follows_answer(old db, db, old tx.user_id, answer)
   }
+
+  claim never uses TypedNote.open except [notes.save]
 
   now = station_clock.slot_at(tx.now, zone)
   if ids.is_empty() { fail calls.invalid("Choose what you're passing on.") }

@@ -82,3 +82,8 @@ pub spec fn State.recorder_booked_as(self, booking_id: Str) -> Text? {
   booked = @bookings.row(booking_id) else return none
   if @items.row(booked.item_id)?.kind is some(:recorder) { booked.item_id } else { none }
 }
+
+// This covers any table that's added later too.
+pub spec fn State.differs_only_in_notes(self, other: State) -> Bool {
+  identical(self, State { ..other, notes: @notes })
+}

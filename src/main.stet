@@ -13,15 +13,34 @@ import server/http
 import server/private_rows
 import server/saved_state
 import ./access
+import ./cupboard
 import ./handovers
+import ./notes
 import ./people
 import ./returns
 import ./routes
 import ./state { database }
+import ./today
 import ./used_cards
 
-// Only access.read_note can look inside a saved note. This doesn't cover a copy of its text.
+// Only access.read_note can look inside a saved note. It's only reached from three queries, which
+// can do nothing but reply to their caller, and from the mutation that edits one.
 claim never uses private_rows.read_as except [access.read_note]
+
+claim never uses access.read_note except [
+  today.mine,
+  used_cards.one,
+  cupboard.overview,
+  notes.rewrite,
+]
+
+// Notes come in by these alone, and each has claims that the text goes nowhere but its own row.
+claim never uses private_rows.Private.new except [
+  notes.rewrite,
+  returns.give_back,
+  returns.take_card_out,
+  handovers.offer,
+]
 
 // A card only becomes copied in the four mutations that bring its reporter's word. Each has a claim
 // that it does what they said, and package.stet stops other code from calling them.

@@ -1,7 +1,9 @@
 // Bringing equipment back. A recorder and its card come back separately.
 import calls
 import server/backend { ServerZone, Tx }
+import /share/typed_note { TypedNote }
 import ./access
+import ./notes
 import ./state { State }
 import ./station_clock
 import ./used_cards { CardAnswer }
@@ -17,6 +19,8 @@ export mutation give_back(
   claim if succeeds {
     used_cards.follows_answer(old db, db, old tx.user_id, answer)
   }
+
+  claim never uses TypedNote.open except [notes.save]
 
   if ids.is_empty() { fail calls.invalid("Choose what you're returning.") }
   today = station_clock.day_at(tx.now, zone)
@@ -40,6 +44,8 @@ export mutation take_card_out(
   claim if succeeds {
     used_cards.follows_answer(old db, db, old tx.user_id, answer)
   }
+
+  claim never uses TypedNote.open except [notes.save]
 
   today = station_clock.day_at(tx.now, zone)
   used_cards.take_out(edit db, tx, [id], answer, today, was_away: true)

@@ -3,6 +3,7 @@ import calls { Edit, ExportCall }
 import time
 import server/scenarios { TestClient }
 import /share/slots { Span }
+import /share/typed_note { TypedNote }
 import ./account { signed_in }
 import ./bookings
 import ./card_box
@@ -87,10 +88,12 @@ pub fn borrow(client: TestClient, names: [Str], card: Int? = none, last: Int = 0
 }
 
 pub fn only_copy(number: Int, note: NoteText = "") -> CardAnswer {
-  CardAnswer { number, is_only_copy: true, note }
+  CardAnswer { number, is_only_copy: true, note: TypedNote(note) }
 }
 
-pub fn copied(number: Int) -> CardAnswer { CardAnswer { number, is_only_copy: false, note: "" } }
+pub fn copied(number: Int) -> CardAnswer {
+  CardAnswer { number, is_only_copy: false, note: TypedNote("") }
+}
 
 pub fn give_back(client: TestClient, names: [Str], answer: CardAnswer?) {
   client.send(Server.returns.give_back(booking_ids(client, names), answer))

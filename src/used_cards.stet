@@ -2,6 +2,7 @@
 import calls
 import time { Date }
 import server/backend { Now, ServerZone, Tx, User }
+import /share/typed_note { TypedNote }
 import ./access
 import ./account
 import ./notes
@@ -12,7 +13,7 @@ import ./station_clock
 
 // What a reporter says about the card that they take out. It has the card's number, so that an
 // answer from a screen that's out of date can't be taken for one about another card.
-pub data CardAnswer { number: Int, is_only_copy: Bool, note: NoteText }
+pub data CardAnswer { number: Int, is_only_copy: Bool, note: TypedNote }
 
 pub data UsedCard {
   key number: Int,

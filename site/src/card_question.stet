@@ -1,5 +1,6 @@
 // The question that a reporter is asked whenever their card comes out of a recorder.
 import calls
+import /share/typed_note { TypedNote }
 import /src/kits { Piece }
 import /src/rows/note { NoteText }
 import /src/used_cards { CardAnswer }
@@ -73,7 +74,7 @@ pub fn answer_for(pieces: [Piece], reply: Reply) -> CardAnswer? {
     else fail calls.invalid("First say whether card {number} holds your only copy of anything.")
   note = NoteText.of(if is_only_copy { reply.note.trim() } else { "" })
     else fail calls.invalid("Keep the note to 500 characters.")
-  CardAnswer { number, is_only_copy, note }
+  CardAnswer { number, is_only_copy, note: TypedNote(note) }
 }
 
 // Where to go afterward, which is the screen that says what to do with the card, if one came out.
