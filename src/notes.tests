@@ -1,12 +1,16 @@
+import json
 import test_tabs { css }
-import server/scenarios { anonymous, checkpoint, stored_rows }
+import server/scenarios { Reply, TestClient, anonymous, checkpoint, move_clock, stored_rows, wait }
 import server/two_worlds
 import ./account { joined }
 import ./cupboard
+import ./letters { mail_to }
 import ./main { play }
 import ./people { invited }
 import ./returns
-import ./station { book, booking_ids, borrow, collect, give_back, only_copy, stocked }
+import ./station {
+  Occasion, answering_call, book, booking_ids, borrow, collect, give_back, only_copy, stocked,
+}
 import ./used_cards
 import ./handovers
 import ./extensions
@@ -36,6 +40,75 @@ test "a note is written at the return and changed later, and the keeper can read
   })
 }
 
+const secret = "Mrs Okafor"
+
+// Ann writes a note on card 1 as she answers on that occasion. If there's none, she adds it later.
+fn write_note(ann: TestClient, occasion: Occasion?, note: NoteText, bo_id: Str) -> Reply {
+  if occasion is some(when) {
+    return ann.post_call(answering_call(ann, when, only_copy(1, note), bo_id))
+  }
+
+  give_back(ann, ["Heron"], only_copy(1))
+  ann.post_call(Server.notes.rewrite(1, Edit.of("", note)))
+}
+
+fn tables_that_quote(text: Str) -> List<Text> {
+  stored_rows().filter(row => row.value.contains(text)).map(row => row.table)
+}
+
+test "however a note is written, it reaches no mail, log or logbook in the card's whole life" {
+  occasion: Occasion? = each(some(Occasion.returning), some(:swapping), some(:passing_on), none)
+  play(() => {
+    (keeper, ann, (bo, bo_id)) = (stocked(), joined("ann"), invited("bo"))
+    since = checkpoint()
+    borrow(ann, ["Heron"], card: 1)
+    ids = booking_ids(ann, ["Heron"])
+    expect write_note(ann, occasion, secret, bo_id).status() == 200
+    expect ann.send(Server.used_cards.one(1)).note == secret
+    expect keeper.send(Server.cupboard.overview()).held[0].note == secret
+
+    // These are all the things that send mail or add to the logbook while the note exists.
+    if occasion is some(:passing_on) { bo.send(Server.handovers.take_over(ids, 2)) }
+    if occasion is some(:swapping | :passing_on) { keeper.send(Server.cupboard.check_in(ids[0])) }
+    book(ann, ["Wren"], 3, 3)
+    keeper.send(Server.bookings.cancel(booking_ids(ann, ["Wren"])))
+    keeper.send(Server.cupboard.ask_for(1))
+    expect mail_to("ann", since).any(letter => letter.contains("could use card 1"))
+    move_clock(24h * 3)
+    expect mail_to("ann", since).any(letter => letter.contains("envelope 1 for 3 days"))
+    ann.send(Server.used_cards.confirm_copied(1))
+    ann.send(Server.used_cards.hold_after_all(1))
+    ann.send(Server.used_cards.confirm_copied(1))
+    expect tables_that_quote("Okafor") == ["notes"]
+
+    keeper.send(Server.cupboard.mark_for_wiping(1))
+    keeper.send(Server.cupboard.mark_wiped(1))
+    wait(10s)
+    expect tables_that_quote("Okafor").is_empty() and since.places_reached("Okafor").is_empty()
+  })
+}
+
+test "a note that's too long is refused without being logged, and the card stays in the recorder" {
+  play(() => {
+    (_, ann, since) = (stocked(), joined("ann"), checkpoint())
+    borrow(ann, ["Heron"], card: 1)
+    [id] = booking_ids(ann, ["Heron"]) else never
+    longest = NoteText(secret.pad_end(500, fill: 'x'))
+    body = json.fill(
+      `{"id": ?, "answer": {"number": 1, "is_only_copy": true, "note": ?}}`,
+      id,
+      "{longest}x",
+    )
+    reply =
+      ann.with_header("idempotency-key", "too-long").post("/_calls/returns/take_card_out", body)
+    expect reply.status() == 400 and reply.contains("500 characters")
+    expect since.places_reached("Okafor").is_empty()
+
+    ann.send(Server.returns.take_card_out(id, only_copy(1, longest)))
+    expect ann.send(Server.used_cards.one(1)).note == longest
+  })
+}
+
 // At the end, Bo and a visitor make every call, and the test fails if any reply tells them apart.
 test "nobody else can tell what a note says, or whether there is one" {
   set_time_limit(5m)
@@ -61,6 +134,25 @@ test "nobody else can tell what a note says, or whether there is one" {
     expect bo.send(Server.notes.rewrite(1, Edit.of("Mrs Okafor", ""))) fails e
       and e.kind is :forbidden
     expect bo.send(Server.used_cards.one(1)) fails e and e.kind is :not_found
+  })
+}
+
+// The test above has the note written at a return. Bo sees more of these, since he's handed the
+// kit.
+test "nobody else can tell what a note says if it's written at a swap or a handover, or later" {
+  set_time_limit(5m)
+  occasion: Occasion? = each(some(Occasion.swapping), some(:passing_on), none)
+  two_worlds.run(play, worlds => {
+    (_, ann, (bo, bo_id)) = (stocked(), joined("ann"), invited("bo"))
+    borrow(ann, ["Heron"], card: 1)
+    _ = worlds.secretly_either(
+      owner: ann,
+      outsiders: [bo, anonymous()],
+      () => write_note(ann, occasion, secret, bo_id),
+      () => write_note(ann, occasion, "", bo_id),
+    )
+
+    book(bo, ["Heron"], 1, 1)
   })
 }
 
