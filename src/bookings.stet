@@ -20,6 +20,24 @@ export mutation book(
   recorder_id: Text?,
   microphone_id: Text?,
 ) {
+  // The rules would let it make room by removing a booking, if the caller owns that or is a keeper.
+  claim every id: Text {
+    if old db.bookings.has(id) { db.bookings.row(id) == (old db).bookings.row(id) }
+  }
+
+  // The rule against overlaps would hold if it refused everything, or saved some other time.
+  claim if slots.booking_refusal(span, station_clock.slot_at(old tx.now, zone)) is none
+      and (recorder_id is not none or microphone_id is not none)
+      and is_available(old db, :recorder, recorder_id, span)
+      and is_available(old db, :microphone, microphone_id, span) {
+    succeeds
+  }
+
+  claim if succeeds {
+    db.has_booked(old tx.user_id, recorder_id, span)
+      and db.has_booked(old tx.user_id, microphone_id, span)
+  }
+
   now = station_clock.slot_at(tx.now, zone)
   if slots.booking_refusal(span, now) is some(reason) { fail calls.invalid(reason) }
   if recorder_id is none and microphone_id is none {
@@ -33,6 +51,17 @@ export mutation book(
 
   if microphone_id is some(id) {
     book_item(edit db, edit tx, :microphone, id, kit_id, span, now)
+  }
+}
+
+// Whether the item is of this kind, in service and free for all of `span`, if there's an item.
+spec fn is_available(db: State, kind: Kind, item_id: Text?, span: Span) -> Bool {
+  wanted_id = item_id else return true
+  item = db.items.row(wanted_id) else return false
+  item.kind == kind and item.is_in_service and every id: Text {
+    if db.bookings.row(id) is some(other) and other.item_id == wanted_id {
+      other.span.last < span.first or span.last < other.span.first
+    }
   }
 }
 

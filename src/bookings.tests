@@ -24,6 +24,15 @@ test "an overlapping booking is refused, and the first is untouched" {
   })
 }
 
+test "a keeper's booking doesn't push another aside" {
+  play(() => {
+    (keeper, ann) = (stocked(), joined("ann"))
+    book(ann, ["Heron"], 3, 5)
+    expect book(keeper, ["Heron"], 0, 9) fails e and e.message.starts_with("ann has already booked")
+    expect booked_by(ann, "Heron") == ["ann 3-5"]
+  })
+}
+
 test "bookings that only touch, or are of different items, are accepted" {
   play(() => {
     (_, ann, bo) = (stocked(), joined("ann"), joined("bo"))

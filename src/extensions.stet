@@ -15,6 +15,8 @@ export mutation keep_until(
   ids: List<Text>,
   last: Slot,
 ) {
+  claim db.leaves_others_bookings(old db, old tx.user_id)
+
   now = station_clock.slot_at(tx.now, zone)
   if last < now { fail calls.invalid("That time has already passed.") }
   if slots.days_between(now, last) >= longest_booking_days {

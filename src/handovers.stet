@@ -80,6 +80,7 @@ export mutation take_over(
   card: Int?,
 ) {
   claim if succeeds and card is not none { db.has_lent_with(old db, ids, card, old tx.user_id) }
+  claim db.leaves_others_bookings(old db, old tx.user_id)
 
   now = station_clock.slot_at(tx.now, zone)
   kit_id = tx.new_id()

@@ -87,3 +87,24 @@ pub spec fn State.recorder_booked_as(self, booking_id: Str) -> Text? {
 pub spec fn State.differs_only_in_notes(self, other: State) -> Bool {
   identical(self, State { ..other, notes: @notes })
 }
+
+// Whether this reporter has the item booked for just this span, if there's an item.
+pub spec fn State.has_booked(self, reporter_id: Str, item_id: Text?, span: Span) -> Bool {
+  item_id is none or any id: Text {
+    @bookings.row(id) is some(saved)
+      and saved.reporter_id == reporter_id
+      and saved.item_id == item_id
+      and saved.span == span
+  }
+}
+
+// Every booking that wasn't this reporter's is as it was, unless it was offered to them.
+pub spec fn State.leaves_others_bookings(self, earlier: State, reporter_id: Str) -> Bool {
+  every id: Text {
+    if earlier.bookings.row(id) is some(was)
+        and was.reporter_id != reporter_id
+        and was.stage != :offered(reporter_id) {
+      @bookings.row(id) == was
+    }
+  }
+}
