@@ -68,7 +68,9 @@ pub State is saved_state.Stored {
     is_keeper = tx.role >= Role.keeper.rank()
 
     only_own_name = names.all_changes(before.names, (member_id, _, _) => member_id == tx.user_id)
-    tx.guard_rule("only a keeper can set someone else's name", only_own_name or is_keeper)
+    kept_names =
+      tx.keeps_rule("only a keeper can set someone else's name", only_own_name or is_keeper)
+    proved require kept_names
 
     same_items = items.all_changes(before.items, (_, _, _) => false)
     kept_stock = tx.keeps_rule("only a keeper can change the equipment", same_items or is_keeper)
@@ -97,6 +99,12 @@ pub State is saved_state.Stored {
     })
 
     tx.guard_rule("only its reporter can write a note", only_own_notes)
+
+    kept_note_places = tx.keeps_rule(
+      "a note goes on an envelope that's held for its writer",
+      notes_are_on_own_envelopes(before, after),
+    )
+    proved require kept_note_places
 
     only_own_bookings = bookings.all_changes(before.bookings, (_, was, now) => {
       booking_rules.is_allowed_change(was, now, tx.user_id, is_keeper, tx.now)
@@ -144,6 +152,15 @@ fn is_allowed_note_change(
 ) -> Bool {
   if new_owner is none { return is_keeper or old_owner == user_id }
   new_owner == user_id and (old_owner is none or old_owner == user_id)
+}
+
+// Otherwise anyone could write the first note on another's envelope, and its reporter never could.
+fn notes_are_on_own_envelopes(before: State, after: State) -> Bool {
+  after.notes.all_changes(before.notes, (envelope, _, now) => {
+    written = now else return true
+    after.cards.find(it => it.envelope, envelope) is some((_, Card { place: :held(held) }))
+      and held.reporter_id == written.owner
+  })
 }
 
 fn none_overlap(before: State, after: State) -> Bool {

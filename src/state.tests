@@ -167,6 +167,16 @@ test "only its reporter can write a note, though a keeper can remove it" {
   expect broken_by("bo", db => db.notes.remove(1)).contains(rule)
 }
 
+test "a note only goes on an envelope that's held for its writer" {
+  rule = "held for its writer"
+  expect broken_by("ann", db => db.notes.put(2, note_by("ann"))).contains(rule)
+  expect broken_by("keeper", db => {
+    db.last_envelope = 3
+    db.cards.put(2, Card { place: held_for("ann", 3) })
+    db.notes.put(3, note_by("keeper"))
+  }).contains(rule)
+}
+
 test "someone who is offered a loan can only take it or decline it" {
   (rule, declined) = ("another's booking", Booking { ..offer_to_bo, stage: :out })
   expect broken_by("bo", db => db.bookings.put("offer", declined)) == ""
