@@ -3,7 +3,7 @@ import server/scenarios { becomes_true, move_clock }
 import ./account { joined, signed_in }
 import ./cupboard
 import ./main { play }
-import ./station { booked_by, booking_ids, borrow, give_back, item_id, only_copy, stocked }
+import ./station { book, booked_by, booking_ids, borrow, give_back, item_id, only_copy, stocked }
 import ./returns
 import ./stock
 import ./card_box
@@ -45,6 +45,31 @@ test "a reporter says that a card can be wiped, and then thinks again" {
     tab.click("Leave it empty")
     tab.click("Wait, keep card 4")
     expect tab.texts(css("h1")) == ["Put card 4 in envelope 1"]
+  })
+}
+
+test "each screen that asks about a card needs an answer, and sends the last one that was chosen" {
+  (opening, sending) = each(
+    ("Return Heron", "It's back in the cupboard"),
+    ("Swap the card in Heron", "Take the card out"),
+    ("Pass on Heron", "Offer it to them"),
+  )
+  is_only_copy = each(true, false)
+  play(() => {
+    (_, ann, bo) = (stocked(), joined("ann"), joined("bo"))
+    borrow(ann, ["Heron"], card: 4)
+    book(bo, ["Heron"], 1, 1)
+    tab = ann.open_tab("/")
+    tab.click(opening)
+    tab.click(sending)
+    expect tab.is_visible("First say whether card 4 holds your only copy of anything.")
+
+    (yes, no) = ("Yes, keep it safe", "No, it can be wiped")
+    for choice in if is_only_copy { [no, yes] } else { [yes, no] } { tab.click(choice) }
+    tab.click(sending)
+    place = if is_only_copy { "envelope 1" } else { "the wiping tray" }
+    expect tab.texts(css("h1")) == ["Put card 4 in {place}"]
+    expect ann.send(Server.used_cards.one(4)).is_held == is_only_copy
   })
 }
 

@@ -1,6 +1,11 @@
 // The page. Each screen is a view with an address, in one of the files that are imported here.
 import calls { CallError }
 import site
+import widgets/dialog
+import /src/handovers
+import /src/returns
+import /src/used_cards
+import ./card_question { answer_for }
 import ./layout { Layout, Welcome }
 import ./account_screen
 import ./book_screen
@@ -19,6 +24,12 @@ import ./return_screens
 import ./sign_in { SignInForm }
 import ./stock_screens
 import ./today_screen
+
+// The server takes these calls as the reporter's word, so no screen may make one up.
+claim before Server.used_cards.confirm_copied(_) { dialog.confirm returned true }
+claim before Server.returns.give_back(_, answer) { answer_for returned answer }
+claim before Server.returns.take_card_out(_, answer) { answer_for returned some(answer) }
+claim before Server.handovers.offer(_, _, answer) { answer_for returned answer }
 
 const config = site.Config {}
 

@@ -69,6 +69,8 @@ view OnlyCopyQuestion(number: Int, edit reply: Reply) {
 
 // Returns none if there's no card to ask about, and fails if there is one and they haven't said.
 pub fn answer_for(pieces: [Piece], reply: Reply) -> CardAnswer? {
+  claim if succeeds and result is some(said) { reply.is_only_copy == said.is_only_copy }
+
   number = try recorder_in(pieces)?.card
   is_only_copy = reply.is_only_copy
     else fail calls.invalid("First say whether card {number} holds your only copy of anything.")
