@@ -1,7 +1,8 @@
 // Scenes get their users from `joined`, `signed_in` and `join_by_form`, and from people.tests.
 import test_tabs { BrowserTab, open_tab }
 import server/scenarios {
-  Checkpoint, Reply, TestClient, anonymous, as_user, becomes_true, checkpoint, last_as_reply,
+  Checkpoint, Reply, TestClient, anonymous, as_user, becomes_true, checkpoint, kill, last_as_reply,
+  start,
 }
 import ./main { play }
 import ./people { invited }
@@ -99,5 +100,18 @@ test "no two people share a name" with scenarios {
     expect keeper.send(Server.people.invite("Ann", "other@example.com", :reporter)) fails e
       and e.message.starts_with("Someone is already called ann.")
     expect ann.send(Server.account.rename(Edit.of("ann", "Ann"))) == "Ann"
+  })
+}
+
+test "a keeper who is added by a new ADMIN_EMAIL doesn't take an earlier one's name"
+    with scenarios {
+  play(() => {
+    for name in ["second", "third"] {
+      kill()
+      start(["ADMIN_EMAIL={name}@example.com"])
+    }
+
+    names = signed_in("third").send(Server.people.list()).map(it => it.name)
+    expect names.sorted() == ["Keeper", "Keeper 2", "Keeper 3"]
   })
 }

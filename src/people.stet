@@ -3,6 +3,7 @@
 //
 // Nothing here sets a password or an address, since whoever can do that can sign in as anyone, and
 // read what's private to them. People choose their own passwords, by a link that's mailed to them.
+import unicode
 import server/backend { After, Staff, Tx }
 import server/members
 import server/password_reset
@@ -21,8 +22,20 @@ pub fn add_first_keeper() {
     "ADMIN_PASSWORD",
     database,
     Role.keeper.rank(),
-    (draft, keeper) => { draft.state.names.insert(keeper.id, "Keeper") },
+    (draft, keeper) => { draft.state.names.insert(keeper.id, free_keeper_name(draft.state)) },
   )
+}
+
+// No two people share a name, so if "Keeper" is taken this is "Keeper 2", and so on.
+fn free_keeper_name(db: State) -> UserName {
+  taken = Set.of(db.names.all().values().map(name => unicode.name_key(name)))
+  var name: Text = "Keeper", count = 1
+  while taken.has(unicode.name_key(name)) {
+    count += 1
+    name = "Keeper {count}"
+  }
+
+  name
 }
 
 pub data Person {
