@@ -82,6 +82,16 @@ test "nobody joins without the code that was mailed to their address" with scena
   })
 }
 
+// The test above follows `anyone_may_join`, so it would pass if that were turned on.
+test "a stranger can't join without an invitation, and isn't mailed a code" with scenarios {
+  play(() => {
+    since = checkpoint()
+    expect post_join("ann", none).contains("You need an invitation")
+    _ = invited("bo")  // This waits for a mail that should arrive.
+    expect since.outgoing_calls("MAIL ann@example.com").is_empty()
+  })
+}
+
 test "someone changes the name that others see" with scenarios, test_tabs {
   play(() => {
     keeper = signed_in("keeper")

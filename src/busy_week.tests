@@ -2,7 +2,7 @@
 // kept beside the server, from what they've said and done, and checks every answer that it gives.
 import calls { ExportCall }
 import random
-import server/scenarios { TestClient, move_clock }
+import server/scenarios { TestClient, checkpoint, move_clock, stored_rows }
 import ./bookings
 import ./card_box
 import ./catalog
@@ -13,6 +13,7 @@ import ./main { play }
 import ./people { invited }
 import ./pick_up
 import ./returns
+import ./rows/note { NoteText }
 import ./station { copied, monday_morning, only_copy, span, stocked }
 import ./today
 import ./used_cards { CardAnswer }
@@ -42,6 +43,8 @@ fn Station.any_card(edit self) -> Int { 1 + @dice.below(6) }
 fn Station.any_of<T: Copy + Owned>(edit self, choices: [T]) -> T? {
   if choices.is_empty() { none } else { choices[@dice.below(choices.size)] }
 }
+
+fn note_by(who: Int) -> NoteText { "Interviewee of {who}" }
 
 fn Station.lent(edit self, who: Int, number: Int) {
   expect @cards[number] is :nothing
@@ -83,16 +86,27 @@ fn Station.take_over(edit self, who: Int, mine: today.Today) {
 fn Station.use_loan(edit self, who: Int, mine: today.Today) {
   kit = @any_of(mine.out) else return
   (ids, is_only_copy) = (kit.pieces.map(it => it.id), @dice.below(2) == 0)
-  answer =
-    kit.pieces[0].card.map(number => if is_only_copy { only_copy(number) } else { copied(number) })
+  answer = kit.pieces[0].card.map(number => if is_only_copy {
+    only_copy(number, note_by(who))
+  } else {
+    copied(number)
+  })
+
   to_id = copy @people[@dice.below(3)].1
-  match @dice.below(6) {
-    0 => if @tries(who, "return", Server.returns.give_back(ids, answer)) { @answered(who, answer) }
+  match @dice.below(8) {
+    0 => {
+      expect @tries(who, "return", Server.returns.give_back(ids, answer))
+      @answered(who, answer)
+    }
     1 | 2 => if @tries(who, "offer", Server.handovers.offer(ids, to_id, answer)) {
       @answered(who, answer)
     }
     3 => _ = @tries(who, "extend", Server.extensions.keep_until(ids, kit.span.last + 1))
     4 => _ = @tries(0, "check in", Server.cupboard.check_in(ids[0]))
+    5 | 6 => if answer is some(said) {
+      expect @tries(who, "swap", Server.returns.take_card_out(ids[0], said))
+      @answered(who, said)
+    }
     else => {
       number = @any_card()
       putting = Server.card_box.put_in(kit.pieces[0].gear.id, number)
@@ -129,6 +143,11 @@ fn Station.check_what_is_shown(self) {
   keeper = @people[0].0
   expect station.clear_numbers(keeper)
     == [1, 2, 3, 4, 5, 6].filter(number => @cards[number] is :nothing)
+
+  piles = keeper.send(Server.cupboard.overview())
+  expect piles.copied.map(it => it.number).sorted()
+    == [1, 2, 3, 4, 5, 6].filter(number => @cards[number] is :copied_by(_))
+  expect piles.held.size + piles.lent_count == @cards.count(it => it is :only_copy_of(_))
   for listing in keeper.send(Server.catalog.list()).listings {
     stretches = listing.stretches
     expect stretches.count(it => it.is_out) <= 1
@@ -136,11 +155,12 @@ fn Station.check_what_is_shown(self) {
   }
 }
 
-test "in a busy week, nobody's audio is lent or wiped, and no bookings overlap" with scenarios {
+test "in a busy week, nobody's audio is lent or wiped, no note leaks, and no bookings overlap"
+    with scenarios {
   set_time_limit(5m)
   seed = each(1, 2, 3, 4)
   play(() => {
-    _ = stocked()
+    (_, since) = (stocked(), checkpoint())
     var week = Station {
       people: [invited("di", :keeper), invited("ann"), invited("bo")],
       dice: random.new(seed),
@@ -149,6 +169,7 @@ test "in a busy week, nobody's audio is lent or wiped, and no bookings overlap" 
     for _ in 0..600 {
       who = week.dice.below(3)
       mine = week.people[who].0.send(Server.today.mine())
+      expect mine.cards.all(it => it.note == "" or it.note == note_by(who))
       match week.dice.below(30) {
         0 => move_clock(5h)
         1..=3 => week.book(who)
@@ -162,8 +183,11 @@ test "in a busy week, nobody's audio is lent or wiped, and no bookings overlap" 
       week.check_what_is_shown()
     }
 
+    expect since.places_reached("Interviewee").is_empty()
+    expect stored_rows().all(row => row.table == "notes" or not row.value.contains("Interviewee"))
+
     // Otherwise a server that refused everything would pass.
-    for step in ["pick up", "return", "take over", "check in", "confirm", "wipe"] {
+    for step in ["pick up", "return", "swap", "take over", "check in", "confirm", "wipe"] {
       expect week.steps_done.has(step)
     }
   })

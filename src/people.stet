@@ -22,7 +22,9 @@ pub fn add_first_keeper() {
     "ADMIN_PASSWORD",
     database,
     Role.keeper.rank(),
-    (draft, keeper) => { draft.state.names.insert(keeper.id, free_keeper_name(draft.state)) },
+    (draft, keeper) => {
+      draft.state.names.insert(keeper.id, free_keeper_name(draft.state))
+    },
   )
 }
 
