@@ -102,7 +102,7 @@ pub State is saved_state.Stored {
 
     kept_note_places = tx.keeps_rule(
       "a note goes on an envelope that's held for its writer",
-      notes_are_on_own_envelopes(before, after),
+      notes_are_on_own_envelopes(before, after, tx.user_id),
     )
     proved require kept_note_places
 
@@ -155,11 +155,12 @@ fn is_allowed_note_change(
 }
 
 // Otherwise anyone could write the first note on another's envelope, and its reporter never could.
-fn notes_are_on_own_envelopes(before: State, after: State) -> Bool {
+fn notes_are_on_own_envelopes(before: State, after: State, user_id: Str) -> Bool {
   after.notes.all_changes(before.notes, (envelope, _, now) => {
     written = now else return true
     after.cards.find(it => it.envelope, envelope) is some((_, Card { place: :held(held) }))
-      and held.reporter_id == written.owner
+      and held.reporter_id == user_id
+      and written.owner == user_id
   })
 }
 
