@@ -9,6 +9,8 @@
 Cards
 - A held card can't be lent, marked for wiping or removed from the stock until its reporter confirms that the audio is copied, however overdue it is. A keeper can't confirm for them.
 - The same goes for a card that's out with a reporter. If a keeper checks in their recorder, the card is held.
+- A reporter who can sign in can always release their own held card, however overdue it is.
+- A card goes where its reporter's answer says, however short of cards the cupboard is. Nothing else that they do releases one.
 - Only a clear card is lent. A used card is clear again only once a keeper has marked it for wiping, and then said that it's wiped.
 - A recorder has at most one card, and never changes hands with someone's used card in it.
 - No envelope number is used twice.
