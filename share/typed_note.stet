@@ -10,8 +10,9 @@ pub fn TypedNote.new(text: Wording) -> TypedNote { TypedNote { text } }
 
 pub fn TypedNote.open(self) -> Wording { @text }
 
-// It's sent as a plain string.
+// It's sent as a plain string. Each route that takes one counts as using `stand_in`, so no claim
+// can rule that out. Don't call it, or encode a TypedNote in any format.
 pub TypedNote is StandIn {
-  fn stand_in(self) -> Wording { @open() }
+  fn stand_in(self) -> Wording { @text }
   fn from_stand_in(take text: Wording) -> TypedNote? { TypedNote { text } }
 }
