@@ -1,10 +1,13 @@
 import tasks
 import test_tabs { css }
-import server/scenarios { becomes_true, move_clock }
+import server/scenarios { becomes_true, move_clock, wait }
 import ./account { joined }
+import ./card_box
 import ./main { play }
+import ./returns
 import ./station {
-  book, booked_by, booking_ids, borrow, clear_numbers, copied, give_back, only_copy, stocked,
+  book, booked_by, booking_ids, borrow, clear_numbers, copied, give_back, item_id, only_copy,
+  stocked,
 }
 import ./used_cards
 import ./stock
@@ -127,6 +130,24 @@ test "the keeper checks in a late recorder, and its card is held for the reporte
     expect tab.texts(css("h1")) == ["Put card 4 in envelope 1"]
     expect tab.has_text(css(".hero"), "until ann says that the audio is copied")
     expect ann.send(Server.used_cards.one(4)).is_held and booked_by(ann, "Heron").is_empty()
+  })
+}
+
+test "a check-in doesn't seal a card that the keeper wasn't told about" with test_tabs {
+  play(() => {
+    (keeper, ann) = (stocked(), joined("ann"))
+    borrow(ann, ["Heron"], card: 4)
+    ann.send(Server.returns.take_card_out(booking_ids(ann, ["Heron"])[0], copied(4)))
+    tab = keeper.open_tab("/cupboard/loans")
+    tab.click("Check in Heron")
+    ann.send(Server.card_box.put_in(item_id(ann, "Heron"), 5))
+    wait(3s)
+    tab.click("Check it in")
+    expect booked_by(ann, "Heron") == ["ann 0-0 out"]
+
+    tab.click("Check in Heron")
+    tab.click("Check it in")
+    expect tab.texts(css("h1")) == ["Put card 5 in envelope 1"]
   })
 }
 

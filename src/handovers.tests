@@ -2,12 +2,13 @@ import calls { ExportCall }
 import tasks
 import test_tabs { css }
 import server/scenarios { TestClient, becomes_true, move_clock, wait }
+import ./extensions
 import ./main { play }
 import ./people { invited }
 import ./returns
 import ./station {
-  book, booked_by, booking_ids, borrow, copied, give_back, item_id, only_copy, set_in_service,
-  stocked,
+  book, booked_by, booking_ids, borrow, copied, give_back, item_id, monday_morning, only_copy,
+  set_in_service, stocked,
 }
 
 with scenarios
@@ -196,5 +197,26 @@ test "a reporter who takes a recorder over empty is asked about its card before 
     tab.click("It's in")
     tab.click("Return Heron")
     expect tab.is_visible("Does card 3 hold your only copy of anything?")
+  })
+}
+
+test "nobody takes over a longer loan than their screen shows" with test_tabs {
+  play(() => {
+    (_, (ann, _), (bo, bo_id)) = (stocked(), invited("ann"), invited("bo"))
+    borrow(ann, ["Fluffy"])
+    _ = offered(ann, ["Fluffy"], bo_id)
+    tab = bo.open_tab("/")
+    tab.click("Take over Fluffy")
+    ann.send(Server.extensions.keep_until(booking_ids(ann, ["Fluffy"]), monday_morning + 30))
+    wait(3s)
+    expect tab.is_visible("Due back today by noon")
+    tab.click("It's in my hands")
+    expect booked_by(bo, "Fluffy") == ["ann 0-30 out"]
+
+    tab.click("Not now")
+    tab.click("Take over Fluffy")
+    expect tab.is_visible("Due back Thu 11 Mar by noon")
+    tab.click("It's in my hands")
+    expect booked_by(bo, "Fluffy") == ["bo 0-30 out"]
   })
 }

@@ -1,6 +1,6 @@
 import tasks
 import test_tabs { css }
-import server/scenarios { move_clock }
+import server/scenarios { move_clock, wait }
 import ./account { joined }
 import ./card_box
 import ./main { play }
@@ -136,5 +136,22 @@ test "if the microphone is late, a reporter is told who has it, and takes the re
     tab.click("I'm taking it")
     expect booked_by(bo, "Heron") == ["bo 1-2 out"]
     expect booked_by(bo, "Fluffy") == ["ann 0-0 out", "bo 1-2"]
+  })
+}
+
+test "a card that was only suggested doesn't go on record once another is in the recorder"
+    with test_tabs {
+  play(() => {
+    (keeper, ann) = (stocked(), joined("ann"))
+    keeper.send(Server.card_box.put_in(item_id(ann, "Heron"), 2))
+    book(ann, ["Heron"], 0, 0)
+    tab = ann.open_tab("/")
+    tab.click("Pick up Heron")
+    keeper.send(Server.card_box.put_in(item_id(ann, "Heron"), 5))
+    wait(3s)
+    tab.click("I'm taking it")
+    expect booked_by(ann, "Heron") == ["ann 0-0"] and tab.is_checked("Card 5")
+    tab.click("I'm taking it")
+    expect tab.is_visible("Card 5 is in Heron.") and clear_numbers(ann) == [1, 2, 3, 4, 6]
   })
 }

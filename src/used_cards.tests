@@ -1,5 +1,5 @@
 import test_tabs { css }
-import server/scenarios { becomes_true, move_clock }
+import server/scenarios { becomes_true, move_clock, wait }
 import ./account { joined, signed_in }
 import ./cupboard
 import ./main { play }
@@ -158,5 +158,25 @@ test "an answer isn't carried over to a card that was put in from another device
     ann.send(Server.card_box.put_in(item_id(ann, "Heron"), 5))
     expect becomes_true(5s, () => tab.is_visible("Does card 5 hold your only copy of anything?"))
     expect not tab.is_checked("No, it can be wiped")
+  })
+}
+
+test "a card that's declared after its loan was checked in isn't left in the recorder as clear" {
+  play(() => {
+    (keeper, ann) = (stocked(), joined("ann"))
+    borrow(ann, ["Heron"], card: 4)
+    [id] = booking_ids(ann, ["Heron"]) else never
+    ann.send(Server.returns.take_card_out(id, only_copy(4)))
+    tab = ann.open_tab("/")
+    tab.click("Return Heron")
+    keeper.send(Server.cupboard.check_in(id))
+    wait(3s)
+    tab.click("say which one")
+    tab.click("Card 3")
+    tab.click("It's in")
+    expect tab.is_visible(
+      "Heron isn't out with you any more. If you've recorded on card 3, keep it with you and tell the keeper."
+    )
+    expect ann.send(Server.card_box.clear_cards()).all(card => card.recorder is none)
   })
 }
