@@ -1,0 +1,131 @@
+// A person's press says what's so of a real recorder, going by what their screen showed. If the
+// record has moved on since, acting on the press would put a card or a loan in the wrong place.
+import test_tabs { BrowserTab }
+import server/scenarios { TestClient, stored_rows, wait }
+import ./card_box
+import ./catalog
+import ./cupboard
+import ./extensions
+import ./handovers
+import ./main { play }
+import ./people { invited }
+import ./returns
+import ./station { book, booking_ids, borrow, item_id, monday_morning, only_copy, stocked }
+
+// Each is about Heron, which is Ann's. `button` is the last thing to press.
+table Screen        | button: Str {
+  picking_up        | "I'm taking it"
+  putting_in        | "It's in"
+  returning         | "It's back in the cupboard"
+  returning_empty   | "It's back in the cupboard"
+  swapping          | "Take the card out"
+  passing_on        | "Offer it to them"
+  taking_over       | "It's in my hands"
+  checking_in       | "Check it in"
+  checking_in_empty | "Check it in"
+}
+
+// What happens meanwhile on another device.
+type Meddling = nothing | another_card | card_moved | checked_in | passed_on | extended
+
+type Cast { keeper: TestClient, ann: TestClient, bo: TestClient, bo_id: Text }
+
+// Fills the screen in, up to its last press.
+fn Cast.open(self, screen: Screen) -> BrowserTab {
+  if screen is :picking_up {
+    @keeper.send(Server.card_box.put_in(item_id(@ann, "Heron"), 1))
+    book(@ann, ["Heron"], 0, 0)
+  } else {
+    borrow(@ann, ["Heron"], card: 1)
+  }
+
+  if screen is :putting_in | :returning_empty | :taking_over | :checking_in_empty { @empty_heron() }
+  if screen is :passing_on { book(@bo, ["Heron"], 2, 2) }
+  if screen is :taking_over { @offer_heron() }
+
+  (tab, clicks): (BrowserTab, List<Text>) = match screen {
+    :picking_up => (@ann.open_tab("/"), ["Pick up Heron"])
+    :putting_in => (@ann.open_tab("/"), ["Put a card in Heron", "Card 2"])
+    :returning => (@ann.open_tab("/"), ["Return Heron", "No, it can be wiped"])
+    :returning_empty => (@ann.open_tab("/"), ["Return Heron"])
+    :swapping => (@ann.open_tab("/"), ["Swap the card in Heron", "No, it can be wiped"])
+    :passing_on => (@ann.open_tab("/"), ["Pass on Heron", "No, it can be wiped"])
+    :taking_over => (@bo.open_tab("/"), ["Take over Heron", "Card 2"])
+    :checking_in | :checking_in_empty => (@keeper.open_tab("/cupboard/loans"), ["Check in Heron"])
+  }
+
+  for target in clicks { tab.click(target) }
+  tab
+}
+
+fn Cast.empty_heron(self) {
+  if @heron().card is some(number) and @holder() is not none {
+    @ann.send(Server.returns.take_card_out(booking_ids(@ann, ["Heron"])[0], only_copy(number)))
+  }
+}
+
+fn Cast.offer_heron(self) {
+  @empty_heron()
+  @ann.send(Server.handovers.offer(booking_ids(@ann, ["Heron"]), @bo_id, none))
+}
+
+// This fails if it isn't possible just now.
+fn Cast.meddle(self, meddling: Meddling) {
+  ids = booking_ids(@ann, ["Heron"])
+  match meddling {
+    :nothing => {}
+    :another_card => {
+      @empty_heron()
+      @ann.send(Server.card_box.put_in(item_id(@ann, "Heron"), 5))
+    }
+    :card_moved => @keeper.send(Server.card_box.put_in(item_id(@ann, "Robin"), 1))
+    :checked_in => @keeper.send(Server.cupboard.check_in(ids[0]))
+    :passed_on => {
+      @offer_heron()
+      @bo.send(Server.handovers.take_over(ids, none))
+    }
+    :extended => @ann.send(Server.extensions.keep_until(ids, monday_morning + 1))
+  }
+}
+
+fn Cast.heron(self) -> catalog.Listing {
+  listings = @ann.send(Server.catalog.list()).listings
+  listings.first_where(it => it.gear.name == "Heron") else panic("it's in the starter stock")
+}
+
+fn Cast.holder(self) -> Text? { @heron().stretches.first_where(it => it.is_out)?.who }
+
+// Who has Heron and which card is in it. Someone who takes it over also agrees to when it's due.
+fn Cast.relied_on(self, screen: Screen) -> (Text?, Int?, Int?) {
+  due = if screen is :taking_over { @heron().stretches.first()?.span.last } else { none }
+  (@holder(), @heron().card, due)
+}
+
+fn record() -> List<Text> {
+  (stored_rows("cards") + stored_rows("bookings")).map(row => "{row.key} {row.value}")
+}
+
+test "a press changes nothing if what its screen said about the recorder is no longer so"
+    with scenarios, test_tabs {
+  set_time_limit(5m)
+  (screen, meddling) = (each(Screen.all), each(Meddling.all))
+  has_heard = each(true, false)  // If not, the press is already on its way.
+  play(() => {
+    (keeper, (ann, _), (bo, bo_id)) = (stocked(), invited("ann"), invited("bo"))
+    cast = Cast { keeper, ann, bo, bo_id }
+    tab = cast.open(screen)
+    shown = cast.relied_on(screen)
+    if not has_heard {
+      tab.set_network(:late_request(1s))
+      tab.click(screen.button)
+    }
+
+    cast.meddle(meddling) catch refusal { expect refusal.kind is :invalid | :forbidden }
+    (is_stale, before) = (cast.relied_on(screen) != shown, record())
+    wait(3s)
+    if has_heard and tab.is_visible(screen.button) { tab.click(screen.button) }
+
+    if is_stale { expect record() == before }
+    if meddling is :nothing { expect record() != before }
+  })
+}
