@@ -40,6 +40,7 @@ Who sees and does what
 - A reporter who said that a card was copied can take that back, until a keeper marks it for wiping. If it's still in an envelope, it keeps that number.
 - A reporter can swap a full card during a loan, and is asked the same question as on a return.
 - Anyone can put a clear card in a recorder that's in the cupboard, or move one from another there. Only whoever has a recorder that's out can put one in it.
+- A pick-up, a check-in or a take-over is refused if the card, the holder or the due time that its screen showed has changed. So is a card for a loan that has ended meanwhile. The person looks again, and then repeats it.
 - A note is deleted when its card is marked for wiping.
 - The card forecast assumes that each recorder booking uses up one clear card, and that none comes back in time. Bookings that start together each count the others as ahead of them. Cards are "running low" for a booking if only one or two would be left for it.
 - An item that's out of service can't be booked, picked up or passed on. Its bookings stay, with a warning. An item can only be removed while it isn't booked or out.

@@ -48,6 +48,11 @@ test "only a keeper can tell what a reporter's email address is" with scenarios 
       () => keeper.post_call(Server.people.invite("Ann", "amy@example.com", :reporter)),
     )
 
+    borrow(bo, ["Wren"], card: 1)
+    loans = booking_ids(bo, ["Wren"])
+    bo.send(Server.returns.take_card_out(loans[0], copied(1)))
+    bo.send(Server.card_box.put_in_loan(item_id(bo, "Wren"), 2))
+    bo.send(Server.handovers.offer(loans, bo.send(Server.handovers.colleagues())[0].id, copied(2)))
     book(bo, ["Heron"], 0, 0)
   })
 }
@@ -55,7 +60,7 @@ test "only a keeper can tell what a reporter's email address is" with scenarios 
 fn play_stocked(scene: fn()) {
   play(() => {
     keeper = stocked()
-    for number in [7, 8] { keeper.send(Server.stock.add_card(number)) }
+    for number in [7, 8, 9, 10] { keeper.send(Server.stock.add_card(number)) }
     scene()
   })
 }
@@ -70,6 +75,8 @@ fn set_up_users(name: Str) -> Customer {
   kit = kit_for(name)
   pass_on(user, kit, friend, friend_id, only_copy(first_card_for(name) + 2))
   pass_on(friend, kit, user, user_id, none, card: if is_first(name) { 7 } else { 8 })
+  borrow(friend, ["Wren"], card: if is_first(name) { 9 } else { 10 })
+  station.check_in(keeper, "Wren")
   Customer {
     people: [user, friend],
     staff: [copy keeper],
@@ -101,13 +108,13 @@ fn pass_on(
   giver.send(Server.handovers.offer(ids, taker_id, answer))
   taker.send(Server.handovers.call_off(ids))
   giver.send(Server.handovers.offer(ids, taker_id, none))
-  taker.send(Server.handovers.take_over(ids, card))
+  station.take_over(taker, card)
 }
 
 // Makes each call once, and leaves the reporter with a booking, a loan and cards at each stage.
 fn use_the_cupboard(user: TestClient, name: Str) {
   (kit, first_card) = (kit_for(name), first_card_for(name))
-  envelope = if is_first(name) { 1 } else { 4 }
+  envelope = if is_first(name) { 1 } else { 5 }
   book(user, kit, 9, 9)
   user.send(Server.bookings.cancel(booking_ids(user, kit)))
   borrow(user, kit, card: first_card)
@@ -117,7 +124,7 @@ fn use_the_cupboard(user: TestClient, name: Str) {
   borrow(user, kit, card: first_card + 1)
   user.send(Server.returns.take_card_out(booking_ids(user, kit)[0], copied(first_card + 1)))
   user.send(Server.used_cards.hold_after_all(first_card + 1))
-  user.send(Server.card_box.put_in(item_id(user, kit[0]), first_card + 2))
+  user.send(Server.card_box.put_in_loan(item_id(user, kit[0]), first_card + 2))
   user.send(Server.extensions.keep_until(booking_ids(user, kit), station.monday_morning + 1))
   book(user, kit, 9, 9)
 }

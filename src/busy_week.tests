@@ -1,6 +1,6 @@
 // Three people do things at random, many of them mistakes. A plain record of what's on each card is
 // kept beside the server, from what they've said and done, and checks every answer that it gives.
-import calls { ExportCall }
+import calls { ExportCall, Seen }
 import random
 import server/scenarios { TestClient, checkpoint, move_clock, stored_rows }
 import ./bookings
@@ -68,7 +68,7 @@ fn Station.book(edit self, who: Int) {
 fn Station.pick_up(edit self, who: Int, mine: today.Today) {
   kit = @any_of(mine.booked) else return
   (ids, number) = (kit.pieces.map(it => it.id), @any_card())
-  if @tries(who, "pick up", Server.pick_up.take_kit(ids, number))
+  if @tries(who, "pick up", Server.pick_up.take_kit(ids, number, Seen.of(kit.pieces[0].card)))
       and kit.pieces[0].gear.kind is :recorder {
     @lent(who, number)
   }
@@ -77,7 +77,7 @@ fn Station.pick_up(edit self, who: Int, mine: today.Today) {
 fn Station.take_over(edit self, who: Int, mine: today.Today) {
   kit = @any_of(mine.offers) else return
   (ids, number) = (kit.pieces.map(it => it.id), @any_card())
-  if @tries(who, "take over", Server.handovers.take_over(ids, number))
+  if @tries(who, "take over", Server.handovers.take_over(ids, number, kit.span.last))
       and kit.pieces[0].gear.kind is :recorder {
     @lent(who, number)
   }
@@ -102,14 +102,15 @@ fn Station.use_loan(edit self, who: Int, mine: today.Today) {
       @answered(who, answer)
     }
     3 => _ = @tries(who, "extend", Server.extensions.keep_until(ids, kit.span.last + 1))
-    4 => _ = @tries(0, "check in", Server.cupboard.check_in(ids[0]))
+    4 => _ =
+      @tries(0, "check in", Server.cupboard.check_in(ids[0], kit.reporter_id, kit.pieces[0].card))
     5 | 6 => if answer is some(said) {
       expect @tries(who, "swap", Server.returns.take_card_out(ids[0], said))
       @answered(who, said)
     }
     else => {
       number = @any_card()
-      putting = Server.card_box.put_in(kit.pieces[0].gear.id, number)
+      putting = Server.card_box.put_in_loan(kit.pieces[0].gear.id, number)
       if @tries(who, "put in", putting) { @lent(who, number) }
     }
   }

@@ -25,24 +25,39 @@ export query clear_cards(_user: User, db: State) -> List<ClearCard> {
   listed.sorted_by(it => (it.recorder is not none, it.number))
 }
 
-export mutation put_in(edit db: State, edit tx: Tx, recorder_id: Text, number: Int) {
-  // A card that's left on record as clear could be lent to someone else with an interview on it.
-  claim if succeeds and old db.loan_of(recorder_id) is not none {
-    db.has_lent(number, old tx.user_id, recorder_id)
-  }
-
-  recorder = access.item(db, recorder_id)
-  if recorder.kind is not :recorder { fail calls.invalid("{recorder.name} doesn't take a card.") }
-  if not access.may_put_card_in(db, tx.user_id, recorder_id) {
-    fail calls.forbidden("{recorder.name} is with someone else, or is being passed on.")
-  }
-
+// For a recorder that's in the cupboard, where the card stays clear.
+export mutation put_in(_user: User, edit db: State, recorder_id: Text, number: Int) {
+  recorder = recorder_name(db, recorder_id)
   if db.loan_of(recorder_id) is not none {
-    lend(edit db, tx, recorder_id, number)
-  } else {
-    make_room(edit db, recorder_id, number)
-    db.move_card(number, :loaded(recorder_id))
+    fail calls.forbidden("{recorder} isn't in the cupboard any more.")
   }
+
+  make_room(edit db, recorder_id, number)
+  db.move_card(number, :loaded(recorder_id))
+}
+
+// For a recorder that the caller has out. They may have recorded on the card already.
+export mutation put_in_loan(edit db: State, edit tx: Tx, recorder_id: Text, number: Int) {
+  // A card that's left on record as clear could be lent to someone else with an interview on it.
+  claim if succeeds { db.has_lent(number, old tx.user_id, recorder_id) }
+
+  recorder = recorder_name(db, recorder_id)
+  advice = "If you've recorded on card {number}, keep it with you and tell the keeper."
+  if db.loan_of(recorder_id) is none {
+    fail calls.invalid("{recorder} isn't out with you any more. {advice}")
+  }
+
+  if not access.may_put_card_in(db, tx.user_id, recorder_id) {
+    fail calls.forbidden("{recorder} is with someone else, or is being passed on. {advice}")
+  }
+
+  lend(edit db, tx, recorder_id, number)
+}
+
+fn recorder_name(db: State, id: Str) -> Text {
+  item = access.item(db, id)
+  if item.kind is not :recorder { fail calls.invalid("{item.name} doesn't take a card.") }
+  item.name
 }
 
 // Puts a clear card in a recorder that the user has, or is taking.

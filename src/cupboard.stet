@@ -128,11 +128,31 @@ export mutation ask_for(_: Staff, edit db: State, edit tx: Tx, zone: ServerZone,
 }
 
 // For something that was left without a word. The keeper can't answer for the reporter, so a card
-// that's in it is always held.
-export mutation check_in(_: Staff, edit db: State, edit tx: Tx, zone: ServerZone, id: Text) {
+// that's in it is always held. `reporter_id` and `card` are what the keeper was asked about, since
+// a loan keeps its id when it's passed on or its card is swapped.
+export mutation check_in(
+  _: Staff,
+  edit db: State,
+  edit tx: Tx,
+  zone: ServerZone,
+  id: Text,
+  reporter_id: Text,
+  card: Int?,
+) {
+  claim if succeeds { old db.bookings.row(id)?.reporter_id == reporter_id }
+
+  // The keeper only takes out the card that they were told of.
+  claim every number: Int {
+    card == number or db.cards.row(number) == (old db).cards.row(number)
+  }
+
   loan = access.booking_to_end(db, tx, id)
   if not loan.is_out() { fail calls.invalid("That hasn't been picked up.") }
   (keeper, name) = (account.name_of(db, tx.user_id), access.item_of(db, loan).name)
+  if loan.reporter_id != reporter_id or db.card_number_in(loan.item_id) != card {
+    fail calls.invalid("{name} has changed hands, or its card has changed. Look at it again.")
+  }
+
   var news = "{keeper} has checked {name} in for you."
   if db.card_in(loan.item_id) is some((number, Card { place: :lent(lent) })) {
     today = station_clock.day_at(tx.now, zone)

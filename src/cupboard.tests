@@ -140,7 +140,7 @@ test "a check-in doesn't seal a card that the keeper wasn't told about" with tes
     ann.send(Server.returns.take_card_out(booking_ids(ann, ["Heron"])[0], copied(4)))
     tab = keeper.open_tab("/cupboard/loans")
     tab.click("Check in Heron")
-    ann.send(Server.card_box.put_in(item_id(ann, "Heron"), 5))
+    ann.send(Server.card_box.put_in_loan(item_id(ann, "Heron"), 5))
     wait(3s)
     tab.click("Check it in")
     expect booked_by(ann, "Heron") == ["ann 0-0 out"]
@@ -157,8 +157,7 @@ test "a reporter can't do the keeper's jobs, even on their own card" {
     borrow(ann, ["Heron", "Fluffy"], card: 1)
     give_back(ann, ["Heron"], copied(1))
     expect ann.send(Server.cupboard.overview()) fails e and e.kind is :forbidden
-    expect ann.send(Server.cupboard.check_in(booking_ids(ann, ["Fluffy"])[0])) fails e
-      and e.kind is :forbidden
+    expect ann.send(station.check_in_call(keeper, "Fluffy")) fails e and e.kind is :forbidden
     expect ann.send(Server.cupboard.mark_for_wiping(1)) fails e and e.kind is :forbidden
     keeper.send(Server.cupboard.mark_for_wiping(1))
     expect ann.send(Server.cupboard.mark_wiped(1)) fails e and e.kind is :forbidden

@@ -71,22 +71,26 @@ export mutation call_off(edit db: State, edit tx: Tx, ids: List<Text>) {
   }
 }
 
-// `card` is the clear card that they've put in the recorder, if they have one yet.
+// `card` is the clear card that they've put in the recorder, if they have one yet. `due` is the
+// end of the loan that they've agreed to.
 export mutation take_over(
   edit db: State,
   edit tx: Tx,
   zone: ServerZone,
   ids: List<Text>,
   card: Int?,
+  due: Slot,
 ) {
   claim if succeeds and card is not none { db.has_lent_with(old db, ids, card, old tx.user_id) }
   claim db.leaves_others_bookings(old db, old tx.user_id)
+  claim if succeeds { db.are_due(ids, due) }
 
   now = station_clock.slot_at(tx.now, zone)
   kit_id = tx.new_id()
   for done, id in ids {
     invariant db.adds_no_overlap(old db)
     invariant card is none or db.has_lent_with(old db, ids[..done], card, tx.user_id)
+    invariant db.are_due(ids[..done], due)
     invariant every left: Text {
       if db.bookings.has(left) {
         db.recorder_booked_as(left) == (old db).recorder_booked_as(left)
@@ -99,6 +103,10 @@ export mutation take_over(
     taken = Booking { item_id, reporter_id: tx.user_id, kit_id, span: loan.rest(now), stage: :out }
 
     bookings.save_loan(edit db, tx, id, taken, now)
+    if db.bookings.get(id)?.span.last != due {
+      fail calls.invalid("It's now due back at another time. Look at the offer again on Today.")
+    }
+
     if card is some(number) and access.item(db, item_id).kind is :recorder {
       card_box.lend(edit db, tx, item_id, number)
     }

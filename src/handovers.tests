@@ -13,17 +13,18 @@ import ./station {
 
 with scenarios
 
-// Offers these to someone, and returns the call that takes them.
+// Offers these to someone, and returns the call that takes them until the slot `due`.
 fn offered(
   giver: TestClient,
   names: [Str],
   to_id: Str,
   answer: CardAnswer? = none,
   card: Int? = none,
+  due: Int = 0,
 ) -> ExportCall<()> {
   ids = booking_ids(giver, names)
   giver.send(Server.handovers.offer(ids, to_id, answer))
-  Server.handovers.take_over(ids, card)
+  Server.handovers.take_over(ids, card, monday_morning + due)
 }
 
 test "a kit is passed on without its card, and stays the giver's until it's taken" {
@@ -32,13 +33,13 @@ test "a kit is passed on without its card, and stays the giver's until it's take
     borrow(ann, ["Heron", "Fluffy"], card: 1, last: 2)
     move_clock(4h)
     expect offered(ann, ["Heron", "Fluffy"], bo_id) fails e and e.message.contains("has changed")
-    with_her_card = offered(ann, ["Heron", "Fluffy"], bo_id, only_copy(1), card: 1)
-    expect ann.send(Server.card_box.put_in(item_id(ann, "Heron"), 2)) fails e
+    with_her_card = offered(ann, ["Heron", "Fluffy"], bo_id, only_copy(1), card: 1, due: 2)
+    expect ann.send(Server.card_box.put_in_loan(item_id(ann, "Heron"), 2)) fails e
       and e.kind is :forbidden
     expect bo.send(with_her_card) fails e and e.message.starts_with("Card 1 isn't clear")
     expect booked_by(bo, "Heron") == ["ann 0-2 out"]
 
-    bo.send(Server.handovers.take_over(booking_ids(ann, ["Heron", "Fluffy"]), 2))
+    station.take_over(bo, card: 2)
     expect booked_by(bo, "Heron") == ["bo 1-2 out"] and booked_by(bo, "Fluffy") == ["bo 1-2 out"]
     give_back(bo, ["Heron"], copied(2))
     expect ann.send(Server.used_cards.one(1)).is_held
@@ -53,7 +54,7 @@ test "whoever takes over keeps it to the end of their own booking, if that follo
     book(bo, ["Fluffy"], 4, 4)
     hours = each(0, 4)  // She's on time, or late.
     move_clock(1h * hours)
-    bo.send(offered(ann, ["Fluffy"], bo_id))
+    bo.send(offered(ann, ["Fluffy"], bo_id, due: 2))
     expect booked_by(bo, "Fluffy") == ["bo {hours / 4}-2 out", "bo 4-4"]
   })
 }

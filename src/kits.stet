@@ -22,7 +22,7 @@ pub data Piece {
 
 pub data Turn { reporter_id: Text, reporter: Text, span: Span }
 
-pub data Kit { key id: Text, reporter: Text, span: Span, pieces: List<Piece> }
+pub data Kit { key id: Text, reporter_id: Text, reporter: Text, span: Span, pieces: List<Piece> }
 
 fn Piece.new(db: State, id: Str, booking: Booking, now: Slot) -> Piece {
   Piece {
@@ -55,7 +55,14 @@ fn group(db: State, bookings: [(Text, Booking)], now: Slot) -> List<Kit> {
   for (booking_id, booking) in bookings {
     id: Text = "{booking.kit_id}-{booking.span.last}"
     reporter = account.name_of(db, booking.reporter_id)
-    edit kit = by_id.get_or_insert(id, Kit { id, reporter, span: booking.span, pieces: [] })
+    edit kit = by_id.get_or_insert(id, Kit {
+      id,
+      reporter_id: booking.reporter_id,
+      reporter,
+      span: booking.span,
+      pieces: [],
+    })
+
     kit.pieces.push(Piece(db, booking_id, booking, now))
     kit.pieces.sort_by(piece => Int(piece.gear.kind))
   }

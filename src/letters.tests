@@ -52,7 +52,7 @@ test "a reporter is told what the keeper has done for them, even after an outage
     set_peer("smtp", :down)
     keeper.send(Server.bookings.cancel(booking_ids(ann, ["Wren"])))
     ann.send(Server.bookings.cancel(booking_ids(ann, ["Lanky"])))
-    keeper.send(Server.cupboard.check_in(booking_ids(ann, ["Heron"])[0]))
+    station.check_in(keeper, "Heron")
     wait(5s)
     kill()
     set_peer("smtp", :ok)

@@ -16,8 +16,8 @@ test "the logbook follows a recorder and its card from hand to hand" with test_t
     give_back(ann, ["Fluffy"], none)
     ids = booking_ids(ann, ["Heron"])
     ann.send(Server.handovers.offer(ids, bo_id, only_copy(4, note: "Mrs Okafor")))
-    bo.send(Server.handovers.take_over(ids, none))
-    keeper.send(Server.cupboard.check_in(ids[0]))
+    station.take_over(bo)
+    station.check_in(keeper, "Heron")
     ann.send(Server.used_cards.confirm_copied(1))
     keeper.send(Server.cupboard.mark_for_wiping(4))
     move_clock(5h)

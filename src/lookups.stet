@@ -77,6 +77,13 @@ pub spec fn State.has_lent_with(
   }
 }
 
+// None of these bookings ends at any time but `last`.
+pub spec fn State.are_due(self, booking_ids: [Text], last: Int) -> Bool {
+  every id in booking_ids {
+    if @bookings.row(id) is some(saved) { saved.span.last == last }
+  }
+}
+
 // The item of this booking, if it's a recorder.
 pub spec fn State.recorder_booked_as(self, booking_id: Str) -> Text? {
   booked = @bookings.row(booking_id) else return none

@@ -3,6 +3,7 @@ import test_tabs { css }
 import server/scenarios { Reply, TestClient, anonymous, checkpoint, move_clock, stored_rows, wait }
 import server/two_worlds
 import ./account { joined }
+import ./card_box
 import ./cupboard
 import ./letters { mail_to }
 import ./main { play }
@@ -62,14 +63,13 @@ test "however a note is written, it reaches no mail, log or logbook in the card'
     (keeper, ann, (bo, bo_id)) = (stocked(), joined("ann"), invited("bo"))
     since = checkpoint()
     borrow(ann, ["Heron"], card: 1)
-    ids = booking_ids(ann, ["Heron"])
     expect write_note(ann, occasion, secret, bo_id).status() == 200
     expect ann.send(Server.used_cards.one(1)).note == secret
     expect keeper.send(Server.cupboard.overview()).held[0].note == secret
 
     // These are all the things that send mail or add to the logbook while the note exists.
-    if occasion is some(:passing_on) { bo.send(Server.handovers.take_over(ids, 2)) }
-    if occasion is some(:swapping | :passing_on) { keeper.send(Server.cupboard.check_in(ids[0])) }
+    if occasion is some(:passing_on) { station.take_over(bo, card: 2) }
+    if occasion is some(:swapping | :passing_on) { station.check_in(keeper, "Heron") }
     book(ann, ["Wren"], 3, 3)
     keeper.send(Server.bookings.cancel(booking_ids(ann, ["Wren"])))
     keeper.send(Server.cupboard.ask_for(1))
@@ -153,6 +153,11 @@ test "nobody else can tell what a note says if it's written at a swap or a hando
     )
 
     book(bo, ["Heron"], 1, 1)
+    borrow(bo, ["Wren"], card: 2)
+    bo.send(Server.returns.take_card_out(booking_ids(bo, ["Wren"])[0], only_copy(2)))
+    bo.send(Server.card_box.put_in_loan(station.item_id(bo, "Wren"), 3))
+    colleague = bo.send(Server.handovers.colleagues())[0]
+    bo.send(Server.handovers.offer(booking_ids(bo, ["Wren"]), colleague.id, only_copy(3)))
   })
 }
 

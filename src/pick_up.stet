@@ -1,5 +1,5 @@
 // Taking booked equipment from the cupboard.
-import calls
+import calls { Seen }
 import server/backend { ServerZone, Tx }
 import /share/slots { Slot, Span }
 import /share/wording
@@ -10,13 +10,15 @@ import ./rows/booking { Booking }
 import ./state { State }
 import ./station_clock
 
-// `card` is the clear card that the reporter says is in the recorder.
+// `card` is the clear card that the reporter says is in the recorder. Their screen suggests the one
+// that's on record, which is `loaded`, so they may not have looked.
 export mutation take_kit(
   edit db: State,
   edit tx: Tx,
   zone: ServerZone,
   ids: List<Text>,
   card: Int?,
+  loaded: Seen<Int?>,
 ) {
   // A recorder doesn't go out unless the card that they named is on record as theirs.
   claim if succeeds { db.has_lent_with(old db, ids, card, old tx.user_id) }
@@ -31,11 +33,11 @@ export mutation take_kit(
       db.recorder_booked_as(any_id) == (old db).recorder_booked_as(any_id)
     }
 
-    take_item(edit db, tx, id, card, now)
+    take_item(edit db, tx, id, card, loaded, now)
   }
 }
 
-fn take_item(edit db: State, tx: Tx, id: Str, card: Int?, now: Slot) {
+fn take_item(edit db: State, tx: Tx, id: Str, card: Int?, loaded: Seen<Int?>, now: Slot) {
   claim if succeeds and old db.recorder_booked_as(id) is some(recorder_id) {
     card is some(number) and db.has_lent(number, tx.user_id, recorder_id)
   }
@@ -44,6 +46,10 @@ fn take_item(edit db: State, tx: Tx, id: Str, card: Int?, now: Slot) {
   if obstacle(db, id, booking, now) is some(reason) { fail calls.invalid(reason) }
   item = access.item_of(db, booking)
   if item.kind is :recorder {
+    loaded.check_unchanged(
+      db.card_number_in(booking.item_id),
+      message: "The card in {item.name} has changed. Check its number, and try again.",
+    )
     number = card else fail calls.invalid("{item.name} needs a clear card before it goes out.")
     card_box.lend(edit db, tx, booking.item_id, number)
   }

@@ -1,3 +1,4 @@
+import calls { Seen }
 import tasks
 import test_tabs { css }
 import server/scenarios { move_clock, wait }
@@ -62,9 +63,11 @@ test "nobody puts a card in someone else's recorder, on top of a used one, or in
   play(() => {
     (keeper, ann) = (stocked(), joined("ann"))
     borrow(ann, ["Heron"], card: 1)
-    putting = Server.card_box.put_in(item_id(ann, "Heron"), 2)
+    putting = Server.card_box.put_in_loan(item_id(ann, "Heron"), 2)
     expect keeper.send(putting) fails e and e.kind is :forbidden
     expect ann.send(putting) fails e and e.message == "Take card 1 out first."
+    expect keeper.send(Server.card_box.put_in(item_id(ann, "Heron"), 2)) fails e
+      and e.kind is :forbidden
     expect ann.send(Server.card_box.put_in(item_id(ann, "Fluffy"), 2)) fails e
       and e.message == "Fluffy doesn't take a card."
   })
@@ -76,7 +79,10 @@ test "of two reporters who take the same card at the same time, one is refused a
     (reporters, recorders) = ([joined("ann"), joined("bo")], ["Heron", "Robin"])
     for i in 0..2 { book(reporters[i], [recorders[i]], 0, 0) }
     ids = [0, 1].map(i => booking_ids(reporters[i], [recorders[i]]))
-    replies = tasks.map_index(2, i => reporters[i].post_call(Server.pick_up.take_kit(ids[i], 1)))
+    replies = tasks.map_index(
+      2,
+      i => reporters[i].post_call(Server.pick_up.take_kit(ids[i], 1, Seen.of(none))),
+    )
     loser = replies.find_where(reply => reply.contains("Card 1 isn't clear")) else panic("both won")
     expect replies[1 - loser].status() == 200
     collect(reporters[loser], [recorders[loser]], card: 2)
@@ -107,7 +113,7 @@ test "nobody picks up what's another's, broken, still out, already taken or laps
       and e.message.contains("has to be returned")
 
     book(bo, ["Lanky"], 0, 0)
-    taking = Server.pick_up.take_kit(booking_ids(bo, ["Lanky"]), none)
+    taking = Server.pick_up.take_kit(booking_ids(bo, ["Lanky"]), none, Seen.of(none))
     for other in [copy keeper, copy ann] {
       expect other.send(taking) fails e and e.kind is :forbidden
     }

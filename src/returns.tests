@@ -112,7 +112,7 @@ test "a reporter swaps a full card, and each goes in an envelope of its own" {
     (_, ann) = (stocked(), joined("ann"))
     borrow(ann, ["Heron"], card: 4)
     ann.send(Server.returns.take_card_out(booking_ids(ann, ["Heron"])[0], only_copy(4)))
-    ann.send(Server.card_box.put_in(item_id(ann, "Heron"), 5))
+    ann.send(Server.card_box.put_in_loan(item_id(ann, "Heron"), 5))
     expect give_back(ann, ["Heron"], copied(4)) fails e and e.message.contains("has changed")
     give_back(ann, ["Heron"], only_copy(5))
     expect [4, 5].map(number => ann.send(Server.used_cards.one(number)).envelope)

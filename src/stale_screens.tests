@@ -4,7 +4,6 @@ import test_tabs { BrowserTab }
 import server/scenarios { TestClient, stored_rows, wait }
 import ./card_box
 import ./catalog
-import ./cupboard
 import ./extensions
 import ./handovers
 import ./main { play }
@@ -71,20 +70,22 @@ fn Cast.offer_heron(self) {
 
 // This fails if it isn't possible just now.
 fn Cast.meddle(self, meddling: Meddling) {
-  ids = booking_ids(@ann, ["Heron"])
   match meddling {
     :nothing => {}
+    :another_card if @holder() is none =>
+      @keeper.send(Server.card_box.put_in(item_id(@ann, "Heron"), 5))
     :another_card => {
       @empty_heron()
-      @ann.send(Server.card_box.put_in(item_id(@ann, "Heron"), 5))
+      @ann.send(Server.card_box.put_in_loan(item_id(@ann, "Heron"), 5))
     }
     :card_moved => @keeper.send(Server.card_box.put_in(item_id(@ann, "Robin"), 1))
-    :checked_in => @keeper.send(Server.cupboard.check_in(ids[0]))
+    :checked_in => if @holder() is not none { station.check_in(@keeper, "Heron") }
     :passed_on => {
       @offer_heron()
-      @bo.send(Server.handovers.take_over(ids, none))
+      station.take_over(@bo)
     }
-    :extended => @ann.send(Server.extensions.keep_until(ids, monday_morning + 1))
+    :extended =>
+      @ann.send(Server.extensions.keep_until(booking_ids(@ann, ["Heron"]), monday_morning + 1))
   }
 }
 

@@ -1,5 +1,5 @@
 // What the scenes share: a station with the starter stock in it, and ways to look things up.
-import calls { Edit, ExportCall }
+import calls { Edit, ExportCall, Seen }
 import time
 import server/scenarios { TestClient }
 import /share/slots { Span }
@@ -8,11 +8,13 @@ import ./account { signed_in }
 import ./bookings
 import ./card_box
 import ./catalog
+import ./cupboard
 import ./handovers
 import ./pick_up
 import ./returns
 import ./rows/note { NoteText }
 import ./stock
+import ./today
 import ./used_cards { CardAnswer }
 
 // Loads the starter stock, and returns the keeper.
@@ -77,8 +79,30 @@ pub fn booked_by(client: TestClient, name: Str) -> List<Text> {
 // ## Loans and cards
 
 pub fn collect(client: TestClient, names: [Str], card: Int? = none) {
-  client.send(Server.pick_up.take_kit(booking_ids(client, names), card))
+  loaded = names.filter_map(name => listing(client, name).card).first()
+  client.send(Server.pick_up.take_kit(booking_ids(client, names), card, Seen.of(loaded)))
 }
+
+// Takes over the first kit that's offered to the client.
+pub fn take_over(client: TestClient, card: Int? = none) {
+  kit = client.send(Server.today.mine()).offers.first() else panic("nothing is offered")
+  client.send(Server.handovers.take_over(kit.pieces.map(it => it.id), card, kit.span.last))
+}
+
+// The call that checks an item in, as the keeper's screen now shows it.
+pub fn check_in_call(keeper: TestClient, name: Str) -> ExportCall<()> {
+  for kit in keeper.send(Server.cupboard.overview()).out {
+    for piece in kit.pieces {
+      if piece.gear.name == name {
+        return Server.cupboard.check_in(piece.id, kit.reporter_id, piece.card)
+      }
+    }
+  }
+
+  panic("{name} isn't out")
+}
+
+pub fn check_in(keeper: TestClient, name: Str) { keeper.send(check_in_call(keeper, name)) }
 
 // Books these from now through the slot `last`, and picks them up.
 pub fn borrow(client: TestClient, names: [Str], card: Int? = none, last: Int = 0) {

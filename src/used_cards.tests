@@ -120,10 +120,9 @@ test "a card can be released after its loan was checked in years late, and its r
   play(() => {
     (_, ann) = (stocked(), joined("ann"))
     borrow(ann, ["Heron"], card: 4)
-    [loan_id] = booking_ids(ann, ["Heron"]) else never
     move_clock(24h * 1_000)
     keeper = signed_in("keeper")
-    keeper.send(Server.cupboard.check_in(loan_id))
+    station.check_in(keeper, "Heron")
     keeper.send(Server.stock.remove_item(item_id(keeper, "Heron")))
     move_clock(24h * 1_000)
 
@@ -155,7 +154,7 @@ test "an answer isn't carried over to a card that was put in from another device
     tab.click("Return Heron")
     tab.click("No, it can be wiped")
     ann.send(Server.returns.take_card_out(booking_ids(ann, ["Heron"])[0], only_copy(4)))
-    ann.send(Server.card_box.put_in(item_id(ann, "Heron"), 5))
+    ann.send(Server.card_box.put_in_loan(item_id(ann, "Heron"), 5))
     expect becomes_true(5s, () => tab.is_visible("Does card 5 hold your only copy of anything?"))
     expect not tab.is_checked("No, it can be wiped")
   })
@@ -169,7 +168,7 @@ test "a card that's declared after its loan was checked in isn't left in the rec
     ann.send(Server.returns.take_card_out(id, only_copy(4)))
     tab = ann.open_tab("/")
     tab.click("Return Heron")
-    keeper.send(Server.cupboard.check_in(id))
+    station.check_in(keeper, "Heron")
     wait(3s)
     tab.click("say which one")
     tab.click("Card 3")

@@ -4,7 +4,13 @@ import ./choices { Choice }
 import ./pictures { CardPicture }
 
 // `children` can add a choice, such as "None yet".
-pub view CardChoices(recorder: Str, cards: List<ClearCard>, edit chosen: Int?, children: view()) {
+pub view CardChoices(
+  recorder: Str,
+  cards: List<ClearCard>,
+  chosen: Int?,
+  on.pick: Int,
+  children: view(),
+) {
   <section role="radiogroup" aria-label="Clear cards">
     <h2>"Which clear card is in {recorder}?"</h2>
     if cards.is_empty() {
@@ -20,8 +26,8 @@ pub view CardChoices(recorder: Str, cards: List<ClearCard>, edit chosen: Int?, c
           type="radio"
           name="card"
           aria-label="Card {card.number}"
-          checked={@chosen == card.number}
-          on.change={@chosen = card.number}
+          checked={chosen == card.number}
+          on.change={on.pick(card.number)}
         >
           <CardPicture number={card.number}/>
           <small>

@@ -21,7 +21,7 @@ pub view CardQuestion(pieces: List<Piece>, edit reply: Reply) {
     <div class="alert warning">
       <p>
         "Check that {recorder.gear.name} is empty. If you've put a card in, "
-        <a href="/equipment/{recorder.gear.id}/card">"say which one"</a>
+        <a href="/equipment/{recorder.gear.id}/card?on_loan=true">"say which one"</a>
         " first, so that it's kept safe."
       </p>
     </div>

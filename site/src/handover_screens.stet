@@ -122,7 +122,7 @@ view TakeOverForm(kit: Kit, cards: List<ClearCard>, now: Slot) {
     }
 
     names = names_of(kit.pieces)
-    await Server.handovers.take_over(kit.pieces.map(piece => piece.id), @card)
+    await Server.handovers.take_over(kit.pieces.map(piece => piece.id), @card, kit.span.last)
     toasts.show("You have {names}. Happy recording!", kind: :success)
     router.push("/")
   }
@@ -131,7 +131,12 @@ view TakeOverForm(kit: Kit, cards: List<ClearCard>, now: Slot) {
     <h1>"Take over from {kit.reporter}"</h1>
     <KitHeading kit={kit}><p>"Due back {wording.due(kit.span.last, now)}"</p></KitHeading>
     if recorder_in(kit.pieces) is some(recorder) {
-      <CardChoices recorder={recorder.gear.name} cards={cards} chosen={edit @card}>
+      <CardChoices
+        recorder={recorder.gear.name}
+        cards={cards}
+        chosen={@card}
+        on.pick={@card = value}
+      >
         <Choice
           type="radio"
           name="card"

@@ -88,7 +88,11 @@ view CardLink(kit: Kit, recorder: Piece) {
   live name = recorder.gear.name
 
   if recorder.card is none {
-    <a class="button" href="/equipment/{recorder.gear.id}/card" aria-label="Put a card in {@name}">
+    <a
+      class="button"
+      href="/equipment/{recorder.gear.id}/card?on_loan=true"
+      aria-label="Put a card in {@name}"
+    >
       "Put a card in"
     </a>
   } else {

@@ -38,7 +38,7 @@ view LoansScreen() at "/cupboard/loans" in KeeperShell {
 
 view KitOut(kit: Kit, now: Slot) {
   fn check_in(piece: Piece) {
-    (id, card) = (piece.id, piece.card)
+    (id, reporter_id, card) = (piece.id, kit.reporter_id, piece.card)
     detail = if card is some(number) {
       "You can't answer for {kit.reporter}, so card {number} will go in an envelope."
     } else {
@@ -51,7 +51,7 @@ view KitOut(kit: Kit, now: Slot) {
       detail,
       accept: "Check it in",
     ) {
-      await Server.cupboard.check_in(id)
+      await Server.cupboard.check_in(id, reporter_id, card)
       if card is not none { router.push(next) }
     }
   }

@@ -27,13 +27,15 @@ view PickUpScreen(id: Text) at "/kits/{id}/pick-up" in Shell {
 
 view PickUpForm(kit: Kit, cards: List<ClearCard>, now: Slot) {
   var left_out = Set<Text>()
-  var card = recorder_in(kit.pieces)?.card
+  var picked: Int? = none
 
+  live loaded = calls.deciding_on(recorder_in(kit.pieces)?.card)
+  live card = if @picked is none { recorder_in(kit.pieces)?.card } else { @picked }
   live taken = kit.pieces.filter(piece => piece.obstacle is none and not @left_out.has(piece.id))
 
   fn pick_up() {
     names = names_of(@taken)
-    await Server.pick_up.take_kit(@taken.map(piece => piece.id), @card)
+    await Server.pick_up.take_kit(@taken.map(piece => piece.id), @card, @loaded.seen)
     toasts.show("You have {names}. Happy recording!", kind: :success)
     router.push("/")
   }
@@ -45,7 +47,12 @@ view PickUpForm(kit: Kit, cards: List<ClearCard>, now: Slot) {
     </hgroup>
     <PieceChoices question="What are you taking?" pieces={kit.pieces} left_out={edit @left_out}/>
     if recorder_in(@taken) is some(recorder) {
-      <CardChoices recorder={recorder.gear.name} cards={cards} chosen={edit @card}/>
+      <CardChoices
+        recorder={recorder.gear.name}
+        cards={cards}
+        chosen={@card}
+        on.pick={@picked = value}
+      />
     }
     if recorder_in(@taken) is not none {
       <p class="muted">

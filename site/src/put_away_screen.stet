@@ -30,7 +30,7 @@ view PutAwayScreen(number: Int, recorder: Text = "") at "/cards/{number}" in She
     }
     if @emptied is some(listing) {
       <p class="alert">"{listing.gear.name} is ready again as soon as it has a clear card."</p>
-      <PutInForm recorder_id={recorder} back={@back}/>
+      <PutInForm recorder_id={recorder} is_on_loan={@card.was_away} back={@back}/>
     }
     <a class="button big" href={@back}>
       if @emptied is none { "Done" } else { "Leave it empty" }
