@@ -133,6 +133,22 @@ test "the keeper checks in a late recorder, and its card is held for the reporte
   })
 }
 
+test "the keeper is told to look inside a recorder that has no card on record" with test_tabs {
+  play(() => {
+    (keeper, ann) = (stocked(), joined("ann"))
+    borrow(ann, ["Heron", "Fluffy"], card: 4)
+    ann.send(Server.returns.take_card_out(booking_ids(ann, ["Heron"])[0], copied(4)))
+    tab = keeper.open_tab("/cupboard/loans")
+    tab.click("Check in Fluffy")
+    expect tab.is_visible("This ends ann's loan.")
+    tab.click("Check it in")
+    tab.click("Check in Heron")
+    expect tab.is_visible(
+      "Check that Heron is empty. If there's a card in it, don't check it in until ann has said which one, so that it's kept safe."
+    )
+  })
+}
+
 test "a check-in doesn't seal a card that the keeper wasn't told about" with test_tabs {
   play(() => {
     (keeper, ann) = (stocked(), joined("ann"))
