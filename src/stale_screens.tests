@@ -19,6 +19,7 @@ table Screen        | button: Str {
   returning_empty   | "It's back in the cupboard"
   swapping          | "Take the card out"
   passing_on        | "Offer it to them"
+  passing_on_empty  | "Offer it to them"
   taking_over       | "It's in my hands"
   checking_in       | "Check it in"
   checking_in_empty | "Check it in"
@@ -38,8 +39,12 @@ fn Cast.open(self, screen: Screen) -> BrowserTab {
     borrow(@ann, ["Heron"], card: 1)
   }
 
-  if screen is :putting_in | :returning_empty | :taking_over | :checking_in_empty { @empty_heron() }
-  if screen is :passing_on { book(@bo, ["Heron"], 2, 2) }
+  if screen is :putting_in | :returning_empty | :passing_on_empty | :taking_over
+      | :checking_in_empty {
+    @empty_heron()
+  }
+
+  if screen is :passing_on | :passing_on_empty { book(@bo, ["Heron"], 2, 2) }
   if screen is :taking_over { @offer_heron() }
 
   (tab, clicks): (BrowserTab, List<Text>) = match screen {
@@ -49,6 +54,7 @@ fn Cast.open(self, screen: Screen) -> BrowserTab {
     :returning_empty => (@ann.open_tab("/"), ["Return Heron"])
     :swapping => (@ann.open_tab("/"), ["Swap the card in Heron", "No, it can be wiped"])
     :passing_on => (@ann.open_tab("/"), ["Pass on Heron", "No, it can be wiped"])
+    :passing_on_empty => (@ann.open_tab("/"), ["Pass on Heron"])
     :taking_over => (@bo.open_tab("/"), ["Take over Heron", "Card 2"])
     :checking_in | :checking_in_empty => (@keeper.open_tab("/cupboard/loans"), ["Check in Heron"])
   }
@@ -128,5 +134,17 @@ test "a press changes nothing if what its screen said about the recorder is no l
 
     if is_stale { expect record() == before }
     if meddling is :nothing { expect record() != before }
+  })
+}
+
+// The record is also behind if someone has put a card in without saying so. Once the recorder has
+// left their hands, they can't.
+test "each screen that lets go of a recorder with no card on record says to look inside"
+    with scenarios, test_tabs {
+  screen = each(Screen.returning_empty, :passing_on_empty, :checking_in_empty)
+  play(() => {
+    (keeper, (ann, _), (bo, bo_id)) = (stocked(), invited("ann"), invited("bo"))
+    tab = Cast { keeper, ann, bo, bo_id }.open(screen)
+    expect tab.screen().contains("Check that Heron is empty.")
   })
 }
