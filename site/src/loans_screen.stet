@@ -41,6 +41,8 @@ view KitOut(kit: Kit, now: Slot) {
     (id, reporter_id, card) = (piece.id, kit.reporter_id, piece.card)
     detail = if card is some(number) {
       "You can't answer for {kit.reporter}, so card {number} will go in an envelope."
+    } else if piece.gear.kind is :recorder {
+      "Check that {piece.gear.name} is empty. If there's a card in it, don't check it in until {kit.reporter} has said which one, so that it's kept safe."
     } else {
       "This ends {kit.reporter}'s loan."
     }
