@@ -77,3 +77,16 @@ test "a recorder and a microphone that come to be due at different times each sh
       == ["Fluffy", "Due back today by 6 pm", "Heron", "Due back tomorrow by noon"]
   })
 }
+
+test "a reporter is told if keeping something longer takes in their next booking" with test_tabs {
+  play(() => {
+    (_, ann) = (stocked(), joined("ann"))
+    borrow(ann, ["Fluffy"], last: 1)
+    book(ann, ["Fluffy"], 3, 5)
+    tab = ann.open_tab("/")
+    tab.click("Keep Fluffy longer")
+    expect tab.texts(css(".summary")) == [
+      "Fluffy will be due back tomorrow by midnight. That takes in your next booking, which ends too if you return it early.",
+    ]
+  })
+}
