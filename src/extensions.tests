@@ -1,8 +1,10 @@
 import test_tabs { css }
 import server/scenarios { TestClient, move_clock }
+import /share/wording
 import ./account { joined }
 import ./main { play }
 import ./station { book, booked_by, booking_ids, borrow, monday_morning, stocked }
+import ./today
 
 with scenarios
 
@@ -88,5 +90,30 @@ test "a reporter is told if keeping something longer takes in their next booking
     expect tab.texts(css(".summary")) == [
       "Fluffy will be due back tomorrow by midnight. That takes in your next booking, which ends too if you return it early.",
     ]
+  })
+}
+
+test "each item is due when the screen for keeping it longer said that it would be" with test_tabs {
+  // The slots at which Ann's later bookings of each item start. Each lasts for two.
+  layouts: List<List<Int>> = [[], [1], [2], [3], [4, 2], [2, 5]]
+  (of_recorder, of_microphone) = (each(layouts), each(layouts))
+  play(() => {
+    (_, ann) = (stocked(), joined("ann"))
+    borrow(ann, ["Heron", "Fluffy"], card: 1)
+    for first in of_recorder { book(ann, ["Heron"], first, first + 1) }
+    for first in of_microphone { book(ann, ["Fluffy"], first, first + 1) }
+    tab = ann.open_tab("/")
+    tab.click("Keep Heron and Fluffy longer")
+    promises = tab.texts(css(".summary"))
+    tab.click("Keep it until then")
+
+    mine = ann.send(Server.today.mine())
+    expect mine.out.sum(kit => kit.pieces.size) == 2
+    for kit in mine.out {
+      for piece in kit.pieces {
+        promise = promises.first_where(it => it.contains(piece.gear.name)) else promises[0]
+        expect promise.contains("due back {wording.due(kit.span.last, mine.now)}.")
+      }
+    }
   })
 }
