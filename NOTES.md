@@ -30,7 +30,7 @@ Who sees and does what
 
 ## Other rules
 - Bookings go by mornings (until noon), afternoons (until 6 pm) and evenings (until midnight), in the station's time zone.
-- A booking can't start in the past or more than 180 days ahead, and lasts at most 14 days. A loan can be extended to at most 14 days from now.
+- A booking can't start in the past or more than 180 days ahead, and lasts at most 14 days. A loan can be extended to at most 14 days from now. If it then reaches its reporter's own next booking of the item, it takes that in, however long it is.
 - A recorder and a microphone that are booked together are both booked or both refused. They can be picked up, passed on and returned separately.
 - Equipment can be picked up from the day before its booking, if nobody has it booked in between. A recorder can't be picked up without a clear card.
 - Something that's late can still be booked, but can't be picked up until it's back or is passed on.

@@ -41,6 +41,16 @@ pub fn Span.overlaps(self, other: Span) -> Bool {
   @has(max(@first, other.first)) and other.has(max(@first, other.first))
 }
 
+// Stretches this over those of `later` that follow on from it without a gap. They're in order.
+pub fn Span.joined_with(self, later: [Span]) -> Span {
+  var last = @last
+  for other in later {
+    if other.first <= last + 1 { last = max(last, other.last) }
+  }
+
+  Span { first: @first, last }
+}
+
 // Equipment can be picked up from the day before its booking starts.
 pub fn is_near(span: Span, now: Slot) -> Bool { days_between(now, span.first) <= 1 }
 

@@ -130,14 +130,10 @@ pub fn joined_with_own(
   item_id: Str,
   span: Span,
 ) -> (Span, List<Text>) {
-  var last = span.last, ids = List<Text>()
-  for (id, other) in access.own_bookings(db, reporter_id, span.first) {
-    if other.item_id != item_id or other.is_out() or other.span.first > last + 1 { continue }
-    last = max(last, other.span.last)
-    ids.push(id)
-  }
-
-  (Span { first: span.first, last }, ids)
+  own = access.own_bookings(db, reporter_id, span.first)
+    .filter(((_, it)) => it.item_id == item_id and not it.is_out())
+  joined = span.joined_with(own.map(((_, it)) => it.span))
+  (joined, own.filter(((_, it)) => it.span.overlaps(joined)).map(((id, _)) => id))
 }
 
 export mutation cancel(edit db: State, edit tx: Tx, zone: ServerZone, ids: List<Text>) {

@@ -2,10 +2,10 @@
 import calls
 import router
 import widgets/toasts
-import /share/slots { Slot }
+import /share/slots { Slot, Span }
 import /share/wording
 import /src/extensions
-import /src/kits { Kit }
+import /src/kits { Kit, Piece }
 import /src/today
 import ./choices { SlotPicker }
 import ./kit_parts { DueLine, KitGone, NextInLine, NotNow, names_of }
@@ -17,13 +17,13 @@ view ExtendScreen(id: Text) at "/kits/{id}/longer" in Shell {
 
   <title>"Keep it longer"</title>
   if @shown.value is some(kit) {
-    <ExtendForm key={id} kit={kit} now={@mine.now}/>
+    <ExtendForm key={id} kit={kit} booked={@mine.booked} now={@mine.now}/>
   } else {
     <KitGone/>
   }
 }
 
-view ExtendForm(kit: Kit, now: Slot) {
+view ExtendForm(kit: Kit, booked: List<Kit>, now: Slot) {
   var picked: Slot? = none
 
   live earliest: Slot = max(now, kit.span.last + 1)
@@ -46,9 +46,31 @@ view ExtendForm(kit: Kit, now: Slot) {
       on.pick={@picked = value}
     />
     if @last >= @earliest {
-      <p class="summary">"It will be due back {wording.due(@last, now)}."</p>
+      for piece in kit.pieces {
+        <NewDueLine
+          piece={piece}
+          wanted={Span { first: now, last: @last }}
+          booked={booked}
+          now={now}
+        />
+      }
     }
     <button class="primary big">"Keep it until then"</button>
     <NotNow/>
   </form>
+}
+
+// A loan that reaches its reporter's own next booking takes that in, so it may be due later than
+// they asked.
+view NewDueLine(piece: Piece, wanted: Span, booked: List<Kit>, now: Slot) {
+  live later =
+    booked.filter(kit => kit.pieces.any(it => it.gear.id == piece.gear.id)).map(kit => kit.span)
+  live joined = wanted.joined_with(@later)
+
+  <p class="summary">
+    "{piece.gear.name} will be due back {wording.due(@joined.last, now)}."
+    if @later.any(span => span.overlaps(@joined)) {
+      " That takes in your next booking, which ends too if you return it early."
+    }
+  </p>
 }
