@@ -11,6 +11,7 @@ import ./card_box
 import ./catalog
 import ./returns
 import ./handovers
+import ./stock
 
 with scenarios, test_tabs
 
@@ -89,5 +90,20 @@ test "a recorder that's offered to whoever has it next only needs one card" {
     expect bo.send(Server.catalog.list()).supply.needs.size == 1
     ann.send(Server.handovers.offer(ids, cy_id, none))
     expect bo.send(Server.catalog.list()).supply.needs.size == 2
+  })
+}
+
+test "a recorder that's offered needs its card now, even if the taker's own booking is days away" {
+  play(() => {
+    (keeper, ann, (bo, bo_id), cy) = (stocked(), joined("ann"), invited("bo"), joined("cy"))
+    for number in 3..=6 { keeper.send(Server.stock.remove_card(number)) }
+    borrow(ann, ["Heron"], card: 1, last: 29)
+    book(bo, ["Heron"], 30, 30)
+    book(cy, ["Robin"], 1, 1)
+    ann.send(Server.handovers.offer(booking_ids(ann, ["Heron"]), bo_id, only_copy(1)))
+    expect cy.open_tab("/").texts(outlook)
+      == ["There may be no clear card for you. 1 card is clear, with 1 booking ahead of yours."]
+    expect keeper.send(Server.cupboard.overview()).runs_out == station.monday_morning + 1
+    expect bo.open_tab("/").texts(outlook) == ["Clear cards are running low. 1 card is clear."]
   })
 }
