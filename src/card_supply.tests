@@ -1,5 +1,5 @@
 import test_tabs { css }
-import server/scenarios { becomes_true, move_clock }
+import server/scenarios { TestClient, becomes_true, move_clock }
 import ./account { joined }
 import ./main { play }
 import ./people { invited }
@@ -11,6 +11,7 @@ import ./card_box
 import ./catalog
 import ./returns
 import ./handovers
+import ./today
 import ./stock
 
 with scenarios, test_tabs
@@ -105,5 +106,27 @@ test "a recorder that's offered needs its card now, even if the taker's own book
       == ["There may be no clear card for you. 1 card is clear, with 1 booking ahead of yours."]
     expect keeper.send(Server.cupboard.overview()).runs_out == station.monday_morning + 1
     expect bo.open_tab("/").texts(outlook) == ["Clear cards are running low. 1 card is clear."]
+  })
+}
+
+// For each of the client's bookings, how many clear cards are forecast to be left when it starts.
+fn cards_left(client: TestClient) -> List<Int?> {
+  booked = client.send(Server.today.mine()).booked
+  booked.map(kit => kit.pieces[0].outlook.map(it => it.clear - it.ahead))
+}
+
+test "a handover that's under way is no surprise to anyone's forecast when it happens" {
+  layouts: List<List<Int>> = [[], [4], [5], [4, 5], [4, 7]]  // of Bo's own bookings of Heron
+  (bos, hours) = (each(layouts), each(0, 28, 34))  // After a day and a morning, Ann is late.
+  play(() => {
+    (_, ann, (bo, bo_id), cy) = (stocked(), joined("ann"), invited("bo"), joined("cy"))
+    borrow(ann, ["Heron"], card: 1, last: 3)
+    for slot in bos { book(bo, ["Heron"], slot, slot) }
+    for slot in 0..=8 { book(cy, ["Robin"], slot, slot) }
+    move_clock(1h * hours)
+    ann.send(Server.handovers.offer(booking_ids(ann, ["Heron"]), bo_id, only_copy(1)))
+    forecast = cards_left(cy)
+    station.take_over(bo, card: 2)
+    expect not forecast.is_empty() and cards_left(cy) == forecast
   })
 }
