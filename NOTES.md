@@ -42,7 +42,7 @@ Who sees and does what
 - Anyone can put a clear card in a recorder that's in the cupboard, or move one from another there. Only whoever has a recorder that's out can put one in it.
 - A pick-up, a check-in or a take-over is refused if the card, the holder or the due time that its screen showed has changed. So is a card for a loan that has ended meanwhile. The person looks again, and then repeats it.
 - A note is deleted when its card is marked for wiping.
-- The card forecast assumes that each recorder booking uses up one clear card, and that none comes back in time. Bookings that start together each count the others as ahead of them. Cards are "running low" for a booking if only one or two would be left for it.
+- The card forecast assumes that each recorder booking uses up one clear card, and that none comes back in time. A recorder that's out and empty, or being passed on, needs its card now. Bookings that start together each count the others as ahead of them. Cards are "running low" for a booking if only one or two would be left for it.
 - An item that's out of service can't be booked, picked up or passed on. Its bookings stay, with a warning. An item can only be removed while it isn't booked or out.
 - At 8 each morning, anyone with something to do gets one mail. It covers what to pick up today or tomorrow, what's due or late, a shortage of cards, and every third day an envelope that's still held. A keeper's also says how many cards are safe to wipe, and whether clear ones may run out within a week.
 - A keeper can ask for a held card by mail, at most once a day for each envelope. A reporter is also mailed if a keeper cancels their booking or checks in their loan.

@@ -6,39 +6,57 @@ import ./bookings
 import ./rows/booking { Booking }
 import ./state { State }
 
-// This leaves out the booking that has `except_id`, since it isn't ahead of itself.
-pub fn supply(db: State, now: Slot, except_id: Str = "") -> Supply {
-  waiting = access.current_bookings(db, now)
-    .filter(((id, it)) => id != except_id and needs_card(db, it, now))
-  Supply {
-    clear: access.clear_cards(db).size,
-    to_wipe: access.count_cards_to_wipe(db),
-    needs: waiting.map(((_, it)) => max(now, it.span.first)),
+pub type Demand {
+  pub readonly supply: Supply,
+
+  // By id, when each booking that's still to be picked up needs its card. Each is one of the needs.
+  starts: Map<Text, Slot>,
+}
+
+pub fn Demand.new(db: State, now: Slot) -> Demand {
+  current = access.current_bookings(db, now)
+  taken_in = Set.of(current.flat_map(((_, booking)) => taken_in_by(db, booking, now)))
+  var needs = List<Slot>(), starts = Map<Text, Slot>()
+  for (id, booking) in current {
+    if not needs_card(db, booking) { continue }
+    if booking.is_out() {
+      needs.push(now)
+    } else if taken_in.has(id) {
+      starts[id] = now  // It shares the offer's card.
+    } else {
+      start = max(now, booking.span.first)
+      starts[id] = start
+      needs.push(start)
+    }
   }
+
+  (clear, to_wipe) = (access.clear_cards(db).size, access.count_cards_to_wipe(db))
+  Demand { supply: Supply { clear, to_wipe, needs }, starts }
 }
 
 // A recorder that's booked will need one, and so does one that's out and empty.
-fn needs_card(db: State, booking: Booking, now: Slot) -> Bool {
+fn needs_card(db: State, booking: Booking) -> Bool {
   item = access.item_of(db, booking)
   if item.kind is not :recorder { return false }
-  match booking.stage {
-    :booked => item.is_in_service
-    :out => db.card_in(booking.item_id) is none
-
-    // If they're taking it for a booking of their own, that has been counted already.
-    :offered(to_id) =>
-      bookings.joined_with_own(db, to_id, booking.item_id, booking.rest(now)).1.is_empty()
-  }
+  if booking.is_out() { db.card_in(booking.item_id) is none } else { item.is_in_service }
 }
 
-// Returns none unless this is a recorder that's still to be picked up.
-pub fn outlook_for(db: State, id: Str, booking: Booking, now: Slot) -> Outlook? {
-  if booking.is_out() or not needs_card(db, booking, now) { return none }
-  forecast.outlook(supply(db, now, except_id: id), max(now, booking.span.first))
+// If a loan is on offer, the ids of the taker's own bookings that will become part of it.
+fn taken_in_by(db: State, loan: Booking, now: Slot) -> List<Text> {
+  :offered(to_id) = loan.stage else return []
+  bookings.joined_with_own(db, to_id, loan.item_id, loan.rest(now)).1
+}
+
+// Returns none unless this is a booking of a recorder that's still to be picked up.
+pub fn Demand.outlook_for(self, id: Str) -> Outlook? {
+  start = try @starts.get(id)
+  var others = copy @supply
+  _ = others.needs.swap_remove(others.needs.find(start) else panic("each start is a need"))
+  forecast.outlook(others, start)
 }
 
 // When the first recorder that may get no card will need one.
 pub fn runs_out(db: State, now: Slot) -> Slot? {
-  Supply { clear, needs, .. } = supply(db, now)
+  Supply { clear, needs, .. } = Demand(db, now).supply
   needs.sorted().get(clear)
 }

@@ -52,7 +52,7 @@ export query list(user: User, db: State, moment: Now, zone: ServerZone) -> Catal
       .map(((id, booking)) => stretch(db, user, id, booking, now)),
   })
 
-  Catalog { now, listings, supply: card_supply.supply(db, now) }
+  Catalog { now, listings, supply: card_supply.Demand(db, now).supply }
 }
 
 fn stretch(db: State, user: User, id: Str, booking: Booking, now: Slot) -> Stretch {

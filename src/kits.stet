@@ -32,7 +32,7 @@ fn Piece.new(db: State, id: Str, booking: Booking, now: Slot) -> Piece {
     obstacle: if booking.is_out() { none } else { pick_up.obstacle(db, id, booking, now) },
     next: if booking.is_out() { next_turn(db, booking, now) } else { none },
     offered_to: if booking.stage is :offered(to_id) { account.name_of(db, to_id) } else { none },
-    outlook: card_supply.outlook_for(db, id, booking, now),
+    outlook: card_supply.Demand(db, now).outlook_for(id),
   }
 }
 
