@@ -1,4 +1,5 @@
 // A kit is a recorder and a microphone that were booked together, as the screens show them.
+import server/store
 import /share/forecast { Outlook }
 import /share/slots { Slot, Span }
 import ./access
@@ -25,6 +26,9 @@ pub data Turn { reporter_id: Text, reporter: Text, span: Span }
 pub data Kit { key id: Text, reporter_id: Text, reporter: Text, span: Span, pieces: List<Piece> }
 
 fn Piece.new(db: State, id: Str, booking: Booking, now: Slot) -> Piece {
+  // This runs for every booking, so walking a whole table would make a full diary very slow.
+  claim never uses store.Table.all
+
   Piece {
     id,
     gear: Gear(booking.item_id, access.item_of(db, booking)),
