@@ -137,6 +137,11 @@ pub fn current_bookings(db: State, now: Slot) -> List<(Text, Booking)> {
   current
 }
 
+pub fn current_bookings_of(db: State, item_id: Str, now: Slot) -> List<Booking> {
+  of_item = db.bookings.all_with_key(it => it.item, item_id).values()
+  of_item.filter(it => not it.has_lapsed(now)).sorted_by(it => it.span.first)
+}
+
 pub fn own_bookings(db: State, user_id: Str, now: Slot) -> List<(Text, Booking)> {
   current_bookings(db, now).filter(((_, booking)) => booking.reporter_id == user_id)
 }

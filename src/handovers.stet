@@ -47,7 +47,9 @@ export mutation offer(
   }
 
   used_cards.take_out(edit db, tx, ids, answer, slots.day_of(now), was_away: true)
-  for id in ids {
+
+  // Each check reads all of an item's bookings, so an id that's repeated mustn't repeat it.
+  for id in Set.of(ids) {
     loan = access.own_loan(db, tx, id)
     check_can_pass(db, id, loan, to_id, now)
     db.bookings.put(id, Booking { ..loan, stage: :offered(to_id) })

@@ -25,7 +25,7 @@ pub data Turn { reporter_id: Text, reporter: Text, span: Span }
 
 pub data Kit { key id: Text, reporter_id: Text, reporter: Text, span: Span, pieces: List<Piece> }
 
-fn Piece.new(db: State, id: Str, booking: Booking, now: Slot) -> Piece {
+fn Piece.new(db: State, id: Str, booking: Booking, outlook: Outlook?, now: Slot) -> Piece {
   // This runs for every booking, so walking a whole table would make a full diary very slow.
   claim never uses store.Table.all
 
@@ -36,15 +36,13 @@ fn Piece.new(db: State, id: Str, booking: Booking, now: Slot) -> Piece {
     obstacle: if booking.is_out() { none } else { pick_up.obstacle(db, id, booking, now) },
     next: if booking.is_out() { next_turn(db, booking, now) } else { none },
     offered_to: if booking.stage is :offered(to_id) { account.name_of(db, to_id) } else { none },
-    outlook: card_supply.Demand(db, now).outlook_for(id),
+    outlook,
   }
 }
 
 fn next_turn(db: State, loan: Booking, now: Slot) -> Turn? {
-  (_, next) = try access.current_bookings(db, now).first_where(((_, other)) => {
-    other.item_id == loan.item_id and other.reporter_id != loan.reporter_id
-  })
-
+  of_item = access.current_bookings_of(db, loan.item_id, now)
+  next = try of_item.first_where(other => other.reporter_id != loan.reporter_id)
   Turn {
     reporter_id: next.reporter_id,
     reporter: account.name_of(db, next.reporter_id),
@@ -54,7 +52,12 @@ fn next_turn(db: State, loan: Booking, now: Slot) -> Turn? {
 
 // Puts bookings together in kits, each with its recorder first. If one piece has come to be due
 // later than the other, they're shown apart.
-fn group(db: State, bookings: [(Text, Booking)], now: Slot) -> List<Kit> {
+fn group(
+  db: State,
+  bookings: [(Text, Booking)],
+  now: Slot,
+  outlook_for: fn(Str) -> Outlook?,
+) -> List<Kit> {
   var by_id = Map<Text, Kit>()
   for (booking_id, booking) in bookings {
     id: Text = "{booking.kit_id}-{booking.span.last}"
@@ -67,7 +70,7 @@ fn group(db: State, bookings: [(Text, Booking)], now: Slot) -> List<Kit> {
       pieces: [],
     })
 
-    kit.pieces.push(Piece(db, booking_id, booking, now))
+    kit.pieces.push(Piece(db, booking_id, booking, outlook_for(booking_id), now))
     kit.pieces.sort_by(piece => Int(piece.gear.kind))
   }
 
@@ -76,11 +79,17 @@ fn group(db: State, bookings: [(Text, Booking)], now: Slot) -> List<Kit> {
 
 // Those of `bookings` that haven't been picked up yet, in kits.
 pub fn booked(db: State, bookings: [(Text, Booking)], now: Slot) -> List<Kit> {
-  group(db, bookings.filter(((_, booking)) => not booking.is_out()), now)
+  demand = card_supply.Demand(db, now)
+  group(
+    db,
+    bookings.filter(((_, booking)) => not booking.is_out()),
+    now,
+    id => demand.outlook_for(id),
+  )
 }
 
 // Those that are out, with the kit that's due soonest first.
 pub fn out(db: State, bookings: [(Text, Booking)], now: Slot) -> List<Kit> {
-  group(db, bookings.filter(((_, booking)) => booking.is_out()), now)
+  group(db, bookings.filter(((_, booking)) => booking.is_out()), now, _ => none)
     .sorted_by(kit => kit.span.last)
 }
