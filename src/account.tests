@@ -125,3 +125,12 @@ test "a keeper who is added by a new ADMIN_EMAIL doesn't take an earlier one's n
     expect names.sorted() == ["Keeper", "Keeper 2", "Keeper 3"]
   })
 }
+
+test "a second space doesn't make a name different" with scenarios {
+  play(() => {
+    (ann, bo) = (joined("ann"), joined("bo"))
+    _ = ann.send(Server.account.rename(Edit.of("ann", "Ann Lee")))
+    expect bo.send(Server.account.rename(Edit.of("bo", "Ann  Lee"))) fails e
+      and e.message.starts_with("Someone is already called Ann Lee.")
+  })
+}
