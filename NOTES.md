@@ -34,7 +34,7 @@ Who sees and does what
 - A recorder and a microphone that are booked together are both booked or both refused. They can be picked up, passed on and returned separately.
 - Equipment can be picked up from the day before its booking, if nobody has it booked in between. A recorder can't be picked up without a clear card.
 - Something that's late can still be booked, but can't be picked up until it's back or is passed on.
-- No two people share a name, and no two items do. A keeper who is added by ADMIN_EMAIL starts as "Keeper", or as "Keeper 2" and so on if that's taken.
+- No two people share a name, and no two items do. Case, extra spaces and invisible characters don't make a name different. A keeper who is added by ADMIN_EMAIL starts as "Keeper", or as "Keeper 2" and so on if that's taken.
 - A late loan can't be passed to anyone but whoever has booked the item for now, if someone has.
 - A loan that's passed on stays the giver's until the other person takes it. They then have it until it was due, or to the end of their own booking if that follows straight on.
 - A reporter who said that a card was copied can take that back, until a keeper marks it for wiping. If it's still in an envelope, it keeps that number.

@@ -1,11 +1,11 @@
 // Joining, signing in, and a user's own account.
 import calls { Edit }
 import error
-import unicode
 import server/backend { Password, Session, User }
 import ../share/joining { anyone_may_join }
 import ./access
 import ./account_mail
+import ./names
 import ./state { database, State }
 
 pub type UserName = state.UserName
@@ -14,9 +14,9 @@ pub fn name_of(db: State, user_id: Str) -> Text { db.names.get(user_id) else "" 
 
 // People pass equipment to each other by name, so no two may share one.
 pub fn check_name_is_free(db: State, user_id: Str, name: Str) {
-  wanted = unicode.name_key(name)
+  wanted = names.key_of(name)
   for (id, taken) in db.names.all().to_list() {
-    if id != user_id and unicode.name_key(taken) == wanted {
+    if id != user_id and names.key_of(taken) == wanted {
       fail calls.invalid("Someone is already called {taken}. Add a surname or an initial.")
     }
   }

@@ -3,13 +3,13 @@
 //
 // Nothing here sets a password or an address, since whoever can do that can sign in as anyone, and
 // read what's private to them. People choose their own passwords, by a link that's mailed to them.
-import unicode
 import server/backend { After, Staff, Tx }
 import server/members
 import server/password_reset
 import ./account
 import ./account { UserName }
 import ./account_mail
+import ./names
 import ./roles
 import ./roles { Role }
 import ./state { database, State }
@@ -30,9 +30,9 @@ pub fn add_first_keeper() {
 
 // No two people share a name, so if "Keeper" is taken this is "Keeper 2", and so on.
 fn free_keeper_name(db: State) -> UserName {
-  taken = Set.of(db.names.all().values().map(name => unicode.name_key(name)))
+  taken = Set.of(db.names.all().values().map(name => names.key_of(name)))
   var name: Text = "Keeper", count = 1
-  while taken.has(unicode.name_key(name)) {
+  while taken.has(names.key_of(name)) {
     count += 1
     name = "Keeper {count}"
   }

@@ -1,11 +1,11 @@
 // The keeper's changes to what the station owns.
 import calls { Edit }
-import unicode
 import server/backend { ServerZone, Staff, Tx }
 import /share/gear { Kind, Tape }
 import ./access
 import ./account
 import ./catalog { Gear }
+import ./names
 import ./rows/card { Card, CardNumber }
 import ./rows/item { Description, Item, ItemName }
 import ./starter_stock
@@ -89,9 +89,9 @@ export mutation remove_item(_: Staff, edit db: State, edit tx: Tx, zone: ServerZ
 
 // People ask for an item by its name, so no two may share one.
 fn check_name_is_free(db: State, name: Str, except_id: Str = "") {
-  wanted = unicode.name_key(name)
+  wanted = names.key_of(name)
   for (id, other) in access.items(db) {
-    if id != except_id and unicode.name_key(other.name) == wanted {
+    if id != except_id and names.key_of(other.name) == wanted {
       fail calls.invalid("There's already something called {other.name}.", field: "name")
     }
   }
