@@ -29,13 +29,19 @@ pub data Overview {
 }
 
 export query overview(staff: Staff, db: State, moment: Now, zone: ServerZone) -> Overview {
-  // Nothing is listed as safe to wipe unless its reporter has released it.
+  // Nothing is listed as safe to wipe unless its reporter has released it. The envelope has to be
+  // right too, or the keeper would open one with a held card in it.
   claim if succeeds {
-    every shown in result.copied { db.cards.row(shown.number)?.place is some(:copied(_)) }
+    every shown in result.copied {
+      db.cards.row(shown.number)?.place is some(:copied(release))
+        and release.envelope == shown.envelope
+    }
   }
 
   claim if succeeds {
-    every shown in result.marked { db.cards.row(shown.number)?.place is some(:wiping(_)) }
+    every shown in result.marked {
+      db.cards.row(shown.number)?.place is some(:wiping(envelope)) and envelope == shown.envelope
+    }
   }
 
   // This is the only place where the keeper finds a released card, so none may be left out.

@@ -31,7 +31,7 @@ pub data UsedCard {
 pub spec fn UsedCard.describes(self, used: Card) -> Bool {
   match used.place {
     :held(held) => @is_held and @envelope == held.number
-    :copied(_) => not @is_held
+    :copied(release) => not @is_held and @envelope == release.envelope
     :spare | :loaded(_) | :lent(_) | :wiping(_) => false
   }
 }
