@@ -4,6 +4,12 @@
 - **What if a reporter leaves while a card is held for them?** The brief says that only they can release it, however overdue it is, so nobody can override that. The card stays in its envelope until they sign in and confirm. A keeper can enable their account again for that.
 - **Is there only one cupboard keeper?** The brief has one, but volunteers go on holiday. So a keeper can make someone else a keeper too, and every keeper can read the interview notes. There's no separate administrator who could.
 - **Does the card go with the recorder when it's passed on?** The brief doesn't say. Here it never does, so that nobody can record over, hear or release another reporter's interviews. Whoever takes over needs a clear card.
+- **Should a keeper be able to hold a card that's listed as clear?** If one turns up with an interview on it that nobody recorded, she can't. She can remove it from the stock, so that it isn't lent, or its reporter can borrow it and return it as their only copy.
+- **Should the keeper be told when a reporter takes back "it can be wiped"?** The card then can't be marked, and her screen lists it in an envelope. But if the reporter is at home, it's still lying in the wiping tray, and nothing asks her to move it.
+- **Should a loan and its reporter's next booking of the item be one loan?** An extension or a take-over joins them, so returning it early gives up that booking too. A pick-up doesn't, so someone with two bookings in a row is late when the first ends, and can't pass the item on until they extend it.
+- **Should the forecast count bookings that could be picked up early?** It only counts those that start no later than yours. So three people who collect a day early can take the last cards from someone who was told that there should be one. Counting them would warn more often.
+- **Should disabling a keeper end the invitations that they sent?** It doesn't, so one that's for a keeper still works, and gives access to the notes. People lists them, with a Delete button.
+- **Should a reporter's screen say that a keeper has canceled their booking?** Only a mail does, and that's dropped if it can't be sent for 12 hours.
 
 ## Rules that always hold
 Cards
@@ -11,7 +17,7 @@ Cards
 - The same goes for a card that's out with a reporter. If a keeper checks in their recorder, the card is held.
 - A reporter who can sign in can always release their own held card, however overdue it is.
 - A card goes where its reporter's answer says, however short of cards the cupboard is. Nothing else that they do releases one.
-- Only a clear card is lent. A used card is clear again only once a keeper has marked it for wiping, and then said that it's wiped.
+- Only a clear card is lent. A used card is clear again only once a keeper has marked it for wiping, and then said that it's wiped. A marked card that's removed from the stock can also be added again as a clear one.
 - A recorder has at most one card, and never changes hands with someone's used card in it.
 - No envelope number is used twice.
 
@@ -34,7 +40,7 @@ Who sees and does what
 - A recorder and a microphone that are booked together are both booked or both refused. They can be picked up, passed on and returned separately.
 - Equipment can be picked up from the day before its booking, if nobody has it booked in between. A recorder can't be picked up without a clear card.
 - Something that's late can still be booked, but can't be picked up until it's back or is passed on.
-- No two people share a name, and no two items do. Case, extra spaces and invisible characters don't make a name different. A keeper who is added by ADMIN_EMAIL starts as "Keeper", or as "Keeper 2" and so on if that's taken.
+- No two people share a name, and no two items do. Case, extra spaces and invisible characters don't make a name different, but a look-alike letter from another alphabet does. A keeper who is added by ADMIN_EMAIL starts as "Keeper", or as "Keeper 2" and so on if that's taken.
 - A late loan can't be passed to anyone but whoever has booked the item for now, if someone has.
 - A loan that's passed on stays the giver's until the other person takes it. They then have it until it was due, or to the end of their own booking if that follows straight on.
 - A reporter who said that a card was copied can take that back, until a keeper marks it for wiping. If it's still in an envelope, it keeps that number.
