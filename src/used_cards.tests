@@ -7,6 +7,7 @@ import ./station { book, booked_by, booking_ids, borrow, give_back, item_id, onl
 import ./returns
 import ./stock
 import ./card_box
+import ./extensions
 
 with scenarios, test_tabs
 
@@ -113,6 +114,24 @@ test "a reporter can release their card however overdue it is, and it goes back 
     later_keeper.send(Server.cupboard.mark_for_wiping(4))
     later_keeper.send(Server.cupboard.mark_wiped(4))
     borrow(later_ann, ["Heron"], card: 4)
+  })
+}
+
+test "a card that has been held for 91 days stays held when its reporter extends another loan" {
+  play(() => {
+    (_, ann) = (stocked(), joined("ann"))
+    borrow(ann, ["Heron"], card: 1)
+    give_back(ann, ["Heron"], only_copy(1))
+    move_clock(24h * 91)
+
+    (later_keeper, later_ann) = (signed_in("keeper"), signed_in("ann"))
+    borrow(later_ann, ["Robin"], card: 2)
+    afternoon = station.monday_morning + 91 * 3 + 1
+    later_ann.send(Server.extensions.keep_until(booking_ids(later_ann, ["Robin"]), afternoon))
+    card = later_ann.send(Server.used_cards.one(1))
+    expect card.is_held and card.is_mine and card.envelope == 1
+    expect later_keeper.send(Server.cupboard.mark_for_wiping(1)) fails e
+      and e.message.starts_with("Don't wipe card 1.")
   })
 }
 
