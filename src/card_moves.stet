@@ -1,6 +1,6 @@
-// The only ways to change a card. `State.rules` knows who made a change, but not what they asked
-// for, so a slip in any of a reporter's own calls could give up their card. To rule that out, only
-// `release_card` can make a card copied, and main.stet lists the mutations that may reach it.
+// The ways to change a card. `State.rules` knows who made a change, but not what they asked for, so
+// a slip in any of a reporter's own calls could give up their card. To rule that out, a release has
+// to be counted, and main.stet lists the mutations that may count one.
 part of state
 
 pub fn State.move_card(edit self, number: Int, place: Place) {
@@ -10,6 +10,7 @@ pub fn State.move_card(edit self, number: Int, place: Place) {
 }
 
 pub fn State.release_card(edit self, number: Int, release: Release) {
+  @releases.add_one()
   @cards.put(number, Card { place: :copied(release) })
 }
 

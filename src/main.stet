@@ -19,6 +19,7 @@ import ./notes
 import ./people
 import ./returns
 import ./routes
+import ./rows/releases { Releases }
 import ./state { database }
 import ./today
 import ./used_cards
@@ -42,9 +43,10 @@ claim never uses private_rows.Private.new except [
   handovers.offer,
 ]
 
-// A card only becomes copied in the four mutations that bring its reporter's word. Each has a claim
-// that it does what they said, and package.stet stops other code from calling them.
-claim never uses state.State.release_card except [
+// A card only becomes copied in the four mutations that bring its reporter's word, since
+// `State.rules` refuses a release that isn't counted. Each has a claim that it does what they said,
+// and package.stet stops other code from calling them.
+claim never uses Releases.add_one except [
   used_cards.confirm_copied,
   returns.give_back,
   returns.take_card_out,

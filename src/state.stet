@@ -14,6 +14,7 @@ import ./rows/card { Card, CardIndexes, Place, Release }
 import ./rows/entry { Entry }
 import ./rows/item { Item }
 import ./rows/note { Note }
+import ./rows/releases { Releases }
 import ./rules/booking_rules
 import ./rules/card_rules
 
@@ -28,6 +29,7 @@ pub type State {
 
   // By number. card_moves.stet has the ways to change one.
   pub readonly cards: store.Table<Int, Card, store.InMemory, CardIndexes> = store.Table(),
+  releases: Releases = Releases(),
   pub last_envelope: Int = 0,                                  // the number of the newest one
   pub notes: store.Table<Int, Private<Note>> = store.Table(),  // by envelope
 
@@ -64,7 +66,7 @@ pub State is saved_state.Stored {
   // This runs after every change, whichever mutation, job or sign-up made it. If a rule is broken,
   // nothing is saved. Each `proved require` shows that no mutation or job can break its rule.
   fn rules(before: State, after: State, edit tx: saved_state.Tx) {
-    State { names, items, cards, last_envelope: _, notes, bookings, log } = after
+    State { names, items, cards, releases, last_envelope: _, notes, bookings, log } = after
     is_keeper = tx.role >= Role.keeper.rank()
 
     only_own_name = names.all_changes(before.names, (member_id, _, _) => member_id == tx.user_id)
@@ -82,6 +84,14 @@ pub State is saved_state.Stored {
 
     kept_audio = tx.keeps_rule("only its reporter can release a card", audio_is_safe)
     proved require kept_audio
+
+    none_released =
+      cards.all_changes(before.cards, (_, was, now) => not card_rules.is_release(was, now))
+    kept_word = tx.keeps_rule(
+      "a card is only released on its reporter's word",
+      none_released or releases.count > before.releases.count,
+    )
+    proved require kept_word
 
     cards_in_order = cards.all_changes(before.cards, (_, was, now) => {
       card_rules.is_allowed_step(was, now, tx.user_id, is_keeper)

@@ -16,9 +16,11 @@ fn held_for(reporter_id: Str, number: Int = 1) -> Place {
   :held(card.Envelope { number, reporter_id, since: day, was_away: false })
 }
 
-fn copied_by(reporter_id: Str) -> Place {
-  :copied(card.Release { reporter_id, since: day, envelope: none, was_away: false })
+fn release_by(reporter_id: Str) -> Release {
+  Release { reporter_id, since: day, envelope: none, was_away: false }
 }
+
+fn copied_by(reporter_id: Str) -> Place { :copied(release_by(reporter_id)) }
 
 fn heron_for(reporter_id: Str, first: Int, last: Int) -> Booking {
   Booking {
@@ -98,9 +100,19 @@ test "nobody can lend, wipe, clear or remove a card that's held or out, not even
 }
 
 test "only its reporter can say that a card is copied, or take that back" {
-  expect moving("ann", 3, copied_by("ann")) == ""
-  expect moving(each("bo", "keeper", ""), each(2, 3), copied_by("ann")).contains("its reporter")
+  expect broken_by("ann", db => db.release_card(3, release_by("ann"))) == ""
+  (other, number) = (each("bo", "keeper", ""), each(2, 3))
+  expect broken_by(other, db => db.release_card(number, release_by("ann")))
+    .contains("only its reporter")
   expect moving(each("bo", "keeper"), 4, held_for("ann", 2)).contains("one step at a time")
+}
+
+test "not even its reporter's own call can release a card by writing to the table" {
+  (number, rule) = (each(2, 3), "its reporter's word")
+  expect moving("ann", number, copied_by("ann")).contains(rule)
+  expect broken_by("ann", db => {
+    _ = db.cards.update(number, used => { used.place = copied_by("ann") })
+  }).contains(rule)
 }
 
 test "only a keeper wipes a card, and only one that they've marked" {
@@ -141,7 +153,7 @@ test "a recorder never changes hands with a used card in it" {
   expect broken_by(each("ann", "keeper"), db => db.bookings.remove("anns")).contains(rule)
   expect moving("bo", 1, lent_to("bo", "wren")).contains(rule)
   expect broken_by("ann", db => {
-    db.cards.put(2, Card { place: copied_by("ann") })
+    db.release_card(2, release_by("ann"))
     db.bookings.remove("anns")
   }) == ""
 }

@@ -20,6 +20,10 @@ pub fn keeps_audio_safe(was: Card?, now: Card?, user_id: Str) -> Bool {
   }
 }
 
+pub fn is_release(was: Card?, now: Card?) -> Bool {
+  now?.place is some(:copied(_)) and was?.place is not some(:copied(_))
+}
+
 // Every step that a card can take, and who may take it.
 pub fn is_allowed_step(was: Card?, now: Card?, user_id: Str, is_keeper: Bool) -> Bool {
   match (was?.place, now?.place) {

@@ -1,0 +1,12 @@
+// How many times a reporter has said that a card can be wiped. `State.rules` refuses a change that
+// releases a card without adding to this. It has a module of its own so that not even the parts of
+// the state can set it, which leaves `add_one`, and main.stet lists who may reach that.
+import server/store
+
+pub type Releases { pub readonly count: Int = 0 }
+
+pub Releases is store.Row
+
+pub fn Releases.new() -> Releases { Releases {} }
+
+pub fn Releases.add_one(edit self) { @count += 1 }
