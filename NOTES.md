@@ -1,24 +1,20 @@
 # Notes
 
 ## Open questions
-- **What if a reporter leaves while a card is held for them?** The brief says that only they can release it, however overdue it is, so nobody can override that. The card stays in its envelope until they sign in and confirm. A keeper can enable their account again for that.
-- **Is there only one cupboard keeper?** The brief has one, but volunteers go on holiday. So a keeper can make someone else a keeper too, and every keeper can read the interview notes. There's no separate administrator who could.
-- **Does the card go with the recorder when it's passed on?** The brief doesn't say. Here it never does, so that nobody can record over, hear or release another reporter's interviews. Whoever takes over needs a clear card.
 - **Should a keeper be able to hold a card that's listed as clear?** If one turns up with an interview on it that nobody recorded, she can't. She can remove it from the stock, so that it isn't lent, or its reporter can borrow it and return it as their only copy.
 - **Should the keeper be told when a reporter takes back "it can be wiped"?** The card then can't be marked, and her screen lists it in an envelope. But if the reporter is at home, it's still lying in the wiping tray, and nothing asks her to move it.
 - **Should a loan and its reporter's next booking of the item be one loan?** An extension or a take-over joins them, so returning it early gives up that booking too. A pick-up doesn't, so someone with two bookings in a row is late when the first ends, and can't pass the item on until they extend it.
-- **Should the forecast count bookings that could be picked up early?** It only counts those that start no later than yours. So three people who collect a day early can take the last cards from someone who was told that there should be one. Counting them would warn more often.
 - **Should disabling a keeper end the invitations that they sent?** It doesn't, so one that's for a keeper still works, and gives access to the notes. People lists them, with a Delete button.
-- **Should a reporter's screen say that a keeper has canceled their booking?** Only a mail does, and that's dropped if it can't be sent for 12 hours.
 
 ## Rules that always hold
 Cards
 - A held card can't be lent, marked for wiping or removed from the stock until its reporter confirms that the audio is copied, however overdue it is. A keeper can't confirm for them.
 - The same goes for a card that's out with a reporter. If a keeper checks in their recorder, the card is held.
 - A reporter who can sign in can always release their own held card, however overdue it is.
+- A card that's held for someone who has left stays held. A keeper can enable their account again, so that they can confirm.
 - A card goes where its reporter's answer says, however short of cards the cupboard is. Nothing else that they do releases one.
 - Only a clear card is lent. A used card is clear again only once a keeper has marked it for wiping, and then said that it's wiped. A marked card that's removed from the stock can also be added again as a clear one.
-- A recorder has at most one card, and never changes hands with someone's used card in it.
+- A recorder has at most one card, and never changes hands with someone's used card in it. So a card never goes on with a recorder that's passed on, and whoever takes over needs a clear one.
 - No envelope number is used twice.
 
 Bookings
@@ -31,6 +27,7 @@ Who sees and does what
 - A note about who was interviewed is visible only to the reporter who wrote it and to keepers. Only that reporter can write it. It's never put in a mail or in the logbook.
 - A visitor sees only the sign-in form. People join by a keeper's invitation.
 - A reporter sees the equipment, who has booked it and when, which cards are clear, and their own envelopes. They book, pick up, pass on and return equipment, and put clear cards in recorders.
+- There may be several keepers, who all read notes.
 - A keeper is a reporter too. Only keepers see every card, the logbook and people's email addresses, and only they change the stock, wipe cards and manage accounts.
 - Nothing in the logbook is ever changed or removed.
 
@@ -47,10 +44,10 @@ Who sees and does what
 - A reporter can swap a full card during a loan, and is asked the same question as on a return.
 - Anyone can put a clear card in a recorder that's in the cupboard, or move one from another there. Only whoever has a recorder that's out can put one in it.
 - A pick-up, a check-in or a take-over is refused if the card, the holder or the due time that its screen showed has changed. So is a card for a loan that has ended meanwhile. The person looks again, and then repeats it.
-- A note is deleted when its card is marked for wiping.
-- The card forecast assumes that each recorder booking uses up one clear card, and that none comes back in time. A recorder that's out and empty, or being passed on, needs its card now. Bookings that start together each count the others as ahead of them. Cards are "running low" for a booking if only one or two would be left for it.
+- A note is deleted when its card is marked for wiping. It can stay in the server's files and backups after that.
+- The card forecast assumes that each recorder booking uses up one clear card, and that none comes back in time. A recorder that's out and empty, or being passed on, needs its card now. Bookings that start together each count the others as ahead of them. Later ones aren't counted, though they could be picked up early. Cards are "running low" for a booking if only one or two would be left for it.
 - An item that's out of service can't be booked, picked up or passed on. Its bookings stay, with a warning. An item can only be removed while it isn't booked or out.
 - At 8 each morning, anyone with something to do gets one mail. It covers what to pick up today or tomorrow, what's due or late, a shortage of cards, and every third day an envelope that's still held. A keeper's also says how many cards are safe to wipe, and whether clear ones may run out within a week.
-- A keeper can ask for a held card by mail, at most once a day for each envelope. A reporter is also mailed if a keeper cancels their booking or checks in their loan.
+- A keeper can ask for a held card by mail, at most once a day for each envelope. A reporter is also mailed if a keeper cancels their booking or checks in their loan, and no screen tells them.
 - The logbook records each time that an item or a card moves, but not bookings. Its screen shows the latest 2,000 entries.
 - A mail that can't be sent for 12 hours is dropped.
