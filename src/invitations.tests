@@ -1,6 +1,11 @@
 // An invitation is only as good as the keeper who last sent it.
+import random
+import tasks
 import test_tabs { css }
-import server/scenarios { Checkpoint, TestClient, anonymous, checkpoint, last_as_reply, wait }
+import server/scenarios {
+  Checkpoint, TestClient, anonymous, checkpoint, kill, last_as_reply, move_clock, set_peer, start,
+  wait,
+}
 import ./account { signed_in }
 import ./main { play }
 import ./people { invited }
@@ -60,5 +65,111 @@ test "a keeper's invitations end for good when they're disabled or demoted" with
     expect tab.texts(ended) == ["lee@example.com, keeper, invitation ended"]
     tab.click("Delete lee@example.com")
     expect tab.count(ended) == 0
+  })
+}
+
+// ## At random
+
+// What a plain record says of a guest's invitation.
+type Standing = uninvited | sent_by(keeper: Int) | ended | accepted
+
+type Office {
+  first: TestClient,
+  keeper_ids: List<Text>,
+  removals: List<Set<Removal>> = [Set(), Set()],  // that are in force, for each of those
+  guests: List<Standing> = List.filled(12, Standing.uninvited),
+  since: Checkpoint,
+}
+
+fn guest_name(guest: Int) -> Text { "guest{guest}x" }
+
+fn Office.invite(edit self, keeper: Int, guest: Int, role: Role) {
+  if not @removals[keeper].is_empty() or @guests[guest] is :accepted { return }
+  invite(signed_in("keeper{keeper}"), guest_name(guest), role)
+  @guests[guest] = :sent_by(keeper)
+}
+
+fn Office.set_removed(edit self, keeper: Int, removal: Removal, is_removed: Bool) {
+  set_removed(@first, @keeper_ids[keeper], removal, is_removed)
+  if is_removed {
+    @removals[keeper].add(removal)
+    @guests = @guests.map(it => if it == :sent_by(keeper) { Standing.ended } else { it })
+  } else {
+    _ = @removals[keeper].swap_remove(removal)
+  }
+}
+
+// Every button that People has for an account is tried, and then the guest asks for a new link.
+fn Office.try_to_revive(self, guest: Int) {
+  email: Text = "{guest_name(guest)}@example.com"
+  if @first.send(Server.people.list()).first_where(it => it.email == email) is some(person) {
+    _ = @first.post_call(Server.people.set_disabled(person.id, false))
+    _ = @first.post_call(Server.people.set_role(person.id, :keeper))
+  }
+
+  move_clock(11m)
+  anonymous().send(Server.reset.send_link(email))
+}
+
+fn Office.try_links(edit self, guest: Int) {
+  if @guests[guest] is :accepted { return }
+  has_joined = joins(guest_name(guest), @since)
+  expect has_joined == (@guests[guest] is :sent_by(_))
+  if has_joined { @guests[guest] = :accepted }
+}
+
+test "someone joins just if the keeper who last invited them has been a keeper ever since" {
+  set_time_limit(2m)
+  seed = each(1..=6)
+  play(() => {
+    keeper_ids = [invited("keeper0", :keeper).1, invited("keeper1", :keeper).1]
+    var office = Office { first: signed_in("keeper"), keeper_ids, since: checkpoint() }
+    var dice = random.new(seed)
+    for _ in 0..100 {
+      (keeper, guest) = (dice.below(2), dice.below(office.guests.size))
+      match dice.below(16) {
+        0..=6 => office.invite(keeper, guest, Role.all[dice.below(2)])
+        7 => office.set_removed(keeper, Removal.all[dice.below(2)], true)
+        8..=11 => office.set_removed(keeper, Removal.all[dice.below(2)], false)
+        12..=14 => office.try_to_revive(guest)
+        else => office.try_links(guest)
+      }
+    }
+
+    for guest in 0..office.guests.size { office.try_links(guest) }
+    accounts = office.first.send(Server.people.list())
+    expect accounts.size == 3 + office.guests.count(it => it is not :uninvited)
+    for guest, standing in office.guests {
+      if standing is :accepted { _ = signed_in(guest_name(guest)).send(Server.account.me()) }
+    }
+  })
+}
+
+test "an invitation that's still waiting to be mailed ends too, and stays ended after a restart" {
+  removal = each(Removal.all)
+  play(() => {
+    (first, (kim, kim_id), since) = (signed_in("keeper"), invited("kim", :keeper), checkpoint())
+    set_peer("smtp", :down)
+    invite(kim, "lee", :keeper)
+    set_removed(first, kim_id, removal, true)
+    kill()
+    set_peer("smtp", :ok)
+    start([])
+    wait(1m)
+    expect not joins("lee", since)
+  })
+}
+
+test "an invitation that's sent just as its keeper is removed doesn't work" {
+  (removal, kims_turn) = (each(Removal.all), each(0, 1))
+  play(() => {
+    (first, (kim, kim_id), since) = (signed_in("keeper"), invited("kim", :keeper), checkpoint())
+    _ = tasks.map_index(2, i => if i == kims_turn {
+      _ = kim.post_call(Server.people.invite("lee", "lee@example.com", :keeper))
+    } else {
+      set_removed(first, kim_id, removal, true)
+    })
+
+    expect not joins("lee", since)
   })
 }
