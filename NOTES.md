@@ -4,7 +4,6 @@
 - **Should a keeper be able to hold a card that's listed as clear?** If one turns up with an interview on it that nobody recorded, she can't. She can remove it from the stock, so that it isn't lent, or its reporter can borrow it and return it as their only copy.
 - **Should the keeper be told when a reporter takes back "it can be wiped"?** The card then can't be marked, and her screen lists it in an envelope. But if the reporter is at home, it's still lying in the wiping tray, and nothing asks her to move it.
 - **Should a loan and its reporter's next booking of the item be one loan?** An extension or a take-over joins them, so returning it early gives up that booking too. A pick-up doesn't, so someone with two bookings in a row is late when the first ends, and can't pass the item on until they extend it.
-- **Should disabling a keeper end the invitations that they sent?** It doesn't, so one that's for a keeper still works, and gives access to the notes. People lists them, with a Delete button.
 
 ## Rules that always hold
 Cards
@@ -26,6 +25,7 @@ Bookings
 Who sees and does what
 - A note about who was interviewed is visible only to the reporter who wrote it and to keepers. Only that reporter can write it. It's never put in a mail or in the logbook.
 - A visitor sees only the sign-in form. People join by a keeper's invitation.
+- Nobody joins by the invitation of someone who has since been disabled or demoted. One that was sent before the app recorded its sender is the exception, until it's sent again.
 - A reporter sees the equipment, who has booked it and when, which cards are clear, and their own envelopes. They book, pick up, pass on and return equipment, and put clear cards in recorders.
 - There may be several keepers, who all read notes.
 - A keeper is a reporter too. Only keepers see every card, the logbook and people's email addresses, and only they change the stock, wipe cards and manage accounts.
@@ -38,6 +38,7 @@ Who sees and does what
 - Equipment can be picked up from the day before its booking, if nobody has it booked in between. A recorder can't be picked up without a clear card.
 - Something that's late can still be booked, but can't be picked up until it's back or is passed on.
 - No two people share a name, and no two items do. Case, extra spaces and invisible characters don't make a name different, but a look-alike letter from another alphabet does. A keeper who is added by ADMIN_EMAIL starts as "Keeper", or as "Keeper 2" and so on if that's taken.
+- Disabling or demoting a keeper ends, for good, each unaccepted invitation that they last sent. People shows it as ended until a keeper deletes it or invites that address afresh. Its name and address are free meanwhile.
 - A late loan can't be passed to anyone but whoever has booked the item for now, if someone has.
 - A loan that's passed on stays the giver's until the other person takes it. They then have it until it was due, or to the end of their own booking if that follows straight on.
 - A reporter who said that a card was copied can take that back, until a keeper marks it for wiping. If it's still in an envelope, it keeps that number.

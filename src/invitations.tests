@@ -1,7 +1,7 @@
 // An invitation is only as good as the keeper who last sent it.
 import random
 import tasks
-import test_tabs { css }
+import test_tabs { BrowserTab, css }
 import server/scenarios {
   Checkpoint, TestClient, anonymous, checkpoint, kill, last_as_reply, move_clock, set_peer, start,
   wait,
@@ -36,6 +36,10 @@ fn joins(name: Str, since: Checkpoint) -> Bool {
   })
 }
 
+fn ended_in(tab: BrowserTab) -> List<Text> {
+  tab.texts(css(".person small")).filter(it => it.contains("ended"))
+}
+
 test "a keeper's invitations end for good when they're disabled or demoted" with test_tabs {
   removal = each(Removal.all)
   play(() => {
@@ -51,8 +55,8 @@ test "a keeper's invitations end for good when they're disabled or demoted" with
       expect not joins("lee", since) and not joins("max", since)
     }
 
-    (tab, ended) = (first.open_tab("/cupboard/people"), css(".person small", text: "ended"))
-    expect tab.texts(ended) == [
+    tab = first.open_tab("/cupboard/people")
+    expect ended_in(tab) == [
       "lee@example.com, keeper, invitation ended",
       "max@example.com, reporter, invitation ended",
     ]
@@ -62,9 +66,9 @@ test "a keeper's invitations end for good when they're disabled or demoted" with
     tab.type("Their email", "max@example.com")
     tab.click("Invite")
     expect joins("max", since) and signed_in("max").send(Server.account.me()).name == "max"
-    expect tab.texts(ended) == ["lee@example.com, keeper, invitation ended"]
+    expect ended_in(tab) == ["lee@example.com, keeper, invitation ended"]
     tab.click("Delete lee@example.com")
-    expect tab.count(ended) == 0
+    expect ended_in(tab).is_empty()
   })
 }
 

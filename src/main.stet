@@ -10,6 +10,7 @@ import server/compression
 import server/config
 import server/earlier_pages
 import server/http
+import server/members
 import server/private_rows
 import server/saved_state
 import ./access
@@ -52,6 +53,10 @@ claim never uses Releases.add_one except [
   returns.take_card_out,
   handovers.offer,
 ]
+
+// These end the invitations of a keeper who is removed. An invitee hasn't sent any.
+claim never uses members.disable except [people.set_disabled]
+claim never uses members.set_role except [people.set_role, people.Invitation.save]
 
 fn main() {
   system.private_file_modes()  // so that this machine's other users can't read what it saves

@@ -12,6 +12,7 @@ import ./roles { Role }
 import ./rows/booking { Booking, BookingIndexes }
 import ./rows/card { Card, CardIndexes, Place, Release }
 import ./rows/entry { Entry }
+import ./rows/invitation { EndedInvitation }
 import ./rows/item { Item }
 import ./rows/note { Note }
 import ./rows/releases { Releases }
@@ -26,6 +27,10 @@ pub type State {
   // By user id. Show these to others, and not email addresses.
   pub names: store.Table<Text, UserName> = store.Table(),
   pub items: store.Table<Text, Item> = store.Table(),  // by id
+
+  // Both are by the id of whoever was invited. An inviter is the keeper who last did that.
+  pub inviters: store.Table<Text, Text> = store.Table(),
+  pub ended_invitations: store.Table<Text, EndedInvitation> = store.Table(),
 
   // By number. card_moves.stet has the ways to change one.
   pub readonly cards: store.Table<Int, Card, store.InMemory, CardIndexes> = store.Table(),
@@ -66,7 +71,19 @@ pub State is saved_state.Stored {
   // This runs after every change, whichever mutation, job or sign-up made it. If a rule is broken,
   // nothing is saved. Each `proved require` shows that no mutation or job can break its rule.
   fn rules(before: State, after: State, edit tx: saved_state.Tx) {
-    State { names, items, cards, releases, last_envelope: _, notes, bookings, log } = after
+    State {
+      names,
+      items,
+      inviters,
+      ended_invitations: _,
+      cards,
+      releases,
+      last_envelope: _,
+      notes,
+      bookings,
+      log,
+    } = after
+
     is_keeper = tx.role >= Role.keeper.rank()
 
     only_own_name = names.all_changes(before.names, (member_id, _, _) => member_id == tx.user_id)
@@ -77,6 +94,14 @@ pub State is saved_state.Stored {
     same_items = items.all_changes(before.items, (_, _, _) => false)
     kept_stock = tx.keeps_rule("only a keeper can change the equipment", same_items or is_keeper)
     proved require kept_stock
+
+    only_own_invitations = inviters.all_changes(before.inviters, (_, _, keeper_id) => {
+      is_keeper and (keeper_id is none or keeper_id == tx.user_id)
+    })
+
+    kept_inviters =
+      tx.keeps_rule("an invitation is in the name of the keeper who sent it", only_own_invitations)
+    proved require kept_inviters
 
     audio_is_safe = cards.all_changes(before.cards, (_, was, now) => {
       card_rules.keeps_audio_safe(was, now, tx.user_id)

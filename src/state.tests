@@ -78,6 +78,13 @@ test "only a keeper can change the equipment" {
   expect broken_by("ann", db => db.items.remove("heron")).contains("the equipment")
 }
 
+test "an invitation is in the name of the keeper who sent it" {
+  rule = "the keeper who sent it"
+  expect broken_by("keeper", db => db.inviters.put("lee", "keeper")) == ""
+  expect broken_by("keeper", db => db.inviters.put("lee", "kim")).contains(rule)
+  expect broken_by("ann", db => db.inviters.put("lee", "ann")).contains(rule)
+}
+
 fn moving(user_id: Str, number: Int, place: Place) -> Text {
   broken_by(user_id, db => db.cards.put(number, Card { place }))
 }

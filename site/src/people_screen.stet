@@ -52,7 +52,7 @@ view PersonRow(person: Person) {
       <strong>{person.name}</strong>
       <small>
         "{person.email}, {person.role.name}"
-        if person.is_invited { ", invited" }
+        if person.has_ended { ", invitation ended" } else if person.is_invited { ", invited" }
         if person.is_disabled { ", disabled" }
       </small>
     </div>
@@ -62,23 +62,7 @@ view PersonRow(person: Person) {
 
 view PersonButtons(person: Person) {
   <div class="row">
-    for role in Role.all if role != person.role {
-      <button
-        class="small"
-        aria-label="Make {person.email} {role.name}"
-        on.click={await Server.people.set_role(person.id, role)}
-      >
-        "Make {role.name}"
-      </button>
-    }
-    verb = if person.is_disabled { "Enable" } else { "Disable" }
-    <button
-      class="small"
-      aria-label="{verb} {person.email}"
-      on.click={await Server.people.set_disabled(person.id, not person.is_disabled)}
-    >
-      {verb}
-    </button>
+    if not person.has_ended { <AccountButtons person={person}/> }
     if person.is_invited {
       <button
         class="small"
@@ -89,4 +73,24 @@ view PersonButtons(person: Person) {
       </button>
     }
   </div>
+}
+
+view AccountButtons(person: Person) {
+  for role in Role.all if role != person.role {
+    <button
+      class="small"
+      aria-label="Make {person.email} {role.name}"
+      on.click={await Server.people.set_role(person.id, role)}
+    >
+      "Make {role.name}"
+    </button>
+  }
+  verb = if person.is_disabled { "Enable" } else { "Disable" }
+  <button
+    class="small"
+    aria-label="{verb} {person.email}"
+    on.click={await Server.people.set_disabled(person.id, not person.is_disabled)}
+  >
+    {verb}
+  </button>
 }
