@@ -85,7 +85,9 @@ view AccountButtons(person: Person) {
       "Make {role.name}"
     </button>
   }
+
   verb = if person.is_disabled { "Enable" } else { "Disable" }
+
   <button
     class="small"
     aria-label="{verb} {person.email}"
