@@ -137,6 +137,8 @@ pub fn joined_with_own(
 }
 
 export mutation cancel(edit db: State, edit tx: Tx, zone: ServerZone, ids: List<Text>) {
+  claim every id: Text { ids.has(id) or db.bookings.row(id) == (old db).bookings.row(id) }
+
   now = station_clock.slot_at(tx.now, zone)
   for id in ids {
     booking = access.booking_to_end(db, tx, id)

@@ -146,6 +146,7 @@ export mutation check_in(
   card: Int?,
 ) {
   claim if succeeds { old db.bookings.row(id)?.reporter_id == reporter_id }
+  claim db.leaves_bookings_to_come(old db, station_clock.slot_at(old tx.now, zone))
 
   // The keeper only takes out the card that they were told of.
   claim every number: Int {

@@ -16,6 +16,7 @@ export mutation keep_until(
   last: Slot,
 ) {
   claim db.leaves_others_bookings(old db, old tx.user_id)
+  claim db.leaves_bookings_to_come(old db, station_clock.slot_at(old tx.now, zone))
 
   now = station_clock.slot_at(tx.now, zone)
   if last < now { fail calls.invalid("That time has already passed.") }

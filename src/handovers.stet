@@ -39,6 +39,7 @@ export mutation offer(
   }
 
   claim never uses TypedNote.open except [notes.save]
+  claim db.leaves_bookings_to_come(old db, station_clock.slot_at(old tx.now, zone))
 
   now = station_clock.slot_at(tx.now, zone)
   if ids.is_empty() { fail calls.invalid("Choose what you're passing on.") }
@@ -67,6 +68,8 @@ fn check_can_pass(db: State, id: Str, loan: Booking, to_id: Str, now: Slot) {
 
 // Either of them can call it off, and the giver still has the kit.
 export mutation call_off(edit db: State, edit tx: Tx, ids: List<Text>) {
+  claim every now: Slot { db.leaves_bookings_to_come(old db, now) }
+
   for id in ids {
     loan = access.offer_to_call_off(db, tx, id)
     db.bookings.put(id, Booking { ..loan, stage: :out })
@@ -85,6 +88,7 @@ export mutation take_over(
 ) {
   claim if succeeds and card is not none { db.has_lent_with(old db, ids, card, old tx.user_id) }
   claim db.leaves_others_bookings(old db, old tx.user_id)
+  claim db.leaves_bookings_to_come(old db, station_clock.slot_at(old tx.now, zone))
   claim if succeeds { db.are_due(ids, due) }
 
   now = station_clock.slot_at(tx.now, zone)

@@ -115,3 +115,13 @@ pub spec fn State.leaves_others_bookings(self, earlier: State, reporter_id: Str)
     }
   }
 }
+
+// Every booking that hadn't begun by `now`, and hadn't been picked up, is as it was. Each mutation
+// that changes a booking claims this, unless it's asked to cancel one or pick one up.
+pub spec fn State.leaves_bookings_to_come(self, earlier: State, now: Slot) -> Bool {
+  every id: Text {
+    if earlier.bookings.row(id) is some(was) and was.stage is :booked and was.span.first > now {
+      @bookings.row(id) == was
+    }
+  }
+}

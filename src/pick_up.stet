@@ -23,6 +23,7 @@ export mutation take_kit(
   // A recorder doesn't go out unless the card that they named is on record as theirs.
   claim if succeeds { db.has_lent_with(old db, ids, card, old tx.user_id) }
   claim db.leaves_others_bookings(old db, old tx.user_id)
+  claim every id: Text { ids.has(id) or db.bookings.row(id) == (old db).bookings.row(id) }
 
   now = station_clock.slot_at(tx.now, zone)
   if ids.is_empty() { fail calls.invalid("Choose what you're picking up.") }

@@ -21,6 +21,7 @@ export mutation give_back(
   }
 
   claim never uses TypedNote.open except [notes.save]
+  claim db.leaves_bookings_to_come(old db, station_clock.slot_at(old tx.now, zone))
 
   if ids.is_empty() { fail calls.invalid("Choose what you're returning.") }
   today = station_clock.day_at(tx.now, zone)

@@ -6,7 +6,7 @@ import server/members
 import server/private_rows { Private }
 import server/saved_state
 import server/store
-import /share/slots { Span }
+import /share/slots { Slot, Span }
 import ./logbook
 import ./roles { Role }
 import ./rows/booking { Booking, BookingIndexes }

@@ -72,6 +72,8 @@ export mutation update_item(_: Staff, edit db: State, id: Text, change: Edit<Det
 
 // A clear card that's in it goes back in the box, and bookings of it that have lapsed go with it.
 export mutation remove_item(_: Staff, edit db: State, edit tx: Tx, zone: ServerZone, id: Text) {
+  claim db.leaves_bookings_to_come(old db, station_clock.slot_at(old tx.now, zone))
+
   name = access.item(db, id).name
   now = station_clock.slot_at(tx.now, zone)
   for (booking_id, booking) in db.bookings.all_with_key(it => it.item, id).to_list() {
