@@ -3,7 +3,6 @@
 ## Open questions
 - **Should a keeper be able to hold a card that's listed as clear?** If one turns up with an interview on it that nobody recorded, she can't. She can remove it from the stock, so that it isn't lent, or its reporter can borrow it and return it as their only copy.
 - **Should the keeper be told when a reporter takes back "it can be wiped"?** The card then can't be marked, and her screen lists it in an envelope. But if the reporter is at home, it's still lying in the wiping tray, and nothing asks her to move it.
-- **Should a loan and its reporter's next booking of the item be one loan?** An extension or a take-over joins them, so returning it early gives up that booking too. A pick-up doesn't, so someone with two bookings in a row is late when the first ends, and can't pass the item on until they extend it.
 
 ## Rules that always hold
 Cards
@@ -18,7 +17,8 @@ Cards
 
 Bookings
 - Two bookings of one item never overlap. The second is refused, and the first is untouched.
-- Only its reporter or a keeper can change or cancel a booking. The exceptions are that someone who is offered a loan can take it or decline it, and that a booking which was never picked up is cleared away after it ends.
+- Only its reporter or a keeper can change or cancel a booking. The exceptions are that someone who is offered a loan can decline it or take it, with any booking that has become part of it, and that a booking which was never picked up is cleared away after it ends.
+- Nobody loses a booking that hasn't begun, and that they haven't picked up, unless they or a keeper cancel it.
 - Nobody is given a booking or a loan without agreeing to it.
 - An item is in one person's hands at a time.
 
@@ -33,20 +33,23 @@ Who sees and does what
 
 ## Other rules
 - Bookings go by mornings (until noon), afternoons (until 6 pm) and evenings (until midnight), in the station's time zone.
-- A booking can't start in the past or more than 180 days ahead, and lasts at most 14 days. A loan can be extended to at most 14 days from now. If it then reaches its reporter's own next booking of the item, it takes that in, however long it is.
+- A booking can't start in the past or more than 180 days ahead, and lasts at most 14 days. A loan can be extended to at most 14 days from now.
+- A loan runs on through its reporter's own bookings of the item that follow without a gap, however the two came to meet. It isn't due or late until they end. After a gap it's late, even if they've booked the item again.
+- Until such a booking begins, it stays a booking. It can be canceled, and a return, a check-in or a handover leaves it untouched. Once it has begun, it's part of the loan. Loans that an earlier release joined stay so.
+- If a loan is extended beyond a booking of its reporter's, the time after that becomes a new booking of theirs. The screen says so first.
 - A recorder and a microphone that are booked together are both booked or both refused. They can be picked up, passed on and returned separately.
 - Equipment can be picked up from the day before its booking, if nobody has it booked in between. A recorder can't be picked up without a clear card.
 - Something that's late can still be booked, but can't be picked up until it's back or is passed on.
 - No two people share a name, and no two items do. Case, extra spaces and invisible characters don't make a name different, but a look-alike letter from another alphabet does. A keeper who is added by ADMIN_EMAIL starts as "Keeper", or as "Keeper 2" and so on if that's taken.
 - Disabling or demoting a keeper ends, for good, each unaccepted invitation that they last sent. People shows it as ended until a keeper deletes it or invites that address afresh. Its name and address are free meanwhile.
 - A late loan can't be passed to anyone but whoever has booked the item for now, if someone has.
-- A loan that's passed on stays the giver's until the other person takes it. They then have it until it was due, or to the end of their own booking if that follows straight on.
+- A loan that's passed on stays the giver's until the other person takes it. They then have it until it was due, but only up to the start of any booking of the giver's that hasn't begun. From there it runs on through their own.
 - A reporter who said that a card was copied can take that back, until a keeper marks it for wiping. If it's still in an envelope, it keeps that number.
 - A reporter can swap a full card during a loan, and is asked the same question as on a return.
 - Anyone can put a clear card in a recorder that's in the cupboard, or move one from another there. Only whoever has a recorder that's out can put one in it.
 - A pick-up, a check-in or a take-over is refused if the card, the holder or the due time that its screen showed has changed. So is a card for a loan that has ended meanwhile. The person looks again, and then repeats it.
 - A note is deleted when its card is marked for wiping. It can stay in the server's files and backups after that.
-- The card forecast assumes that each recorder booking uses up one clear card, and that none comes back in time. A recorder that's out and empty, or being passed on, needs its card now. Bookings that start together each count the others as ahead of them. Later ones aren't counted, though they could be picked up early. Cards are "running low" for a booking if only one or two would be left for it.
+- The card forecast assumes that each recorder booking uses up one clear card, and that none comes back in time. A recorder that's out and empty, or being passed on, needs its card now. A booking that a loan runs on through needs none, unless that loan is being passed on. Bookings that start together each count the others as ahead of them. Later ones aren't counted, though they could be picked up early. Cards are "running low" for a booking if only one or two would be left for it.
 - An item that's out of service can't be booked, picked up or passed on. Its bookings stay, with a warning. An item can only be removed while it isn't booked or out.
 - At 8 each morning, anyone with something to do gets one mail. It covers what to pick up today or tomorrow, what's due or late, a shortage of cards, and every third day an envelope that's still held. A keeper's also says how many cards are safe to wipe, and whether clear ones may run out within a week.
 - A keeper can ask for a held card by mail, at most once a day for each envelope. A reporter is also mailed if a keeper cancels their booking or checks in their loan, and no screen tells them.

@@ -43,12 +43,28 @@ pub fn Span.overlaps(self, other: Span) -> Bool {
 
 // Stretches this over those of `later` that follow on from it without a gap. They're in order.
 pub fn Span.joined_with(self, later: [Span]) -> Span {
+  claim result.first == @first and result.last >= @last
+  claim every at in @last + 1..=result.last { later.any(other => other.has(at)) }
+
   var last = @last
   for other in later {
     if other.first <= last + 1 { last = max(last, other.last) }
   }
 
   Span { first: @first, last }
+}
+
+// What's left of this once `others` are cut out of it. Those are in order.
+pub fn Span.without(self, others: [Span]) -> List<Span> {
+  var left = List<Span>(), from: Int = @first
+  for other in others {
+    if not other.overlaps(self) { continue }
+    if from < other.first { left.push(Span { first: from, last: other.first - 1 }) }
+    from = other.last + 1
+  }
+
+  if from <= @last { left.push(Span { first: from, last: @last }) }
+  left
 }
 
 // Equipment can be picked up from the day before its booking starts.

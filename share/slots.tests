@@ -14,3 +14,15 @@ test "spans overlap if they share a slot, but not if they only touch" {
   expect not middle.overlaps(Span { first: 0, last: 2 })
   expect not middle.overlaps(Span { first: 6, last: 9 })
 }
+
+test "what's left of a span has just the slots that weren't cut out" (is_cut: [Bool; 8]) {
+  var cuts = List<Span>()
+  for at in 0..8 {
+    if is_cut[at] { cuts.push(Span { first: at, last: at }) }
+  }
+
+  left = Span { first: 2, last: 6 }.without(cuts)
+  for at in 0..8 {
+    expect left.any(it => it.has(at)) == (2 <= at <= 6 and not is_cut[at])
+  }
+}

@@ -40,6 +40,13 @@ pub fn span(booked: Span, now: Slot) -> Text {
 // When a loan that ends with `last` has to be back, as in "tomorrow by 6 pm".
 pub fn due(last: Slot, now: Slot) -> Text { "{day_name(last, now)} by {slots.part_of(last).ends}" }
 
+// For items that go out together, each with its name and when it's due.
+pub fn due_back(items: [(Text, Slot)], now: Slot) -> Text {
+  (_, first) = items.first() else return ""
+  if items.all(((_, last)) => last == first) { return "Due back {due(first, now)}" }
+  items.map(((name, last)) => "{name} is due back {due(last, now)}").join(", and ")
+}
+
 pub fn days_ago(days: Int) -> Text {
   if days <= 0 { "today" } else if days == 1 { "yesterday" } else { "{days} days ago" }
 }

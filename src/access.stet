@@ -6,6 +6,7 @@ import server/members { Member }
 import server/private_rows { Private }
 import /share/slots { Slot }
 import ./account
+import ./loans { Run }
 import ./roles { Role }
 import ./rows/booking { Booking }
 import ./rows/card { Card, Envelope, Loan, Release }
@@ -130,9 +131,15 @@ pub fn read_note(user: User, stored: Private<Note>) -> read Note? {
 // ## Bookings
 
 // Everyone sees who has what and when. These are in order of time, and leave out those that lapsed.
+// A booking that has become part of a loan is only there as that.
 pub fn current_bookings(db: State, now: Slot) -> List<(Text, Booking)> {
+  begun_ids = loans.begun_ids(db, now)
   var current = db.bookings.all().to_list()
-  current.retain(((_, booking)) => not booking.has_lapsed(now))
+  current.retain(((id, booking)) => not booking.has_lapsed(now) and not begun_ids.has(id))
+  for edit row in current {
+    if row.1.is_out() { row.1.span = Run(db, row.1, now).span }
+  }
+
   current.sort_by(((_, booking)) => booking.span.first)
   current
 }

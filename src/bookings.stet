@@ -7,6 +7,7 @@ import /share/wording
 import ./access
 import ./account
 import ./letters
+import ./loans
 import ./rows/booking { Booking }
 import ./state { State }
 import ./station_clock
@@ -77,13 +78,17 @@ fn book_item(
   item = access.item_in_service(db, item_id)
   if item.kind != kind { fail calls.invalid("{item.name} isn't a {kind.name}.") }
   booking = Booking { item_id, reporter_id: tx.user_id, kit_id, span, stage: :booked }
+  add(edit db, edit tx, booking, now)
+}
+
+pub fn add(edit db: State, edit tx: Tx, booking: Booking, now: Slot) {
   id = tx.new_id()
   check_is_free(db, id, booking, now)
   db.bookings.insert(id, booking)
 }
 
 // Refuses `wanted` if it would overlap any booking but the one that it replaces, which has `id`.
-fn check_is_free(db: State, id: Str, wanted: Booking, now: Slot) {
+pub fn check_is_free(db: State, id: Str, wanted: Booking, now: Slot) {
   // The rule against overlaps would hold if every booking were refused, so this says when one
   // isn't.
   claim succeeds == db.is_free(id, wanted.item_id, wanted.span)
@@ -99,50 +104,16 @@ fn check_is_free(db: State, id: Str, wanted: Booking, now: Slot) {
   fail calls.invalid("{who} already booked {name} for {wording.span(other.span, now)}.")
 }
 
-// Saves a loan of the user's. If it runs into later bookings of their own, it takes those in, since
-// they'd otherwise have to hand the item back to themselves.
-pub fn save_loan(edit db: State, tx: Tx, id: Str, wanted: Booking, now: Slot) {
-  claim if succeeds { db.bookings.row(id)?.item_id == wanted.item_id }
-  claim every other: Text {
-    other == id
-      or not db.bookings.has(other)
-      or db.bookings.row(other) == (old db).bookings.row(other)
-  }
-
-  (span, joined_ids) = joined_with_own(db, tx.user_id, wanted.item_id, wanted.span)
-  for joined_id in joined_ids {
-    invariant db.adds_no_overlap(old db)
-
-    if access.own_booking(db, tx, joined_id).is_out() { panic("only bookings are taken in") }
-    db.bookings.remove(joined_id)
-  }
-
-  loan = Booking { ..wanted, span }
-  check_is_free(db, id, loan, now)
-  db.bookings.put(id, loan)
-}
-
-// Stretches `span` over the reporter's bookings of this item that follow on from it without a gap.
-// Returns their ids too.
-pub fn joined_with_own(
-  db: State,
-  reporter_id: Str,
-  item_id: Str,
-  span: Span,
-) -> (Span, List<Text>) {
-  own = access.own_bookings(db, reporter_id, span.first)
-    .filter(((_, it)) => it.item_id == item_id and not it.is_out())
-  joined = span.joined_with(own.map(((_, it)) => it.span))
-  (joined, own.filter(((_, it)) => it.span.overlaps(joined)).map(((id, _)) => id))
-}
-
 export mutation cancel(edit db: State, edit tx: Tx, zone: ServerZone, ids: List<Text>) {
-  claim every id: Text { ids.has(id) or db.bookings.row(id) == (old db).bookings.row(id) }
+  claim every id: Text {
+    ids.has(id) or db.bookings.row(id) == (old db).bookings.row(id)
+  }
 
   now = station_clock.slot_at(tx.now, zone)
+  begun_ids = loans.begun_ids(db, now)
   for id in ids {
     booking = access.booking_to_end(db, tx, id)
-    if booking.is_out() {
+    if booking.is_out() or begun_ids.has(id) {
       fail calls.invalid("That has been picked up, so it has to be returned instead.")
     }
 

@@ -2,7 +2,7 @@
 import /share/forecast { Outlook, Supply }
 import /share/slots { Slot }
 import ./access
-import ./bookings
+import ./loans { Run }
 import ./rows/booking { Booking }
 import ./state { State }
 
@@ -15,10 +15,11 @@ pub type Demand {
 
 pub fn Demand.new(db: State, now: Slot) -> Demand {
   current = access.current_bookings(db, now)
+  run_through = Set.of(current.flat_map(((_, booking)) => run_through_by(db, booking, now)))
   taken_in = Set.of(current.flat_map(((_, booking)) => taken_in_by(db, booking, now)))
   var needs = List<Slot>(), starts = Map<Text, Slot>()
   for (id, booking) in current {
-    if not needs_card(db, booking) { continue }
+    if run_through.has(id) or not needs_card(db, booking) { continue }
     if booking.is_out() {
       needs.push(now)
     } else if taken_in.has(id) {
@@ -41,10 +42,17 @@ fn needs_card(db: State, booking: Booking) -> Bool {
   if booking.is_out() { db.card_in(booking.item_id) is none } else { item.is_in_service }
 }
 
-// If a loan is on offer, the ids of the taker's own bookings that will become part of it.
+// The ids of the bookings that a loan runs on through, with the card that it has. If it's on offer
+// it's expected to go, so the giver's will each need one.
+fn run_through_by(db: State, loan: Booking, now: Slot) -> List<Text> {
+  if loan.stage is :out { Run(db, loan, now).later_ids } else { [] }
+}
+
+// If a loan is on offer, the ids of the taker's own bookings that it will run on through.
 fn taken_in_by(db: State, loan: Booking, now: Slot) -> List<Text> {
   :offered(to_id) = loan.stage else return []
-  bookings.joined_with_own(db, to_id, loan.item_id, loan.rest(now)).1
+  run = Run(db, loan.taken_by(to_id, now), now)
+  run.begun_ids + run.later_ids
 }
 
 // Returns none unless this is a booking of a recorder that's still to be picked up.

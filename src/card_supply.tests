@@ -116,12 +116,17 @@ fn cards_left(client: TestClient) -> List<Int?> {
 }
 
 test "a handover that's under way is no surprise to anyone's forecast when it happens" {
-  layouts: List<List<Int>> = [[], [4], [5], [4, 5], [4, 7]]  // of Bo's own bookings of Heron
-  (bos, hours) = (each(layouts), each(0, 28, 34))  // After a day and a morning, Ann is late.
+  layouts: List<List<Int>> = [[], [4], [5], [4, 5], [4, 7]]  // of bookings of Heron
+  (layout, hours) = (each(layouts), each(0, 28, 34))  // After a day and a morning, Ann is late.
+  is_anns = each(false, true)  // If not, those bookings are Bo's.
+  if is_anns and layout == [5] and hours == 34 { return }  // She can't then pass it on.
   play(() => {
     (_, ann, (bo, bo_id), cy) = (stocked(), joined("ann"), invited("bo"), joined("cy"))
     borrow(ann, ["Heron"], card: 1, last: 3)
-    for slot in bos { book(bo, ["Heron"], slot, slot) }
+    for slot in layout {
+      book(if is_anns { ann } else { bo }, ["Heron"], slot, slot)
+    }
+
     for slot in 0..=8 { book(cy, ["Robin"], slot, slot) }
     move_clock(1h * hours)
     ann.send(Server.handovers.offer(booking_ids(ann, ["Heron"]), bo_id, only_copy(1)))

@@ -6,6 +6,7 @@ import /share/slots { Slot, Span }
 import ./access
 import ./account
 import ./card_supply
+import ./loans { Run }
 import ./rows/booking { Booking }
 import ./rows/item { Item }
 import ./state { State }
@@ -33,6 +34,7 @@ pub data Listing {
   gear: Gear,
   card: Int?,                // the one that's in it
   takes_my_card: Bool,       // It's an empty recorder, and the user may put a card in.
+  due: Slot?,                // if it's out
   stretches: List<Stretch>,  // in order of time
 }
 
@@ -47,6 +49,7 @@ export query list(user: User, db: State, moment: Now, zone: ServerZone) -> Catal
     takes_my_card: owned.kind is :recorder
       and db.card_in(item_id) is none
       and access.may_put_card_in(db, user.id, item_id),
+    due: db.loan_of(item_id).map(((_, loan)) => Run(db, loan, now).due),
     stretches: current
       .filter(((_, booking)) => booking.item_id == item_id)
       .map(((id, booking)) => stretch(db, user, id, booking, now)),

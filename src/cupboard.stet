@@ -8,6 +8,7 @@ import ./card_supply
 import ./catalog { Gear }
 import ./kits { Kit }
 import ./letters
+import ./loans
 import ./rows/card { Card, Envelope }
 import ./state { State }
 import ./station_clock
@@ -167,7 +168,7 @@ export mutation check_in(
     news += " Card {number} is safe in envelope {db.last_envelope} until you say that its audio is copied."
   }
 
-  db.bookings.remove(id)
+  loans.end(edit db, id, loan, station_clock.slot_at(tx.now, zone))
   if loan.reporter_id != tx.user_id {
     letters.post(edit tx, loan.reporter_id, "Your loan is checked in", news)
   }

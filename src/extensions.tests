@@ -33,13 +33,32 @@ test "a reporter keeps a kit longer, but not into the next person's booking" wit
   })
 }
 
-test "a loan that reaches its reporter's own next bookings takes them in" {
+test "a loan that reaches its reporter's own next bookings runs on through them" {
   play(() => {
     (_, ann) = (stocked(), joined("ann"))
     borrow(ann, ["Fluffy"])
     for (first, last) in [(5, 6), (2, 4), (8, 8)] { book(ann, ["Fluffy"], first, last) }
     keep(ann, ["Fluffy"], 1)
-    expect booked_by(ann, "Fluffy") == ["ann 0-6 out", "ann 8-8"]
+    expect booked_by(ann, "Fluffy") == ["ann 0-1 out", "ann 2-4", "ann 5-6", "ann 8-8"]
+    expect ann.send(Server.today.mine()).out[0].span.last == monday_morning + 6
+  })
+}
+
+test "time that's asked for beyond a reporter's own booking is booked for them" with test_tabs {
+  play(() => {
+    (_, ann, bo) = (stocked(), joined("ann"), joined("bo"))
+    borrow(ann, ["Fluffy"])
+    book(ann, ["Fluffy"], 2, 2)
+    book(bo, ["Fluffy"], 6, 6)
+    expect keep(ann, ["Fluffy"], 6) fails e and e.message.starts_with("bo has already booked")
+    tab = ann.open_tab("/")
+    tab.click("Keep Fluffy longer")
+    tab.type("Through day", "2027-03-02")
+    tab.click("Through evening")
+    expect tab.has_text(css(".summary"), "You'll also have a new booking, for tomorrow, all day.")
+    tab.click("Keep it until then")
+    expect tab.is_visible("Due back tomorrow by midnight")
+    expect booked_by(ann, "Fluffy") == ["ann 0-1 out", "ann 2-2", "ann 3-5", "bo 6-6"]
   })
 }
 
@@ -75,12 +94,13 @@ test "a recorder and a microphone that come to be due at different times each sh
     borrow(ann, ["Heron", "Fluffy"], card: 1)
     book(ann, ["Heron"], 2, 3)
     keep(ann, ["Heron", "Fluffy"], 1)
-    expect ann.open_tab("/").texts(css("h3, h3 + p"))
+    expect ann.open_tab("/").texts(css("[aria-label='In your hands'] :is(h3, h3 + p)"))
       == ["Fluffy", "Due back today by 6 pm", "Heron", "Due back tomorrow by noon"]
   })
 }
 
-test "a reporter is told if keeping something longer takes in their next booking" with test_tabs {
+test "a reporter is told if keeping something longer runs on through their next booking"
+    with test_tabs {
   play(() => {
     (_, ann) = (stocked(), joined("ann"))
     borrow(ann, ["Fluffy"], last: 1)
@@ -88,7 +108,7 @@ test "a reporter is told if keeping something longer takes in their next booking
     tab = ann.open_tab("/")
     tab.click("Keep Fluffy longer")
     expect tab.texts(css(".summary")) == [
-      "Fluffy will be due back tomorrow by midnight. That takes in your next booking, which ends too if you return it early.",
+      "Fluffy will be due back tomorrow by midnight. It runs on through your next booking, which you keep if you return it before that begins.",
     ]
   })
 }
@@ -103,9 +123,12 @@ test "each item is due when the screen for keeping it longer said that it would 
     for first in of_recorder { book(ann, ["Heron"], first, first + 1) }
     for first in of_microphone { book(ann, ["Fluffy"], first, first + 1) }
     tab = ann.open_tab("/")
-    tab.click("Keep Heron and Fluffy longer")
-    promises = tab.texts(css(".summary"))
-    tab.click("Keep it until then")
+    var promises = List<Text>()
+    for kit in ann.send(Server.today.mine()).out {
+      tab.visit("/kits/{kit.id}/longer")
+      promises.append(tab.texts(css(".summary")))
+      tab.click("Keep it until then")
+    }
 
     mine = ann.send(Server.today.mine())
     expect mine.out.sum(kit => kit.pieces.size) == 2

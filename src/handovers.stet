@@ -2,14 +2,14 @@
 // takes it, so that it's always clear who has it.
 import calls
 import server/backend { ServerZone, Tx, User }
-import /share/slots { Slot }
+import /share/slots { Slot, Span }
 import /share/typed_note { TypedNote }
 import /share/wording
 import ./access
 import ./account
-import ./bookings
 import ./card_box
 import ./kits { Kit }
+import ./loans { Run }
 import ./notes
 import ./rows/booking { Booking }
 import ./state { database, State }
@@ -51,9 +51,11 @@ export mutation offer(
 
   // Each check reads all of an item's bookings, so an id that's repeated mustn't repeat it.
   for id in Set.of(ids) {
-    loan = access.own_loan(db, tx, id)
+    invariant db.adds_no_overlap(old db)
+
+    offered = Booking { ..access.own_loan(db, tx, id), stage: :offered(to_id) }
+    loan = loans.save(edit db, id, offered, now)
     check_can_pass(db, id, loan, to_id, now)
-    db.bookings.put(id, Booking { ..loan, stage: :offered(to_id) })
   }
 }
 
@@ -87,44 +89,89 @@ export mutation take_over(
   due: Slot,
 ) {
   claim if succeeds and card is not none { db.has_lent_with(old db, ids, card, old tx.user_id) }
-  claim db.leaves_others_bookings(old db, old tx.user_id)
-  claim db.leaves_bookings_to_come(old db, station_clock.slot_at(old tx.now, zone))
-  claim if succeeds { db.are_due(ids, due) }
+  claim if succeeds {
+    only_takes(old db, db, old tx.user_id, station_clock.slot_at(old tx.now, zone))
+  }
+
+  claim if succeeds {
+    db.leaves_bookings_to_come(old db, station_clock.slot_at(old tx.now, zone))
+  }
+
+  claim if succeeds {
+    every id in ids {
+      db.bookings.row(id) is some(taken)
+        and Run(db, taken, station_clock.slot_at(old tx.now, zone)).due == due
+    }
+  }
 
   now = station_clock.slot_at(tx.now, zone)
   kit_id = tx.new_id()
   for done, id in ids {
     invariant db.adds_no_overlap(old db)
     invariant card is none or db.has_lent_with(old db, ids[..done], card, tx.user_id)
-    invariant db.are_due(ids[..done], due)
+    invariant only_takes(old db, db, tx.user_id, now)
     invariant every left: Text {
       if db.bookings.has(left) {
         db.recorder_booked_as(left) == (old db).recorder_booked_as(left)
       }
     }
 
-    loan = access.offer_to_take(db, tx, id)
-    check_can_pass(db, id, loan, tx.user_id, now)
-    item_id = loan.item_id
-    taken = Booking { item_id, reporter_id: tx.user_id, kit_id, span: loan.rest(now), stage: :out }
-
-    bookings.save_loan(edit db, tx, id, taken, now)
-    if db.bookings.get(id)?.span.last != due {
-      fail calls.invalid("It's now due back at another time. Look at the offer again on Today.")
-    }
-
+    item_id = take_loan(edit db, tx, id, kit_id, now)
     if card is some(number) and access.item(db, item_id).kind is :recorder {
       card_box.lend(edit db, tx, item_id, number)
     }
   }
+
+  if not ids.all(id => db.bookings.get(id) is some(taken) and Run(db, taken, now).due == due) {
+    fail calls.invalid("It's now due back at another time. Look at the offer again on Today.")
+  }
+}
+
+// Returns the id of its item.
+fn take_loan(edit db: State, tx: Tx, id: Str, kit_id: Str, now: Slot) -> Text {
+  claim db.adds_no_overlap(old db)
+  claim if succeeds {
+    only_takes(old db, db, tx.user_id, now) and (old db).bookings.row(id)?.item_id == result
+  }
+
+  offered = access.offer_to_take(db, tx, id)
+  loan = loans.take_in_begun(edit db, offered, now)
+  check_can_pass(db, id, loan, tx.user_id, now)
+  loans.save(edit db, id, Booking { ..loan.taken_by(tx.user_id, now), kit_id }, now).item_id
+}
+
+// Each booking that has changed was an offer to the taker, which is their loan from now, or had
+// begun and has become part of such a loan.
+spec fn only_takes(before: State, after: State, taker_id: Str, now: Slot) -> Bool {
+  every id: Text {
+    match (before.bookings.row(id), after.bookings.row(id)) {
+      (some(was), some(saved)) => was == saved or is_taken(was, saved, taker_id, now)
+      (some(was), none) => not was.is_out() and was.span.first <= now and any loan_id: Text {
+        before.bookings.row(loan_id) is some(offer)
+          and after.bookings.row(loan_id) is some(taken)
+          and is_taken(offer, taken, taker_id, now)
+          and offer.item_id == was.item_id
+          and (was.reporter_id == taker_id or was.reporter_id == offer.reporter_id)
+      }
+      (none, saved) => saved is none
+    }
+  }
+}
+
+spec fn is_taken(offer: Booking, taken: Booking, taker_id: Str, now: Slot) -> Bool {
+  offer.stage == :offered(taker_id)
+    and taken.stage is :out
+    and taken.reporter_id == taker_id
+    and taken.item_id == offer.item_id
+    and taken.span.first == now
 }
 
 // The kits that are offered to someone, each with the span that it would have once they took it.
 pub fn offered_to(db: State, user_id: Str, now: Slot) -> List<Kit> {
   as_taken = access.offers_to(db, user_id, now).map(((id, loan)) => {
-    (span, _) = bookings.joined_with_own(db, user_id, loan.item_id, loan.rest(now))
-    (id, Booking { ..loan, span })
+    due = Run(db, loan.taken_by(user_id, now), now).due
+    (id, Booking { ..loan, span: Span { first: now, last: due } })
   })
 
-  kits.out(db, as_taken, now)
+  kits.by_due_time(db, as_taken, now)
 }

@@ -55,7 +55,8 @@ test "whoever takes over keeps it to the end of their own booking, if that follo
     hours = each(0, 4)  // She's on time, or late.
     move_clock(1h * hours)
     bo.send(offered(ann, ["Fluffy"], bo_id, due: 2))
-    expect booked_by(bo, "Fluffy") == ["bo {hours / 4}-2 out", "bo 4-4"]
+    expected: List<Text> = if hours == 0 { ["bo 0-0 out", "bo 1-2"] } else { ["bo 1-2 out"] }
+    expect booked_by(bo, "Fluffy") == expected + ["bo 4-4"]
   })
 }
 
@@ -154,7 +155,8 @@ test "at a street fair, one reporter offers a kit and the next takes it" with te
     taker.set_network(each(:ok, :lost_reply(1)))
     taker.click("It's in my hands")
     expect becomes_true(45s, () => taker.is_visible("Card 2 is in Heron."))
-    expect taker.is_visible("You have nothing booked.")
+    expect taker.is_visible("You have Heron already, and can keep it through this booking.")
+    expect taker.is_visible("Due back today by midnight") and taker.count(css(".outlook")) == 0
     expect becomes_true(5s, () => giver.texts(css("h3")) == ["Envelope 1"])
   })
 }

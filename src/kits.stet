@@ -6,6 +6,7 @@ import ./access
 import ./account
 import ./card_supply
 import ./catalog { Gear }
+import ./loans { Run }
 import ./pick_up
 import ./rows/booking { Booking }
 import ./state { State }
@@ -88,8 +89,17 @@ pub fn booked(db: State, bookings: [(Text, Booking)], now: Slot) -> List<Kit> {
   )
 }
 
-// Those that are out, with the kit that's due soonest first.
+// Those that are out, each with a span that lasts until it's due.
 pub fn out(db: State, bookings: [(Text, Booking)], now: Slot) -> List<Kit> {
-  group(db, bookings.filter(((_, booking)) => booking.is_out()), now, _ => none)
-    .sorted_by(kit => kit.span.last)
+  running_on = bookings.filter(((_, booking)) => booking.is_out()).map(((id, loan)) => {
+    span = Span { first: loan.span.first, last: Run(db, loan, now).due }
+    (id, Booking { ..loan, span })
+  })
+
+  by_due_time(db, running_on, now)
+}
+
+// Puts loans together in kits, with the one that's due soonest first.
+pub fn by_due_time(db: State, lent: [(Text, Booking)], now: Slot) -> List<Kit> {
+  group(db, lent, now, _ => none).sorted_by(kit => kit.span.last)
 }

@@ -1,9 +1,11 @@
 // A loan runs on through its reporter's own bookings of the item that follow without a gap.
+import tasks
 import test_tabs { css }
-import server/scenarios { TestClient, move_clock }
+import server/scenarios { TestClient, checkpoint, move_clock, stored_rows, wait }
 import ./bookings
 import ./extensions
 import ./handovers
+import ./letters { mail_to }
 import ./main { play }
 import ./people { invited }
 import ./station {
@@ -125,5 +127,67 @@ test "someone who takes over ahead of their booking keeps it, unless it has begu
       expect booked_by(ann, "Heron").is_empty()
       book(ann, ["Heron"], 3, 5)
     }
+  })
+}
+
+test "each item is due when the screens for booking it and picking it up said" with test_tabs {
+  play(() => {
+    (_, (ann, _)) = (stocked(), invited("ann"))
+    book(ann, ["Heron"], 1, 2)
+    tab = ann.open_tab("/book")
+    tab.click("Heron")
+    tab.click("Fluffy")
+    promise = "Heron is due back today by midnight, and Fluffy is due back today by noon"
+    expect tab.texts(css(".summary")) == ["Heron and Fluffy, this morning. {promise}."]
+    tab.click("Book it")
+    tab.click("Pick up Heron and Fluffy")
+    expect tab.is_visible(promise)
+    tab.click("Card 1")
+    tab.click("I'm taking it")
+    expect tab.texts(css("[aria-label='In your hands'] :is(h3, h3 + p)"))
+      == ["Fluffy", "Due back today by noon", "Heron", "Due back today by midnight"]
+
+    // Her loan would run on through tomorrow morning too, so no card is forecast for that.
+    tab.visit("/book")
+    tab.type("From day", "2027-03-02")
+    tab.click("Heron")
+    expect tab.count(css(".outlook")) == 0
+    tab.click("From afternoon")
+    expect tab.count(css(".outlook")) == 1
+  })
+}
+
+test "a loan still runs on when its first bookings are days old, and the mail agrees" {
+  play(() => {
+    (_, (ann, _)) = (stocked(), invited("ann"))
+    two_in_a_row(ann)
+    book(ann, ["Heron"], 2, 13)
+    since = checkpoint()
+    for _ in 0..4 {
+      move_clock(24h)
+      wait(10s)
+    }
+
+    expect booked_by(ann, "Heron") == ["ann 0-13 out"]
+    expect mail_to("ann", since) == ["Bring back Heron today by 6 pm."]
+    give_back(ann, ["Heron"], only_copy(1))
+    expect stored_rows("bookings").is_empty()
+  })
+}
+
+test "if a booking is canceled just as its loan is taken over, it's gone and the loan isn't longer" {
+  bos_turn = each(0, 1)
+  play(() => {
+    (_, (ann, _), (bo, bo_id)) = (stocked(), invited("ann"), invited("bo"))
+    two_in_a_row(ann)
+    offer(ann, bo_id, only_copy(1))
+    afternoon = ann.send(Server.today.mine()).booked[0].pieces.map(it => it.id)
+    _ = tasks.map_index(2, i => if i == bos_turn {
+      station.take_over(bo, card: 2)
+    } else {
+      ann.send(Server.bookings.cancel(afternoon))
+    })
+
+    expect booked_by(bo, "Heron") == ["bo 0-0 out"]
   })
 }

@@ -77,13 +77,6 @@ pub spec fn State.has_lent_with(
   }
 }
 
-// None of these bookings ends at any time but `last`.
-pub spec fn State.are_due(self, booking_ids: [Text], last: Int) -> Bool {
-  every id in booking_ids {
-    if @bookings.row(id) is some(saved) { saved.span.last == last }
-  }
-}
-
 // The item of this booking, if it's a recorder.
 pub spec fn State.recorder_booked_as(self, booking_id: Str) -> Text? {
   booked = @bookings.row(booking_id) else return none
@@ -105,12 +98,10 @@ pub spec fn State.has_booked(self, reporter_id: Str, item_id: Text?, span: Span)
   }
 }
 
-// Every booking that wasn't this reporter's is as it was, unless it was offered to them.
+// Every booking that wasn't this reporter's is as it was.
 pub spec fn State.leaves_others_bookings(self, earlier: State, reporter_id: Str) -> Bool {
   every id: Text {
-    if earlier.bookings.row(id) is some(was)
-        and was.reporter_id != reporter_id
-        and was.stage != :offered(reporter_id) {
+    if earlier.bookings.row(id) is some(was) and was.reporter_id != reporter_id {
       @bookings.row(id) == was
     }
   }

@@ -6,6 +6,7 @@ import /share/wording
 import ./access
 import ./account
 import ./card_box
+import ./loans { Run }
 import ./rows/booking { Booking }
 import ./state { State }
 import ./station_clock
@@ -23,7 +24,9 @@ export mutation take_kit(
   // A recorder doesn't go out unless the card that they named is on record as theirs.
   claim if succeeds { db.has_lent_with(old db, ids, card, old tx.user_id) }
   claim db.leaves_others_bookings(old db, old tx.user_id)
-  claim every id: Text { ids.has(id) or db.bookings.row(id) == (old db).bookings.row(id) }
+  claim every id: Text {
+    ids.has(id) or db.bookings.row(id) == (old db).bookings.row(id)
+  }
 
   now = station_clock.slot_at(tx.now, zone)
   if ids.is_empty() { fail calls.invalid("Choose what you're picking up.") }
@@ -81,6 +84,10 @@ pub fn obstacle(db: State, id: Str, booking: Booking, now: Slot) -> Text? {
   }
 
   if db.loan_of(booking.item_id) is some((_, loan)) {
+    if Run(db, loan, now).later_ids.has(id) {
+      return "You have {item.name} already, and can keep it through this booking."
+    }
+
     if loan.reporter_id == booking.reporter_id { return "You still have {item.name}." }
     return "{item.name} is still with {account.name_of(db, loan.reporter_id)}."
   }

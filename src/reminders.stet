@@ -9,6 +9,7 @@ import ./access
 import ./card_supply
 import ./kits { Kit }
 import ./letters
+import ./loans
 import ./roles
 import ./rules/booking_rules
 import ./state { database, State }
@@ -22,7 +23,7 @@ pub fn run_each_morning() {
   jobs.daily(database, "morning", zone, hour: 8, (db, tx) => {
     now = station_clock.slot_at(tx.now, zone)
     remind_everyone(db, edit tx, now)
-    clear_away_lapsed(edit db, tx.now)
+    clear_away_lapsed(edit db, tx.now, now)
   })
 }
 
@@ -88,9 +89,12 @@ fn for_keeper(db: State, now: Slot) -> List<Text> {
 
 fn names_of(kit: Kit) -> Text { wording.names(kit.pieces.map(piece => piece.gear.name)) }
 
-fn clear_away_lapsed(edit db: State, moment: Moment) {
+fn clear_away_lapsed(edit db: State, moment: Moment, now: Slot) {
+  begun_ids = loans.begun_ids(db, now)
   for id in db.bookings.all().keys() {
     booking = db.bookings.get(id) else continue
-    if booking_rules.lapsed_long_ago(booking, moment) { db.bookings.remove(id) }
+    if booking_rules.lapsed_long_ago(booking, moment) and not begun_ids.has(id) {
+      db.bookings.remove(id)
+    }
   }
 }

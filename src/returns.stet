@@ -1,8 +1,10 @@
 // Bringing equipment back. A recorder and its card come back separately.
 import calls
 import server/backend { ServerZone, Tx }
+import /share/slots
 import /share/typed_note { TypedNote }
 import ./access
+import ./loans
 import ./notes
 import ./state { State }
 import ./station_clock
@@ -24,13 +26,13 @@ export mutation give_back(
   claim db.leaves_bookings_to_come(old db, station_clock.slot_at(old tx.now, zone))
 
   if ids.is_empty() { fail calls.invalid("Choose what you're returning.") }
-  today = station_clock.day_at(tx.now, zone)
-  used_cards.take_out(edit db, tx, ids, answer, today, was_away: false)
+  now = station_clock.slot_at(tx.now, zone)
+  used_cards.take_out(edit db, tx, ids, answer, slots.day_of(now), was_away: false)
   for id in ids {
     invariant db.adds_no_overlap(old db)
 
-    _ = access.own_loan(db, tx, id)
-    db.bookings.remove(id)
+    loan = access.own_loan(db, tx, id)
+    loans.end(edit db, id, loan, now)
   }
 }
 

@@ -143,6 +143,7 @@ pub State is saved_state.Stored {
 
     only_own_bookings = bookings.all_changes(before.bookings, (_, was, now) => {
       booking_rules.is_allowed_change(was, now, tx.user_id, is_keeper, tx.now)
+        or (now is none and was is some(gone) and went_with_loan(before, after, gone, tx.user_id))
     })
 
     kept_bookings = tx.keeps_rule("nobody can change another's booking", only_own_bookings)
@@ -197,6 +198,12 @@ fn notes_are_on_own_envelopes(before: State, after: State, user_id: Str) -> Bool
       and held.reporter_id == user_id
       and written.owner == user_id
   })
+}
+
+fn went_with_loan(before: State, after: State, gone: Booking, user_id: Str) -> Bool {
+  (id, offer) = before.loan_of(gone.item_id) else return false
+  taken = after.bookings.get(id) else return false
+  booking_rules.goes_with_loan(gone, offer, taken, user_id)
 }
 
 fn none_overlap(before: State, after: State) -> Bool {

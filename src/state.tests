@@ -208,6 +208,22 @@ test "someone who is offered a loan can only take it or decline it" {
   expect broken_by("cy", db => db.bookings.put("offer", by_cy)).contains(rule)
 }
 
+test "whoever takes a loan over can only remove the giver's booking if it has begun by then" {
+  (rule, next) = ("another's booking", Booking { ..heron_for("ann", 6, 7), item_id: "fluffy" })
+  (first, owner) = (each(5, 6), each("ann", "cy"))
+  taken = Booking { ..offer_to_bo.taken_by("bo", first), span: Span { first, last: 7 } }
+  expect booking_rules.goes_with_loan(
+    Booking { ..next, reporter_id: owner },
+    offer_to_bo,
+    taken,
+    "bo",
+  ) == (first == 6 and owner == "ann")
+  expect broken_by("bo", db => {
+    db.bookings.put("offer", taken)
+    db.bookings.remove("anns")
+  }).contains(rule)
+}
+
 test "the morning's job can only remove a booking that lapsed before yesterday" {
   (day_3, lapsed) = (Moment.epoch() + 24h * 3, heron_for("ann", 3, 5))
   expect booking_rules.is_allowed_change(lapsed, none, "", false, day_3)

@@ -31,9 +31,9 @@ view BookScreen(recorder: Text? = none, microphone: Text? = none) at "/book" in 
     slots.booking_refusal(@span, @shelves.now)
   }
 
-  live chosen_names = @shelves.listings
-    .filter(it => it.gear.id == @recorder_id or it.gear.id == @microphone_id)
-    .map(it => it.gear.name)
+  live chosen =
+    @shelves.listings.filter(it => it.gear.id == @recorder_id or it.gear.id == @microphone_id)
+  live due_times = @chosen.map(it => (copy it.gear.name, due_if_booked(it, @span)))
 
   fn pick_first(slot: Slot) {
     if slot > @last { @picked_last = none }
@@ -72,17 +72,26 @@ view BookScreen(recorder: Text? = none, microphone: Text? = none) at "/book" in 
     </section>
     <GearChoices kind={:recorder} shelves={@shelves} span={@span} chosen={edit @recorder_id}/>
     <GearChoices kind={:microphone} shelves={@shelves} span={@span} chosen={edit @microphone_id}/>
-    if @refusal is none and not @chosen_names.is_empty() {
+    if @refusal is none and not @chosen.is_empty() {
       <p class="summary">
-        <strong>{wording.names(@chosen_names)}</strong>
-        ", {wording.span(@span, @shelves.now)}. Due back {wording.due(@span.last, @shelves.now)}."
+        <strong>{wording.names(@chosen.map(it => it.gear.name))}</strong>
+        ", {wording.span(@span, @shelves.now)}. {wording.due_back(@due_times, @shelves.now)}."
       </p>
     }
-    if @recorder_id is not none {
+    if @chosen.any(it => it.gear.kind is :recorder and not follows_own_loan(it, @span)) {
       <CardOutlook outlook={forecast.outlook(@shelves.supply, @span.first)}/>
     }
     <button class="primary big">"Book it"</button>
   </form>
+}
+
+fn due_if_booked(listing: Listing, span: Span) -> Slot {
+  span.joined_with(listing.stretches.filter(it => it.is_mine).map(it => it.span)).last
+}
+
+// The loan would run on through such a booking, which then needs no card.
+fn follows_own_loan(listing: Listing, span: Span) -> Bool {
+  listing.due == span.first - 1 and listing.stretches.any(it => it.is_out and it.is_mine)
 }
 
 view GearChoices(kind: Kind, shelves: catalog.Catalog, span: Span, edit chosen: Text?) {

@@ -60,12 +60,12 @@ view Summary(listing: Listing, now: Slot) {
 }
 
 view Whereabouts(listing: Listing, now: Slot) {
-  if listing.stretches.first_where(it => it.is_out) is some(loan) {
+  if listing.stretches.first_where(it => it.is_out) is some(loan) and listing.due is some(due) {
     who = if loan.is_mine { "you" } else { loan.who }
     if loan.is_late {
       <p class="status danger">"With {who}, and late"</p>
     } else {
-      <p class="status primary">"With {who}, due {wording.due(loan.span.last, now)}"</p>
+      <p class="status primary">"With {who}, due {wording.due(due, now)}"</p>
     }
   } else if not listing.gear.is_in_service {
     <p class="status danger">"Out of service"</p>

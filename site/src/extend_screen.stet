@@ -8,7 +8,7 @@ import /src/extensions
 import /src/kits { Kit, Piece }
 import /src/today
 import ./choices { SlotPicker }
-import ./kit_parts { DueLine, KitGone, NextInLine, NotNow, names_of }
+import ./kit_parts { DueLine, KitGone, NextInLine, NotNow, names_of, spans_booked }
 import ./layout { Shell }
 
 view ExtendScreen(id: Text) at "/kits/{id}/longer" in Shell {
@@ -60,17 +60,19 @@ view ExtendForm(kit: Kit, booked: List<Kit>, now: Slot) {
   </form>
 }
 
-// A loan that reaches its reporter's own next booking takes that in, so it may be due later than
-// they asked.
+// A loan runs on through its reporter's own next bookings, so it may be due later than they asked.
 view NewDueLine(piece: Piece, wanted: Span, booked: List<Kit>, now: Slot) {
-  live later =
-    booked.filter(kit => kit.pieces.any(it => it.gear.id == piece.gear.id)).map(kit => kit.span)
-  live joined = wanted.joined_with(@later)
+  live own = spans_booked(piece, booked)
+  live joined = wanted.joined_with(@own)
+  live to_come = @own.filter(span => span.first > now and span.overlaps(@joined))
 
   <p class="summary">
     "{piece.gear.name} will be due back {wording.due(@joined.last, now)}."
-    if @later.any(span => span.overlaps(@joined)) {
-      " That takes in your next booking, which ends too if you return it early."
+    if not @to_come.is_empty() {
+      " It runs on through your next booking, which you keep if you return it before that begins."
+    }
+    for at, span in wanted.without(@to_come) if at > 0 key at {
+      " You'll also have a new booking, for {wording.span(span, now)}."
     }
   </p>
 }

@@ -1,7 +1,7 @@
 // What the screens about a kit share.
 import router
 import widgets/dialog
-import /share/slots { Slot }
+import /share/slots { Slot, Span }
 import /share/wording
 import /src/bookings
 import /src/kits { Kit, Piece }
@@ -13,6 +13,11 @@ pub fn names_of(pieces: [Piece]) -> Text { wording.names(pieces.map(piece => pie
 
 pub fn recorder_in(pieces: [Piece]) -> Piece? {
   pieces.first_where(piece => piece.gear.kind is :recorder)
+}
+
+// When this piece's item is booked in any of these kits.
+pub fn spans_booked(piece: Piece, booked: [Kit]) -> List<Span> {
+  booked.filter(kit => kit.pieces.any(it => it.gear.id == piece.gear.id)).map(kit => kit.span)
 }
 
 // The kit's pictures and its name, with `children` under that.

@@ -9,7 +9,7 @@ import /src/kits { Kit }
 import /src/pick_up
 import /src/today
 import ./card_choices { CardChoices }
-import ./kit_parts { KitGone, NotNow, PieceChoices, names_of, recorder_in }
+import ./kit_parts { KitGone, NotNow, PieceChoices, names_of, recorder_in, spans_booked }
 import ./layout { Shell }
 
 view PickUpScreen(id: Text) at "/kits/{id}/pick-up" in Shell {
@@ -19,19 +19,22 @@ view PickUpScreen(id: Text) at "/kits/{id}/pick-up" in Shell {
 
   <title>"Pick up"</title>
   if @shown.value is some(kit) {
-    <PickUpForm key={id} kit={kit} cards={@cards} now={@mine.now}/>
+    <PickUpForm key={id} kit={kit} booked={@mine.booked} cards={@cards} now={@mine.now}/>
   } else {
     <KitGone/>
   }
 }
 
-view PickUpForm(kit: Kit, cards: List<ClearCard>, now: Slot) {
+view PickUpForm(kit: Kit, booked: List<Kit>, cards: List<ClearCard>, now: Slot) {
   var left_out = Set<Text>()
   var picked: Int? = none
 
   live loaded = calls.deciding_on(recorder_in(kit.pieces)?.card)
   live card = if @picked is none { recorder_in(kit.pieces)?.card } else { @picked }
   live taken = kit.pieces.filter(piece => piece.obstacle is none and not @left_out.has(piece.id))
+  live due_times = kit.pieces.map(piece => {
+    (copy piece.gear.name, kit.span.joined_with(spans_booked(piece, booked)).last)
+  })
 
   fn pick_up() {
     names = names_of(@taken)
@@ -43,7 +46,7 @@ view PickUpForm(kit: Kit, cards: List<ClearCard>, now: Slot) {
   <form class="page steps" data-never-store="" on.submit={await pick_up()}>
     <hgroup>
       <h1>"Pick up {names_of(kit.pieces)}"</h1>
-      <p>"Due back {wording.due(kit.span.last, now)}"</p>
+      <p>{wording.due_back(@due_times, now)}</p>
     </hgroup>
     <PieceChoices question="What are you taking?" pieces={kit.pieces} left_out={edit @left_out}/>
     if recorder_in(@taken) is some(recorder) {

@@ -18,8 +18,20 @@ pub fn Booking.is_late(self, now: Slot) -> Bool { @is_out() and @span.last < now
 // It ended without being picked up.
 pub fn Booking.has_lapsed(self, now: Slot) -> Bool { not @is_out() and @span.last < now }
 
+// Whether this is a booking that `loan` could run on through, if there's no gap between them.
+pub fn Booking.may_follow(self, loan: Booking) -> Bool {
+  not @is_out()
+    and @item_id == loan.item_id
+    and @reporter_id == loan.reporter_id
+    and @span.last >= loan.span.first
+}
+
 // What's left of a loan for someone who takes it over. If it's late, that's just the present slot.
 pub fn Booking.rest(self, now: Slot) -> Span { Span { first: now, last: max(now, @span.last) } }
+
+pub fn Booking.taken_by(self, taker_id: Str, now: Slot) -> Booking {
+  Booking { ..self, reporter_id: taker_id, span: @rest(now), stage: :out }
+}
 
 // Since `out` is unique, the store refuses a change that would put an item in two people's hands.
 pub data BookingIndexes { item: store.Index<Text>, out: store.Index<Text> }

@@ -29,6 +29,15 @@ fn answers_offer(offer: Booking, edited: Booking, user_id: Str) -> Bool {
   is_taken or edited == Booking { ..offer, stage: :out }
 }
 
+// Whoever takes a loan over also takes the giver's bookings of the item that have begun by the time
+// that their own loan does, since those are part of it.
+pub fn goes_with_loan(gone: Booking, offer: Booking, taken: Booking, user_id: Str) -> Bool {
+  offer.stage == :offered(user_id)
+    and taken.reporter_id == user_id
+    and gone.reporter_id == offer.reporter_id
+    and gone.span.first <= taken.span.first
+}
+
 // Whether it was never picked up, and ended before yesterday in UTC. That's in the past wherever
 // the station is, which matters since a rule doesn't know the time zone.
 pub fn lapsed_long_ago(booking: Booking, moment: Moment) -> Bool {
