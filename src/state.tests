@@ -134,6 +134,14 @@ test "only a clear card is lent, and only to whoever takes it" {
   expect moving("bo", 1, lent_to("ann", "wren")).contains("one step at a time")
 }
 
+test "a keeper can hold any clear card for anyone, and no card that someone has released" {
+  (user, reporter_id) = (each("keeper", "bo"), each("keeper", "bo"))
+  place: Place = each(Place.spare, :loaded("wren"), copied_by("ann"), :wiping(none))
+  (was, now) = (Card { place }, Card { place: held_for(reporter_id) })
+  expect card_rules.is_allowed_step(was, now, user, is_keeper: user == "keeper")
+    == (user == "keeper" and was.is_clear())
+}
+
 test "only a keeper adds or removes a card" {
   expect moving("keeper", 9, :spare) == "" and broken_by("keeper", db => db.cards.remove(1)) == ""
   expect moving("ann", 9, :spare).contains("one step at a time")
