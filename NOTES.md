@@ -1,13 +1,13 @@
 # Notes
 
 ## Open questions
-- **Should a keeper be able to hold a card that's listed as clear?** If one turns up with an interview on it that nobody recorded, she can't. She can remove it from the stock, so that it isn't lent, or its reporter can borrow it and return it as their only copy.
 - **Should the keeper be told when a reporter takes back "it can be wiped"?** The card then can't be marked, and her screen lists it in an envelope. But if the reporter is at home, it's still lying in the wiping tray, and nothing asks her to move it.
 
 ## Rules that always hold
 Cards
 - A held card can't be lent, marked for wiping or removed from the stock until its reporter confirms that the audio is copied, however overdue it is. A keeper can't confirm for them.
-- The same goes for a card that's out with a reporter. If a keeper checks in their recorder, the card is held.
+- Only its reporter's own confirmation releases a held card, however it came to be held.
+- A card that's out with a reporter is just as safe. If a keeper checks in their recorder, the card is held.
 - A reporter who can sign in can always release their own held card, however overdue it is.
 - A card that's held for someone who has left stays held. A keeper can enable their account again, so that they can confirm.
 - A card goes where its reporter's answer says, however short of cards the cupboard is. Nothing else that they do releases one.
@@ -45,9 +45,10 @@ Who sees and does what
 - A late loan can't be passed to anyone but whoever has booked the item for now, if someone has.
 - A loan that's passed on stays the giver's until the other person takes it. They then have it until it was due, but only up to the start of any booking of the giver's that hasn't begun. From there it runs on through their own.
 - A reporter who said that a card was copied can take that back, until a keeper marks it for wiping. If it's still in an envelope, it keeps that number.
+- A keeper can hold a clear card, from the box or from a recorder in the cupboard, for anyone who can sign in, including herself. She confirms the card and the person, and is given a new envelope. That person is mailed.
 - A reporter can swap a full card during a loan, and is asked the same question as on a return.
 - Anyone can put a clear card in a recorder that's in the cupboard, or move one from another there. Only whoever has a recorder that's out can put one in it.
-- A pick-up, a check-in or a take-over is refused if the card, the holder or the due time that its screen showed has changed. So is a card for a loan that has ended meanwhile. The person looks again, and then repeats it.
+- A pick-up, a check-in or a take-over is refused if the card, the holder or the due time that its screen showed has changed. So is a card for a loan that has ended meanwhile, and a hold of a card that has moved. The person looks again, and then repeats it.
 - A note is deleted when its card is marked for wiping. It can stay in the server's files and backups after that.
 - The card forecast assumes that each recorder booking uses up one clear card, and that none comes back in time. A recorder that's out and empty, or being passed on, needs its card now. A booking that a loan runs on through needs none, unless that loan is being passed on. Bookings that start together each count the others as ahead of them. Later ones aren't counted, though they could be picked up early. Cards are "running low" for a booking if only one or two would be left for it.
 - An item that's out of service can't be booked, picked up or passed on. Its bookings stay, with a warning. An item can only be removed while it isn't booked or out.

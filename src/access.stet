@@ -18,6 +18,8 @@ pub fn is_keeper(user: User) -> Bool { user.role >= Role.keeper.rank() }
 
 pub fn is_active(member: Member) -> Bool { not member.disabled and not member.invited }
 
+pub fn can_sign_in(tx: Tx, id: Str) -> Bool { tx.members.get(id) is some(it) and is_active(it) }
+
 // ## The stock
 
 // Everyone who is signed in sees all of the equipment, with its ids.

@@ -9,7 +9,8 @@ import ./station { book, booking_ids, borrow, copied, give_back, item_id, only_c
 import ./bookings
 import ./used_cards { CardAnswer }
 import ./returns
-import ./card_box
+import ./card_box { ClearCard }
+import ./cupboard
 import ./notes
 import ./extensions
 import ./handovers
@@ -40,7 +41,7 @@ test "each route keeps users apart" with scenarios {
 test "only a keeper can tell what a reporter's email address is" with scenarios {
   set_time_limit(5m)
   two_worlds.run(play, worlds => {
-    (keeper, (bo, _)) = (stocked(), invited("bo"))
+    (keeper, (bo, bo_id)) = (stocked(), invited("bo"))
     _ = worlds.secretly_either(
       owner: keeper,
       outsiders: [bo, anonymous()],
@@ -54,13 +55,14 @@ test "only a keeper can tell what a reporter's email address is" with scenarios 
     bo.send(Server.card_box.put_in_loan(item_id(bo, "Wren"), 2))
     bo.send(Server.handovers.offer(loans, bo.send(Server.handovers.colleagues())[0].id, copied(2)))
     book(bo, ["Heron"], 0, 0)
+    _ = bo.post_call(Server.cupboard.hold_for(ClearCard { number: 3, recorder: none }, bo_id))
   })
 }
 
 fn play_stocked(scene: fn()) {
   play(() => {
     keeper = stocked()
-    for number in [7, 8, 9, 10] { keeper.send(Server.stock.add_card(number)) }
+    for number in [7, 8, 9, 10, 11, 12] { keeper.send(Server.stock.add_card(number)) }
     scene()
   })
 }
@@ -77,6 +79,9 @@ fn set_up_users(name: Str) -> Customer {
   pass_on(friend, kit, user, user_id, none, card: if is_first(name) { 7 } else { 8 })
   borrow(friend, ["Wren"], card: if is_first(name) { 9 } else { 10 })
   station.check_in(keeper, "Wren")
+  found = ClearCard { number: if is_first(name) { 11 } else { 12 }, recorder: "Wren" }
+  keeper.send(Server.card_box.put_in(item_id(keeper, "Wren"), found.number))
+  keeper.send(Server.cupboard.hold_for(found, friend_id))
   Customer {
     people: [user, friend],
     staff: [copy keeper],
@@ -114,7 +119,7 @@ fn pass_on(
 // Makes each call once, and leaves the reporter with a booking, a loan and cards at each stage.
 fn use_the_cupboard(user: TestClient, name: Str) {
   (kit, first_card) = (kit_for(name), first_card_for(name))
-  envelope = if is_first(name) { 1 } else { 5 }
+  envelope = if is_first(name) { 1 } else { 6 }
   book(user, kit, 9, 9)
   user.send(Server.bookings.cancel(booking_ids(user, kit)))
   borrow(user, kit, card: first_card)

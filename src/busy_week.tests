@@ -131,6 +131,15 @@ fn Station.release(edit self, who: Int) {
   }
 }
 
+fn Station.hold(edit self, who: Int) {
+  number = @any_card()
+  listed = @people[0].0.send(Server.card_box.clear_cards()).first_where(it => it.number == number)
+  shown = listed else card_box.ClearCard { number, recorder: none }
+  is_accepted = @tries(0, "hold", Server.cupboard.hold_for(shown, @people[who].1))
+  expect is_accepted == (@cards[number] is :nothing)
+  if is_accepted { @cards[number] = :only_copy_of(who) }
+}
+
 fn Station.wipe(edit self) {
   number = @any_card()
   was = @cards[number]
@@ -171,13 +180,14 @@ test "in a busy week, nobody's audio is lent or wiped, no note leaks, and no boo
       who = week.dice.below(3)
       mine = week.people[who].0.send(Server.today.mine())
       expect mine.cards.all(it => it.note == "" or it.note == note_by(who))
-      match week.dice.below(30) {
+      match week.dice.below(31) {
         0 => move_clock(5h)
         1..=3 => week.book(who)
         4..=9 => week.pick_up(who, mine)
         10..=14 => week.take_over(who, mine)
         15..=19 => week.use_loan(who, mine)
         20..=24 => week.release(who)
+        25 => week.hold(who)
         else => week.wipe()
       }
 
@@ -188,7 +198,7 @@ test "in a busy week, nobody's audio is lent or wiped, no note leaks, and no boo
     expect stored_rows().all(row => row.table == "notes" or not row.value.contains("Interviewee"))
 
     // Otherwise a server that refused everything would pass.
-    for step in ["pick up", "return", "swap", "take over", "check in", "confirm", "wipe"] {
+    for step in ["pick up", "return", "swap", "take over", "check in", "hold", "confirm", "wipe"] {
       expect week.steps_done.has(step)
     }
   })

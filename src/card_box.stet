@@ -8,6 +8,10 @@ import ./state { State }
 // `recorder` names the one that it's in, if it isn't in the box.
 pub data ClearCard { key number: Int, recorder: Text? }
 
+pub fn ClearCard.new(db: State, number: Int, clear: Card) -> ClearCard {
+  ClearCard { number, recorder: clear.recorder_id().map(id => access.item(db, id).name) }
+}
+
 // Those in the box come first, since taking one from another recorder is the last resort.
 export query clear_cards(_user: User, db: State) -> List<ClearCard> {
   // A reporter takes a card from the box by this list, before they say that they have.
@@ -17,11 +21,7 @@ export query clear_cards(_user: User, db: State) -> List<ClearCard> {
     }
   }
 
-  listed = access.clear_cards(db).map(((number, clear)) => ClearCard {
-    number,
-    recorder: clear.recorder_id().map(id => access.item(db, id).name),
-  })
-
+  listed = access.clear_cards(db).map(((number, clear)) => ClearCard(db, number, clear))
   listed.sorted_by(it => (it.recorder is not none, it.number))
 }
 

@@ -4,6 +4,7 @@ import server/backend { Now, ServerZone, Staff, Tx, User }
 import /share/slots { Slot }
 import ./access
 import ./account
+import ./card_box { ClearCard }
 import ./card_supply
 import ./catalog { Gear }
 import ./kits { Kit }
@@ -119,7 +120,46 @@ export mutation mark_wiped(_: Staff, edit db: State, number: Int) {
   db.move_card(number, :spare)
 }
 
-// This is all that a keeper can do about a held card.
+// For a card that's listed as clear, but has someone's audio on it. `shown` says where the keeper
+// was told that it is, since that's the card that they'll seal.
+export mutation hold_for(
+  _: Staff,
+  edit db: State,
+  edit tx: Tx,
+  zone: ServerZone,
+  shown: ClearCard,
+  reporter_id: Text,
+) {
+  claim if succeeds {
+    old db.cards.row(shown.number)?.place is some(:spare | :loaded(_))
+      and db.is_held_for(reporter_id, shown.number, old db.last_envelope + 1)
+  }
+
+  claim db.cards.differs_only_at(old db.cards, shown.number)
+
+  number = shown.number
+  card = access.card(db, number)
+  if not card.is_clear() {
+    fail calls.invalid("Card {number} isn't clear, so it can't be held.")
+  }
+
+  if ClearCard(db, number, card) != shown {
+    fail calls.invalid("Card {number} has been moved. Check its number, and try again.")
+  }
+
+  // Nobody else could ever release it.
+  if not access.can_sign_in(tx, reporter_id) {
+    fail calls.invalid("Choose someone who can sign in.")
+  }
+
+  today = station_clock.day_at(tx.now, zone)
+  used_cards.hold(edit db, number, reporter_id, today, was_away: false)
+  keeper = account.name_of(db, tx.user_id)
+  text = "{keeper} has held card {number} for you. It's safe in envelope {db.last_envelope} until you say that its audio is copied."
+  letters.post(edit tx, reporter_id, "Card {number} is held for you", text)
+}
+
+// This is all that a keeper can do to get a held card back.
 export mutation ask_for(_: Staff, edit db: State, edit tx: Tx, zone: ServerZone, envelope: Int) {
   (number, held) = access.held_in(db, envelope)
   today = station_clock.day_at(tx.now, zone)

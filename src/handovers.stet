@@ -43,7 +43,7 @@ export mutation offer(
 
   now = station_clock.slot_at(tx.now, zone)
   if ids.is_empty() { fail calls.invalid("Choose what you're passing on.") }
-  if to_id == tx.user_id or tx.members.get(to_id).map(it => access.is_active(it)) != true {
+  if to_id == tx.user_id or not access.can_sign_in(tx, to_id) {
     fail calls.invalid("Choose another reporter who can sign in.")
   }
 

@@ -6,6 +6,7 @@ import ./card_box
 import ./catalog
 import ./extensions
 import ./handovers
+import ./holding
 import ./main { play }
 import ./people { invited }
 import ./returns
@@ -23,6 +24,7 @@ table Screen        | button: Str {
   taking_over       | "It's in my hands"
   checking_in       | "Check it in"
   checking_in_empty | "Check it in"
+  holding           | "Hold it"
 }
 
 // What happens meanwhile on another device.
@@ -32,7 +34,7 @@ type Cast { keeper: TestClient, ann: TestClient, bo: TestClient, bo_id: Text }
 
 // Fills the screen in, up to its last press.
 fn Cast.open(self, screen: Screen) -> BrowserTab {
-  if screen is :picking_up {
+  if screen is :picking_up | :holding {
     @keeper.send(Server.card_box.put_in(item_id(@ann, "Heron"), 1))
     book(@ann, ["Heron"], 0, 0)
   } else {
@@ -57,6 +59,7 @@ fn Cast.open(self, screen: Screen) -> BrowserTab {
     :passing_on_empty => (@ann.open_tab("/"), ["Pass on Heron"])
     :taking_over => (@bo.open_tab("/"), ["Take over Heron", "Card 2"])
     :checking_in | :checking_in_empty => (@keeper.open_tab("/cupboard/loans"), ["Check in Heron"])
+    :holding => (holding.begin_holding(@keeper, 1, "ann"), [])
   }
 
   for target in clicks { tab.click(target) }

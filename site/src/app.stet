@@ -2,6 +2,7 @@
 import calls { CallError }
 import site
 import widgets/dialog
+import /src/cupboard
 import /src/handovers
 import /src/returns
 import /src/used_cards
@@ -13,6 +14,7 @@ import ./cupboard_screen
 import ./equipment_screen
 import ./extend_screen
 import ./handover_screens
+import ./hold_screen
 import ./loans_screen
 import ./logbook_screen
 import ./people_screen
@@ -30,6 +32,9 @@ claim before Server.used_cards.confirm_copied(_) { dialog.confirm returned true 
 claim before Server.returns.give_back(_, answer) { answer_for returned answer }
 claim before Server.returns.take_card_out(_, answer) { answer_for returned some(answer) }
 claim before Server.handovers.offer(_, _, answer) { answer_for returned answer }
+
+// Only its reporter can release a held card, so a keeper can't undo this.
+claim before Server.cupboard.hold_for(_, _) { dialog.confirm returned true }
 
 const config = site.Config {}
 

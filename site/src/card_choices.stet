@@ -20,22 +20,26 @@ pub view CardChoices(
     } else {
       <p class="muted">"Put one in if it's empty, and tap the number that's written on it."</p>
     }
-    <div class="card-choices">
-      for card in cards {
-        <Choice
-          type="radio"
-          name="card"
-          aria-label="Card {card.number}"
-          checked={chosen == card.number}
-          on.change={on.pick(card.number)}
-        >
-          <CardPicture number={card.number}/>
-          <small>
-            if card.recorder is some(name) { "In {name}" } else { "Spare" }
-          </small>
-        </Choice>
-      }
-    </div>
+    <CardTiles cards={cards} chosen={chosen} on.pick={on.pick(value)}/>
     children()
   </section>
+}
+
+pub view CardTiles(cards: List<ClearCard>, chosen: Int?, on.pick: Int) {
+  <div class="card-choices">
+    for card in cards {
+      <Choice
+        type="radio"
+        name="card"
+        aria-label="Card {card.number}"
+        checked={chosen == card.number}
+        on.change={on.pick(card.number)}
+      >
+        <CardPicture number={card.number}/>
+        <small>
+          if card.recorder is some(name) { "In {name}" } else { "Spare" }
+        </small>
+      </Choice>
+    }
+  </div>
 }

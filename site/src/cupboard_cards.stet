@@ -67,6 +67,7 @@ pub view HeldCards(cards: List<UsedCard>) {
       if card.envelope is some(envelope) { <Held card={card} envelope={envelope}/> }
     }
     if cards.is_empty() { <p class="empty">"No cards are held."</p> }
+    <a class="button" href="/cupboard/hold">"Hold a clear card"</a>
   </section>
 }
 

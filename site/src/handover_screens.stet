@@ -1,8 +1,6 @@
 // Passing a kit on: the giver's screen, and then the taker's.
 import calls
 import router
-import text_search
-import widgets/combobox
 import widgets/toasts
 import /share/slots { Slot }
 import /share/wording
@@ -13,6 +11,7 @@ import /src/today
 import ./card_choices { CardChoices }
 import ./card_question { CardQuestion, Reply, answer_for, next_screen }
 import ./choices { Choice }
+import ./colleague_field { ColleagueField }
 import ./kit_parts { KitGone, KitHeading, NextInLine, NotNow, PieceChoices, names_of, recorder_in }
 import ./layout { Shell }
 
@@ -54,7 +53,11 @@ view PassOnForm(kit: Kit, colleagues: List<Colleague>, now: Slot) {
     <section>
       <h2>"Who is taking it?"</h2>
       <NextInLine kit={kit} now={now}/>
-      <ColleagueField colleagues={colleagues} suggested_id={next_to_need(kit, now)}/>
+      <ColleagueField
+        label="Who is taking it?"
+        colleagues={colleagues}
+        suggested_id={next_to_need(kit, now)}
+      />
     </section>
     if kit.pieces.size > 1 {
       <PieceChoices
@@ -76,26 +79,6 @@ view PassOnForm(kit: Kit, colleagues: List<Colleague>, now: Slot) {
 fn next_to_need(kit: Kit, now: Slot) -> Text? {
   turns = kit.pieces.filter_map(piece => piece.next)
   turns.first_where(turn => slots.is_near(turn.span, now))?.reporter_id
-}
-
-view ColleagueField(colleagues: List<Colleague>, suggested_id: Text?) {
-  var typed = ""
-
-  live everyone = colleagues.map(it => combobox.Option { value: it.id, label: it.name })
-
-  <div class="colleague">
-    <combobox.SearchableSelect
-      name="to_id"
-      aria-label="Who is taking it?"
-      placeholder="Start typing their name"
-      required
-      options={@everyone.filter(it => text_search.contains(it.label, @typed))}
-      initial={@everyone.first_where(it => it.value == suggested_id)}
-      no_options="Nobody has that name."
-      not_an_option="Choose someone from the list."
-      on.search={@typed = value}
-    />
-  </div>
 }
 
 view TakeOverScreen(id: Text) at "/kits/{id}/take-over" in Shell {

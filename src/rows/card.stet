@@ -2,7 +2,8 @@
 //
 //     spare → loaded → lent → held → copied → wiping → spare
 //
-// It skips `held` if its reporter hands it in with the audio already copied.
+// It skips `held` if its reporter hands it in with the audio already copied. A keeper can also hold
+// a spare or loaded card that turns out to have been used.
 import time
 import server/store
 

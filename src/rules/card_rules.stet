@@ -30,6 +30,7 @@ pub fn is_allowed_step(was: Card?, now: Card?, user_id: Str, is_keeper: Bool) ->
     (none, some(:spare)) => is_keeper
     (some(:spare | :loaded(_)), some(:spare | :loaded(_))) => true
     (some(:spare | :loaded(_)), some(:lent(loan))) => loan.reporter_id == user_id
+    (some(:spare | :loaded(_)), some(:held(_))) => is_keeper
     (some(:lent(loan)), some(:held(_))) => loan.reporter_id == user_id or is_keeper
     (some(:lent(loan)), some(:copied(_))) => loan.reporter_id == user_id
     (some(:held(first)), some(:held(second))) => first.number == second.number and is_keeper
