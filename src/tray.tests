@@ -4,7 +4,8 @@ import server/scenarios { kill, start }
 import ./account { joined }
 import ./cupboard
 import ./main { play }
-import ./station { borrow, copied, give_back, stocked }
+import ./people { invited }
+import ./station { Occasion, answering_call, borrow, copied, give_back, only_copy, stocked }
 import ./used_cards
 
 with scenarios, test_tabs
@@ -32,5 +33,36 @@ test "the keeper is asked to move a card that's taken back, until she says that 
     ann.send(Server.used_cards.hold_after_all(1))
     tab.reload()
     expect not tab.is_visible(request) and tab.is_visible("Envelope 1, with card 1")
+  })
+}
+
+// This follows the card itself, supposing that only the keeper takes one out of the tray.
+test "the keeper is asked to move a card just while it's held and still in the tray" {
+  (occasion, is_only_copy) = (each(Occasion.all), each(false, true))
+  moved_in_round = each(0..4)  // The last is never.
+  play(() => {
+    (keeper, ann, (_, bo_id)) = (stocked(), joined("ann"), invited("bo"))
+    borrow(ann, ["Heron"], card: 1)
+    ann.send(
+      answering_call(ann, occasion, if is_only_copy { only_copy(1) } else { copied(1) }, bo_id)
+    )
+    if is_only_copy { ann.send(Server.used_cards.confirm_copied(1)) }
+
+    var is_in_tray = not is_only_copy
+    for round in 0..3 {
+      tab = keeper.open_tab("/cupboard")
+      expect not tab.is_visible(request)
+      ann.send(Server.used_cards.hold_after_all(1))
+      if round == 1 { keeper.send(Server.cupboard.ask_for(1)) }
+      tab.reload()
+      expect tab.is_visible(request) == is_in_tray
+      if is_in_tray and round == moved_in_round {
+        tab.click(answer)
+        is_in_tray = false
+      }
+
+      tab.close()
+      ann.send(Server.used_cards.confirm_copied(1))
+    }
   })
 }
