@@ -1,8 +1,5 @@
 # Notes
 
-## Open questions
-- **Should the keeper be told when a reporter takes back "it can be wiped"?** The card then can't be marked, and her screen lists it in an envelope. But if the reporter is at home, it's still lying in the wiping tray, and nothing asks her to move it.
-
 ## Rules that always hold
 Cards
 - A held card can't be lent, marked for wiping or removed from the stock until its reporter confirms that the audio is copied, however overdue it is. A keeper can't confirm for them.
@@ -44,7 +41,8 @@ Who sees and does what
 - Disabling or demoting a keeper ends, for good, each unaccepted invitation that they last sent. People shows it as ended until a keeper deletes it or invites that address afresh. Its name and address are free meanwhile.
 - A late loan can't be passed to anyone but whoever has booked the item for now, if someone has.
 - A loan that's passed on stays the giver's until the other person takes it. They then have it until it was due, but only up to the start of any booking of the giver's that hasn't begun. From there it runs on through their own.
-- A reporter who said that a card was copied can take that back, until a keeper marks it for wiping. If it's still in an envelope, it keeps that number.
+- A reporter who said that a card was copied can take that back, until a keeper marks it for wiping. It's held from that moment, and if it has an envelope, it keeps that number.
+- If a card that's taken back had no envelope, the keepers' Cards screen says, above "Safe to wipe", to move it from the tray to its new one. That stays until a keeper says that it's there, which the logbook records, or its reporter releases it again. If it's taken back once more without having been moved, the request comes back.
 - A keeper can hold a clear card, from the box or from a recorder in the cupboard, for anyone who can sign in, including herself. She confirms the card and the person, and is given a new envelope. That person is mailed.
 - A reporter can swap a full card during a loan, and is asked the same question as on a return.
 - Anyone can put a clear card in a recorder that's in the cupboard, or move one from another there. Only whoever has a recorder that's out can put one in it.

@@ -82,6 +82,7 @@ fn set_up_users(name: Str) -> Customer {
   found = ClearCard { number: if is_first(name) { 11 } else { 12 }, recorder: "Wren" }
   keeper.send(Server.card_box.put_in(item_id(keeper, "Wren"), found.number))
   keeper.send(Server.cupboard.hold_for(found, friend_id))
+  keeper.send(Server.cupboard.mark_moved(if is_first(name) { 2 } else { 7 }))
   Customer {
     people: [user, friend],
     staff: [copy keeper],

@@ -53,6 +53,13 @@ export query overview(staff: Staff, db: State, moment: Now, zone: ServerZone) ->
     }
   }
 
+  // Nor may a held one, which could be lying in the wiping tray.
+  claim succeeds and every number: Int {
+    if db.cards.row(number) is some(saved) and saved.place is :held(_) {
+      any shown in result.held { shown.number == number and shown.describes(saved) }
+    }
+  }
+
   now = station_clock.slot_at(moment, zone)
   cards = access.all_cards(db, staff)
   used = used_cards.listed(db, User.of_staff(staff), cards, slots.day_of(now))
@@ -157,6 +164,16 @@ export mutation hold_for(
   keeper = account.name_of(db, tx.user_id)
   text = "{keeper} has held card {number} for you. It's safe in envelope {db.last_envelope} until you say that its audio is copied."
   letters.post(edit tx, reporter_id, "Card {number} is held for you", text)
+}
+
+// For a card that was taken back while it was in the wiping tray.
+export mutation mark_moved(_: Staff, edit db: State, envelope: Int) {
+  (number, held) = access.held_in(db, envelope)
+  if not held.is_unmoved {
+    fail calls.invalid("Card {number} is already in envelope {envelope}.")
+  }
+
+  db.move_card(number, :held(Envelope { ..held, is_unmoved: false }))
 }
 
 // This is all that a keeper can do to get a held card back.

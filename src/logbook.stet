@@ -70,6 +70,8 @@ fn card_action(db: State, was: Card?, now: Card?) -> Text {
     (_, some(:spare)) => "Put it back in the box"
     (_, some(:loaded(recorder_id))) => "Put it in {item_name(db, recorder_id)}"
     (_, some(:lent(loan))) => "Borrowed it, in {item_name(db, loan.recorder_id)}"
+    (some(:held(earlier)), some(:held(envelope))) if earlier.is_unmoved != envelope.is_unmoved =>
+      "Moved it from the wiping tray to envelope {envelope.number}"
     (some(:held(_)), some(:held(envelope))) => "Asked for envelope {envelope.number}"
     (_, some(:held(envelope))) =>
       "Sealed it in envelope {envelope.number} for {account.name_of(db, envelope.reporter_id)}"

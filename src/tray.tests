@@ -7,6 +7,7 @@ import ./main { play }
 import ./people { invited }
 import ./station { Occasion, answering_call, borrow, copied, give_back, only_copy, stocked }
 import ./used_cards
+import ./logbook
 
 with scenarios, test_tabs
 
@@ -26,8 +27,12 @@ test "the keeper is asked to move a card that's taken back, until she says that 
     expect tab.texts(css("main :is(h2, h3)"))[..3] == ["Taken back", request, "Safe to wipe"]
     expect keeper.send(Server.cupboard.mark_for_wiping(1)) fails e
       and e.message.starts_with("Don't wipe card 1.")
+    expect ann.send(Server.cupboard.mark_moved(1)) fails e and e.kind is :forbidden
     tab.click(answer)
     expect not tab.is_visible(request) and ann.send(Server.used_cards.one(1)).is_held
+    expect keeper.send(Server.cupboard.mark_moved(1)) fails e and e.message.contains("already in")
+    expect keeper.send(Server.logbook.latest()).lines[0].action
+      == "Moved it from the wiping tray to envelope 1"
 
     ann.send(Server.used_cards.confirm_copied(1))
     ann.send(Server.used_cards.hold_after_all(1))
@@ -52,6 +57,7 @@ test "the keeper is asked to move a card just while it's held and still in the t
     for round in 0..3 {
       tab = keeper.open_tab("/cupboard")
       expect not tab.is_visible(request)
+      expect tab.is_visible("It may still be in the wiping tray.") == (is_in_tray and round > 0)
       ann.send(Server.used_cards.hold_after_all(1))
       if round == 1 { keeper.send(Server.cupboard.ask_for(1)) }
       tab.reload()

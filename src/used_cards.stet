@@ -23,6 +23,7 @@ pub data UsedCard {
   envelope: Int?,
   days: Int,  // how long it's been held, or copied
   was_away: Bool,
+  is_unmoved: Bool,      // It has an envelope, but may still be in the wiping tray.
   asked_days_ago: Int?,  // when a keeper last asked for it, if it's held
   note: NoteText,
 }
@@ -30,7 +31,7 @@ pub data UsedCard {
 // People seal a card or put it in the wiping tray by what a screen says, so that has to be right.
 pub spec fn UsedCard.describes(self, used: Card) -> Bool {
   match used.place {
-    :held(held) => @is_held and @envelope == held.number
+    :held(held) => @is_held and @envelope == held.number and @is_unmoved == held.is_unmoved
     :copied(release) => not @is_held and @envelope == release.envelope
     :spare | :loaded(_) | :lent(_) | :wiping(_) => false
   }
@@ -41,9 +42,9 @@ fn describe(db: State, user: User, number: Int, used: Card, today: Date) -> Used
   claim (result is not none) == (used.place is :held(_) | :copied(_))
   claim if result is some(shown) { shown.number == number and shown.describes(used) }
 
-  (reporter_id, since, was_away) = match used.place {
-    :held(it) => (it.reporter_id, it.since, it.was_away)
-    :copied(it) => (it.reporter_id, it.since, it.was_away)
+  (reporter_id, since, was_away, is_unmoved) = match used.place {
+    :held(it) => (it.reporter_id, it.since, it.was_away, it.is_unmoved)
+    :copied(it) => (it.reporter_id, it.since, it.was_away, it.is_unmoved)
     :spare | :loaded(_) | :lent(_) | :wiping(_) => return none
   }
 
@@ -56,6 +57,7 @@ fn describe(db: State, user: User, number: Int, used: Card, today: Date) -> Used
     envelope: used.envelope(),
     days: time.days_between(since, today),
     was_away,
+    is_unmoved,
     asked_days_ago: asked_on.map(day => time.days_between(day, today)),
     note: if used.envelope() is some(envelope) { notes.text_of(db, user, envelope) } else { "" },
   }
@@ -141,9 +143,16 @@ pub fn take_out(
 }
 
 // Puts a card in the next envelope.
-pub fn hold(edit db: State, number: Int, reporter_id: Str, today: Date, was_away: Bool) {
+pub fn hold(
+  edit db: State,
+  number: Int,
+  reporter_id: Str,
+  today: Date,
+  was_away: Bool,
+  is_unmoved: Bool = false,
+) {
   db.last_envelope += 1
-  envelope = Envelope { number: db.last_envelope, reporter_id, since: today, was_away }
+  envelope = Envelope { number: db.last_envelope, reporter_id, since: today, was_away, is_unmoved }
   db.move_card(number, :held(envelope))
 }
 
@@ -172,24 +181,30 @@ export mutation confirm_copied(edit db: State, edit tx: Tx, zone: ServerZone, en
     since: station_clock.day_at(tx.now, zone),
     envelope,
     was_away: held.was_away,
+    is_unmoved: held.is_unmoved,
   }
 
   db.release_card(number, release)
 }
 
-// For a reporter who spoke too soon. If the card is still in an envelope, it stays in that one.
+// For a reporter who spoke too soon. If the card has an envelope, it keeps that one.
 export mutation hold_after_all(edit db: State, edit tx: Tx, zone: ServerZone, number: Int) {
   claim succeeds
     == (old db.cards.row(number)?.place is some(:copied(said))
       and said.reporter_id == old tx.user_id)
-  claim if succeeds { db.cards.row(number)?.place is some(:held(_)) }
 
-  Release { reporter_id, envelope, was_away, .. } = access.own_release(db, tx, number)
+  // The keeper has to be asked to move it, unless it's known to be in its envelope.
+  claim if old db.cards.row(number)?.place is some(:copied(said)) and succeeds {
+    db.cards.row(number)?.place is some(:held(held))
+      and held.is_unmoved == (said.envelope is none or said.is_unmoved)
+  }
+
+  Release { reporter_id, envelope, was_away, is_unmoved, .. } = access.own_release(db, tx, number)
   today = station_clock.day_at(tx.now, zone)
   if envelope is some(same) {
-    held = Envelope { number: same, reporter_id, since: today, was_away }
+    held = Envelope { number: same, reporter_id, since: today, was_away, is_unmoved }
     db.move_card(number, :held(held))
   } else {
-    hold(edit db, number, reporter_id, today, was_away)
+    hold(edit db, number, reporter_id, today, was_away, is_unmoved: true)
   }
 }

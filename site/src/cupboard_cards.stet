@@ -5,6 +5,38 @@ import /src/used_cards { UsedCard }
 import ./note_parts { NoteLine }
 import ./pictures { CardPicture, EnvelopePicture }
 
+// These are held, so they have to come out of the tray before anything in it is wiped.
+pub view TakenBack(cards: List<UsedCard>) {
+  <section class="taken-back" aria-label="Taken back">
+    <h2>"Taken back"</h2>
+    for card in cards {
+      if card.envelope is some(envelope) { <ToMove card={card} envelope={envelope}/> }
+    }
+  </section>
+}
+
+view ToMove(card: UsedCard, envelope: Int) {
+  <article class="card stack held">
+    <div class="thing">
+      <CardPicture number={card.number}/>
+      <div>
+        <h3>"Move card {card.number} from the wiping tray to envelope {envelope}"</h3>
+        <p>"Don't wipe it. {card.reporter} wants to keep it after all."</p>
+        if card.was_away { <MayHaveIt/> }
+      </div>
+    </div>
+    <div class="actions">
+      <button
+        class="primary"
+        aria-label="Card {card.number} is in envelope {envelope}"
+        on.click={await Server.cupboard.mark_moved(envelope)}
+      >
+        "It's in envelope {envelope}"
+      </button>
+    </div>
+  </article>
+}
+
 pub view WipingTray(copied: List<UsedCard>, marked: List<MarkedCard>) {
   <section aria-label="Safe to wipe">
     <h2>"Safe to wipe"</h2>
@@ -99,7 +131,10 @@ view Held(card: UsedCard, envelope: Int) {
 }
 
 view Whereabouts(card: UsedCard) {
-  if card.was_away {
-    <p class="muted">"It came out during a loan, so they may still have it."</p>
-  }
+  if card.is_unmoved { <p class="muted">"It may still be in the wiping tray."</p> }
+  if card.was_away { <MayHaveIt/> }
+}
+
+view MayHaveIt() {
+  <p class="muted">"It came out during a loan, so they may still have it."</p>
 }

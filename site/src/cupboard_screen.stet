@@ -3,16 +3,18 @@ import icons { Icon }
 import /share/wording
 import /src/catalog { Gear }
 import /src/cupboard { Overview }
-import ./cupboard_cards { HeldCards, WipingTray }
+import ./cupboard_cards { HeldCards, TakenBack, WipingTray }
 import ./layout { KeeperShell }
 import ./pictures { GearPicture }
 
 view CupboardScreen() at "/cupboard" in KeeperShell {
   live overview = await Server.cupboard.overview()
+  live to_move = @overview.held.filter(card => card.is_unmoved)
 
   <title>"Cards"</title>
   <h1>"Cards"</h1>
   <CardCounts overview={@overview}/>
+  if not @to_move.is_empty() { <TakenBack cards={@to_move}/> }
   if @overview.runs_out is some(slot) {
     <div class="outlook outlook-none_left">
       <Icon name={icons.triangle_alert}/>

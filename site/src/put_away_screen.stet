@@ -50,6 +50,9 @@ view EnvelopeSteps(card: UsedCard, envelope: Int) {
         "Leave it in the cupboard."
       }
     </p>
+    if card.is_unmoved {
+      <p>"If it's in the wiping tray and you aren't there, the keeper will move it."</p>
+    }
     <p>
       "Nobody can lend or wipe it until "
       if card.is_mine { "you say" } else { "{card.reporter} says" }

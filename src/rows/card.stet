@@ -28,10 +28,16 @@ pub data Envelope {
   since: time.Date,
   was_away: Bool,  // The card came out during a loan, so the reporter may still be carrying it.
   asked_on: time.Date? = none,  // when a keeper last asked for it back
+  is_unmoved: Bool = false,  // It was taken back, and no keeper has moved it from the wiping tray.
 }
 
-// `envelope` is the one that the card is still in, if it was held.
-pub data Release { reporter_id: Text, since: time.Date, envelope: Int?, was_away: Bool }
+pub data Release {
+  reporter_id: Text,
+  since: time.Date,
+  envelope: Int?,  // the one that the card still has, if it was held
+  was_away: Bool,
+  is_unmoved: Bool = false,  // No keeper had moved it to that envelope yet.
+}
 
 pub fn Card.is_clear(self) -> Bool { @place is :spare | :loaded(_) }
 
