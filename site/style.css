@@ -149,6 +149,7 @@ fieldset[name=code] { display: contents }
 
 /* The keeper's screens */
 .sections { display: flex; flex-wrap: wrap; margin-bottom: 0; border-bottom: 2px solid var(--border) }
+.sections + .page { margin-top: 1.5rem }
 .sections a { padding: .6rem .8rem; border-bottom: 4px solid transparent; color: var(--ink); font-weight: 600; text-decoration: none }
 .sections a[aria-current] { border-color: var(--primary); color: var(--primary-text) }
 @media (width < 40rem) { .sections { justify-content: space-between } .sections a { padding-inline: .1rem; font-size: .9rem } }

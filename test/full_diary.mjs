@@ -76,10 +76,19 @@ try {
     })))
   }
 
-  for (const name of ["today/mine", "cupboard/overview", "catalog/list"]) await checkIsPrompt(name, {}, 200)
+  const screens = ["today/mine", "cupboard/overview", "catalog/list"]
+  for (const name of screens) await checkIsPrompt(name, {}, 200)
 
-  const { id } = (await call("catalog/list")).listings[6].stretches[0]
-  await call("pick_up/take_kit", { ids: [id], card: null, loaded: null })
+  // Each loan then runs on through all of its item's other bookings.
+  const ids = (await call("catalog/list")).listings.map(listing => listing.stretches[0].id)
+  for (let n = 0; n < 6; n++) {
+    await call("stock/add_card", { number: n + 1 })
+    await call("pick_up/take_kit", { ids: [ids[n], ids[6 + n]], card: n + 1, loaded: null })
+  }
+  assert.equal((await call("today/mine")).out[0].span.last, now + 180 * 3 - 1)
+  for (const name of screens) await checkIsPrompt(name, {}, 200)
+
+  const id = ids[6]
   const [bo] = await call("handovers/colleagues")
   await checkIsPrompt("handovers/offer", { ids: Array(25_000).fill(id), to_id: bo.id, answer: null }, 200)
 } finally {
