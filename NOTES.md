@@ -3,8 +3,8 @@
 ## Rules that always hold
 Cards
 - A held card can't be lent, marked for wiping or removed from the stock until its reporter confirms that the audio is copied, however overdue it is. A keeper can't confirm for them.
+- The same goes for a card that's out with a reporter. If a keeper checks in their recorder, the card is held.
 - Only its reporter's own confirmation releases a held card, however it came to be held.
-- A card that's out with a reporter is just as safe. If a keeper checks in their recorder, the card is held.
 - A reporter who can sign in can always release their own held card, however overdue it is.
 - A card that's held for someone who has left stays held. A keeper can enable their account again, so that they can confirm.
 - A card goes where its reporter's answer says, however short of cards the cupboard is. Nothing else that they do releases one.
