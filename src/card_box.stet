@@ -17,7 +17,7 @@ export query clear_cards(_user: User, db: State) -> List<ClearCard> {
   // A reporter takes a card from the box by this list, before they say that they have.
   claim if succeeds {
     every shown in result {
-      db.cards.row(shown.number)?.place is some(:spare | :loaded(_))
+      db.cards.row(shown.number)?.place is some(:in_box | :loaded(_))
     }
   }
 
@@ -76,5 +76,5 @@ fn make_room(edit db: State, recorder_id: Str, number: Int) {
 
   (other_number, other) = db.card_in(recorder_id) else return
   if not other.is_clear() { fail calls.invalid("Take card {other_number} out first.") }
-  db.move_card(other_number, :spare)
+  db.move_card(other_number, :in_box)
 }

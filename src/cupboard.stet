@@ -106,7 +106,7 @@ export mutation mark_for_wiping(_: Staff, edit db: State, number: Int) {
     :held(envelope) => fail do_not_wipe(db, number, envelope.reporter_id)
     :lent(loan) => fail do_not_wipe(db, number, loan.reporter_id)
     :wiping(_) => fail calls.invalid("Card {number} is already marked for wiping.")
-    :spare | :loaded(_) => fail calls.invalid("Card {number} is already clear.")
+    :in_box | :loaded(_) => fail calls.invalid("Card {number} is already clear.")
   }
 }
 
@@ -117,14 +117,14 @@ fn do_not_wipe(db: State, number: Int, reporter_id: Str) -> calls.CallError {
 
 export mutation mark_wiped(_: Staff, edit db: State, number: Int) {
   claim succeeds == (old db.cards.row(number)?.place is some(:wiping(_)))
-  claim if succeeds { db.cards.row(number)?.place is some(:spare) }
+  claim if succeeds { db.cards.row(number)?.place is some(:in_box) }
   claim db.cards.differs_only_at(old db.cards, number)
 
   if access.card(db, number).place is not :wiping(_) {
     fail calls.invalid("Card {number} isn't marked for wiping.")
   }
 
-  db.move_card(number, :spare)
+  db.move_card(number, :in_box)
 }
 
 // For a card that's listed as clear, but has someone's audio on it. `shown` says where the keeper
@@ -138,7 +138,7 @@ export mutation hold_for(
   reporter_id: Text,
 ) {
   claim if succeeds {
-    old db.cards.row(shown.number)?.place is some(:spare | :loaded(_))
+    old db.cards.row(shown.number)?.place is some(:in_box | :loaded(_))
       and db.is_held_for(reporter_id, shown.number, old db.last_envelope + 1)
   }
 

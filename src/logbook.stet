@@ -66,8 +66,8 @@ fn card_action(db: State, was: Card?, now: Card?) -> Text {
   match (was?.place, now?.place) {
     (_, none) => "Removed it from the stock"
     (none, _) => "Added it to the stock"
-    (some(:wiping(_)), some(:spare)) => "Wiped it"
-    (_, some(:spare)) => "Put it back in the box"
+    (some(:wiping(_)), some(:in_box)) => "Wiped it"
+    (_, some(:in_box)) => "Put it back in the box"
     (_, some(:loaded(recorder_id))) => "Put it in {item_name(db, recorder_id)}"
     (_, some(:lent(loan))) => "Borrowed it, in {item_name(db, loan.recorder_id)}"
     (some(:held(earlier)), some(:held(envelope))) if earlier.is_unmoved != envelope.is_unmoved =>

@@ -38,13 +38,13 @@ fn log_entry(action: Str) -> Entry {
 
 const offer_to_bo = Booking { ..heron_for("ann", 3, 5), item_id: "fluffy", stage: :offered("bo") }
 
-// Ann has Heron out, and has offered Fluffy to Bo. Card 1 is spare, 2 is out with Ann, 3 is held
+// Ann has Heron out, and has offered Fluffy to Bo. Card 1 is clear, 2 is out with Ann, 3 is held
 // for her, 4 she has copied, and 5 is being wiped.
 fn sample_state() -> State {
   var sample = State { last_envelope: 2 }
   sample.items.insert("heron", recorder("Heron"))
   sample.items.insert("fluffy", Item { ..recorder("Fluffy"), kind: :microphone })
-  sample.cards.insert(1, Card { place: :spare })
+  sample.cards.insert(1, Card { place: :in_box })
   sample.cards.insert(2, Card { place: lent_to("ann") })
   sample.cards.insert(3, Card { place: held_for("ann") })
   sample.cards.insert(4, Card { place: copied_by("ann") })
@@ -92,7 +92,7 @@ fn moving(user_id: Str, number: Int, place: Place) -> Text {
 test "nobody can lend, wipe, clear or remove a card that's held or out, not even its reporter" {
   (user, number) = (each("ann", "bo", "keeper", ""), each(2, 3))
   places: List<Place> = [
-    :spare,
+    :in_box,
     :loaded("wren"),
     lent_to(user, "wren"),
     :wiping(none),
@@ -123,10 +123,10 @@ test "not even its reporter's own call can release a card by writing to the tabl
 }
 
 test "only a keeper wipes a card, and only one that they've marked" {
-  expect moving("keeper", 4, :wiping(none)) == "" and moving("keeper", 5, :spare) == ""
+  expect moving("keeper", 4, :wiping(none)) == "" and moving("keeper", 5, :in_box) == ""
   expect moving("ann", 4, :wiping(none)).contains("one step at a time")
-  expect moving("ann", 5, :spare).contains("one step at a time")
-  expect moving("keeper", 4, :spare).contains("one step at a time")
+  expect moving("ann", 5, :in_box).contains("one step at a time")
+  expect moving("keeper", 4, :in_box).contains("one step at a time")
 }
 
 test "only a clear card is lent, and only to whoever takes it" {
@@ -136,15 +136,15 @@ test "only a clear card is lent, and only to whoever takes it" {
 
 test "a keeper can hold any clear card for anyone, and no card that someone has released" {
   (user, reporter_id) = (each("keeper", "bo"), each("keeper", "bo"))
-  place: Place = each(Place.spare, :loaded("wren"), copied_by("ann"), :wiping(none))
+  place: Place = each(Place.in_box, :loaded("wren"), copied_by("ann"), :wiping(none))
   (was, now) = (Card { place }, Card { place: held_for(reporter_id) })
   expect card_rules.is_allowed_step(was, now, user, is_keeper: user == "keeper")
     == (user == "keeper" and was.is_clear())
 }
 
 test "only a keeper adds or removes a card" {
-  expect moving("keeper", 9, :spare) == "" and broken_by("keeper", db => db.cards.remove(1)) == ""
-  expect moving("ann", 9, :spare).contains("one step at a time")
+  expect moving("keeper", 9, :in_box) == "" and broken_by("keeper", db => db.cards.remove(1)) == ""
+  expect moving("ann", 9, :in_box).contains("one step at a time")
   expect broken_by("ann", db => db.cards.remove(1)).contains("one step at a time")
 }
 

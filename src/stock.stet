@@ -32,7 +32,7 @@ export query list(staff: Staff, db: State) -> Stock {
 fn whereabouts(db: State, stocked: Card) -> Text {
   reporter = account.name_of(db, stocked.reporter_id() else "")
   match stocked.place {
-    :spare => "Clear, in the box"
+    :in_box => "Clear, in the box"
     :loaded(recorder_id) => "Clear, in {access.item(db, recorder_id).name}"
     :lent(loan) => "Out with {reporter}, in {access.item(db, loan.recorder_id).name}"
     :held(envelope) => "Held for {reporter}, in envelope {envelope.number}"
@@ -84,7 +84,9 @@ export mutation remove_item(_: Staff, edit db: State, edit tx: Tx, zone: ServerZ
     db.bookings.remove(booking_id)
   }
 
-  if db.card_in(id) is some((number, inside)) and inside.is_clear() { db.move_card(number, :spare) }
+  if db.card_in(id) is some((number, inside)) and inside.is_clear() {
+    db.move_card(number, :in_box)
+  }
 
   db.items.remove(id)
 }
@@ -104,7 +106,7 @@ export mutation add_card(_: Staff, edit db: State, number: CardNumber) {
     fail calls.invalid("There's already a card {number}.", field: "number")
   }
 
-  db.move_card(number, :spare)
+  db.move_card(number, :in_box)
 }
 
 // Otherwise a keeper could clear a held card by removing it and adding it again.
@@ -125,5 +127,5 @@ export mutation add_starter_stock(_: Staff, edit db: State, edit tx: Tx) {
   }
 
   for sample in starter_stock.items { db.items.insert(tx.new_id(), sample) }
-  for number in 1..=starter_stock.card_count { db.move_card(number, :spare) }
+  for number in 1..=starter_stock.card_count { db.move_card(number, :in_box) }
 }

@@ -33,7 +33,7 @@ pub spec fn UsedCard.describes(self, used: Card) -> Bool {
   match used.place {
     :held(held) => @is_held and @envelope == held.number and @is_unmoved == held.is_unmoved
     :copied(release) => not @is_held and @envelope == release.envelope
-    :spare | :loaded(_) | :lent(_) | :wiping(_) => false
+    :in_box | :loaded(_) | :lent(_) | :wiping(_) => false
   }
 }
 
@@ -45,7 +45,7 @@ fn describe(db: State, user: User, number: Int, used: Card, today: Date) -> Used
   (reporter_id, since, was_away, is_unmoved) = match used.place {
     :held(it) => (it.reporter_id, it.since, it.was_away, it.is_unmoved)
     :copied(it) => (it.reporter_id, it.since, it.was_away, it.is_unmoved)
-    :spare | :loaded(_) | :lent(_) | :wiping(_) => return none
+    :in_box | :loaded(_) | :lent(_) | :wiping(_) => return none
   }
 
   asked_on = if used.place is :held(it) { it.asked_on } else { none }

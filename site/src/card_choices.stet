@@ -37,7 +37,7 @@ pub view CardTiles(cards: List<ClearCard>, chosen: Int?, on.pick: Int) {
       >
         <CardPicture number={card.number}/>
         <small>
-          if card.recorder is some(name) { "In {name}" } else { "Spare" }
+          if card.recorder is some(name) { "In {name}" } else { "In the box" }
         </small>
       </Choice>
     }

@@ -1,9 +1,9 @@
 // A memory card, as it's saved. Each goes round the same circle:
 //
-//     spare → loaded → lent → held → copied → wiping → spare
+//     in_box → loaded → lent → held → copied → wiping → in_box
 //
 // It skips `held` if its reporter hands it in with the audio already copied. A keeper can also hold
-// a spare or loaded card that turns out to have been used.
+// a clear card that turns out to have been used.
 import time
 import server/store
 
@@ -13,12 +13,14 @@ pub type CardNumber = Int where 1 <= it <= 999, "Enter a number from 1 to 999."
 pub data Card { place: Place }
 
 pub type Place =
-  | spare                      // It's clear, and in the box.
+  | in_box                     // It's clear.
   | loaded(recorder_id: Text)  // It's clear, and in a recorder in the cupboard.
   | lent(Loan)                 // It's in a recorder that's out, so anything may be on it.
   | held(Envelope)             // It may have its reporter's only copy of something.
   | copied(Release)            // Its reporter has said that it can be wiped.
   | wiping(envelope: Int?)     // A keeper has marked it for wiping, which can't be undone.
+
+pub Place is store.Row { in_box as "spare" }
 
 pub data Loan { recorder_id: Text, reporter_id: Text }
 
@@ -39,13 +41,13 @@ pub data Release {
   is_unmoved: Bool = false,  // No keeper had moved it to that envelope yet.
 }
 
-pub fn Card.is_clear(self) -> Bool { @place is :spare | :loaded(_) }
+pub fn Card.is_clear(self) -> Bool { @place is :in_box | :loaded(_) }
 
 pub fn Card.recorder_id(self) -> Text? {
   match @place {
     :loaded(recorder_id) => recorder_id
     :lent(loan) => loan.recorder_id
-    :spare | :held(_) | :copied(_) | :wiping(_) => none
+    :in_box | :held(_) | :copied(_) | :wiping(_) => none
   }
 }
 
@@ -55,7 +57,7 @@ pub fn Card.reporter_id(self) -> Text? {
     :lent(loan) => loan.reporter_id
     :held(envelope) => envelope.reporter_id
     :copied(release) => release.reporter_id
-    :spare | :loaded(_) | :wiping(_) => none
+    :in_box | :loaded(_) | :wiping(_) => none
   }
 }
 
@@ -64,7 +66,7 @@ pub fn Card.envelope(self) -> Int? {
     :held(envelope) => envelope.number
     :copied(release) => release.envelope
     :wiping(number) => number
-    :spare | :loaded(_) | :lent(_) => none
+    :in_box | :loaded(_) | :lent(_) => none
   }
 }
 

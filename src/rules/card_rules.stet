@@ -27,10 +27,10 @@ pub fn is_release(was: Card?, now: Card?) -> Bool {
 // Every step that a card can take, and who may take it.
 pub fn is_allowed_step(was: Card?, now: Card?, user_id: Str, is_keeper: Bool) -> Bool {
   match (was?.place, now?.place) {
-    (none, some(:spare)) => is_keeper
-    (some(:spare | :loaded(_)), some(:spare | :loaded(_))) => true
-    (some(:spare | :loaded(_)), some(:lent(loan))) => loan.reporter_id == user_id
-    (some(:spare | :loaded(_)), some(:held(_))) => is_keeper
+    (none, some(:in_box)) => is_keeper
+    (some(:in_box | :loaded(_)), some(:in_box | :loaded(_))) => true
+    (some(:in_box | :loaded(_)), some(:lent(loan))) => loan.reporter_id == user_id
+    (some(:in_box | :loaded(_)), some(:held(_))) => is_keeper
     (some(:lent(loan)), some(:held(_))) => loan.reporter_id == user_id or is_keeper
     (some(:lent(loan)), some(:copied(_))) => loan.reporter_id == user_id
     (some(:held(first)), some(:held(second))) => first.number == second.number and is_keeper
@@ -38,8 +38,8 @@ pub fn is_allowed_step(was: Card?, now: Card?, user_id: Str, is_keeper: Bool) ->
     (some(:copied(release)), some(:held(envelope))) =>
       release.reporter_id == user_id and envelope.reporter_id == user_id
     (some(:copied(_)), some(:wiping(_))) => is_keeper
-    (some(:wiping(_)), some(:spare)) => is_keeper
-    (some(:spare | :loaded(_) | :wiping(_)), none) => is_keeper
+    (some(:wiping(_)), some(:in_box)) => is_keeper
+    (some(:in_box | :loaded(_) | :wiping(_)), none) => is_keeper
     else => was == now
   }
 }
