@@ -51,7 +51,9 @@ pub fn clear_cards(db: State) -> List<(Int, Card)> {
 }
 
 pub fn count_cards_to_wipe(db: State) -> Size {
-  db.cards.all().values().count(used => used.place is :copied(_) | :wiping(_))
+  db.cards.all()
+    .values()
+    .count(used => used.place is :copied(_) | :wiping(_) and used.carry() is none)
 }
 
 // Anyone may, if it's in the cupboard. Otherwise only whoever has it may, and not once they've
@@ -85,6 +87,16 @@ pub fn own_cards(db: State, user_id: Str) -> List<(Int, Card)> {
   }
 
   db.cards.all().to_list().filter(((_, used)) => used.reporter_id() == user_id)
+}
+
+// Its reporter can say that a used card is in the cupboard, and so can a keeper.
+pub fn card_to_put_away(db: State, tx: Tx, number: Int) -> Card {
+  found = card(db, number)
+  if found.reporter_id() != tx.user_id and tx.role < Role.keeper.rank() {
+    fail calls.forbidden("Card {number} isn't with you.")
+  }
+
+  found
 }
 
 pub fn own_lent_card(db: State, tx: Tx, number: Int) -> Loan {

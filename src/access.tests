@@ -1,4 +1,4 @@
-import calls { Edit }
+import calls { Edit, Seen }
 import server/access_test { Customer }
 import server/scenarios { TestClient, anonymous }
 import server/two_worlds
@@ -10,6 +10,8 @@ import ./bookings
 import ./used_cards { CardAnswer }
 import ./returns
 import ./card_box { ClearCard }
+import ./carrying
+import ./today
 import ./cupboard
 import ./notes
 import ./extensions
@@ -129,6 +131,7 @@ fn use_the_cupboard(user: TestClient, name: Str) {
   user.send(Server.used_cards.confirm_copied(envelope))
   borrow(user, kit, card: first_card + 1)
   user.send(Server.returns.take_card_out(booking_ids(user, kit)[0], copied(first_card + 1)))
+  user.send(Server.carrying.put_away(Seen.of(user.send(Server.today.mine()).carried[0].sighting)))
   user.send(Server.used_cards.hold_after_all(first_card + 1))
   user.send(Server.card_box.put_in_loan(item_id(user, kit[0]), first_card + 2))
   user.send(Server.extensions.keep_until(booking_ids(user, kit), station.monday_morning + 1))

@@ -5,6 +5,7 @@ import random
 import server/scenarios { TestClient, checkpoint, move_clock, stored_rows }
 import ./bookings
 import ./card_box
+import ./carrying
 import ./catalog
 import ./cupboard
 import ./extensions
@@ -18,11 +19,14 @@ import ./station { copied, monday_morning, only_copy, span, stocked }
 import ./today
 import ./used_cards { CardAnswer }
 
+const names: [Str; 3] = ["di", "ann", "bo"]
+
 type Contents = nothing | only_copy_of(Int) | copied_by(Int) | being_wiped
 
 type Station {
   people: List<(TestClient, Text)>,  // with their ids. The first is a keeper.
   cards: List<Contents> = List.filled(7, Contents.nothing),  // by number
+  carriers: List<Int?> = List.filled(7, none),  // who has each in their pocket
   dice: random.Rng,
   steps_done: Set<Text> = Set(),
 }
@@ -44,6 +48,12 @@ fn Station.any_of<T: Copy + Owned>(edit self, choices: [T]) -> T? {
   if choices.is_empty() { none } else { choices[@dice.below(choices.size)] }
 }
 
+// Half of these are clear if any card is, so that each run has enough loans to pass some on.
+fn Station.likely_card(edit self) -> Int {
+  if @dice.below(2) == 0 { return @any_card() }
+  @any_of([1, 2, 3, 4, 5, 6].filter(number => @cards[number] is :nothing)) else @any_card()
+}
+
 fn note_by(who: Int) -> NoteText { "Interviewee of {who}" }
 
 fn Station.lent(edit self, who: Int, number: Int) {
@@ -51,10 +61,11 @@ fn Station.lent(edit self, who: Int, number: Int) {
   @cards[number] = :only_copy_of(who)
 }
 
-fn Station.answered(edit self, who: Int, answer: CardAnswer?) {
+fn Station.answered(edit self, who: Int, answer: CardAnswer?, is_carried: Bool) {
   said = answer else return
   expect @cards[said.number] == :only_copy_of(who)
   if not said.is_only_copy { @cards[said.number] = :copied_by(who) }
+  if is_carried { @carriers[said.number] = who }
 }
 
 fn Station.book(edit self, who: Int) {
@@ -67,7 +78,7 @@ fn Station.book(edit self, who: Int) {
 
 fn Station.pick_up(edit self, who: Int, mine: today.Today) {
   kit = @any_of(mine.booked) else return
-  (ids, number) = (kit.pieces.map(it => it.id), @any_card())
+  (ids, number) = (kit.pieces.map(it => it.id), @likely_card())
   if @tries(who, "pick up", Server.pick_up.take_kit(ids, number, Seen.of(kit.pieces[0].card)))
       and kit.pieces[0].gear.kind is :recorder {
     @lent(who, number)
@@ -76,7 +87,7 @@ fn Station.pick_up(edit self, who: Int, mine: today.Today) {
 
 fn Station.take_over(edit self, who: Int, mine: today.Today) {
   kit = @any_of(mine.offers) else return
-  (ids, number) = (kit.pieces.map(it => it.id), @any_card())
+  (ids, number) = (kit.pieces.map(it => it.id), @likely_card())
   if @tries(who, "take over", Server.handovers.take_over(ids, number, kit.span.last))
       and kit.pieces[0].gear.kind is :recorder {
     @lent(who, number)
@@ -96,17 +107,17 @@ fn Station.use_loan(edit self, who: Int, mine: today.Today) {
   match @dice.below(8) {
     0 => {
       expect @tries(who, "return", Server.returns.give_back(ids, answer))
-      @answered(who, answer)
+      @answered(who, answer, is_carried: false)
     }
     1 | 2 => if @tries(who, "offer", Server.handovers.offer(ids, to_id, answer)) {
-      @answered(who, answer)
+      @answered(who, answer, is_carried: true)
     }
     3 => _ = @tries(who, "extend", Server.extensions.keep_until(ids, kit.span.last + 1))
     4 => _ =
       @tries(0, "check in", Server.cupboard.check_in(ids[0], kit.reporter_id, kit.pieces[0].card))
     5 | 6 => if answer is some(said) {
       expect @tries(who, "swap", Server.returns.take_card_out(ids[0], said))
-      @answered(who, said)
+      @answered(who, said, is_carried: true)
     }
     else => {
       number = @any_card()
@@ -140,13 +151,24 @@ fn Station.hold(edit self, who: Int) {
   if is_accepted { @cards[number] = :only_copy_of(who) }
 }
 
+fn Station.bring_in(edit self, who: Int) {
+  shown = @any_of(@people[0].0.send(Server.cupboard.overview()).carried) else return
+  is_accepted = @tries(who, "put away", Server.carrying.put_away(Seen.of(shown.sighting)))
+  expect is_accepted == (who == 0 or @carriers[shown.number] == who)
+  if is_accepted { @carriers[shown.number] = none }
+}
+
+fn Station.can_be_marked(self, number: Int) -> Bool {
+  @cards[number] is :copied_by(_) and @carriers[number] is none
+}
+
 fn Station.wipe(edit self) {
   number = @any_card()
-  was = @cards[number]
+  (was, can_be_marked) = (@cards[number], @can_be_marked(number))
   expect @tries(0, "wipe", Server.cupboard.mark_wiped(number)) == (was is :being_wiped)
-  expect @tries(0, "mark", Server.cupboard.mark_for_wiping(number)) == (was is :copied_by(_))
+  expect @tries(0, "mark", Server.cupboard.mark_for_wiping(number)) == can_be_marked
   if was is :being_wiped { @cards[number] = :nothing }
-  if was is :copied_by(_) { @cards[number] = :being_wiped }
+  if can_be_marked { @cards[number] = :being_wiped }
 }
 
 fn Station.check_what_is_shown(self) {
@@ -156,7 +178,10 @@ fn Station.check_what_is_shown(self) {
 
   piles = keeper.send(Server.cupboard.overview())
   expect piles.copied.map(it => it.number).sorted()
-    == [1, 2, 3, 4, 5, 6].filter(number => @cards[number] is :copied_by(_))
+    == [1, 2, 3, 4, 5, 6].filter(number => @can_be_marked(number))
+  expect piles.carried.map(it => (it.number, copy it.carrier)) == [1, 2, 3, 4, 5, 6].filter_map(
+    number => @carriers[number].map(who => (number, Text(names[who])))
+  )
   expect piles.held.size + piles.lent_count == @cards.count(it => it is :only_copy_of(_))
   for listing in keeper.send(Server.catalog.list()).listings {
     stretches = listing.stretches
@@ -180,7 +205,9 @@ test "in a busy week, nobody's audio is lent or wiped, no note leaks, and no boo
       who = week.dice.below(3)
       mine = week.people[who].0.send(Server.today.mine())
       expect mine.cards.all(it => it.note == "" or it.note == note_by(who))
-      match week.dice.below(31) {
+      expect mine.carried.map(it => it.number)
+        == [1, 2, 3, 4, 5, 6].filter(it => week.carriers[it] == who)
+      match week.dice.below(34) {
         0 => move_clock(5h)
         1..=3 => week.book(who)
         4..=9 => week.pick_up(who, mine)
@@ -188,6 +215,7 @@ test "in a busy week, nobody's audio is lent or wiped, no note leaks, and no boo
         15..=19 => week.use_loan(who, mine)
         20..=24 => week.release(who)
         25 => week.hold(who)
+        26..=28 => week.bring_in(who)
         else => week.wipe()
       }
 
@@ -198,7 +226,9 @@ test "in a busy week, nobody's audio is lent or wiped, no note leaks, and no boo
     expect stored_rows().all(row => row.table == "notes" or not row.value.contains("Interviewee"))
 
     // Otherwise a server that refused everything would pass.
-    for step in ["pick up", "return", "swap", "take over", "check in", "hold", "confirm", "wipe"] {
+    for step in [
+      "pick up", "return", "swap", "take over", "check in", "hold", "confirm", "put away", "wipe",
+    ] {
       expect week.steps_done.has(step)
     }
   })

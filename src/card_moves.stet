@@ -14,4 +14,20 @@ pub fn State.release_card(edit self, number: Int, release: Release) {
   @cards.put(number, Card { place: :copied(release) })
 }
 
+pub fn State.begin_carry(edit self, today: time.Date) -> Carry {
+  @last_carry += 1
+  Carry { since: today, serial: @last_carry }
+}
+
+// For a used card that has reached the cupboard. It stays held or released, as it was.
+pub fn State.end_carry(edit self, number: Int) {
+  place: Place = match @cards.get(number)?.place {
+    some(:held(envelope)) => :held(Envelope { ..envelope, carry: none })
+    some(:copied(release)) => :copied(Release { ..release, carry: none })
+    else => panic("only a used card is put away")
+  }
+
+  @cards.put(number, Card { place })
+}
+
 pub fn State.remove_card(edit self, number: Int) { @cards.remove(number) }

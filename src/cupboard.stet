@@ -6,6 +6,7 @@ import ./access
 import ./account
 import ./card_box { ClearCard }
 import ./card_supply
+import ./carrying { CarriedCard }
 import ./catalog { Gear }
 import ./kits { Kit }
 import ./letters
@@ -25,17 +26,20 @@ pub data Overview {
   held: List<UsedCard>,
   copied: List<UsedCard>,
   marked: List<MarkedCard>,
+  carried: List<CarriedCard>,
   empty_recorders: List<Gear>,
   out: List<Kit>,
   booked: List<Kit>,
 }
 
 export query overview(staff: Staff, db: State, moment: Now, zone: ServerZone) -> Overview {
-  // Nothing is listed as safe to wipe unless its reporter has released it. The envelope has to be
-  // right too, or the keeper would open one with a held card in it.
+  // Nothing is listed as safe to wipe unless its reporter has released it, and it's in the
+  // cupboard. The envelope has to be right too, or the keeper would open one with a held card in
+  // it.
   claim if succeeds {
     every shown in result.copied {
       db.cards.row(shown.number)?.place is some(:copied(release))
+        and release.carry is none
         and release.envelope == shown.envelope
     }
   }
@@ -46,9 +50,9 @@ export query overview(staff: Staff, db: State, moment: Now, zone: ServerZone) ->
     }
   }
 
-  // This is the only place where the keeper finds a released card, so none may be left out.
+  // This is the only place where the keeper finds a card to wipe, so none may be left out.
   claim succeeds and every number: Int {
-    if db.cards.row(number)?.place is some(:copied(_)) {
+    if db.cards.row(number)?.place is some(:copied(release)) and release.carry is none {
       any shown in result.copied { shown.number == number }
     }
   }
@@ -70,12 +74,13 @@ export query overview(staff: Staff, db: State, moment: Now, zone: ServerZone) ->
     lent_count: cards.count(((_, it)) => it.place is :lent(_)),
     runs_out: card_supply.runs_out(db, now),
     held: used.filter(it => it.is_held),
-    copied: used.filter(it => not it.is_held),
+    copied: used.filter(it => not it.is_held and not it.is_carried),
     marked: cards.filter_map(((number, it)) => if it.place is :wiping(envelope) {
       MarkedCard { number, envelope }
     } else {
       none
     }),
+    carried: carrying.listed(db, cards, slots.day_of(now)),
     empty_recorders: empty_recorders(db),
     out: kits.out(db, bookings, now),
     booked: kits.booked(db, bookings, now),
@@ -94,11 +99,13 @@ fn empty_recorders(db: State) -> List<Gear> {
 // believe that it's safe. The keeper only starts once this has been accepted.
 export mutation mark_for_wiping(_: Staff, edit db: State, number: Int) {
   // The keeper formats the card if this succeeds, so it mustn't for any other, even harmlessly.
-  claim succeeds == (old db.cards.row(number)?.place is some(:copied(_)))
+  claim succeeds == (old db.cards.row(number)?.place is some(:copied(said)) and said.carry is none)
   claim if succeeds { db.cards.row(number)?.place is some(:wiping(_)) }
   claim db.cards.differs_only_at(old db.cards, number)
 
   match access.card(db, number).place {
+    :copied(release) if release.carry is not none =>
+      fail calls.invalid("Card {number} is still with {account.name_of(db, release.reporter_id)}.")
     :copied(release) => {
       if release.envelope is some(envelope) { db.notes.remove(envelope) }
       db.move_card(number, :wiping(release.envelope))
@@ -160,20 +167,21 @@ export mutation hold_for(
   }
 
   today = station_clock.day_at(tx.now, zone)
-  used_cards.hold(edit db, number, reporter_id, today, was_away: false)
+  used_cards.hold(edit db, number, reporter_id, today)
   keeper = account.name_of(db, tx.user_id)
   text = "{keeper} has held card {number} for you. It's safe in envelope {db.last_envelope} until you say that its audio is copied."
   letters.post(edit tx, reporter_id, "Card {number} is held for you", text)
 }
 
-// For a card that was taken back while it was in the wiping tray.
+// For a card that was taken back while it was in the wiping tray. An earlier release may also have
+// left it on record as carried.
 export mutation mark_moved(_: Staff, edit db: State, envelope: Int) {
   (number, held) = access.held_in(db, envelope)
   if not held.is_unmoved {
     fail calls.invalid("Card {number} is already in envelope {envelope}.")
   }
 
-  db.move_card(number, :held(Envelope { ..held, is_unmoved: false }))
+  db.move_card(number, :held(Envelope { ..held, is_unmoved: false, carry: none }))
 }
 
 // This is all that a keeper can do to get a held card back.
@@ -221,7 +229,7 @@ export mutation check_in(
   var news = "{keeper} has checked {name} in for you."
   if db.card_in(loan.item_id) is some((number, Card { place: :lent(lent) })) {
     today = station_clock.day_at(tx.now, zone)
-    used_cards.hold(edit db, number, lent.reporter_id, today, was_away: false)
+    used_cards.hold(edit db, number, lent.reporter_id, today)
     news += " Card {number} is safe in envelope {db.last_envelope} until you say that its audio is copied."
   }
 

@@ -47,7 +47,7 @@ export mutation offer(
     fail calls.invalid("Choose another reporter who can sign in.")
   }
 
-  used_cards.take_out(edit db, tx, ids, answer, slots.day_of(now), was_away: true)
+  used_cards.take_out(edit db, tx, ids, answer, slots.day_of(now), is_carried: true)
 
   // Each check reads all of an item's bookings, so an id that's repeated mustn't repeat it.
   for id in Set.of(ids) {

@@ -38,7 +38,13 @@ pub fn entries_for(before: State, after: State, tx: Tx) -> List<Entry> {
   })
 
   _ = after.cards.all_changes(before.cards, (number, was, now) => {
-    entries.push(Entry { at, who, thing: "Card {number}", action: card_action(after, was, now) })
+    entries.push(Entry {
+      at,
+      who,
+      thing: "Card {number}",
+      action: card_action(after, was, now, tx.user_id),
+    })
+
     true
   })
 
@@ -62,7 +68,7 @@ fn loan_action(db: State, was: Booking, now: Booking?, user_id: Str) -> Text? {
   }
 }
 
-fn card_action(db: State, was: Card?, now: Card?) -> Text {
+fn card_action(db: State, was: Card?, now: Card?, user_id: Str) -> Text {
   match (was?.place, now?.place) {
     (_, none) => "Removed it from the stock"
     (none, _) => "Added it to the stock"
@@ -72,10 +78,21 @@ fn card_action(db: State, was: Card?, now: Card?) -> Text {
     (_, some(:lent(loan))) => "Borrowed it, in {item_name(db, loan.recorder_id)}"
     (some(:held(earlier)), some(:held(envelope))) if earlier.is_unmoved != envelope.is_unmoved =>
       "Moved it from the wiping tray to envelope {envelope.number}"
+    (some(:held(earlier)), some(:held(envelope))) if earlier.carry != envelope.carry =>
+      brought_in(db, earlier.reporter_id, user_id)
+    (some(:copied(earlier)), some(:copied(_))) => brought_in(db, earlier.reporter_id, user_id)
     (some(:held(_)), some(:held(envelope))) => "Asked for envelope {envelope.number}"
     (_, some(:held(envelope))) =>
       "Sealed it in envelope {envelope.number} for {account.name_of(db, envelope.reporter_id)}"
     (_, some(:copied(_))) => "Said that it can be wiped"
     (_, some(:wiping(_))) => "Marked it for wiping"
+  }
+}
+
+fn brought_in(db: State, carrier_id: Str, user_id: Str) -> Text {
+  if carrier_id == user_id {
+    "Handed it in"
+  } else {
+    "Checked it in for {account.name_of(db, carrier_id)}"
   }
 }

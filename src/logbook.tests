@@ -1,5 +1,6 @@
 import test_tabs { css }
 import server/scenarios { move_clock }
+import ./carrying
 import ./cupboard
 import ./handovers
 import ./main { play }
@@ -18,6 +19,7 @@ test "the logbook follows a recorder and its card from hand to hand" with test_t
     ann.send(Server.handovers.offer(ids, bo_id, only_copy(4, note: "Mrs Okafor")))
     station.take_over(bo)
     station.check_in(keeper, "Heron")
+    ann.send(Server.carrying.put_away(station.sighted(keeper, 4)))
     ann.send(Server.used_cards.confirm_copied(1))
     keeper.send(Server.cupboard.mark_for_wiping(4))
     move_clock(5h)
@@ -32,6 +34,7 @@ test "the logbook follows a recorder and its card from hand to hand" with test_t
       "ann, Card 4: Sealed it in envelope 1 for ann",
       "bo, Heron: Took it over from ann",
       "Keeper, Heron: Checked it in for bo",
+      "ann, Card 4: Handed it in",
       "ann, Card 4: Said that it can be wiped",
       "Keeper, Card 4: Marked it for wiping",
       "Keeper, Card 4: Wiped it",

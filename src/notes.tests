@@ -4,6 +4,7 @@ import server/scenarios { Reply, TestClient, anonymous, checkpoint, move_clock, 
 import server/two_worlds
 import ./account { joined }
 import ./card_box
+import ./carrying
 import ./cupboard
 import ./letters { mail_to }
 import ./main { play }
@@ -78,6 +79,10 @@ test "however a note is written, it reaches no mail, log or logbook in the card'
     expect mail_to("ann", since).any(letter => letter.contains("envelope 1 for 3 days"))
     ann.send(Server.used_cards.confirm_copied(1))
     ann.send(Server.used_cards.hold_after_all(1))
+    if occasion is some(:swapping | :passing_on) {
+      ann.send(Server.carrying.put_away(station.sighted(keeper, 1)))
+    }
+
     ann.send(Server.used_cards.confirm_copied(1))
     expect tables_that_quote("Okafor") == ["notes"]
 

@@ -27,7 +27,7 @@ export mutation give_back(
 
   if ids.is_empty() { fail calls.invalid("Choose what you're returning.") }
   now = station_clock.slot_at(tx.now, zone)
-  used_cards.take_out(edit db, tx, ids, answer, slots.day_of(now), was_away: false)
+  used_cards.take_out(edit db, tx, ids, answer, slots.day_of(now), is_carried: false)
   for id in ids {
     invariant db.adds_no_overlap(old db)
 
@@ -51,5 +51,5 @@ export mutation take_card_out(
   claim never uses TypedNote.open except [notes.save]
 
   today = station_clock.day_at(tx.now, zone)
-  used_cards.take_out(edit db, tx, [id], answer, today, was_away: true)
+  used_cards.take_out(edit db, tx, [id], answer, today, is_carried: true)
 }

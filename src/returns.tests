@@ -1,6 +1,7 @@
 import server/scenarios { anonymous, kill, move_clock, start }
 import ./account { joined }
 import ./card_box
+import ./carrying
 import ./cupboard
 import ./main { play }
 import ./people { invited }
@@ -87,6 +88,9 @@ test "a reporter's answer is followed, even about the last of many cards on a la
     expect clear_numbers(ann).is_empty()
     answer = if is_only_copy { only_copy(12) } else { copied(12) }
     ann.send(answering_call(ann, occasion, answer, bo_id))
+    if occasion is not :returning {
+      ann.send(Server.carrying.put_away(station.sighted(keeper, 12)))
+    }
 
     piles = keeper.send(Server.cupboard.overview())
     expect piles.held.size == if is_only_copy { 12 } else { 11 }

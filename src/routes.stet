@@ -5,6 +5,7 @@ import ./account
 import ./account_mail
 import ./bookings
 import ./card_box
+import ./carrying
 import ./catalog
 import ./cupboard
 import ./extensions
@@ -34,6 +35,7 @@ pub fn add(edit router: backend.Router) {
   account.add_routes(edit router)
   bookings.add_routes(edit router)
   card_box.add_routes(edit router)
+  carrying.add_routes(edit router)
   catalog.add_routes(edit router)
   cupboard.add_routes(edit router)
   extensions.add_routes(edit router)

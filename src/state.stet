@@ -2,6 +2,7 @@
 // rows/, and access.stet says who may see and do what.
 part card_moves, lookups
 
+import time
 import server/members
 import server/private_rows { Private }
 import server/saved_state
@@ -10,7 +11,7 @@ import /share/slots { Slot, Span }
 import ./logbook
 import ./roles { Role }
 import ./rows/booking { Booking, BookingIndexes }
-import ./rows/card { Card, CardIndexes, Place, Release }
+import ./rows/card { Card, CardIndexes, Carry, Envelope, Place, Release }
 import ./rows/entry { Entry }
 import ./rows/invitation { EndedInvitation }
 import ./rows/item { Item }
@@ -35,6 +36,7 @@ pub type State {
   // By number. card_moves.stet has the ways to change one.
   pub readonly cards: store.Table<Int, Card, store.InMemory, CardIndexes> = store.Table(),
   releases: Releases = Releases(),
+  last_carry: Int = 0,                                         // the serial of the newest one
   pub last_envelope: Int = 0,                                  // the number of the newest one
   pub notes: store.Table<Int, Private<Note>> = store.Table(),  // by envelope
 
@@ -78,6 +80,7 @@ pub State is saved_state.Stored {
       ended_invitations: _,
       cards,
       releases,
+      last_carry: _,
       last_envelope: _,
       notes,
       bookings,
@@ -117,6 +120,11 @@ pub State is saved_state.Stored {
       none_released or releases.count > before.releases.count,
     )
     proved require kept_word
+
+    none_marked_away =
+      cards.all_changes(before.cards, (_, was, now) => card_rules.keeps_carried_card(was, now))
+    kept_carried = tx.keeps_rule("a card that's being carried isn't wiped", none_marked_away)
+    proved require kept_carried
 
     cards_in_order = cards.all_changes(before.cards, (_, was, now) => {
       card_rules.is_allowed_step(was, now, tx.user_id, is_keeper)

@@ -13,11 +13,11 @@ fn lent_to(reporter_id: Str, recorder_id: Str = "heron") -> Place {
 }
 
 fn held_for(reporter_id: Str, number: Int = 1) -> Place {
-  :held(card.Envelope { number, reporter_id, since: day, was_away: false })
+  :held(card.Envelope { number, reporter_id, since: day, carry: none })
 }
 
 fn release_by(reporter_id: Str) -> Release {
-  Release { reporter_id, since: day, envelope: none, was_away: false }
+  Release { reporter_id, since: day, envelope: none, carry: none }
 }
 
 fn copied_by(reporter_id: Str) -> Place { :copied(release_by(reporter_id)) }
@@ -127,6 +127,20 @@ test "only a keeper wipes a card, and only one that they've marked" {
   expect moving("ann", 4, :wiping(none)).contains("one step at a time")
   expect moving("ann", 5, :in_box).contains("one step at a time")
   expect moving("keeper", 4, :in_box).contains("one step at a time")
+}
+
+test "a used card that's being carried isn't marked, and only its reporter or a keeper puts it away" {
+  (user, carry) = (each("ann", "bo", "keeper"), Carry { since: day, serial: 1 })
+  carried: Place = each(
+    Place.held(Envelope { number: 1, reporter_id: "ann", since: day, carry }),
+    :copied(Release { ..release_by("ann"), carry }),
+  )
+  (was, is_held) = (Card { place: carried }, carried is :held(_))
+  expect not card_rules.keeps_carried_card(was, Card { place: :wiping(none) })
+  for place in [held_for("ann"), copied_by("ann")] {
+    expect card_rules.is_allowed_step(was, Card { place }, user, is_keeper: user == "keeper")
+      == (user != "bo" and is_held == (place is :held(_)))
+  }
 }
 
 test "only a clear card is lent, and only to whoever takes it" {

@@ -7,6 +7,7 @@ import /share/typed_note { TypedNote }
 import ./account { signed_in }
 import ./bookings
 import ./card_box
+import ./carrying { Sighting }
 import ./catalog
 import ./cupboard
 import ./handovers
@@ -121,6 +122,22 @@ pub fn copied(number: Int) -> CardAnswer {
 
 pub fn give_back(client: TestClient, names: [Str], answer: CardAnswer?) {
   client.send(Server.returns.give_back(booking_ids(client, names), answer))
+}
+
+pub fn swap_out(client: TestClient, name: Str, answer: CardAnswer) {
+  client.send(Server.returns.take_card_out(booking_ids(client, [name])[0], answer))
+}
+
+// Describes every card that's being carried, as in ["1 held with ann"].
+pub fn carried(keeper: TestClient) -> List<Text> {
+  keeper.send(Server.cupboard.overview()).carried
+    .map(it => "{it.number} {it.status.name} with {it.carrier}")
+}
+
+// A carried card as the keeper's screen now shows it, which is the same on its carrier's.
+pub fn sighted(keeper: TestClient, number: Int) -> Seen<Sighting> {
+  shown = keeper.send(Server.cupboard.overview()).carried.first_where(it => it.number == number)
+  Seen.of(shown?.sighting else panic("nobody is carrying card {number}"))
 }
 
 // The three times that a reporter is asked about their card.

@@ -36,6 +36,7 @@ fn whereabouts(db: State, stocked: Card) -> Text {
     :loaded(recorder_id) => "Clear, in {access.item(db, recorder_id).name}"
     :lent(loan) => "Out with {reporter}, in {access.item(db, loan.recorder_id).name}"
     :held(envelope) => "Held for {reporter}, in envelope {envelope.number}"
+    :copied(release) if release.carry is not none => "Copied by {reporter}, who is carrying it"
     :copied(_) => "Copied by {reporter}, and safe to wipe"
     :wiping(_) => "Marked for wiping"
   }

@@ -2,6 +2,7 @@
 import server/backend { Now, ServerZone, User }
 import /share/slots { Slot }
 import ./access
+import ./carrying { CarriedCard }
 import ./handovers
 import ./kits { Kit }
 import ./state { State }
@@ -15,6 +16,7 @@ pub data Today {
   out: List<Kit>,
   booked: List<Kit>,
   cards: List<UsedCard>,
+  carried: List<CarriedCard>,
 }
 
 export query mine(user: User, db: State, moment: Now, zone: ServerZone) -> Today {
@@ -29,12 +31,14 @@ export query mine(user: User, db: State, moment: Now, zone: ServerZone) -> Today
 
   now = station_clock.slot_at(moment, zone)
   own = access.own_bookings(db, user.id, now)
+  (cards, today) = (access.own_cards(db, user.id), slots.day_of(now))
   Today {
     now,
     is_stocked: db.items.size() > 0,
     offers: handovers.offered_to(db, user.id, now),
     out: kits.out(db, own, now),
     booked: kits.booked(db, own, now),
-    cards: used_cards.listed(db, user, access.own_cards(db, user.id), slots.day_of(now)),
+    cards: used_cards.listed(db, user, cards, today),
+    carried: carrying.listed(db, cards, today),
   }
 }

@@ -2,6 +2,7 @@
 import test_tabs { css }
 import server/scenarios { kill, start }
 import ./account { joined }
+import ./carrying
 import ./cupboard
 import ./main { play }
 import ./people { invited }
@@ -51,6 +52,10 @@ test "the keeper is asked to move a card just while it's held and still in the t
     ann.send(
       answering_call(ann, occasion, if is_only_copy { only_copy(1) } else { copied(1) }, bo_id)
     )
+    if occasion is not :returning {
+      ann.send(Server.carrying.put_away(station.sighted(keeper, 1)))
+    }
+
     if is_only_copy { ann.send(Server.used_cards.confirm_copied(1)) }
 
     var is_in_tray = not is_only_copy

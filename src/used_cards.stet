@@ -6,7 +6,7 @@ import /share/typed_note { TypedNote }
 import ./access
 import ./account
 import ./notes
-import ./rows/card { Card, Envelope, Release }
+import ./rows/card { Card, Carry, Envelope, Release }
 import ./rows/note { NoteText }
 import ./state { State }
 import ./station_clock
@@ -21,8 +21,8 @@ pub data UsedCard {
   is_mine: Bool,
   is_held: Bool,  // If not, it's been copied.
   envelope: Int?,
-  days: Int,  // how long it's been held, or copied
-  was_away: Bool,
+  days: Int,             // how long it's been held, or copied
+  is_carried: Bool,      // Its reporter hasn't brought it to the cupboard yet.
   is_unmoved: Bool,      // It has an envelope, but may still be in the wiping tray.
   asked_days_ago: Int?,  // when a keeper last asked for it, if it's held
   note: NoteText,
@@ -31,8 +31,12 @@ pub data UsedCard {
 // People seal a card or put it in the wiping tray by what a screen says, so that has to be right.
 pub spec fn UsedCard.describes(self, used: Card) -> Bool {
   match used.place {
-    :held(held) => @is_held and @envelope == held.number and @is_unmoved == held.is_unmoved
-    :copied(release) => not @is_held and @envelope == release.envelope
+    :held(held) => @is_held
+      and @envelope == held.number
+      and @is_unmoved == held.is_unmoved
+      and @is_carried == (held.carry is not none)
+    :copied(release) =>
+      not @is_held and @envelope == release.envelope and @is_carried == (release.carry is not none)
     :in_box | :loaded(_) | :lent(_) | :wiping(_) => false
   }
 }
@@ -42,9 +46,9 @@ fn describe(db: State, user: User, number: Int, used: Card, today: Date) -> Used
   claim (result is not none) == (used.place is :held(_) | :copied(_))
   claim if result is some(shown) { shown.number == number and shown.describes(used) }
 
-  (reporter_id, since, was_away, is_unmoved) = match used.place {
-    :held(it) => (it.reporter_id, it.since, it.was_away, it.is_unmoved)
-    :copied(it) => (it.reporter_id, it.since, it.was_away, it.is_unmoved)
+  (reporter_id, since, is_unmoved) = match used.place {
+    :held(it) => (it.reporter_id, it.since, it.is_unmoved)
+    :copied(it) => (it.reporter_id, it.since, it.is_unmoved)
     :in_box | :loaded(_) | :lent(_) | :wiping(_) => return none
   }
 
@@ -56,7 +60,7 @@ fn describe(db: State, user: User, number: Int, used: Card, today: Date) -> Used
     is_held: used.place is :held(_),
     envelope: used.envelope(),
     days: time.days_between(since, today),
-    was_away,
+    is_carried: used.carry() is not none,
     is_unmoved,
     asked_days_ago: asked_on.map(day => time.days_between(day, today)),
     note: if used.envelope() is some(envelope) { notes.text_of(db, user, envelope) } else { "" },
@@ -122,7 +126,7 @@ pub fn take_out(
   loan_ids: [Text],
   answer: CardAnswer?,
   today: Date,
-  was_away: Bool,
+  is_carried: Bool,
 ) {
   inside = loan_ids.filter_map(id => db.card_number_in(access.own_loan(db, tx, id).item_id))
   if inside.size > 1 { fail calls.invalid("Do this for one recorder at a time.") }
@@ -133,11 +137,12 @@ pub fn take_out(
   said = answer else return
   number = said.number
   loan = access.own_lent_card(db, tx, number)
+  carry = if is_carried { db.begin_carry(today) } else { none }
   if said.is_only_copy {
-    hold(edit db, number, loan.reporter_id, today, was_away)
+    hold(edit db, number, loan.reporter_id, today, carry)
     notes.save(edit db, tx, copy db.last_envelope, said.note)
   } else {
-    release = Release { reporter_id: loan.reporter_id, since: today, envelope: none, was_away }
+    release = Release { reporter_id: loan.reporter_id, since: today, envelope: none, carry }
     db.release_card(number, release)
   }
 }
@@ -148,11 +153,11 @@ pub fn hold(
   number: Int,
   reporter_id: Str,
   today: Date,
-  was_away: Bool,
+  carry: Carry? = none,
   is_unmoved: Bool = false,
 ) {
   db.last_envelope += 1
-  envelope = Envelope { number: db.last_envelope, reporter_id, since: today, was_away, is_unmoved }
+  envelope = Envelope { number: db.last_envelope, reporter_id, since: today, carry, is_unmoved }
   db.move_card(number, :held(envelope))
 }
 
@@ -180,7 +185,7 @@ export mutation confirm_copied(edit db: State, edit tx: Tx, zone: ServerZone, en
     reporter_id: held.reporter_id,
     since: station_clock.day_at(tx.now, zone),
     envelope,
-    was_away: held.was_away,
+    carry: held.carry,
     is_unmoved: held.is_unmoved,
   }
 
@@ -193,18 +198,19 @@ export mutation hold_after_all(edit db: State, edit tx: Tx, zone: ServerZone, nu
     == (old db.cards.row(number)?.place is some(:copied(said))
       and said.reporter_id == old tx.user_id)
 
-  // The keeper has to be asked to move it, unless it's known to be in its envelope.
+  // The keeper has to be asked to move it, unless it's in its envelope or they still carry it.
   claim if old db.cards.row(number)?.place is some(:copied(said)) and succeeds {
     db.cards.row(number)?.place is some(:held(held))
-      and held.is_unmoved == (said.envelope is none or said.is_unmoved)
+      and held.is_unmoved
+        == if said.envelope is none { said.carry is none } else { said.is_unmoved }
   }
 
-  Release { reporter_id, envelope, was_away, is_unmoved, .. } = access.own_release(db, tx, number)
+  Release { reporter_id, envelope, carry, is_unmoved, .. } = access.own_release(db, tx, number)
   today = station_clock.day_at(tx.now, zone)
   if envelope is some(same) {
-    held = Envelope { number: same, reporter_id, since: today, was_away, is_unmoved }
+    held = Envelope { number: same, reporter_id, since: today, carry, is_unmoved }
     db.move_card(number, :held(held))
   } else {
-    hold(edit db, number, reporter_id, today, was_away, is_unmoved: true)
+    hold(edit db, number, reporter_id, today, carry, is_unmoved: carry is none)
   }
 }

@@ -80,8 +80,8 @@ pub fn answer_for(pieces: [Piece], reply: Reply) -> CardAnswer? {
 }
 
 // Where to go afterward, which is the screen that says what to do with the card, if one came out.
-pub fn next_screen(pieces: [Piece]) -> Href {
+pub fn next_screen(pieces: [Piece], on_loan: Bool = false) -> Href {
   recorder = recorder_in(pieces) else return "/"
   number = recorder.card else return "/"
-  "/cards/{number}?recorder={recorder.gear.id}"
+  "/cards/{number}?recorder={recorder.gear.id}&on_loan={on_loan}"
 }

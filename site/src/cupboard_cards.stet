@@ -22,7 +22,6 @@ view ToMove(card: UsedCard, envelope: Int) {
       <div>
         <h3>"Move card {card.number} from the wiping tray to envelope {envelope}"</h3>
         <p>"Don't wipe it. {card.reporter} wants to keep it after all."</p>
-        if card.was_away { <MayHaveIt/> }
       </div>
     </div>
     <div class="actions">
@@ -132,9 +131,5 @@ view Held(card: UsedCard, envelope: Int) {
 
 view Whereabouts(card: UsedCard) {
   if card.is_unmoved { <p class="muted">"It may still be in the wiping tray."</p> }
-  if card.was_away { <MayHaveIt/> }
-}
-
-view MayHaveIt() {
-  <p class="muted">"It came out during a loan, so they may still have it."</p>
+  if card.is_carried { <p class="muted">"{card.reporter} is carrying it."</p> }
 }

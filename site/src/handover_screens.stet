@@ -41,7 +41,7 @@ view PassOnForm(kit: Kit, colleagues: List<Colleague>, now: Slot) {
   live passed = kit.pieces.filter(piece => not @left_out.has(piece.id))
 
   fn offer(to_id: Text) {
-    next = next_screen(@passed)
+    next = next_screen(@passed, on_loan: true)
     answer = answer_for(@passed, @reply)
     await Server.handovers.offer(@passed.map(piece => piece.id), to_id, answer)
     router.push(next)

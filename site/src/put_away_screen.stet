@@ -6,7 +6,12 @@ import ./layout { Shell }
 import ./pictures { CardPicture, EnvelopePicture }
 import ./put_in_screen { PutInForm }
 
-view PutAwayScreen(number: Int, recorder: Text = "") at "/cards/{number}" in Shell {
+// The link says whether the recorder is on loan, since the card may be handed in meanwhile.
+view PutAwayScreen(
+  number: Int,
+  recorder: Text = "",
+  on_loan: Bool = false,
+) at "/cards/{number}" in Shell {
   live card = await Server.used_cards.one(number)
   live shelves = await Server.catalog.list()
   live emptied = @shelves.listings.first_where(it => it.gear.id == recorder and it.takes_my_card)
@@ -20,7 +25,7 @@ view PutAwayScreen(number: Int, recorder: Text = "") at "/cards/{number}" in She
       <div class="hero safe-to-wipe">
         <CardPicture number={number}/>
         <h1>"Put card {number} in the wiping tray"</h1>
-        if @card.was_away {
+        if @card.is_carried {
           <p>"If you're out, keep it apart from the clear cards until you're back."</p>
         }
         <p>
@@ -30,7 +35,7 @@ view PutAwayScreen(number: Int, recorder: Text = "") at "/cards/{number}" in She
     }
     if @emptied is some(listing) {
       <p class="alert">"{listing.gear.name} is ready again as soon as it has a clear card."</p>
-      <PutInForm recorder_id={recorder} is_on_loan={@card.was_away} back={@back}/>
+      <PutInForm recorder_id={recorder} is_on_loan={on_loan} back={@back}/>
     }
     <a class="button big" href={@back}>
       if @emptied is none { "Done" } else { "Leave it empty" }
@@ -44,7 +49,7 @@ view EnvelopeSteps(card: UsedCard, envelope: Int) {
     <h1>"Put card {card.number} in envelope {envelope}"</h1>
     <p>
       "Write " <strong>"{envelope}"</strong> " on an envelope, and seal the card in it. "
-      if card.was_away {
+      if card.is_carried {
         "Bring it to the cupboard when you're next in."
       } else {
         "Leave it in the cupboard."

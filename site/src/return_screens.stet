@@ -75,7 +75,7 @@ view SwapCardForm(kit: Kit) {
   fn take_out() {
     (some(recorder), some(answer)) =
       (recorder_in(kit.pieces), answer_for(kit.pieces, @reply)) else return
-    next = next_screen(kit.pieces)
+    next = next_screen(kit.pieces, on_loan: true)
     await Server.returns.take_card_out(recorder.id, answer)
     router.push(next)
   }

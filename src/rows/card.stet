@@ -24,11 +24,15 @@ pub Place is store.Row { in_box as "spare" }
 
 pub data Loan { recorder_id: Text, reporter_id: Text }
 
+// One spell in a reporter's pocket. No two of a card's have the same `serial`, so a screen that
+// showed one can't act on the next.
+pub data Carry { since: time.Date, serial: Int }
+
 pub data Envelope {
   number: Int,
   reporter_id: Text,
   since: time.Date,
-  was_away: Bool,  // The card came out during a loan, so the reporter may still be carrying it.
+  carry: Carry?,  // This is none once the card is in the cupboard.
   asked_on: time.Date? = none,  // when a keeper last asked for it back
   is_unmoved: Bool = false,  // It was taken back, and no keeper has moved it from the wiping tray.
 }
@@ -37,7 +41,7 @@ pub data Release {
   reporter_id: Text,
   since: time.Date,
   envelope: Int?,  // the one that the card still has, if it was held
-  was_away: Bool,
+  carry: Carry?,
   is_unmoved: Bool = false,  // No keeper had moved it to that envelope yet.
 }
 
@@ -61,6 +65,15 @@ pub fn Card.reporter_id(self) -> Text? {
   }
 }
 
+// This is none unless its reporter has it with them, outside any recorder.
+pub fn Card.carry(self) -> Carry? {
+  match @place {
+    :held(envelope) => envelope.carry
+    :copied(release) => release.carry
+    :in_box | :loaded(_) | :lent(_) | :wiping(_) => none
+  }
+}
+
 pub fn Card.envelope(self) -> Int? {
   match @place {
     :held(envelope) => envelope.number
@@ -78,4 +91,49 @@ pub CardIndexes is store.Indexes<Int, Card> {
     if card.recorder_id() is some(recorder_id) { @recorder.add_unique(recorder_id) }
     if card.envelope() is some(number) { @envelope.add_unique(number) }
   }
+}
+
+// ## What earlier releases saved
+// They only recorded that a card `was_away` when it came out, so its reporter may still have it.
+
+data EnvelopeV1 {
+  number: Int,
+  reporter_id: Text,
+  since: time.Date,
+  was_away: Bool,
+  asked_on: time.Date? = none,
+  is_unmoved: Bool = false,
+}
+
+data ReleaseV1 {
+  reporter_id: Text,
+  since: time.Date,
+  envelope: Int?,
+  was_away: Bool,
+  is_unmoved: Bool = false,
+}
+
+pub EnvelopeV1 is store.Row
+pub ReleaseV1 is store.Row
+
+pub Envelope is store.Row {
+  version = 2
+
+  fn upgrade(take old: EnvelopeV1) -> Envelope {
+    EnvelopeV1 { number, reporter_id, since, was_away, asked_on, is_unmoved } = old
+    Envelope { number, reporter_id, since, carry: carry_if(was_away, since), asked_on, is_unmoved }
+  }
+}
+
+pub Release is store.Row {
+  version = 2
+
+  fn upgrade(take old: ReleaseV1) -> Release {
+    ReleaseV1 { reporter_id, since, envelope, was_away, is_unmoved } = old
+    Release { reporter_id, since, envelope, carry: carry_if(was_away, since), is_unmoved }
+  }
+}
+
+fn carry_if(was_away: Bool, since: time.Date) -> Carry? {
+  if was_away { Carry { since, serial: 0 } } else { none }
 }

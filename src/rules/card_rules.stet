@@ -1,7 +1,7 @@
 // The rules about how one card may change, which `State.rules` applies to every change. `was` is
 // none for a card that's being added, and `now` for one that's being removed. They don't use the
 // methods of Card, so that a slip in one of those can't weaken a rule too.
-import /src/rows/card { Card }
+import /src/rows/card { Card, Envelope, Release }
 
 // The harm that must never happen is that someone loses an interview. So a card that may have their
 // only copy stays as it is or goes into an envelope of theirs, unless they say that it's copied.
@@ -24,6 +24,22 @@ pub fn is_release(was: Card?, now: Card?) -> Bool {
   now?.place is some(:copied(_)) and was?.place is not some(:copied(_))
 }
 
+// A card that's in someone's pocket can't be the one in the keeper's hand. So it stays theirs, even
+// once they've released it.
+pub fn keeps_carried_card(was: Card?, now: Card?) -> Bool {
+  reporter_id = match was?.place {
+    some(:held(envelope)) if envelope.carry is not none => envelope.reporter_id
+    some(:copied(release)) if release.carry is not none => release.reporter_id
+    else => return true
+  }
+
+  match now?.place {
+    some(:held(envelope)) => envelope.reporter_id == reporter_id
+    some(:copied(release)) => release.reporter_id == reporter_id
+    else => false
+  }
+}
+
 // Every step that a card can take, and who may take it.
 pub fn is_allowed_step(was: Card?, now: Card?, user_id: Str, is_keeper: Bool) -> Bool {
   match (was?.place, now?.place) {
@@ -33,10 +49,15 @@ pub fn is_allowed_step(was: Card?, now: Card?, user_id: Str, is_keeper: Bool) ->
     (some(:in_box | :loaded(_)), some(:held(_))) => is_keeper
     (some(:lent(loan)), some(:held(_))) => loan.reporter_id == user_id or is_keeper
     (some(:lent(loan)), some(:copied(_))) => loan.reporter_id == user_id
-    (some(:held(first)), some(:held(second))) => first.number == second.number and is_keeper
-    (some(:held(envelope)), some(:copied(_))) => envelope.reporter_id == user_id
-    (some(:copied(release)), some(:held(envelope))) =>
-      release.reporter_id == user_id and envelope.reporter_id == user_id
+    (some(:held(first)), some(:held(second))) => (first.number == second.number and is_keeper)
+      or (second == Envelope { ..first, carry: none } and first.reporter_id == user_id)
+    (some(:held(envelope)), some(:copied(release))) =>
+      envelope.reporter_id == user_id and release.carry == envelope.carry
+    (some(:copied(first)), some(:copied(second))) if first != second =>
+      second == Release { ..first, carry: none } and (first.reporter_id == user_id or is_keeper)
+    (some(:copied(release)), some(:held(envelope))) => release.reporter_id == user_id
+      and envelope.reporter_id == user_id
+      and envelope.carry == release.carry
     (some(:copied(_)), some(:wiping(_))) => is_keeper
     (some(:wiping(_)), some(:in_box)) => is_keeper
     (some(:in_box | :loaded(_) | :wiping(_)), none) => is_keeper

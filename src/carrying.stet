@@ -1,0 +1,55 @@
+// The cards that reporters have with them, outside any recorder.
+import calls { Seen }
+import time { Date }
+import server/backend { Tx }
+import ./access
+import ./account
+import ./rows/card { Card }
+import ./state { State }
+
+pub type Status = held | released
+
+// What a screen showed of a card that's being handed in. The envelope is part of it, since a card
+// that has been given one meanwhile mustn't be left in the wiping tray.
+pub data Sighting { number: Int, serial: Int, envelope: Int? }
+
+pub data CarriedCard {
+  key number: Int,
+  carrier: Text,
+  status: Status,
+  days: Int,  // how long they've had it
+  sighting: Sighting,
+}
+
+// Those of `cards` that someone is carrying.
+pub fn listed(db: State, cards: [(Int, Card)], today: Date) -> List<CarriedCard> {
+  cards.filter_map(((number, card)) => {
+    carry = try card.carry()
+    CarriedCard {
+      number,
+      carrier: account.name_of(db, try card.reporter_id()),
+      status: if card.place is :held(_) { :held } else { :released },
+      days: time.days_between(carry.since, today),
+      sighting: Sighting { number, serial: carry.serial, envelope: card.envelope() },
+    }
+  })
+}
+
+// Refuses unless the card is still being carried just as the screen showed it.
+fn check_unchanged(seen: Seen<Sighting>, card: Card) {
+  number = seen.value.number
+  message: Text = "Card {number} has changed since your screen showed it. Look at it again."
+  carry = card.carry() else fail calls.invalid(message)
+  seen.check_unchanged(
+    Sighting { number, serial: carry.serial, envelope: card.envelope() },
+    message: message,
+  )
+}
+
+// A used card's reporter, or a keeper, says that it's in the cupboard.
+export mutation put_away(edit db: State, edit tx: Tx, seen: Seen<Sighting>) {
+  number = seen.value.number
+  card = access.card_to_put_away(db, tx, number)
+  check_unchanged(seen, card)
+  db.end_carry(number)
+}
