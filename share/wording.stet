@@ -51,6 +51,18 @@ pub fn days_ago(days: Int) -> Text {
   if days <= 0 { "today" } else if days == 1 { "yesterday" } else { "{days} days ago" }
 }
 
+// How long something has gone on, as in "since yesterday" or "for 3 days".
+pub fn lasting(days: Int) -> Text {
+  if days <= 1 { "since {days_ago(days)}" } else { "for {days} days" }
+}
+
+// As in "card 2" or "cards 2, 3 and 4".
+pub fn cards(numbers: [Int]) -> Text {
+  last = numbers.last() else return "no cards"
+  others = numbers[..numbers.size - 1].map(number => Text("{number}"))
+  if others.is_empty() { "card {last}" } else { "cards {others.join(", ")} and {last}" }
+}
+
 pub fn capitalized(text: Str) -> Text {
   first = text.first_bytes(1)
   "{first.upper_ascii()}{text[first.size..]}"

@@ -12,3 +12,6 @@ expect span_from_now(2, 4) == "tomorrow, all day"
 expect span_from_now(11, 15) == "Fri 5 Mar, morning to Sat 6 Mar, afternoon"
 expect due(monday_afternoon + 2, monday_afternoon) == "tomorrow by noon"
 expect capitalized("this evening") == "This evening" and capitalized("Émile") == "Émile"
+
+expect [cards([2]), cards([2, 3]), cards([2, 3, 4])]
+  == ["card 2", "cards 2 and 3", "cards 2, 3 and 4"]

@@ -161,8 +161,10 @@ fieldset[name=code] { display: contents }
 .needs-cards { display: grid; grid-template-columns: repeat(auto-fill, minmax(min(100%, 20rem), 1fr)); gap: .75rem 1.5rem }
 .needs-card .picture { width: 2.75rem; height: 2.75rem }
 .halves { margin-top: 1.5rem; display: grid; grid-template-columns: repeat(auto-fit, minmax(min(100%, 20rem), 1fr)); gap: 1.5rem; align-items: start }
-.halves > section, .taken-back { display: grid; gap: .75rem; padding: 0; border: 0 }
-:is(.halves > section, .taken-back) > * { margin: 0 }
+.carried { margin-top: 1.5rem }
+.carried-cards { display: grid; grid-template-columns: repeat(auto-fill, minmax(min(100%, 20rem), 1fr)); gap: .75rem 1.5rem; align-items: start }
+.halves > section, .taken-back, .carried { display: grid; gap: .75rem; padding: 0; border: 0 }
+:is(.halves > section, .taken-back, .carried) > * { margin: 0 }
 .list > li { align-items: center; gap: .5rem .75rem }
 .list .picture { width: 3rem; height: 3rem }
 .list small { white-space: normal; overflow-wrap: anywhere }

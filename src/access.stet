@@ -167,6 +167,11 @@ pub fn own_bookings(db: State, user_id: Str, now: Slot) -> List<(Text, Booking)>
   current_bookings(db, now).filter(((_, booking)) => booking.reporter_id == user_id)
 }
 
+pub fn has_recorder_out(db: State, user_id: Str) -> Bool {
+  out = db.bookings.all_by(it => it.out).values()
+  out.any(loan => loan.reporter_id == user_id and item_of(db, loan).kind is :recorder)
+}
+
 fn booking(db: State, id: Str) -> Booking {
   db.bookings.get(id) else fail calls.not_found("That has already been returned or canceled.")
 }

@@ -1,10 +1,12 @@
-import test_tabs
-import server/scenarios { TestClient }
+import test_tabs { css }
+import server/scenarios { TestClient, move_clock }
+import ./card_box
 import ./cupboard
 import ./logbook
 import ./main { play }
 import ./people { invited }
-import ./station { borrow, carried, copied, only_copy, sighted, stocked, swap_out }
+import ./reminders { next_morning }
+import ./station { borrow, give_back, carried, copied, only_copy, sighted, stocked, swap_out }
 import ./stock
 import ./used_cards
 
@@ -106,5 +108,97 @@ test "an old screen can't put away a card that has been taken back, or used agai
     }
 
     expect carried(keeper).size == 1
+  })
+}
+
+test "the morning's mail asks for carried cards once their reporter has no recorder out" {
+  play(() => {
+    Cast { keeper, ann, .. } = cast()
+    borrow(ann, ["Heron", "Fluffy"], card: 1, last: 20)
+    swap_out(ann, "Heron", copied(1))
+    ann.send(Server.card_box.put_in_loan(station.item_id(ann, "Heron"), 2))
+    swap_out(ann, "Heron", only_copy(2))
+    expect next_morning(["ann", "keeper"]).all(lines => lines.is_empty())
+    give_back(ann, ["Heron"], none)
+    expect next_morning(["ann"])[0] == ["Please bring cards 1 and 2 in to the cupboard."]
+    expect carried(keeper).size == 2
+  })
+}
+
+// ## Through the page
+
+pub const own_list = css("[aria-label='Cards with you'] :is(h3, p)")
+pub const keepers_list = css("[aria-label='With reporters'] :is(h3, p)")
+
+test "a reporter sees the cards that she carries, and the keeper sees everyone's" {
+  play(() => {
+    Cast { keeper, ann, bo, cy, .. } = monday()
+    swap_out(ann, "Heron", only_copy(1))
+    move_clock(48h)
+    ann.send(Server.used_cards.confirm_copied(1))
+    borrow(bo, ["Robin"], card: 2)
+    swap_out(bo, "Robin", only_copy(2))
+    move_clock(24h)
+    anns: List<Text> = [
+      "Released, and carried for 3 days",
+      "It goes in the cupboard in envelope 1.",
+    ]
+    bos: List<Text> = [
+      "Held, and carried since yesterday",
+      "It goes in the cupboard in envelope 2.",
+    ]
+    expect ann.open_tab("/").texts(own_list) == ["Card 1"] + anns
+    expect cy.open_tab("/").count(own_list) == 0
+
+    tab = keeper.open_tab("/cupboard")
+    expect tab.texts(keepers_list) == ["Card 1, with ann"] + anns + ["Card 2, with bo"] + bos
+    expect tab.is_visible("There's nothing to wipe.") and tab.is_visible("bo is carrying it.")
+    tab.click("Check in card 1")
+    expect tab.texts(keepers_list) == ["Card 2, with bo"] + bos
+    expect tab.texts(css("[aria-label='Safe to wipe'] h3")) == ["Card 1, from envelope 1"]
+  })
+}
+
+test "returning a recorder leads to the cards that are still to be handed in" {
+  last_press = each("", "Leave it empty", "It's in")  // The first is for an empty recorder.
+  play(() => {
+    Cast { keeper, ann, .. } = monday()
+    swap_out(ann, "Heron", copied(1))
+    if last_press != "" {
+      ann.send(Server.card_box.put_in_loan(station.item_id(ann, "Heron"), 2))
+    }
+
+    tab = ann.open_tab("/")
+    tab.click("Return Heron")
+    if last_press != "" { tab.click("Yes, keep it safe") }
+    tab.click("It's back in the cupboard")
+    if last_press != "" {
+      expect tab.is_visible("You still have card 1 to hand in. That's next.")
+      if last_press == "It's in" { tab.click("Card 3") }
+      tab.click(last_press)
+    }
+
+    expect tab.texts(own_list)
+      == ["Card 1", "Released, and carried since today", "It goes in the wiping tray."]
+    expect tab.address() == "/carrying"
+    tab.click("Hand in card 1")
+    expect tab.is_visible("You aren't carrying any cards.")
+    keeper.send(Server.cupboard.mark_for_wiping(1))
+  })
+}
+
+test "a card that goes in after a swap is on loan, even if the old one has been handed in meanwhile" {
+  play(() => {
+    Cast { keeper, ann, .. } = monday()
+    tab = ann.open_tab("/")
+    for target in ["Swap the card in Heron", "Yes, keep it safe", "Take the card out"] {
+      tab.click(target)
+    }
+
+    keeper.send(Server.carrying.put_away(sighted(keeper, 1)))
+    tab.reload()
+    tab.click("Card 2")
+    tab.click("It's in")
+    expect tab.is_visible("Card 2 is in Heron.")
   })
 }

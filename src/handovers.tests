@@ -157,7 +157,7 @@ test "at a street fair, one reporter offers a kit and the next takes it" with te
     expect becomes_true(45s, () => taker.is_visible("Card 2 is in Heron."))
     expect taker.is_visible("You have Heron already, and can keep it through this booking.")
     expect taker.is_visible("Due back today by midnight") and taker.count(css(".outlook")) == 0
-    expect becomes_true(5s, () => giver.texts(css("h3")) == ["Envelope 1"])
+    expect becomes_true(5s, () => giver.texts(css("h3")) == ["Card 1", "Envelope 1"])
   })
 }
 

@@ -42,7 +42,10 @@ fn for_reporter(db: State, reporter_id: Str, now: Slot) -> List<Text> {
   own = access.own_bookings(db, reporter_id, now)
   to_return = kits.out(db, own, now).filter_map(kit => return_line(kit, now))
   soon = kits.booked(db, own, now).filter(kit => slots.is_near(kit.span, now))
-  to_return + soon.flat_map(kit => pick_up_lines(kit, now)) + envelope_lines(db, reporter_id, now)
+  to_return
+    + soon.flat_map(kit => pick_up_lines(kit, now))
+    + carried_lines(db, reporter_id)
+    + envelope_lines(db, reporter_id, now)
 }
 
 fn return_line(kit: Kit, now: Slot) -> Text? {
@@ -62,6 +65,12 @@ fn pick_up_lines(kit: Kit, now: Slot) -> List<Text> {
   }
 
   lines
+}
+
+fn carried_lines(db: State, reporter_id: Str) -> List<Text> {
+  carried = access.own_cards(db, reporter_id).filter(((_, card)) => card.carry() is not none)
+  if carried.is_empty() or access.has_recorder_out(db, reporter_id) { return [] }
+  ["Please bring {wording.cards(carried.map(((number, _)) => number))} in to the cupboard."]
 }
 
 fn envelope_lines(db: State, reporter_id: Str, now: Slot) -> List<Text> {

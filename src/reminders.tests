@@ -7,7 +7,7 @@ import ./station { book, booked_by, borrow, copied, give_back, only_copy, set_in
 with scenarios
 
 // Lets a day pass, which takes the station through one 8 am, and returns what was mailed to each.
-fn next_morning(names: [Str]) -> List<List<Text>> {
+pub fn next_morning(names: [Str]) -> List<List<Text>> {
   since = checkpoint()
   move_clock(24h)
   wait(10s)

@@ -69,7 +69,14 @@ test "each screen that asks about a card needs an answer, and sends the last one
     for choice in if is_only_copy { [no, yes] } else { [yes, no] } { tab.click(choice) }
     tab.click(sending)
     place = if is_only_copy { "envelope 1" } else { "the wiping tray" }
-    expect tab.texts(css("h1")) == ["Put card 4 in {place}"]
+    is_kept = not is_only_copy and opening != "Return Heron"
+    heading: Text = if is_kept {
+      "Keep card 4 until you hand it in"
+    } else {
+      "Put card 4 in {place}"
+    }
+
+    expect tab.texts(css("h1")) == [heading]
     expect ann.send(Server.used_cards.one(4)).is_held == is_only_copy
   })
 }

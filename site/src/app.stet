@@ -10,6 +10,7 @@ import ./card_question { answer_for }
 import ./layout { Layout, Welcome }
 import ./account_screen
 import ./book_screen
+import ./carried_cards
 import ./cupboard_screen
 import ./equipment_screen
 import ./extend_screen

@@ -3,6 +3,7 @@ import icons { Icon }
 import /share/wording
 import /src/catalog { Gear }
 import /src/cupboard { Overview }
+import ./carried_cards { AllCarriedCards }
 import ./cupboard_cards { HeldCards, TakenBack, WipingTray }
 import ./layout { KeeperShell }
 import ./pictures { GearPicture }
@@ -31,12 +32,14 @@ view CupboardScreen() at "/cupboard" in KeeperShell {
     <WipingTray copied={@overview.copied} marked={@overview.marked}/>
     <HeldCards cards={@overview.held}/>
   </div>
+  if not @overview.carried.is_empty() { <AllCarriedCards cards={@overview.carried}/> }
 }
 
 view CardCounts(overview: Overview) {
   live to_wipe = overview.copied.size + overview.marked.size
 
-  if overview.clear_count + overview.lent_count + overview.held.size + @to_wipe == 0 {
+  if overview.clear_count + overview.lent_count + overview.held.size + @to_wipe == 0
+      and overview.carried.is_empty() {
     <p class="empty">
       "There are no cards yet. " <a href="/cupboard/stock">"Stock the cupboard"</a>
     </p>

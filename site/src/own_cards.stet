@@ -20,11 +20,12 @@ view HeldCard(card: UsedCard, envelope: Int) {
 
   fn confirm() {
     (number, asked_about) = (card.number, envelope)
+    when = if card.is_carried { "be wiped once you've handed it in" } else { "now be wiped" }
     question = "Is everything on card {number} copied?"
     detail = "Play the copy first. The keeper can wipe the card once you say yes."
     if await dialog.confirm(question, detail, accept: "Yes, it can be wiped", decline: "Not yet") {
       await Server.used_cards.confirm_copied(asked_about)
-      toasts.show("Thank you. Card {number} can now be wiped.", kind: :success)
+      toasts.show("Thank you. Card {number} can {when}.", kind: :success)
     }
   }
 

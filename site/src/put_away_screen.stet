@@ -1,6 +1,8 @@
 // What to do with a card that has just come out of a recorder. It has an address of its own, so
 // that the envelope's number is still there after a reload.
+import /share/wording
 import /src/catalog
+import /src/today
 import /src/used_cards { UsedCard }
 import ./layout { Shell }
 import ./pictures { CardPicture, EnvelopePicture }
@@ -15,7 +17,16 @@ view PutAwayScreen(
   live card = await Server.used_cards.one(number)
   live shelves = await Server.catalog.list()
   live emptied = @shelves.listings.first_where(it => it.gear.id == recorder and it.takes_my_card)
-  live back: Href = if @card.is_mine { "/" } else { "/cupboard" }
+  live mine = await Server.today.mine()
+  live is_own_return = @card.is_mine and recorder != "" and not on_loan
+  live to_hand_in: List<Int> = if @is_own_return { @mine.carried.map(it => it.number) } else { [] }
+  live back: Href = if not @to_hand_in.is_empty() {
+    "/carrying"
+  } else if @card.is_mine {
+    "/"
+  } else {
+    "/cupboard"
+  }
 
   <title>"Card {number}"</title>
   <div class="page steps">
@@ -24,14 +35,23 @@ view PutAwayScreen(
     } else {
       <div class="hero safe-to-wipe">
         <CardPicture number={number}/>
-        <h1>"Put card {number} in the wiping tray"</h1>
         if @card.is_carried {
-          <p>"If you're out, keep it apart from the clear cards until you're back."</p>
+          <h1>"Keep card {number} until you hand it in"</h1>
+          <p>
+            "Keep it apart from the clear cards. When you're at the cupboard, hand it in on your Today screen."
+          </p>
+        } else {
+          <h1>"Put card {number} in the wiping tray"</h1>
         }
         <p>
           "Spoke too soon? You can take it back on your Today screen, until the keeper marks it for wiping."
         </p>
       </div>
+    }
+    if not @to_hand_in.is_empty() {
+      <p class="alert primary">
+        "You still have {wording.cards(@to_hand_in)} to hand in. That's next."
+      </p>
     }
     if @emptied is some(listing) {
       <p class="alert">"{listing.gear.name} is ready again as soon as it has a clear card."</p>
@@ -50,7 +70,7 @@ view EnvelopeSteps(card: UsedCard, envelope: Int) {
     <p>
       "Write " <strong>"{envelope}"</strong> " on an envelope, and seal the card in it. "
       if card.is_carried {
-        "Bring it to the cupboard when you're next in."
+        "Bring it to the cupboard when you're next in. Then hand it in on your Today screen."
       } else {
         "Leave it in the cupboard."
       }

@@ -17,20 +17,27 @@ view ReturnScreen(id: Text) at "/kits/{id}/return" in Shell {
 
   // An answer is about one card, so the form starts over if that changes.
   if @shown.value is some(kit) {
-    <ReturnForm key={recorder_in(kit.pieces)?.card else 0} kit={kit}/>
+    <ReturnForm
+      key={recorder_in(kit.pieces)?.card else 0}
+      kit={kit}
+      has_cards={not @mine.carried.is_empty()}
+    />
   } else {
     <KitGone/>
   }
 }
 
-view ReturnForm(kit: Kit) {
+view ReturnForm(kit: Kit, has_cards: Bool) {
   var left_out = Set<Text>()
   var reply = Reply {}
 
   live returned = kit.pieces.filter(piece => not @left_out.has(piece.id))
 
   fn give_back() {
-    (names, next) = (names_of(@returned), next_screen(@returned))
+    // If a card comes out, its own screen leads on to those that they're carrying.
+    is_empty_recorder = recorder_in(@returned) is some(recorder) and recorder.card is none
+    next: Href = if has_cards and is_empty_recorder { "/carrying" } else { next_screen(@returned) }
+    names = names_of(@returned)
     answer = answer_for(@returned, @reply)
     await Server.returns.give_back(@returned.map(piece => piece.id), answer)
     if answer is none {

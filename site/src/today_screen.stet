@@ -4,6 +4,7 @@ import /share/slots
 import /share/wording
 import /src/account
 import /src/today
+import ./carried_cards { OwnCarriedCards }
 import ./kit_cards { BookedKit, KitInHand, OfferedKit }
 import ./layout { Shell }
 import ./own_cards { OwnCard }
@@ -27,6 +28,7 @@ view TodayScreen() at "/" in Shell {
         for kit in @mine.out { <KitInHand kit={kit} now={@now}/> }
       </section>
     }
+    if not @mine.carried.is_empty() { <OwnCarriedCards cards={@mine.carried}/> }
     <section aria-label="Coming up">
       <h2>"Coming up"</h2>
       for kit in @mine.booked { <BookedKit kit={kit} now={@now}/> }
