@@ -9,7 +9,7 @@ import ./account
 import ./loans { Run }
 import ./roles { Role }
 import ./rows/booking { Booking }
-import ./rows/card { Card, Envelope, Loan, Release }
+import ./rows/card { Card, Envelope, Loan, Release, Spare }
 import ./rows/item { Item }
 import ./rows/note { Note }
 import ./state { State }
@@ -140,6 +140,14 @@ pub fn read_note(user: User, stored: Private<Note>) -> read Note? {
   claim if result is not none { stored.owner == user.id or user.role >= Role.keeper.rank() }
 
   stored.read(private_rows.read_as(if is_keeper(user) { stored.owner } else { user.id }))
+}
+
+// ## Spares
+
+pub fn may_use_spare(user_id: Str, spare: Spare) -> Bool { spare.reporter_id == user_id }
+
+pub fn usable_spares(db: State, user_id: Str) -> List<Int> {
+  db.spares_of(user_id).map(((number, _)) => number)
 }
 
 // ## Bookings

@@ -16,6 +16,7 @@ import ./cupboard
 import ./notes
 import ./extensions
 import ./handovers
+import ./spares
 import ./stock
 
 // This fails if a user can see or change what's another's, or use what's only for keepers. It finds
@@ -133,6 +134,7 @@ fn use_the_cupboard(user: TestClient, name: Str) {
   user.send(Server.returns.take_card_out(booking_ids(user, kit)[0], copied(first_card + 1)))
   user.send(Server.carrying.put_away(Seen.of(user.send(Server.today.mine()).carried[0].sighting)))
   user.send(Server.used_cards.hold_after_all(first_card + 1))
+  user.send(Server.spares.sign_out([first_card + 2]))
   user.send(Server.card_box.put_in_loan(item_id(user, kit[0]), first_card + 2))
   user.send(Server.extensions.keep_until(booking_ids(user, kit), station.monday_morning + 1))
   book(user, kit, 9, 9)

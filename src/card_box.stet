@@ -32,7 +32,8 @@ export mutation put_in(_user: User, edit db: State, recorder_id: Text, number: I
     fail calls.forbidden("{recorder} isn't in the cupboard any more.")
   }
 
-  make_room(edit db, recorder_id, number)
+  check_is_clear(db, number)
+  make_room(edit db, recorder_id)
   db.move_card(number, :loaded(recorder_id))
 }
 
@@ -60,20 +61,25 @@ fn recorder_name(db: State, id: Str) -> Text {
   item.name
 }
 
-// Puts a clear card in a recorder that the user has, or is taking.
+// Puts a clear card, or a spare of the user's, in a recorder that they have or are taking.
 pub fn lend(edit db: State, tx: Tx, recorder_id: Str, number: Int) {
   claim if succeeds { db.has_lent(number, tx.user_id, recorder_id) }
 
-  make_room(edit db, recorder_id, number)
+  is_own_spare =
+    access.card(db, number).place is :signed_out(spare) and access.may_use_spare(tx.user_id, spare)
+  if not is_own_spare { check_is_clear(db, number) }
+  make_room(edit db, recorder_id)
   db.move_card(number, :lent(Loan { recorder_id, reporter_id: tx.user_id }))
 }
 
-// Refuses unless card `number` is clear. A clear card that's in the recorder goes back in the box.
-fn make_room(edit db: State, recorder_id: Str, number: Int) {
+fn check_is_clear(db: State, number: Int) {
   if not access.card(db, number).is_clear() {
     fail calls.invalid("Card {number} isn't clear, so leave it where it was. Choose another.")
   }
+}
 
+// A clear card that's in the recorder goes back in the box.
+fn make_room(edit db: State, recorder_id: Str) {
   (other_number, other) = db.card_in(recorder_id) else return
   if not other.is_clear() { fail calls.invalid("Take card {other_number} out first.") }
   db.move_card(other_number, :in_box)

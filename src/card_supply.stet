@@ -18,9 +18,14 @@ pub fn Demand.new(db: State, now: Slot) -> Demand {
   run_through = Set.of(current.flat_map(((_, booking)) => run_through_by(db, booking, now)))
   taken_in = Set.of(current.flat_map(((_, booking)) => taken_in_by(db, booking, now)))
   var needs = List<Slot>(), starts = Map<Text, Slot>()
+  var spares_left = Map<Text, Int>()  // by reporter
   for (id, booking) in current {
     if run_through.has(id) or not needs_card(db, booking) { continue }
-    if booking.is_out() {
+    if booking.stage is :out {
+      holder_id = booking.reporter_id
+      edit left = spares_left.get_or_insert(holder_id, access.usable_spares(db, holder_id).size)
+      if left > 0 { left -= 1 } else { needs.push(now) }
+    } else if booking.is_out() {
       needs.push(now)
     } else if taken_in.has(id) {
       starts[id] = now  // It shares the offer's card.

@@ -7,7 +7,7 @@ import ./account
 import ./rows/card { Card }
 import ./state { State }
 
-pub type Status = held | released
+pub type Status = spare | held | released
 
 // What a screen showed of a card that's being handed in. The envelope is part of it, since a card
 // that has been given one meanwhile mustn't be left in the wiping tray.
@@ -28,7 +28,11 @@ pub fn listed(db: State, cards: [(Int, Card)], today: Date) -> List<CarriedCard>
     CarriedCard {
       number,
       carrier: account.name_of(db, try card.reporter_id()),
-      status: if card.place is :held(_) { :held } else { :released },
+      status: match card.place {
+        :signed_out(_) => :spare
+        :held(_) => :held
+        else => :released
+      },
       days: time.days_between(carry.since, today),
       sighting: Sighting { number, serial: carry.serial, envelope: card.envelope() },
     }
@@ -51,5 +55,9 @@ export mutation put_away(edit db: State, edit tx: Tx, seen: Seen<Sighting>) {
   number = seen.value.number
   card = access.card_to_put_away(db, tx, number)
   check_unchanged(seen, card)
+  if card.place is :signed_out(_) {
+    fail calls.invalid("Card {number} is a spare, so it has to be handed in as one.")
+  }
+
   db.end_carry(number)
 }

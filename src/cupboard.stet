@@ -111,6 +111,7 @@ export mutation mark_for_wiping(_: Staff, edit db: State, number: Int) {
       db.move_card(number, :wiping(release.envelope))
     }
     :held(envelope) => fail do_not_wipe(db, number, envelope.reporter_id)
+    :signed_out(spare) => fail do_not_wipe(db, number, spare.reporter_id)
     :lent(loan) => fail do_not_wipe(db, number, loan.reporter_id)
     :wiping(_) => fail calls.invalid("Card {number} is already marked for wiping.")
     :in_box | :loaded(_) => fail calls.invalid("Card {number} is already clear.")

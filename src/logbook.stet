@@ -75,6 +75,7 @@ fn card_action(db: State, was: Card?, now: Card?, user_id: Str) -> Text {
     (some(:wiping(_)), some(:in_box)) => "Wiped it"
     (_, some(:in_box)) => "Put it back in the box"
     (_, some(:loaded(recorder_id))) => "Put it in {item_name(db, recorder_id)}"
+    (_, some(:signed_out(_))) => "Signed it out as a spare"
     (_, some(:lent(loan))) => "Borrowed it, in {item_name(db, loan.recorder_id)}"
     (some(:held(earlier)), some(:held(envelope))) if earlier.is_unmoved != envelope.is_unmoved =>
       "Moved it from the wiping tray to envelope {envelope.number}"

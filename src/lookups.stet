@@ -10,6 +10,14 @@ pub fn State.card_number_in(self, recorder_id: Str) -> Int? {
   @card_in(recorder_id).map(((number, _)) => number)
 }
 
+// The spares that a reporter is carrying, with their numbers, in order.
+pub fn State.spares_of(self, reporter_id: Str) -> List<(Int, Spare)> {
+  @cards.all_with_key(it => it.spare, reporter_id).to_list().filter_map(((number, theirs)) => {
+    :signed_out(spare) = theirs.place else return none
+    (number, spare)
+  })
+}
+
 // The booking under which an item is out, with its id.
 pub fn State.loan_of(self, item_id: Str) -> (Text, Booking)? {
   @bookings.find(it => it.out, item_id)

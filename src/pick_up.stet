@@ -8,11 +8,13 @@ import ./account
 import ./card_box
 import ./loans { Run }
 import ./rows/booking { Booking }
+import ./spares
 import ./state { State }
 import ./station_clock
 
 // `card` is the clear card that the reporter says is in the recorder. Their screen suggests the one
-// that's on record, which is `loaded`, so they may not have looked.
+// that's on record, which is `loaded`, so they may not have looked. They also sign out
+// `spare_numbers`.
 export mutation take_kit(
   edit db: State,
   edit tx: Tx,
@@ -20,6 +22,7 @@ export mutation take_kit(
   ids: List<Text>,
   card: Int?,
   loaded: Seen<Int?>,
+  spare_numbers: List<Int> = [],
 ) {
   // A recorder doesn't go out unless the card that they named is on record as theirs.
   claim if succeeds { db.has_lent_with(old db, ids, card, old tx.user_id) }
@@ -30,6 +33,11 @@ export mutation take_kit(
 
   now = station_clock.slot_at(tx.now, zone)
   if ids.is_empty() { fail calls.invalid("Choose what you're picking up.") }
+  if card is some(number) and spare_numbers.has(number) {
+    fail calls.invalid("Card {number} can't be both in the recorder and a spare.")
+  }
+
+  spares.take_from_box(edit db, tx, spare_numbers, slots.day_of(now))
   for done, id in ids {
     invariant db.adds_no_overlap(old db)
     invariant db.has_lent_with(old db, ids[..done], card, tx.user_id)
@@ -39,6 +47,8 @@ export mutation take_kit(
 
     take_item(edit db, tx, id, card, loaded, now)
   }
+
+  if not spare_numbers.is_empty() { spares.check_may_sign_out(db, tx) }
 }
 
 fn take_item(edit db: State, tx: Tx, id: Str, card: Int?, loaded: Seen<Int?>, now: Slot) {

@@ -18,6 +18,7 @@ import ./pick_up
 import ./reminders
 import ./reset
 import ./returns
+import ./spares
 import ./state { database }
 import ./stock
 import ./today
@@ -46,6 +47,7 @@ pub fn add(edit router: backend.Router) {
   pick_up.add_routes(edit router)
   reset.add_routes(edit router)
   returns.add_routes(edit router)
+  spares.add_routes(edit router)
   stock.add_routes(edit router)
   today.add_routes(edit router)
   used_cards.add_routes(edit router)

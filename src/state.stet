@@ -11,7 +11,7 @@ import /share/slots { Slot, Span }
 import ./logbook
 import ./roles { Role }
 import ./rows/booking { Booking, BookingIndexes }
-import ./rows/card { Card, CardIndexes, Carry, Envelope, Place, Release }
+import ./rows/card { Card, CardIndexes, Carry, Envelope, Place, Release, Spare }
 import ./rows/entry { Entry }
 import ./rows/invitation { EndedInvitation }
 import ./rows/item { Item }
@@ -125,6 +125,13 @@ pub State is saved_state.Stored {
       cards.all_changes(before.cards, (_, was, now) => card_rules.keeps_carried_card(was, now))
     kept_carried = tx.keeps_rule("a card that's being carried isn't wiped", none_marked_away)
     proved require kept_carried
+
+    spares_are_safe = cards.all_changes(
+      before.cards,
+      (_, was, now) => card_rules.keeps_spare_safe(was, now, tx.user_id),
+    )
+    kept_spares = tx.keeps_rule("a spare stays its carrier's", spares_are_safe)
+    proved require kept_spares
 
     cards_in_order = cards.all_changes(before.cards, (_, was, now) => {
       card_rules.is_allowed_step(was, now, tx.user_id, is_keeper)

@@ -22,6 +22,10 @@ fn release_by(reporter_id: Str) -> Release {
 
 fn copied_by(reporter_id: Str) -> Place { :copied(release_by(reporter_id)) }
 
+fn spare_of(reporter_id: Str) -> Place {
+  :signed_out(Spare { reporter_id, carry: Carry { since: day, serial: 1 } })
+}
+
 fn heron_for(reporter_id: Str, first: Int, last: Int) -> Booking {
   Booking {
     item_id: "heron",
@@ -39,7 +43,7 @@ fn log_entry(action: Str) -> Entry {
 const offer_to_bo = Booking { ..heron_for("ann", 3, 5), item_id: "fluffy", stage: :offered("bo") }
 
 // Ann has Heron out, and has offered Fluffy to Bo. Card 1 is clear, 2 is out with Ann, 3 is held
-// for her, 4 she has copied, and 5 is being wiped.
+// for her, 4 she has copied, 5 is being wiped, and 6 is her spare.
 fn sample_state() -> State {
   var sample = State { last_envelope: 2 }
   sample.items.insert("heron", recorder("Heron"))
@@ -49,6 +53,7 @@ fn sample_state() -> State {
   sample.cards.insert(3, Card { place: held_for("ann") })
   sample.cards.insert(4, Card { place: copied_by("ann") })
   sample.cards.insert(5, Card { place: :wiping(none) })
+  sample.cards.insert(6, Card { place: spare_of("ann") })
   sample.notes.insert(1, Private("ann", Note { text: "Mrs Okafor" }))
   sample.bookings.insert("anns", Booking { ..heron_for("ann", 3, 5), stage: :out })
   sample.bookings.insert("offer", offer_to_bo)
@@ -141,6 +146,19 @@ test "a used card that's being carried isn't marked, and only its reporter or a 
     expect card_rules.is_allowed_step(was, Card { place }, user, is_keeper: user == "keeper")
       == (user != "bo" and is_held == (place is :held(_)))
   }
+}
+
+test "a spare comes from the box, and nobody can wipe it, remove it or give it to another" {
+  (user, rule) = (each("ann", "bo", "keeper"), "its carrier's")
+  expect moving(user, 1, spare_of(user)) == ""
+  expect moving(user, 1, spare_of("cy")).contains("one step at a time")
+  expect moving(user, each(4, 5), spare_of(user)).contains("one step at a time")
+  places: List<Place> = [
+    :loaded("wren"), :wiping(none), lent_to("bo", "wren"), spare_of("bo"), held_for("bo", 3),
+  ]
+  for place in places { expect moving(user, 6, place).contains(rule) }
+  expect broken_by(user, db => db.cards.remove(6)).contains(rule)
+  expect broken_by(user, db => db.release_card(6, release_by("ann"))).contains(rule)
 }
 
 test "only a clear card is lent, and only to whoever takes it" {

@@ -79,9 +79,9 @@ pub fn booked_by(client: TestClient, name: Str) -> List<Text> {
 
 // ## Loans and cards
 
-pub fn collect(client: TestClient, names: [Str], card: Int? = none) {
+pub fn collect(client: TestClient, names: [Str], card: Int? = none, spares: [Int] = []) {
   loaded = names.filter_map(name => listing(client, name).card).first()
-  client.send(Server.pick_up.take_kit(booking_ids(client, names), card, Seen.of(loaded)))
+  client.send(Server.pick_up.take_kit(booking_ids(client, names), card, Seen.of(loaded), spares))
 }
 
 // Takes over the first kit that's offered to the client.

@@ -34,6 +34,7 @@ fn whereabouts(db: State, stocked: Card) -> Text {
   match stocked.place {
     :in_box => "Clear, in the box"
     :loaded(recorder_id) => "Clear, in {access.item(db, recorder_id).name}"
+    :signed_out(_) => "A spare, with {reporter}"
     :lent(loan) => "Out with {reporter}, in {access.item(db, loan.recorder_id).name}"
     :held(envelope) => "Held for {reporter}, in envelope {envelope.number}"
     :copied(release) if release.carry is not none => "Copied by {reporter}, who is carrying it"
@@ -115,7 +116,12 @@ fn is_removable(stocked: Card) -> Bool { stocked.reporter_id() is none }
 
 // For a card that's lost or broken.
 export mutation remove_card(_: Staff, edit db: State, number: Int) {
-  if not is_removable(access.card(db, number)) {
+  stocked = access.card(db, number)
+  if stocked.place is :signed_out(_) {
+    fail calls.invalid("Card {number} is a reporter's spare, so it can't be removed.")
+  }
+
+  if not is_removable(stocked) {
     fail calls.invalid("Card {number} has a reporter's audio on it, so it can't be removed.")
   }
 

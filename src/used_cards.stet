@@ -37,7 +37,7 @@ pub spec fn UsedCard.describes(self, used: Card) -> Bool {
       and @is_carried == (held.carry is not none)
     :copied(release) =>
       not @is_held and @envelope == release.envelope and @is_carried == (release.carry is not none)
-    :in_box | :loaded(_) | :lent(_) | :wiping(_) => false
+    :in_box | :loaded(_) | :signed_out(_) | :lent(_) | :wiping(_) => false
   }
 }
 
@@ -49,7 +49,7 @@ fn describe(db: State, user: User, number: Int, used: Card, today: Date) -> Used
   (reporter_id, since, is_unmoved) = match used.place {
     :held(it) => (it.reporter_id, it.since, it.is_unmoved)
     :copied(it) => (it.reporter_id, it.since, it.is_unmoved)
-    :in_box | :loaded(_) | :lent(_) | :wiping(_) => return none
+    :in_box | :loaded(_) | :signed_out(_) | :lent(_) | :wiping(_) => return none
   }
 
   asked_on = if used.place is :held(it) { it.asked_on } else { none }

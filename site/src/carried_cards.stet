@@ -30,7 +30,7 @@ pub view OwnCarriedCards(cards: List<CarriedCard>) {
     <h2>"Cards with you"</h2>
     for card in cards {
       <Carried card={card} title="Card {card.number}">
-        <PutAway card={card} label="Hand in card {card.number}"/>
+        if card.status is not :spare { <PutAway card={card} label="Hand in card {card.number}"/> }
       </Carried>
     }
   </section>
@@ -42,7 +42,9 @@ pub view AllCarriedCards(cards: List<CarriedCard>) {
     <div class="carried-cards">
       for card in cards {
         <Carried card={card} title="Card {card.number}, with {card.carrier}">
-          <PutAway card={card} label="Check in card {card.number}"/>
+          if card.status is not :spare {
+            <PutAway card={card} label="Check in card {card.number}"/>
+          }
         </Carried>
       }
     </div>

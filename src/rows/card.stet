@@ -3,7 +3,8 @@
 //     in_box → loaded → lent → held → copied → wiping → in_box
 //
 // It skips `held` if its reporter hands it in with the audio already copied. A keeper can also hold
-// a clear card that turns out to have been used.
+// a clear card that turns out to have been used. A reporter can sign one out of the box as a spare,
+// which goes on to be lent, held or in the box again.
 import time
 import server/store
 
@@ -15,6 +16,7 @@ pub data Card { place: Place }
 pub type Place =
   | in_box                     // It's clear.
   | loaded(recorder_id: Text)  // It's clear, and in a recorder in the cupboard.
+  | signed_out(Spare)          // It's a reporter's spare, so anything may be on it.
   | lent(Loan)                 // It's in a recorder that's out, so anything may be on it.
   | held(Envelope)             // It may have its reporter's only copy of something.
   | copied(Release)            // Its reporter has said that it can be wiped.
@@ -27,6 +29,8 @@ pub data Loan { recorder_id: Text, reporter_id: Text }
 // One spell in a reporter's pocket. No two of a card's have the same `serial`, so a screen that
 // showed one can't act on the next.
 pub data Carry { since: time.Date, serial: Int }
+
+pub data Spare { reporter_id: Text, carry: Carry }
 
 pub data Envelope {
   number: Int,
@@ -51,13 +55,14 @@ pub fn Card.recorder_id(self) -> Text? {
   match @place {
     :loaded(recorder_id) => recorder_id
     :lent(loan) => loan.recorder_id
-    :in_box | :held(_) | :copied(_) | :wiping(_) => none
+    :in_box | :signed_out(_) | :held(_) | :copied(_) | :wiping(_) => none
   }
 }
 
-// Whose audio is on the card, until it's marked for wiping.
+// Whose audio may be on the card, until it's marked for wiping.
 pub fn Card.reporter_id(self) -> Text? {
   match @place {
+    :signed_out(spare) => spare.reporter_id
     :lent(loan) => loan.reporter_id
     :held(envelope) => envelope.reporter_id
     :copied(release) => release.reporter_id
@@ -68,6 +73,7 @@ pub fn Card.reporter_id(self) -> Text? {
 // This is none unless its reporter has it with them, outside any recorder.
 pub fn Card.carry(self) -> Carry? {
   match @place {
+    :signed_out(spare) => spare.carry
     :held(envelope) => envelope.carry
     :copied(release) => release.carry
     :in_box | :loaded(_) | :lent(_) | :wiping(_) => none
@@ -79,17 +85,22 @@ pub fn Card.envelope(self) -> Int? {
     :held(envelope) => envelope.number
     :copied(release) => release.envelope
     :wiping(number) => number
-    :in_box | :loaded(_) | :lent(_) => none
+    :in_box | :loaded(_) | :signed_out(_) | :lent(_) => none
   }
 }
 
 // The store refuses a change that would put two cards in one recorder, or in one envelope.
-pub data CardIndexes { recorder: store.Index<Text>, envelope: store.Index<Int> }
+pub data CardIndexes {
+  recorder: store.Index<Text>,
+  envelope: store.Index<Int>,
+  spare: store.Index<Text>,
+}
 
 pub CardIndexes is store.Indexes<Int, Card> {
   fn add_keys(edit self, _number: Int, card: Card) {
     if card.recorder_id() is some(recorder_id) { @recorder.add_unique(recorder_id) }
     if card.envelope() is some(number) { @envelope.add_unique(number) }
+    if card.place is :signed_out(spare) { @spare.add(spare.reporter_id) }
   }
 }
 

@@ -40,6 +40,15 @@ pub fn keeps_carried_card(was: Card?, now: Card?) -> Bool {
   }
 }
 
+// Its carrier may have recorded on a spare. So only they can use it.
+pub fn keeps_spare_safe(was: Card?, now: Card?, user_id: Str) -> Bool {
+  some(:signed_out(spare)) = was?.place else return true
+  match now?.place {
+    some(:lent(loan)) => loan.reporter_id == user_id and spare.reporter_id == user_id
+    else => was == now
+  }
+}
+
 // Every step that a card can take, and who may take it.
 pub fn is_allowed_step(was: Card?, now: Card?, user_id: Str, is_keeper: Bool) -> Bool {
   match (was?.place, now?.place) {
@@ -47,6 +56,8 @@ pub fn is_allowed_step(was: Card?, now: Card?, user_id: Str, is_keeper: Bool) ->
     (some(:in_box | :loaded(_)), some(:in_box | :loaded(_))) => true
     (some(:in_box | :loaded(_)), some(:lent(loan))) => loan.reporter_id == user_id
     (some(:in_box | :loaded(_)), some(:held(_))) => is_keeper
+    (some(:in_box), some(:signed_out(spare))) => spare.reporter_id == user_id
+    (some(:signed_out(_)), some(:lent(loan))) => loan.reporter_id == user_id
     (some(:lent(loan)), some(:held(_))) => loan.reporter_id == user_id or is_keeper
     (some(:lent(loan)), some(:copied(_))) => loan.reporter_id == user_id
     (some(:held(first)), some(:held(second))) => (first.number == second.number and is_keeper)

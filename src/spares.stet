@@ -1,0 +1,41 @@
+// Spares are clear cards that a reporter has signed out of the box. The app can't see what's
+// recorded on one, so it's protected like a card that's out in a recorder.
+import calls
+import time { Date }
+import server/backend { ServerZone, Tx, User }
+import /share/spare_limit { most_spares }
+import ./access
+import ./rows/card { Spare }
+import ./state { State }
+import ./station_clock
+
+// The numbers of the user's spares that they can put in a recorder.
+export query usable(user: User, db: State) -> List<Int> { access.usable_spares(db, user.id) }
+
+export mutation sign_out(edit db: State, edit tx: Tx, zone: ServerZone, numbers: List<Int>) {
+  if numbers.is_empty() { fail calls.invalid("Choose the cards that you're taking.") }
+  take_from_box(edit db, tx, numbers, station_clock.day_at(tx.now, zone))
+  check_may_sign_out(db, tx)
+}
+
+pub fn take_from_box(edit db: State, tx: Tx, numbers: [Int], today: Date) {
+  for number in numbers {
+    if access.card(db, number).place is not :in_box {
+      fail calls.invalid("Card {number} isn't in the box of clear cards. Choose another spare.")
+    }
+
+    carry = db.begin_carry(today)
+    db.move_card(number, :signed_out(Spare { reporter_id: tx.user_id, carry }))
+  }
+}
+
+// This comes last in a change that signs spares out, since a pick-up may also use one up.
+pub fn check_may_sign_out(db: State, tx: Tx) {
+  if not access.has_recorder_out(db, tx.user_id) {
+    fail calls.invalid("You can only take spares while you have a recorder out.")
+  }
+
+  if db.spares_of(tx.user_id).size > most_spares {
+    fail calls.invalid("You can carry at most {most_spares} spares.")
+  }
+}
