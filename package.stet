@@ -8,7 +8,7 @@ limits src/main.stet
   // `including` lets an operator link a subfolder to another disk, which they name in MORE_DATA.
   may edit ($DATA or data) including $MORE_DATA
   // These speak for a reporter, so only a request may call them.
-  nobody may use src/used_cards.confirm_copied, src/returns.give_back, src/returns.take_card_out, src/handovers.offer
+  nobody may use src/used_cards.confirm_copied, src/returns.give_back, src/returns.take_card_out, src/handovers.offer, src/spares.hand_in
   only src/notes may use share/typed_note.TypedNote.open
   // These reply with notes, which other code could then pass on.
   nobody may use src/today.mine, src/used_cards.one, src/cupboard.overview, src/notes.rewrite

@@ -146,6 +146,15 @@ pub fn read_note(user: User, stored: Private<Note>) -> read Note? {
 
 pub fn may_use_spare(user_id: Str, spare: Spare) -> Bool { spare.reporter_id == user_id }
 
+// For what only its carrier may say. A keeper gets no exception.
+pub fn own_spare(db: State, tx: Tx, number: Int) -> Spare {
+  if card(db, number).place is :signed_out(spare) and spare.reporter_id == tx.user_id {
+    return spare
+  }
+
+  fail calls.forbidden("Card {number} isn't one of your spares.")
+}
+
 pub fn usable_spares(db: State, user_id: Str) -> List<Int> {
   db.spares_of(user_id).map(((number, _)) => number)
 }

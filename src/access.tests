@@ -65,7 +65,7 @@ test "only a keeper can tell what a reporter's email address is" with scenarios 
 fn play_stocked(scene: fn()) {
   play(() => {
     keeper = stocked()
-    for number in [7, 8, 9, 10, 11, 12] { keeper.send(Server.stock.add_card(number)) }
+    for number in 7..=18 { keeper.send(Server.stock.add_card(number)) }
     scene()
   })
 }
@@ -85,11 +85,15 @@ fn set_up_users(name: Str) -> Customer {
   found = ClearCard { number: if is_first(name) { 11 } else { 12 }, recorder: "Wren" }
   keeper.send(Server.card_box.put_in(item_id(keeper, "Wren"), found.number))
   keeper.send(Server.cupboard.hold_for(found, friend_id))
-  keeper.send(Server.cupboard.mark_moved(if is_first(name) { 2 } else { 7 }))
+  keeper.send(Server.cupboard.mark_moved(if is_first(name) { 2 } else { 8 }))
+  use_spares(user, keeper, if is_first(name) { 13 } else { 16 })
   Customer {
     people: [user, friend],
     staff: [copy keeper],
-    staff_only: ["/_calls/people/*", "/_calls/stock/*", "/_calls/cupboard/*", "/_calls/logbook/*"],
+    staff_only: [
+      "/_calls/people/*", "/_calls/stock/*", "/_calls/cupboard/*", "/_calls/logbook/*",
+      "/_calls/spares/check_in",
+    ],
     refused: [(signed_out, "/_calls/account/me /_calls/catalog/*")],
     leavers: [(leaver, keeper.new_call(Server.people.set_disabled(leaver_id, true)))],
   }
@@ -123,7 +127,7 @@ fn pass_on(
 // Makes each call once, and leaves the reporter with a booking, a loan and cards at each stage.
 fn use_the_cupboard(user: TestClient, name: Str) {
   (kit, first_card) = (kit_for(name), first_card_for(name))
-  envelope = if is_first(name) { 1 } else { 6 }
+  envelope = if is_first(name) { 1 } else { 7 }
   book(user, kit, 9, 9)
   user.send(Server.bookings.cancel(booking_ids(user, kit)))
   borrow(user, kit, card: first_card)
@@ -138,4 +142,12 @@ fn use_the_cupboard(user: TestClient, name: Str) {
   user.send(Server.card_box.put_in_loan(item_id(user, kit[0]), first_card + 2))
   user.send(Server.extensions.keep_until(booking_ids(user, kit), station.monday_morning + 1))
   book(user, kit, 9, 9)
+}
+
+// Leaves the reporter with two spares.
+fn use_spares(user: TestClient, keeper: TestClient, first_card: Int) {
+  user.send(Server.spares.sign_out([first_card, first_card + 1]))
+  user.send(Server.spares.hand_in(station.sighted(keeper, first_card), false))
+  keeper.send(Server.spares.check_in(station.sighted(keeper, first_card + 1)))
+  user.send(Server.spares.sign_out([first_card, first_card + 2]))
 }

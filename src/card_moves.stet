@@ -1,6 +1,7 @@
 // The ways to change a card. `State.rules` knows who made a change, but not what they asked for, so
 // a slip in any of a reporter's own calls could give up their card. To rule that out, a release has
-// to be counted, and main.stet lists the mutations that may count one.
+// to be counted, and main.stet lists the mutations that may count one. So does a spare that's
+// cleared.
 part of state
 
 pub fn State.move_card(edit self, number: Int, place: Place) {
@@ -12,6 +13,11 @@ pub fn State.move_card(edit self, number: Int, place: Place) {
 pub fn State.release_card(edit self, number: Int, release: Release) {
   @releases.add_one()
   @cards.put(number, Card { place: :copied(release) })
+}
+
+pub fn State.clear_spare(edit self, number: Int) {
+  @releases.add_unused_spare()
+  @cards.put(number, Card { place: :in_box })
 }
 
 pub fn State.begin_carry(edit self, today: time.Date) -> Carry {

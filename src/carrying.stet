@@ -40,7 +40,7 @@ pub fn listed(db: State, cards: [(Int, Card)], today: Date) -> List<CarriedCard>
 }
 
 // Refuses unless the card is still being carried just as the screen showed it.
-fn check_unchanged(seen: Seen<Sighting>, card: Card) {
+pub fn check_unchanged(seen: Seen<Sighting>, card: Card) {
   number = seen.value.number
   message: Text = "Card {number} has changed since your screen showed it. Look at it again."
   carry = card.carry() else fail calls.invalid(message)

@@ -73,6 +73,9 @@ fn card_action(db: State, was: Card?, now: Card?, user_id: Str) -> Text {
     (_, none) => "Removed it from the stock"
     (none, _) => "Added it to the stock"
     (some(:wiping(_)), some(:in_box)) => "Wiped it"
+    (some(:signed_out(_)), some(:in_box)) => "Handed it in unused"
+    (some(:signed_out(spare)), some(:held(envelope))) =>
+      "{brought_in(db, spare.reporter_id, user_id)}, and sealed it in envelope {envelope.number}"
     (_, some(:in_box)) => "Put it back in the box"
     (_, some(:loaded(recorder_id))) => "Put it in {item_name(db, recorder_id)}"
     (_, some(:signed_out(_))) => "Signed it out as a spare"

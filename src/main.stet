@@ -21,6 +21,7 @@ import ./people
 import ./returns
 import ./routes
 import ./rows/releases { Releases }
+import ./spares
 import ./state { database }
 import ./today
 import ./used_cards
@@ -53,6 +54,9 @@ claim never uses Releases.add_one except [
   returns.take_card_out,
   handovers.offer,
 ]
+
+// In the same way, a spare only goes back in the box on its carrier's word.
+claim never uses Releases.add_unused_spare except [spares.hand_in]
 
 // These end the invitations of a keeper who is removed. An invitee hasn't sent any.
 claim never uses members.disable except [people.set_disabled]

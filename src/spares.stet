@@ -1,13 +1,17 @@
 // Spares are clear cards that a reporter has signed out of the box. The app can't see what's
 // recorded on one, so it's protected like a card that's out in a recorder.
-import calls
+import calls { Seen }
 import time { Date }
-import server/backend { ServerZone, Tx, User }
+import server/backend { ServerZone, Staff, Tx, User }
 import /share/spare_limit { most_spares }
 import ./access
+import ./account
+import ./carrying { Sighting }
+import ./letters
 import ./rows/card { Spare }
 import ./state { State }
 import ./station_clock
+import ./used_cards
 
 // The numbers of the user's spares that they can put in a recorder.
 export query usable(user: User, db: State) -> List<Int> { access.usable_spares(db, user.id) }
@@ -38,4 +42,41 @@ pub fn check_may_sign_out(db: State, tx: Tx) {
   if db.spares_of(tx.user_id).size > most_spares {
     fail calls.invalid("You can carry at most {most_spares} spares.")
   }
+}
+
+// ## Bringing one back
+
+export mutation hand_in(
+  edit db: State,
+  edit tx: Tx,
+  zone: ServerZone,
+  seen: Seen<Sighting>,
+  was_recorded_on: Bool,
+) {
+  number = seen.value.number
+  _ = access.own_spare(db, tx, number)
+  carrying.check_unchanged(seen, access.card(db, number))
+  if was_recorded_on {
+    used_cards.hold(edit db, number, tx.user_id, station_clock.day_at(tx.now, zone))
+  } else {
+    db.clear_spare(number)
+  }
+}
+
+// For one that was left without a word. The keeper can't answer for its carrier, so it's held.
+export mutation check_in(
+  _: Staff,
+  edit db: State,
+  edit tx: Tx,
+  zone: ServerZone,
+  seen: Seen<Sighting>,
+) {
+  number = seen.value.number
+  card = access.card(db, number)
+  carrying.check_unchanged(seen, card)
+  :signed_out(spare) = card.place else fail calls.invalid("Card {number} isn't a spare.")
+  used_cards.hold(edit db, number, spare.reporter_id, station_clock.day_at(tx.now, zone))
+  keeper = account.name_of(db, tx.user_id)
+  text = "{keeper} has checked in your spare, card {number}. It's safe in envelope {db.last_envelope} until you say that it can be wiped."
+  letters.post(edit tx, spare.reporter_id, "Card {number} is held for you", text)
 }

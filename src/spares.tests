@@ -1,10 +1,11 @@
 import tasks
 import test_tabs { css }
-import server/scenarios { TestClient, kill, move_clock, start }
+import server/scenarios { TestClient, checkpoint, kill, start }
 import ./card_box { ClearCard }
 import ./carrying { Cast, cast, logged, monday }
 import ./catalog
 import ./cupboard
+import ./letters { mail_to }
 import ./main { play }
 import ./reminders { next_morning }
 import ./station {
@@ -144,5 +145,77 @@ test "if several sign-outs come at once, a card goes to one person and nobody ge
     })
 
     expect replies.count(reply => reply.status() == 200) == 1 and carried(keeper).size == 2
+  })
+}
+
+// ## Bringing one back
+
+test "a spare is handed in as its carrier says, and held if the keeper checks it in" {
+  play(() => {
+    Cast { keeper, ann, bo, .. } = monday()
+    ann.send(Server.spares.sign_out([2, 3, 4]))
+    ann.send(Server.spares.hand_in(sighted(keeper, 2), false))
+    ann.send(Server.spares.hand_in(sighted(keeper, 3), true))
+    station.check_in(keeper, "Heron")
+    expect carried(keeper) == ["4 spare with ann"] and clear_numbers(bo) == [2, 5, 6]
+
+    (seen, since) = (sighted(keeper, 4), checkpoint())
+    for other in [copy bo, copy keeper] {
+      for was_recorded_on in [true, false] {
+        expect other.send(Server.spares.hand_in(seen, was_recorded_on)) fails e
+          and e.kind is :forbidden
+      }
+    }
+
+    expect bo.send(Server.spares.check_in(seen)) fails e and e.kind is :forbidden
+    keeper.send(Server.spares.check_in(seen))
+    expect carried(keeper).is_empty()
+    expect ann.send(Server.today.mine()).cards.map(it => (it.number, it.envelope, it.is_held))
+      == [(3, some(1), true), (1, some(2), true), (4, some(3), true)]
+    expect mail_to("ann", since).has(
+      "Keeper has checked in your spare, card 4. It's safe in envelope 3 until you say that it can be wiped."
+    )
+    expect [2, 3, 4].flat_map(number => logged(keeper, number, 1)) == [
+      "ann: Handed it in unused",
+      "ann: Handed it in, and sealed it in envelope 1",
+      "Keeper: Checked it in for ann, and sealed it in envelope 3",
+    ]
+  })
+}
+
+test "an old screen can't bring back a spare that has been used, even if it's her spare again" {
+  steps_taken = each(1, 2, 3)
+  play(() => {
+    Cast { keeper, ann, .. } = monday()
+    ann.send(Server.spares.sign_out([2]))
+    seen = sighted(keeper, 2)
+    swap_out(ann, "Heron", copied(1))
+    ann.send(Server.card_box.put_in_loan(item_id(ann, "Heron"), 2))
+    if steps_taken > 1 { swap_out(ann, "Heron", copied(2)) }
+    if steps_taken > 2 {
+      ann.send(Server.carrying.put_away(sighted(keeper, 2)))
+      keeper.send(Server.cupboard.mark_for_wiping(2))
+      keeper.send(Server.cupboard.mark_wiped(2))
+      ann.send(Server.spares.sign_out([2]))
+    }
+
+    expect ann.send(Server.spares.hand_in(seen, false)) fails e and e.kind is :invalid | :forbidden
+    expect keeper.send(Server.spares.check_in(seen)) fails e and e.message.contains("has changed")
+  })
+}
+
+test "if a spare is handed in just as it's checked in, exactly one of those happens" {
+  play(() => {
+    Cast { keeper, ann, .. } = monday()
+    ann.send(Server.spares.sign_out([2]))
+    (seen, anns_turn) = (sighted(keeper, 2), each(0, 1))
+    replies = tasks.map_index(2, i => if i == anns_turn {
+      ann.post_call(Server.spares.hand_in(seen, false))
+    } else {
+      keeper.post_call(Server.spares.check_in(seen))
+    })
+
+    expect replies.count(reply => reply.status() == 200) == 1
+    expect clear_numbers(ann).has(2) == (replies[anns_turn].status() == 200)
   })
 }

@@ -133,6 +133,14 @@ pub State is saved_state.Stored {
     kept_spares = tx.keeps_rule("a spare stays its carrier's", spares_are_safe)
     proved require kept_spares
 
+    none_cleared =
+      cards.all_changes(before.cards, (_, was, now) => not card_rules.clears_spare(was, now))
+    kept_spare_word = tx.keeps_rule(
+      "a spare is only cleared on its carrier's word",
+      none_cleared or releases.unused_spares > before.releases.unused_spares,
+    )
+    proved require kept_spare_word
+
     cards_in_order = cards.all_changes(before.cards, (_, was, now) => {
       card_rules.is_allowed_step(was, now, tx.user_id, is_keeper)
     })

@@ -161,6 +161,12 @@ test "a spare comes from the box, and nobody can wipe it, remove it or give it t
   expect broken_by(user, db => db.release_card(6, release_by("ann"))).contains(rule)
 }
 
+test "a spare is only cleared by its carrier, and only if her word is counted" {
+  expect broken_by("ann", db => db.clear_spare(6)) == ""
+  expect broken_by(each("bo", "keeper"), db => db.clear_spare(6)).contains("stays its carrier's")
+  expect moving("ann", 6, :in_box).contains("its carrier's word")
+}
+
 test "only a clear card is lent, and only to whoever takes it" {
   expect moving("bo", each(4, 5), lent_to("bo", "wren")).contains("one step at a time")
   expect moving("bo", 1, lent_to("ann", "wren")).contains("one step at a time")

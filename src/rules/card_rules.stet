@@ -40,13 +40,20 @@ pub fn keeps_carried_card(was: Card?, now: Card?) -> Bool {
   }
 }
 
-// Its carrier may have recorded on a spare. So only they can use it.
+// Its carrier may have recorded on a spare. So only they can use it or say that it's clear, and
+// otherwise it goes into an envelope of theirs.
 pub fn keeps_spare_safe(was: Card?, now: Card?, user_id: Str) -> Bool {
   some(:signed_out(spare)) = was?.place else return true
   match now?.place {
     some(:lent(loan)) => loan.reporter_id == user_id and spare.reporter_id == user_id
+    some(:in_box) => spare.reporter_id == user_id
+    some(:held(envelope)) => envelope.reporter_id == spare.reporter_id
     else => was == now
   }
+}
+
+pub fn clears_spare(was: Card?, now: Card?) -> Bool {
+  was?.place is some(:signed_out(_)) and now?.place is some(:in_box)
 }
 
 // Every step that a card can take, and who may take it.
@@ -58,6 +65,8 @@ pub fn is_allowed_step(was: Card?, now: Card?, user_id: Str, is_keeper: Bool) ->
     (some(:in_box | :loaded(_)), some(:held(_))) => is_keeper
     (some(:in_box), some(:signed_out(spare))) => spare.reporter_id == user_id
     (some(:signed_out(_)), some(:lent(loan))) => loan.reporter_id == user_id
+    (some(:signed_out(spare)), some(:in_box)) => spare.reporter_id == user_id
+    (some(:signed_out(spare)), some(:held(_))) => spare.reporter_id == user_id or is_keeper
     (some(:lent(loan)), some(:held(_))) => loan.reporter_id == user_id or is_keeper
     (some(:lent(loan)), some(:copied(_))) => loan.reporter_id == user_id
     (some(:held(first)), some(:held(second))) => (first.number == second.number and is_keeper)
