@@ -144,19 +144,33 @@ pub fn read_note(user: User, stored: Private<Note>) -> read Note? {
 
 // ## Spares
 
-pub fn may_use_spare(user_id: Str, spare: Spare) -> Bool { spare.reporter_id == user_id }
+pub fn may_use_spare(db: State, user_id: Str, spare: Spare) -> Bool {
+  spare.reporter_id == user_id and db.offer_of(spare) is none
+}
 
-// For what only its carrier may say. A keeper gets no exception.
+pub fn usable_spares(db: State, user_id: Str) -> List<Int> {
+  db.spares_of(user_id)
+    .filter(((_, spare)) => may_use_spare(db, user_id, spare))
+    .map(((number, _)) => number)
+}
+
+// For handing one in or offering it. A keeper gets no exception.
 pub fn own_spare(db: State, tx: Tx, number: Int) -> Spare {
   if card(db, number).place is :signed_out(spare) and spare.reporter_id == tx.user_id {
-    return spare
+    offer = db.offer_of(spare) else return spare
+    fail calls.invalid("Card {number} is on offer with {item_of(db, offer).name}.")
   }
 
   fail calls.forbidden("Card {number} isn't one of your spares.")
 }
 
-pub fn usable_spares(db: State, user_id: Str) -> List<Int> {
-  db.spares_of(user_id).map(((number, _)) => number)
+pub fn spare_to_take(db: State, tx: Tx, number: Int) -> Spare {
+  if card(db, number).place is :signed_out(spare)
+      and db.offer_of(spare)?.stage == some(:offered(tx.user_id)) {
+    return spare
+  }
+
+  fail calls.forbidden("Card {number} isn't being offered to you.")
 }
 
 // ## Bookings

@@ -10,7 +10,7 @@ import ./bookings
 import ./used_cards { CardAnswer }
 import ./returns
 import ./card_box { ClearCard }
-import ./carrying
+import ./carrying { Sighting }
 import ./today
 import ./cupboard
 import ./notes
@@ -59,6 +59,11 @@ test "only a keeper can tell what a reporter's email address is" with scenarios 
     bo.send(Server.handovers.offer(loans, bo.send(Server.handovers.colleagues())[0].id, copied(2)))
     book(bo, ["Heron"], 0, 0)
     _ = bo.post_call(Server.cupboard.hold_for(ClearCard { number: 3, recorder: none }, bo_id))
+    _ = bo.post_call(Server.spares.check_in(Seen.of(Sighting {
+      number: 1,
+      serial: 1,
+      envelope: none,
+    })))
   })
 }
 
@@ -81,12 +86,13 @@ fn set_up_users(name: Str) -> Customer {
   pass_on(user, kit, friend, friend_id, only_copy(first_card_for(name) + 2))
   pass_on(friend, kit, user, user_id, none, card: if is_first(name) { 7 } else { 8 })
   borrow(friend, ["Wren"], card: if is_first(name) { 9 } else { 10 })
+  left_behind = use_spares(user, keeper, if is_first(name) { 13 } else { 16 })
   station.check_in(keeper, "Wren")
   found = ClearCard { number: if is_first(name) { 11 } else { 12 }, recorder: "Wren" }
   keeper.send(Server.card_box.put_in(item_id(keeper, "Wren"), found.number))
   keeper.send(Server.cupboard.hold_for(found, friend_id))
   keeper.send(Server.cupboard.mark_moved(if is_first(name) { 2 } else { 8 }))
-  use_spares(user, keeper, if is_first(name) { 13 } else { 16 })
+  keeper.send(Server.spares.check_in(left_behind))
   Customer {
     people: [user, friend],
     staff: [copy keeper],
@@ -144,10 +150,10 @@ fn use_the_cupboard(user: TestClient, name: Str) {
   book(user, kit, 9, 9)
 }
 
-// Leaves the reporter with two spares.
-fn use_spares(user: TestClient, keeper: TestClient, first_card: Int) {
-  user.send(Server.spares.sign_out([first_card, first_card + 1]))
+// Leaves the reporter with three spares, and returns one of them.
+fn use_spares(user: TestClient, keeper: TestClient, first_card: Int) -> Seen<Sighting> {
+  user.send(Server.spares.sign_out([first_card]))
   user.send(Server.spares.hand_in(station.sighted(keeper, first_card), false))
-  keeper.send(Server.spares.check_in(station.sighted(keeper, first_card + 1)))
-  user.send(Server.spares.sign_out([first_card, first_card + 2]))
+  user.send(Server.spares.sign_out([first_card, first_card + 1, first_card + 2]))
+  station.sighted(keeper, first_card + 1)
 }

@@ -88,8 +88,11 @@ fn Station.pick_up(edit self, who: Int, mine: today.Today) {
 fn Station.take_over(edit self, who: Int, mine: today.Today) {
   kit = @any_of(mine.offers) else return
   (ids, number) = (kit.pieces.map(it => it.id), @likely_card())
-  if @tries(who, "take over", Server.handovers.take_over(ids, number, kit.span.last))
-      and kit.pieces[0].gear.kind is :recorder {
+  if @tries(
+    who,
+    "take over",
+    Server.handovers.take_over(ids, number, kit.span.last, Seen.of(kit.pieces[0].spares)),
+  ) and kit.pieces[0].gear.kind is :recorder {
     @lent(who, number)
   }
 }

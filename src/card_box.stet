@@ -65,8 +65,8 @@ fn recorder_name(db: State, id: Str) -> Text {
 pub fn lend(edit db: State, tx: Tx, recorder_id: Str, number: Int) {
   claim if succeeds { db.has_lent(number, tx.user_id, recorder_id) }
 
-  is_own_spare =
-    access.card(db, number).place is :signed_out(spare) and access.may_use_spare(tx.user_id, spare)
+  is_own_spare = access.card(db, number).place is :signed_out(spare)
+    and access.may_use_spare(db, tx.user_id, spare)
   if not is_own_spare { check_is_clear(db, number) }
   make_room(edit db, recorder_id)
   db.move_card(number, :lent(Loan { recorder_id, reporter_id: tx.user_id }))

@@ -15,7 +15,7 @@ pub type Demand {
 
 pub fn Demand.new(db: State, now: Slot) -> Demand {
   current = access.current_bookings(db, now)
-  run_through = Set.of(current.flat_map(((_, booking)) => run_through_by(db, booking, now)))
+  run_through = Set.of(current.flat_map(((id, booking)) => run_through_by(db, id, booking, now)))
   taken_in = Set.of(current.flat_map(((_, booking)) => taken_in_by(db, booking, now)))
   var needs = List<Slot>(), starts = Map<Text, Slot>()
   var spares_left = Map<Text, Int>()  // by reporter
@@ -26,7 +26,7 @@ pub fn Demand.new(db: State, now: Slot) -> Demand {
       edit left = spares_left.get_or_insert(holder_id, access.usable_spares(db, holder_id).size)
       if left > 0 { left -= 1 } else { needs.push(now) }
     } else if booking.is_out() {
-      needs.push(now)
+      if db.spares_offered_with(id, booking).is_empty() { needs.push(now) }
     } else if taken_in.has(id) {
       starts[id] = now  // It shares the offer's card.
     } else {
@@ -48,9 +48,11 @@ fn needs_card(db: State, booking: Booking) -> Bool {
 }
 
 // The ids of the bookings that a loan runs on through, with the card that it has. If it's on offer
-// it's expected to go, so the giver's will each need one.
-fn run_through_by(db: State, loan: Booking, now: Slot) -> List<Text> {
-  if loan.stage is :out { Run(db, loan, now).later_ids } else { [] }
+// it's expected to go, so the giver's will each need one, and the taker's won't if a spare goes
+// too.
+fn run_through_by(db: State, id: Str, loan: Booking, now: Slot) -> List<Text> {
+  if loan.stage is :out { return Run(db, loan, now).later_ids }
+  if db.spares_offered_with(id, loan).is_empty() { [] } else { taken_in_by(db, loan, now) }
 }
 
 // If a loan is on offer, the ids of the taker's own bookings that it will run on through.

@@ -17,7 +17,8 @@ pub data CarriedCard {
   key number: Int,
   carrier: Text,
   status: Status,
-  days: Int,  // how long they've had it
+  days: Int,          // how long they've had it
+  is_on_offer: Bool,  // It's a spare that they're passing on.
   sighting: Sighting,
 }
 
@@ -34,6 +35,7 @@ pub fn listed(db: State, cards: [(Int, Card)], today: Date) -> List<CarriedCard>
         else => :released
       },
       days: time.days_between(carry.since, today),
+      is_on_offer: card.place is :signed_out(spare) and db.offer_of(spare) is not none,
       sighting: Sighting { number, serial: carry.serial, envelope: card.envelope() },
     }
   })

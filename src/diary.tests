@@ -145,7 +145,7 @@ fn Diary.offer(edit self, who: Int) {
 fn Diary.take_over(edit self, giver: Int) {
   who = 1 - giver
   kit = copy @mine(who).offers.first() else return
-  call = Server.handovers.take_over([kit.pieces[0].id], @new_card(), kit.span.last)
+  call = Server.handovers.take_over([kit.pieces[0].id], @new_card(), kit.span.last, Seen.of([]))
   if not @tries(who, "take over", call, not @is_booked_by(giver, @now)) { return }
   @restart_loan(who)
   @is_offered = false

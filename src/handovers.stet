@@ -1,6 +1,6 @@
 // Passing a kit from one reporter to another, away from the cupboard. One offers it and the other
 // takes it, so that it's always clear who has it.
-import calls
+import calls { Seen }
 import server/backend { ServerZone, Tx, User }
 import /share/slots { Slot, Span }
 import /share/typed_note { TypedNote }
@@ -12,6 +12,7 @@ import ./kits { Kit }
 import ./loans { Run }
 import ./notes
 import ./rows/booking { Booking }
+import ./spares
 import ./state { database, State }
 import ./station_clock
 import ./used_cards { CardAnswer }
@@ -25,7 +26,8 @@ export query colleagues(user: User) -> List<Colleague> {
   named.sorted_by(it => it.name.lower_ascii())
 }
 
-// The giver's card comes out now, so that it can never go on with the recorder.
+// The giver's card comes out now, so that it can never go on with the recorder. `spare_numbers` are
+// the spares that do.
 export mutation offer(
   edit db: State,
   edit tx: Tx,
@@ -33,6 +35,7 @@ export mutation offer(
   ids: List<Text>,
   to_id: Text,
   answer: CardAnswer?,
+  spare_numbers: List<Int> = [],
 ) {
   claim if succeeds {
     used_cards.follows_answer(old db, db, old tx.user_id, answer)
@@ -48,6 +51,7 @@ export mutation offer(
   }
 
   used_cards.take_out(edit db, tx, ids, answer, slots.day_of(now), is_carried: true)
+  spares.offer_with(edit db, tx, ids, spare_numbers)
 
   // Each check reads all of an item's bookings, so an id that's repeated mustn't repeat it.
   for id in Set.of(ids) {
@@ -78,8 +82,8 @@ export mutation call_off(edit db: State, edit tx: Tx, ids: List<Text>) {
   }
 }
 
-// `card` is the clear card that they've put in the recorder, if they have one yet. `due` is the
-// end of the loan that they've agreed to.
+// `card` is the clear card or the spare that they've put in the recorder, if they have one yet.
+// `due` is the end of the loan that they've agreed to.
 export mutation take_over(
   edit db: State,
   edit tx: Tx,
@@ -87,6 +91,7 @@ export mutation take_over(
   ids: List<Text>,
   card: Int?,
   due: Slot,
+  offered_spares: Seen<List<Int>>,
 ) {
   claim if succeeds and card is not none { db.has_lent_with(old db, ids, card, old tx.user_id) }
   claim if succeeds {
@@ -106,6 +111,7 @@ export mutation take_over(
 
   now = station_clock.slot_at(tx.now, zone)
   kit_id = tx.new_id()
+  spares.take_offered(edit db, tx, ids, offered_spares, slots.day_of(now))
   for done, id in ids {
     invariant db.adds_no_overlap(old db)
     invariant card is none or db.has_lent_with(old db, ids[..done], card, tx.user_id)

@@ -1,4 +1,4 @@
-import calls { ExportCall }
+import calls { ExportCall, Seen }
 import tasks
 import test_tabs { css }
 import server/scenarios { TestClient, becomes_true, move_clock, wait }
@@ -24,7 +24,7 @@ fn offered(
 ) -> ExportCall<()> {
   ids = booking_ids(giver, names)
   giver.send(Server.handovers.offer(ids, to_id, answer))
-  Server.handovers.take_over(ids, card, monday_morning + due)
+  Server.handovers.take_over(ids, card, monday_morning + due, Seen.of([]))
 }
 
 test "a kit is passed on without its card, and stays the giver's until it's taken" {

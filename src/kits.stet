@@ -19,6 +19,7 @@ pub data Piece {
   obstacle: Text?,    // why it can't be picked up, if it's only booked
   next: Turn?,        // who else has booked it next, if it's out
   offered_to: Text?,  // the name of whoever it's being passed to
+  spares: List<Int>,  // the cards that are on offer with it
   outlook: Outlook?,  // whether there will be a card for it, if it's a recorder that's only booked
 }
 
@@ -37,6 +38,7 @@ fn Piece.new(db: State, id: Str, booking: Booking, outlook: Outlook?, now: Slot)
     obstacle: if booking.is_out() { none } else { pick_up.obstacle(db, id, booking, now) },
     next: if booking.is_out() { next_turn(db, booking, now) } else { none },
     offered_to: if booking.stage is :offered(to_id) { account.name_of(db, to_id) } else { none },
+    spares: db.spares_offered_with(id, booking),
     outlook,
   }
 }

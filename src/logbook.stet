@@ -38,12 +38,9 @@ pub fn entries_for(before: State, after: State, tx: Tx) -> List<Entry> {
   })
 
   _ = after.cards.all_changes(before.cards, (number, was, now) => {
-    entries.push(Entry {
-      at,
-      who,
-      thing: "Card {number}",
-      action: card_action(after, was, now, tx.user_id),
-    })
+    if card_action(after, was, now, tx.user_id) is some(action) {
+      entries.push(Entry { at, who, thing: "Card {number}", action })
+    }
 
     true
   })
@@ -68,7 +65,8 @@ fn loan_action(db: State, was: Booking, now: Booking?, user_id: Str) -> Text? {
   }
 }
 
-fn card_action(db: State, was: Card?, now: Card?, user_id: Str) -> Text {
+// Returns none for a spare that has only been offered.
+fn card_action(db: State, was: Card?, now: Card?, user_id: Str) -> Text? {
   match (was?.place, now?.place) {
     (_, none) => "Removed it from the stock"
     (none, _) => "Added it to the stock"
@@ -78,6 +76,10 @@ fn card_action(db: State, was: Card?, now: Card?, user_id: Str) -> Text {
       "{brought_in(db, spare.reporter_id, user_id)}, and sealed it in envelope {envelope.number}"
     (_, some(:in_box)) => "Put it back in the box"
     (_, some(:loaded(recorder_id))) => "Put it in {item_name(db, recorder_id)}"
+    (some(:signed_out(spare)), some(:signed_out(_))) if spare.reporter_id == user_id => none
+    (some(:signed_out(spare)), some(:signed_out(_))) =>
+      "Took it over from {account.name_of(db, spare.reporter_id)}, as a spare"
+    (some(:signed_out(spare)), some(:lent(loan))) if spare.reporter_id != user_id => "Took it over from {account.name_of(db, spare.reporter_id)}, in {item_name(db, loan.recorder_id)}"
     (_, some(:signed_out(_))) => "Signed it out as a spare"
     (_, some(:lent(loan))) => "Borrowed it, in {item_name(db, loan.recorder_id)}"
     (some(:held(earlier)), some(:held(envelope))) if earlier.is_unmoved != envelope.is_unmoved =>

@@ -18,6 +18,20 @@ pub fn State.spares_of(self, reporter_id: Str) -> List<(Int, Spare)> {
   })
 }
 
+// The loan that a spare is on offer with, if it is.
+pub fn State.offer_of(self, spare: Spare) -> Booking? {
+  loan = try @bookings.get(try spare.offered_with)
+  if loan.stage is :offered(_) and loan.reporter_id == spare.reporter_id { loan } else { none }
+}
+
+// The numbers of the spares that are on offer with this loan, in order.
+pub fn State.spares_offered_with(self, id: Str, loan: Booking) -> List<Int> {
+  if loan.stage is not :offered(_) { return [] }
+  @spares_of(loan.reporter_id)
+    .filter(((_, spare)) => spare.offered_with == id)
+    .map(((number, _)) => number)
+}
+
 // The booking under which an item is out, with its id.
 pub fn State.loan_of(self, item_id: Str) -> (Text, Booking)? {
   @bookings.find(it => it.out, item_id)

@@ -44,6 +44,45 @@ pub fn check_may_sign_out(db: State, tx: Tx) {
   }
 }
 
+// ## Passing them on
+
+// Makes `numbers` the only spares that go with these loans of the user's, which are being offered.
+pub fn offer_with(edit db: State, tx: Tx, loan_ids: [Text], numbers: [Int]) {
+  for (number, spare) in db.spares_of(tx.user_id) {
+    if spare.offered_with is some(id) and loan_ids.has(id) {
+      db.move_card(number, :signed_out(Spare { ..spare, offered_with: none }))
+    }
+  }
+
+  if numbers.is_empty() { return }
+  recorders_loan = copy loan_ids.first_where(
+    id => access.item_of(db, access.own_loan(db, tx, id)).kind is :recorder
+  ) else fail calls.invalid("A spare can only be passed on with a recorder.")
+  for number in numbers {
+    spare = access.own_spare(db, tx, number)
+    db.move_card(number, :signed_out(Spare { ..spare, offered_with: recorders_loan }))
+  }
+}
+
+// The spares that are on offer with these loans become the user's. `shown` is what they were told
+// of.
+pub fn take_offered(edit db: State, tx: Tx, loan_ids: [Text], shown: Seen<List<Int>>, today: Date) {
+  var offered = List<Int>()
+  for id in Set.of(loan_ids) {
+    offered.append(db.spares_offered_with(id, access.offer_to_take(db, tx, id)))
+  }
+
+  shown.check_unchanged(
+    offered,
+    message: "The spares that come with it have changed. Check their numbers, and try again.",
+  )
+  for number in offered {
+    _ = access.spare_to_take(db, tx, number)
+    carry = db.begin_carry(today)
+    db.move_card(number, :signed_out(Spare { reporter_id: tx.user_id, carry }))
+  }
+}
+
 // ## Bringing one back
 
 export mutation hand_in(

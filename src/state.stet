@@ -128,7 +128,7 @@ pub State is saved_state.Stored {
 
     spares_are_safe = cards.all_changes(
       before.cards,
-      (_, was, now) => card_rules.keeps_spare_safe(was, now, tx.user_id),
+      (_, was, now) => card_rules.keeps_spare_safe(was, now, tx.user_id, offered_with(before, was)),
     )
     kept_spares = tx.keeps_rule("a spare stays its carrier's", spares_are_safe)
     proved require kept_spares
@@ -192,6 +192,11 @@ pub State is saved_state.Stored {
       cards_match_loans(before, after),
     )
   }
+}
+
+fn offered_with(db: State, stocked: Card?) -> Booking? {
+  some(:signed_out(spare)) = stocked?.place else return none
+  db.bookings.get(try spare.offered_with)
 }
 
 fn envelopes_are_new(before: State, after: State) -> Bool {

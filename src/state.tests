@@ -167,6 +167,27 @@ test "a spare is only cleared by its carrier, and only if her word is counted" {
   expect moving("ann", 6, :in_box).contains("its carrier's word")
 }
 
+test "a spare only goes to someone else while its carrier is offering it to them" {
+  (user, owner) = (each("ann", "bo", "keeper"), each("ann", "cy"))
+  loan = Booking { ..offer_to_bo, reporter_id: owner, stage: each(offer_to_bo.stage, :out) }
+  is_on_offer = owner == "ann" and loan.stage is :offered(_)
+  was = Card { place: spare_of("ann") }
+  expect card_rules.keeps_spare_safe(was, Card { place: lent_to(user) }, user, loan)
+    == (user == if is_on_offer { "bo" } else { "ann" })
+  expect card_rules.keeps_spare_safe(was, Card { place: spare_of("bo") }, user, loan)
+    == (is_on_offer and user == "bo")
+  expect card_rules.keeps_spare_safe(was, Card { place: :in_box }, user, loan)
+    == (not is_on_offer and user == "ann")
+
+  offered = Spare {
+    reporter_id: "ann",
+    carry: Carry { since: day, serial: 1 },
+    offered_with: "offer",
+  }
+
+  expect (moving(user, 6, :signed_out(offered)) == "") == (user == "ann")
+}
+
 test "only a clear card is lent, and only to whoever takes it" {
   expect moving("bo", each(4, 5), lent_to("bo", "wren")).contains("one step at a time")
   expect moving("bo", 1, lent_to("ann", "wren")).contains("one step at a time")

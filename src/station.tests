@@ -87,7 +87,8 @@ pub fn collect(client: TestClient, names: [Str], card: Int? = none, spares: [Int
 // Takes over the first kit that's offered to the client.
 pub fn take_over(client: TestClient, card: Int? = none) {
   kit = client.send(Server.today.mine()).offers.first() else panic("nothing is offered")
-  client.send(Server.handovers.take_over(kit.pieces.map(it => it.id), card, kit.span.last))
+  spares = Seen.of(kit.pieces.flat_map(it => it.spares))
+  client.send(Server.handovers.take_over(kit.pieces.map(it => it.id), card, kit.span.last, spares))
 }
 
 // The call that checks an item in, as the keeper's screen now shows it.

@@ -98,6 +98,9 @@ view TakeOverForm(kit: Kit, cards: List<ClearCard>, now: Slot) {
   var card: Int? = none
   var is_left_empty = false
 
+  live offered = kit.pieces.flat_map(piece => piece.spares)
+  live decision = calls.deciding_on(@offered)
+
   fn take_over() {
     // A card that goes in without being recorded would still be listed as clear, so they must say.
     if recorder_in(kit.pieces) is some(recorder) and @card is none and not @is_left_empty {
@@ -105,7 +108,12 @@ view TakeOverForm(kit: Kit, cards: List<ClearCard>, now: Slot) {
     }
 
     names = names_of(kit.pieces)
-    await Server.handovers.take_over(kit.pieces.map(piece => piece.id), @card, kit.span.last)
+    await Server.handovers.take_over(
+      kit.pieces.map(piece => piece.id),
+      @card,
+      kit.span.last,
+      @decision.seen,
+    )
     toasts.show("You have {names}. Happy recording!", kind: :success)
     router.push("/")
   }

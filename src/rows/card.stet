@@ -30,7 +30,14 @@ pub data Loan { recorder_id: Text, reporter_id: Text }
 // showed one can't act on the next.
 pub data Carry { since: time.Date, serial: Int }
 
-pub data Spare { reporter_id: Text, carry: Carry }
+pub data Spare {
+  reporter_id: Text,
+  carry: Carry,
+
+  // The id of the loan that it was chosen to go with. This means nothing unless that loan is on
+  // offer, so an offer can end in any way without changing a card. Ask `State.offer_of`.
+  offered_with: Text? = none,
+}
 
 pub data Envelope {
   number: Int,

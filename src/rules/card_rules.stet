@@ -1,6 +1,7 @@
 // The rules about how one card may change, which `State.rules` applies to every change. `was` is
 // none for a card that's being added, and `now` for one that's being removed. They don't use the
 // methods of Card, so that a slip in one of those can't weaken a rule too.
+import /src/rows/booking { Booking }
 import /src/rows/card { Card, Envelope, Release }
 
 // The harm that must never happen is that someone loses an interview. So a card that may have their
@@ -40,13 +41,25 @@ pub fn keeps_carried_card(was: Card?, now: Card?) -> Bool {
   }
 }
 
-// Its carrier may have recorded on a spare. So only they can use it or say that it's clear, and
-// otherwise it goes into an envelope of theirs.
-pub fn keeps_spare_safe(was: Card?, now: Card?, user_id: Str) -> Bool {
+// Its carrier may have recorded on a spare. So only they can use it, offer it or say that it's
+// clear. Otherwise it goes into an envelope of theirs, or to whoever they've offered it to. `loan`
+// is the one that it was chosen to go with.
+pub fn keeps_spare_safe(was: Card?, now: Card?, user_id: Str, loan: Booking?) -> Bool {
   some(:signed_out(spare)) = was?.place else return true
+  is_carrier = spare.reporter_id == user_id
+  may_have_it = if loan is some(it)
+      and it.reporter_id == spare.reporter_id
+      and it.stage is :offered(to_id) {
+    to_id == user_id
+  } else {
+    is_carrier
+  }
+
   match now?.place {
-    some(:lent(loan)) => loan.reporter_id == user_id and spare.reporter_id == user_id
-    some(:in_box) => spare.reporter_id == user_id
+    some(:signed_out(next)) if was != now =>
+      next.reporter_id == user_id and (is_carrier or may_have_it)
+    some(:lent(lent)) => lent.reporter_id == user_id and may_have_it
+    some(:in_box) => is_carrier and may_have_it
     some(:held(envelope)) => envelope.reporter_id == spare.reporter_id
     else => was == now
   }
@@ -64,6 +77,7 @@ pub fn is_allowed_step(was: Card?, now: Card?, user_id: Str, is_keeper: Bool) ->
     (some(:in_box | :loaded(_)), some(:lent(loan))) => loan.reporter_id == user_id
     (some(:in_box | :loaded(_)), some(:held(_))) => is_keeper
     (some(:in_box), some(:signed_out(spare))) => spare.reporter_id == user_id
+    (some(:signed_out(_)), some(:signed_out(spare))) if was != now => spare.reporter_id == user_id
     (some(:signed_out(_)), some(:lent(loan))) => loan.reporter_id == user_id
     (some(:signed_out(spare)), some(:in_box)) => spare.reporter_id == user_id
     (some(:signed_out(spare)), some(:held(_))) => spare.reporter_id == user_id or is_keeper
