@@ -86,7 +86,7 @@ fn set_up_users(name: Str) -> Customer {
   pass_on(user, kit, friend, friend_id, only_copy(first_card_for(name) + 2))
   pass_on(friend, kit, user, user_id, none, card: if is_first(name) { 7 } else { 8 })
   borrow(friend, ["Wren"], card: if is_first(name) { 9 } else { 10 })
-  left_behind = use_spares(user, keeper, if is_first(name) { 13 } else { 16 })
+  left_behind = use_spares(user, keeper, name, friend_id)
   station.check_in(keeper, "Wren")
   found = ClearCard { number: if is_first(name) { 11 } else { 12 }, recorder: "Wren" }
   keeper.send(Server.card_box.put_in(item_id(keeper, "Wren"), found.number))
@@ -151,9 +151,15 @@ fn use_the_cupboard(user: TestClient, name: Str) {
 }
 
 // Leaves the reporter with three spares, and returns one of them.
-fn use_spares(user: TestClient, keeper: TestClient, first_card: Int) -> Seen<Sighting> {
+fn use_spares(user: TestClient, keeper: TestClient, name: Str, friend_id: Str) -> Seen<Sighting> {
+  (ids, first_card) = (booking_ids(user, kit_for(name)), if is_first(name) { 13 } else { 16 })
   user.send(Server.spares.sign_out([first_card]))
   user.send(Server.spares.hand_in(station.sighted(keeper, first_card), false))
   user.send(Server.spares.sign_out([first_card, first_card + 1, first_card + 2]))
+  user.send(Server.handovers.offer(ids, friend_id, copied(if is_first(name) { 7 } else { 8 }), [
+    first_card,
+    first_card + 2,
+  ]))
+  user.send(Server.handovers.call_off(ids))
   station.sighted(keeper, first_card + 1)
 }

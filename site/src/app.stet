@@ -5,6 +5,7 @@ import widgets/dialog
 import /src/cupboard
 import /src/handovers
 import /src/returns
+import /src/spares
 import /src/used_cards
 import ./card_question { answer_for }
 import ./layout { Layout, Welcome }
@@ -25,6 +26,7 @@ import ./put_in_screen
 import ./reset_screens
 import ./return_screens
 import ./sign_in { SignInForm }
+import ./spare_screens
 import ./stock_screens
 import ./today_screen
 
@@ -34,7 +36,8 @@ claim before Server.returns.give_back(_, answer) { answer_for returned answer }
 claim before Server.returns.take_card_out(_, answer) { answer_for returned some(answer) }
 claim before Server.handovers.offer(_, _, answer) { answer_for returned answer }
 
-// Only its reporter can release a held card, so a keeper can't undo this.
+// Only its reporter can release a held card, so a keeper can't undo these.
+claim before Server.spares.check_in(_) { dialog.confirm returned true }
 claim before Server.cupboard.hold_for(_, _) { dialog.confirm returned true }
 
 const config = site.Config {}

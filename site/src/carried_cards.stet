@@ -1,8 +1,11 @@
 // The cards that people have with them, each with a way to say that it's back.
 import calls
+import router
+import widgets/dialog
 import widgets/toasts
 import /share/wording
 import /src/carrying { CarriedCard }
+import /src/spares
 import /src/today
 import ./layout { Shell }
 import ./pictures { CardPicture }
@@ -30,7 +33,15 @@ pub view OwnCarriedCards(cards: List<CarriedCard>) {
     <h2>"Cards with you"</h2>
     for card in cards {
       <Carried card={card} title="Card {card.number}">
-        if card.status is not :spare { <PutAway card={card} label="Hand in card {card.number}"/> }
+        if card.status is not :spare {
+          <PutAway card={card} label="Hand in card {card.number}"/>
+        } else if not card.is_on_offer {
+          <div class="actions">
+            <a class="button" href="/spares/{card.number}" aria-label="Hand in card {card.number}">
+              "Hand it in"
+            </a>
+          </div>
+        }
       </Carried>
     }
   </section>
@@ -42,7 +53,9 @@ pub view AllCarriedCards(cards: List<CarriedCard>) {
     <div class="carried-cards">
       for card in cards {
         <Carried card={card} title="Card {card.number}, with {card.carrier}">
-          if card.status is not :spare {
+          if card.status is :spare {
+            <CheckInSpare card={card}/>
+          } else {
             <PutAway card={card} label="Check in card {card.number}"/>
           }
         </Carried>
@@ -58,6 +71,7 @@ view Carried(card: CarriedCard, title: Str, children: view()) {
       <div>
         <h3>{title}</h3>
         <p>"{wording.capitalized(card.status.name)}, and carried {wording.lasting(card.days)}"</p>
+        if card.is_on_offer { <p>"It's on offer with a recorder."</p> }
       </div>
     </div>
     children()
@@ -81,5 +95,28 @@ view PutAway(card: CarriedCard, label: Str) {
   }
   <div class="actions">
     <button aria-label={label} on.click={await put_away()}>"It's in the cupboard"</button>
+  </div>
+}
+
+view CheckInSpare(card: CarriedCard) {
+  live decision = calls.deciding_on(card.sighting)
+
+  fn check_in() {
+    number = card.number
+    detail = "You can't answer for {card.carrier}, so it will go in an envelope."
+    if await dialog.confirm(
+      "Is card {number} back in the cupboard?",
+      detail,
+      accept: "Check it in",
+    ) {
+      await Server.spares.check_in(@decision.seen)
+      router.push("/cards/{number}")
+    }
+  }
+
+  <div class="actions">
+    <button aria-label="Check in card {card.number}" on.click={await check_in()}>
+      "Check it in"
+    </button>
   </div>
 }

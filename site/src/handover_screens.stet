@@ -7,17 +7,22 @@ import /share/wording
 import /src/card_box { ClearCard }
 import /src/handovers { Colleague }
 import /src/kits { Kit }
+import /src/spares
 import /src/today
-import ./card_choices { CardChoices }
+import ./card_choices { CardChoices, SpareChoices }
 import ./card_question { CardQuestion, Reply, answer_for, next_screen }
 import ./choices { Choice }
 import ./colleague_field { ColleagueField }
-import ./kit_parts { KitGone, KitHeading, NextInLine, NotNow, PieceChoices, names_of, recorder_in }
+import ./kit_parts {
+  KitGone, KitHeading, NextInLine, NotNow, PieceChoices, names_of, recorder_in, spares_with,
+  OfferedSpares,
+}
 import ./layout { Shell }
 
 view PassOnScreen(id: Text) at "/kits/{id}/pass-on" in Shell {
   live mine = await Server.today.mine()
   live colleagues = await Server.handovers.colleagues()
+  live own_spares = await Server.spares.usable()
 
   <title>"Pass it on"</title>
 
@@ -27,6 +32,7 @@ view PassOnScreen(id: Text) at "/kits/{id}/pass-on" in Shell {
       key={recorder_in(kit.pieces)?.card else 0}
       kit={kit}
       colleagues={@colleagues}
+      own_spares={@own_spares}
       now={@mine.now}
     />
   } else {
@@ -34,16 +40,19 @@ view PassOnScreen(id: Text) at "/kits/{id}/pass-on" in Shell {
   }
 }
 
-view PassOnForm(kit: Kit, colleagues: List<Colleague>, now: Slot) {
+view PassOnForm(kit: Kit, colleagues: List<Colleague>, own_spares: List<Int>, now: Slot) {
   var left_out = Set<Text>()
   var reply = Reply {}
+  var chosen = spares_with(kit.pieces)
 
   live passed = kit.pieces.filter(piece => not @left_out.has(piece.id))
+  live may_go = own_spares + spares_with(kit.pieces)
 
   fn offer(to_id: Text) {
     next = next_screen(@passed, on_loan: true)
     answer = answer_for(@passed, @reply)
-    await Server.handovers.offer(@passed.map(piece => piece.id), to_id, answer)
+    going: List<Int> = if recorder_in(@passed) is none { [] } else { @chosen }
+    await Server.handovers.offer(@passed.map(piece => piece.id), to_id, answer, going)
     router.push(next)
   }
 
@@ -70,6 +79,15 @@ view PassOnForm(kit: Kit, colleagues: List<Colleague>, now: Slot) {
     if recorder_in(@passed)?.card is not none {
       <p>"Either way, your card comes out. They'll need a clear one."</p>
     }
+    if recorder_in(@passed) is not none and not (@may_go.is_empty() and @chosen.is_empty()) {
+      <SpareChoices
+        question="Are any of your spares going too?"
+        numbers={@may_go}
+        chosen={edit @chosen}
+      >
+        "Only pass on a card that you haven't recorded on."
+      </SpareChoices>
+    }
     <button class="primary big">"Offer it to them"</button>
     <NotNow/>
   </form>
@@ -84,21 +102,22 @@ fn next_to_need(kit: Kit, now: Slot) -> Text? {
 view TakeOverScreen(id: Text) at "/kits/{id}/take-over" in Shell {
   live mine = await Server.today.mine()
   live cards = await Server.card_box.clear_cards()
+  live own_spares = await Server.spares.usable()
   live shown = calls.keep_previous(@mine.offers.first_where(kit => kit.id == id))
 
   <title>"Take over"</title>
   if @shown.value is some(kit) {
-    <TakeOverForm key={id} kit={kit} cards={@cards} now={@mine.now}/>
+    <TakeOverForm key={id} kit={kit} own_spares={@own_spares} cards={@cards} now={@mine.now}/>
   } else {
     <KitGone/>
   }
 }
 
-view TakeOverForm(kit: Kit, cards: List<ClearCard>, now: Slot) {
+view TakeOverForm(kit: Kit, own_spares: List<Int>, cards: List<ClearCard>, now: Slot) {
   var card: Int? = none
   var is_left_empty = false
 
-  live offered = kit.pieces.flat_map(piece => piece.spares)
+  live offered = spares_with(kit.pieces)
   live decision = calls.deciding_on(@offered)
 
   fn take_over() {
@@ -120,10 +139,13 @@ view TakeOverForm(kit: Kit, cards: List<ClearCard>, now: Slot) {
 
   <form class="page steps" data-never-store="" on.submit={await take_over()}>
     <h1>"Take over from {kit.reporter}"</h1>
-    <KitHeading kit={kit}><p>"Due back {wording.due(kit.span.last, now)}"</p></KitHeading>
+    <KitHeading kit={kit}>
+      <p>"Due back {wording.due(kit.span.last, now)}"</p><OfferedSpares pieces={kit.pieces}/>
+    </KitHeading>
     if recorder_in(kit.pieces) is some(recorder) {
       <CardChoices
         recorder={recorder.gear.name}
+        spares={own_spares + @offered}
         cards={cards}
         chosen={@card}
         on.pick={@card = value}

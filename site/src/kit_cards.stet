@@ -4,7 +4,9 @@ import /share/wording
 import /src/handovers
 import /src/kits { Kit, Piece }
 import ./card_outlook { CardOutlook }
-import ./kit_parts { CancelButton, DueLine, KitHeading, NextInLine, names_of, recorder_in }
+import ./kit_parts {
+  CancelButton, DueLine, KitHeading, NextInLine, OfferedSpares, names_of, recorder_in,
+}
 
 pub view OfferedKit(kit: Kit, now: Slot) {
   live names = names_of(kit.pieces)
@@ -12,7 +14,9 @@ pub view OfferedKit(kit: Kit, now: Slot) {
   <section aria-label="Offered to you">
     <h2>"{kit.reporter} is passing you this"</h2>
     <article class="card stack offer">
-      <KitHeading kit={kit}><DueLine kit={kit} now={now}/></KitHeading>
+      <KitHeading kit={kit}>
+        <DueLine kit={kit} now={now}/><OfferedSpares pieces={kit.pieces}/>
+      </KitHeading>
       <div class="actions">
         <a class="button primary" href="/kits/{kit.id}/take-over" aria-label="Take over {@names}">
           "Take it over"
@@ -62,6 +66,7 @@ view Waiting(name: Str, pieces: List<Piece>) {
   <p class="alert primary" role="status">
     "Hand {names_of(pieces)} to {name}. It's yours until they take it over on their phone."
   </p>
+  <OfferedSpares pieces={pieces}/>
   <div class="actions">
     <button aria-label="Don't pass on {names_of(pieces)}" on.click={await call_off(pieces)}>
       "Don't pass it on"

@@ -15,6 +15,15 @@ pub fn recorder_in(pieces: [Piece]) -> Piece? {
   pieces.first_where(piece => piece.gear.kind is :recorder)
 }
 
+// The numbers of the spares that are on offer with these.
+pub fn spares_with(pieces: [Piece]) -> List<Int> { pieces.flat_map(piece => piece.spares) }
+
+pub view OfferedSpares(pieces: List<Piece>) {
+  live numbers = spares_with(pieces)
+
+  if not @numbers.is_empty() { <p>"It comes with spare {wording.cards(@numbers)}."</p> }
+}
+
 // When this piece's item is booked in any of these kits.
 pub fn spans_booked(piece: Piece, booked: [Kit]) -> List<Span> {
   booked.filter(kit => kit.pieces.any(it => it.gear.id == piece.gear.id)).map(kit => kit.span)

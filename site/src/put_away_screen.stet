@@ -13,13 +13,14 @@ view PutAwayScreen(
   number: Int,
   recorder: Text = "",
   on_loan: Bool = false,
+  handing_in: Bool = false,
 ) at "/cards/{number}" in Shell {
   live card = await Server.used_cards.one(number)
   live shelves = await Server.catalog.list()
   live emptied = @shelves.listings.first_where(it => it.gear.id == recorder and it.takes_my_card)
   live mine = await Server.today.mine()
-  live is_own_return = @card.is_mine and recorder != "" and not on_loan
-  live to_hand_in: List<Int> = if @is_own_return { @mine.carried.map(it => it.number) } else { [] }
+  live is_at_cupboard = @card.is_mine and (handing_in or (recorder != "" and not on_loan))
+  live to_hand_in: List<Int> = if @is_at_cupboard { @mine.carried.map(it => it.number) } else { [] }
   live back: Href = if not @to_hand_in.is_empty() {
     "/carrying"
   } else if @card.is_mine {

@@ -4,6 +4,7 @@ import router
 import widgets/toasts
 import /src/card_box
 import /src/catalog
+import /src/spares
 import ./card_choices { CardChoices }
 import ./layout { Shell }
 
@@ -27,6 +28,7 @@ view PutInScreen(
 pub view PutInForm(recorder_id: Text, is_on_loan: Bool, back: Href) {
   live shelves = Server.catalog.list()
   live clear_cards = Server.card_box.clear_cards()
+  live own_spares = Server.spares.usable()
   live recorder = @shelves?.listings.first_where(it => it.gear.id == recorder_id)
   var card: Int? = none
 
@@ -42,15 +44,19 @@ pub view PutInForm(recorder_id: Text, is_on_loan: Bool, back: Href) {
     router.push(back)
   }
 
-  if @recorder is some(listing) and @clear_cards is some(cards) {
+  if @recorder is some(listing) and @clear_cards is some(cards) and @own_spares is some(numbers) {
+    usable: List<Int> = if is_on_loan { numbers } else { [] }
     <form class="steps" data-never-store="" on.submit={await put_in(listing.gear.name)}>
       <CardChoices
         recorder={listing.gear.name}
+        spares={usable}
         cards={cards}
         chosen={@card}
         on.pick={@card = value}
       />
-      if not cards.is_empty() { <button class="primary big">"It's in"</button> }
+      if not cards.is_empty() or not usable.is_empty() {
+        <button class="primary big">"It's in"</button>
+      }
     </form>
   }
 }

@@ -6,6 +6,7 @@ import /src/account
 import /src/today
 import ./carried_cards { OwnCarriedCards }
 import ./kit_cards { BookedKit, KitInHand, OfferedKit }
+import ./kit_parts { recorder_in }
 import ./layout { Shell }
 import ./own_cards { OwnCard }
 
@@ -26,6 +27,9 @@ view TodayScreen() at "/" in Shell {
       <section aria-label="In your hands">
         <h2>"In your hands"</h2>
         for kit in @mine.out { <KitInHand kit={kit} now={@now}/> }
+        if @mine.out.any(kit => recorder_in(kit.pieces) is not none) {
+          <a class="button big" href="/spares">"Take spare cards"</a>
+        }
       </section>
     }
     if not @mine.carried.is_empty() { <OwnCarriedCards cards={@mine.carried}/> }
