@@ -15,18 +15,22 @@ import ./people { invited }
 import ./pick_up
 import ./returns
 import ./rows/note { NoteText }
+import ./spares
 import ./station { copied, monday_morning, only_copy, span, stocked }
 import ./today
 import ./used_cards { CardAnswer }
 
 const names: [Str; 3] = ["di", "ann", "bo"]
 
-type Contents = nothing | only_copy_of(Int) | copied_by(Int) | being_wiped
+type Contents = nothing | spare_of(Int) | only_copy_of(Int) | copied_by(Int) | being_wiped
+
+data Offer { loan_id: Text, to: Int }
 
 type Station {
   people: List<(TestClient, Text)>,  // with their ids. The first is a keeper.
   cards: List<Contents> = List.filled(7, Contents.nothing),  // by number
   carriers: List<Int?> = List.filled(7, none),  // who has each in their pocket
+  offers: List<Offer?> = List.filled(7, none),  // for each spare that's being passed on
   dice: random.Rng,
   steps_done: Set<Text> = Set(),
 }
@@ -48,17 +52,47 @@ fn Station.any_of<T: Copy + Owned>(edit self, choices: [T]) -> T? {
   if choices.is_empty() { none } else { choices[@dice.below(choices.size)] }
 }
 
-// Half of these are clear if any card is, so that each run has enough loans to pass some on.
-fn Station.likely_card(edit self) -> Int {
-  if @dice.below(2) == 0 { return @any_card() }
-  @any_of([1, 2, 3, 4, 5, 6].filter(number => @cards[number] is :nothing)) else @any_card()
+fn Station.cards_that_are(self, wanted: Contents) -> List<Int> {
+  [1, 2, 3, 4, 5, 6].filter(number => @cards[number] == wanted)
+}
+
+// Most of these suit the step. Otherwise the cards pile up in envelopes, and there are few loans.
+fn Station.card_likely_to(edit self, suit: fn(Contents) -> Bool) -> Int {
+  if @dice.below(3) == 0 { return @any_card() }
+  @any_of([1, 2, 3, 4, 5, 6].filter(number => suit(@cards[number]))) else @any_card()
+}
+
+fn Station.likely_card(edit self) -> Int { @card_likely_to(it => it is :nothing | :spare_of(_)) }
+
+fn Station.maybe_one(edit self, choices: [Int]) -> List<Int> {
+  if @dice.below(5) > 0 and @any_of(choices) is some(number) { [number] } else { [] }
 }
 
 fn note_by(who: Int) -> NoteText { "Interviewee of {who}" }
 
+fn Station.is_usable_spare(self, who: Int, number: Int) -> Bool {
+  @cards[number] == :spare_of(who) and @offers[number] is none
+}
+
 fn Station.lent(edit self, who: Int, number: Int) {
-  expect @cards[number] is :nothing
+  expect @cards[number] is :nothing or @is_usable_spare(who, number)
   @cards[number] = :only_copy_of(who)
+  @carriers[number] = none
+}
+
+fn Station.signed_out(edit self, who: Int, numbers: [Int]) {
+  for number in numbers {
+    expect @cards[number] is :nothing
+    @cards[number] = :spare_of(who)
+    @carriers[number] = who
+    expect @cards_that_are(:spare_of(who)).size <= 3
+  }
+}
+
+fn Station.end_offers(edit self, loan_ids: [Text]) {
+  for edit offer in @offers {
+    if offer is some(it) and loan_ids.has(it.loan_id) { offer = none }
+  }
 }
 
 fn Station.answered(edit self, who: Int, answer: CardAnswer?, is_carried: Bool) {
@@ -79,22 +113,54 @@ fn Station.book(edit self, who: Int) {
 fn Station.pick_up(edit self, who: Int, mine: today.Today) {
   kit = @any_of(mine.booked) else return
   (ids, number) = (kit.pieces.map(it => it.id), @likely_card())
-  if @tries(who, "pick up", Server.pick_up.take_kit(ids, number, Seen.of(kit.pieces[0].card)))
-      and kit.pieces[0].gear.kind is :recorder {
-    @lent(who, number)
+  taken: List<Int> = if @dice.below(3) == 0 { [@likely_card()] } else { [] }
+  if @tries(
+    who,
+    "pick up",
+    Server.pick_up.take_kit(ids, number, Seen.of(kit.pieces[0].card), taken),
+  ) {
+    if kit.pieces[0].gear.kind is :recorder { @lent(who, number) }
+    @signed_out(who, taken)
   }
 }
 
-fn Station.take_over(edit self, who: Int, mine: today.Today) {
+fn Station.sign_out(edit self, who: Int, mine: today.Today) {
+  number = @likely_card()
+  is_accepted = @tries(who, "sign out", Server.spares.sign_out([number]))
+  expect is_accepted
+    == (@cards[number] is :nothing
+      and @cards_that_are(:spare_of(who)).size < 3
+      and mine.out.any(kit => kit.pieces[0].gear.kind is :recorder))
+  if is_accepted { @signed_out(who, [number]) }
+}
+
+fn Station.answer_offer(edit self, who: Int, mine: today.Today) {
   kit = @any_of(mine.offers) else return
   (ids, number) = (kit.pieces.map(it => it.id), @likely_card())
-  if @tries(
+  offered = [1, 2, 3, 4, 5, 6].filter(it => @offers[it] == Offer { loan_id: ids[0], to: who })
+  expect kit.pieces[0].spares == offered
+  if @dice.below(6) == 0 {
+    expect @tries(who, "decline", Server.handovers.call_off(ids))
+    @end_offers(ids)
+    return
+  }
+
+  if not @tries(
     who,
     "take over",
-    Server.handovers.take_over(ids, number, kit.span.last, Seen.of(kit.pieces[0].spares)),
-  ) and kit.pieces[0].gear.kind is :recorder {
-    @lent(who, number)
+    Server.handovers.take_over(ids, number, kit.span.last, Seen.of(offered)),
+  ) {
+    return
   }
+
+  @end_offers(ids)
+  for passed in offered {
+    @cards[passed] = :spare_of(who)
+    @carriers[passed] = who
+    @steps_done.add("pass a spare on")
+  }
+
+  if kit.pieces[0].gear.kind is :recorder { @lent(who, number) }
 }
 
 fn Station.use_loan(edit self, who: Int, mine: today.Today) {
@@ -106,24 +172,40 @@ fn Station.use_loan(edit self, who: Int, mine: today.Today) {
     copied(number)
   })
 
-  to_id = copy @people[@dice.below(3)].1
-  match @dice.below(8) {
+  // Someone with a spare is likelier to pass the kit on, or few spares would change hands.
+  is_eager = not @cards_that_are(:spare_of(who)).is_empty() and @dice.below(2) == 0
+  choice = if is_eager { 1 } else { @dice.below(8) }
+  match choice {
     0 => {
       expect @tries(who, "return", Server.returns.give_back(ids, answer))
       @answered(who, answer, is_carried: false)
+      @end_offers(ids)
     }
-    1 | 2 => if @tries(who, "offer", Server.handovers.offer(ids, to_id, answer)) {
-      @answered(who, answer, is_carried: true)
+    1 | 2 => {
+      (to, going) = (@dice.below(3), @maybe_one(@cards_that_are(:spare_of(who))))
+      if @tries(who, "offer", Server.handovers.offer(ids, @people[to].1, answer, going)) {
+        @answered(who, answer, is_carried: true)
+        @end_offers(ids)
+        for number in going {
+          expect @is_usable_spare(who, number)
+          @offers[number] = Offer { loan_id: ids[0], to }
+        }
+      }
     }
     3 => _ = @tries(who, "extend", Server.extensions.keep_until(ids, kit.span.last + 1))
-    4 => _ =
-      @tries(0, "check in", Server.cupboard.check_in(ids[0], kit.reporter_id, kit.pieces[0].card))
+    4 => if @tries(
+      0,
+      "check in",
+      Server.cupboard.check_in(ids[0], kit.reporter_id, kit.pieces[0].card),
+    ) {
+      @end_offers(ids[..1])
+    }
     5 | 6 => if answer is some(said) {
       expect @tries(who, "swap", Server.returns.take_card_out(ids[0], said))
       @answered(who, said, is_carried: true)
     }
     else => {
-      number = @any_card()
+      number = @likely_card()
       putting = Server.card_box.put_in_loan(kit.pieces[0].gear.id, number)
       if @tries(who, "put in", putting) { @lent(who, number) }
     }
@@ -132,7 +214,7 @@ fn Station.use_loan(edit self, who: Int, mine: today.Today) {
 
 // Anyone tries these on any card, whether or not it's theirs.
 fn Station.release(edit self, who: Int) {
-  number = @any_card()
+  number = @card_likely_to(it => it == :only_copy_of(who))
   seen = @people[0].0.send(Server.used_cards.one(number)) catch _ { return }
   if seen.is_held and seen.envelope is some(envelope) {
     is_accepted = @tries(who, "confirm", Server.used_cards.confirm_copied(envelope))
@@ -156,9 +238,26 @@ fn Station.hold(edit self, who: Int) {
 
 fn Station.bring_in(edit self, who: Int) {
   shown = @any_of(@people[0].0.send(Server.cupboard.overview()).carried) else return
-  is_accepted = @tries(who, "put away", Server.carrying.put_away(Seen.of(shown.sighting)))
-  expect is_accepted == (who == 0 or @carriers[shown.number] == who)
-  if is_accepted { @carriers[shown.number] = none }
+  (number, seen) = (shown.number, Seen.of(shown.sighting))
+  if copy @cards[number] is :spare_of(carrier) {
+    if @dice.below(4) == 0 {
+      expect @tries(who, "check a spare in", Server.spares.check_in(seen)) == (who == 0)
+      if who != 0 { return }
+      @cards[number] = :only_copy_of(carrier)
+    } else {
+      (was_recorded_on, is_allowed) = (@dice.below(3) == 0, @is_usable_spare(who, number))
+      expect @tries(who, "hand in", Server.spares.hand_in(seen, was_recorded_on)) == is_allowed
+      if not is_allowed { return }
+      @cards[number] = if was_recorded_on { :only_copy_of(who) } else { :nothing }
+    }
+  } else {
+    is_allowed = who == 0 or @carriers[number] == who
+    expect @tries(who, "put away", Server.carrying.put_away(seen)) == is_allowed
+    if not is_allowed { return }
+  }
+
+  @carriers[number] = none
+  @offers[number] = none
 }
 
 fn Station.can_be_marked(self, number: Int) -> Bool {
@@ -166,7 +265,7 @@ fn Station.can_be_marked(self, number: Int) -> Bool {
 }
 
 fn Station.wipe(edit self) {
-  number = @any_card()
+  number = @card_likely_to(it => it is :copied_by(_) | :being_wiped)
   (was, can_be_marked) = (@cards[number], @can_be_marked(number))
   expect @tries(0, "wipe", Server.cupboard.mark_wiped(number)) == (was is :being_wiped)
   expect @tries(0, "mark", Server.cupboard.mark_for_wiping(number)) == can_be_marked
@@ -185,6 +284,7 @@ fn Station.check_what_is_shown(self) {
   expect piles.carried.map(it => (it.number, copy it.carrier)) == [1, 2, 3, 4, 5, 6].filter_map(
     number => @carriers[number].map(who => (number, Text(names[who])))
   )
+  expect piles.carried.all(it => it.is_on_offer == (@offers[it.number] is not none))
   expect piles.held.size + piles.lent_count == @cards.count(it => it is :only_copy_of(_))
   for listing in keeper.send(Server.catalog.list()).listings {
     stretches = listing.stretches
@@ -204,21 +304,22 @@ test "in a busy week, nobody's audio is lent or wiped, no note leaks, and no boo
       dice: random.new(seed),
     }
 
-    for _ in 0..600 {
+    for _ in 0..900 {
       who = week.dice.below(3)
       mine = week.people[who].0.send(Server.today.mine())
       expect mine.cards.all(it => it.note == "" or it.note == note_by(who))
       expect mine.carried.map(it => it.number)
         == [1, 2, 3, 4, 5, 6].filter(it => week.carriers[it] == who)
-      match week.dice.below(34) {
+      match week.dice.below(46) {
         0 => move_clock(5h)
         1..=3 => week.book(who)
         4..=9 => week.pick_up(who, mine)
-        10..=14 => week.take_over(who, mine)
-        15..=19 => week.use_loan(who, mine)
+        10..=14 => week.answer_offer(who, mine)
+        15..=19 | 35..=38 => week.use_loan(who, mine)
         20..=24 => week.release(who)
         25 => week.hold(who)
         26..=28 => week.bring_in(who)
+        29..=34 => week.sign_out(who, mine)
         else => week.wipe()
       }
 
@@ -231,6 +332,7 @@ test "in a busy week, nobody's audio is lent or wiped, no note leaks, and no boo
     // Otherwise a server that refused everything would pass.
     for step in [
       "pick up", "return", "swap", "take over", "check in", "hold", "confirm", "put away", "wipe",
+      "sign out", "hand in", "pass a spare on",
     ] {
       expect week.steps_done.has(step)
     }

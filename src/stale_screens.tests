@@ -3,6 +3,7 @@
 import test_tabs { BrowserTab }
 import server/scenarios { TestClient, stored_rows, wait }
 import ./card_box
+import ./carrying
 import ./catalog
 import ./extensions
 import ./handovers
@@ -10,7 +11,9 @@ import ./holding
 import ./main { play }
 import ./people { invited }
 import ./returns
+import ./spares
 import ./station { book, booking_ids, borrow, item_id, monday_morning, only_copy, stocked }
+import ./used_cards
 
 // Each is about Heron, which is Ann's. `button` is the last thing to press.
 table Screen        | button: Str {
@@ -149,5 +152,73 @@ test "each screen that lets go of a recorder with no card on record says to look
     (keeper, (ann, _), (bo, bo_id)) = (stocked(), invited("ann"), invited("bo"))
     tab = Cast { keeper, ann, bo, bo_id }.open(screen)
     expect tab.screen().contains("Check that Heron is empty.")
+  })
+}
+
+// Each is about card 2, which Ann is carrying. It's her spare, or else she has swapped it out.
+table CardScreen   | button: Str {
+  handing_in       | "Hand it in"
+  checking_in      | "Check it in"
+  taking_over      | "It's in my hands"
+  putting_away     | "Hand in card 2"
+  keeper_puts_away | "Check in card 2"
+}
+
+fn Cast.open_card(self, screen: CardScreen) -> BrowserTab {
+  if screen is :putting_away | :keeper_puts_away {
+    borrow(@ann, ["Heron"], card: 2)
+    station.swap_out(@ann, "Heron", station.copied(2))
+    return if screen is :putting_away { @ann.open_tab("/") } else { @keeper.open_tab("/cupboard") }
+  }
+
+  borrow(@ann, ["Heron"], card: 1)
+  @ann.send(Server.spares.sign_out([2]))
+  if screen is :taking_over {
+    @ann.send(Server.handovers.offer(booking_ids(@ann, ["Heron"]), @bo_id, only_copy(1), [2]))
+  }
+
+  (tab, clicks): (BrowserTab, List<Text>) = match screen {
+    :handing_in => (@ann.open_tab("/"), ["Hand in card 2", "No, it's unused"])
+    :checking_in => (@keeper.open_tab("/cupboard"), ["Check in card 2"])
+    else => (@bo.open_tab("/"), ["Take over Heron", "None yet"])
+  }
+
+  for target in clicks { tab.click(target) }
+  tab
+}
+
+fn Cast.meddle_with_card(self, screen: CardScreen) {
+  match screen {
+    :handing_in => {
+      @ann.send(Server.spares.hand_in(station.sighted(@keeper, 2), false))
+      @ann.send(Server.spares.sign_out([2]))
+    }
+    :checking_in => {
+      @ann.send(Server.handovers.offer(booking_ids(@ann, ["Heron"]), @bo_id, only_copy(1), [2]))
+      station.take_over(@bo)
+    }
+    :taking_over => @keeper.send(Server.spares.check_in(station.sighted(@keeper, 2)))
+    :putting_away | :keeper_puts_away => @ann.send(Server.used_cards.hold_after_all(2))
+  }
+}
+
+test "a press changes nothing if what its screen said about a carried card is no longer so"
+    with scenarios, test_tabs {
+  set_time_limit(5m)
+  (screen, is_stale, has_heard) = (each(CardScreen.all), each(true, false), each(true, false))
+  play(() => {
+    (keeper, (ann, _), (bo, bo_id)) = (stocked(), invited("ann"), invited("bo"))
+    cast = Cast { keeper, ann, bo, bo_id }
+    tab = cast.open_card(screen)
+    if not has_heard {
+      tab.set_network(:late_request(1s))
+      tab.click(screen.button)
+    }
+
+    if is_stale { cast.meddle_with_card(screen) }
+    before = record()
+    wait(3s)
+    if has_heard { tab.click(screen.button) }
+    expect (record() == before) == is_stale
   })
 }
