@@ -4,7 +4,7 @@ import time { Date }
 import server/backend { Tx }
 import ./access
 import ./account
-import ./rows/card { Card }
+import ./rows/card { Card, Envelope, Release }
 import ./state { State }
 
 pub type Status = spare | held | released
@@ -24,6 +24,12 @@ pub data CarriedCard {
 
 // Those of `cards` that someone is carrying.
 pub fn listed(db: State, cards: [(Int, Card)], today: Date) -> List<CarriedCard> {
+  claim every (number, card) in cards {
+    if card.carry() is not none {
+      any shown in result { shown.number == number }
+    }
+  }
+
   cards.filter_map(((number, card)) => {
     carry = try card.carry()
     CarriedCard {
@@ -54,6 +60,19 @@ pub fn check_unchanged(seen: Seen<Sighting>, card: Card) {
 
 // A used card's reporter, or a keeper, says that it's in the cupboard.
 export mutation put_away(edit db: State, edit tx: Tx, seen: Seen<Sighting>) {
+  // It stays held or released, as it was.
+  claim if succeeds {
+    match (old db.cards.row(seen.value.number)?.place, db.cards.row(seen.value.number)?.place) {
+      (some(:held(was)), some(:held(held))) => was.carry?.serial == seen.value.serial
+        and held == Envelope { ..was, carry: none }
+      (some(:copied(was)), some(:copied(release))) => was.carry?.serial == seen.value.serial
+        and release == Release { ..was, carry: none }
+      else => false
+    }
+  }
+
+  claim db.cards.differs_only_at(old db.cards, seen.value.number)
+
   number = seen.value.number
   card = access.card_to_put_away(db, tx, number)
   check_unchanged(seen, card)

@@ -57,6 +57,14 @@ export query overview(staff: Staff, db: State, moment: Now, zone: ServerZone) ->
     }
   }
 
+  // Nor may a spare, or a released card that's still to be brought in.
+  claim succeeds and every number: Int {
+    if db.cards.row(number)?.place is some(:signed_out(_) | :copied(_)) {
+      (any shown in result.carried { shown.number == number })
+        or (any shown in result.copied { shown.number == number })
+    }
+  }
+
   // Nor may a held one, which could be lying in the wiping tray.
   claim succeeds and every number: Int {
     if db.cards.row(number) is some(saved) and saved.place is :held(_) {

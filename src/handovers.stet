@@ -38,8 +38,11 @@ export mutation offer(
   spare_numbers: List<Int> = [],
 ) {
   claim if succeeds {
-    used_cards.follows_answer(old db, db, old tx.user_id, answer)
+    used_cards.follows_answer(old db, db, old tx.user_id, answer, is_carried: true, is_offer: true)
   }
+
+  // No spare goes unless it's chosen now, whatever was chosen for an earlier offer.
+  claim if succeeds { spares.only_offers(db, old tx.user_id, ids, spare_numbers) }
 
   claim never uses TypedNote.open except [notes.save]
   claim db.leaves_bookings_to_come(old db, station_clock.slot_at(old tx.now, zone))
@@ -116,6 +119,7 @@ export mutation take_over(
     invariant db.adds_no_overlap(old db)
     invariant card is none or db.has_lent_with(old db, ids[..done], card, tx.user_id)
     invariant only_takes(old db, db, tx.user_id, now)
+    invariant db.only_gives_cards_to(old db, tx.user_id)
     invariant every left: Text {
       if db.bookings.has(left) {
         db.recorder_booked_as(left) == (old db).recorder_booked_as(left)

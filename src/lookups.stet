@@ -12,6 +12,12 @@ pub fn State.card_number_in(self, recorder_id: Str) -> Int? {
 
 // The spares that a reporter is carrying, with their numbers, in order.
 pub fn State.spares_of(self, reporter_id: Str) -> List<(Int, Spare)> {
+  claim every number: Int {
+    if @cards.row(number)?.place is some(:signed_out(spare)) and spare.reporter_id == reporter_id {
+      result.has((number, spare))
+    }
+  }
+
   @cards.all_with_key(it => it.spare, reporter_id).to_list().filter_map(((number, theirs)) => {
     :signed_out(spare) = theirs.place else return none
     (number, spare)
@@ -77,11 +83,49 @@ pub spec fn State.is_held_for(self, reporter_id: Str, number: Int, envelope: Int
     and held.number == envelope
 }
 
+// Whether card `number` was this reporter's spare, and hasn't left their pocket.
+pub spec fn State.keeps_spare(self, earlier: State, number: Int, reporter_id: Str) -> Bool {
+  earlier.cards.row(number)?.place is some(:signed_out(was))
+    and @cards.row(number)?.place is some(:signed_out(spare))
+    and was.reporter_id == reporter_id
+    and spare.reporter_id == reporter_id
+    and spare.carry == was.carry
+}
+
 // Whether card `number` is out with this reporter, in this recorder.
 pub spec fn State.has_lent(self, number: Int, reporter_id: Str, recorder_id: Str) -> Bool {
   @cards.row(number)?.place is some(:lent(loan))
     and loan.reporter_id == reporter_id
     and loan.recorder_id == recorder_id
+}
+
+// Each card that has changed since `earlier` was clear or this reporter's to take, and they have it
+// now, or else it's still clear. A loop that lends cards has this as its invariant.
+pub spec fn State.only_gives_cards_to(self, earlier: State, reporter_id: Str) -> Bool {
+  every number: Int {
+    (was, now) = (earlier.cards.row(number), @cards.row(number))
+    was == now or match (was?.place, now?.place) {
+      (some(:in_box | :loaded(_)), some(:in_box)) => true
+      (some(:in_box | :loaded(_)), some(:lent(loan))) => loan.reporter_id == reporter_id
+      (some(:in_box), some(:signed_out(spare))) => spare.reporter_id == reporter_id
+      (
+        some(:signed_out(spare)),
+        some(
+          :lent(Loan { reporter_id: taker_id, .. })
+            | :signed_out(Spare { reporter_id: taker_id, .. })
+        ),
+      ) => taker_id == reporter_id and earlier.may_have(spare, reporter_id)
+      else => false
+    }
+  }
+}
+
+spec fn State.may_have(self, spare: Spare, reporter_id: Str) -> Bool {
+  if @offer_of(spare) is some(offer) {
+    offer.stage == :offered(reporter_id)
+  } else {
+    spare.reporter_id == reporter_id
+  }
 }
 
 // If any of these bookings was of a recorder, `card` is now out in it with this reporter.

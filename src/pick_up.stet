@@ -41,6 +41,13 @@ export mutation take_kit(
   for done, id in ids {
     invariant db.adds_no_overlap(old db)
     invariant db.has_lent_with(old db, ids[..done], card, tx.user_id)
+    invariant db.only_gives_cards_to(old db, tx.user_id)
+    invariant every any_id: Text {
+      if (old db).bookings.row(any_id) is some(loan) and loan.is_out() {
+        db.bookings.row(any_id) == loan
+      }
+    }
+
     invariant every any_id: Text {
       db.recorder_booked_as(any_id) == (old db).recorder_booked_as(any_id)
     }

@@ -19,7 +19,14 @@ export mutation give_back(
   answer: CardAnswer?,
 ) {
   claim if succeeds {
-    used_cards.follows_answer(old db, db, old tx.user_id, answer)
+    used_cards.follows_answer(
+      old db,
+      db,
+      old tx.user_id,
+      answer,
+      is_carried: false,
+      is_offer: false,
+    )
   }
 
   claim never uses TypedNote.open except [notes.save]
@@ -45,7 +52,7 @@ export mutation take_card_out(
   answer: CardAnswer,
 ) {
   claim if succeeds {
-    used_cards.follows_answer(old db, db, old tx.user_id, answer)
+    used_cards.follows_answer(old db, db, old tx.user_id, answer, is_carried: true, is_offer: false)
   }
 
   claim never uses TypedNote.open except [notes.save]

@@ -24,6 +24,13 @@ export mutation sign_out(edit db: State, edit tx: Tx, zone: ServerZone, numbers:
 
 pub fn take_from_box(edit db: State, tx: Tx, numbers: [Int], today: Date) {
   for number in numbers {
+    invariant every moved: Int {
+      db.cards.row(moved) == (old db).cards.row(moved)
+        or ((old db).cards.row(moved)?.place is some(:in_box)
+          and db.cards.row(moved)?.place is some(:signed_out(spare))
+          and spare.reporter_id == tx.user_id)
+    }
+
     if access.card(db, number).place is not :in_box {
       fail calls.invalid("Card {number} isn't in the box of clear cards. Choose another spare.")
     }
@@ -46,9 +53,35 @@ pub fn check_may_sign_out(db: State, tx: Tx) {
 
 // ## Passing them on
 
+pub spec fn only_offers(db: State, reporter_id: Str, loan_ids: [Text], numbers: [Int]) -> Bool {
+  every number: Int {
+    if db.cards.row(number)?.place is some(:signed_out(spare))
+        and spare.reporter_id == reporter_id
+        and spare.offered_with is some(id)
+        and loan_ids.has(id) {
+      numbers.has(number)
+    }
+  }
+}
+
 // Makes `numbers` the only spares that go with these loans of the user's, which are being offered.
 pub fn offer_with(edit db: State, tx: Tx, loan_ids: [Text], numbers: [Int]) {
-  for (number, spare) in db.spares_of(tx.user_id) {
+  claim if succeeds { only_offers(db, tx.user_id, loan_ids, numbers) }
+  claim every number: Int {
+    db.cards.row(number) == (old db).cards.row(number) or db.keeps_spare(old db, number, tx.user_id)
+  }
+
+  own = db.spares_of(tx.user_id)
+  for done, (number, spare) in own {
+    invariant every left: Int {
+      if db.cards.row(left)?.place is some(:signed_out(it))
+          and it.reporter_id == tx.user_id
+          and it.offered_with is some(id)
+          and loan_ids.has(id) {
+        own[done..].has((left, it))
+      }
+    }
+
     if spare.offered_with is some(id) and loan_ids.has(id) {
       db.move_card(number, :signed_out(Spare { ..spare, offered_with: none }))
     }
@@ -59,6 +92,8 @@ pub fn offer_with(edit db: State, tx: Tx, loan_ids: [Text], numbers: [Int]) {
     id => access.item_of(db, access.own_loan(db, tx, id)).kind is :recorder
   ) else fail calls.invalid("A spare can only be passed on with a recorder.")
   for number in numbers {
+    invariant only_offers(db, tx.user_id, loan_ids, numbers)
+
     spare = access.own_spare(db, tx, number)
     db.move_card(number, :signed_out(Spare { ..spare, offered_with: recorders_loan }))
   }
@@ -77,6 +112,8 @@ pub fn take_offered(edit db: State, tx: Tx, loan_ids: [Text], shown: Seen<List<I
     message: "The spares that come with it have changed. Check their numbers, and try again.",
   )
   for number in offered {
+    invariant db.only_gives_cards_to(old db, tx.user_id)
+
     _ = access.spare_to_take(db, tx, number)
     carry = db.begin_carry(today)
     db.move_card(number, :signed_out(Spare { reporter_id: tx.user_id, carry }))
@@ -92,6 +129,24 @@ export mutation hand_in(
   seen: Seen<Sighting>,
   was_recorded_on: Bool,
 ) {
+  claim succeeds
+    == (old db.cards.row(seen.value.number)?.place is some(:signed_out(spare))
+      and spare.reporter_id == old tx.user_id
+      and (old db).offer_of(spare) is none
+      and seen.value.serial == spare.carry.serial
+      and seen.value.envelope is none)
+
+  claim if succeeds {
+    match db.cards.row(seen.value.number)?.place {
+      some(:in_box) => not was_recorded_on
+      some(:held(held)) =>
+        was_recorded_on and held.reporter_id == old tx.user_id and held.carry is none
+      else => false
+    }
+  }
+
+  claim db.cards.differs_only_at(old db.cards, seen.value.number)
+
   number = seen.value.number
   _ = access.own_spare(db, tx, number)
   carrying.check_unchanged(seen, access.card(db, number))
@@ -110,6 +165,14 @@ export mutation check_in(
   zone: ServerZone,
   seen: Seen<Sighting>,
 ) {
+  claim if succeeds {
+    old db.cards.row(seen.value.number)?.place is some(:signed_out(spare))
+      and spare.carry.serial == seen.value.serial
+      and db.is_held_for(spare.reporter_id, seen.value.number, old db.last_envelope + 1)
+  }
+
+  claim db.cards.differs_only_at(old db.cards, seen.value.number)
+
   number = seen.value.number
   card = access.card(db, number)
   carrying.check_unchanged(seen, card)

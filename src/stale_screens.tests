@@ -3,7 +3,6 @@
 import test_tabs { BrowserTab }
 import server/scenarios { TestClient, stored_rows, wait }
 import ./card_box
-import ./carrying
 import ./catalog
 import ./extensions
 import ./handovers

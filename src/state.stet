@@ -11,7 +11,7 @@ import /share/slots { Slot, Span }
 import ./logbook
 import ./roles { Role }
 import ./rows/booking { Booking, BookingIndexes }
-import ./rows/card { Card, CardIndexes, Carry, Envelope, Place, Release, Spare }
+import ./rows/card { Card, CardIndexes, Carry, Envelope, Loan, Place, Release, Spare }
 import ./rows/entry { Entry }
 import ./rows/invitation { EndedInvitation }
 import ./rows/item { Item }

@@ -95,24 +95,34 @@ export query one(user: User, db: State, moment: Now, zone: ServerZone, number: I
 
 // ## Taking a card out
 
-// The card that the answer is about was out with this reporter, and has gone where they said. No
-// other card has moved. Each mutation that takes an answer claims this of the one that it was sent.
+// The card that the answer is about was out with this reporter, and has gone where they said, in
+// their pocket if `is_carried`. No other card has changed, except that `is_offer` lets their spares
+// be chosen to go with a loan. Each mutation that takes an answer claims this of the one that it
+// was sent.
 pub spec fn follows_answer(
   before: State,
   after: State,
   reporter_id: Str,
   answer: CardAnswer?,
+  is_carried: Bool,
+  is_offer: Bool,
 ) -> Bool {
   others_stay = every number: Int {
-    answer?.number == number or after.cards.row(number) == before.cards.row(number)
+    answer?.number == number
+      or after.cards.row(number) == before.cards.row(number)
+      or (is_offer and after.keeps_spare(before, number, reporter_id))
   }
 
   said = answer else return others_stay
   was_theirs =
     before.cards.row(said.number)?.place is some(:lent(loan)) and loan.reporter_id == reporter_id
   goes_as_said = match after.cards.row(said.number)?.place {
-    some(:held(envelope)) => said.is_only_copy and envelope.reporter_id == reporter_id
-    some(:copied(release)) => not said.is_only_copy and release.reporter_id == reporter_id
+    some(:held(envelope)) => said.is_only_copy
+      and envelope.reporter_id == reporter_id
+      and is_carried == (envelope.carry is not none)
+    some(:copied(release)) => not said.is_only_copy
+      and release.reporter_id == reporter_id
+      and is_carried == (release.carry is not none)
     else => false
   }
 

@@ -63,11 +63,13 @@ view HandInForm(card: CarriedCard, has_more: Bool) {
   // Neither answer is chosen to begin with, so that nobody clears a card by hurrying past.
   var was_recorded_on: Bool? = none
 
+  live decision = calls.deciding_on(card.sighting)
+
   fn hand_in() {
     (number, has_others) = (card.number, has_more)
     answer =
       @was_recorded_on else fail calls.invalid("First say whether you recorded on card {number}.")
-    await Server.spares.hand_in(calls.Seen.of(card.sighting), answer)
+    await Server.spares.hand_in(@decision.seen, answer)
     if answer {
       router.push("/cards/{number}?handing_in=true")
     } else {
