@@ -91,6 +91,20 @@ try {
   const id = ids[6]
   const [bo] = await call("handovers/colleagues")
   await checkIsPrompt("handovers/offer", { ids: Array(25_000).fill(id), to_id: bo.id, answer: null }, 200)
+
+  // All the other cards that there can be are then swapped out and carried, apart from three spares.
+  for (let number = 7; number <= 999; number++) await call("stock/add_card", { number })
+  await checkIsPrompt("spares/sign_out", { numbers: Array.from({ length: 993 }, (_, n) => n + 7) }, 400)
+  for (let number = 7, inside = 1; number <= 996; inside = number++) {
+    await call("returns/take_card_out", { id: ids[0], answer: { number: inside, is_only_copy: number % 2 === 0, note: "" } })
+    await call("card_box/put_in_loan", { recorder_id: listings[0].gear.id, number })
+  }
+  await call("returns/take_card_out", { id: ids[0], answer: { number: 996, is_only_copy: true, note: "" } })
+  await call("spares/sign_out", { numbers: [997, 998, 999] })
+  const spare_numbers = Array(25_000).fill(997)
+  await checkIsPrompt("handovers/offer", { ids: Array(20_000).fill(ids[0]), to_id: bo.id, answer: null, spare_numbers }, 200)
+  assert.equal((await call("cupboard/overview")).carried.length, 994)
+  for (const name of [...screens, "spares/usable"]) await checkIsPrompt(name, {}, 200)
 } finally {
   server.kill()
   if (server.exitCode === null) await once(server, "exit")
