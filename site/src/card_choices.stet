@@ -58,7 +58,7 @@ pub fn in_the_box(cards: [ClearCard]) -> List<Int> {
 // A card that's ticked stays here even if it leaves `numbers`. It may be in their hand by then, so
 // the server has to refuse it, and they can then untick it. `children` is a hint.
 pub view SpareChoices(question: Str, numbers: List<Int>, edit chosen: List<Int>, children: view()) {
-  live shown = (numbers + @chosen.filter(it => not numbers.has(it))).sorted()
+  live shown = Set.of(numbers + @chosen).into_list().sorted()
 
   fn tick(number: Int, is_ticked: Bool) {
     @chosen.retain(it => it != number)

@@ -145,7 +145,7 @@ view TakeOverForm(kit: Kit, own_spares: List<Int>, cards: List<ClearCard>, now: 
     if recorder_in(kit.pieces) is some(recorder) {
       <CardChoices
         recorder={recorder.gear.name}
-        spares={own_spares + @offered}
+        spares={own_spares.filter(number => not @offered.has(number)) + @offered}
         cards={cards}
         chosen={@card}
         on.pick={@card = value}
