@@ -1,8 +1,8 @@
 # Notes
 
 ## Open questions
-- Does "carries at most three" count used cards, or limit a take-over? For now it counts only spares, including any on offer, and only limits signing out. So a take-over can leave someone with more than three.
-- A recorder is offered, with a spare, to someone whose own booking follows on. Is that booking "still to be picked up"? For now it isn't, since the loan will run on through it, so the forecast counts no card for it.
+- May a keeper remove a lost card that may have someone's only copy on it? The ticket says that Remove is for giving up on a lost card, but the rules below say that a held card or a spare can't be removed without its reporter's word. For now they win, since the card could turn up under a number that's listed as clear. So a lost held card can be removed once its reporter releases it. A lost spare can't be removed at all, since it has left its carrier's screen, and its replacement needs another number.
+- Is a spare that turns up clear? The ticket says that a card comes back "into circulation", but only its carrier can say that a spare is unused. For now it's held for her in a new envelope, as at a check-in.
 
 ## Rules that always hold
 Cards
@@ -12,12 +12,16 @@ Cards
 - A reporter who can sign in can always release their own held card, however overdue it is.
 - A card that's held for someone who has left stays held. A keeper can enable their account again, so that they can confirm.
 - A card goes where its reporter's answer says, however short of cards the cupboard is. Nothing else that they do releases one.
-- Only a clear card, or the borrower's own spare, is lent. A used card is clear again only once a keeper has marked it for wiping, and then said that it's wiped. A marked card that's removed from the stock can also be added again as a clear one.
+- Only a clear card, or the borrower's own spare, is lent. A used card is clear again only once a keeper has marked it for wiping, and then said that it's wiped. A card that's marked, or is released and lost, can also be removed from the stock, and its number added again as a clear one.
 - A recorder has at most one card, and never changes hands with someone's used card in it. So a card never goes on with a recorder that's passed on, and whoever takes over needs a clear one or a spare.
 - A card that someone is carrying is never marked for wiping, and is never lent to anyone else unless they pass it on.
 - A spare is only clear again if its carrier says that it's unused, or releases it and it's wiped. Until then it isn't listed or counted as clear, and a keeper can't remove it or hold it as a clear card.
 - Handing a card in, or checking it in, never releases it.
 - No envelope number is used twice.
+- While a card is lost, it's never lent, signed out or counted in the forecast.
+- Only a keeper reports a card lost, or says that it turned up.
+- Losing or finding a card moves no other card, and changes no booking.
+- Losing or finding a card never releases it or makes it clear. The rules above hold for a lost card too.
 
 Bookings
 - Two bookings of one item never overlap. The second is refused, and the first is untouched.
@@ -48,11 +52,11 @@ Who sees and does what
 - Disabling or demoting a keeper ends, for good, each unaccepted invitation that they last sent. People shows it as ended until a keeper deletes it or invites that address afresh. Its name and address are free meanwhile.
 - A late loan can't be passed to anyone but whoever has booked the item for now, if someone has.
 - A loan that's passed on stays the giver's until the other person takes it. They then have it until it was due, but only up to the start of any booking of the giver's that hasn't begun. From there it runs on through their own.
-- A reporter who said that a card was copied can take that back, until a keeper marks it for wiping. It's held from that moment, and if it has an envelope, it keeps that number.
+- A reporter who said that a card was copied can take that back, until a keeper marks it for wiping, or removes it as lost. It's held from that moment, and if it has an envelope, it keeps that number.
 - If a card that's taken back had no envelope, and its reporter no longer carries it, the keepers' Cards screen says, above "Safe to wipe", to move it from the tray to its new one. That stays until a keeper says that it's there, which the logbook records, or its reporter releases it again. If it's taken back once more without having been moved, the request comes back.
 - A keeper can hold a clear card, from the box or from a recorder in the cupboard, for anyone who can sign in, including herself. She confirms the card and the person, and is given a new envelope. That person is mailed.
 - A reporter can swap a full card during a loan, and is asked the same question as on a return.
-- A reporter can sign out clear cards from the box as spares, while picking up a recorder or whenever she has one out, so long as she then has at most three. If any is refused, nothing is signed out or picked up. Returning or checking in a recorder moves no spare.
+- A reporter can sign out clear cards from the box as spares, while picking up a recorder or whenever she has one out, so long as she then has at most three. That counts only spares, including any on offer, and only limits signing out, so a take-over can leave someone with more. If any is refused, nothing is signed out or picked up. Returning or checking in a recorder moves no spare.
 - She can use a spare in a recorder that she has out, picks up or takes over, but can't leave it in one in the cupboard. Her spares come first among her choices.
 - She passes a spare on by choosing it when she offers a recorder. It stays hers, but she can't use it, hand it in or offer it with another recorder, until that offer is taken or ends. Offering the recorder again replaces the choice. On a take-over it becomes the taker's spare, and he can put it straight in.
 - She hands a spare in by saying whether she recorded on it, and neither answer is chosen for her. It's then clear and in the box, or held for her in a new envelope. A keeper can check one in, even while it's on offer. It's then always held for its carrier in a new envelope, and she's mailed.
@@ -60,12 +64,17 @@ Who sees and does what
 - A card that an earlier release listed as "they may still have it" starts as carried, since the day that it was last sealed or released. A request to move it from the tray stays, and answering that also says that it's in the cupboard.
 - Today lists the cards that a reporter carries, and returning a recorder leads her to them. The keepers' Cards screen lists everyone's, with who has each, since when, and whether it's a spare, held or released.
 - Handing in or checking in a card is refused if it has changed hands or been used since the screen showed it, even if the same person has it again. So is one that has been given an envelope since, which mustn't go in the tray.
+- A keeper reports a card lost from Stock or "With reporters", after confirming its number. It's refused for a card in a recorder that's out, one that's already lost, and one that has moved since her screen showed it, even if it's back. Being offered, released, taken back, asked for or marked isn't a move. Whoever was carrying it is mailed once, and nobody else is.
+- A lost card isn't listed or counted as clear, carried, a spare or safe to wipe, and can't be marked, wiped, held, handed in or asked for. No mail asks for it, and nor does a request to move it from the tray. It drops out of any offer, and a recorder that it was in is empty. Stock shows it as lost, with the date and where it last was, and its number stays taken.
+- A lost card that's held or released stays under its reporter's "Your cards", and a held one under "Do not wipe", both marked as lost. Its reporter can still release it or take it back, and it stays lost.
+- "It turned up" brings a card back to the cupboard, and says where to put it. A clear one goes in the box, and one that was held, released or marked still is. A spare is held for its carrier in a new envelope, and she's mailed. It's refused from a screen that showed an earlier loss.
+- A keeper can remove a lost card that was clear, released or marked, which frees its number.
 - Anyone can put a clear card in a recorder that's in the cupboard, or move one from another there. Only whoever has a recorder that's out can put one in it.
 - A pick-up, a check-in or a take-over is refused if the card, the holder, the due time or the offered spares that its screen showed has changed. So is a card for a loan that has ended meanwhile, and a hold of a card that has moved. The person looks again, and then repeats it.
-- A note is deleted when its card is marked for wiping. It can stay in the server's files and backups after that.
-- The card forecast assumes that each recorder booking uses up one clear card, and that none comes back in time. A recorder that's out and empty, or being passed on, needs its card now, unless a spare covers it. That's one that's offered with it if it's on offer, and otherwise one that its holder can use. One spare covers one recorder, and none covers a booking that's still to be picked up. A booking that a loan runs on through needs none, unless that loan is being passed on. Bookings that start together each count the others as ahead of them. Later ones aren't counted, though they could be picked up early. Cards are "running low" for a booking if only one or two would be left for it.
+- A note is deleted when its card is marked for wiping, or removed as lost. It can stay in the server's files and backups after that.
+- The card forecast assumes that each recorder booking uses up one clear card, and that none comes back in time. A recorder that's out and empty, or being passed on, needs its card now, unless a spare covers it. That's one that's offered with it if it's on offer, and otherwise one that its holder can use. One spare covers one recorder, and none covers a booking that's still to be picked up. A booking that a loan runs on through needs none, unless that loan is being passed on. A taker's own booking that follows on needs none if a spare is offered. Bookings that start together each count the others as ahead of them. Later ones aren't counted, though they could be picked up early. Cards are "running low" for a booking if only one or two would be left for it.
 - An item that's out of service can't be booked, picked up or passed on. Its bookings stay, with a warning. An item can only be removed while it isn't booked or out.
 - At 8 each morning, anyone with something to do gets one mail. It covers what to pick up today or tomorrow, what's due or late, a shortage of cards, and every third day an envelope that's still held. It asks anyone who carries a card, and has no recorder out, to bring it in. A keeper's also says how many cards are safe to wipe, and whether clear ones may run out within a week.
 - A keeper can ask for a held card by mail, at most once a day for each envelope. A reporter is also mailed if a keeper cancels their booking or checks in their loan, and no screen tells them.
-- The logbook records each time that an item or a card moves, but not bookings or offers. Its screen shows the latest 2,000 entries.
+- The logbook records each time that an item or a card moves, and each loss and find, but not bookings or offers. Its screen shows the latest 2,000 entries.
 - A mail that can't be sent for 12 hours is dropped.
