@@ -107,7 +107,7 @@ pub fn own_lent_card(db: State, tx: Tx, number: Int) -> Loan {
 // Returns the number of the card that's held in an envelope, and the envelope.
 pub fn held_in(db: State, envelope: Int) -> (Int, Envelope) {
   found = db.cards.find(it => it.envelope, envelope)
-  some((number, Card { place: :held(held) })) =
+  some((number, Card { place: :held(held), .. })) =
     found else fail calls.not_found("Nothing is held in envelope {envelope} any more.")
   (number, held)
 }

@@ -236,7 +236,7 @@ export mutation check_in(
   }
 
   var news = "{keeper} has checked {name} in for you."
-  if db.card_in(loan.item_id) is some((number, Card { place: :lent(lent) })) {
+  if db.card_in(loan.item_id) is some((number, Card { place: :lent(lent), .. })) {
     today = station_clock.day_at(tx.now, zone)
     used_cards.hold(edit db, number, lent.reporter_id, today)
     news += " Card {number} is safe in envelope {db.last_envelope} until you say that its audio is copied."

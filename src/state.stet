@@ -148,6 +148,13 @@ pub State is saved_state.Stored {
     kept_card_steps = tx.keeps_rule("a card goes round one step at a time", cards_in_order)
     proved require kept_card_steps
 
+    lost_cards_stay = cards.all_changes(before.cards, (_, was, now) => {
+      card_rules.keeps_lost_card(was, now, is_keeper)
+    })
+
+    kept_lost = tx.keeps_rule("a lost card is out of use until a keeper finds it", lost_cards_stay)
+    proved require kept_lost
+
     kept_envelopes =
       tx.keeps_rule("no envelope number is used twice", envelopes_are_new(before, after))
     proved require kept_envelopes
@@ -222,7 +229,7 @@ fn is_allowed_note_change(
 fn notes_are_on_own_envelopes(before: State, after: State, user_id: Str) -> Bool {
   after.notes.all_changes(before.notes, (envelope, _, now) => {
     written = now else return true
-    after.cards.find(it => it.envelope, envelope) is some((_, Card { place: :held(held) }))
+    after.cards.find(it => it.envelope, envelope) is some((_, Card { place: :held(held), .. }))
       and held.reporter_id == user_id
       and written.owner == user_id
   })

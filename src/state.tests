@@ -63,8 +63,11 @@ fn sample_state() -> State {
 
 // Returns the rule that this edit breaks, or "" if it's allowed. Only "keeper" is a keeper.
 fn broken_by(user_id: Str, make_edit: fn(edit State)) -> Text {
+  broken_from(sample_state(), user_id, make_edit)
+}
+
+fn broken_from(before: State, user_id: Str, make_edit: fn(edit State)) -> Text {
   role: Role = if user_id == "keeper" { :keeper } else { :reporter }
-  before = sample_state()
   var after = copy before, tx = saved_state.fake_tx(user_id, Moment.epoch(), role.rank())
   make_edit(edit after)
   saved_state.run_rules(before, after, edit tx)
@@ -205,6 +208,57 @@ test "only a keeper adds or removes a card" {
   expect moving("keeper", 9, :in_box) == "" and broken_by("keeper", db => db.cards.remove(1)) == ""
   expect moving("ann", 9, :in_box).contains("one step at a time")
   expect broken_by("ann", db => db.cards.remove(1)).contains("one step at a time")
+}
+
+fn having_lost(number: Int) -> State {
+  var sample = sample_state()
+  sample.lose_card(number, day)
+  sample
+}
+
+test "only a keeper reports a card lost, and not one that's out in a recorder" {
+  number = each(1, 3, 4, 5, 6)
+  expect broken_by("keeper", db => db.lose_card(number, day)) == ""
+  expect broken_by(each("ann", "bo", ""), db => db.lose_card(number, day)) != ""
+  expect broken_by("keeper", db => db.lose_card(2, day)).contains("only its reporter")
+  expect broken_by("keeper", db => db.cards.put(9, Card { place: :in_box, lost_on: day }))
+    .contains("a lost card")
+}
+
+test "a lost card isn't lent, signed out, marked or wiped, even as it's lost or found" {
+  user = each("ann", "keeper")
+  (number, place): (Int, Place) = each(
+    (1, lent_to(user, "wren")),
+    (1, spare_of(user)),
+    (1, :loaded("wren")),
+    (4, :wiping(none)),
+    (5, :in_box),
+    (6, lent_to("ann", "wren")),
+  )
+  (lost, found) = (Card { place, lost_on: day }, Card { place })
+  expect broken_by(user, db => db.cards.put(number, lost)) != ""
+  for saved in [lost, found] {
+    expect not card_rules.keeps_lost_card(having_lost(number).cards.get(number), saved, true)
+    expect broken_from(having_lost(number), user, db => db.cards.put(number, saved)) != ""
+  }
+}
+
+test "only a keeper finds a card, and only one that was clear goes in the box" {
+  (user, number) = (each("ann", "keeper"), each(1, 3, 4, 5, 6))
+  lost = having_lost(number)
+  expect (broken_from(lost, user, db => db.find_card(number)) == "")
+    == (user == "keeper" and number != 6)
+  expect (broken_from(lost, user, db => db.cards.put(number, Card { place: :in_box })) == "")
+    == (user == "keeper" and number == 1)
+  expect broken_from(having_lost(6), "ann", db => db.clear_spare(6)).contains("a lost card")
+}
+
+test "a lost card can be released by its reporter, and is only removed if nothing on it is needed" {
+  expect broken_from(having_lost(3), "ann", db => db.release_card(3, release_by("ann"))) == ""
+  expect broken_by("keeper", db => db.remove_card(4)).contains("one step at a time")
+  (user, number) = (each("ann", "keeper"), each(1, 3, 4, 5, 6))
+  expect (broken_from(having_lost(number), user, db => db.remove_card(number)) == "")
+    == (user == "keeper" and [1, 4, 5].has(number))
 }
 
 test "two bookings of one item never overlap" {

@@ -5,13 +5,16 @@
 // It skips `held` if its reporter hands it in with the audio already copied. A keeper can also hold
 // a clear card that turns out to have been used. A reporter can sign one out of the box as a spare,
 // which goes on to be lent, held or in the box again.
+//
+// A card can be lost at any step but `lent`. Its `place` is then the one that it was lost from, so
+// whatever is on it stays protected.
 import time
 import server/store
 
 // The number that's written on the card.
 pub type CardNumber = Int where 1 <= it <= 999, "Enter a number from 1 to 999."
 
-pub data Card { place: Place }
+pub data Card { place: Place, lost_on: time.Date? = none }
 
 pub type Place =
   | in_box                     // It's clear.
@@ -56,9 +59,12 @@ pub data Release {
   is_unmoved: Bool = false,  // No keeper had moved it to that envelope yet.
 }
 
-pub fn Card.is_clear(self) -> Bool { @place is :in_box | :loaded(_) }
+pub fn Card.is_lost(self) -> Bool { @lost_on is not none }
+
+pub fn Card.is_clear(self) -> Bool { @place is :in_box | :loaded(_) and not @is_lost() }
 
 pub fn Card.recorder_id(self) -> Text? {
+  if @is_lost() { return none }
   match @place {
     :loaded(recorder_id) => recorder_id
     :lent(loan) => loan.recorder_id
@@ -79,6 +85,7 @@ pub fn Card.reporter_id(self) -> Text? {
 
 // This is none unless its reporter has it with them, outside any recorder.
 pub fn Card.carry(self) -> Carry? {
+  if @is_lost() { return none }
   match @place {
     :signed_out(spare) => spare.carry
     :held(envelope) => envelope.carry
@@ -107,7 +114,7 @@ pub CardIndexes is store.Indexes<Int, Card> {
   fn add_keys(edit self, _number: Int, card: Card) {
     if card.recorder_id() is some(recorder_id) { @recorder.add_unique(recorder_id) }
     if card.envelope() is some(number) { @envelope.add_unique(number) }
-    if card.place is :signed_out(spare) { @spare.add(spare.reporter_id) }
+    if card.place is :signed_out(spare) and not card.is_lost() { @spare.add(spare.reporter_id) }
   }
 }
 

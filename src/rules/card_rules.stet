@@ -26,8 +26,9 @@ pub fn is_release(was: Card?, now: Card?) -> Bool {
 }
 
 // A card that's in someone's pocket can't be the one in the keeper's hand. So it stays theirs, even
-// once they've released it.
+// once they've released it, unless it's lost.
 pub fn keeps_carried_card(was: Card?, now: Card?) -> Bool {
+  if was?.lost_on is not none { return true }
   reporter_id = match was?.place {
     some(:held(envelope)) if envelope.carry is not none => envelope.reporter_id
     some(:copied(release)) if release.carry is not none => release.reporter_id
@@ -56,17 +57,37 @@ pub fn keeps_spare_safe(was: Card?, now: Card?, user_id: Str, loan: Booking?) ->
   }
 
   match now?.place {
-    some(:signed_out(next)) if was != now =>
+    some(:signed_out(next)) if next != spare =>
       next.reporter_id == user_id and (is_carrier or may_have_it)
     some(:lent(lent)) => lent.reporter_id == user_id and may_have_it
     some(:in_box) => is_carrier and may_have_it
     some(:held(envelope)) => envelope.reporter_id == spare.reporter_id
-    else => was == now
+    else => was?.place == now?.place
   }
 }
 
 pub fn clears_spare(was: Card?, now: Card?) -> Bool {
   was?.place is some(:signed_out(_)) and now?.place is some(:in_box)
+}
+
+// Only a keeper loses or finds a card, and neither says anything about what's on it. In between,
+// its reporter can release it or take it back, and nothing else happens to it until it's removed.
+pub fn keeps_lost_card(was: Card?, now: Card?, is_keeper: Bool) -> Bool {
+  saved = now else return true
+  earlier = was else return saved.lost_on is none
+  match (earlier.lost_on, saved.lost_on) {
+    (none, none) => true
+    (none, some(_)) => is_keeper and saved.place == earlier.place and saved.place is not :lent(_)
+    (some(first), some(second)) => first == second and match (earlier.place, saved.place) {
+      (:held(_), :copied(_)) | (:copied(_), :held(_)) => true
+      else => saved.place == earlier.place
+    }
+    (some(_), none) => is_keeper and match (earlier.place, saved.place) {
+      (:in_box | :loaded(_), :in_box) | (:signed_out(_) | :held(_), :held(_)) => true
+      (:copied(_), :copied(_)) | (:wiping(_), :wiping(_)) => true
+      else => false
+    }
+  }
 }
 
 // Every step that a card can take, and who may take it.
@@ -77,7 +98,7 @@ pub fn is_allowed_step(was: Card?, now: Card?, user_id: Str, is_keeper: Bool) ->
     (some(:in_box | :loaded(_)), some(:lent(loan))) => loan.reporter_id == user_id
     (some(:in_box | :loaded(_)), some(:held(_))) => is_keeper
     (some(:in_box), some(:signed_out(spare))) => spare.reporter_id == user_id
-    (some(:signed_out(_)), some(:signed_out(spare))) if was != now => spare.reporter_id == user_id
+    (some(:signed_out(first)), some(:signed_out(spare))) if first != spare => spare.reporter_id == user_id
     (some(:signed_out(_)), some(:lent(loan))) => loan.reporter_id == user_id
     (some(:signed_out(spare)), some(:in_box)) => spare.reporter_id == user_id
     (some(:signed_out(spare)), some(:held(_))) => spare.reporter_id == user_id or is_keeper
@@ -95,6 +116,7 @@ pub fn is_allowed_step(was: Card?, now: Card?, user_id: Str, is_keeper: Bool) ->
     (some(:copied(_)), some(:wiping(_))) => is_keeper
     (some(:wiping(_)), some(:in_box)) => is_keeper
     (some(:in_box | :loaded(_) | :wiping(_)), none) => is_keeper
-    else => was == now
+    (some(:copied(_)), none) => is_keeper and was?.lost_on is not none
+    else => was?.place == now?.place
   }
 }
