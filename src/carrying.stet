@@ -6,6 +6,7 @@ import ./access
 import ./account
 import ./rows/card { Card, Envelope, Release }
 import ./state { State }
+import ./whereabouts { Position }
 
 pub type Status = spare | held | released
 
@@ -20,6 +21,7 @@ pub data CarriedCard {
   days: Int,          // how long they've had it
   is_on_offer: Bool,  // It's a spare that they're passing on.
   sighting: Sighting,
+  position: Position,
 }
 
 // Those of `cards` that someone is carrying.
@@ -43,6 +45,7 @@ pub fn listed(db: State, cards: [(Int, Card)], today: Date) -> List<CarriedCard>
       days: time.days_between(carry.since, today),
       is_on_offer: card.place is :signed_out(spare) and db.offer_of(spare) is not none,
       sighting: Sighting { number, serial: carry.serial, envelope: card.envelope() },
+      position: Position(db, number),
     }
   })
 }

@@ -19,6 +19,7 @@ import ./rows/note { Note }
 import ./rows/releases { Releases }
 import ./rules/booking_rules
 import ./rules/card_rules
+import ./whereabouts
 
 // A form shows the message that follows each `where`.
 pub type UserName = Text
@@ -39,6 +40,9 @@ pub type State {
   last_carry: Int = 0,                                         // the serial of the newest one
   pub last_envelope: Int = 0,                                  // the number of the newest one
   pub notes: store.Table<Int, Private<Note>> = store.Table(),  // by envelope
+
+  // By card number. A row outlasts its card, so that a replacement isn't taken for the old one.
+  pub readonly move_counts: store.Table<Int, Int> = store.Table(),
 
   // By id. These are only the ones that are still to come or are out, so there are never many.
   pub bookings: store.Table<Text, Booking, store.InMemory, BookingIndexes> = store.Table(),
@@ -65,7 +69,11 @@ pub State is saved_state.Stored {
 
   fn add_to_change(before: State, edit after: State, edit tx: saved_state.Tx) {
     // So what a mutation claims about the other tables is still true of what's saved.
-    claim identical(after, State { ..old after, log: after.log })
+    claim identical(after, State { ..old after, log: after.log, move_counts: after.move_counts })
+
+    for number in whereabouts.moved_by(before, after) {
+      after.move_counts.put(number, (after.move_counts.get(number) else 0) + 1)
+    }
 
     for made in logbook.entries_for(before, after, tx) { after.log.insert(tx.new_id(), made) }
   }
@@ -83,6 +91,7 @@ pub State is saved_state.Stored {
       last_carry: _,
       last_envelope: _,
       notes,
+      move_counts: _,
       bookings,
       log,
     } = after

@@ -11,25 +11,27 @@ import ./rows/item { Description, Item, ItemName }
 import ./starter_stock
 import ./state { State }
 import ./station_clock
+import ./whereabouts { Position }
 
 // The parts of an item that can be edited. Its kind can't, since its bookings depend on that.
 pub data Details { name: ItemName, description: Description, tape: Tape, is_in_service: Bool }
 
-pub data StockedCard { key number: Int, whereabouts: Text, is_removable: Bool }
+pub data StockedCard { key number: Int, whereabouts: Text, position: Position, is_removable: Bool }
 pub data Stock { gear: List<Gear>, cards: List<StockedCard> }
 
 export query list(staff: Staff, db: State) -> Stock {
   gear = access.items(db).map(((id, owned)) => Gear(id, owned))
   cards = access.all_cards(db, staff).map(((number, stocked)) => StockedCard {
     number,
-    whereabouts: whereabouts(db, stocked),
+    whereabouts: describe(db, stocked),
+    position: Position(db, number),
     is_removable: is_removable(stocked),
   })
 
   Stock { gear, cards }
 }
 
-fn whereabouts(db: State, stocked: Card) -> Text {
+fn describe(db: State, stocked: Card) -> Text {
   reporter = account.name_of(db, stocked.reporter_id() else "")
   match stocked.place {
     :in_box => "Clear, in the box"
