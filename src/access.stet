@@ -41,7 +41,17 @@ pub fn item_in_service(db: State, id: Str) -> Item {
   found
 }
 
+// A lost card is refused, since its `place` is only where it last was.
 pub fn card(db: State, number: Int) -> Card {
+  found = card_even_if_lost(db, number)
+  if found.is_lost() {
+    fail calls.invalid("Card {number} is lost. If it has turned up, a keeper has to say so first.")
+  }
+
+  found
+}
+
+pub fn card_even_if_lost(db: State, number: Int) -> Card {
   db.cards.get(number) else fail calls.not_found("There's no card {number}.")
 }
 
@@ -53,7 +63,7 @@ pub fn clear_cards(db: State) -> List<(Int, Card)> {
 pub fn count_cards_to_wipe(db: State) -> Size {
   db.cards.all()
     .values()
-    .count(used => used.place is :copied(_) | :wiping(_) and used.carry() is none)
+    .count(used => used.place is :copied(_) | :wiping(_) and used.carry() is none and not used.is_lost())
 }
 
 // Anyone may, if it's in the cupboard. Otherwise only whoever has it may, and not once they've
@@ -67,7 +77,7 @@ pub fn may_put_card_in(db: State, user_id: Str, recorder_id: Str) -> Bool {
 
 // A reporter sees their own, and a keeper sees everyone's.
 pub fn card_to_see(db: State, user: User, number: Int) -> Card {
-  found = card(db, number)
+  found = card_even_if_lost(db, number)
   if found.reporter_id() != user.id and not is_keeper(user) {
     fail calls.not_found("Card {number} has none of your audio on it.")
   }
@@ -112,7 +122,14 @@ pub fn held_in(db: State, envelope: Int) -> (Int, Envelope) {
   (number, held)
 }
 
-// The same, for what only its reporter may do. A keeper gets no exception.
+// The same, for what can't be done to a lost card.
+pub fn held_and_not_lost(db: State, envelope: Int) -> (Int, Envelope) {
+  (number, held) = held_in(db, envelope)
+  _ = card(db, number)
+  (number, held)
+}
+
+// For what only its reporter may do, even if the card is lost. A keeper gets no exception.
 pub fn own_envelope(db: State, tx: Tx, envelope: Int) -> (Int, Envelope) {
   (number, held) = held_in(db, envelope)
   if held.reporter_id == tx.user_id { return (number, held) }
@@ -123,7 +140,7 @@ pub fn own_envelope(db: State, tx: Tx, envelope: Int) -> (Int, Envelope) {
 }
 
 pub fn own_release(db: State, tx: Tx, number: Int) -> Release {
-  match card(db, number).place {
+  match card_even_if_lost(db, number).place {
     :copied(release) if release.reporter_id == tx.user_id => release
     :held(held) if held.reporter_id == tx.user_id =>
       fail calls.invalid("Card {number} is already held for you.")

@@ -82,8 +82,8 @@ export query overview(staff: Staff, db: State, moment: Now, zone: ServerZone) ->
     lent_count: cards.count(((_, it)) => it.place is :lent(_)),
     runs_out: card_supply.runs_out(db, now),
     held: used.filter(it => it.is_held),
-    copied: used.filter(it => not it.is_held and not it.is_carried),
-    marked: cards.filter_map(((number, it)) => if it.place is :wiping(envelope) {
+    copied: used.filter(it => not it.is_held and not it.is_carried and not it.is_lost),
+    marked: cards.filter_map(((number, it)) => if it.place is :wiping(envelope) and not it.is_lost() {
       MarkedCard { number, envelope }
     } else {
       none
@@ -185,7 +185,7 @@ export mutation hold_for(
 // For a card that was taken back while it was in the wiping tray. An earlier release may also have
 // left it on record as carried.
 export mutation mark_moved(_: Staff, edit db: State, envelope: Int) {
-  (number, held) = access.held_in(db, envelope)
+  (number, held) = access.held_and_not_lost(db, envelope)
   if not held.is_unmoved {
     fail calls.invalid("Card {number} is already in envelope {envelope}.")
   }
@@ -195,7 +195,7 @@ export mutation mark_moved(_: Staff, edit db: State, envelope: Int) {
 
 // This is all that a keeper can do to get a held card back.
 export mutation ask_for(_: Staff, edit db: State, edit tx: Tx, zone: ServerZone, envelope: Int) {
-  (number, held) = access.held_in(db, envelope)
+  (number, held) = access.held_and_not_lost(db, envelope)
   today = station_clock.day_at(tx.now, zone)
   if held.asked_on == today { fail calls.invalid("They've already been asked today.") }
   db.move_card(number, :held(Envelope { ..held, asked_on: today }))

@@ -7,6 +7,7 @@ import ./rows/booking { Booking }
 import ./rows/card { Card }
 import ./rows/entry { Entry }
 import ./state { State }
+import ./whereabouts
 
 const lines_shown = 2_000
 
@@ -67,6 +68,10 @@ fn loan_action(db: State, was: Booking, now: Booking?, user_id: Str) -> Text? {
 
 // Returns none for a spare that has only been offered.
 fn card_action(db: State, was: Card?, now: Card?, user_id: Str) -> Text? {
+  if now is some(saved) and saved.is_lost() and was?.lost_on is none {
+    return "Reported it lost, last {whereabouts.in_words(db, saved)}"
+  }
+
   match (was?.place, now?.place) {
     (_, none) => "Removed it from the stock"
     (none, _) => "Added it to the stock"

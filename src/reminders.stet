@@ -76,6 +76,7 @@ fn carried_lines(db: State, reporter_id: Str) -> List<Text> {
 fn envelope_lines(db: State, reporter_id: Str, now: Slot) -> List<Text> {
   access.own_cards(db, reporter_id).filter_map(((number, card)) => {
     :held(envelope) = card.place else return none
+    if card.is_lost() { return none }
     days = time.days_between(envelope.since, slots.day_of(now))
     if days <= 0 or days % days_between_envelope_reminders != 0 { return none }
     "Card {number} has been in envelope {envelope.number} for {days} days. Please copy it when you can."

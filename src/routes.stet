@@ -12,6 +12,7 @@ import ./extensions
 import ./handovers
 import ./letters
 import ./logbook
+import ./lost_cards
 import ./notes
 import ./people
 import ./pick_up
@@ -42,6 +43,7 @@ pub fn add(edit router: backend.Router) {
   extensions.add_routes(edit router)
   handovers.add_routes(edit router)
   logbook.add_routes(edit router)
+  lost_cards.add_routes(edit router)
   notes.add_routes(edit router)
   people.add_routes(edit router)
   pick_up.add_routes(edit router)

@@ -1,7 +1,9 @@
 // The keeper's changes to what the station owns.
 import calls { Edit }
-import server/backend { ServerZone, Staff, Tx }
+import time { Date }
+import server/backend { Now, ServerZone, Staff, Tx }
 import /share/gear { Kind, Tape }
+import /share/wording
 import ./access
 import ./account
 import ./catalog { Gear }
@@ -19,11 +21,12 @@ pub data Details { name: ItemName, description: Description, tape: Tape, is_in_s
 pub data StockedCard { key number: Int, whereabouts: Text, position: Position, is_removable: Bool }
 pub data Stock { gear: List<Gear>, cards: List<StockedCard> }
 
-export query list(staff: Staff, db: State) -> Stock {
+export query list(staff: Staff, db: State, moment: Now, zone: ServerZone) -> Stock {
+  today = station_clock.day_at(moment, zone)
   gear = access.items(db).map(((id, owned)) => Gear(id, owned))
   cards = access.all_cards(db, staff).map(((number, stocked)) => StockedCard {
     number,
-    whereabouts: describe(db, stocked),
+    whereabouts: describe(db, stocked, today),
     position: Position(db, number),
     is_removable: is_removable(stocked),
   })
@@ -31,8 +34,15 @@ export query list(staff: Staff, db: State) -> Stock {
   Stock { gear, cards }
 }
 
-fn describe(db: State, stocked: Card) -> Text {
+fn describe(db: State, stocked: Card, today: Date) -> Text {
   reporter = account.name_of(db, stocked.reporter_id() else "")
+  if stocked.lost_on is some(day) {
+    when = "{wording.days_ago(time.days_between(day, today))} ({wording.date(day)})"
+    loss: Text = "Lost {when}, and last {whereabouts.in_words(db, stocked)}"
+    if stocked.place is not :held(_) | :signed_out(_) { return loss }
+    return "{loss}. It may hold {reporter}'s only copy of something."
+  }
+
   match stocked.place {
     :in_box => "Clear, in the box"
     :loaded(recorder_id) => "Clear, in {access.item(db, recorder_id).name}"

@@ -23,6 +23,7 @@ pub data UsedCard {
   envelope: Int?,
   days: Int,             // how long it's been held, or copied
   is_carried: Bool,      // Its reporter hasn't brought it to the cupboard yet.
+  is_lost: Bool,
   is_unmoved: Bool,      // It has an envelope, but may still be in the wiping tray.
   asked_days_ago: Int?,  // when a keeper last asked for it, if it's held
   note: NoteText,
@@ -61,6 +62,7 @@ fn describe(db: State, user: User, number: Int, used: Card, today: Date) -> Used
     envelope: used.envelope(),
     days: time.days_between(since, today),
     is_carried: used.carry() is not none,
+    is_lost: used.is_lost(),
     is_unmoved,
     asked_days_ago: asked_on.map(day => time.days_between(day, today)),
     note: if used.envelope() is some(envelope) { notes.text_of(db, user, envelope) } else { "" },
