@@ -63,7 +63,9 @@ pub fn clear_cards(db: State) -> List<(Int, Card)> {
 pub fn count_cards_to_wipe(db: State) -> Size {
   db.cards.all()
     .values()
-    .count(used => used.place is :copied(_) | :wiping(_) and used.carry() is none and not used.is_lost())
+    .count(
+      used => used.place is :copied(_) | :wiping(_) and used.carry() is none and not used.is_lost()
+    )
 }
 
 // Anyone may, if it's in the cupboard. Otherwise only whoever has it may, and not once they've

@@ -18,6 +18,8 @@ import ./extensions
 import ./handovers
 import ./spares
 import ./stock
+import ./lost_cards
+import ./whereabouts { Position }
 
 // This fails if a user can see or change what's another's, or use what's only for keepers. It finds
 // each export by itself. What the app is meant to share is listed here.
@@ -64,6 +66,8 @@ test "only a keeper can tell what a reporter's email address is" with scenarios 
       serial: 1,
       envelope: none,
     })))
+
+    _ = bo.post_call(Server.lost_cards.mark_found(Seen.of(Position { number: 3, moves: 1 })))
   })
 }
 
@@ -93,12 +97,14 @@ fn set_up_users(name: Str) -> Customer {
   keeper.send(Server.cupboard.hold_for(found, friend_id))
   keeper.send(Server.cupboard.mark_moved(if is_first(name) { 2 } else { 8 }))
   keeper.send(Server.spares.check_in(left_behind))
+  lost_cards.lose(keeper, found.number)
+  _ = lost_cards.find(keeper, found.number)
   Customer {
     people: [user, friend],
     staff: [copy keeper],
     staff_only: [
       "/_calls/people/*", "/_calls/stock/*", "/_calls/cupboard/*", "/_calls/logbook/*",
-      "/_calls/spares/check_in",
+      "/_calls/spares/check_in", "/_calls/lost_cards/*",
     ],
     refused: [(signed_out, "/_calls/account/me /_calls/catalog/*")],
     leavers: [(leaver, keeper.new_call(Server.people.set_disabled(leaver_id, true)))],

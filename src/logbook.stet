@@ -72,6 +72,10 @@ fn card_action(db: State, was: Card?, now: Card?, user_id: Str) -> Text? {
     return "Reported it lost, last {whereabouts.in_words(db, saved)}"
   }
 
+  if now is some(saved) and not saved.is_lost() and was?.lost_on is not none {
+    return "Said that it turned up, and put it {whereabouts.in_words(db, saved)}"
+  }
+
   match (was?.place, now?.place) {
     (_, none) => "Removed it from the stock"
     (none, _) => "Added it to the stock"

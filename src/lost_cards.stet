@@ -5,8 +5,10 @@ import server/backend { ServerZone, Staff, Tx }
 import ./access
 import ./account
 import ./letters
+import ./rows/card { Envelope }
 import ./state { State }
 import ./station_clock
+import ./used_cards
 import ./whereabouts { Position }
 
 export mutation report(
@@ -30,4 +32,36 @@ export mutation report(
     text = "{keeper} has reported card {number} lost, so it's no longer listed as with you. If it turns up, please give it to a keeper."
     letters.post(edit tx, carrier_id, "Card {number} is reported lost", text)
   }
+}
+
+// Where to put a card that has turned up, as in "in the box".
+pub data Destination { words: Text, is_held: Bool }
+
+export mutation mark_found(
+  _: Staff,
+  edit db: State,
+  edit tx: Tx,
+  zone: ServerZone,
+  seen: Seen<Position>,
+) -> Destination {
+  number = seen.value.number
+  card = access.card_even_if_lost(db, number)
+  if not card.is_lost() { fail calls.invalid("Card {number} isn't lost.") }
+  whereabouts.check_unmoved(db, seen)
+  db.find_card(number)
+  match card.place {
+    :in_box | :loaded(_) => db.move_card(number, :in_box)
+    :held(held) => db.move_card(number, :held(Envelope { ..held, carry: none, is_unmoved: false }))
+    :copied(_) => db.end_carry(number)
+    :wiping(_) => {}
+    :signed_out(spare) => {
+      used_cards.hold(edit db, number, spare.reporter_id, station_clock.day_at(tx.now, zone))
+      text = "Your lost spare, card {number}, has turned up. It's safe in envelope {db.last_envelope} until you say that it can be wiped."
+      letters.post(edit tx, spare.reporter_id, "Card {number} is held for you", text)
+    }
+    :lent(_) => panic("a card that's out in a recorder isn't reported lost")
+  }
+
+  found = access.card(db, number)
+  Destination { words: whereabouts.in_words(db, found), is_held: found.place is :held(_) }
 }

@@ -1,5 +1,5 @@
 import tasks
-import server/scenarios { TestClient, checkpoint, kill, move_clock, start }
+import server/scenarios { TestClient, checkpoint, kill, move_clock, start, stored_rows, wait }
 import ./card_box { ClearCard }
 import ./carrying { Cast, cast, logged }
 import ./catalog
@@ -186,7 +186,7 @@ test "a held card that's lost isn't asked for, and its reporter can still releas
   })
 }
 
-test "a marked card that's lost isn't listed to be wiped, and can't be" {
+test "a marked card that's lost isn't listed to be wiped, and can't be until it turns up" {
   play(() => {
     Cast { keeper, ann, .. } = at_the_fair()
     give_back(ann, ["Heron"], copied(1))
@@ -196,6 +196,8 @@ test "a marked card that's lost isn't listed to be wiped, and can't be" {
     expect ann.send(Server.catalog.list()).supply.to_wipe == 0
     expect keeper.send(Server.cupboard.mark_wiped(1)) fails e and e.kind is :invalid
     expect in_stock(keeper, 1) == "Lost today (Mon 1 Mar), and last in the wiping tray"
+    expect find(keeper, 1) == "in the wiping tray" and clear_numbers(ann) == [5, 6]
+    keeper.send(Server.cupboard.mark_wiped(1))
   })
 }
 
@@ -210,5 +212,128 @@ test "a recorder whose card is lost can take another, or be removed" {
     keeper.send(Server.stock.remove_item(wren))
     expect in_stock(keeper, 5).ends_with("last in a recorder that has since been removed")
     expect clear_numbers(keeper) == [6]
+  })
+}
+
+// ## Turning up, and giving up
+
+pub fn find(keeper: TestClient, number: Int) -> Text {
+  keeper.send(Server.lost_cards.mark_found(placed(keeper, number))).words
+}
+
+fn clear_for(client: TestClient) -> Int? {
+  client.send(Server.today.mine()).booked[0].pieces[0].outlook?.clear
+}
+
+test "a card that's lost from a recorder leaves it empty, and turns up clear in the box" {
+  play(() => {
+    Cast { keeper, cy, .. } = at_the_fair()
+    book(cy, ["Robin"], 9, 11)
+    keeper.send(Server.card_box.put_in(item_id(cy, "Wren"), 5))
+    (since, bookings) = (checkpoint(), stored_rows("bookings").map(it => it.value))
+    lose(keeper, 5)
+    expect keeper.send(Server.cupboard.overview()).empty_recorders.map(it => it.name)
+      == ["Robin", "Wren"]
+    expect clear_numbers(cy) == [6] and clear_for(cy) == 1
+
+    expect find(keeper, 5) == "in the box"
+    expect in_stock(keeper, 5) == "Clear, in the box" and clear_for(cy) == 2
+    expect keeper.send(Server.cupboard.overview()).empty_recorders.size == 2
+    expect ["keeper", "ann", "bo", "cy"].all(name => mail_to(name, since).is_empty())
+    expect stored_rows("bookings").map(it => it.value) == bookings
+    expect logged(keeper, 5, 2) == [
+      "Keeper: Reported it lost, last in Wren",
+      "Keeper: Said that it turned up, and put it in the box",
+    ]
+  })
+}
+
+test "only a keeper says that a card turned up, and only of the loss that her screen showed" {
+  play(() => {
+    Cast { keeper, ann, .. } = at_the_fair()
+    expect find(keeper, 6) fails e and e.message == "Card 6 isn't lost."
+    reporting = Server.lost_cards.report(placed(keeper, 6))
+    keeper.send(reporting)
+    finding = Server.lost_cards.mark_found(placed(keeper, 6))
+    expect ann.send(finding) fails e and e.kind is :forbidden
+    _ = keeper.send(finding)
+    expect keeper.send(reporting) fails e and e.message.contains("has moved")
+    lose(keeper, 6)
+    expect keeper.send(finding) fails e and e.message.contains("has moved")
+  })
+}
+
+test "a spare that turns up is held for its carrier, and doesn't rejoin its offer" {
+  play(() => {
+    Cast { keeper, ann, bo, bo_id, .. } = at_the_fair()
+    ann.send(Server.handovers.offer(booking_ids(ann, ["Heron"]), bo_id, copied(1), [2, 3]))
+    lose(keeper, 2)
+    expect keeper.send(Server.stock.remove_card(2)) fails e
+      and e.message.contains("can't be removed")
+    wait(10s)
+    since = checkpoint()
+    expect find(keeper, 2) == "in envelope 1"
+    [letter] = mail_to("ann", since) else panic("expected one mail")
+    expect letter.contains("It's safe in envelope 1")
+    expect in_stock(keeper, 2) == "Held for ann, in envelope 1" and clear_numbers(bo) == [5, 6]
+    expect bo.send(Server.today.mine()).offers[0].pieces[0].spares == [3]
+
+    ann.send(Server.used_cards.confirm_copied(1))
+    keeper.send(Server.cupboard.mark_for_wiping(2))
+    keeper.send(Server.cupboard.mark_wiped(2))
+    expect clear_numbers(bo) == [2, 5, 6]
+  })
+}
+
+test "a used card turns up in the cupboard, as its reporter last said" {
+  (is_only_copy, is_carried, has_second_thoughts) =
+    (each(true, false), each(true, false), each(true, false))
+  play(() => {
+    Cast { keeper, ann, .. } = at_the_fair()
+    answer = if is_only_copy { only_copy(1) } else { copied(1) }
+    if is_carried { swap_out(ann, "Heron", answer) } else { give_back(ann, ["Heron"], answer) }
+    since = checkpoint()
+    lose(keeper, 1)
+    if has_second_thoughts {
+      ann.send(
+        if is_only_copy {
+          Server.used_cards.confirm_copied(1)
+        } else {
+          Server.used_cards.hold_after_all(1)
+        }
+      )
+    }
+
+    is_held = is_only_copy != has_second_thoughts
+    expect find(keeper, 1)
+      == if is_held or is_only_copy { "in envelope 1" } else { "in the wiping tray" }
+    expect in_stock(keeper, 1)
+      == if is_held { "Held for ann, in envelope 1" } else { "Copied by ann, and safe to wipe" }
+    expect carried(keeper).size == 3 and clear_numbers(ann) == [5, 6]
+    expect mail_to("ann", since).size == if is_carried { 1 } else { 0 }
+    expect (keeper.send(Server.cupboard.mark_for_wiping(1)) fails _) == is_held
+  })
+}
+
+test "removing a lost card frees its number for a clear one" {
+  play(() => {
+    Cast { keeper, .. } = at_the_fair()
+    lose(keeper, 6)
+    keeper.send(Server.stock.remove_card(6))
+    keeper.send(Server.stock.add_card(6))
+    expect clear_numbers(keeper) == [5, 6]
+  })
+}
+
+test "a lost held card can only be removed once its reporter releases it, and its note goes too" {
+  play(() => {
+    Cast { keeper, ann, .. } = at_the_fair()
+    swap_out(ann, "Heron", only_copy(1, note: "Mrs Okafor"))
+    lose(keeper, 1)
+    expect keeper.send(Server.stock.remove_card(1)) fails e
+      and e.message.contains("can't be removed")
+    ann.send(Server.used_cards.confirm_copied(1))
+    keeper.send(Server.stock.remove_card(1))
+    expect stored_rows("notes").is_empty() and ann.send(Server.today.mine()).cards.is_empty()
   })
 }

@@ -123,12 +123,15 @@ export mutation add_card(_: Staff, edit db: State, number: CardNumber) {
   db.move_card(number, :in_box)
 }
 
-// Otherwise a keeper could clear a held card by removing it and adding it again.
-fn is_removable(stocked: Card) -> Bool { stocked.reporter_id() is none }
+// Otherwise a keeper could clear a held card by removing it and adding it again. A released one is
+// marked first, unless it's lost and so can't be.
+fn is_removable(stocked: Card) -> Bool {
+  stocked.reporter_id() is none or (stocked.is_lost() and stocked.place is :copied(_))
+}
 
-// For a card that's lost or broken.
+// For a card that's broken, or a lost one that the keeper has given up on.
 export mutation remove_card(_: Staff, edit db: State, number: Int) {
-  stocked = access.card(db, number)
+  stocked = access.card_even_if_lost(db, number)
   if stocked.place is :signed_out(_) {
     fail calls.invalid("Card {number} is a reporter's spare, so it can't be removed.")
   }
@@ -137,6 +140,7 @@ export mutation remove_card(_: Staff, edit db: State, number: Int) {
     fail calls.invalid("Card {number} has a reporter's audio on it, so it can't be removed.")
   }
 
+  if stocked.envelope() is some(envelope) { db.notes.remove(envelope) }
   db.remove_card(number)
 }
 
