@@ -168,6 +168,6 @@ fieldset[name=code] { display: contents }
 .list > li { align-items: center; gap: .5rem .75rem }
 .list .picture { width: 3rem; height: 3rem }
 .list small { white-space: normal; overflow-wrap: anywhere }
-.person { flex-wrap: wrap }
-.person > div { flex-basis: 13rem }
-.person > .row { flex: none }
+.person, .stocked-card { flex-wrap: wrap }
+:is(.person, .stocked-card) > div { flex-basis: 13rem }
+:is(.person, .stocked-card) > .row { flex: none }

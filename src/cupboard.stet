@@ -20,6 +20,7 @@ pub data MarkedCard { key number: Int, envelope: Int? }
 
 pub data Overview {
   now: Slot,
+  has_cards: Bool,
   clear_count: Int,
   lent_count: Int,
   runs_out: Slot?,  // when the first booking that may get no card starts
@@ -78,16 +79,19 @@ export query overview(staff: Staff, db: State, moment: Now, zone: ServerZone) ->
   bookings = access.current_bookings(db, now)
   Overview {
     now,
+    has_cards: not cards.is_empty(),
     clear_count: access.clear_cards(db).size,
     lent_count: cards.count(((_, it)) => it.place is :lent(_)),
     runs_out: card_supply.runs_out(db, now),
     held: used.filter(it => it.is_held),
     copied: used.filter(it => not it.is_held and not it.is_carried and not it.is_lost),
-    marked: cards.filter_map(((number, it)) => if it.place is :wiping(envelope) and not it.is_lost() {
-      MarkedCard { number, envelope }
-    } else {
-      none
-    }),
+    marked: cards.filter_map(
+      ((number, it)) => if it.place is :wiping(envelope) and not it.is_lost() {
+        MarkedCard { number, envelope }
+      } else {
+        none
+      }
+    ),
     carried: carrying.listed(db, cards, slots.day_of(now)),
     empty_recorders: empty_recorders(db),
     out: kits.out(db, bookings, now),

@@ -18,7 +18,15 @@ import ./whereabouts { Position }
 // The parts of an item that can be edited. Its kind can't, since its bookings depend on that.
 pub data Details { name: ItemName, description: Description, tape: Tape, is_in_service: Bool }
 
-pub data StockedCard { key number: Int, whereabouts: Text, position: Position, is_removable: Bool }
+pub data StockedCard {
+  key number: Int,
+  whereabouts: Text,
+  position: Position,
+  is_lost: Bool,
+  is_lent: Bool,
+  is_removable: Bool,
+}
+
 pub data Stock { gear: List<Gear>, cards: List<StockedCard> }
 
 export query list(staff: Staff, db: State, moment: Now, zone: ServerZone) -> Stock {
@@ -28,6 +36,8 @@ export query list(staff: Staff, db: State, moment: Now, zone: ServerZone) -> Sto
     number,
     whereabouts: describe(db, stocked, today),
     position: Position(db, number),
+    is_lost: stocked.is_lost(),
+    is_lent: stocked.place is :lent(_),
     is_removable: is_removable(stocked),
   })
 

@@ -4,6 +4,7 @@ import site
 import widgets/dialog
 import /src/cupboard
 import /src/handovers
+import /src/lost_cards
 import /src/returns
 import /src/spares
 import /src/used_cards
@@ -39,6 +40,9 @@ claim before Server.handovers.offer(_, _, answer) { answer_for returned answer }
 // Only its reporter can release a held card, so a keeper can't undo these.
 claim before Server.spares.check_in(_) { dialog.confirm returned true }
 claim before Server.cupboard.hold_for(_, _) { dialog.confirm returned true }
+
+// The keeper confirms a card's number before it's reported lost.
+claim before Server.lost_cards.report(_) { dialog.confirm returned true }
 
 const config = site.Config {}
 

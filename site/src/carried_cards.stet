@@ -8,6 +8,7 @@ import /src/carrying { CarriedCard }
 import /src/spares
 import /src/today
 import ./layout { Shell }
+import ./lost_card_buttons { ReportLost }
 import ./pictures { CardPicture }
 
 // A reporter comes here from returning a recorder, while they're still at the cupboard.
@@ -58,6 +59,7 @@ pub view AllCarriedCards(cards: List<CarriedCard>) {
           } else {
             <PutAway card={card} label="Check in card {card.number}"/>
           }
+          <div class="actions"><ReportLost position={card.position}/></div>
         </Carried>
       }
     </div>

@@ -3,6 +3,7 @@ import /share/wording
 import /src/cupboard { MarkedCard }
 import /src/used_cards { UsedCard }
 import ./note_parts { NoteLine }
+import ./own_cards { LostNotice }
 import ./pictures { CardPicture, EnvelopePicture }
 
 // These are held, so they have to come out of the tray before anything in it is wiped.
@@ -116,7 +117,7 @@ view Held(card: UsedCard, envelope: Int) {
     if card.asked_days_ago is some(days) {
       <p class="muted">"Last asked for {wording.days_ago(days)}"</p>
     }
-    if card.asked_days_ago != 0 and not card.is_mine {
+    if card.asked_days_ago != 0 and not card.is_mine and not card.is_lost {
       <div class="actions">
         <button
           aria-label="Ask {card.reporter} for envelope {envelope}"
@@ -130,6 +131,10 @@ view Held(card: UsedCard, envelope: Int) {
 }
 
 view Whereabouts(card: UsedCard) {
-  if card.is_unmoved { <p class="muted">"It may still be in the wiping tray."</p> }
+  if card.is_lost {
+    <LostNotice/>
+  } else if card.is_unmoved {
+    <p class="muted">"It may still be in the wiping tray."</p>
+  }
   if card.is_carried { <p class="muted">"{card.reporter} is carrying it."</p> }
 }

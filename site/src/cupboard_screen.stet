@@ -10,7 +10,7 @@ import ./pictures { GearPicture }
 
 view CupboardScreen() at "/cupboard" in KeeperShell {
   live overview = await Server.cupboard.overview()
-  live to_move = @overview.held.filter(card => card.is_unmoved)
+  live to_move = @overview.held.filter(card => card.is_unmoved and not card.is_lost)
 
   <title>"Cards"</title>
   <h1>"Cards"</h1>
@@ -38,8 +38,7 @@ view CupboardScreen() at "/cupboard" in KeeperShell {
 view CardCounts(overview: Overview) {
   live to_wipe = overview.copied.size + overview.marked.size
 
-  if overview.clear_count + overview.lent_count + overview.held.size + @to_wipe == 0
-      and overview.carried.is_empty() {
+  if not overview.has_cards {
     <p class="empty">
       "There are no cards yet. " <a href="/cupboard/stock">"Stock the cupboard"</a>
     </p>

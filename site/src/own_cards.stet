@@ -20,7 +20,7 @@ view HeldCard(card: UsedCard, envelope: Int) {
 
   fn confirm() {
     (number, asked_about) = (card.number, envelope)
-    when = if card.is_carried { "be wiped once you've handed it in" } else { "now be wiped" }
+    when = if card.is_lost { "be wiped if it turns up" } else if card.is_carried { "be wiped once you've handed it in" } else { "now be wiped" }
     question = "Is everything on card {number} copied?"
     detail = "Play the copy first. The keeper can wipe the card once you say yes."
     if await dialog.confirm(question, detail, accept: "Yes, it can be wiped", decline: "Not yet") {
@@ -35,10 +35,11 @@ view HeldCard(card: UsedCard, envelope: Int) {
       <div>
         <h3>"Envelope {envelope}"</h3>
         <p>"Card {card.number}, sealed {wording.days_ago(card.days)}"</p>
+        if card.is_lost { <LostNotice/> }
       </div>
     </div>
     <NoteLine text={card.note}/>
-    if card.asked_days_ago is some(days) {
+    if card.asked_days_ago is some(days) and not card.is_lost {
       <p>
         <strong>"The keeper asked for this card {wording.days_ago(days)}."</strong>
         " It's still safe until you've copied it."
@@ -68,7 +69,11 @@ view CopiedCard(card: UsedCard) {
   <article class="card stack">
     <div class="thing">
       <CardPicture number={card.number}/>
-      <div><h3>"Card {card.number}"</h3><p>"You've said that it can be wiped."</p></div>
+      <div>
+        <h3>"Card {card.number}"</h3>
+        <p>"You've said that it can be wiped."</p>
+        if card.is_lost { <LostNotice/> }
+      </div>
     </div>
     <div class="actions">
       <button aria-label="Wait, keep card {card.number}" on.click={await keep()}>
@@ -77,3 +82,5 @@ view CopiedCard(card: UsedCard) {
     </div>
   </article>
 }
+
+pub view LostNotice() { <p class="danger">"It's been reported lost."</p> }

@@ -31,7 +31,17 @@ view PutAwayScreen(
 
   <title>"Card {number}"</title>
   <div class="page steps">
-    if @card.is_held and @card.envelope is some(envelope) {
+    if @card.is_lost {
+      <div class="hero" class.held={@card.is_held}>
+        <CardPicture number={number}/>
+        <h1>"Card {number} is lost"</h1>
+        <p>"If it turns up, give it to a keeper."</p>
+        if @card.is_held {
+          whom = if @card.is_mine { "you" } else { @card.reporter }
+          <p>"It's held for {whom}, so nobody can lend or wipe it."</p>
+        }
+      </div>
+    } else if @card.is_held and @card.envelope is some(envelope) {
       <EnvelopeSteps card={@card} envelope={envelope}/>
     } else {
       <div class="hero safe-to-wipe">

@@ -7,6 +7,7 @@ import /share/gear { Kind, Tape }
 import /src/catalog { Gear }
 import /src/stock { StockedCard }
 import ./layout { Field, KeeperShell }
+import ./lost_card_buttons { ReportLost, TurnedUp }
 import ./pictures { CardPicture, GearPicture }
 
 view StockScreen() at "/cupboard/stock" in KeeperShell {
@@ -75,7 +76,12 @@ view NewItemForm() {
 view CardRow(card: StockedCard) {
   fn remove() {
     number = card.number
-    detail = "Do this if it's lost or broken."
+    detail = if card.is_lost {
+      "Do this if you've given up on it. Its number is then free for a replacement."
+    } else {
+      "Do this if it's broken. If it may turn up, report it lost instead."
+    }
+
     if await dialog.confirm(
       "Remove card {number}?",
       detail,
@@ -86,13 +92,22 @@ view CardRow(card: StockedCard) {
     }
   }
 
-  <li>
+  <li class="stocked-card">
     <CardPicture number={card.number}/>
     <div><strong>"Card {card.number}"</strong><small>{card.whereabouts}</small></div>
-    if card.is_removable {
-      <button class="small" aria-label="Remove card {card.number}" on.click={await remove()}>
-        "Remove"
-      </button>
+    if not card.is_lent {
+      <div class="row">
+        if card.is_lost {
+          <TurnedUp position={card.position}/>
+        } else {
+          <ReportLost position={card.position} is_small={true}/>
+        }
+        if card.is_removable {
+          <button class="small" aria-label="Remove card {card.number}" on.click={await remove()}>
+            "Remove"
+          </button>
+        }
+      </div>
     }
   </li>
 }
