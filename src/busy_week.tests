@@ -10,6 +10,7 @@ import ./catalog
 import ./cupboard
 import ./extensions
 import ./handovers
+import ./lost_cards
 import ./main { play }
 import ./people { invited }
 import ./pick_up
@@ -17,12 +18,14 @@ import ./returns
 import ./rows/note { NoteText }
 import ./spares
 import ./station { copied, monday_morning, only_copy, span, stocked }
+import ./stock
 import ./today
 import ./used_cards { CardAnswer }
+import ./whereabouts { placed }
 
 const names: [Str; 3] = ["di", "ann", "bo"]
 
-type Contents = nothing | spare_of(Int) | only_copy_of(Int) | copied_by(Int) | being_wiped
+type Contents = nothing | spare_of(Int) | only_copy_of(Int) | copied_by(Int) | being_wiped | lost
 
 data Offer { loan_id: Text, to: Int }
 
@@ -31,6 +34,7 @@ type Station {
   cards: List<Contents> = List.filled(7, Contents.nothing),  // by number
   carriers: List<Int?> = List.filled(7, none),  // who has each in their pocket
   offers: List<Offer?> = List.filled(7, none),  // for each spare that's being passed on
+  lost_with: List<Contents> = List.filled(7, Contents.nothing),  // what's on each that's lost
   dice: random.Rng,
   steps_done: Set<Text> = Set(),
 }
@@ -216,15 +220,19 @@ fn Station.use_loan(edit self, who: Int, mine: today.Today) {
 fn Station.release(edit self, who: Int) {
   number = @card_likely_to(it => it == :only_copy_of(who))
   seen = @people[0].0.send(Server.used_cards.one(number)) catch _ { return }
+  is_lost = @cards[number] is :lost
+  var contents = if is_lost { @lost_with[number] } else { @cards[number] }
   if seen.is_held and seen.envelope is some(envelope) {
     is_accepted = @tries(who, "confirm", Server.used_cards.confirm_copied(envelope))
-    expect is_accepted == (@cards[number] == :only_copy_of(who))
-    if is_accepted { @cards[number] = :copied_by(who) }
+    expect is_accepted == (contents == :only_copy_of(who))
+    if is_accepted { contents = :copied_by(who) }
   } else {
     is_accepted = @tries(who, "hold again", Server.used_cards.hold_after_all(number))
-    expect is_accepted == (@cards[number] == :copied_by(who))
-    if is_accepted { @cards[number] = :only_copy_of(who) }
+    expect is_accepted == (contents == :copied_by(who))
+    if is_accepted { contents = :only_copy_of(who) }
   }
+
+  if is_lost { @lost_with[number] = contents } else { @cards[number] = contents }
 }
 
 fn Station.hold(edit self, who: Int) {
@@ -273,6 +281,35 @@ fn Station.wipe(edit self) {
   if can_be_marked { @cards[number] = :being_wiped }
 }
 
+fn Station.lose(edit self, who: Int) {
+  (number, keeper) = (@any_card(), copy @people[0].0)
+  is_out = keeper.send(Server.cupboard.overview()).out.any(kit => kit.pieces[0].card == number)
+  is_accepted = @tries(who, "lose", Server.lost_cards.report(placed(keeper, number)))
+  expect is_accepted == (who == 0 and not is_out and @cards[number] is not :lost)
+  if not is_accepted { return }
+  @lost_with[number] = @cards[number]
+  @cards[number] = :lost
+  @carriers[number] = none
+  @offers[number] = none
+}
+
+// A lost card turns up, or the keeper tries to give up on it.
+fn Station.settle_loss(edit self) {
+  number = @any_of(@cards_that_are(:lost)) else return
+  contents = copy @lost_with[number]
+  if @dice.below(3) == 0 {
+    is_accepted = @tries(0, "give up", Server.stock.remove_card(number))
+    expect is_accepted == (contents is :nothing | :copied_by(_) | :being_wiped)
+    if not is_accepted { return }
+    expect @tries(0, "replace", Server.stock.add_card(number))
+    @cards[number] = :nothing
+  } else {
+    _ = lost_cards.find(@people[0].0, number)
+    @steps_done.add("find")
+    @cards[number] = if contents is :spare_of(carrier) { :only_copy_of(carrier) } else { contents }
+  }
+}
+
 fn Station.check_what_is_shown(self) {
   keeper = @people[0].0
   expect station.clear_numbers(keeper)
@@ -285,8 +322,15 @@ fn Station.check_what_is_shown(self) {
     number => @carriers[number].map(who => (number, Text(names[who])))
   )
   expect piles.carried.all(it => it.is_on_offer == (@offers[it.number] is not none))
-  expect piles.held.size + piles.lent_count == @cards.count(it => it is :only_copy_of(_))
-  for listing in keeper.send(Server.catalog.list()).listings {
+  lost_and_held = @cards_that_are(:lost).count(number => @lost_with[number] is :only_copy_of(_))
+  expect piles.held.size + piles.lent_count
+    == @cards.count(it => it is :only_copy_of(_)) + lost_and_held
+
+  shelves = keeper.send(Server.catalog.list())
+  expect shelves.supply.clear == @cards_that_are(:nothing).size
+  expect shelves.supply.to_wipe == piles.copied.size + @cards_that_are(:being_wiped).size
+  for listing in shelves.listings {
+    if listing.card is some(number) { expect @cards[number] is not :lost }
     stretches = listing.stretches
     expect stretches.count(it => it.is_out) <= 1
     for i in 1..stretches.size { expect stretches[i - 1].span.last < stretches[i].span.first }
@@ -304,13 +348,13 @@ test "in a busy week, nobody's audio is lent or wiped, no note leaks, and no boo
       dice: random.new(seed),
     }
 
-    for _ in 0..900 {
+    for _ in 0..1500 {
       who = week.dice.below(3)
       mine = week.people[who].0.send(Server.today.mine())
       expect mine.cards.all(it => it.note == "" or it.note == note_by(who))
       expect mine.carried.map(it => it.number)
         == [1, 2, 3, 4, 5, 6].filter(it => week.carriers[it] == who)
-      match week.dice.below(46) {
+      match week.dice.below(53) {
         0 => move_clock(5h)
         1..=3 => week.book(who)
         4..=9 => week.pick_up(who, mine)
@@ -320,6 +364,8 @@ test "in a busy week, nobody's audio is lent or wiped, no note leaks, and no boo
         25 => week.hold(who)
         26..=28 => week.bring_in(who)
         29..=34 => week.sign_out(who, mine)
+        46..=48 => week.lose(who)
+        49..=52 => week.settle_loss()
         else => week.wipe()
       }
 
@@ -332,7 +378,7 @@ test "in a busy week, nobody's audio is lent or wiped, no note leaks, and no boo
     // Otherwise a server that refused everything would pass.
     for step in [
       "pick up", "return", "swap", "take over", "check in", "hold", "confirm", "put away", "wipe",
-      "sign out", "hand in", "pass a spare on",
+      "sign out", "hand in", "pass a spare on", "lose", "find",
     ] {
       expect week.steps_done.has(step)
     }

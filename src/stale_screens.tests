@@ -7,6 +7,7 @@ import ./catalog
 import ./extensions
 import ./handovers
 import ./holding
+import ./lost_cards
 import ./main { play }
 import ./people { invited }
 import ./returns
@@ -155,12 +156,15 @@ test "each screen that lets go of a recorder with no card on record says to look
 }
 
 // Each is about card 2, which Ann is carrying. It's her spare, or else she has swapped it out.
-table CardScreen   | button: Str {
-  handing_in       | "Hand it in"
-  checking_in      | "Check it in"
-  taking_over      | "It's in my hands"
-  putting_away     | "Hand in card 2"
-  keeper_puts_away | "Check in card 2"
+table CardScreen       | button: Str {
+  handing_in           | "Hand it in"
+  checking_in          | "Check it in"
+  taking_over          | "It's in my hands"
+  putting_away         | "Hand in card 2"
+  keeper_puts_away     | "Check in card 2"
+  reporting_lost       | "Report it lost"
+  reporting_from_stock | "Report it lost"
+  finding              | "Card 2 turned up"
 }
 
 fn Cast.open_card(self, screen: CardScreen) -> BrowserTab {
@@ -176,7 +180,12 @@ fn Cast.open_card(self, screen: CardScreen) -> BrowserTab {
     @ann.send(Server.handovers.offer(booking_ids(@ann, ["Heron"]), @bo_id, only_copy(1), [2]))
   }
 
+  if screen is :finding { lost_cards.lose(@keeper, 2) }
+
   (tab, clicks): (BrowserTab, List<Text>) = match screen {
+    :reporting_lost => (@keeper.open_tab("/cupboard"), ["Report card 2 lost"])
+    :reporting_from_stock => (@keeper.open_tab("/cupboard/stock"), ["Report card 2 lost"])
+    :finding => (@keeper.open_tab("/cupboard/stock"), [])
     :handing_in => (@ann.open_tab("/"), ["Hand in card 2", "No, it's unused"])
     :checking_in => (@keeper.open_tab("/cupboard"), ["Check in card 2"])
     else => (@bo.open_tab("/"), ["Take over Heron", "None yet"])
@@ -188,16 +197,20 @@ fn Cast.open_card(self, screen: CardScreen) -> BrowserTab {
 
 fn Cast.meddle_with_card(self, screen: CardScreen) {
   match screen {
-    :handing_in => {
+    :handing_in | :reporting_from_stock => {
       @ann.send(Server.spares.hand_in(station.sighted(@keeper, 2), false))
       @ann.send(Server.spares.sign_out([2]))
     }
-    :checking_in => {
+    :checking_in | :reporting_lost => {
       @ann.send(Server.handovers.offer(booking_ids(@ann, ["Heron"]), @bo_id, only_copy(1), [2]))
       station.take_over(@bo)
     }
     :taking_over => @keeper.send(Server.spares.check_in(station.sighted(@keeper, 2)))
     :putting_away | :keeper_puts_away => @ann.send(Server.used_cards.hold_after_all(2))
+    :finding => {
+      _ = lost_cards.find(@keeper, 2)
+      lost_cards.lose(@keeper, 2)
+    }
   }
 }
 
@@ -219,5 +232,25 @@ test "a press changes nothing if what its screen said about a carried card is no
     wait(3s)
     if has_heard { tab.click(screen.button) }
     expect (record() == before) == is_stale
+  })
+}
+
+test "a press changes nothing if the carried card that its screen showed has been reported lost"
+    with scenarios, test_tabs {
+  set_time_limit(5m)
+  (screen, has_heard) = (each(CardScreen.all.filter(it => it is not :finding)), each(true, false))
+  play(() => {
+    (keeper, (ann, _), (bo, bo_id)) = (stocked(), invited("ann"), invited("bo"))
+    tab = Cast { keeper, ann, bo, bo_id }.open_card(screen)
+    if not has_heard {
+      tab.set_network(:late_request(1s))
+      tab.click(screen.button)
+    }
+
+    lost_cards.lose(keeper, 2)
+    before = record()
+    wait(3s)
+    if has_heard and tab.is_visible(screen.button) { tab.click(screen.button) }
+    expect record() == before
   })
 }
