@@ -61,6 +61,11 @@ pub fn clear_cards(db: State) -> List<(Int, Card)> {
 }
 
 pub fn count_cards_to_wipe(db: State) -> Size {
+  // The forecast and the keeper's mail get this, so it has no lost card.
+  claim result <= db.cards.all()
+    .values()
+    .count(used => used.lost_on is none and used.place is :copied(_) | :wiping(_))
+
   db.cards.all()
     .values()
     .count(

@@ -16,9 +16,7 @@ pub fn ClearCard.new(db: State, number: Int, clear: Card) -> ClearCard {
 export query clear_cards(_user: User, db: State) -> List<ClearCard> {
   // A reporter takes a card from the box by this list, before they say that they have.
   claim if succeeds {
-    every shown in result {
-      db.cards.row(shown.number)?.place is some(:in_box | :loaded(_))
-    }
+    every shown in result { db.place_of(shown.number) is some(:in_box | :loaded(_)) }
   }
 
   listed = access.clear_cards(db).map(((number, clear)) => ClearCard(db, number, clear))

@@ -14,6 +14,12 @@ pub type Demand {
 }
 
 pub fn Demand.new(db: State, now: Slot) -> Demand {
+  // No lost card is counted as clear.
+  spec at_hand = db.cards.all().to_list().filter(((_, card)) => card.lost_on is none)
+  claim if succeeds {
+    result.supply.clear == at_hand.count(((_, card)) => card.place is :in_box | :loaded(_))
+  }
+
   current = access.current_bookings(db, now)
   run_through = Set.of(current.flat_map(((id, booking)) => run_through_by(db, id, booking, now)))
   taken_in = Set.of(current.flat_map(((_, booking)) => taken_in_by(db, booking, now)))

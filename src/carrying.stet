@@ -32,6 +32,10 @@ pub fn listed(db: State, cards: [(Int, Card)], today: Date) -> List<CarriedCard>
     }
   }
 
+  claim every shown in result {
+    any (number, card) in cards { shown.number == number and card.lost_on is none }
+  }
+
   cards.filter_map(((number, card)) => {
     carry = try card.carry()
     CarriedCard {

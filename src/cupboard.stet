@@ -39,7 +39,7 @@ export query overview(staff: Staff, db: State, moment: Now, zone: ServerZone) ->
   // it.
   claim if succeeds {
     every shown in result.copied {
-      db.cards.row(shown.number)?.place is some(:copied(release))
+      db.place_of(shown.number) is some(:copied(release))
         and release.carry is none
         and release.envelope == shown.envelope
     }
@@ -47,20 +47,20 @@ export query overview(staff: Staff, db: State, moment: Now, zone: ServerZone) ->
 
   claim if succeeds {
     every shown in result.marked {
-      db.cards.row(shown.number)?.place is some(:wiping(envelope)) and envelope == shown.envelope
+      db.place_of(shown.number) is some(:wiping(envelope)) and envelope == shown.envelope
     }
   }
 
   // This is the only place where the keeper finds a card to wipe, so none may be left out.
   claim succeeds and every number: Int {
-    if db.cards.row(number)?.place is some(:copied(release)) and release.carry is none {
+    if db.place_of(number) is some(:copied(release)) and release.carry is none {
       any shown in result.copied { shown.number == number }
     }
   }
 
   // Nor may a spare, or a released card that's still to be brought in.
   claim succeeds and every number: Int {
-    if db.cards.row(number)?.place is some(:signed_out(_) | :copied(_)) {
+    if db.place_of(number) is some(:signed_out(_) | :copied(_)) {
       (any shown in result.carried { shown.number == number })
         or (any shown in result.copied { shown.number == number })
     }
@@ -73,9 +73,20 @@ export query overview(staff: Staff, db: State, moment: Now, zone: ServerZone) ->
     }
   }
 
+  // A lost card isn't listed as carried.
+  claim if succeeds {
+    every shown in result.carried { db.place_of(shown.number) is not none }
+  }
+
   now = station_clock.slot_at(moment, zone)
   cards = access.all_cards(db, staff)
   used = used_cards.listed(db, User.of_staff(staff), cards, slots.day_of(now))
+  prove every number: Int {
+    if db.cards.row(number) is some(saved) and saved.place is :held(_) | :copied(_) {
+      any shown in used { shown.number == number and shown.describes(saved) }
+    }
+  }
+
   bookings = access.current_bookings(db, now)
   Overview {
     now,
@@ -111,8 +122,8 @@ fn empty_recorders(db: State) -> List<Gear> {
 // believe that it's safe. The keeper only starts once this has been accepted.
 export mutation mark_for_wiping(_: Staff, edit db: State, number: Int) {
   // The keeper formats the card if this succeeds, so it mustn't for any other, even harmlessly.
-  claim succeeds == (old db.cards.row(number)?.place is some(:copied(said)) and said.carry is none)
-  claim if succeeds { db.cards.row(number)?.place is some(:wiping(_)) }
+  claim succeeds == (old db.place_of(number) is some(:copied(said)) and said.carry is none)
+  claim if succeeds { db.place_of(number) is some(:wiping(_)) }
   claim db.cards.differs_only_at(old db.cards, number)
 
   match access.card(db, number).place {
@@ -136,8 +147,8 @@ fn do_not_wipe(db: State, number: Int, reporter_id: Str) -> calls.CallError {
 }
 
 export mutation mark_wiped(_: Staff, edit db: State, number: Int) {
-  claim succeeds == (old db.cards.row(number)?.place is some(:wiping(_)))
-  claim if succeeds { db.cards.row(number)?.place is some(:in_box) }
+  claim succeeds == (old db.place_of(number) is some(:wiping(_)))
+  claim if succeeds { db.place_of(number) is some(:in_box) }
   claim db.cards.differs_only_at(old db.cards, number)
 
   if access.card(db, number).place is not :wiping(_) {
@@ -158,7 +169,7 @@ export mutation hold_for(
   reporter_id: Text,
 ) {
   claim if succeeds {
-    old db.cards.row(shown.number)?.place is some(:in_box | :loaded(_))
+    old db.place_of(shown.number) is some(:in_box | :loaded(_))
       and db.is_held_for(reporter_id, shown.number, old db.last_envelope + 1)
   }
 

@@ -10,13 +10,22 @@ pub fn State.card_number_in(self, recorder_id: Str) -> Int? {
   @card_in(recorder_id).map(((number, _)) => number)
 }
 
+// Where a card is, unless it's lost.
+pub spec fn State.place_of(self, number: Int) -> Place? {
+  stocked = @cards.row(number) else return none
+  if stocked.lost_on is none { stocked.place } else { none }
+}
+
 // The spares that a reporter is carrying, with their numbers, in order.
 pub fn State.spares_of(self, reporter_id: Str) -> List<(Int, Spare)> {
   claim every number: Int {
-    if @cards.row(number)?.place is some(:signed_out(spare)) and spare.reporter_id == reporter_id {
+    if @place_of(number) is some(:signed_out(spare)) and spare.reporter_id == reporter_id {
       result.has((number, spare))
     }
   }
+
+  // Offers and the forecast get their spares from here.
+  claim every (number, _) in result { @place_of(number) is some(:signed_out(_)) }
 
   @cards.all_with_key(it => it.spare, reporter_id).to_list().filter_map(((number, theirs)) => {
     :signed_out(spare) = theirs.place else return none
@@ -85,8 +94,8 @@ pub spec fn State.is_held_for(self, reporter_id: Str, number: Int, envelope: Int
 
 // Whether card `number` was this reporter's spare, and hasn't left their pocket.
 pub spec fn State.keeps_spare(self, earlier: State, number: Int, reporter_id: Str) -> Bool {
-  earlier.cards.row(number)?.place is some(:signed_out(was))
-    and @cards.row(number)?.place is some(:signed_out(spare))
+  earlier.place_of(number) is some(:signed_out(was))
+    and @place_of(number) is some(:signed_out(spare))
     and was.reporter_id == reporter_id
     and spare.reporter_id == reporter_id
     and spare.carry == was.carry
@@ -94,7 +103,7 @@ pub spec fn State.keeps_spare(self, earlier: State, number: Int, reporter_id: St
 
 // Whether card `number` is out with this reporter, in this recorder.
 pub spec fn State.has_lent(self, number: Int, reporter_id: Str, recorder_id: Str) -> Bool {
-  @cards.row(number)?.place is some(:lent(loan))
+  @place_of(number) is some(:lent(loan))
     and loan.reporter_id == reporter_id
     and loan.recorder_id == recorder_id
 }
@@ -103,8 +112,8 @@ pub spec fn State.has_lent(self, number: Int, reporter_id: Str, recorder_id: Str
 // now, or else it's still clear. A loop that lends cards has this as its invariant.
 pub spec fn State.only_gives_cards_to(self, earlier: State, reporter_id: Str) -> Bool {
   every number: Int {
-    (was, now) = (earlier.cards.row(number), @cards.row(number))
-    was == now or match (was?.place, now?.place) {
+    is_same = earlier.cards.row(number) == @cards.row(number)
+    is_same or match (earlier.place_of(number), @place_of(number)) {
       (some(:in_box | :loaded(_)), some(:in_box)) => true
       (some(:in_box | :loaded(_)), some(:lent(loan))) => loan.reporter_id == reporter_id
       (some(:in_box), some(:signed_out(spare))) => spare.reporter_id == reporter_id
@@ -147,6 +156,11 @@ pub spec fn State.has_lent_with(
 pub spec fn State.recorder_booked_as(self, booking_id: Str) -> Text? {
   booked = @bookings.row(booking_id) else return none
   if @items.row(booked.item_id)?.kind is some(:recorder) { booked.item_id } else { none }
+}
+
+// No other card has changed, and no booking.
+pub spec fn State.changes_only_card(self, earlier: State, number: Int) -> Bool {
+  @cards.differs_only_at(earlier.cards, number) and identical(@bookings, earlier.bookings)
 }
 
 // This covers any table that's added later too.

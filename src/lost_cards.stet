@@ -18,6 +18,19 @@ export mutation report(
   zone: ServerZone,
   seen: Seen<Position>,
 ) {
+  claim succeeds
+    == (old db.place_of(seen.value.number) is some(place)
+      and place is not :lent(_)
+      and seen.value.moves == (old db.move_counts.row(seen.value.number) else 0))
+
+  claim if succeeds {
+    db.cards.row(seen.value.number) is some(lost)
+      and lost.lost_on == station_clock.day_at(old tx.now, zone)
+      and lost.place == old db.place_of(seen.value.number)
+  }
+
+  claim db.changes_only_card(old db, seen.value.number)
+
   number = seen.value.number
   card = access.card_even_if_lost(db, number)
   if card.is_lost() { fail calls.invalid("Card {number} is already lost.") }
@@ -44,6 +57,26 @@ export mutation mark_found(
   zone: ServerZone,
   seen: Seen<Position>,
 ) -> Destination {
+  claim succeeds
+    == (old db.cards.row(seen.value.number) is some(lost)
+      and lost.lost_on is not none
+      and seen.value.moves == (old db.move_counts.row(seen.value.number) else 0))
+
+  // It's in the cupboard, and anything that may be on it is still kept for the same person.
+  claim if succeeds {
+    match (old db.cards.row(seen.value.number)?.place, db.place_of(seen.value.number)) {
+      (some(:in_box | :loaded(_)), some(:in_box)) | (some(:wiping(_)), some(:wiping(_))) => true
+      (some(:signed_out(spare)), some(:held(held))) =>
+        held.reporter_id == spare.reporter_id and held.carry is none
+      (some(:held(was)), some(:held(held))) =>
+        held.reporter_id == was.reporter_id and held.number == was.number and held.carry is none
+      (some(:copied(_)), some(:copied(release))) => release.carry is none
+      else => false
+    }
+  }
+
+  claim db.changes_only_card(old db, seen.value.number)
+
   number = seen.value.number
   card = access.card_even_if_lost(db, number)
   if not card.is_lost() { fail calls.invalid("Card {number} isn't lost.") }

@@ -26,8 +26,8 @@ pub fn take_from_box(edit db: State, tx: Tx, numbers: [Int], today: Date) {
   for number in numbers {
     invariant every moved: Int {
       db.cards.row(moved) == (old db).cards.row(moved)
-        or ((old db).cards.row(moved)?.place is some(:in_box)
-          and db.cards.row(moved)?.place is some(:signed_out(spare))
+        or ((old db).place_of(moved) is some(:in_box)
+          and db.place_of(moved) is some(:signed_out(spare))
           and spare.reporter_id == tx.user_id)
     }
 
@@ -55,7 +55,7 @@ pub fn check_may_sign_out(db: State, tx: Tx) {
 
 pub spec fn only_offers(db: State, reporter_id: Str, loan_ids: [Text], numbers: [Int]) -> Bool {
   every number: Int {
-    if db.cards.row(number)?.place is some(:signed_out(spare))
+    if db.place_of(number) is some(:signed_out(spare))
         and spare.reporter_id == reporter_id
         and spare.offered_with is some(id)
         and loan_ids.has(id) {
@@ -74,7 +74,7 @@ pub fn offer_with(edit db: State, tx: Tx, loan_ids: [Text], numbers: [Int]) {
   own = db.spares_of(tx.user_id)
   for done, (number, spare) in own {
     invariant every left: Int {
-      if db.cards.row(left)?.place is some(:signed_out(it))
+      if db.place_of(left) is some(:signed_out(it))
           and it.reporter_id == tx.user_id
           and it.offered_with is some(id)
           and loan_ids.has(id) {
@@ -130,7 +130,7 @@ export mutation hand_in(
   was_recorded_on: Bool,
 ) {
   claim succeeds
-    == (old db.cards.row(seen.value.number)?.place is some(:signed_out(spare))
+    == (old db.place_of(seen.value.number) is some(:signed_out(spare))
       and spare.reporter_id == old tx.user_id
       and (old db).offer_of(spare) is none
       and seen.value.serial == spare.carry.serial

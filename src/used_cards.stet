@@ -21,8 +21,8 @@ pub data UsedCard {
   is_mine: Bool,
   is_held: Bool,  // If not, it's been copied.
   envelope: Int?,
-  days: Int,             // how long it's been held, or copied
-  is_carried: Bool,      // Its reporter hasn't brought it to the cupboard yet.
+  days: Int,         // how long it's been held, or copied
+  is_carried: Bool,  // Its reporter hasn't brought it to the cupboard yet.
   is_lost: Bool,
   is_unmoved: Bool,      // It has an envelope, but may still be in the wiping tray.
   asked_days_ago: Int?,  // when a keeper last asked for it, if it's held
@@ -31,13 +31,14 @@ pub data UsedCard {
 
 // People seal a card or put it in the wiping tray by what a screen says, so that has to be right.
 pub spec fn UsedCard.describes(self, used: Card) -> Bool {
-  match used.place {
+  @is_lost == (used.lost_on is not none) and match used.place {
     :held(held) => @is_held
       and @envelope == held.number
       and @is_unmoved == held.is_unmoved
-      and @is_carried == (held.carry is not none)
-    :copied(release) =>
-      not @is_held and @envelope == release.envelope and @is_carried == (release.carry is not none)
+      and @is_carried == (held.carry is not none and not @is_lost)
+    :copied(release) => not @is_held
+      and @envelope == release.envelope
+      and @is_carried == (release.carry is not none and not @is_lost)
     :in_box | :loaded(_) | :signed_out(_) | :lent(_) | :wiping(_) => false
   }
 }

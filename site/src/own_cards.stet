@@ -20,7 +20,14 @@ view HeldCard(card: UsedCard, envelope: Int) {
 
   fn confirm() {
     (number, asked_about) = (card.number, envelope)
-    when = if card.is_lost { "be wiped if it turns up" } else if card.is_carried { "be wiped once you've handed it in" } else { "now be wiped" }
+    when = if card.is_lost {
+      "be wiped if it turns up"
+    } else if card.is_carried {
+      "be wiped once you've handed it in"
+    } else {
+      "now be wiped"
+    }
+
     question = "Is everything on card {number} copied?"
     detail = "Play the copy first. The keeper can wipe the card once you say yes."
     if await dialog.confirm(question, detail, accept: "Yes, it can be wiped", decline: "Not yet") {

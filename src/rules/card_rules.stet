@@ -98,7 +98,8 @@ pub fn is_allowed_step(was: Card?, now: Card?, user_id: Str, is_keeper: Bool) ->
     (some(:in_box | :loaded(_)), some(:lent(loan))) => loan.reporter_id == user_id
     (some(:in_box | :loaded(_)), some(:held(_))) => is_keeper
     (some(:in_box), some(:signed_out(spare))) => spare.reporter_id == user_id
-    (some(:signed_out(first)), some(:signed_out(spare))) if first != spare => spare.reporter_id == user_id
+    (some(:signed_out(first)), some(:signed_out(spare))) if first != spare =>
+      spare.reporter_id == user_id
     (some(:signed_out(_)), some(:lent(loan))) => loan.reporter_id == user_id
     (some(:signed_out(spare)), some(:in_box)) => spare.reporter_id == user_id
     (some(:signed_out(spare)), some(:held(_))) => spare.reporter_id == user_id or is_keeper
