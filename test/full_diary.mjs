@@ -105,6 +105,13 @@ try {
   await checkIsPrompt("handovers/offer", { ids: Array(20_000).fill(ids[0]), to_id: bo.id, answer: null, spare_numbers }, 200)
   assert.equal((await call("cupboard/overview")).carried.length, 994)
   for (const name of [...screens, "spares/usable"]) await checkIsPrompt(name, {}, 200)
+
+  // They're then all lost, and one turns up.
+  for (const { position } of (await call("cupboard/overview")).carried) await call("lost_cards/report", { seen: position })
+  const lost = (await call("stock/list")).cards.filter(card => card.is_lost)
+  assert.equal(lost.length, 994)
+  for (const name of [...screens, "stock/list"]) await checkIsPrompt(name, {}, 200)
+  await checkIsPrompt("lost_cards/mark_found", { seen: lost.at(-1).position }, 200)
 } finally {
   server.kill()
   if (server.exitCode === null) await once(server, "exit")
