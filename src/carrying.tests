@@ -34,6 +34,13 @@ pub fn monday() -> Cast {
   people
 }
 
+// The same, but only until noon.
+pub fn until_noon() -> Cast {
+  people = cast()
+  borrow(people.ann, ["Heron"], card: 1)
+  people
+}
+
 // The newest entries about a card in the logbook, oldest first.
 pub fn logged(keeper: TestClient, number: Int, count: Size) -> List<Text> {
   lines = keeper.send(Server.logbook.latest()).lines.filter(it => it.thing == "Card {number}")

@@ -1,12 +1,13 @@
 // A card that its reporter takes back may still be lying in the wiping tray.
 import test_tabs { css }
-import server/scenarios { kill, start }
+import server/scenarios { kill, start, wait }
 import ./account { joined }
-import ./carrying
+import ./carrying { Cast, until_noon }
 import ./cupboard
 import ./main { play }
 import ./people { invited }
 import ./station { Occasion, answering_call, borrow, copied, give_back, only_copy, stocked }
+import ./stock
 import ./used_cards
 import ./logbook
 
@@ -75,5 +76,36 @@ test "the keeper is asked to move a card just while it's held and still in the t
       tab.close()
       ann.send(Server.used_cards.confirm_copied(1))
     }
+  })
+}
+
+test "the keeper's screen goes on naming the envelope once its card is released" {
+  play(() => {
+    Cast { keeper, ann, .. } = until_noon()
+    tab = keeper.open_tab("/cupboard/loans")
+    for target in ["Check in Heron", "Check it in"] { tab.click(target) }
+    ann.send(Server.used_cards.confirm_copied(1))
+    wait(3s)
+    expect tab.texts(css("h1")) == ["Put card 1 in envelope 1"]
+    expect not tab.screen().contains("tray") and not tab.screen().contains("Nobody can lend")
+
+    ann.send(Server.used_cards.hold_after_all(1))
+    expect keeper.send(Server.stock.list()).cards[0].whereabouts == "Held for ann, in envelope 1"
+  })
+}
+
+test "a reporter who goes back after releasing her envelope is still told to use it" {
+  play(() => {
+    tab = until_noon().ann.open_tab("/")
+    for target in [
+      "Return Heron", "Yes, keep it safe", "It's back in the cupboard", "Leave it empty",
+      "I've copied envelope 1", "Yes, it can be wiped",
+    ] {
+      tab.click(target)
+    }
+
+    tab.back()
+    expect tab.texts(css("h1")) == ["Put card 1 in envelope 1"]
+    expect not tab.screen().contains("tray")
   })
 }
