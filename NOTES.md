@@ -17,6 +17,7 @@ Cards
 - A card that someone is carrying is never marked for wiping, and is never lent to anyone else unless they pass it on.
 - A spare is only clear again if its carrier says that it's unused, or releases it and it's wiped. Until then it isn't listed or counted as clear, and a keeper can't remove it or hold it as a clear card.
 - Handing a card in, or checking it in, never releases it.
+- If a card was put in the tray as a screen said, taking it back asks a keeper to move it.
 - No envelope number is used twice.
 - While a card is lost, it's never lent, signed out or counted in the forecast.
 - Only a keeper reports a card lost, or says that it turned up.
@@ -53,6 +54,7 @@ Who sees and does what
 - A late loan can't be passed to anyone but whoever has booked the item for now, if someone has.
 - A loan that's passed on stays the giver's until the other person takes it. They then have it until it was due, but only up to the start of any booking of the giver's that hasn't begun. From there it runs on through their own.
 - A reporter who said that a card was copied can take that back, until a keeper marks it for wiping, or removes it as lost. It's held from that moment, and if it has an envelope, it keeps that number.
+- The screen that says where to put a card names its envelope if it has one, even once it's released.
 - If a card that's taken back had no envelope, and its reporter no longer carries it, the keepers' Cards screen says, above "Safe to wipe", to move it from the tray to its new one. That stays until a keeper says that it's there, which the logbook records, or its reporter releases it again. If it's taken back once more without having been moved, the request comes back.
 - A keeper can hold a clear card, from the box or from a recorder in the cupboard, for anyone who can sign in, including herself. She confirms the card and the person, and is given a new envelope. That person is mailed.
 - A reporter can swap a full card during a loan, and is asked the same question as on a return.

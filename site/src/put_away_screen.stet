@@ -41,7 +41,7 @@ view PutAwayScreen(
           <p>"It's held for {whom}, so nobody can lend or wipe it."</p>
         }
       </div>
-    } else if @card.is_held and @card.envelope is some(envelope) {
+    } else if @card.envelope is some(envelope) {
       <EnvelopeSteps card={@card} envelope={envelope}/>
     } else {
       <div class="hero safe-to-wipe">
@@ -54,9 +54,7 @@ view PutAwayScreen(
         } else {
           <h1>"Put card {number} in the wiping tray"</h1>
         }
-        <p>
-          "Spoke too soon? You can take it back on your Today screen, until the keeper marks it for wiping."
-        </p>
+        <SecondThoughts/>
       </div>
     }
     if not @to_hand_in.is_empty() {
@@ -74,8 +72,11 @@ view PutAwayScreen(
   </div>
 }
 
+// A released card goes in its envelope too, since that's where it's held if it's taken back.
 view EnvelopeSteps(card: UsedCard, envelope: Int) {
-  <div class="hero held">
+  live who_says: Text = if card.is_mine { "you say" } else { "{card.reporter} says" }
+
+  <div class="hero" class.held={card.is_held} class.safe-to-wipe={not card.is_held}>
     <EnvelopePicture number={envelope}/>
     <h1>"Put card {card.number} in envelope {envelope}"</h1>
     <p>
@@ -86,13 +87,20 @@ view EnvelopeSteps(card: UsedCard, envelope: Int) {
         "Leave it in the cupboard."
       }
     </p>
-    if card.is_unmoved {
-      <p>"If it's in the wiping tray and you aren't there, the keeper will move it."</p>
+    if card.is_held {
+      if card.is_unmoved {
+        <p>"If it's in the wiping tray and you aren't there, the keeper will move it."</p>
+      }
+      <p>"Nobody can lend or wipe it until {@who_says} that the audio is copied."</p>
+    } else {
+      <p>"It stays in its envelope, even though {@who_says} that it can be wiped."</p>
+      if card.is_mine { <SecondThoughts/> }
     }
-    <p>
-      "Nobody can lend or wipe it until "
-      if card.is_mine { "you say" } else { "{card.reporter} says" }
-      " that the audio is copied."
-    </p>
   </div>
+}
+
+view SecondThoughts() {
+  <p>
+    "Spoke too soon? You can take it back on your Today screen, until the keeper marks it for wiping."
+  </p>
 }
