@@ -29,6 +29,7 @@ Bookings
 - Only its reporter or a keeper can change or cancel a booking. The exceptions are that someone who is offered a loan can decline it or take it, with any booking that has become part of it, and that a booking which was never picked up is cleared away after it ends.
 - Nobody loses a booking that hasn't begun, and that they haven't picked up, unless they or a keeper cancel it.
 - Nobody is given a booking or a loan without agreeing to it.
+- An offer goes to the person whose name the giver chose or left in place.
 - An item is in one person's hands at a time.
 
 Who sees and does what
@@ -52,6 +53,7 @@ Who sees and does what
 - No two people share a name, and no two items do. Case, extra spaces and invisible characters don't make a name different, but a look-alike letter from another alphabet does. A keeper who is added by ADMIN_EMAIL starts as "Keeper", or as "Keeper 2" and so on if that's taken.
 - Disabling or demoting a keeper ends, for good, each unaccepted invitation that they last sent. People shows it as ended until a keeper deletes it or invites that address afresh. Its name and address are free meanwhile.
 - A late loan can't be passed to anyone but whoever has booked the item for now, if someone has.
+- "Pass it on" suggests whoever has the kit next when it's opened, if that's today or tomorrow. From then on only the giver changes the name, and it stands for the same person even if they're renamed.
 - A loan that's passed on stays the giver's until the other person takes it. They then have it until it was due, but only up to the start of any booking of the giver's that hasn't begun. From there it runs on through their own.
 - A reporter who said that a card was copied can take that back, until a keeper marks it for wiping, or removes it as lost. It's held from that moment, and if it has an envelope, it keeps that number.
 - The screen that says where to put a card names its envelope if it has one, even once it's released.

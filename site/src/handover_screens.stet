@@ -23,15 +23,18 @@ view PassOnScreen(id: Text) at "/kits/{id}/pass-on" in Shell {
   live mine = await Server.today.mine()
   live colleagues = await Server.handovers.colleagues()
   live own_spares = await Server.spares.usable()
+  live shown = @mine.out.first_where(kit => kit.id == id)
+  var taker = if @shown is some(kit) { next_to_need(kit, @colleagues, @mine.now) } else { none }
 
   <title>"Pass it on"</title>
 
-  // An answer is about one card, so the form starts over if that changes.
-  if @mine.out.first_where(kit => kit.id == id) is some(kit) {
+  // An answer is about one card, so the form starts over if that changes, apart from the taker.
+  if @shown is some(kit) {
     <PassOnForm
       key={recorder_in(kit.pieces)?.card else 0}
       kit={kit}
       colleagues={@colleagues}
+      taker={edit @taker}
       own_spares={@own_spares}
       now={@mine.now}
     />
@@ -40,7 +43,7 @@ view PassOnScreen(id: Text) at "/kits/{id}/pass-on" in Shell {
   }
 }
 
-view PassOnForm(kit: Kit, colleagues: List<Colleague>, own_spares: List<Int>, now: Slot) {
+view PassOnForm(kit: Kit, colleagues: List<Colleague>, edit taker: Colleague?, own_spares: List<Int>, now: Slot) {
   var left_out = Set<Text>()
   var reply = Reply {}
   var chosen = spares_with(kit.pieces)
@@ -63,9 +66,10 @@ view PassOnForm(kit: Kit, colleagues: List<Colleague>, own_spares: List<Int>, no
       <h2>"Who is taking it?"</h2>
       <NextInLine kit={kit} now={now}/>
       <ColleagueField
+        key={kit.id}
         label="Who is taking it?"
         colleagues={colleagues}
-        suggested_id={next_to_need(kit, now)}
+        named={edit @taker}
       />
     </section>
     if kit.pieces.size > 1 {
@@ -94,9 +98,10 @@ view PassOnForm(kit: Kit, colleagues: List<Colleague>, own_spares: List<Int>, no
 }
 
 // Whoever has the kit booked next, if that's today or tomorrow.
-fn next_to_need(kit: Kit, now: Slot) -> Text? {
+fn next_to_need(kit: Kit, colleagues: [Colleague], now: Slot) -> Colleague? {
   turns = kit.pieces.filter_map(piece => piece.next)
-  turns.first_where(turn => slots.is_near(turn.span, now))?.reporter_id
+  next = try turns.first_where(turn => slots.is_near(turn.span, now))
+  colleagues.first_where(it => it.id == next.reporter_id)
 }
 
 view TakeOverScreen(id: Text) at "/kits/{id}/take-over" in Shell {

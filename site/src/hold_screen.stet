@@ -14,6 +14,7 @@ view HoldScreen() at "/cupboard/hold" in KeeperShell {
   live cards = await Server.card_box.clear_cards()
   live everyone = await Server.people.list()
   var picked: Int? = none
+  var reporter: Colleague? = none
 
   live able_to_sign_in = @everyone
     .filter(it => not it.is_invited and not it.is_disabled)
@@ -54,7 +55,7 @@ view HoldScreen() at "/cupboard/hold" in KeeperShell {
     </section>
     <section>
       <h2>"Whose audio is on it?"</h2>
-      <ColleagueField label="Whose audio is on it?" colleagues={@able_to_sign_in}/>
+      <ColleagueField key={1} label="Whose audio is on it?" colleagues={@able_to_sign_in} named={edit @reporter}/>
     </section>
     <button class="primary big">"Hold it for them"</button>
     <button type="button" class="big" on.click={router.push("/cupboard")}>"Cancel"</button>
