@@ -41,6 +41,10 @@ pub fn set_in_service(keeper: TestClient, name: Str, is_in_service: Bool) {
   })))
 }
 
+pub fn rename(client: TestClient, name: account.UserName) {
+  _ = client.send(Server.account.rename(Edit.of(client.send(Server.account.me()).name, name)))
+}
+
 // ## Bookings
 
 // A scene starts in this slot. Tests count from it, so 1 is that afternoon and 3 the next morning.

@@ -1,15 +1,13 @@
 // Whom a kit is offered to, when the record changes while its giver fills in "Pass it on".
-import calls { Edit }
 import test_tabs { BrowserTab, css }
 import server/scenarios { TestClient, move_clock, wait }
-import ./account
 import ./bookings
 import ./card_box
 import ./carrying { Cast, until_noon }
 import ./main { play }
 import ./people { invited }
 import ./spares
-import ./station { book, booking_ids, item_id, only_copy, swap_out }
+import ./station { book, booking_ids, item_id, only_copy, rename, swap_out }
 import ./today
 
 with scenarios, test_tabs
@@ -66,10 +64,6 @@ type Meddling =
   | taker_is_disabled
   | card_is_swapped
   | hours_pass
-
-fn rename(client: TestClient, name: account.UserName) {
-  _ = client.send(Server.account.rename(Edit.of(client.send(Server.account.me()).name, name)))
-}
 
 test "whatever else happens, the name on the form stays, and nobody else gets the offer" {
   set_time_limit(5m)
