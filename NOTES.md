@@ -41,6 +41,9 @@ Who sees and does what
 - A keeper is a reporter too. Only keepers see every card, the logbook and people's email addresses, and only they change the stock, wipe cards and manage accounts.
 - Nothing in the logbook is ever changed or removed.
 
+Screens
+- No screen scrolls sideways on a phone that's 360 pixels wide, whatever the names.
+
 ## Other rules
 - Bookings go by mornings (until noon), afternoons (until 6 pm) and evenings (until midnight), in the station's time zone.
 - A booking can't start in the past or more than 180 days ahead, and lasts at most 14 days. A loan can be extended to at most 14 days from now.

@@ -13,6 +13,10 @@
   --border: #b9b1a2;
 }
 
+/* A name can be 100 letters with no space, and mustn't make a screen wider than a phone. */
+body { overflow-wrap: anywhere }
+.status, .actions > *, .listing > .button, .colleague [role=option] { white-space: normal }
+
 h1 { font-size: 1.8rem; font-weight: 800 }
 h2 { font-size: 1.25rem; font-weight: 750 }
 h3 { font-size: 1.2rem; font-weight: 750 }
@@ -29,7 +33,7 @@ button.icon { width: 2.6rem; padding: 0 }
 th button:not(.primary, .danger) { background: none }
 button[aria-current]:not(.primary, .danger) { background: var(--ink); color: #fff }
 .actions { display: flex; flex-wrap: wrap; gap: .5rem }
-.actions > * { flex: 1 1 8rem; min-height: 2.9rem }
+.actions > * { flex: 1 1 8rem; min-width: fit-content; min-height: 2.9rem }
 .actions > .primary { flex-basis: 100%; font-size: 1.1rem }
 
 .card { border-width: 2px }
@@ -44,7 +48,7 @@ button[aria-current]:not(.primary, .danger) { background: var(--ink); color: #ff
 
 /* A picture, with its name and details beside it */
 .thing { display: flex; gap: .75rem; align-items: center }
-.thing > div { display: grid; flex: 1; gap: .1rem; min-width: 0; overflow-wrap: anywhere }
+.thing > div { display: grid; flex: 1; gap: .1rem; min-width: 0 }
 .thing > div > * { margin: 0 }
 .thing .muted { font-size: .9rem }
 .pictures { display: flex; flex: none; margin-inline: -.75rem }
@@ -98,7 +102,7 @@ button[aria-current]:not(.primary, .danger) { background: var(--ink); color: #ff
 /* A held card is always on manila, and one that can be wiped on green. */
 .held { border-color: #9a7217; background: #fdf3d6 }
 .safe-to-wipe { border-color: var(--success); background: var(--success-soft) }
-.note { display: flex; gap: .5rem; padding: .5rem .75rem; border-radius: 8px; background: #fff; white-space: pre-line; overflow-wrap: anywhere }
+.note { display: flex; gap: .5rem; padding: .5rem .75rem; border-radius: 8px; background: #fff; white-space: pre-line }
 .note svg { flex: none; width: 1rem; margin-top: .15rem }
 .hero { display: grid; gap: .75rem; justify-items: center; padding: .5rem 1rem 1.25rem; border-width: 2px; border-style: solid; border-radius: var(--radius); text-align: center }
 .hero .picture { width: 9rem; height: 9rem; stroke-width: 1 }
@@ -167,7 +171,7 @@ fieldset[name=code] { display: contents }
 :is(.halves > section, .taken-back, .carried) > * { margin: 0 }
 .list > li { align-items: center; gap: .5rem .75rem }
 .list .picture { width: 3rem; height: 3rem }
-.list small { white-space: normal; overflow-wrap: anywhere }
+.list small { white-space: normal }
 .person, .stocked-card { flex-wrap: wrap }
 :is(.person, .stocked-card) > div { flex-basis: 13rem }
-:is(.person, .stocked-card) > .row { flex: none }
+:is(.person, .stocked-card) > .row { flex: none; max-width: 100% }

@@ -138,9 +138,13 @@ test "no screen is wider than a phone of 360 pixels, whatever the names" {
   play(() => {
     cast = busy_station()
     Cast { keeper, ann, bo, cy, .. } = copy cast
-    (wren, owl) = (item_id(ann, "Wren"), item_id(ann, "Owl"))
+    (robin, wren, owl) = (item_id(ann, "Robin"), item_id(ann, "Wren"), item_id(ann, "Owl"))
     (loan, bos) = (copy ann.send(Server.today.mine()).out[0].id, bo.send(Server.today.mine()))
     stretch_every_name(cast, filler)
+
+    // The logbook keeps the names that it had at the time.
+    ann.send(Server.card_box.put_in(owl, 999))
+    ann.send(Server.card_box.put_in(robin, 999))
     (submit, name_field) = (css("main form button.primary"), css("[role=combobox]"))
 
     var found = misfits(ann.open_tab("/"), [
@@ -169,7 +173,7 @@ test "no screen is wider than a phone of 360 pixels, whatever the names" {
       at("/cupboard/hold", ["Card 999", name_field, css("[role=option]:last-child"), submit]),
       at("/cupboard/stock", ["Report card 1 lost"]),
       at("/cupboard/stock/{owl}", ["Remove"]),
-      at("/cupboard/logbook"),
+      at("/cupboard/logbook", [css("main button", text: "Who")]),
       at("/cupboard/people"),
       at("/cards/1"),
       at("/equipment/{owl}/card", ["Card 999", submit]),
