@@ -3,11 +3,12 @@ import test_tabs { css }
 import server/scenarios { becomes_true, move_clock, wait }
 import ./account { joined }
 import ./card_box
+import ./carrying { Cast, until_noon }
 import ./main { play }
 import ./returns
 import ./station {
-  book, booked_by, booking_ids, borrow, clear_numbers, copied, give_back, item_id, only_copy,
-  stocked,
+  book, booked_by, booking_ids, borrow, carried, clear_numbers, copied, give_back, item_id,
+  only_copy, stocked, swap_out,
 }
 import ./used_cards
 import ./stock
@@ -177,5 +178,34 @@ test "a reporter can't do the keeper's jobs, even on their own card" {
     expect ann.send(Server.cupboard.mark_for_wiping(1)) fails e and e.kind is :forbidden
     keeper.send(Server.cupboard.mark_for_wiping(1))
     expect ann.send(Server.cupboard.mark_wiped(1)) fails e and e.kind is :forbidden
+  })
+}
+
+test "neither a second tap nor a no hands a card in, or lists one as wiped" with test_tabs {
+  play(() => {
+    Cast { keeper, ann, .. } = until_noon()
+    swap_out(ann, "Heron", copied(1))
+    ann.send(Server.card_box.put_in_loan(item_id(ann, "Heron"), 2))
+    swap_out(ann, "Heron", copied(2))
+    own = ann.open_tab("/")
+    own.click("Hand in card 1")
+    expect own.is_visible("Is card 1 in the cupboard?")
+    own.click("Not yet")
+    expect carried(keeper) == ["1 released with ann", "2 released with ann"]
+    for target in ["Hand in card 1", "Yes, it's there"] { own.click(target) }
+    expect carried(keeper) == ["2 released with ann"]
+
+    tab = keeper.open_tab("/cupboard")
+    for target in ["Mark card 1 for wiping", "Card 1 is wiped"] { tab.click(target) }
+    expect tab.is_visible("Have you formatted card 1?")
+    tab.click("Not yet")
+    expect keeper.send(Server.cupboard.overview()).marked.map(it => it.number) == [1]
+    for target in ["Card 1 is wiped", "Yes, it's wiped"] { tab.click(target) }
+    expect clear_numbers(ann) == [1, 3, 4, 5, 6]
+
+    tab.click("Check in card 2")
+    expect tab.is_visible("Is card 2 in the cupboard?")
+    tab.press("escape")
+    expect carried(keeper) == ["2 released with ann"]
   })
 }
