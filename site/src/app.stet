@@ -2,6 +2,7 @@
 import calls { CallError }
 import site
 import widgets/dialog
+import /src/carrying
 import /src/cupboard
 import /src/handovers
 import /src/lost_cards
@@ -43,6 +44,10 @@ claim before Server.cupboard.hold_for(_, _) { dialog.confirm returned true }
 
 // The keeper confirms a card's number before it's reported lost.
 claim before Server.lost_cards.report(_) { dialog.confirm returned true }
+
+// These take someone's word for what they've done with a real card, which a stray tap isn't.
+claim before Server.cupboard.mark_wiped(_) { dialog.confirm returned true }
+claim before Server.carrying.put_away(_) { dialog.confirm returned true }
 
 const config = site.Config {}
 
