@@ -68,6 +68,7 @@ Screens
 - She passes a spare on by choosing it when she offers a recorder. It stays hers, but she can't use it, hand it in or offer it with another recorder, until that offer is taken or ends. Offering the recorder again replaces the choice. On a take-over it becomes the taker's spare, and he can put it straight in.
 - She hands a spare in by saying whether she recorded on it, and neither answer is chosen for her. It's then clear and in the box, or held for her in a new envelope. A keeper can check one in, even while it's on offer. It's then always held for its carrier in a new envelope, and she's mailed.
 - A card that comes out at a swap or a handover is with its reporter until she or a keeper says that it's in the cupboard. It goes there in its envelope if it has one, and otherwise in the wiping tray. Until then a released one isn't safe to wipe or counted as that. She can confirm it or take it back wherever it is.
+- "It's in the cupboard" and "It's wiped" ask first, naming the card, and change nothing without a yes.
 - A card that an earlier release listed as "they may still have it" starts as carried, since the day that it was last sealed or released. A request to move it from the tray stays, and answering that also says that it's in the cupboard.
 - Today lists the cards that a reporter carries, and returning a recorder leads her to them. The keepers' Cards screen lists everyone's, with who has each, since when, and whether it's a spare, held or released.
 - Handing in or checking in a card is refused if it has changed hands or been used since the screen showed it, even if the same person has it again. So is one that has been given an envelope since, which mustn't go in the tray.

@@ -160,7 +160,7 @@ test "a reporter sees the cards that she carries, and the keeper sees everyone's
     tab = keeper.open_tab("/cupboard")
     expect tab.texts(keepers_list) == ["Card 1, with ann"] + anns + ["Card 2, with bo"] + bos
     expect tab.is_visible("There's nothing to wipe.") and tab.is_visible("bo is carrying it.")
-    tab.click("Check in card 1")
+    for target in ["Check in card 1", "Yes, it's there"] { tab.click(target) }
     expect tab.texts(keepers_list) == ["Card 2, with bo"] + bos
     expect tab.texts(css("[aria-label='Safe to wipe'] h3")) == ["Card 1, from envelope 1"]
   })
@@ -188,7 +188,7 @@ test "returning a recorder leads to the cards that are still to be handed in" {
     expect tab.texts(own_list)
       == ["Card 1", "Released, and carried since today", "It goes in the wiping tray."]
     expect tab.address() == "/carrying"
-    tab.click("Hand in card 1")
+    for target in ["Hand in card 1", "Yes, it's there"] { tab.click(target) }
     expect tab.is_visible("You aren't carrying any cards.")
     keeper.send(Server.cupboard.mark_for_wiping(1))
   })

@@ -41,7 +41,7 @@ test "the keeper sees where every card is, and wipes the one that's copied" with
 
     tab.click("Mark card 2 for wiping")
     expect tab.texts(css(".counts dd")) == ["4", "1", "1", "2"]
-    tab.click("Card 2 is wiped")
+    for target in ["Card 2 is wiped", "Yes, it's wiped"] { tab.click(target) }
     expect tab.texts(css(".counts dd")) == ["5", "1", "0", "2"]
     expect clear_numbers(bo) == [2, 5, 6, 7, 8]
   })
@@ -207,5 +207,23 @@ test "neither a second tap nor a no hands a card in, or lists one as wiped" with
     expect tab.is_visible("Is card 2 in the cupboard?")
     tab.press("escape")
     expect carried(keeper) == ["2 released with ann"]
+  })
+}
+
+test "a yes to an old question doesn't clear a card that has been used and marked again"
+    with test_tabs {
+  play(() => {
+    Cast { keeper, ann, .. } = until_noon()
+    give_back(ann, ["Heron"], copied(1))
+    tab = keeper.open_tab("/cupboard")
+    for target in ["Mark card 1 for wiping", "Card 1 is wiped"] { tab.click(target) }
+    keeper.send(Server.cupboard.mark_wiped(1))
+    wait(3s)
+    borrow(ann, ["Heron"], card: 1)
+    give_back(ann, ["Heron"], copied(1))
+    keeper.send(Server.cupboard.mark_for_wiping(1))
+    wait(3s)
+    if tab.is_visible("Yes, it's wiped") { tab.click("Yes, it's wiped") }
+    expect not clear_numbers(ann).has(1)
   })
 }

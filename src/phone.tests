@@ -161,14 +161,14 @@ test "no screen is wider than a phone of 360 pixels, whatever the names" {
       at("/cards/4"),
       at("/spares"),
       at("/spares/8"),
-      at("/carrying"),
+      at("/carrying", ["Hand in card 4"]),
       at("/account"),
       at("/nowhere"),
     ])
 
     found += misfits(cy.open_tab("/"), [at("/", [labeled("Cancel booking")])])
     found += misfits(keeper.open_tab("/"), [
-      at("/cupboard", ["Check in card 8"]),
+      at("/cupboard", ["Card 3 is wiped", "Not yet", "Check in card 8"]),
       at("/cupboard/loans", [css("[aria-label='Out now'] article:last-child button")]),
       at("/cupboard/hold", ["Card 999", name_field, css("[role=option]:last-child"), submit]),
       at("/cupboard/stock", ["Report card 1 lost"]),

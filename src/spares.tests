@@ -97,7 +97,8 @@ test "a reporter swaps a spare in, and the old card isn't safe to wipe until she
       == [(2, some(1))]
     expect carried(keeper) == ["1 released with ann"]
     expect next_morning(["ann"])[0] == ["Please bring card 1 in to the cupboard."]
-    ann.open_tab("/").click("Hand in card 1")
+    tab = ann.open_tab("/")
+    for target in ["Hand in card 1", "Yes, it's there"] { tab.click(target) }
     expect keeper.send(Server.cupboard.overview()).copied.map(it => it.number) == [1]
     expect next_morning(["ann"])[0].is_empty()
   })

@@ -160,8 +160,8 @@ table CardScreen       | button: Str {
   handing_in           | "Hand it in"
   checking_in          | "Check it in"
   taking_over          | "It's in my hands"
-  putting_away         | "Hand in card 2"
-  keeper_puts_away     | "Check in card 2"
+  putting_away         | "Yes, it's there"
+  keeper_puts_away     | "Yes, it's there"
   reporting_lost       | "Report it lost"
   reporting_from_stock | "Report it lost"
   finding              | "Card 2 turned up"
@@ -171,11 +171,11 @@ fn Cast.open_card(self, screen: CardScreen) -> BrowserTab {
   if screen is :putting_away | :keeper_puts_away {
     borrow(@ann, ["Heron"], card: 2)
     station.swap_out(@ann, "Heron", station.copied(2))
-    return if screen is :putting_away { @ann.open_tab("/") } else { @keeper.open_tab("/cupboard") }
+  } else {
+    borrow(@ann, ["Heron"], card: 1)
+    @ann.send(Server.spares.sign_out([2]))
   }
 
-  borrow(@ann, ["Heron"], card: 1)
-  @ann.send(Server.spares.sign_out([2]))
   if screen is :taking_over {
     @ann.send(Server.handovers.offer(booking_ids(@ann, ["Heron"]), @bo_id, only_copy(1), [2]))
   }
@@ -187,8 +187,9 @@ fn Cast.open_card(self, screen: CardScreen) -> BrowserTab {
     :reporting_from_stock => (@keeper.open_tab("/cupboard/stock"), ["Report card 2 lost"])
     :finding => (@keeper.open_tab("/cupboard/stock"), [])
     :handing_in => (@ann.open_tab("/"), ["Hand in card 2", "No, it's unused"])
-    :checking_in => (@keeper.open_tab("/cupboard"), ["Check in card 2"])
-    else => (@bo.open_tab("/"), ["Take over Heron", "None yet"])
+    :putting_away => (@ann.open_tab("/"), ["Hand in card 2"])
+    :checking_in | :keeper_puts_away => (@keeper.open_tab("/cupboard"), ["Check in card 2"])
+    :taking_over => (@bo.open_tab("/"), ["Take over Heron", "None yet"])
   }
 
   for target in clicks { tab.click(target) }

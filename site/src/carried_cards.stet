@@ -83,18 +83,21 @@ view Carried(card: CarriedCard, title: Str, children: view()) {
 // A card that has an envelope stays in it even if it's released, since it may be taken back.
 view PutAway(card: CarriedCard, label: Str) {
   live decision = calls.deciding_on(card.sighting)
+  live destination: Text = if card.sighting.envelope is some(envelope) {
+    "It goes in the cupboard in envelope {envelope}."
+  } else {
+    "It goes in the wiping tray."
+  }
 
   fn put_away() {
     number = card.number
-    await Server.carrying.put_away(@decision.seen)
-    toasts.show("Card {number} is in the cupboard.", kind: :success)
+    if await dialog.confirm("Is card {number} in the cupboard?", @destination, accept: "Yes, it's there", decline: "Not yet") {
+      await Server.carrying.put_away(@decision.seen)
+      toasts.show("Card {number} is in the cupboard.", kind: :success)
+    }
   }
 
-  if card.sighting.envelope is some(envelope) {
-    <p>"It goes in the cupboard in envelope {envelope}."</p>
-  } else {
-    <p>"It goes in the wiping tray."</p>
-  }
+  <p>{@destination}</p>
   <div class="actions">
     <button aria-label={label} on.click={await put_away()}>"It's in the cupboard"</button>
   </div>

@@ -1,4 +1,5 @@
 // The keeper's two piles of used cards: those that are safe to wipe, and those that aren't.
+import widgets/dialog
 import /share/wording
 import /src/cupboard { MarkedCard }
 import /src/used_cards { UsedCard }
@@ -68,6 +69,14 @@ view Copied(card: UsedCard) {
 }
 
 view Marked(card: MarkedCard) {
+  fn mark_wiped() {
+    number = card.number
+    detail = "Anyone can borrow it once you say yes."
+    if await dialog.confirm("Have you formatted card {number}?", detail, accept: "Yes, it's wiped", decline: "Not yet") {
+      await Server.cupboard.mark_wiped(number)
+    }
+  }
+
   <article class="card stack safe-to-wipe">
     <div class="thing">
       <CardPicture number={card.number}/>
@@ -80,7 +89,7 @@ view Marked(card: MarkedCard) {
       <button
         class="primary"
         aria-label="Card {card.number} is wiped"
-        on.click={await Server.cupboard.mark_wiped(card.number)}
+        on.click={await mark_wiped()}
       >
         "It's wiped"
       </button>
