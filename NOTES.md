@@ -59,7 +59,7 @@ Screens
 - "Pass it on" suggests whoever has the kit next when it's opened, if that's today or tomorrow. From then on only the giver changes the name, and it stands for the same person even if they're renamed.
 - A loan that's passed on stays the giver's until the other person takes it. They then have it until it was due, but only up to the start of any booking of the giver's that hasn't begun. From there it runs on through their own.
 - A reporter who said that a card was copied can take that back, until a keeper marks it for wiping, or removes it as lost. It's held from that moment, and if it has an envelope, it keeps that number.
-- The screen that says where to put a card names its envelope if it has one, even once it's released.
+- The screen that says where to put a card names its envelope if it has one, even once it's released. Once the card has been marked or removed, it says that there's nothing more to do with it, and still asks which card is in the recorder.
 - If a card that's taken back had no envelope, and its reporter no longer carries it, the keepers' Cards screen says, above "Safe to wipe", to move it from the tray to its new one. That stays until a keeper says that it's there, which the logbook records, or its reporter releases it again. If it's taken back once more without having been moved, the request comes back.
 - A keeper can hold a clear card, from the box or from a recorder in the cupboard, for anyone who can sign in, including herself. She confirms the card and the person, and is given a new envelope. That person is mailed.
 - A reporter can swap a full card during a loan, and is asked the same question as on a return.

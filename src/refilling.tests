@@ -34,6 +34,8 @@ test "a reporter can say which card is in, though the old one has been marked or
 
     wait(3s)
     expect tab.is_visible("It's in") and tab.is_checked("Card 2")
+    expect tab.is_visible("There's nothing more to do with card 1")
+    expect not tab.screen().contains("none of your audio")
     tab.click("It's in")
     expect card_in_heron(ann) == 2
   })
