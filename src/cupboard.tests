@@ -4,8 +4,10 @@ import server/scenarios { becomes_true, move_clock, wait }
 import ./account { joined }
 import ./card_box
 import ./carrying { Cast, until_noon }
+import ./lost_cards
 import ./main { play }
 import ./returns
+import ./spares
 import ./station {
   book, booked_by, booking_ids, borrow, carried, clear_numbers, copied, give_back, item_id,
   only_copy, stocked, swap_out,
@@ -225,5 +227,22 @@ test "a yes to an old question doesn't clear a card that has been used and marke
     wait(3s)
     if tab.is_visible("Yes, it's wiped") { tab.click("Yes, it's wiped") }
     expect not clear_numbers(ann).has(1)
+  })
+}
+
+test "spares and carried released cards are counted as out on loan" with test_tabs {
+  play(() => {
+    Cast { keeper, ann, .. } = until_noon()
+    ann.send(Server.spares.sign_out([2, 3, 4]))
+    swap_out(ann, "Heron", copied(1))
+    ann.send(Server.card_box.put_in_loan(item_id(ann, "Heron"), 2))
+    (tab, totals) = (keeper.open_tab("/cupboard"), css(".counts dd"))
+    expect tab.texts(totals) == ["2", "4", "0", "0"]
+    ann.send(Server.used_cards.hold_after_all(1))
+    tab.reload()
+    expect tab.texts(totals) == ["2", "3", "0", "1"]
+    lost_cards.lose(keeper, 3)
+    tab.reload()
+    expect tab.texts(totals) == ["2", "2", "0", "1"]
   })
 }
