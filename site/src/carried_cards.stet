@@ -91,7 +91,12 @@ view PutAway(card: CarriedCard, label: Str) {
 
   fn put_away() {
     number = card.number
-    if await dialog.confirm("Is card {number} in the cupboard?", @destination, accept: "Yes, it's there", decline: "Not yet") {
+    if await dialog.confirm(
+      "Is card {number} in the cupboard?",
+      @destination,
+      accept: "Yes, it's there",
+      decline: "Not yet",
+    ) {
       await Server.carrying.put_away(@decision.seen)
       toasts.show("Card {number} is in the cupboard.", kind: :success)
     }

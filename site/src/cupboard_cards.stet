@@ -72,7 +72,12 @@ view Marked(card: MarkedCard) {
   fn mark_wiped() {
     number = card.number
     detail = "Anyone can borrow it once you say yes."
-    if await dialog.confirm("Have you formatted card {number}?", detail, accept: "Yes, it's wiped", decline: "Not yet") {
+    if await dialog.confirm(
+      "Have you formatted card {number}?",
+      detail,
+      accept: "Yes, it's wiped",
+      decline: "Not yet",
+    ) {
       await Server.cupboard.mark_wiped(number)
     }
   }

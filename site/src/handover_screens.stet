@@ -43,7 +43,13 @@ view PassOnScreen(id: Text) at "/kits/{id}/pass-on" in Shell {
   }
 }
 
-view PassOnForm(kit: Kit, colleagues: List<Colleague>, edit taker: Colleague?, own_spares: List<Int>, now: Slot) {
+view PassOnForm(
+  kit: Kit,
+  colleagues: List<Colleague>,
+  edit taker: Colleague?,
+  own_spares: List<Int>,
+  now: Slot,
+) {
   var left_out = Set<Text>()
   var reply = Reply {}
   var chosen = spares_with(kit.pieces)

@@ -55,7 +55,12 @@ view HoldScreen() at "/cupboard/hold" in KeeperShell {
     </section>
     <section>
       <h2>"Whose audio is on it?"</h2>
-      <ColleagueField key={1} label="Whose audio is on it?" colleagues={@able_to_sign_in} named={edit @reporter}/>
+      <ColleagueField
+        key={1}
+        label="Whose audio is on it?"
+        colleagues={@able_to_sign_in}
+        named={edit @reporter}
+      />
     </section>
     <button class="primary big">"Hold it for them"</button>
     <button type="button" class="big" on.click={router.push("/cupboard")}>"Cancel"</button>
