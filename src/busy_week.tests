@@ -323,8 +323,16 @@ fn Station.check_what_is_shown(self) {
   )
   expect piles.carried.all(it => it.is_on_offer == (@offers[it.number] is not none))
   lost_and_held = @cards_that_are(:lost).count(number => @lost_with[number] is :only_copy_of(_))
+  carried_and_free = [1, 2, 3, 4, 5, 6].count(
+    number => @carriers[number] is not none and @cards[number] is :spare_of(_) | :copied_by(_)
+  )
   expect piles.held.size + piles.lent_count
-    == @cards.count(it => it is :only_copy_of(_)) + lost_and_held
+    == @cards.count(it => it is :only_copy_of(_)) + lost_and_held + carried_and_free
+
+  // The totals count each card that isn't lost once.
+  to_wipe = piles.copied.size + piles.marked.size
+  expect piles.clear_count + piles.lent_count + to_wipe + piles.held.size - lost_and_held
+    == 6 - @cards_that_are(:lost).size
 
   shelves = keeper.send(Server.catalog.list())
   expect shelves.supply.clear == @cards_that_are(:nothing).size

@@ -78,6 +78,16 @@ export query overview(staff: Staff, db: State, moment: Now, zone: ServerZone) ->
     every shown in result.carried { db.place_of(shown.number) is not none }
   }
 
+  // The totals count each card that isn't lost once.
+  claim if succeeds {
+    result.clear_count
+        + result.lent_count
+        + result.copied.size
+        + result.marked.size
+        + result.held.count(it => not it.is_lost)
+      == db.cards.all().to_list().count(((_, it)) => it.lost_on is none)
+  }
+
   now = station_clock.slot_at(moment, zone)
   cards = access.all_cards(db, staff)
   used = used_cards.listed(db, User.of_staff(staff), cards, slots.day_of(now))
