@@ -71,6 +71,7 @@ Screens
 - "It's in the cupboard" and "It's wiped" ask first, naming the card, and change nothing without a yes.
 - A card that an earlier release listed as "they may still have it" starts as carried, since the day that it was last sealed or released. A request to move it from the tray stays, and answering that also says that it's in the cupboard.
 - Today lists the cards that a reporter carries, and returning a recorder leads her to them. The keepers' Cards screen lists everyone's, with who has each, since when, and whether it's a spare, held or released.
+- The totals on Cards count each card that isn't lost once. "Out on loan" has those in recorders that are out, spares, and released cards that are being carried. "Held" has every held card, even one that's carried or lost.
 - Handing in or checking in a card is refused if it has changed hands or been used since the screen showed it, even if the same person has it again. So is one that has been given an envelope since, which mustn't go in the tray.
 - A keeper reports a card lost from Stock or "With reporters", after confirming its number. It's refused for a card in a recorder that's out, one that's already lost, and one that has moved since her screen showed it, even if it's back. Being offered, released, taken back, asked for or marked isn't a move. Whoever was carrying it is mailed once, and nobody else is.
 - A lost card isn't listed or counted as clear, carried, a spare or safe to wipe, and can't be marked, wiped, held, handed in or asked for. No mail asks for it, and nor does a request to move it from the tray. It drops out of any offer, and a recorder that it was in is empty. Stock shows it as lost, with the date and where it last was, and its number stays taken.

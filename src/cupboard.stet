@@ -97,12 +97,23 @@ export query overview(staff: Staff, db: State, moment: Now, zone: ServerZone) ->
     }
   }
 
+  carried = carrying.listed(db, cards, slots.day_of(now))
+  prove every number: Int {
+    if db.cards.row(number) is some(saved) and saved.carry() is not none {
+      any shown in carried { shown.number == number }
+    }
+  }
+
+  proof counted_once(cards)
+  prove used.filter(it => it.is_held).count(it => not it.is_lost)
+    == cards.count(((_, it)) => it.lost_on is none and it.place is :held(_))
+
   bookings = access.current_bookings(db, now)
   Overview {
     now,
     has_cards: not cards.is_empty(),
     clear_count: access.clear_cards(db).size,
-    lent_count: cards.count(((_, it)) => it.place is :lent(_)),
+    lent_count: cards.count(((_, it)) => is_out_on_loan(it)),
     runs_out: card_supply.runs_out(db, now),
     held: used.filter(it => it.is_held),
     copied: used.filter(it => not it.is_held and not it.is_carried and not it.is_lost),
@@ -113,11 +124,32 @@ export query overview(staff: Staff, db: State, moment: Now, zone: ServerZone) ->
         none
       }
     ),
-    carried: carrying.listed(db, cards, slots.day_of(now)),
+    carried,
     empty_recorders: empty_recorders(db),
     out: kits.out(db, bookings, now),
     booked: kits.booked(db, bookings, now),
   }
+}
+
+// A held card is counted as that, even if it's being carried.
+fn is_out_on_loan(card: Card) -> Bool {
+  not card.is_lost() and match card.place {
+    :lent(_) | :signed_out(_) => true
+    :copied(release) => release.carry is not none
+    :in_box | :loaded(_) | :held(_) | :wiping(_) => false
+  }
+}
+
+// Each card that isn't lost belongs under just one of the totals.
+proof fn counted_once(cards: [(Int, Card)]) {
+  claim cards.count(((_, it)) => it.lost_on is none)
+    == cards.count(((_, it)) => it.is_clear())
+      + cards.count(((_, it)) => is_out_on_loan(it))
+      + cards.count(
+        ((_, it)) => it.lost_on is none and it.place is :copied(said) and said.carry is none
+      )
+      + cards.count(((_, it)) => it.lost_on is none and it.place is :wiping(_))
+      + cards.count(((_, it)) => it.lost_on is none and it.place is :held(_))
 }
 
 // The recorders in the cupboard that would be ready if they had a card.

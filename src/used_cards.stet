@@ -82,6 +82,13 @@ pub fn listed(db: State, user: User, cards: [(Int, Card)], today: Date) -> List<
     any (number, used) in cards { shown.number == number and shown.describes(used) }
   }
 
+  // The keeper's totals come from this, so no card may be listed twice.
+  claim result.count(it => it.is_held and not it.is_lost)
+    == cards.count(((_, used)) => used.lost_on is none and used.place is :held(_))
+  claim result.count(it => not it.is_held and not it.is_carried and not it.is_lost) == cards.count(
+    ((_, used)) => used.lost_on is none and used.place is :copied(said) and said.carry is none
+  )
+
   described = cards.filter_map(((number, used)) => describe(db, user, number, used, today))
   described.sorted_by(it => (not it.is_held, -it.days, it.envelope else 0))
 }
