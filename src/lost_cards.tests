@@ -1,7 +1,7 @@
 import tasks
 import server/scenarios { TestClient, checkpoint, kill, move_clock, start, stored_rows, wait }
 import ./card_box { ClearCard }
-import ./carrying { Cast, cast, logged }
+import ./carrying { Cast, cast, logged, until_noon }
 import ./catalog
 import ./cupboard
 import ./handovers
@@ -198,6 +198,20 @@ test "a marked card that's lost isn't listed to be wiped, and can't be until it 
     expect in_stock(keeper, 1) == "Lost today (Mon 1 Mar), and last in the wiping tray"
     expect find(keeper, 1) == "in the wiping tray" and clear_numbers(ann) == [5, 6]
     keeper.send(Server.cupboard.mark_wiped(1))
+  })
+}
+
+test "a card that never left the tray is looked for there, and marking it isn't a move" {
+  play(() => {
+    Cast { keeper, ann, .. } = until_noon()
+    give_back(ann, ["Heron"], copied(1))
+    ann.send(Server.used_cards.hold_after_all(1))
+    ann.send(Server.used_cards.confirm_copied(1))
+    reporting = Server.lost_cards.report(placed(keeper, 1))
+    keeper.send(Server.cupboard.mark_for_wiping(1))
+    keeper.send(reporting)
+    expect in_stock(keeper, 1) == "Lost today (Mon 1 Mar), and last in the wiping tray"
+    expect logged(keeper, 1, 1) == ["Keeper: Reported it lost, last in the wiping tray"]
   })
 }
 
