@@ -164,6 +164,10 @@ pub State is saved_state.Stored {
     kept_lost = tx.keeps_rule("a lost card is out of use until a keeper finds it", lost_cards_stay)
     proved require kept_lost
 
+    none_moved = cards.all_changes(before.cards, (_, was, now) => whereabouts.stays_put(was, now))
+    kept_spots = tx.keeps_rule("what's said about a card doesn't move it", none_moved)
+    proved require kept_spots
+
     kept_envelopes =
       tx.keeps_rule("no envelope number is used twice", envelopes_are_new(before, after))
     proved require kept_envelopes

@@ -20,6 +20,9 @@ fn release_by(reporter_id: Str) -> Release {
   Release { reporter_id, since: day, envelope: none, carry: none }
 }
 
+// For card 3, which stays in its envelope.
+const release_of_3 = Release { ..release_by("ann"), envelope: 1 }
+
 fn copied_by(reporter_id: Str) -> Place { :copied(release_by(reporter_id)) }
 
 fn spare_of(reporter_id: Str) -> Place {
@@ -115,7 +118,7 @@ test "nobody can lend, wipe, clear or remove a card that's held or out, not even
 }
 
 test "only its reporter can say that a card is copied, or take that back" {
-  expect broken_by("ann", db => db.release_card(3, release_by("ann"))) == ""
+  expect broken_by("ann", db => db.release_card(3, release_of_3)) == ""
   (other, number) = (each("bo", "keeper", ""), each(2, 3))
   expect broken_by(other, db => db.release_card(number, release_by("ann")))
     .contains("only its reporter")
@@ -254,7 +257,7 @@ test "only a keeper finds a card, and only one that was clear goes in the box" {
 }
 
 test "a lost card can be released by its reporter, and is only removed if nothing on it is needed" {
-  expect broken_from(having_lost(3), "ann", db => db.release_card(3, release_by("ann"))) == ""
+  expect broken_from(having_lost(3), "ann", db => db.release_card(3, release_of_3)) == ""
   expect broken_by("keeper", db => db.remove_card(4)).contains("one step at a time")
   (user, number) = (each("ann", "keeper"), each(1, 3, 4, 5, 6))
   expect (broken_from(having_lost(number), user, db => db.remove_card(number)) == "")
@@ -284,6 +287,26 @@ test "a recorder never changes hands with a used card in it" {
     db.release_card(2, release_by("ann"))
     db.bookings.remove("anns")
   }) == ""
+}
+
+test "releasing a card, taking it back or marking it leaves it where it lies" {
+  rule = "doesn't move it"
+  expect broken_by("ann", db => db.release_card(3, release_by("ann"))).contains(rule)
+  expect moving("keeper", 4, :wiping(3)).contains(rule)
+
+  is_unmoved = each(true, false)
+  broken = broken_by("ann", db => {
+    db.last_envelope = 3
+    db.move_card(4, :held(Envelope {
+      number: 3,
+      reporter_id: "ann",
+      since: day,
+      carry: none,
+      is_unmoved,
+    }))
+  })
+
+  expect if is_unmoved { broken == "" } else { broken.contains(rule) }
 }
 
 test "no envelope number is used twice" {

@@ -26,6 +26,15 @@ fn spot_of(card: Card) -> Spot {
   }
 }
 
+// Releasing a card, taking it back and marking it are only words, which leave it where it lies.
+pub fn stays_put(was: Card?, now: Card?) -> Bool {
+  match (was?.place, now?.place) {
+    (some(:held(_)), some(:copied(_))) | (some(:copied(_)), some(:held(_) | :wiping(_))) =>
+      was.map(spot_of) == now.map(spot_of)
+    else => true
+  }
+}
+
 // As in "with Ann" or "in the box".
 pub fn in_words(db: State, card: Card) -> Text {
   match spot_of(card) {
