@@ -60,7 +60,7 @@ Screens
 - A loan that's passed on stays the giver's until the other person takes it. They then have it until it was due, but only up to the start of any booking of the giver's that hasn't begun. From there it runs on through their own.
 - A reporter who said that a card was copied can take that back, until a keeper marks it for wiping, or removes it as lost. It's held from that moment, and if it has an envelope, it keeps that number.
 - The screen that says where to put a card names its envelope if it has one, even once it's released. Once the card has been marked or removed, it says that there's nothing more to do with it, and still asks which card is in the recorder.
-- If a card that's taken back had no envelope, and its reporter no longer carries it, the keepers' Cards screen says, above "Safe to wipe", to move it from the tray to its new one. That stays until a keeper says that it's there, which the logbook records, or its reporter releases it again. If it's taken back once more without having been moved, the request comes back.
+- If a card that's taken back had no envelope, and its reporter no longer carries it, the keepers' Cards screen says, above "Safe to wipe", to move it from the tray to its new one. That stays until a keeper says that it's there, which the logbook records, or its reporter releases it again. If it's taken back once more without having been moved, the request comes back. If it's marked instead, it's still in the tray, and is listed with no envelope.
 - A keeper can hold a clear card, from the box or from a recorder in the cupboard, for anyone who can sign in, including herself. She confirms the card and the person, and is given a new envelope. That person is mailed.
 - A reporter can swap a full card during a loan, and is asked the same question as on a return.
 - A reporter can sign out clear cards from the box as spares, while picking up a recorder or whenever she has one out, so long as she then has at most three. That counts only spares, including any on offer, and only limits signing out, so a take-over can leave someone with more. If any is refused, nothing is signed out or picked up. Returning or checking in a recorder moves no spare.

@@ -173,7 +173,7 @@ export mutation mark_for_wiping(_: Staff, edit db: State, number: Int) {
       fail calls.invalid("Card {number} is still with {account.name_of(db, release.reporter_id)}.")
     :copied(release) => {
       if release.envelope is some(envelope) { db.notes.remove(envelope) }
-      db.move_card(number, :wiping(release.envelope))
+      db.move_card(number, :wiping(if release.is_unmoved { none } else { release.envelope }))
     }
     :held(envelope) => fail do_not_wipe(db, number, envelope.reporter_id)
     :signed_out(spare) => fail do_not_wipe(db, number, spare.reporter_id)

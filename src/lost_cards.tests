@@ -209,6 +209,7 @@ test "a card that never left the tray is looked for there, and marking it isn't 
     ann.send(Server.used_cards.confirm_copied(1))
     reporting = Server.lost_cards.report(placed(keeper, 1))
     keeper.send(Server.cupboard.mark_for_wiping(1))
+    expect keeper.send(Server.cupboard.overview()).marked[0].envelope is none
     keeper.send(reporting)
     expect in_stock(keeper, 1) == "Lost today (Mon 1 Mar), and last in the wiping tray"
     expect logged(keeper, 1, 1) == ["Keeper: Reported it lost, last in the wiping tray"]

@@ -6,6 +6,8 @@
 // a clear card that turns out to have been used. A reporter can sign one out of the box as a spare,
 // which goes on to be lent, held or in the box again.
 //
+// A card that's marked only keeps its envelope if it's in it, and is otherwise in the wiping tray.
+//
 // A card can be lost at any step but `lent`. Its `place` is then the one that it was lost from, so
 // whatever is on it stays protected.
 import time
