@@ -2,6 +2,7 @@ import calls { ExportCall, Seen }
 import tasks
 import test_tabs { css }
 import server/scenarios { TestClient, becomes_true, move_clock, wait }
+import ./carrying { Cast, until_noon }
 import ./extensions
 import ./main { play }
 import ./people { invited }
@@ -221,5 +222,26 @@ test "nobody takes over a longer loan than their screen shows" with test_tabs {
     expect tab.is_visible("Due back Thu 11 Mar by noon")
     tab.click("It's in my hands")
     expect booked_by(bo, "Fluffy") == ["bo 0-30 out"]
+  })
+}
+
+// ## A late loan whose reporter has booked it again
+
+test "a late loan isn't passed on during its reporter's own booking, and she's told what to do"
+    with test_tabs {
+  play(() => {
+    Cast { ann, .. } = until_noon()
+    book(ann, ["Heron"], 2, 2)
+    move_clock(10h)
+    tab = ann.open_tab("/")
+    tab.click("Pass on Heron")
+    tab.type(css("[role=combobox]"), "bo")
+    tab.press("tab")
+    for target in ["Yes, keep it safe", "Offer it to them"] { tab.click(target) }
+    expect tab.texts(css(".form-error")) == [
+      "Heron is late, and you've booked it again for this evening. Keep it longer, or cancel that booking, before you pass it on.",
+    ]
+    tab.visit("/")
+    expect tab.is_visible("Card 1 is in Heron.")
   })
 }
