@@ -11,6 +11,8 @@ import ./station {
   book, booked_by, booking_ids, borrow, copied, give_back, item_id, monday_morning, only_copy,
   set_in_service, stocked,
 }
+import ./today
+import ./bookings
 
 with scenarios
 
@@ -243,5 +245,51 @@ test "a late loan isn't passed on during its reporter's own booking, and she's t
     ]
     tab.visit("/")
     expect tab.is_visible("Card 1 is in Heron.")
+  })
+}
+
+// Ann's loan ended at noon, and it's now 7 pm. An offer that she made in time is refused when it's
+// taken instead.
+test "whoever has booked a late loan's item for now, doing what its refusal says gets it passed on" {
+  (booker, was_offered_in_time, does_cancel) =
+    (each("ann", "bo", "cy"), each(false, true), each(false, true))
+  play(() => {
+    (_, (ann, _), (bo, bo_id), (cy, cy_id)) =
+      (stocked(), invited("ann"), invited("bo"), invited("cy"))
+    borrow(ann, ["Heron"], card: 1)
+    book(if booker == "ann" { ann } else if booker == "bo" { bo } else { cy }, ["Heron"], 2, 2)
+    ids = booking_ids(ann, ["Heron"])
+    if was_offered_in_time { ann.send(Server.handovers.offer(ids, bo_id, copied(1))) }
+    move_clock(10h)
+
+    answer: CardAnswer? = if was_offered_in_time { none } else { copied(1) }
+    var refusal = ""
+    {
+      if not was_offered_in_time { ann.send(Server.handovers.offer(ids, bo_id, answer)) }
+      station.take_over(bo)
+    } catch e {
+      refusal = e.message
+    }
+
+    expect refusal.is_empty() == (booker == "bo")
+    if booker == "cy" {
+      expect refusal == "cy has booked Heron for this evening, so it can only go to them."
+      ann.send(Server.handovers.offer(ids, cy_id, answer))
+      station.take_over(cy)
+    } else if booker == "ann" {
+      expect refusal.lower_ascii().contains("keep it longer") and refusal.contains("cancel")
+      expect refusal.contains("ann ") == was_offered_in_time
+      if does_cancel {
+        evening = ann.send(Server.today.mine()).booked[0].pieces[0]
+        ann.send(Server.bookings.cancel([copy evening.id]))
+      } else {
+        ann.send(Server.extensions.keep_until(ids, monday_morning + 2))
+      }
+
+      if not was_offered_in_time { ann.send(Server.handovers.offer(ids, bo_id, answer)) }
+      station.take_over(bo)
+    }
+
+    expect booked_by(ann, "Heron") == ["{if booker == "cy" { "cy" } else { "bo" }} 2-2 out"]
   })
 }
