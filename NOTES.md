@@ -55,7 +55,7 @@ Screens
 - Something that's late can still be booked, but can't be picked up until it's back or is passed on.
 - No two people share a name, and no two items do. Case, extra spaces and invisible characters don't make a name different, but a look-alike letter from another alphabet does. A keeper who is added by ADMIN_EMAIL starts as "Keeper", or as "Keeper 2" and so on if that's taken.
 - Disabling or demoting a keeper ends, for good, each unaccepted invitation that they last sent. People shows it as ended until a keeper deletes it or invites that address afresh. Its name and address are free meanwhile.
-- A late loan can't be passed to anyone but whoever has booked the item for now, if someone has.
+- A late loan can't be passed to anyone but whoever has booked the item for now, if someone has. If that's its own reporter, she has to keep it longer or cancel that booking first, and the refusal says so, to her or to whoever tries to take it.
 - "Pass it on" suggests whoever has the kit next when it's opened, if that's today or tomorrow. From then on only the giver changes the name, and it stands for the same person even if they're renamed.
 - A loan that's passed on stays the giver's until the other person takes it. They then have it until it was due, but only up to the start of any booking of the giver's that hasn't begun. From there it runs on through their own.
 - A reporter who said that a card was copied can take that back, until a keeper marks it for wiping, or removes it as lost. It's held from that moment, and if it has an envelope, it keeps that number.

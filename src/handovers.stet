@@ -62,17 +62,25 @@ export mutation offer(
 
     offered = Booking { ..access.own_loan(db, tx, id), stage: :offered(to_id) }
     loan = loans.save(edit db, id, offered, now)
-    check_can_pass(db, id, loan, to_id, now)
+    check_can_pass(db, tx, id, loan, to_id, now)
   }
 }
 
 // Passing on a late loan mustn't be a way round whoever has booked the item for now.
-fn check_can_pass(db: State, id: Str, loan: Booking, to_id: Str, now: Slot) {
+fn check_can_pass(db: State, tx: Tx, id: Str, loan: Booking, to_id: Str, now: Slot) {
   item = access.item_in_service(db, loan.item_id)
   waiting = db.find_clash(id, loan.item_id, loan.rest(now)) else return
   if waiting.reporter_id == to_id { return }
   (who, when) = (account.name_of(db, waiting.reporter_id), wording.span(waiting.span, now))
-  fail calls.invalid("{who} has booked {item.name} for {when}, so it can only go to them.")
+  fail calls.invalid(
+    if waiting.reporter_id != loan.reporter_id {
+      "{who} has booked {item.name} for {when}, so it can only go to them."
+    } else if waiting.reporter_id == tx.user_id {
+      "{item.name} is late, and you've booked it again for {when}. Keep it longer, or cancel that booking, before you pass it on."
+    } else {
+      "{item.name} is late, and {who} has booked it again for {when}. Ask them to keep it longer, or cancel that booking, before you take it."
+    }
+  )
 }
 
 // Either of them can call it off, and the giver still has the kit.
@@ -146,7 +154,7 @@ fn take_loan(edit db: State, tx: Tx, id: Str, kit_id: Str, now: Slot) -> Text {
 
   offered = access.offer_to_take(db, tx, id)
   loan = loans.take_in_begun(edit db, offered, now)
-  check_can_pass(db, id, loan, tx.user_id, now)
+  check_can_pass(db, tx, id, loan, tx.user_id, now)
   loans.save(edit db, id, Booking { ..loan.taken_by(tx.user_id, now), kit_id }, now).item_id
 }
 
