@@ -1,8 +1,7 @@
 # Notes
 
 ## Open questions
-- May a keeper remove a lost card that may have someone's only copy on it? The ticket says that Remove is for giving up on a lost card, but the rules below say that a held card or a spare can't be removed without its reporter's word. For now they win, since the card could turn up under a number that's listed as clear. So a lost held card can be removed once its reporter releases it. A lost spare can't be removed at all, since it has left its carrier's screen, and its replacement needs another number.
-- Is a spare that turns up clear? The ticket says that a card comes back "into circulation", but only its carrier can say that a spare is unused. For now it's held for her in a new envelope, as at a check-in.
+- Should "It's in envelope N", under "Taken back", ask first too? With two such requests, the second moves up under the keeper's finger, so a second tap says that a held card has left the tray. For now it doesn't ask, since the ticket names only "It's wiped" and "It's in the cupboard", and leaves everything else unchanged.
 
 ## Rules that always hold
 Cards
@@ -77,7 +76,7 @@ Screens
 - A lost card isn't listed or counted as clear, carried, a spare or safe to wipe, and can't be marked, wiped, held, handed in or asked for. No mail asks for it, and nor does a request to move it from the tray. It drops out of any offer, and a recorder that it was in is empty. Stock shows it as lost, with the date and where it last was, and its number stays taken.
 - A lost card that's held or released stays under its reporter's "Your cards", and a held one under "Do not wipe", both marked as lost. Its reporter can still release it or take it back, and it stays lost.
 - "It turned up" brings a card back to the cupboard, and says where to put it. A clear one goes in the box, and one that was held, released or marked still is. A spare is held for its carrier in a new envelope, and she's mailed. It's refused from a screen that showed an earlier loss.
-- A keeper can remove a lost card that was clear, released or marked, which frees its number.
+- A keeper can remove a lost card that was clear, released or marked, which frees its number. A lost held card can only be removed once its reporter releases it, and a lost spare can't be.
 - Anyone can put a clear card in a recorder that's in the cupboard, or move one from another there. Only whoever has a recorder that's out can put one in it.
 - A pick-up, a check-in or a take-over is refused if the card, the holder, the due time or the offered spares that its screen showed has changed. So is a card for a loan that has ended meanwhile, and a hold of a card that has moved. The person looks again, and then repeats it.
 - A note is deleted when its card is marked for wiping, or removed as lost. It can stay in the server's files and backups after that.

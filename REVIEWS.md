@@ -1,5 +1,7 @@
 # Reviews
 
+Bugs 2 to 5, 9 and 10 are still open. Bugs 1 and 6 to 8 are fixed, as are the second review's gaps about a second tap and about a late loan. The owner has settled that a lost spare can't be removed.
+
 ## 2027-01-09, of commit f302b6b
 
 I read the server and the page, played scenes on the real page, and looked at phone-sized screens in Chromium. Against the built server I tried a stranger, a reporter making a keeper's calls, repeats, races, a kill and restart, a data file cut short, odd names and numbers, and the 8 o'clock mail with 154 accounts and a full diary. I also made 12,000 random calls as five people. Nothing that I tried lent or marked a held card, overlapped two bookings, showed a note to the wrong person or gave a 500.
@@ -36,7 +38,7 @@ Each starts on a Monday morning with the starter stock.
 ### Known gaps, for the owner to decide
 README.md or NOTES.md allows each of these. I tried them, and they could hurt someone.
 - **A card that's lost from the box always turns up clear.** Say Ann takes card 6 and records on it before telling the app, and the keeper reports it missing. Ann is then refused it, and isn't told to keep it, as other refusals tell her. "It turned up" says to put it in the box, without asking whether anything is on it, and Bo can borrow it at once.
-- **A lost spare can never be removed,** and its carrier has no way to say that it was unused. This is the first open question in NOTES.md.
+- **A lost spare can never be removed,** and its carrier has no way to say that it was unused.
 - **A card that's held for someone who has left stays held.** "Ask ann to copy it" still works once she's disabled, and shows "Last asked for today", but no mail is sent. Her bookings stay too, until a keeper cancels them.
 - **"There should be a clear card for you" can turn into none.** With six clear cards, Ann is told that for Tuesday morning. Two people who are booked after her pick up on Monday, with four spares between them, and none is left. Her screen does then warn her.
 
