@@ -16,6 +16,7 @@
 /* A name can be 100 letters with no space, and mustn't make a screen wider than a phone. */
 body { overflow-wrap: anywhere }
 .status, .actions > *, .listing > .button, .colleague [role=option] { white-space: normal }
+.actions > *, .listing > .button { padding-block: .35rem }
 
 h1 { font-size: 1.8rem; font-weight: 800 }
 h2 { font-size: 1.25rem; font-weight: 750 }
